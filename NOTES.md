@@ -1,0 +1,15 @@
+# Notes
+
+## Open questions about the spec
+- **May a new list overtake sleepers?** The spec only orders the waiting lists that can proceed. So a new list that can proceed does so at once, and a sleeper that needs a lot can be passed for ever by tasks that need little.
+- **Does the order within a list matter?** We take it that it does, as in System V. Each operation sees what the earlier ones would leave, so "wait for zero, then add 1" is a lock, and "subtract 1, then add 1" waits for the counter to reach 1.
+- **Which adjustments are recorded?** Only those of operations that ask for undo. Otherwise a producer's death would take back the items that it had made.
+- **Is a task that waits for zero sure to see every zero?** No. The oldest list goes first, and if it raises the counter again, a younger one that waits for zero sleeps on.
+
+## Rules that must always hold
+1. My list takes effect completely, or leaves every counter unchanged.
+2. No counter goes below zero.
+3. I'm never left asleep when my whole list could proceed.
+4. Among the waiting lists that can proceed, the oldest goes first.
+5. When my task dies, its recorded adjustments are applied exactly once, stopping at zero, and a list that it was waiting on never takes effect.
+6. A simple operation stays quick when thousands of tasks are asleep.
