@@ -1,0 +1,92 @@
+// The operations that a list is made of, and how a list changes a set's counters.
+
+// What a counter holds. It's wider than an Amount so that no list, and no dead task's adjustment,
+// ever has to be refused or cut short at the top: an overflow would take 2^64 operations.
+pub type Value = i128 where it >= 0
+
+pub type Amount = Int where it >= 0
+
+// One addition, subtraction or wait for zero. A counter is named by its position in its set.
+pub type Op {
+  pub readonly counter: Int,
+  pub readonly change: Int,
+  pub readonly needs_zero: Bool = false,
+}
+
+// Adds to a counter, which never has to wait.
+pub fn Op.add(counter: Int, amount: Amount = 1) -> Op {
+  claim result.counter == counter and result.change == amount and not result.needs_zero
+
+  Op { counter, change: amount }
+}
+
+// Subtracts from a counter, once it holds at least that much.
+pub fn Op.subtract(counter: Int, amount: Amount = 1) -> Op {
+  claim result.counter == counter and result.change == -amount and not result.needs_zero
+
+  Op { counter, change: -amount }
+}
+
+// Holds the list back until a counter is zero.
+pub fn Op.wait_for_zero(counter: Int) -> Op {
+  claim result.counter == counter and result.change == 0 and result.needs_zero
+
+  Op { counter, change: 0, needs_zero: true }
+}
+
+// Applies the whole list and returns true, or changes nothing and returns false.
+pub fn apply(edit values: [Value], ops: [Op]) -> Bool {
+  claim result == can_proceed(old values, ops)
+  claim every counter in 0..values.size {
+    values[counter] == (old values)[counter] + if result { net_change(ops, counter) } else { 0 }
+  }
+
+  for at, op in ops {
+    invariant can_proceed(old values, ops[..at])
+    invariant every counter in 0..values.size {
+      values[counter] == (old values)[counter] + net_change(ops[..at], counter)
+    }
+
+    before = values[op.counter]
+    after = before + op.change
+    if after < 0 or (op.needs_zero and before != 0) {
+      roll_back(edit values, ops[..at])
+      return false
+    }
+
+    values[op.counter] = after
+  }
+
+  true
+}
+
+// Going backward revisits the values that the counters had, so none of them dips below zero.
+fn roll_back(edit values: [Value], applied: [Op]) {
+  claim every counter in 0..values.size {
+    values[counter] == (old values)[counter] - net_change(applied, counter)
+  }
+
+  for at, op in reverse applied {
+    invariant every counter in 0..values.size {
+      values[counter] == (old values)[counter] - net_change(applied[at..], counter)
+    }
+
+    values[op.counter] -= op.change
+  }
+}
+
+pub spec fn net_change(ops: [Op], counter: Int) -> Int {
+  ops.sum(op => if op.counter == counter { op.change } else { 0 })
+}
+
+// Whether each operation is possible, given what the ones before it would leave.
+pub spec fn can_proceed(values: [Value], ops: [Op]) -> Bool {
+  every at, op in ops {
+    0 <= op.counter < values.size
+      and is_possible(op, values[op.counter] + net_change(ops[..at], op.counter))
+  }
+}
+
+spec fn is_possible(op: Op, value: Int) -> Bool {
+  value + op.change >= 0 and (value == 0 or not op.needs_zero)
+}
