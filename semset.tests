@@ -1,0 +1,31 @@
+test "a list that can't proceed is turned down whole" {
+  var facility = Facility.new()
+  set = facility.create_set([1, 1, 1])
+  task = facility.spawn()
+  enter = [Op.subtract(0), Op.subtract(1), Op.wait_for_zero(2)]
+
+  expect not facility.try_submit(task, set, enter)
+  expect facility.values(set) == [1, 1, 1]
+  expect facility.try_submit(task, set, [Op.subtract(2)])
+  expect facility.try_submit(task, set, enter)
+  expect facility.values(set) == [0, 0, 0]
+}
+
+test "sets are independent" {
+  var facility = Facility.new()
+  first = facility.create_set([1])
+  second = facility.create_set([1])
+  expect facility.try_submit(facility.spawn(), first, [Op.add(0, 4)])
+  expect facility.values(first) == [5] and facility.values(second) == [1]
+}
+
+test "a list that names a missing counter is refused before any of it runs" {
+  var facility = Facility.new()
+  set = facility.create_set([0, 0])
+  task = facility.spawn()
+  bad = each(-1, 2, Int.max_value())
+  first = each(Op.add(0), Op.subtract(0))
+
+  expect facility.try_submit(task, set, [first, Op.add(bad)]) fails :no_such_counter(bad)
+  expect facility.values(set) == [0, 0]
+}
