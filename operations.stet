@@ -11,6 +11,7 @@ pub type Op {
   pub readonly counter: Int,
   pub readonly change: Int,
   pub readonly needs_zero: Bool = false,
+  pub readonly has_undo: Bool = false,
 }
 
 // Adds to a counter, which never has to wait.
@@ -33,6 +34,10 @@ pub fn Op.wait_for_zero(counter: Int) -> Op {
 
   Op { counter, change: 0, needs_zero: true }
 }
+
+// Returns the same operation, marked to be reversed when its task dies. If the task reverses it
+// itself, it should mark that operation too, so that the two cancel out.
+pub fn Op.with_undo(self) -> Op { Op { ..self, has_undo: true } }
 
 // Applies the whole list and returns true, or changes nothing and returns false.
 pub fn apply(edit values: [Value], ops: [Op]) -> Bool {

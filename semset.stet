@@ -1,9 +1,11 @@
-// Sets of semaphores that a simulated task changes in one indivisible step.
+// Sets of semaphores that a simulated task changes in one indivisible step, with automatic undo
+// when the task dies.
 
 pub module
 
 import idmap { IdMap }
 import ./operations
+import ./undo { UndoLog }
 
 pub type Op = operations.Op
 pub type Amount = operations.Amount
@@ -28,7 +30,7 @@ Refusal is Shown {
 
 pub type CounterSet { values: List<Value> }
 
-pub type Task {}
+pub type Task { undo_log: UndoLog = UndoLog.new() }
 
 pub type Facility { sets: IdMap<CounterSet> = IdMap.new(), tasks: IdMap<Task> = IdMap.new() }
 
@@ -50,11 +52,29 @@ pub fn Facility.spawn(edit self) -> TaskId { @tasks.add(Task {}) }
 // Applies the whole list if it can proceed now. If it can't, this changes nothing and returns
 // false.
 pub fn Facility.try_submit(edit self, task: TaskId, set: SetId, ops: [Op]) -> Bool fails Refusal {
-  if not @tasks.has(task) { fail :no_such_task }
+  edit caller = @tasks.get(task) else fail :no_such_task
   edit counters = @sets.get(set) else fail :no_such_set
   for op in ops {
     if not 0 <= op.counter < counters.values.size { fail :no_such_counter(op.counter) }
   }
 
-  operations.apply(edit counters.values, ops)
+  if not operations.apply(edit counters.values, ops) { return false }
+  caller.undo_log.record(set, ops)
+  true
+}
+
+// Returns what the task's death would add to a counter, before stopping at zero.
+pub fn Facility.adjustment(self, task: TaskId, set: SetId, counter: Int) -> i128 fails Refusal {
+  owner = @tasks.get(task) else fail :no_such_task
+  if not 0 <= counter < @values(set).size { fail :no_such_counter(counter) }
+  owner.undo_log.adjustments.get((set, counter)) else 0
+}
+
+// Ends a task, and applies all of its adjustments in one step.
+pub fn Facility.kill(edit self, task: TaskId) fails Refusal {
+  dead = @tasks.remove(task) else fail :no_such_task
+  for (set, counter), adjustment in dead.undo_log.adjustments {
+    edit value = @sets.at(set).values[counter]
+    value = undo.adjusted(value, adjustment)
+  }
 }

@@ -1,0 +1,28 @@
+// What has to be put back when a task dies.
+
+import ./operations { Op, Value }
+import ./semset { SetId }
+
+// One task's net adjustment for each counter. An adjustment that comes to zero is removed, so the
+// log grows with what the task holds and not with what it has ever used.
+pub type UndoLog { pub readonly adjustments: Map<(SetId, Int), i128> = Map() }
+
+pub fn UndoLog.new() -> UndoLog { UndoLog {} }
+
+// Records the reverse of each operation that asks for undo, in a list that has taken effect.
+pub fn UndoLog.record(edit self, set: SetId, ops: [Op]) {
+  for op in ops {
+    if not op.has_undo { continue }
+    edit adjustment = @adjustments.get_or_insert((set, op.counter), 0)
+    adjustment -= op.change
+    if adjustment == 0 { @adjustments.swap_remove((set, op.counter)) }
+  }
+}
+
+// Returns a counter's value after a dead task's adjustment. Others may already have taken what the
+// task added, and a death can't wait for them to give it back.
+pub fn adjusted(value: Value, adjustment: i128) -> Value {
+  claim if value + adjustment >= 0 { result == value + adjustment } else { result == 0 }
+
+  max(value + adjustment, 0)
+}
