@@ -1,0 +1,70 @@
+import random
+
+// Checks the links, the balance and the summaries under a node, and returns its entries in order.
+fn Forest.checked_entries(self, at: Entry, parent: Entry) -> List<Entry> {
+  if at == nil { return [] }
+  node = @nodes[at]
+  expect node.parent == parent
+  expect parent == nil or priority(at) < priority(parent)
+
+  var entries = @checked_entries(node.left, at)
+  entries.push(at)
+  entries.append(@checked_entries(node.right, at))
+  expect entries.min_by(entry => @nodes[entry].ticket) == node.oldest.entry
+  expect node.oldest.ticket == @nodes[node.oldest.entry].ticket
+  entries
+}
+
+fn Forest.height(self, at: Entry) -> Int {
+  if at == nil { 0 } else { 1 + max(@height(@nodes[at].left), @height(@nodes[at].right)) }
+}
+
+data Row { entry: Entry, key: Key, ticket: Int }
+
+test "a wait list agrees with a plain list that's searched in full" (seed: u64) {
+  var rng = random.new(seed), forest = Forest.new(), list = WaitList.new(), rows = List<Row>()
+  for step in 0..80 {
+    entry = u32(1 + rng.below(30))
+    key = Key { need: rng.below(9) - 4, tag: u64(rng.below(2)) }
+    ticket = rng.below(1000) * 80 + step  // They come in any order, and are all different.
+
+    match rows.find_where(row => row.entry == entry) {
+      none => {
+        forest.insert(edit list, entry, key, ticket)
+        rows.push(Row { entry, key, ticket })
+      }
+      some(at) if rng.below(2) == 0 => {
+        forest.set_ticket(entry, ticket)
+        rows[at].ticket = ticket
+      }
+      some(at) => {
+        forest.remove(edit list, entry)
+        _ = rows.remove(at)
+      }
+    }
+
+    entries = forest.checked_entries(list.root, nil)
+    expect entries.sorted() == rows.map(row => row.entry).sorted()
+    expect list.is_empty() == rows.is_empty()
+
+    level = rng.below(11) - 5
+    met = rows.filter(row => row.key.need <= level)
+    expect forest.oldest_met(list, level)?.entry == met.min_by(row => row.ticket)?.entry
+
+    sought = Key { need: level, tag: 0 }
+    match forest.find(list, sought) {
+      some(found) => expect rows.any(row => row.entry == found and row.key == sought)
+      none => expect rows.all(row => row.key != sought)
+    }
+  }
+}
+
+test "a list stays shallow when its needs arrive in order, or are all the same" {
+  var forest = Forest.new(), list = WaitList.new()
+  slope = each(1, -1, 0)
+  for n in 1..=10_000 {
+    forest.insert(edit list, u32(n), Key { need: n * slope, tag: 0 }, n)
+  }
+
+  expect forest.height(list.root) <= 40
+}
