@@ -1,22 +1,31 @@
 // Sets of semaphores that a simulated task changes in one indivisible step, with automatic undo
 // when the task dies.
+//
+// No call blocks. A task whose list has to wait is marked as asleep, and the call that later lets
+// the list proceed also applies it. Your scheduler learns of that from `next_wakeup`.
 
 pub module
 
-import idmap { IdMap }
+import idmap { Id, IdMap }
+import ./counter_set { CounterSet }
 import ./operations
-import ./undo { UndoLog }
+import ./sleepers { Sleepers }
+import ./task_record { Task }
+import ./undo
 
 pub type Op = operations.Op
 pub type Amount = operations.Amount
 pub type Value = operations.Value
 
 // An id is never given out twice, but it only means something to the Facility that made it.
-pub type SetId = idmap.Id<CounterSet>
-pub type TaskId = idmap.Id<Task>
+pub type SetId { id: Id<CounterSet> }
+pub type TaskId { id: Id<Task> }
+
+SetId is Equal
+TaskId is Equal
 
 // A call that fails with one of these has changed nothing.
-pub type Refusal = no_such_set | no_such_counter(Int) | no_such_task
+pub type Refusal = no_such_set | no_such_counter(Int) | no_such_task | still_waiting
 
 Refusal is Shown {
   fn text(self) -> Text {
@@ -24,57 +33,117 @@ Refusal is Shown {
       :no_such_set => "the set has been removed"
       :no_such_counter(counter) => "the set has no counter {counter}"
       :no_such_task => "the task is dead"
+      :still_waiting => "the task is asleep, or its wakeup hasn't been collected"
     }
   }
 }
 
-pub type CounterSet { values: List<Value> }
+// What became of a list when it was submitted.
+pub type Progress = applied | asleep
 
-pub type Task { undo_log: UndoLog = UndoLog.new() }
+pub data Wakeup { task: TaskId }
 
-pub type Facility { sets: IdMap<CounterSet> = IdMap.new(), tasks: IdMap<Task> = IdMap.new() }
+pub type Facility {
+  sets: IdMap<CounterSet> = IdMap.new(),
+  tasks: IdMap<Task> = IdMap.new(),
+  sleepers: Sleepers = Sleepers.new(),
+  wakeups: Deque<Wakeup> = Deque(),
+}
 
 pub fn Facility.new() -> Facility { Facility {} }
 
 // Makes a set that has a counter for each starting value, numbered from 0.
 pub fn Facility.create_set(edit self, starting_values: [Amount]) -> SetId {
-  @sets.add(CounterSet { values: starting_values.map(value => Value(value)) })
+  SetId { id: @sets.add(CounterSet.new(starting_values)) }
 }
 
 // Returns what a set's counters hold now.
 pub fn Facility.values(self, set: SetId) -> [Value] fails Refusal {
-  counters = @sets.get(set) else fail :no_such_set
+  counters = @sets.get(set.id) else fail :no_such_set
   counters.values
 }
 
-pub fn Facility.spawn(edit self) -> TaskId { @tasks.add(Task {}) }
+pub fn Facility.spawn(edit self) -> TaskId { TaskId { id: @tasks.add(Task {}) } }
+
+// Whether the task is alive, and has a list that's still held back.
+pub fn Facility.is_asleep(self, task: TaskId) -> Bool {
+  @tasks.get(task.id) is some(found) and found.state is :asleep(_, _)
+}
+
+// Applies the whole list if it can proceed now, and otherwise puts the task to sleep until it can.
+pub fn Facility.submit(edit self, task: TaskId, set: SetId, ops: [Op]) -> Progress fails Refusal {
+  if @try_submit(task, set, ops) { return :applied }
+
+  edit caller = @tasks.at(task.id)
+  caller.pending.clear()
+  caller.pending.extend(ops)
+  caller.state = :asleep(set.id, @sleepers.add(task.id, set.id, edit @sets.at(set.id), ops))
+  :asleep
+}
 
 // Applies the whole list if it can proceed now. If it can't, this changes nothing and returns
 // false.
 pub fn Facility.try_submit(edit self, task: TaskId, set: SetId, ops: [Op]) -> Bool fails Refusal {
-  edit caller = @tasks.get(task) else fail :no_such_task
-  edit counters = @sets.get(set) else fail :no_such_set
+  edit caller = @tasks.get(task.id) else fail :no_such_task
+  if caller.state is not :running { fail :still_waiting }
+  edit counters = @sets.get(set.id) else fail :no_such_set
   for op in ops {
     if not 0 <= op.counter < counters.values.size { fail :no_such_counter(op.counter) }
   }
 
   if not operations.apply(edit counters.values, ops) { return false }
-  caller.undo_log.record(set, ops)
+  caller.undo_log.record(set.id, ops)
+  for op in ops { @sleepers.notice_change(counters, op.counter, op.change) }
+  @run_cascade()
   true
+}
+
+// Returns the next task to resume, in the order that their waits ended. A task that has died since
+// is left out.
+pub fn Facility.next_wakeup(edit self) -> Wakeup? {
+  while @wakeups.pop_front() is some(wakeup) {
+    edit task = @tasks.get(wakeup.task.id) else continue
+    task.state = :running
+    return wakeup
+  }
+
+  none
 }
 
 // Returns what the task's death would add to a counter, before stopping at zero.
 pub fn Facility.adjustment(self, task: TaskId, set: SetId, counter: Int) -> i128 fails Refusal {
-  owner = @tasks.get(task) else fail :no_such_task
+  owner = @tasks.get(task.id) else fail :no_such_task
   if not 0 <= counter < @values(set).size { fail :no_such_counter(counter) }
-  owner.undo_log.adjustments.get((set, counter)) else 0
+  owner.undo_log.adjustments.get((set.id, counter)) else 0
 }
 
-// Ends a task, and applies all of its adjustments in one step.
+// Ends a task, and drops any list that it was waiting on. All of its adjustments are applied before
+// any sleeper proceeds.
 pub fn Facility.kill(edit self, task: TaskId) fails Refusal {
-  dead = @tasks.remove(task) else fail :no_such_task
+  dead = @tasks.remove(task.id) else fail :no_such_task
+  if dead.state is :asleep(set, sleeper) { @sleepers.remove(edit @sets.at(set), sleeper) }
   for (set, counter), adjustment in dead.undo_log.adjustments {
-    edit value = @sets.at(set).values[counter]
-    value = undo.adjusted(value, adjustment)
+    edit counters = @sets.at(set)
+    counters.values[counter] = undo.adjusted(counters.values[counter], adjustment)
+    @sleepers.notice_change(counters, counter, adjustment)
+  }
+
+  @run_cascade()
+}
+
+// Applies the oldest waiting list that can proceed, again and again until there's none.
+fn Facility.run_cascade(edit self) {
+  while @sleepers.next_ready(edit @sets) is some(ready) {
+    edit task = @tasks.at(ready.task)
+    edit counters = @sets.at(ready.set)
+    if not operations.apply(edit counters.values, task.pending) {
+      panic("a list whose conditions are met can proceed")
+    }
+
+    task.undo_log.record(ready.set, task.pending)
+    @sleepers.remove(edit counters, ready.sleeper)
+    for op in task.pending { @sleepers.notice_change(counters, op.counter, op.change) }
+    task.state = :woken
+    @wakeups.push_back(Wakeup { task: TaskId { id: ready.task } })
   }
 }

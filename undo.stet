@@ -1,16 +1,17 @@
 // What has to be put back when a task dies.
 
+import idmap { Id }
+import ./counter_set { CounterSet }
 import ./operations { Op, Value }
-import ./semset { SetId }
 
 // One task's net adjustment for each counter. An adjustment that comes to zero is removed, so the
 // log grows with what the task holds and not with what it has ever used.
-pub type UndoLog { pub readonly adjustments: Map<(SetId, Int), i128> = Map() }
+pub type UndoLog { pub readonly adjustments: Map<(Id<CounterSet>, Int), i128> = Map() }
 
 pub fn UndoLog.new() -> UndoLog { UndoLog {} }
 
 // Records the reverse of each operation that asks for undo, in a list that has taken effect.
-pub fn UndoLog.record(edit self, set: SetId, ops: [Op]) {
+pub fn UndoLog.record(edit self, set: Id<CounterSet>, ops: [Op]) {
   for op in ops {
     if not op.has_undo { continue }
     edit adjustment = @adjustments.get_or_insert((set, op.counter), 0)

@@ -49,8 +49,8 @@ test "a list that was turned down records nothing" {
 }
 
 test "giving back what was taken leaves nothing in the log" {
-  var facility = Facility.new(), log = UndoLog.new()
-  set = facility.create_set([1])
+  var log = UndoLog.new()
+  set = Id<CounterSet>.from_number(0)
   log.record(set, [Op.subtract(0).with_undo(), Op.wait_for_zero(0).with_undo()])
   log.record(set, [Op.add(0).with_undo()])
   expect log.adjustments.is_empty()

@@ -14,13 +14,13 @@ pub type Entry = u32
 const nil: Entry = 0
 
 // The tag is the caller's name for an entry, among those that have the same need.
-pub data Key { need: i128, tag: u64 }
+pub data SortKey { need: i128, tag: u64 }
 
 // An entry and its ticket. A lower ticket is older.
 pub data Ticketed { ticket: Int, entry: Entry }
 
 type Node {
-  key: Key = Key { need: 0, tag: 0 },
+  key: SortKey = SortKey { need: 0, tag: 0 },
   ticket: Int = Int.max_value(),
   oldest: Ticketed = Ticketed { ticket: Int.max_value(), entry: nil },
   parent: Entry = nil,
@@ -58,7 +58,7 @@ pub fn Forest.oldest_met(self, list: WaitList, level: i128) -> Ticketed? {
 }
 
 // Returns one of the entries that have this key.
-pub fn Forest.find(self, list: WaitList, key: Key) -> Entry? {
+pub fn Forest.find(self, list: WaitList, key: SortKey) -> Entry? {
   var at = list.root
   while at != nil {
     node = @nodes[at]
@@ -69,7 +69,7 @@ pub fn Forest.find(self, list: WaitList, key: Key) -> Entry? {
   none
 }
 
-pub fn Forest.insert(edit self, edit list: WaitList, entry: Entry, key: Key, ticket: Int) {
+pub fn Forest.insert(edit self, edit list: WaitList, entry: Entry, key: SortKey, ticket: Int) {
   require entry != nil
 
   own = Ticketed { ticket, entry }
@@ -163,7 +163,7 @@ fn Forest.oldest_under(self, entry: Entry) -> Ticketed {
   older(own, older(@nodes[node.left].oldest, @nodes[node.right].oldest))
 }
 
-fn Key.is_before(self, other: Key) -> Bool {
+fn SortKey.is_before(self, other: SortKey) -> Bool {
   @need < other.need or (@need == other.need and @tag < other.tag)
 }
 

@@ -19,13 +19,13 @@ fn Forest.height(self, at: Entry) -> Int {
   if at == nil { 0 } else { 1 + max(@height(@nodes[at].left), @height(@nodes[at].right)) }
 }
 
-data Row { entry: Entry, key: Key, ticket: Int }
+data Row { entry: Entry, key: SortKey, ticket: Int }
 
 test "a wait list agrees with a plain list that's searched in full" (seed: u64) {
   var rng = random.new(seed), forest = Forest.new(), list = WaitList.new(), rows = List<Row>()
   for step in 0..80 {
     entry = u32(1 + rng.below(30))
-    key = Key { need: rng.below(9) - 4, tag: u64(rng.below(2)) }
+    key = SortKey { need: rng.below(9) - 4, tag: u64(rng.below(2)) }
     ticket = rng.below(1000) * 80 + step  // They come in any order, and are all different.
 
     match rows.find_where(row => row.entry == entry) {
@@ -51,7 +51,7 @@ test "a wait list agrees with a plain list that's searched in full" (seed: u64) 
     met = rows.filter(row => row.key.need <= level)
     expect forest.oldest_met(list, level)?.entry == met.min_by(row => row.ticket)?.entry
 
-    sought = Key { need: level, tag: 0 }
+    sought = SortKey { need: level, tag: 0 }
     match forest.find(list, sought) {
       some(found) => expect rows.any(row => row.entry == found and row.key == sought)
       none => expect rows.all(row => row.key != sought)
@@ -63,7 +63,7 @@ test "a list stays shallow when its needs arrive in order, or are all the same" 
   var forest = Forest.new(), list = WaitList.new()
   slope = each(1, -1, 0)
   for n in 1..=10_000 {
-    forest.insert(edit list, u32(n), Key { need: n * slope, tag: 0 }, n)
+    forest.insert(edit list, u32(n), SortKey { need: n * slope, tag: 0 }, n)
   }
 
   expect forest.height(list.root) <= 40

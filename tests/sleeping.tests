@@ -1,0 +1,97 @@
+import semset { Facility, Op }
+import ./helpers { runner, sleeper, woken }
+
+test "a task sleeps, holding nothing, until its whole list can proceed" {
+  var facility = Facility.new()
+  set = facility.create_set([1, 0, 1])
+  task = sleeper(edit facility, set, [Op.subtract(0), Op.subtract(1), Op.wait_for_zero(2)])
+
+  _ = runner(edit facility, set, [Op.add(1)])
+  _ = runner(edit facility, set, [Op.subtract(0), Op.subtract(2)])
+  expect facility.is_asleep(task) and facility.values(set) == [0, 1, 0]
+
+  _ = runner(edit facility, set, [Op.add(0)])
+  expect woken(edit facility) == [task] and facility.values(set) == [0, 0, 0]
+}
+
+test "the oldest list that can proceed goes first, whichever counters it waits at" {
+  var facility = Facility.new()
+  set = facility.create_set([0, 0, 1])
+  greedy = sleeper(edit facility, set, [Op.subtract(0, 5)])
+  older = sleeper(edit facility, set, [Op.subtract(1), Op.subtract(2)])
+  younger = sleeper(edit facility, set, [Op.subtract(0), Op.subtract(2)])
+
+  _ = runner(edit facility, set, [Op.add(0), Op.add(1)])
+  expect woken(edit facility) == [older]
+  expect facility.is_asleep(greedy) and facility.is_asleep(younger)
+}
+
+test "a cascade goes back to an older list as soon as that can proceed" {
+  var facility = Facility.new()
+  set = facility.create_set([0, 0])
+  oldest = sleeper(edit facility, set, [Op.subtract(1), Op.subtract(0)])
+  middle = sleeper(edit facility, set, [Op.subtract(0), Op.add(1)])
+  youngest = sleeper(edit facility, set, [Op.subtract(0)])
+
+  _ = runner(edit facility, set, [Op.add(0, 2)])
+  expect woken(edit facility) == [middle, oldest] and facility.is_asleep(youngest)
+}
+
+test "nobody sees a zero in the middle of a list" {
+  var facility = Facility.new()
+  set = facility.create_set([1])
+  watcher = sleeper(edit facility, set, [Op.wait_for_zero(0)])
+  _ = runner(edit facility, set, [Op.subtract(0), Op.add(0)])
+  expect facility.is_asleep(watcher)
+}
+
+test "a list that needs an exact value sleeps while the counter jumps over it" {
+  var facility = Facility.new()
+  set = facility.create_set([0])
+  exact = sleeper(edit facility, set, [Op.subtract(0, 2), Op.wait_for_zero(0)])
+  for op in [Op.add(0, 3), Op.subtract(0, 2), Op.add(0, 2)] { _ = runner(edit facility, set, [op]) }
+  expect facility.is_asleep(exact)
+
+  _ = runner(edit facility, set, [Op.subtract(0)])
+  expect woken(edit facility) == [exact]
+}
+
+test "a task can't submit again until its wakeup has been collected" {
+  var facility = Facility.new()
+  set = facility.create_set([0])
+  task = sleeper(edit facility, set, [Op.subtract(0)])
+  expect facility.submit(task, set, [Op.add(0)]) fails :still_waiting
+
+  _ = runner(edit facility, set, [Op.add(0)])
+  expect facility.submit(task, set, [Op.add(0)]) fails :still_waiting
+  expect woken(edit facility) == [task]
+  expect facility.submit(task, set, [Op.add(0)]) == :applied
+}
+
+test "a death hands a lock to the oldest sleeper that's still alive" {
+  var facility = Facility.new()
+  set = facility.create_set([1])
+  lock = [Op.subtract(0).with_undo()]
+  holder = runner(edit facility, set, lock)
+  waiting = List.filled_by(3, _ => sleeper(edit facility, set, lock))
+
+  facility.kill(waiting[0])
+  facility.kill(holder)
+  expect facility.adjustment(waiting[1], set, 0) == 1
+
+  // It dies holding the lock, before it has even been resumed.
+  facility.kill(waiting[1])
+  expect woken(edit facility) == [waiting[2]] and facility.values(set) == [0]
+}
+
+test "all of a dead task's adjustments are applied before anyone wakes" {
+  var facility = Facility.new()
+  set = facility.create_set([1, 1])
+  holder = runner(edit facility, set, [Op.subtract(0).with_undo(), Op.subtract(1).with_undo()])
+  older = sleeper(edit facility, set, [Op.subtract(0), Op.subtract(1)])
+  _ = sleeper(edit facility, set, [Op.subtract(0)])
+  _ = sleeper(edit facility, set, [Op.subtract(1)])
+
+  facility.kill(holder)
+  expect woken(edit facility) == [older]
+}
