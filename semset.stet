@@ -98,6 +98,17 @@ pub fn Facility.try_submit(edit self, task: TaskId, set: SetId, ops: [Op]) -> Bo
   true
 }
 
+// Ends a task's wait without applying its list, as a timeout or a signal would. The task is running
+// again at once, and gets no wakeup. Returns false if it wasn't asleep, in which case a wakeup that
+// it's due still comes.
+pub fn Facility.cancel_wait(edit self, task: TaskId) -> Bool fails Refusal {
+  edit waiter = @tasks.get(task.id) else fail :no_such_task
+  :asleep(set, sleeper) = waiter.state else return false
+  @sleepers.remove(edit @sets.at(set), sleeper)
+  waiter.state = :running
+  true
+}
+
 // Returns the next task to resume, in the order that their waits ended. A task that has died since
 // is left out.
 pub fn Facility.next_wakeup(edit self) -> Wakeup? {
