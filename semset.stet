@@ -41,7 +41,10 @@ Refusal is Shown {
 // What became of a list when it was submitted.
 pub type Progress = applied | asleep
 
-pub data Wakeup { task: TaskId }
+// How a wait ended. If the set was removed, none of the list took effect.
+pub type Outcome = applied | set_removed
+
+pub data Wakeup { task: TaskId, outcome: Outcome }
 
 pub type Facility {
   sets: IdMap<CounterSet> = IdMap.new(),
@@ -55,6 +58,13 @@ pub fn Facility.new() -> Facility { Facility {} }
 // Makes a set that has a counter for each starting value, numbered from 0.
 pub fn Facility.create_set(edit self, starting_values: [Amount]) -> SetId {
   SetId { id: @sets.add(CounterSet.new(starting_values)) }
+}
+
+// Removes a set, and wakes its sleepers with `:set_removed`, oldest first. The adjustments that
+// tasks have for it are forgotten.
+pub fn Facility.remove_set(edit self, set: SetId) fails Refusal {
+  var counters = @sets.remove(set.id) else fail :no_such_set
+  for task in @sleepers.remove_all(edit counters) { @wake(task, :set_removed) }
 }
 
 // Returns what a set's counters hold now.
@@ -92,8 +102,8 @@ pub fn Facility.try_submit(edit self, task: TaskId, set: SetId, ops: [Op]) -> Bo
   }
 
   if not operations.apply(edit counters.values, ops) { return false }
-  caller.undo_log.record(set.id, ops)
   for op in ops { @sleepers.notice_change(counters, op.counter, op.change) }
+  caller.undo_log.record(set.id, ops, @sets)
   @run_cascade()
   true
 }
@@ -134,7 +144,7 @@ pub fn Facility.kill(edit self, task: TaskId) fails Refusal {
   dead = @tasks.remove(task.id) else fail :no_such_task
   if dead.state is :asleep(set, sleeper) { @sleepers.remove(edit @sets.at(set), sleeper) }
   for (set, counter), adjustment in dead.undo_log.adjustments {
-    edit counters = @sets.at(set)
+    edit counters = @sets.get(set) else continue  // The set has been removed.
     counters.values[counter] = undo.adjusted(counters.values[counter], adjustment)
     @sleepers.notice_change(counters, counter, adjustment)
   }
@@ -151,10 +161,14 @@ fn Facility.run_cascade(edit self) {
       panic("a list whose conditions are met can proceed")
     }
 
-    task.undo_log.record(ready.set, task.pending)
     @sleepers.remove(edit counters, ready.sleeper)
     for op in task.pending { @sleepers.notice_change(counters, op.counter, op.change) }
-    task.state = :woken
-    @wakeups.push_back(Wakeup { task: TaskId { id: ready.task } })
+    task.undo_log.record(ready.set, task.pending, @sets)
+    @wake(ready.task, :applied)
   }
+}
+
+fn Facility.wake(edit self, task: Id<Task>, outcome: Outcome) {
+  @tasks.at(task).state = :woken
+  @wakeups.push_back(Wakeup { task: TaskId { id: task }, outcome })
 }

@@ -7,7 +7,7 @@
 // another.
 
 import idmap { Id, IdMap }
-import ./conditions { Condition, Gauge, Translator, fingerprint }
+import ./conditions { Condition, Direction, Gauge, Translator, fingerprint }
 import ./counter_set { CounterSet }
 import ./operations { Op, Value }
 import ./pool { Pool }
@@ -138,6 +138,24 @@ pub fn Sleepers.remove(edit self, edit counters: CounterSet, id: SleeperId) {
   }
 
   @notice(counters, gauge)
+}
+
+// Removes all of a set's sleepers, and returns their tasks, oldest first.
+pub fn Sleepers.remove_all(edit self, edit counters: CounterSet) -> List<Id<Task>> {
+  var removed = List<Sleeper>()
+  for counter in 0..counters.values.size {
+    for direction in Direction.all {
+      gauge = Gauge { counter, direction }
+      while @forest.oldest(counters.wait_list(gauge)) is some(entry) {
+        id = @queues.at(entry).first
+        removed.push(@sleepers.at(id))
+        @remove(edit counters, id)
+      }
+    }
+  }
+
+  removed.sort_by_int(sleeper => sleeper.ticket)
+  removed.map(sleeper => sleeper.task)
 }
 
 // Has to be called whenever a counter changes.

@@ -49,9 +49,23 @@ test "a list that was turned down records nothing" {
 }
 
 test "giving back what was taken leaves nothing in the log" {
-  var log = UndoLog.new()
-  set = Id<CounterSet>.from_number(0)
-  log.record(set, [Op.subtract(0).with_undo(), Op.wait_for_zero(0).with_undo()])
-  log.record(set, [Op.add(0).with_undo()])
+  var sets = IdMap<CounterSet>.new(), log = UndoLog.new()
+  set = sets.add(CounterSet.new([1]))
+  log.record(set, [Op.subtract(0).with_undo(), Op.wait_for_zero(0).with_undo()], sets)
+  log.record(set, [Op.add(0).with_undo()], sets)
   expect log.adjustments.is_empty()
+}
+
+test "a long-lived task's log drops removed sets, and keeps the rest" {
+  var sets = IdMap<CounterSet>.new(), log = UndoLog.new()
+  kept = sets.add(CounterSet.new([0]))
+  log.record(kept, [Op.add(0, 7).with_undo()], sets)
+  for _ in 0..1000 {
+    set = sets.add(CounterSet.new([0]))
+    log.record(set, [Op.add(0).with_undo()], sets)
+    _ = sets.remove(set)
+    expect log.adjustments.size <= 16
+  }
+
+  expect log.adjustments.get((kept, 0)) == -7
 }

@@ -40,6 +40,10 @@ pub fn WaitList.is_empty(self) -> Bool { @root == nil }
 
 pub fn Forest.new() -> Forest { Forest {} }
 
+pub fn Forest.oldest(self, list: WaitList) -> Entry? {
+  if list.is_empty() { none } else { @nodes[list.root].oldest.entry }
+}
+
 // Returns the oldest entry whose need is at most `level`.
 pub fn Forest.oldest_met(self, list: WaitList, level: i128) -> Ticketed? {
   var best = @nodes[nil].oldest, at = list.root

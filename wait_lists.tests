@@ -46,6 +46,7 @@ test "a wait list agrees with a plain list that's searched in full" (seed: u64) 
     entries = forest.checked_entries(list.root, nil)
     expect entries.sorted() == rows.map(row => row.entry).sorted()
     expect list.is_empty() == rows.is_empty()
+    expect forest.oldest(list) == rows.min_by(row => row.ticket)?.entry
 
     level = rng.below(11) - 5
     met = rows.filter(row => row.key.need <= level)

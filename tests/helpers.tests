@@ -17,6 +17,10 @@ pub fn runner(edit facility: Facility, set: SetId, ops: [Op]) -> TaskId {
 // Collects the tasks whose lists have been applied, in order.
 pub fn woken(edit facility: Facility) -> List<TaskId> {
   var tasks = List<TaskId>()
-  while facility.next_wakeup() is some(wakeup) { tasks.push(wakeup.task) }
+  while facility.next_wakeup() is some(wakeup) {
+    expect wakeup.outcome == :applied
+    tasks.push(wakeup.task)
+  }
+
   tasks
 }
