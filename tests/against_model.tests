@@ -1,0 +1,161 @@
+// Makes the same random calls on the facility and on the model, and compares all that they show.
+
+import random
+import semset { Facility, Op, SetId, TaskId }
+import ./model { Action, Model, Request, Step }
+
+// Small numbers make lists alike, so that they share queues. Larger ones make the wait lists deep.
+data Shape { tasks: Int, sets: Int, counters: Int, max_amount: Int, max_steps: Int }
+
+type Trial {
+  shape: Shape,
+  rng: random.Rng,
+  facility: Facility = Facility.new(),
+  model: Model = Model {},
+
+  // Every id so far, by the model's number for it.
+  task_ids: List<TaskId> = [],
+  set_ids: List<SetId> = [],
+  living: List<Int> = [],
+  lists_woken: Int = 0,
+  longest_cascade: Int = 0,
+}
+
+fn run_trial(shape: Shape, seed: u64, calls: Int) -> Trial {
+  var trial = Trial { shape, rng: random.new(seed) }
+  for _ in 0..shape.sets { trial.create_set() }
+  for _ in 0..shape.tasks { trial.spawn() }
+  for _ in 0..calls {
+    trial.make_random_call()
+    trial.expect_same_state()
+  }
+
+  trial
+}
+
+fn Trial.make_random_call(edit self) {
+  task = @living[@rng.below(@living.size)]
+  set = @model.sets.key_at(@rng.below(@model.sets.size))
+  wakeups_before = @model.wakeups.size
+  match @rng.below(200) {
+    0 => @replace_set(set)
+    1..=14 => @replace_task(task)
+    15..=24 => @cancel_wait(task)
+    25..=64 => @collect_wakeups()
+    else => @submit(task, set)
+  }
+
+  @longest_cascade = max(@longest_cascade, @model.wakeups.count(((_, ran)) => ran) - wakeups_before)
+}
+
+fn Trial.create_set(edit self) {
+  values = List.filled_by(@shape.counters, _ => @rng.below(@shape.max_amount + 1))
+  @model.sets[@set_ids.size] = values
+  @set_ids.push(@facility.create_set(values.map(value => semset.Amount(value))))
+}
+
+fn Trial.spawn(edit self) {
+  @living.push(@task_ids.size)
+  @task_ids.push(@facility.spawn())
+}
+
+fn Trial.replace_set(edit self, set: Int) {
+  @facility.remove_set(@set_ids[set])
+  @model.remove_set(set)
+  @create_set()
+}
+
+fn Trial.replace_task(edit self, task: Int) {
+  @facility.kill(@task_ids[task])
+  @model.kill(task)
+  @living.retain(other => other != task)
+  @spawn()
+  expect @facility.kill(@task_ids[task]) fails :no_such_task
+}
+
+fn Trial.cancel_wait(edit self, task: Int) {
+  expect @facility.cancel_wait(@task_ids[task]) == @model.is_asleep(task)
+  @model.cancel_wait(task)
+}
+
+fn Trial.collect_wakeups(edit self) {
+  for (task, is_applied) in replace(edit @model.wakeups, []) {
+    outcome: semset.Outcome = if is_applied { :applied } else { :set_removed }
+    expect @facility.next_wakeup() == semset.Wakeup { task: @task_ids[task], outcome }
+    @lists_woken += Int(is_applied)
+  }
+
+  expect @facility.next_wakeup() is none
+}
+
+fn Trial.submit(edit self, task: Int, set: Int) {
+  steps = List.filled_by(1 + @rng.below(@shape.max_steps), _ => @random_step())
+  ops = steps.map(to_op)
+  request = Request { task, set, steps }
+  (task_id, set_id) = (@task_ids[task], @set_ids[set])
+
+  if @model.is_asleep(task) or @model.wakeups.any(((woken, _)) => woken == task) {
+    expect @facility.submit(task_id, set_id, ops) fails :still_waiting
+  } else if @rng.below(8) == 0 {
+    expect @facility.try_submit(task_id, set_id, ops) == @model.try_submit(request)
+  } else if @model.try_submit(request) {
+    expect @facility.submit(task_id, set_id, ops) == :applied
+  } else {
+    expect @facility.submit(task_id, set_id, ops) == :asleep
+    @model.waiting.push(request)
+  }
+}
+
+// Subtractions outnumber additions, which keeps the counters low and many tasks asleep.
+fn Trial.random_step(edit self) -> Step {
+  amount = if @rng.below(20) == 0 { 0 } else { 1 + @rng.below(@shape.max_amount) }
+  action: Action = match @rng.below(12) {
+    0..=3 => :add(amount)
+    4..=9 => :subtract(amount)
+    else => :wait_for_zero
+  }
+
+  Step { counter: @rng.below(@shape.counters), action, has_undo: @rng.below(3) == 0 }
+}
+
+fn to_op(step: Step) -> Op {
+  op = match step.action {
+    :add(amount) => Op.add(step.counter, amount)
+    :subtract(amount) => Op.subtract(step.counter, amount)
+    :wait_for_zero => Op.wait_for_zero(step.counter)
+  }
+
+  if step.has_undo { op.with_undo() } else { op }
+}
+
+fn Trial.expect_same_state(self) {
+  for set, values in @model.sets {
+    expect @facility.values(@set_ids[set]).map(value => Int(value)) == values
+  }
+
+  asleep = Set.of(@model.waiting.map(request => request.task))
+  for task in @living {
+    expect @facility.is_asleep(@task_ids[task]) == asleep.has(task)
+  }
+
+  for (task, set, counter), adjustment in @model.adjustments {
+    expect @facility.adjustment(@task_ids[task], @set_ids[set], counter) == adjustment
+  }
+}
+
+test "tasks with similar lists behave as in the model" (seed: u64) {
+  _ = run_trial(Shape { tasks: 20, sets: 1, counters: 2, max_amount: 1, max_steps: 3 }, seed, 300)
+}
+
+test "tasks that use several sets behave as in the model" (seed: u64) {
+  _ = run_trial(Shape { tasks: 20, sets: 3, counters: 3, max_amount: 3, max_steps: 4 }, seed, 300)
+}
+
+test "a crowd behaves as in the model through a long run" {
+  counters = each(1, 4)
+  max_amount = each(2, 40)
+  trial = run_trial(Shape { tasks: 200, sets: 1, counters, max_amount, max_steps: 4 }, 7, 5000)
+
+  // A run in which little woke would show little.
+  expect trial.lists_woken >= 200 and trial.longest_cascade >= 4
+}
