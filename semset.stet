@@ -6,8 +6,8 @@
 
 pub module
 
-import idmap { Id, IdMap }
 import ./counter_set { CounterSet }
+import ./id_table { Id, IdTable }
 import ./operations
 import ./sleepers { Sleepers }
 import ./task_record { Task }
@@ -47,8 +47,8 @@ pub type Outcome = applied | set_removed
 pub data Wakeup { task: TaskId, outcome: Outcome }
 
 pub type Facility {
-  sets: IdMap<CounterSet> = IdMap.new(),
-  tasks: IdMap<Task> = IdMap.new(),
+  sets: IdTable<CounterSet> = IdTable.new(),
+  tasks: IdTable<Task> = IdTable.new(),
   sleepers: Sleepers = Sleepers.new(),
   wakeups: Deque<Wakeup> = Deque(),
 }

@@ -6,9 +6,9 @@
 // comes to be met, either the queue's first sleeper can proceed, or the queue moves on to watch
 // another.
 
-import idmap { Id, IdMap }
 import ./conditions { Condition, Direction, Gauge, Translator, fingerprint }
 import ./counter_set { CounterSet }
+import ./id_table { Id, IdTable }
 import ./operations { Op, Value }
 import ./pool { Pool }
 import ./task_record { Task }
@@ -175,7 +175,7 @@ fn Sleepers.notice(edit self, counters: CounterSet, gauge: Gauge) {
 
 // Returns the oldest sleeper whose list can proceed. The caller has to apply that list, remove the
 // sleeper, notice the changes, and call again until there's none.
-pub fn Sleepers.next_ready(edit self, edit sets: IdMap<CounterSet>) -> Ready? {
+pub fn Sleepers.next_ready(edit self, edit sets: IdTable<CounterSet>) -> Ready? {
   while @candidates.pop(is_older) is some(candidate) {
     edit queue = @queues.at(candidate.entry)
     queue.is_candidate = false

@@ -1,7 +1,7 @@
 // What the facility keeps for each living task.
 
-import idmap { Id }
 import ./counter_set { CounterSet }
+import ./id_table { Id }
 import ./operations { Op }
 import ./sleepers { SleeperId }
 import ./undo { UndoLog }

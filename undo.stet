@@ -1,7 +1,7 @@
 // What has to be put back when a task dies.
 
-import idmap { Id, IdMap }
 import ./counter_set { CounterSet }
+import ./id_table { Id, IdTable }
 import ./operations { Op, Value }
 
 const min_sweep_size = 16
@@ -16,7 +16,7 @@ pub type UndoLog {
 pub fn UndoLog.new() -> UndoLog { UndoLog {} }
 
 // Records the reverse of each operation that asks for undo, in a list that has taken effect.
-pub fn UndoLog.record(edit self, set: Id<CounterSet>, ops: [Op], sets: IdMap<CounterSet>) {
+pub fn UndoLog.record(edit self, set: Id<CounterSet>, ops: [Op], sets: IdTable<CounterSet>) {
   for op in ops {
     if not op.has_undo { continue }
     edit adjustment = @adjustments.get_or_insert((set, op.counter), 0)
@@ -29,7 +29,7 @@ pub fn UndoLog.record(edit self, set: Id<CounterSet>, ops: [Op], sets: IdMap<Cou
 
 // Drops the adjustments for sets that have been removed. Doing that each time the log has doubled
 // costs little, and saves a set from having to know who has adjustments for it.
-fn UndoLog.sweep(edit self, sets: IdMap<CounterSet>) {
+fn UndoLog.sweep(edit self, sets: IdTable<CounterSet>) {
   @adjustments.retain(((set, _), _) => sets.has(set))
   @sweep_size = max(2 * @adjustments.size, min_sweep_size)
 }

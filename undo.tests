@@ -49,7 +49,7 @@ test "a list that was turned down records nothing" {
 }
 
 test "giving back what was taken leaves nothing in the log" {
-  var sets = IdMap<CounterSet>.new(), log = UndoLog.new()
+  var sets = IdTable<CounterSet>.new(), log = UndoLog.new()
   set = sets.add(CounterSet.new([1]))
   log.record(set, [Op.subtract(0).with_undo(), Op.wait_for_zero(0).with_undo()], sets)
   log.record(set, [Op.add(0).with_undo()], sets)
@@ -57,7 +57,7 @@ test "giving back what was taken leaves nothing in the log" {
 }
 
 test "a long-lived task's log drops removed sets, and keeps the rest" {
-  var sets = IdMap<CounterSet>.new(), log = UndoLog.new()
+  var sets = IdTable<CounterSet>.new(), log = UndoLog.new()
   kept = sets.add(CounterSet.new([0]))
   log.record(kept, [Op.add(0, 7).with_undo()], sets)
   for _ in 0..1000 {

@@ -1,0 +1,49 @@
+// Values that come and go, each under an id that's never given out again.
+//
+// This does the job of std's IdMap. A development build tests that map's whole contract on each
+// `add` and `remove`, which would make every spawn and death take time in proportion to the number
+// of tasks.
+
+// A slot that reaches this generation is retired, since starting again would revive its old ids.
+const last_generation: u32 = 0xffff_ffff
+
+pub type Id<T> { index: u32, generation: u32 }
+
+Id is Equal
+
+type Slot<T: Owned> { generation: u32, value: T? }
+
+pub type IdTable<T: Owned> { slots: List<Slot<T>> = [], vacant: List<u32> = [] }
+
+pub fn IdTable.new() -> IdTable<T> { IdTable {} }
+
+pub fn IdTable.add(edit self, take value: T) -> Id<T> {
+  if @vacant.pop() is some(index) {
+    @slots[index].value = value
+    return Id { index, generation: @slots[index].generation }
+  }
+
+  @slots.push(Slot { generation: 0, value })
+  Id { index: u32(@slots.size - 1), generation: 0 }
+}
+
+pub fn IdTable.get(self, id: Id<T>) -> edit T? {
+  edit slot = try @slots.get(id.index)
+  if slot.generation == id.generation { try slot.value } else { none }
+}
+
+// For an id whose value is known to be there.
+pub fn IdTable.at(self, id: Id<T>) -> edit T { @get(id) else panic("the id is still in use") }
+
+pub fn IdTable.has(self, id: Id<T>) -> Bool { @get(id) is not none }
+
+pub fn IdTable.remove(edit self, id: Id<T>) -> T? {
+  claim (result is not none) == (old self).has(id)
+  claim not @has(id)
+
+  if not @has(id) { return none }
+  edit slot = @slots[id.index]
+  slot.generation += 1
+  if slot.generation < last_generation { @vacant.push(id.index) }
+  slot.value.take()
+}

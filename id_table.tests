@@ -1,0 +1,21 @@
+test "a removed value's id doesn't find the value that takes its slot" {
+  var table = IdTable<Text>.new()
+  kept = table.add("kept")
+  removed = table.add("removed")
+  expect table.remove(removed) == "removed"
+  added = table.add("added")
+
+  expect added.index == removed.index
+  expect not table.has(removed) and table.remove(removed) is none
+  expect table.at(kept) == "kept" and table.at(added) == "added"
+}
+
+test "a slot is retired before its generation can wrap around" {
+  var table = IdTable<Int> {
+    slots: [Slot { generation: last_generation - 1, value: none }],
+    vacant: [0],
+  }
+
+  expect table.remove(table.add(1)) == 1
+  expect table.add(2).index == 1
+}

@@ -1,0 +1,167 @@
+// Times each kind of work with a few sleepers and with very many, and fails if the crowd makes it
+// much slower. It's also the package's benchmark.
+
+import semset { Facility, Op, SetId, TaskId }
+
+const crowd_sizes = [100, 10_000, 100_000]
+const rounds = 200_000
+
+// Visiting every sleeper would be about a thousand times slower. This leaves room for cache misses
+// and for a busy machine.
+const max_slowdown = 50.0
+
+table Work      | title: Str {
+  bystanders    | "take and release, past sleepers that need more"
+  with_undo     | "the same, with undo"
+  hand_over     | "pass a lock to its oldest sleeper, and queue again"
+  mixed_amounts | "the same, when each sleeper takes its own amount"
+  near_misses   | "open and close two counters that all need together"
+  cascade       | "sleep, then wake in a cascade through all of them"
+  deaths        | "die holding a lock, and queue a new task"
+  long_list     | "wait for one counter of a list that has them all"
+}
+
+fn check(is_right: Bool) {
+  if not is_right { panic("the facility gave a wrong answer") }
+}
+
+// One set, and a task that's never put to sleep.
+type Rig { facility: Facility, set: SetId, driver: TaskId }
+
+fn Rig.new(counter_count: Size) -> Rig {
+  var facility = Facility.new()
+  set = facility.create_set(List.filled(counter_count, 0))
+  driver = facility.spawn()
+  Rig { facility, set, driver }
+}
+
+fn Rig.run(edit self, ops: [Op]) { check(@facility.submit(@driver, @set, ops) == :applied) }
+
+fn Rig.sleep(edit self, task: TaskId, ops: [Op]) {
+  check(@facility.submit(task, @set, ops) == :asleep)
+}
+
+fn Rig.add_sleeper(edit self, ops: [Op]) -> TaskId {
+  task = @facility.spawn()
+  @sleep(task, ops)
+  task
+}
+
+fn Rig.check_woken(edit self, task: TaskId?) { check(@facility.next_wakeup()?.task == task) }
+
+// Returns the nanoseconds for each round, where one call of `step` does `batch` rounds.
+fn time_rounds(batch: Int, step: fn(Int) fails semset.Refusal) -> F64 {
+  steps = rounds / batch
+  start = Clock.monotonic()
+  for number in 0..steps { step(number) }
+  (Clock.monotonic() - start).float_seconds() * 1e9 / F64(steps * batch)
+}
+
+fn bystanders(crowd: Size, has_undo: Bool) -> F64 {
+  var rig = Rig.new(1)
+  for n in 0..crowd { _ = rig.add_sleeper([Op.subtract(0, 2 + n)]) }
+  rig.run([Op.add(0)])
+  acquire = if has_undo { Op.subtract(0).with_undo() } else { Op.subtract(0) }
+  release = if has_undo { Op.add(0).with_undo() } else { Op.add(0) }
+  time_rounds(1, _ => {
+    rig.run([acquire])
+    rig.run([release])
+    rig.check_woken(none)
+  })
+}
+
+fn hand_over(crowd: Size, amount_of: fn(Int) -> semset.Amount) -> F64 {
+  var rig = Rig.new(1)
+  waiting = List.filled_by(crowd, n => rig.add_sleeper([Op.subtract(0, amount_of(n))]))
+  time_rounds(1, round => {
+    n = round % crowd
+    rig.run([Op.add(0, amount_of(n))])
+    rig.check_woken(waiting[n])
+    rig.sleep(waiting[n], [Op.subtract(0, amount_of(n))])
+  })
+}
+
+fn near_misses(crowd: Size) -> F64 {
+  var rig = Rig.new(3)
+  for _ in 0..crowd {
+    _ = rig.add_sleeper([Op.subtract(0), Op.subtract(1), Op.wait_for_zero(2)])
+  }
+
+  time_rounds(1, round => {
+    rig.run([Op.add(round % 2)])
+    rig.run([Op.subtract(round % 2)])
+    rig.check_woken(none)
+  })
+}
+
+// The youngest goes first, and each frees the one before it.
+fn cascade(crowd: Size) -> F64 {
+  var rig = Rig.new(crowd + 1)
+  chain = List.filled_by(crowd, _ => rig.facility.spawn())
+  time_rounds(crowd, _ => {
+    for n, task in chain { rig.sleep(task, [Op.subtract(n + 1), Op.add(n)]) }
+    rig.run([Op.add(crowd)])
+    for task in reverse chain { rig.check_woken(task) }
+  })
+}
+
+fn deaths(crowd: Size) -> F64 {
+  var rig = Rig.new(1), holder = rig.driver
+  rig.run([Op.add(0), Op.subtract(0).with_undo()])
+  lock = [Op.subtract(0).with_undo()]
+  var waiting = List.filled_by(crowd, _ => rig.add_sleeper(lock))
+  time_rounds(1, round => {
+    rig.facility.kill(holder)
+    holder = waiting[round % crowd]
+    rig.check_woken(holder)
+    waiting[round % crowd] = rig.add_sleeper(lock)
+  })
+}
+
+// Here the crowd is of counters, and there's one sleeper.
+fn long_list(crowd: Size) -> F64 {
+  var rig = Rig.new(crowd)
+  task = rig.facility.spawn()
+  ops = List.filled_by(crowd, n => Op.subtract(n))
+  time_rounds(crowd, _ => {
+    rig.sleep(task, ops)
+    for n in 0..crowd { rig.run([Op.add(n)]) }
+    rig.check_woken(task)
+  })
+}
+
+fn time_work(work: Work, crowd: Size) -> F64 {
+  match work {
+    :bystanders => bystanders(crowd, false)
+    :with_undo => bystanders(crowd, true)
+    :hand_over => hand_over(crowd, _ => 1)
+    :mixed_amounts => hand_over(crowd, n => 1 + n * 7919 % crowd)
+    :near_misses => near_misses(crowd)
+    :cascade => cascade(crowd)
+    :deaths => deaths(crowd)
+    :long_list => long_list(crowd)
+  }
+}
+
+fn print_row(title: Str, cells: [Text]) {
+  Console.print(title.pad_end(52) + cells.map(cell => cell.pad_start(9)).join(""))
+}
+
+fn main() -> u8 {
+  var status: u8 = 0
+  print_row("Nanoseconds a round, with a crowd of", crowd_sizes.map(size => size.with_commas()))
+  for work in Work.all {
+    // The best of three leaves out a moment when the machine was busy.
+    times = crowd_sizes.map(size => {
+      min(time_work(work, size), min(time_work(work, size), time_work(work, size)))
+    })
+
+    print_row(work.title, times.map(time => time.to_fixed(0)))
+    if times.any(time => time > max_slowdown * times[0]) {
+      Log.line("a crowd slows this down too much: {work.title}")
+      status = 1
+    }
+  }
+
+  status
+}
