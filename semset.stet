@@ -104,7 +104,7 @@ pub fn Facility.try_submit(edit self, task: TaskId, set: SetId, ops: [Op]) -> Bo
   if not operations.apply(edit counters.values, ops) { return false }
   for op in ops { @sleepers.notice_change(counters, op.counter, op.change) }
   caller.undo_log.record(set.id, ops, @sets)
-  @run_cascade()
+  if @sleepers.has_candidates() { @run_cascade() }
   true
 }
 

@@ -161,7 +161,9 @@ pub fn Sleepers.remove_all(edit self, edit counters: CounterSet) -> List<Id<Task
 // Has to be called whenever a counter changes.
 pub inline fn Sleepers.notice_change(edit self, counters: CounterSet, counter: Int, change: i128) {
   gauge = Gauge { counter, direction: if change > 0 { :up } else { :down } }
-  if change != 0 and not counters.wait_list(gauge).is_empty() { @notice(counters, gauge) }
+  if @forest.has_met(counters.wait_list(gauge), gauge.level(counters.values)) {
+    @notice(counters, gauge)
+  }
 }
 
 // Makes a candidate of the oldest queue in one wait list whose watched condition is met.
@@ -172,6 +174,8 @@ fn Sleepers.notice(edit self, counters: CounterSet, gauge: Gauge) {
   queue.is_candidate = true
   @candidates.push(oldest, is_older)
 }
+
+pub fn Sleepers.has_candidates(self) -> Bool { not @candidates.is_empty() }
 
 // Returns the oldest sleeper whose list can proceed. The caller has to apply that list, remove the
 // sleeper, notice the changes, and call again until there's none.

@@ -16,14 +16,16 @@ pub type UndoLog {
 pub fn UndoLog.new() -> UndoLog { UndoLog {} }
 
 // Records the reverse of each operation that asks for undo, in a list that has taken effect.
-pub fn UndoLog.record(edit self, set: Id<CounterSet>, ops: [Op], sets: IdTable<CounterSet>) {
+pub inline fn UndoLog.record(edit self, set: Id<CounterSet>, ops: [Op], sets: IdTable<CounterSet>) {
   for op in ops {
-    if not op.has_undo { continue }
-    edit adjustment = @adjustments.get_or_insert((set, op.counter), 0)
-    adjustment -= op.change
-    if adjustment == 0 { @adjustments.swap_remove((set, op.counter)) }
+    if op.has_undo { @record_one(set, op, sets) }
   }
+}
 
+fn UndoLog.record_one(edit self, set: Id<CounterSet>, op: Op, sets: IdTable<CounterSet>) {
+  edit adjustment = @adjustments.get_or_insert((set, op.counter), 0)
+  adjustment -= op.change
+  if adjustment == 0 { @adjustments.swap_remove((set, op.counter)) }
   if @adjustments.size >= @sweep_size { @sweep(sets) }
 }
 

@@ -28,8 +28,8 @@ type Node {
   right: Entry = nil,
 }
 
-// A list is only its root, so an idle counter costs a few bytes.
-pub type WaitList { root: Entry = nil }
+// The leftmost entry is the one that needs least.
+pub type WaitList { root: Entry = nil, leftmost: Entry = nil }
 
 // The nodes of all the lists.
 pub type Forest { nodes: List<Node> = [Node {}] }
@@ -44,8 +44,19 @@ pub fn Forest.oldest(self, list: WaitList) -> Entry? {
   if list.is_empty() { none } else { @nodes[list.root].oldest.entry }
 }
 
+// Whether any entry's need is at most `level`, in constant time.
+pub fn Forest.has_met(self, list: WaitList, level: i128) -> Bool {
+  not list.is_empty() and @nodes[list.leftmost].key.need <= level
+}
+
 // Returns the oldest entry whose need is at most `level`.
 pub fn Forest.oldest_met(self, list: WaitList, level: i128) -> Ticketed? {
+  if not @has_met(list, level) { return none }
+
+  // Often the oldest of all is met, and there's no need to search.
+  oldest = @nodes[list.root].oldest
+  if @nodes[oldest.entry].key.need <= level { return oldest }
+
   var best = @nodes[nil].oldest, at = list.root
   while at != nil {
     node = @nodes[at]
@@ -58,7 +69,7 @@ pub fn Forest.oldest_met(self, list: WaitList, level: i128) -> Ticketed? {
     at = node.right
   }
 
-  if best.entry == nil { none } else { best }
+  best
 }
 
 // Returns one of the entries that have this key.
@@ -88,9 +99,10 @@ pub fn Forest.insert(edit self, edit list: WaitList, entry: Entry, key: SortKey,
   @nodes.grow_to(Int(entry) + 1, Node {})
   @nodes[entry] = Node { key, ticket, oldest: own, parent }
   if parent == nil {
-    list.root = entry
+    list = WaitList { root: entry, leftmost: entry }
   } else if key.is_before(@nodes[parent].key) {
     @nodes[parent].left = entry
+    if parent == list.leftmost { list.leftmost = entry }
   } else {
     @nodes[parent].right = entry
   }
@@ -102,6 +114,8 @@ pub fn Forest.insert(edit self, edit list: WaitList, entry: Entry, key: SortKey,
 
 // The entry has to be in this list.
 pub fn Forest.remove(edit self, edit list: WaitList, entry: Entry) {
+  if entry == list.leftmost { list.leftmost = @after_leftmost(entry) }
+
   loop {
     Node { parent, left, right, .. } = @nodes[entry]
     if left == nil or right == nil {
@@ -117,6 +131,13 @@ pub fn Forest.remove(edit self, edit list: WaitList, entry: Entry) {
 pub fn Forest.set_ticket(edit self, entry: Entry, ticket: Int) {
   @nodes[entry].ticket = ticket
   @refresh_from(entry)
+}
+
+fn Forest.after_leftmost(self, leftmost: Entry) -> Entry {
+  var at = @nodes[leftmost].right
+  if at == nil { return @nodes[leftmost].parent }
+  while @nodes[at].left != nil { at = @nodes[at].left }
+  at
 }
 
 // Swaps an entry with its parent, keeping the order of the keys.

@@ -45,11 +45,13 @@ test "a wait list agrees with a plain list that's searched in full" (seed: u64) 
 
     entries = forest.checked_entries(list.root, nil)
     expect entries.sorted() == rows.map(row => row.entry).sorted()
+    expect list.leftmost == (entries.first() else nil)
     expect list.is_empty() == rows.is_empty()
     expect forest.oldest(list) == rows.min_by(row => row.ticket)?.entry
 
     level = rng.below(11) - 5
     met = rows.filter(row => row.key.need <= level)
+    expect forest.has_met(list, level) == (met.size > 0)
     expect forest.oldest_met(list, level)?.entry == met.min_by(row => row.ticket)?.entry
 
     sought = SortKey { need: level, tag: 0 }
