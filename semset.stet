@@ -75,6 +75,8 @@ pub fn Facility.values(self, set: SetId) -> [Value] fails Refusal {
 
 pub fn Facility.spawn(edit self) -> TaskId { TaskId { id: @tasks.add(Task {}) } }
 
+pub fn Facility.is_alive(self, task: TaskId) -> Bool { @tasks.has(task.id) }
+
 // Whether the task is alive, and has a list that's still held back.
 pub fn Facility.is_asleep(self, task: TaskId) -> Bool {
   @tasks.get(task.id) is some(found) and found.state is :asleep(_, _)
@@ -94,6 +96,13 @@ pub fn Facility.submit(edit self, task: TaskId, set: SetId, ops: [Op]) -> Progre
 // Applies the whole list if it can proceed now. If it can't, this changes nothing and returns
 // false.
 pub fn Facility.try_submit(edit self, task: TaskId, set: SetId, ops: [Op]) -> Bool fails Refusal {
+  claim if succeeds {
+    result == operations.can_proceed((old self).values(set), ops)
+  }
+
+  claim if fails { identical(self, old self) }
+  claim if succeeds and not result { @values(set) == (old self).values(set) }
+
   edit caller = @tasks.get(task.id) else fail :no_such_task
   if caller.state is not :running { fail :still_waiting }
   edit counters = @sets.get(set.id) else fail :no_such_set
@@ -141,6 +150,10 @@ pub fn Facility.adjustment(self, task: TaskId, set: SetId, counter: Int) -> i128
 // Ends a task, and drops any list that it was waiting on. All of its adjustments are applied before
 // any sleeper proceeds.
 pub fn Facility.kill(edit self, task: TaskId) fails Refusal {
+  claim fails == not (old self).is_alive(task)
+  claim not @is_alive(task)
+  claim if fails { identical(self, old self) }
+
   dead = @tasks.remove(task.id) else fail :no_such_task
   if dead.state is :asleep(set, sleeper) { @sleepers.remove(edit @sets.at(set), sleeper) }
   for (set, counter), adjustment in dead.undo_log.adjustments {

@@ -95,3 +95,28 @@ test "all of a dead task's adjustments are applied before anyone wakes" {
   facility.kill(holder)
   expect woken(edit facility) == [older]
 }
+
+test "needs and adjustments may be larger than any one amount" {
+  var facility = Facility.new()
+  set = facility.create_set([0])
+  most = Int.max_value()
+  task = sleeper(edit facility, set, List.filled(3, Op.subtract(0, most).with_undo()))
+  _ = runner(edit facility, set, [Op.add(0, most), Op.add(0, most), Op.add(0, most - 1)])
+  expect facility.is_asleep(task)
+
+  _ = runner(edit facility, set, [Op.add(0), Op.add(0, most)])
+  expect woken(edit facility) == [task]
+  facility.kill(task)
+  expect facility.values(set) == [i128(most) * 4]
+}
+
+test "a list that can never proceed sleeps without holding anyone up" {
+  var facility = Facility.new()
+  set = facility.create_set([0])
+  hopeless = sleeper(edit facility, set, [Op.add(0), Op.wait_for_zero(0)])
+  _ = runner(edit facility, set, [Op.add(0)])
+  watcher = sleeper(edit facility, set, [Op.wait_for_zero(0)])
+
+  _ = runner(edit facility, set, [Op.subtract(0)])
+  expect woken(edit facility) == [watcher] and facility.is_asleep(hopeless)
+}
