@@ -12,4 +12,14 @@
 3. I'm never left asleep when my whole list could proceed.
 4. Among the waiting lists that can proceed, the oldest goes first.
 5. When my task dies, its recorded adjustments are applied exactly once, stopping at zero, and a list that it was waiting on never takes effect.
-6. A simple operation stays quick when thousands of tasks are asleep.
+6. A simple operation stays quick when thousands of tasks are asleep, apart from the slow case that README.md describes.
+
+## Other rules
+- A list's age counts from when it was submitted, across all sets. A task that cancels and submits again goes to the back.
+- Nobody sees the values in the middle of a list, or between one dead task's adjustments.
+- A task's adjustments for a counter are netted first, and only the result stops at zero.
+- An empty list, and an addition or subtraction of 0, proceed at once. A negative amount or starting value is the caller's bug, and panics.
+- A list that could never proceed, such as "add 1, then wait for zero", sleeps like any other.
+- A counter has no maximum that a program could reach.
+- Wakeups come in the order that the waits ended. A task that dies before its wakeup is collected gets none, though its list has taken effect.
+- Removing a set forgets the adjustments for it.
