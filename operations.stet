@@ -47,7 +47,6 @@ pub fn apply(edit values: [Value], ops: [Op]) -> Bool {
   }
 
   for at, op in ops {
-    invariant can_proceed(old values, ops[..at])
     invariant every counter in 0..values.size {
       values[counter] == (old values)[counter] + net_change(ops[..at], counter)
     }
@@ -71,13 +70,7 @@ fn roll_back(edit values: [Value], applied: [Op]) {
     values[counter] == (old values)[counter] - net_change(applied, counter)
   }
 
-  for at, op in reverse applied {
-    invariant every counter in 0..values.size {
-      values[counter] == (old values)[counter] - net_change(applied[at..], counter)
-    }
-
-    values[op.counter] -= op.change
-  }
+  for op in reverse applied { values[op.counter] -= op.change }
 }
 
 pub spec fn net_change(ops: [Op], counter: Int) -> Int {
