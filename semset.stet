@@ -10,8 +10,8 @@ import ./counter_set { CounterSet }
 import ./id_table { Id, IdTable }
 import ./operations
 import ./sleepers { Sleepers }
-import ./task_record { Task }
-import ./undo
+import ./task_table { Chain, Slot, State, TaskTable }
+import ./undo { UndoLogs }
 
 pub type Op = operations.Op
 pub type Amount = operations.Amount
@@ -19,7 +19,7 @@ pub type Value = operations.Value
 
 // An id is never given out twice, but it only means something to the Facility that made it.
 pub type SetId { id: Id<CounterSet> }
-pub type TaskId { id: Id<Task> }
+pub type TaskId { key: task_table.Key }
 
 SetId is Equal
 TaskId is Equal
@@ -48,9 +48,10 @@ pub data Wakeup { task: TaskId, outcome: Outcome }
 
 pub type Facility {
   sets: IdTable<CounterSet> = IdTable.new(),
-  tasks: IdTable<Task> = IdTable.new(),
+  tasks: TaskTable = TaskTable.new(),
+  undo_logs: UndoLogs = UndoLogs.new(),
   sleepers: Sleepers = Sleepers.new(),
-  wakeups: Deque<Wakeup> = Deque(),
+  wakeups: Chain = Chain.new(),
 }
 
 pub fn Facility.new() -> Facility { Facility {} }
@@ -73,38 +74,36 @@ pub fn Facility.values(self, set: SetId) -> [Value] fails Refusal {
   counters.values
 }
 
-pub fn Facility.spawn(edit self) -> TaskId { TaskId { id: @tasks.add(Task {}) } }
+pub fn Facility.spawn(edit self) -> TaskId { TaskId { key: @tasks.add() } }
 
-pub fn Facility.is_alive(self, task: TaskId) -> Bool { @tasks.has(task.id) }
+pub fn Facility.is_alive(self, task: TaskId) -> Bool { @tasks.has(task.key) }
 
 // Whether the task is alive, and has a list that's still held back.
-pub fn Facility.is_asleep(self, task: TaskId) -> Bool {
-  @tasks.get(task.id) is some(found) and found.state is :asleep(_, _)
-}
+pub fn Facility.is_asleep(self, task: TaskId) -> Bool { @tasks.is_in(task.key, :queued) }
 
 // Applies the whole list if it can proceed now, and otherwise puts the task to sleep until it can.
 pub fn Facility.submit(edit self, task: TaskId, set: SetId, ops: [Op]) -> Progress fails Refusal {
   if @try_submit(task, set, ops) { return :applied }
 
-  edit caller = @tasks.at(task.id)
-  caller.pending.clear()
-  caller.pending.extend(ops)
-  caller.state = :asleep(set.id, @sleepers.add(task.id, set.id, edit @sets.at(set.id), ops))
+  sleeper = @sleepers.add(task.key.slot, set.id, edit @sets.at(set.id), ops)
+  @tasks.at(task.key.slot).set_queued(sleeper)
   :asleep
 }
 
 // Applies the whole list if it can proceed now. If it can't, this changes nothing and returns
 // false.
 pub fn Facility.try_submit(edit self, task: TaskId, set: SetId, ops: [Op]) -> Bool fails Refusal {
-  claim if succeeds {
+  tested claim if succeeds {
     result == operations.can_proceed((old self).values(set), ops)
   }
 
-  claim if fails { identical(self, old self) }
-  claim if succeeds and not result { @values(set) == (old self).values(set) }
+  tested claim if fails { identical(self, old self) }
+  tested claim if succeeds and not result { @values(set) == (old self).values(set) }
 
-  edit caller = @tasks.get(task.id) else fail :no_such_task
-  if caller.state is not :running { fail :still_waiting }
+  if not @tasks.is_in(task.key, :running) {
+    fail if @is_alive(task) { Refusal.still_waiting } else { Refusal.no_such_task }
+  }
+
   edit counters = @sets.get(set.id) else fail :no_such_set
   for op in ops {
     if not 0 <= op.counter < counters.values.size { fail :no_such_counter(op.counter) }
@@ -112,7 +111,7 @@ pub fn Facility.try_submit(edit self, task: TaskId, set: SetId, ops: [Op]) -> Bo
 
   if not operations.apply(edit counters.values, ops) { return false }
   for op in ops { @sleepers.notice_change(counters, op.counter, op.change) }
-  caller.undo_log.record(set.id, ops, @sets)
+  @undo_logs.record(task.key.slot, set.id, ops, @sets)
   if @sleepers.has_candidates() { @run_cascade() }
   true
 }
@@ -121,42 +120,55 @@ pub fn Facility.try_submit(edit self, task: TaskId, set: SetId, ops: [Op]) -> Bo
 // again at once, and gets no wakeup. Returns false if it wasn't asleep, in which case a wakeup that
 // it's due still comes.
 pub fn Facility.cancel_wait(edit self, task: TaskId) -> Bool fails Refusal {
-  edit waiter = @tasks.get(task.id) else fail :no_such_task
-  :asleep(set, sleeper) = waiter.state else return false
-  @sleepers.remove(edit @sets.at(set), sleeper)
-  waiter.state = :running
+  if not @is_alive(task) { fail :no_such_task }
+  if not @is_asleep(task) { return false }
+  @stop_waiting(task.key.slot)
   true
+}
+
+fn Facility.stop_waiting(edit self, slot: Slot) {
+  edit waiter = @tasks.at(slot)
+  @sleepers.remove(edit @sets.at(@sleepers.set_of(waiter.sleeper())), waiter.sleeper())
+  waiter.set_state(:running)
 }
 
 // Returns the next task to resume, in the order that their waits ended. A task that has died since
 // is left out.
 pub fn Facility.next_wakeup(edit self) -> Wakeup? {
-  while @wakeups.pop_front() is some(wakeup) {
-    edit task = @tasks.get(wakeup.task.id) else continue
-    task.state = :running
-    return wakeup
-  }
-
-  none
+  if @wakeups.is_empty() { return none }
+  slot = @wakeups.first
+  @tasks.unlink_first(edit @wakeups)
+  edit task = @tasks.at(slot)
+  outcome: Outcome = if task.is_in(:applied) { :applied } else { :set_removed }
+  task.set_state(:running)
+  Wakeup { task: TaskId { key: @tasks.key_at(slot) }, outcome }
 }
 
 // Returns what the task's death would add to a counter, before stopping at zero.
 pub fn Facility.adjustment(self, task: TaskId, set: SetId, counter: Int) -> i128 fails Refusal {
-  owner = @tasks.get(task.id) else fail :no_such_task
+  if not @is_alive(task) { fail :no_such_task }
   if not 0 <= counter < @values(set).size { fail :no_such_counter(counter) }
-  owner.undo_log.adjustments.get((set.id, counter)) else 0
+  @undo_logs.adjustment(task.key.slot, set.id, counter)
 }
 
 // Ends a task, and drops any list that it was waiting on. All of its adjustments are applied before
 // any sleeper proceeds.
 pub fn Facility.kill(edit self, task: TaskId) fails Refusal {
-  claim fails == not (old self).is_alive(task)
-  claim not @is_alive(task)
-  claim if fails { identical(self, old self) }
+  tested claim fails == not (old self).is_alive(task)
+  tested claim not @is_alive(task)
+  tested claim if fails { identical(self, old self) }
 
-  dead = @tasks.remove(task.id) else fail :no_such_task
-  if dead.state is :asleep(set, sleeper) { @sleepers.remove(edit @sets.at(set), sleeper) }
-  for (set, counter), adjustment in dead.undo_log.adjustments {
+  if not @is_alive(task) { fail :no_such_task }
+  slot = task.key.slot
+  if @is_asleep(task) {
+    @stop_waiting(slot)
+  } else if not @tasks.at(slot).is_in(:running) {
+    @tasks.unlink(edit @wakeups, slot)
+  }
+
+  log = @undo_logs.remove(slot)
+  @tasks.remove(task.key)
+  for (set, counter), adjustment in log.adjustments {
     edit counters = @sets.get(set) else continue  // The set has been removed.
     counters.values[counter] = undo.adjusted(counters.values[counter], adjustment)
     @sleepers.notice_change(counters, counter, adjustment)
@@ -168,20 +180,23 @@ pub fn Facility.kill(edit self, task: TaskId) fails Refusal {
 // Applies the oldest waiting list that can proceed, again and again until there's none.
 fn Facility.run_cascade(edit self) {
   while @sleepers.next_ready(edit @sets) is some(ready) {
-    edit task = @tasks.at(ready.task)
     edit counters = @sets.at(ready.set)
-    if not operations.apply(edit counters.values, task.pending) {
+    if not operations.apply(edit counters.values, @sleepers.ops_of(ready.sleeper)) {
       panic("a list whose conditions are met can proceed")
     }
 
     @sleepers.remove(edit counters, ready.sleeper)
-    for op in task.pending { @sleepers.notice_change(counters, op.counter, op.change) }
-    task.undo_log.record(ready.set, task.pending, @sets)
+    for at in 0..@sleepers.ops_of(ready.sleeper).size {
+      op = @sleepers.ops_of(ready.sleeper)[at]
+      @sleepers.notice_change(counters, op.counter, op.change)
+    }
+
+    @undo_logs.record(ready.task, ready.set, @sleepers.ops_of(ready.sleeper), @sets)
     @wake(ready.task, :applied)
   }
 }
 
-fn Facility.wake(edit self, task: Id<Task>, outcome: Outcome) {
-  @tasks.at(task).state = :woken
-  @wakeups.push_back(Wakeup { task: TaskId { id: task }, outcome })
+inline fn Facility.wake(edit self, slot: Slot, state: State) {
+  @tasks.at(slot).set_state(state)
+  @tasks.append(edit @wakeups, slot)
 }

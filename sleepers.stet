@@ -11,7 +11,7 @@ import ./counter_set { CounterSet }
 import ./id_table { Id, IdTable }
 import ./operations { Op, Value }
 import ./pool { Pool }
-import ./task_record { Task }
+import ./task_table { Slot }
 import ./wait_lists { Entry, Forest, SortKey, Ticketed }
 
 pub type SleeperId = u32
@@ -20,10 +20,11 @@ pub type SleeperId = u32
 const nobody: SleeperId = 0
 
 type Sleeper {
-  task: Id<Task>,
-  ticket: Int,
-  queue: Entry,
-  previous: SleeperId,
+  task: Slot = 0,
+  ops: List<Op> = [],
+  ticket: Int = 0,
+  queue: Entry = 0,
+  previous: SleeperId = nobody,
   next: SleeperId = nobody,
 }
 
@@ -51,14 +52,14 @@ pub type Sleepers {
   candidates: Heap<Ticketed> = Heap(),
 }
 
-pub data Ready { sleeper: SleeperId, task: Id<Task>, set: Id<CounterSet> }
+pub data Ready { sleeper: SleeperId, task: Slot, set: Id<CounterSet> }
 
 pub fn Sleepers.new() -> Sleepers { Sleepers {} }
 
 // Adds the youngest sleeper, whose list can't proceed now.
 pub fn Sleepers.add(
   edit self,
-  task: Id<Task>,
+  task: Slot,
   set: Id<CounterSet>,
   edit counters: CounterSet,
   ops: [Op],
@@ -70,13 +71,26 @@ pub fn Sleepers.add(
   entry = @matching_queue(counters, tag) else @open_queue(set, edit counters, tag, ticket)
 
   edit queue = @queues.at(entry)
-  sleeper = Sleeper { task, ticket, queue: entry, previous: queue.last }
-  id = @sleepers.acquire(() => sleeper)
-  @sleepers.at(id) = sleeper
+  id = @sleepers.acquire(() => Sleeper {})
+  edit sleeper = @sleepers.at(id)
+  sleeper.task = task
+  sleeper.ops.clear()
+  sleeper.ops.extend(ops)
+  sleeper.ticket = ticket
+  sleeper.queue = entry
+  sleeper.previous = queue.last
+  sleeper.next = nobody
   if queue.last == nobody { queue.first = id } else { @sleepers.at(queue.last).next = id }
   queue.last = id
   id
 }
+
+pub fn Sleepers.set_of(self, id: SleeperId) -> Id<CounterSet> {
+  @queues.at(@sleepers.at(id).queue).set
+}
+
+// A sleeper's list can still be read after it's removed, until the next one is added.
+pub fn Sleepers.ops_of(self, id: SleeperId) -> [Op] { @sleepers.at(id).ops }
 
 // Finds the queue for the conditions that were just translated. It can only be watching one that
 // isn't met. If a fingerprint collides this may miss it, and a second queue only costs time.
@@ -141,21 +155,21 @@ pub fn Sleepers.remove(edit self, edit counters: CounterSet, id: SleeperId) {
 }
 
 // Removes all of a set's sleepers, and returns their tasks, oldest first.
-pub fn Sleepers.remove_all(edit self, edit counters: CounterSet) -> List<Id<Task>> {
-  var removed = List<Sleeper>()
+pub fn Sleepers.remove_all(edit self, edit counters: CounterSet) -> List<Slot> {
+  var removed = List<(Int, Slot)>()
   for counter in 0..counters.values.size {
     for direction in Direction.all {
       gauge = Gauge { counter, direction }
       while @forest.oldest(counters.wait_list(gauge)) is some(entry) {
         id = @queues.at(entry).first
-        removed.push(@sleepers.at(id))
+        removed.push((@sleepers.at(id).ticket, @sleepers.at(id).task))
         @remove(edit counters, id)
       }
     }
   }
 
-  removed.sort_by_int(sleeper => sleeper.ticket)
-  removed.map(sleeper => sleeper.task)
+  removed.sort_by_int(((ticket, _)) => ticket)
+  removed.map(((_, task)) => task)
 }
 
 // Has to be called whenever a counter changes.

@@ -3,6 +3,7 @@
 import ./counter_set { CounterSet }
 import ./id_table { Id, IdTable }
 import ./operations { Op, Value }
+import ./task_table { Slot }
 
 const min_sweep_size = 16
 
@@ -13,13 +14,35 @@ pub type UndoLog {
   sweep_size: Int = min_sweep_size,
 }
 
-pub fn UndoLog.new() -> UndoLog { UndoLog {} }
+// The tasks' logs, by slot. It only reaches as far as the last task that has needed one.
+pub type UndoLogs { logs: List<UndoLog> = [] }
+
+pub fn UndoLogs.new() -> UndoLogs { UndoLogs {} }
 
 // Records the reverse of each operation that asks for undo, in a list that has taken effect.
-pub inline fn UndoLog.record(edit self, set: Id<CounterSet>, ops: [Op], sets: IdTable<CounterSet>) {
+pub inline fn UndoLogs.record(
+  edit self,
+  task: Slot,
+  set: Id<CounterSet>,
+  ops: [Op],
+  sets: IdTable<CounterSet>,
+) {
   for op in ops {
-    if op.has_undo { @record_one(set, op, sets) }
+    if op.has_undo {
+      @logs.grow_to(Int(task) + 1, UndoLog {})
+      @logs[task].record_one(set, op, sets)
+    }
   }
+}
+
+pub fn UndoLogs.adjustment(self, task: Slot, set: Id<CounterSet>, counter: Int) -> i128 {
+  log = @logs.get(task) else return 0
+  log.adjustments.get((set, counter)) else 0
+}
+
+// Returns a task's log, and leaves an empty one.
+pub fn UndoLogs.remove(edit self, task: Slot) -> UndoLog {
+  if task < @logs.size { replace(edit @logs[task], UndoLog {}) } else { UndoLog {} }
 }
 
 fn UndoLog.record_one(edit self, set: Id<CounterSet>, op: Op, sets: IdTable<CounterSet>) {

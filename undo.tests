@@ -49,23 +49,23 @@ test "a list that was turned down records nothing" {
 }
 
 test "giving back what was taken leaves nothing in the log" {
-  var sets = IdTable<CounterSet>.new(), log = UndoLog.new()
+  var sets = IdTable<CounterSet>.new(), logs = UndoLogs.new()
   set = sets.add(CounterSet.new([1]))
-  log.record(set, [Op.subtract(0).with_undo(), Op.wait_for_zero(0).with_undo()], sets)
-  log.record(set, [Op.add(0).with_undo()], sets)
-  expect log.adjustments.is_empty()
+  logs.record(1, set, [Op.subtract(0).with_undo(), Op.wait_for_zero(0).with_undo()], sets)
+  logs.record(1, set, [Op.add(0).with_undo()], sets)
+  expect logs.logs[1].adjustments.is_empty()
 }
 
 test "a long-lived task's log drops removed sets, and keeps the rest" {
-  var sets = IdTable<CounterSet>.new(), log = UndoLog.new()
+  var sets = IdTable<CounterSet>.new(), logs = UndoLogs.new()
   kept = sets.add(CounterSet.new([0]))
-  log.record(kept, [Op.add(0, 7).with_undo()], sets)
+  logs.record(1, kept, [Op.add(0, 7).with_undo()], sets)
   for _ in 0..1000 {
     set = sets.add(CounterSet.new([0]))
-    log.record(set, [Op.add(0).with_undo()], sets)
+    logs.record(1, set, [Op.add(0).with_undo()], sets)
     _ = sets.remove(set)
-    expect log.adjustments.size <= 16
+    expect logs.logs[1].adjustments.size <= 16
   }
 
-  expect log.adjustments.get((kept, 0)) == -7
+  expect logs.logs[1].adjustments.get((kept, 0)) == -7
 }
