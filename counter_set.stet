@@ -4,12 +4,19 @@ import ./conditions { Gauge }
 import ./operations { Amount, Value }
 import ./wait_lists { WaitList }
 
-pub type CounterSet { pub values: List<Value>, wait_lists: List<[WaitList; 2]> }
+pub type CounterSet {
+  pub values: List<Value>,
+  wait_lists: List<[WaitList; 2]>,
 
-pub fn CounterSet.new(starting_values: [Amount]) -> CounterSet {
+  // The ticket that was drawn when it was made.
+  pub readonly created: Int,
+}
+
+pub fn CounterSet.new(starting_values: [Amount], created: Int) -> CounterSet {
   CounterSet {
     values: starting_values.map(value => Value(value)),
     wait_lists: List.filled(starting_values.size, [WaitList.new(); 2]),
+    created,
   }
 }
 

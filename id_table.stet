@@ -7,7 +7,7 @@
 // A slot that reaches this generation is retired, since starting again would revive its old ids.
 const last_generation: u32 = 0xffff_ffff
 
-pub type Id<T> { index: u32, generation: u32 }
+pub type Id<T> { pub readonly index: u32, generation: u32 }
 
 Id is Equal
 
@@ -34,6 +34,12 @@ pub fn IdTable.get(self, id: Id<T>) -> edit T? {
 
 // For an id whose value is known to be there.
 pub fn IdTable.at(self, id: Id<T>) -> edit T { @get(id) else panic("the id is still in use") }
+
+// Returns the id of the value that's at an index now, which may have replaced an earlier one.
+pub fn IdTable.id_at(self, index: u32) -> Id<T>? {
+  slot = @slots[index]
+  if slot.value is none { none } else { Id { index, generation: slot.generation } }
+}
 
 pub fn IdTable.has(self, id: Id<T>) -> Bool { @get(id) is not none }
 

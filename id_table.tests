@@ -3,9 +3,10 @@ test "a removed value's id doesn't find the value that takes its slot" {
   kept = table.add("kept")
   removed = table.add("removed")
   expect table.remove(removed) == "removed"
+  expect table.id_at(removed.index) is none
   added = table.add("added")
 
-  expect added.index == removed.index
+  expect added.index == removed.index and table.id_at(removed.index) == added
   expect not table.has(removed) and table.remove(removed) is none
   expect table.at(kept) == "kept" and table.at(added) == "added"
 }

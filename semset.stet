@@ -52,13 +52,22 @@ pub type Facility {
   undo_logs: UndoLogs = UndoLogs.new(),
   sleepers: Sleepers = Sleepers.new(),
   wakeups: Chain = Chain.new(),
+
+  // Tickets put sleepers, and the making of sets, in order. A lower one is older.
+  last_ticket: Int = 0,
 }
 
 pub fn Facility.new() -> Facility { Facility {} }
 
 // Makes a set that has a counter for each starting value, numbered from 0.
 pub fn Facility.create_set(edit self, starting_values: [Amount]) -> SetId {
-  SetId { id: @sets.add(CounterSet.new(starting_values)) }
+  created = @draw_ticket()
+  SetId { id: @sets.add(CounterSet.new(starting_values, created)) }
+}
+
+fn Facility.draw_ticket(edit self) -> Int {
+  @last_ticket += 1
+  @last_ticket
 }
 
 // Removes a set, and wakes its sleepers with `:set_removed`, oldest first. The adjustments that
@@ -85,7 +94,8 @@ pub fn Facility.is_asleep(self, task: TaskId) -> Bool { @tasks.is_in(task.key, :
 pub fn Facility.submit(edit self, task: TaskId, set: SetId, ops: [Op]) -> Progress fails Refusal {
   if @try_submit(task, set, ops) { return :applied }
 
-  sleeper = @sleepers.add(task.key.slot, set.id, edit @sets.at(set.id), ops)
+  ticket = @draw_ticket()
+  sleeper = @sleepers.add(task.key.slot, set.id, edit @sets.at(set.id), ops, ticket)
   @tasks.at(task.key.slot).set_queued(sleeper)
   :asleep
 }
@@ -111,7 +121,11 @@ pub fn Facility.try_submit(edit self, task: TaskId, set: SetId, ops: [Op]) -> Bo
 
   if not operations.apply(edit counters.values, ops) { return false }
   for op in ops { @sleepers.notice_change(counters, op.counter, op.change) }
-  @undo_logs.record(task.key.slot, set.id, ops, @sets)
+  created = counters.created
+  for op in ops {
+    @undo_logs.record(edit @tasks.at(task.key.slot), task.key.slot, set.id, created, op, @sets)
+  }
+
   if @sleepers.has_candidates() { @run_cascade() }
   true
 }
@@ -148,7 +162,7 @@ pub fn Facility.next_wakeup(edit self) -> Wakeup? {
 pub fn Facility.adjustment(self, task: TaskId, set: SetId, counter: Int) -> i128 fails Refusal {
   if not @is_alive(task) { fail :no_such_task }
   if not 0 <= counter < @values(set).size { fail :no_such_counter(counter) }
-  @undo_logs.adjustment(task.key.slot, set.id, counter)
+  @undo_logs.adjustment(@tasks.at(task.key.slot), task.key.slot, set.id, counter, @sets)
 }
 
 // Ends a task, and drops any list that it was waiting on. All of its adjustments are applied before
@@ -166,7 +180,7 @@ pub fn Facility.kill(edit self, task: TaskId) fails Refusal {
     @tasks.unlink(edit @wakeups, slot)
   }
 
-  log = @undo_logs.remove(slot)
+  log = @undo_logs.remove(edit @tasks.at(slot), slot, @sets)
   @tasks.remove(task.key)
   for (set, counter), adjustment in log.adjustments {
     edit counters = @sets.get(set) else continue  // The set has been removed.
@@ -191,7 +205,11 @@ fn Facility.run_cascade(edit self) {
       @sleepers.notice_change(counters, op.counter, op.change)
     }
 
-    @undo_logs.record(ready.task, ready.set, @sleepers.ops_of(ready.sleeper), @sets)
+    created = counters.created
+    for op in @sleepers.ops_of(ready.sleeper) {
+      @undo_logs.record(edit @tasks.at(ready.task), ready.task, ready.set, created, op, @sets)
+    }
+
     @wake(ready.task, :applied)
   }
 }

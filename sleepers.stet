@@ -44,7 +44,6 @@ pub type Sleepers {
   queues: Pool<Queue> = Pool.new(),
   forest: Forest = Forest.new(),
   translator: Translator = Translator.new(),
-  next_ticket: Int = 0,
 
   // The queues to examine, which is empty between cascades. Whenever a wait list has a queue whose
   // watched condition is met, this has a queue from that list that's at least as old. So if the
@@ -63,9 +62,8 @@ pub fn Sleepers.add(
   set: Id<CounterSet>,
   edit counters: CounterSet,
   ops: [Op],
+  ticket: Int,
 ) -> SleeperId {
-  ticket = @next_ticket
-  @next_ticket += 1
   @translator.translate(ops, counters.values.size)
   tag = fingerprint(@translator.conditions)
   entry = @matching_queue(counters, tag) else @open_queue(set, edit counters, tag, ticket)

@@ -3,6 +3,8 @@
 // A scheduler reaches its tasks in no particular order, so the records' size decides how often it
 // misses the cache. What only some tasks need is kept elsewhere.
 
+import ./packed { PackedList }
+
 // A task's place in the table. It's used again after the task has died.
 pub type Slot = u32
 
@@ -25,7 +27,19 @@ pub type Key { pub readonly slot: Slot, stamp: RunningStamp }
 
 Key is Equal
 
-pub type Task { stamp: u32, previous: Slot = nobody, next: Slot = nobody }
+pub type Task {
+  stamp: u32,
+  previous: Slot = nobody,
+  next: Slot = nobody,
+
+  // The index of the set that `list` is for. If the set at that index was created after `ticket`,
+  // the list is for one that has been removed.
+  pub set: u32 = 0,
+  pub ticket: Int = 0,
+
+  // Recent operations that its death would reverse, besides those in its undo log.
+  pub list: PackedList = PackedList.new(),
+}
 
 pub fn Task.is_in(self, state: State) -> Bool { (@stamp & state_mask) == u32(Int(state)) }
 

@@ -1,9 +1,15 @@
 // What has to be put back when a task dies.
+//
+// Most tasks hold a few things from one set, and give back just what they took. So the operations
+// to reverse go in the task's own record, where a release cancels its acquisition. Only what
+// doesn't fit there goes to the task's log, and an adjustment is the sum of the two.
 
+import hint
 import ./counter_set { CounterSet }
 import ./id_table { Id, IdTable }
 import ./operations { Op, Value }
-import ./task_table { Slot }
+import ./packed { PackedList, PackedOp }
+import ./task_table { Slot, Task }
 
 const min_sweep_size = 16
 
@@ -19,36 +25,110 @@ pub type UndoLogs { logs: List<UndoLog> = [] }
 
 pub fn UndoLogs.new() -> UndoLogs { UndoLogs {} }
 
-// Records the reverse of each operation that asks for undo, in a list that has taken effect.
+// Records the reverse of an operation that has taken effect, if it asks for undo.
 pub inline fn UndoLogs.record(
   edit self,
-  task: Slot,
+  edit task: Task,
+  slot: Slot,
   set: Id<CounterSet>,
-  ops: [Op],
+  created: Int,
+  op: Op,
   sets: IdTable<CounterSet>,
 ) {
-  for op in ops {
-    if op.has_undo {
-      @logs.grow_to(Int(task) + 1, UndoLog {})
-      @logs[task].record_one(set, op, sets)
+  if not packed.needs_undo(op) { return }
+  if packed.fits(op) {
+    if task.list.is_empty() {
+      (task.set, task.ticket) = (set.index, created)
+      _ = task.list.add(PackedOp.of(op))
+      return
     }
+
+    if is_for(task, set, created) and task.list.cancel(PackedOp.of(op)) { return }
+  }
+
+  @record_beside_others(edit task, slot, set, op, sets)
+}
+
+fn UndoLogs.record_beside_others(
+  edit self,
+  edit task: Task,
+  slot: Slot,
+  set: Id<CounterSet>,
+  op: Op,
+  sets: IdTable<CounterSet>,
+) {
+  hint.no_inline()
+  if packed.fits(op)
+      and is_for(task, set, sets.at(set).created)
+      and task.list.add(PackedOp.of(op)) {
+    return
+  }
+
+  @log_of(slot).add(set, op.counter, op.change, sets)
+}
+
+fn UndoLogs.log_of(edit self, slot: Slot) -> edit UndoLog {
+  @logs.grow_to(Int(slot) + 1, UndoLog {})
+  @logs[slot]
+}
+
+// Whether the list in a task's record is for this set.
+inline fn is_for(task: Task, set: Id<CounterSet>, created: Int) -> Bool {
+  task.set == set.index and task.ticket >= created
+}
+
+pub fn UndoLogs.adjustment(
+  self,
+  task: Task,
+  slot: Slot,
+  set: Id<CounterSet>,
+  counter: Int,
+  sets: IdTable<CounterSet>,
+) -> i128 {
+  var adjustment: i128 = 0
+  if @logs.get(slot) is some(log) { adjustment = log.adjustments.get((set, counter)) else 0 }
+  if is_for(task, set, sets.at(set).created) {
+    for op in task.list.places {
+      if op.counter() == counter { adjustment -= op.change() }
+    }
+  }
+
+  adjustment
+}
+
+// Returns all of a task's adjustments, and leaves it with none.
+pub fn UndoLogs.remove(
+  edit self,
+  edit task: Task,
+  slot: Slot,
+  sets: IdTable<CounterSet>,
+) -> UndoLog {
+  var log = if slot < @logs.size { replace(edit @logs[slot], UndoLog {}) } else { UndoLog {} }
+  log.absorb(edit task, sets)
+  log
+}
+
+// Moves the list in a task's record to its log.
+fn UndoLog.absorb(edit self, edit task: Task, sets: IdTable<CounterSet>) {
+  if task.list.is_empty() { return }
+  list = replace(edit task.list, PackedList.new())
+  set = sets.id_at(task.set) else return
+  if not is_for(task, set, sets.at(set).created) { return }
+  for op in list.places {
+    if op.is_present() { @add(set, op.counter(), op.change(), sets) }
   }
 }
 
-pub fn UndoLogs.adjustment(self, task: Slot, set: Id<CounterSet>, counter: Int) -> i128 {
-  log = @logs.get(task) else return 0
-  log.adjustments.get((set, counter)) else 0
-}
-
-// Returns a task's log, and leaves an empty one.
-pub fn UndoLogs.remove(edit self, task: Slot) -> UndoLog {
-  if task < @logs.size { replace(edit @logs[task], UndoLog {}) } else { UndoLog {} }
-}
-
-fn UndoLog.record_one(edit self, set: Id<CounterSet>, op: Op, sets: IdTable<CounterSet>) {
-  edit adjustment = @adjustments.get_or_insert((set, op.counter), 0)
-  adjustment -= op.change
-  if adjustment == 0 { @adjustments.swap_remove((set, op.counter)) }
+fn UndoLog.add(
+  edit self,
+  set: Id<CounterSet>,
+  counter: Int,
+  change: Int,
+  sets: IdTable<CounterSet>,
+) {
+  edit adjustment = @adjustments.get_or_insert((set, counter), 0)
+  adjustment -= change
+  if adjustment == 0 { @adjustments.swap_remove((set, counter)) }
   if @adjustments.size >= @sweep_size { @sweep(sets) }
 }
 

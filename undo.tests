@@ -1,4 +1,5 @@
 import ./semset { Facility }
+import ./task_table { TaskTable }
 
 test "a death reverses just the operations that asked for undo, in every set" {
   var facility = Facility.new()
@@ -48,24 +49,57 @@ test "a list that was turned down records nothing" {
   expect facility.values(set) == [1, 0]
 }
 
-test "giving back what was taken leaves nothing in the log" {
-  var sets = IdTable<CounterSet>.new(), logs = UndoLogs.new()
-  set = sets.add(CounterSet.new([1]))
-  logs.record(1, set, [Op.subtract(0).with_undo(), Op.wait_for_zero(0).with_undo()], sets)
-  logs.record(1, set, [Op.add(0).with_undo()], sets)
-  expect logs.logs[1].adjustments.is_empty()
+// One task's record and log, without a facility.
+type Rig {
+  sets: IdTable<CounterSet> = IdTable.new(),
+  tasks: TaskTable = TaskTable.new(),
+  logs: UndoLogs = UndoLogs.new(),
+  created: Int = 0,
+}
+
+fn Rig.create_set(edit self) -> Id<CounterSet> {
+  @created += 1
+  @sets.add(CounterSet.new([0], @created))
+}
+
+fn Rig.record(edit self, slot: Slot, set: Id<CounterSet>, ops: [Op]) {
+  for op in ops {
+    @logs.record(edit @tasks.at(slot), slot, set, @sets.at(set).created, op, @sets)
+  }
+}
+
+test "giving back what was taken leaves nothing in the record or the log" {
+  var rig = Rig {}
+  (slot, set, amount) = (rig.tasks.add().slot, rig.create_set(), each(1, 1 << 40))
+  rig.record(slot, set, [Op.subtract(0, amount).with_undo(), Op.wait_for_zero(0).with_undo()])
+  rig.record(slot, set, [Op.add(0, amount).with_undo()])
+  expect rig.tasks.at(slot).list.is_empty() and rig.logs.log_of(slot).adjustments.is_empty()
 }
 
 test "a long-lived task's log drops removed sets, and keeps the rest" {
-  var sets = IdTable<CounterSet>.new(), logs = UndoLogs.new()
-  kept = sets.add(CounterSet.new([0]))
-  logs.record(1, kept, [Op.add(0, 7).with_undo()], sets)
+  var rig = Rig {}
+  (slot, kept, amount) = (rig.tasks.add().slot, rig.create_set(), each(7, 1 << 40))
+  rig.record(slot, kept, [Op.add(0, amount).with_undo()])
   for _ in 0..1000 {
-    set = sets.add(CounterSet.new([0]))
-    logs.record(1, set, [Op.add(0).with_undo()], sets)
-    _ = sets.remove(set)
-    expect logs.logs[1].adjustments.size <= 16
+    set = rig.create_set()
+    rig.record(slot, set, [Op.add(0).with_undo()])
+    _ = rig.sets.remove(set)
+    expect rig.logs.log_of(slot).adjustments.size <= 16
   }
 
-  expect logs.logs[1].adjustments.get((kept, 0)) == -7
+  expect rig.logs.adjustment(rig.tasks.at(slot), slot, kept, 0, rig.sets) == -amount
+}
+
+test "what a task held in a removed set doesn't cancel what it does in the next" {
+  var facility = Facility.new()
+  task = facility.spawn()
+  removed = facility.create_set([1])
+  expect facility.try_submit(task, removed, [Op.subtract(0).with_undo()])
+  facility.remove_set(removed)
+  set = facility.create_set([5])
+  expect facility.adjustment(task, set, 0) == 0
+  expect facility.try_submit(task, set, [Op.add(0).with_undo()])
+
+  facility.kill(task)
+  expect facility.values(set) == [5]
 }

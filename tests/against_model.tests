@@ -5,7 +5,19 @@ import semset { Facility, Op, SetId, TaskId }
 import ./model { Action, Model, Request, Step }
 
 // Small numbers make lists alike, so that they share queues. Larger ones make the wait lists deep.
-data Shape { tasks: Int, sets: Int, counters: Int, max_amount: Int, max_steps: Int }
+data Shape {
+  tasks: Int,
+  sets: Int,
+  counters: Int,
+  max_amount: Int,
+  max_steps: Int,
+
+  // Amounts are multiples of this.
+  unit: Int = 1,
+
+  // Whether tasks ask for undo throughout, and often give back what they last took.
+  is_tidy: Bool = false,
+}
 
 type Trial {
   shape: Shape,
@@ -17,6 +29,7 @@ type Trial {
   task_ids: List<TaskId> = [],
   set_ids: List<SetId> = [],
   living: List<Int> = [],
+  last_requests: Map<Int, Request> = Map(),
   lists_woken: Int = 0,
   longest_cascade: Int = 0,
 }
@@ -42,14 +55,14 @@ fn Trial.make_random_call(edit self) {
     1..=14 => @replace_task(task)
     15..=24 => @cancel_wait(task)
     25..=64 => @collect_wakeups()
-    else => @submit(task, set)
+    else => @submit(@random_request(task, set))
   }
 
   @longest_cascade = max(@longest_cascade, @model.wakeups.count(((_, ran)) => ran) - wakeups_before)
 }
 
 fn Trial.create_set(edit self) {
-  values = List.filled_by(@shape.counters, _ => @rng.below(@shape.max_amount + 1))
+  values = List.filled_by(@shape.counters, _ => @rng.below(@shape.max_amount + 1) * @shape.unit)
   @model.sets[@set_ids.size] = values
   @set_ids.push(@facility.create_set(values.map(value => semset.Amount(value))))
 }
@@ -88,11 +101,31 @@ fn Trial.collect_wakeups(edit self) {
   expect @facility.next_wakeup() is none
 }
 
-fn Trial.submit(edit self, task: Int, set: Int) {
+fn Trial.random_request(edit self, task: Int, set: Int) -> Request {
+  if @last_requests.swap_remove(task) is some(last) and @model.sets.has(last.set) {
+    var steps = last.steps.filter_map(reversed)
+    @rng.shuffle(edit steps)
+    return Request { task, set: last.set, steps }
+  }
+
   steps = List.filled_by(1 + @rng.below(@shape.max_steps), _ => @random_step())
-  ops = steps.map(to_op)
   request = Request { task, set, steps }
-  (task_id, set_id) = (@task_ids[task], @set_ids[set])
+  if @shape.is_tidy and @rng.below(4) > 0 { @last_requests[task] = request }
+  request
+}
+
+fn reversed(step: Step) -> Step? {
+  match step.action {
+    :add(amount) => Step { ..step, action: :subtract(amount) }
+    :subtract(amount) => Step { ..step, action: :add(amount) }
+    :wait_for_zero => none
+  }
+}
+
+fn Trial.submit(edit self, request: Request) {
+  ops = request.steps.map(to_op)
+  task = request.task
+  (task_id, set_id) = (@task_ids[task], @set_ids[request.set])
 
   if @model.is_asleep(task) or @model.wakeups.any(((woken, _)) => woken == task) {
     expect @facility.submit(task_id, set_id, ops) fails :still_waiting
@@ -108,14 +141,18 @@ fn Trial.submit(edit self, task: Int, set: Int) {
 
 // Subtractions outnumber additions, which keeps the counters low and many tasks asleep.
 fn Trial.random_step(edit self) -> Step {
-  amount = if @rng.below(20) == 0 { 0 } else { 1 + @rng.below(@shape.max_amount) }
+  amount = if @rng.below(20) == 0 { 0 } else { (1 + @rng.below(@shape.max_amount)) * @shape.unit }
   action: Action = match @rng.below(12) {
     0..=3 => :add(amount)
     4..=9 => :subtract(amount)
     else => :wait_for_zero
   }
 
-  Step { counter: @rng.below(@shape.counters), action, has_undo: @rng.below(3) == 0 }
+  Step {
+    counter: @rng.below(@shape.counters),
+    action,
+    has_undo: @shape.is_tidy or @rng.below(3) == 0,
+  }
 }
 
 fn to_op(step: Step) -> Op {
@@ -149,6 +186,17 @@ test "tasks with similar lists behave as in the model" (seed: u64) {
 
 test "tasks that use several sets behave as in the model" (seed: u64) {
   _ = run_trial(Shape { tasks: 20, sets: 3, counters: 3, max_amount: 3, max_steps: 4 }, seed, 300)
+}
+
+// A task's own record has room for four operations, with amounts below 2^15.
+test "lists on both sides of what a task's record holds behave as in the model" (seed: u64) {
+  shape = Shape { tasks: 12, sets: 2, counters: 3, max_amount: 3, max_steps: 6, unit: 1 << 14 }
+  _ = run_trial(shape, seed, 300)
+}
+
+test "tasks that give back what they took behave as in the model" (seed: u64) {
+  shape = Shape { tasks: 8, sets: 2, counters: 4, max_amount: 2, max_steps: 3, is_tidy: true }
+  _ = run_trial(shape, seed, 300)
 }
 
 test "a crowd behaves as in the model through a long run" {
