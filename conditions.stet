@@ -11,6 +11,19 @@ pub type Direction = up | down
 // negative, so "at most 3" becomes "at least -3", and one kind of wait list serves both.
 pub data Gauge { counter: Int, direction: Direction }
 
+// The gauge that a subtraction or a wait for zero needs to rise.
+pub fn Gauge.awaited(counter: Int, needs_zero: Bool) -> Gauge {
+  Gauge { counter, direction: if needs_zero { :down } else { :up } }
+}
+
+// The gauge that a change raises.
+pub fn Gauge.moved(counter: Int, change: i128) -> Gauge {
+  Gauge { counter, direction: if change > 0 { :up } else { :down } }
+}
+
+// Each of a set's gauges has its own number.
+pub fn Gauge.number(self) -> u64 { u64.wrap(@counter) *% 2 +% u64(Int(@direction)) }
+
 pub fn Gauge.level(self, values: [Value]) -> i128 {
   match @direction {
     :up => values[@counter]
@@ -56,8 +69,9 @@ pub fn Translator.translate(edit self, ops: [Op], counter_count: Size) {
 pub fn fingerprint(conditions: [Condition]) -> u64 {
   var hash = splitmix.increment
   for condition in conditions {
-    gauge = u64.wrap(condition.gauge.counter) *% 2 +% u64(Int(condition.gauge.direction))
-    hash = splitmix.mix(hash +% gauge *% splitmix.increment +% u64.wrap(condition.need))
+    hash = splitmix.mix(
+      hash +% condition.gauge.number() *% splitmix.increment +% u64.wrap(condition.need)
+    )
   }
 
   hash

@@ -39,6 +39,11 @@ pub fn Op.wait_for_zero(counter: Int) -> Op {
 // itself, it should mark that operation too, so that the two cancel out.
 pub fn Op.with_undo(self) -> Op { Op { ..self, has_undo: true } }
 
+// Puts together an operation that was taken apart. It's no method, so that callers don't see it.
+pub fn from_parts(counter: Int, change: Int, needs_zero: Bool, has_undo: Bool) -> Op {
+  Op { counter, change, needs_zero, has_undo }
+}
+
 // Applies the whole list and returns true, or changes nothing and returns false.
 pub fn apply(edit values: [Value], ops: [Op]) -> Bool {
   claim result == can_proceed(old values, ops)

@@ -6,12 +6,13 @@
 
 pub module
 
+import ./conditions { Gauge }
 import ./counter_set { CounterSet }
 import ./id_table { Id, IdTable }
 import ./operations
-import ./sleepers { Sleepers }
-import ./task_table { Chain, Slot, State, TaskTable }
+import ./task_table
 import ./undo { UndoLogs }
+import ./waiters { Waiters }
 
 pub type Op = operations.Op
 pub type Amount = operations.Amount
@@ -48,33 +49,22 @@ pub data Wakeup { task: TaskId, outcome: Outcome }
 
 pub type Facility {
   sets: IdTable<CounterSet> = IdTable.new(),
-  tasks: TaskTable = TaskTable.new(),
+  waiters: Waiters = Waiters.new(),
   undo_logs: UndoLogs = UndoLogs.new(),
-  sleepers: Sleepers = Sleepers.new(),
-  wakeups: Chain = Chain.new(),
-
-  // Tickets put sleepers, and the making of sets, in order. A lower one is older.
-  last_ticket: Int = 0,
 }
 
 pub fn Facility.new() -> Facility { Facility {} }
 
 // Makes a set that has a counter for each starting value, numbered from 0.
 pub fn Facility.create_set(edit self, starting_values: [Amount]) -> SetId {
-  created = @draw_ticket()
+  created = @waiters.draw_ticket()
   SetId { id: @sets.add(CounterSet.new(starting_values, created)) }
-}
-
-fn Facility.draw_ticket(edit self) -> Int {
-  @last_ticket += 1
-  @last_ticket
 }
 
 // Removes a set, and wakes its sleepers with `:set_removed`, oldest first. The adjustments that
 // tasks have for it are forgotten.
 pub fn Facility.remove_set(edit self, set: SetId) fails Refusal {
-  var counters = @sets.remove(set.id) else fail :no_such_set
-  for task in @sleepers.remove_all(edit counters) { @wake(task, :set_removed) }
+  @waiters.wake_all(@sets.remove(set.id) else fail :no_such_set)
 }
 
 // Returns what a set's counters hold now.
@@ -83,20 +73,26 @@ pub fn Facility.values(self, set: SetId) -> [Value] fails Refusal {
   counters.values
 }
 
-pub fn Facility.spawn(edit self) -> TaskId { TaskId { key: @tasks.add() } }
+pub fn Facility.spawn(edit self) -> TaskId { TaskId { key: @waiters.tasks.add() } }
 
-pub fn Facility.is_alive(self, task: TaskId) -> Bool { @tasks.has(task.key) }
+pub fn Facility.is_alive(self, task: TaskId) -> Bool { @waiters.tasks.has(task.key) }
 
 // Whether the task is alive, and has a list that's still held back.
-pub fn Facility.is_asleep(self, task: TaskId) -> Bool { @tasks.is_in(task.key, :queued) }
+pub fn Facility.is_asleep(self, task: TaskId) -> Bool { @waiters.tasks.is_asleep(task.key) }
 
 // Applies the whole list if it can proceed now, and otherwise puts the task to sleep until it can.
 pub fn Facility.submit(edit self, task: TaskId, set: SetId, ops: [Op]) -> Progress fails Refusal {
   if @try_submit(task, set, ops) { return :applied }
 
-  ticket = @draw_ticket()
-  sleeper = @sleepers.add(task.key.slot, set.id, edit @sets.at(set.id), ops, ticket)
-  @tasks.at(task.key.slot).set_queued(sleeper)
+  slot = task.key.slot
+  if waiters.place_in_line(@sets.at(set.id), ops) is some(watched) {
+    edit caller = @waiters.tasks.at(slot)
+    if not caller.list.is_empty() { @undo_logs.make_room(edit caller, slot, @sets) }
+    @waiters.join_line(slot, set.id, edit @sets.at(set.id), ops, watched)
+  } else {
+    @waiters.join_queue(slot, set.id, edit @sets.at(set.id), ops)
+  }
+
   :asleep
 }
 
@@ -110,7 +106,7 @@ pub fn Facility.try_submit(edit self, task: TaskId, set: SetId, ops: [Op]) -> Bo
   tested claim if fails { identical(self, old self) }
   tested claim if succeeds and not result { @values(set) == (old self).values(set) }
 
-  if not @tasks.is_in(task.key, :running) {
+  if not @waiters.tasks.is_in(task.key, :running) {
     fail if @is_alive(task) { Refusal.still_waiting } else { Refusal.no_such_task }
   }
 
@@ -120,13 +116,23 @@ pub fn Facility.try_submit(edit self, task: TaskId, set: SetId, ops: [Op]) -> Bo
   }
 
   if not operations.apply(edit counters.values, ops) { return false }
-  for op in ops { @sleepers.notice_change(counters, op.counter, op.change) }
-  created = counters.created
   for op in ops {
-    @undo_logs.record(edit @tasks.at(task.key.slot), task.key.slot, set.id, created, op, @sets)
+    @waiters.notice_change(set.id, edit counters, Gauge.moved(op.counter, op.change))
   }
 
-  if @sleepers.has_candidates() { @run_cascade() }
+  created = counters.created
+  for op in ops {
+    @undo_logs.record(
+      edit @waiters.tasks.at(task.key.slot),
+      task.key.slot,
+      set.id,
+      created,
+      op,
+      @sets,
+    )
+  }
+
+  if @waiters.has_candidates() { @run_cascade() }
   true
 }
 
@@ -136,33 +142,27 @@ pub fn Facility.try_submit(edit self, task: TaskId, set: SetId, ops: [Op]) -> Bo
 pub fn Facility.cancel_wait(edit self, task: TaskId) -> Bool fails Refusal {
   if not @is_alive(task) { fail :no_such_task }
   if not @is_asleep(task) { return false }
-  @stop_waiting(task.key.slot)
+  @waiters.withdraw(task.key.slot, edit @sets)
   true
-}
-
-fn Facility.stop_waiting(edit self, slot: Slot) {
-  edit waiter = @tasks.at(slot)
-  @sleepers.remove(edit @sets.at(@sleepers.set_of(waiter.sleeper())), waiter.sleeper())
-  waiter.set_state(:running)
 }
 
 // Returns the next task to resume, in the order that their waits ended. A task that has died since
 // is left out.
 pub fn Facility.next_wakeup(edit self) -> Wakeup? {
-  if @wakeups.is_empty() { return none }
-  slot = @wakeups.first
-  @tasks.unlink_first(edit @wakeups)
-  edit task = @tasks.at(slot)
+  if @waiters.wakeups.is_empty() { return none }
+  slot = @waiters.wakeups.first
+  @waiters.tasks.unlink_first(edit @waiters.wakeups)
+  edit task = @waiters.tasks.at(slot)
   outcome: Outcome = if task.is_in(:applied) { :applied } else { :set_removed }
   task.set_state(:running)
-  Wakeup { task: TaskId { key: @tasks.key_at(slot) }, outcome }
+  Wakeup { task: TaskId { key: @waiters.tasks.key_at(slot) }, outcome }
 }
 
 // Returns what the task's death would add to a counter, before stopping at zero.
 pub fn Facility.adjustment(self, task: TaskId, set: SetId, counter: Int) -> i128 fails Refusal {
   if not @is_alive(task) { fail :no_such_task }
   if not 0 <= counter < @values(set).size { fail :no_such_counter(counter) }
-  @undo_logs.adjustment(@tasks.at(task.key.slot), task.key.slot, set.id, counter, @sets)
+  @undo_logs.adjustment(@waiters.tasks.at(task.key.slot), task.key.slot, set.id, counter, @sets)
 }
 
 // Ends a task, and drops any list that it was waiting on. All of its adjustments are applied before
@@ -174,18 +174,13 @@ pub fn Facility.kill(edit self, task: TaskId) fails Refusal {
 
   if not @is_alive(task) { fail :no_such_task }
   slot = task.key.slot
-  if @is_asleep(task) {
-    @stop_waiting(slot)
-  } else if not @tasks.at(slot).is_in(:running) {
-    @tasks.unlink(edit @wakeups, slot)
-  }
-
-  log = @undo_logs.remove(edit @tasks.at(slot), slot, @sets)
-  @tasks.remove(task.key)
+  @waiters.withdraw(slot, edit @sets)
+  log = @undo_logs.remove(edit @waiters.tasks.at(slot), slot, @sets)
+  @waiters.tasks.remove(task.key)
   for (set, counter), adjustment in log.adjustments {
     edit counters = @sets.get(set) else continue  // The set has been removed.
     counters.values[counter] = undo.adjusted(counters.values[counter], adjustment)
-    @sleepers.notice_change(counters, counter, adjustment)
+    @waiters.notice_change(set, edit counters, Gauge.moved(counter, adjustment))
   }
 
   @run_cascade()
@@ -193,28 +188,30 @@ pub fn Facility.kill(edit self, task: TaskId) fails Refusal {
 
 // Applies the oldest waiting list that can proceed, again and again until there's none.
 fn Facility.run_cascade(edit self) {
-  while @sleepers.next_ready(edit @sets) is some(ready) {
+  while @waiters.next_ready(edit @sets) is some(ready) {
     edit counters = @sets.at(ready.set)
-    if not operations.apply(edit counters.values, @sleepers.ops_of(ready.sleeper)) {
+    if not operations.apply(edit counters.values, @waiters.sleepers.ops_of(ready.sleeper)) {
       panic("a list whose conditions are met can proceed")
     }
 
-    @sleepers.remove(edit counters, ready.sleeper)
-    for at in 0..@sleepers.ops_of(ready.sleeper).size {
-      op = @sleepers.ops_of(ready.sleeper)[at]
-      @sleepers.notice_change(counters, op.counter, op.change)
+    @waiters.sleepers.remove(edit counters, ready.sleeper)
+    for at in 0..@waiters.sleepers.ops_of(ready.sleeper).size {
+      op = @waiters.sleepers.ops_of(ready.sleeper)[at]
+      @waiters.notice_change(ready.set, edit counters, Gauge.moved(op.counter, op.change))
     }
 
     created = counters.created
-    for op in @sleepers.ops_of(ready.sleeper) {
-      @undo_logs.record(edit @tasks.at(ready.task), ready.task, ready.set, created, op, @sets)
+    for op in @waiters.sleepers.ops_of(ready.sleeper) {
+      @undo_logs.record(
+        edit @waiters.tasks.at(ready.task),
+        ready.task,
+        ready.set,
+        created,
+        op,
+        @sets,
+      )
     }
 
-    @wake(ready.task, :applied)
+    @waiters.wake(ready.task, :applied)
   }
-}
-
-inline fn Facility.wake(edit self, slot: Slot, state: State) {
-  @tasks.at(slot).set_state(state)
-  @tasks.append(edit @wakeups, slot)
 }

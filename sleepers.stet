@@ -1,4 +1,4 @@
-// Who is asleep, and whose turn is next.
+// The sleepers that aren't in a line, and whose turn is next among them.
 //
 // Sleepers whose lists have the same conditions share a queue, oldest first, so a thousand tasks
 // that want the same things cost no more to check than one. A queue watches one condition that
@@ -6,7 +6,7 @@
 // comes to be met, either the queue's first sleeper can proceed, or the queue moves on to watch
 // another.
 
-import ./conditions { Condition, Direction, Gauge, Translator, fingerprint }
+import ./conditions { Condition, Gauge, Translator, fingerprint }
 import ./counter_set { CounterSet }
 import ./id_table { Id, IdTable }
 import ./operations { Op, Value }
@@ -55,7 +55,9 @@ pub data Ready { sleeper: SleeperId, task: Slot, set: Id<CounterSet> }
 
 pub fn Sleepers.new() -> Sleepers { Sleepers {} }
 
-// Adds the youngest sleeper, whose list can't proceed now.
+// Adds a sleeper whose list can't proceed now. It has to be the youngest of all, or else the
+// youngest to have come from its line. Each line's sleepers get their own queues, so that those
+// stay in order.
 pub fn Sleepers.add(
   edit self,
   task: Slot,
@@ -63,9 +65,10 @@ pub fn Sleepers.add(
   edit counters: CounterSet,
   ops: [Op],
   ticket: Int,
+  from_line: Gauge?,
 ) -> SleeperId {
   @translator.translate(ops, counters.values.size)
-  tag = fingerprint(@translator.conditions)
+  tag = fingerprint(@translator.conditions) +% (from_line.map(gauge => gauge.number() + 1) else 0)
   entry = @matching_queue(counters, tag) else @open_queue(set, edit counters, tag, ticket)
 
   edit queue = @queues.at(entry)
@@ -152,27 +155,22 @@ pub fn Sleepers.remove(edit self, edit counters: CounterSet, id: SleeperId) {
   @notice(counters, gauge)
 }
 
-// Removes all of a set's sleepers, and returns their tasks, oldest first.
-pub fn Sleepers.remove_all(edit self, edit counters: CounterSet) -> List<Slot> {
-  var removed = List<(Int, Slot)>()
-  for counter in 0..counters.values.size {
-    for direction in Direction.all {
-      gauge = Gauge { counter, direction }
-      while @forest.oldest(counters.wait_list(gauge)) is some(entry) {
-        id = @queues.at(entry).first
-        removed.push((@sleepers.at(id).ticket, @sleepers.at(id).task))
-        @remove(edit counters, id)
-      }
-    }
+// Removes all the sleepers at one gate, and adds their tickets and tasks to `removed`.
+pub fn Sleepers.remove_all(
+  edit self,
+  edit counters: CounterSet,
+  gauge: Gauge,
+  edit removed: List<(Int, Slot)>,
+) {
+  while @forest.oldest(counters.wait_list(gauge)) is some(entry) {
+    id = @queues.at(entry).first
+    removed.push((@sleepers.at(id).ticket, @sleepers.at(id).task))
+    @remove(edit counters, id)
   }
-
-  removed.sort_by_int(((ticket, _)) => ticket)
-  removed.map(((_, task)) => task)
 }
 
 // Has to be called whenever a counter changes.
-pub inline fn Sleepers.notice_change(edit self, counters: CounterSet, counter: Int, change: i128) {
-  gauge = Gauge { counter, direction: if change > 0 { :up } else { :down } }
+pub inline fn Sleepers.notice_change(edit self, counters: CounterSet, gauge: Gauge) {
   if @forest.has_met(counters.wait_list(gauge), gauge.level(counters.values)) {
     @notice(counters, gauge)
   }
@@ -189,10 +187,14 @@ fn Sleepers.notice(edit self, counters: CounterSet, gauge: Gauge) {
 
 pub fn Sleepers.has_candidates(self) -> Bool { not @candidates.is_empty() }
 
-// Returns the oldest sleeper whose list can proceed. The caller has to apply that list, remove the
-// sleeper, notice the changes, and call again until there's none.
-pub fn Sleepers.next_ready(edit self, edit sets: IdTable<CounterSet>) -> Ready? {
-  while @candidates.pop(is_older) is some(candidate) {
+// No sleeper here with a lower ticket than this can proceed.
+pub fn Sleepers.oldest_candidate(self) -> Int { @candidates.peek()?.ticket else Int.max_value() }
+
+// Returns the oldest sleeper whose list can proceed, if its ticket is below `before`. The caller
+// has to apply that list, remove the sleeper, notice the changes, and call again until there's
+// none.
+pub fn Sleepers.next_ready(edit self, edit sets: IdTable<CounterSet>, before: Int) -> Ready? {
+  while @oldest_candidate() < before and @candidates.pop(is_older) is some(candidate) {
     edit queue = @queues.at(candidate.entry)
     queue.is_candidate = false
     edit counters = sets.at(queue.set)

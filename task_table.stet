@@ -13,7 +13,7 @@ pub const nobody: Slot = 0
 
 // A task stays `applied` or `set_removed` until its wakeup is collected, so that the wakeup can't
 // be mistaken for the end of a later wait.
-pub type State = running | queued | applied | set_removed | vacant
+pub type State = running | in_line | queued | applied | set_removed | vacant
 
 // A stamp has a State in its low bits, and the rest count the tasks that have died in the slot. So
 // one comparison shows that a task is both alive and running.
@@ -37,7 +37,8 @@ pub type Task {
   pub set: u32 = 0,
   pub ticket: Int = 0,
 
-  // Recent operations that its death would reverse, besides those in its undo log.
+  // While it's in line, this is the list that it's waiting on, and `ticket` is that list's age.
+  // Otherwise it has recent operations that a death would reverse, besides those in the undo log.
   pub list: PackedList = PackedList.new(),
 }
 
@@ -54,7 +55,11 @@ pub fn Task.set_queued(edit self, sleeper: u32) {
 pub fn Task.sleeper(self) -> u32 { @next }
 
 // A task is in at most one chain at a time.
-pub type Chain { pub readonly first: Slot = nobody, pub readonly last: Slot = nobody }
+pub type Chain {
+  pub readonly first: Slot = nobody,
+  pub readonly last: Slot = nobody,
+  pub readonly size: u32 = 0,
+}
 
 pub fn Chain.new() -> Chain { Chain {} }
 
@@ -83,6 +88,8 @@ pub fn TaskTable.has(self, key: Key) -> Bool {
 pub fn TaskTable.is_in(self, key: Key, state: State) -> Bool {
   key.slot < @tasks.size and @tasks[key.slot].stamp == (key.stamp | u32(Int(state)))
 }
+
+pub fn TaskTable.is_asleep(self, key: Key) -> Bool { @is_in(key, :in_line) or @is_in(key, :queued) }
 
 // Adds a running task.
 pub fn TaskTable.add(edit self) -> Key {
@@ -116,7 +123,11 @@ pub inline fn TaskTable.append(edit self, edit chain: Chain, slot: Slot) {
   @tasks[last].next = slot
   @tasks[slot].previous = last
   @tasks[slot].next = nobody
-  chain = Chain { first: if last == nobody { slot } else { chain.first }, last: slot }
+  chain = Chain {
+    first: if last == nobody { slot } else { chain.first },
+    last: slot,
+    size: chain.size + 1,
+  }
 }
 
 // The task has to be in this chain.
@@ -124,11 +135,16 @@ pub fn TaskTable.unlink(edit self, edit chain: Chain, slot: Slot) {
   Task { previous, next, .. } = @tasks[slot]
   if previous == nobody { chain.first = next } else { @tasks[previous].next = next }
   if next == nobody { chain.last = previous } else { @tasks[next].previous = previous }
+  chain.size -= 1
 }
 
 // Unlinks the first task of a chain that isn't empty.
 pub inline fn TaskTable.unlink_first(edit self, edit chain: Chain) {
   next = @tasks[chain.first].next
   @tasks[next].previous = nobody
-  chain = Chain { first: next, last: if next == nobody { nobody } else { chain.last } }
+  chain = Chain {
+    first: next,
+    last: if next == nobody { nobody } else { chain.last },
+    size: chain.size - 1,
+  }
 }

@@ -53,6 +53,6 @@ test "a chain agrees with a plain list" (seed: u64) {
       at = table.at(at).next
     }
 
-    expect linked == plain and chain.last == (plain.last() else nobody)
+    expect linked == plain and chain.last == (plain.last() else nobody) and chain.size == plain.size
   }
 }

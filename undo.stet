@@ -87,7 +87,7 @@ pub fn UndoLogs.adjustment(
 ) -> i128 {
   var adjustment: i128 = 0
   if @logs.get(slot) is some(log) { adjustment = log.adjustments.get((set, counter)) else 0 }
-  if is_for(task, set, sets.at(set).created) {
+  if not task.is_in(:in_line) and is_for(task, set, sets.at(set).created) {
     for op in task.list.places {
       if op.counter() == counter { adjustment -= op.change() }
     }
@@ -106,6 +106,11 @@ pub fn UndoLogs.remove(
   var log = if slot < @logs.size { replace(edit @logs[slot], UndoLog {}) } else { UndoLog {} }
   log.absorb(edit task, sets)
   log
+}
+
+// Empties the list in a task's record, to make room for one that it has to wait on.
+pub fn UndoLogs.make_room(edit self, edit task: Task, slot: Slot, sets: IdTable<CounterSet>) {
+  @log_of(slot).absorb(edit task, sets)
 }
 
 // Moves the list in a task's record to its log.

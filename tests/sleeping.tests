@@ -120,3 +120,41 @@ test "a list that can never proceed sleeps without holding anyone up" {
   _ = runner(edit facility, set, [Op.subtract(0)])
   expect woken(edit facility) == [watcher] and facility.is_asleep(hopeless)
 }
+
+test "the oldest goes first among equal lists, wherever each of them first had to wait" {
+  var facility = Facility.new()
+  set = facility.create_set([0, 1])
+  both = [Op.subtract(0), Op.subtract(1)]
+  var waiting = List.filled_by(2, _ => sleeper(edit facility, set, both))
+
+  // The first two move on to wait for counter 1, where the next two have begun to.
+  _ = runner(edit facility, set, [Op.subtract(1), Op.add(0)])
+  for _ in 0..2 { waiting.push(sleeper(edit facility, set, both)) }
+  _ = runner(edit facility, set, [Op.subtract(0), Op.add(1)])
+  waiting.push(sleeper(edit facility, set, both))
+
+  _ = runner(edit facility, set, [Op.add(0, 5), Op.add(1, 4)])
+  expect woken(edit facility) == waiting
+}
+
+test "a crowd that's too long for one line keeps its order" {
+  var facility = Facility.new()
+  set = facility.create_set([0, 0])
+  waiting = List.filled_by(1100, _ => sleeper(edit facility, set, [Op.subtract(0), Op.subtract(1)]))
+  first = each(0, 1)
+  _ = runner(edit facility, set, [Op.add(first, 1100)])
+  _ = runner(edit facility, set, [Op.add(1 - first, 1100)])
+  expect woken(edit facility) == waiting
+}
+
+test "a task keeps what it holds while it waits for more, and its waiting list isn't undone" {
+  var facility = Facility.new()
+  set = facility.create_set([1, 0])
+  task = runner(edit facility, set, [Op.subtract(0).with_undo()])
+  expect facility.submit(task, set, [Op.subtract(1).with_undo()]) == :asleep
+  expect facility.adjustment(task, set, 0) == 1 and facility.adjustment(task, set, 1) == 0
+
+  if each(true, false) { expect facility.cancel_wait(task) }
+  facility.kill(task)
+  expect facility.values(set) == [1, 0]
+}
