@@ -4,31 +4,28 @@
 import splitmix
 import ./operations { Op, Value }
 
-// Which way a sleeper needs a counter to move.
-pub type Direction = up | down
-
 // A reading of a counter that grows as it moves in one direction. Going down it reads the value's
-// negative, so "at most 3" becomes "at least -3", and one kind of wait list serves both.
-pub data Gauge { counter: Int, direction: Direction }
+// negative, so "at most 3" becomes "at least -3", and one kind of wait list serves both. Counter n
+// has gauge 2n for going up, and 2n + 1 for going down.
+pub data Gauge { number: Int }
 
 // The gauge that a subtraction or a wait for zero needs to rise.
-pub fn Gauge.awaited(counter: Int, needs_zero: Bool) -> Gauge {
-  Gauge { counter, direction: if needs_zero { :down } else { :up } }
+pub inline fn Gauge.awaited(counter: Int, needs_zero: Bool) -> Gauge {
+  Gauge { number: 2 * counter + Int(needs_zero) }
 }
 
 // The gauge that a change raises.
-pub fn Gauge.moved(counter: Int, change: i128) -> Gauge {
-  Gauge { counter, direction: if change > 0 { :up } else { :down } }
+pub inline fn Gauge.moved(counter: Int, change: i128) -> Gauge {
+  Gauge { number: 2 * counter + Int(change < 0) }
 }
 
-// Each of a set's gauges has its own number.
-pub fn Gauge.number(self) -> u64 { u64.wrap(@counter) *% 2 +% u64(Int(@direction)) }
+pub fn Gauge.counter(self) -> Int { @number >> 1 }
+
+pub fn Gauge.is_down(self) -> Bool { (@number & 1) == 1 }
 
 pub fn Gauge.level(self, values: [Value]) -> i128 {
-  match @direction {
-    :up => values[@counter]
-    :down => -values[@counter]
-  }
+  value = values[@counter()]
+  if @is_down() { -value } else { value }
 }
 
 pub data Condition { gauge: Gauge, need: i128 }
@@ -56,9 +53,9 @@ pub fn Translator.translate(edit self, ops: [Op], counter_count: Size) {
 
     // A wait for zero needs no lower bound, since the subtractions before it have given one.
     if op.needs_zero {
-      @conditions.push(Condition { gauge: Gauge { counter, direction: :down }, need: offset })
+      @conditions.push(Condition { gauge: Gauge.awaited(counter, true), need: offset })
     } else if op.change < 0 {
-      @conditions.push(Condition { gauge: Gauge { counter, direction: :up }, need: -offset })
+      @conditions.push(Condition { gauge: Gauge.awaited(counter, false), need: -offset })
     }
   }
 
@@ -70,7 +67,7 @@ pub fn fingerprint(conditions: [Condition]) -> u64 {
   var hash = splitmix.increment
   for condition in conditions {
     hash = splitmix.mix(
-      hash +% condition.gauge.number() *% splitmix.increment +% u64.wrap(condition.need)
+      hash +% u64.wrap(condition.gauge.number) *% splitmix.increment +% u64.wrap(condition.need)
     )
   }
 

@@ -17,6 +17,12 @@ pub type IdTable<T: Owned> { slots: List<Slot<T>> = [], vacant: List<u32> = [] }
 
 pub fn IdTable.new() -> IdTable<T> { IdTable {} }
 
+// Returns the id that the next value will get.
+pub fn IdTable.next_id(self) -> Id<T> {
+  index = @vacant.last() else return Id { index: u32(@slots.size), generation: 0 }
+  Id { index, generation: @slots[index].generation }
+}
+
 pub fn IdTable.add(edit self, take value: T) -> Id<T> {
   if @vacant.pop() is some(index) {
     @slots[index].value = value

@@ -1,10 +1,13 @@
 test "a removed value's id doesn't find the value that takes its slot" {
   var table = IdTable<Text>.new()
+  first = table.next_id()
   kept = table.add("kept")
   removed = table.add("removed")
   expect table.remove(removed) == "removed"
   expect table.id_at(removed.index) is none
+  next = table.next_id()
   added = table.add("added")
+  expect kept == first and added == next
 
   expect added.index == removed.index and table.id_at(removed.index) == added
   expect not table.has(removed) and table.remove(removed) is none

@@ -1,26 +1,25 @@
 // Short lists of small operations, in 16 bytes, so that a task's own record can hold one. Any other
 // list takes a slower route.
 
-import arrays
-import ./operations { Op }
+import ./conditions { Gauge }
+import ./operations { Op, Value }
 
 const capacity = 4
-const counter_limit = 1 << 13
+const counter_limit = 1 << 14
 const amount_limit = 1 << 15
 
-// From the top, an operation has 16 bits for its change, 13 for its counter and these three. An
-// empty place is all zeros.
-const undo_bit: u32 = 4
-const zero_bit: u32 = 2
-const watched_bit: u32 = 1  // Its task is in line at this counter.
+// From the top, an operation has 16 bits for its change, 14 for its counter, and then these two. A
+// change of 0 stands for a wait for zero, and an empty place is all zeros.
+const up_bit: u32 = 2  // It isn't a subtraction.
+const undo_bit: u32 = 1
 
 pub type PackedOp { bits: u32 }
 
-// An operation that does nothing is left out, since it would look like an empty place.
+// An addition of 0 is left out, since it would look like a wait for zero.
 pub inline fn fits(op: Op) -> Bool {
   0 <= op.counter < counter_limit
     and -amount_limit < op.change < amount_limit
-    and (op.change != 0 or op.needs_zero)
+    and (op.change == 0) == op.needs_zero
 }
 
 // Whether a death would have anything to reverse.
@@ -29,74 +28,134 @@ pub inline fn needs_undo(op: Op) -> Bool { op.has_undo and op.change != 0 }
 pub inline fn PackedOp.of(op: Op) -> PackedOp {
   require fits(op)
 
-  flags = u32(Int(needs_undo(op))) * undo_bit + u32(Int(op.needs_zero)) * zero_bit
-  PackedOp { bits: (u32.wrap(op.change) <<% 16) | (u32(op.counter) << 3) | flags }
+  flags = (u32(Int(op.change >= 0)) * up_bit) | (u32(Int(needs_undo(op))) * undo_bit)
+  PackedOp { bits: (u32.wrap(op.change) <<% 16) | (u32(op.counter) << 2) | flags }
 }
 
-pub fn PackedOp.is_present(self) -> Bool { @bits != 0 }
+pub inline fn PackedOp.counter(self) -> Int { Int(u16.wrap(@bits)) >> 2 }
 
-pub fn PackedOp.counter(self) -> Int { Int(@bits >> 3) & (counter_limit - 1) }
+pub inline fn PackedOp.change(self) -> Int { Int(i32.wrap(@bits)) >> 16 }
 
-pub fn PackedOp.change(self) -> Int { Int(i32.wrap(@bits)) >> 16 }
+pub inline fn PackedOp.needs_undo(self) -> Bool { (@bits & undo_bit) != 0 }
 
-pub fn PackedOp.needs_zero(self) -> Bool { (@bits & zero_bit) != 0 }
+// The gauge that it raises.
+pub inline fn PackedOp.moved(self) -> Gauge { Gauge { number: @awaited().number ^ 1 } }
 
-fn PackedOp.unpacked(self) -> Op {
-  operations.from_parts(@counter(), @change(), @needs_zero(), (@bits & undo_bit) != 0)
+// The gauge that has to rise if it's held back.
+pub inline fn PackedOp.awaited(self) -> Gauge { Gauge { number: Int(u16.wrap(@bits)) >> 1 } }
+
+// Whether it would have to wait, if its counter held this.
+pub inline fn PackedOp.is_held_back(self, value: Value) -> Bool {
+  if @change() == 0 { value != 0 } else { value + @change() < 0 }
 }
 
-// The same operation with the opposite change.
-fn PackedOp.reversed(self) -> PackedOp { PackedOp { bits: (@bits ^ 0xffff_0000) +% 0x1_0000 } }
+pub fn PackedOp.unpacked(self) -> Op {
+  operations.from_parts(@counter(), @change(), @change() == 0, @needs_undo())
+}
 
-const empty_place = PackedOp { bits: 0 }
+// The same addition or subtraction the other way.
+inline fn PackedOp.reversed(self) -> PackedOp {
+  PackedOp { bits: (@bits ^ (0xffff_0000 | up_bit)) +% 0x1_0000 }
+}
 
-pub type PackedList { pub readonly places: [PackedOp; capacity] = [empty_place; capacity] }
+// Each half has two places. A list that's submitted fills them from the first, and what's kept for
+// undo may have gaps.
+pub type PackedList { low: u64 = 0, high: u64 = 0 }
+
+const both_undo_bits: u64 = 0x1_0000_0001
 
 pub fn PackedList.new() -> PackedList { PackedList {} }
 
-pub inline fn PackedList.is_empty(self) -> Bool {
-  (@places[0].bits | @places[1].bits | @places[2].bits | @places[3].bits) == 0
+pub inline fn PackedList.single(op: PackedOp) -> PackedList { PackedList { low: op.bits } }
+
+// Packs a list of several operations, unless one of them has to wait on a counter that an earlier
+// one changes. Each operation that's packed can therefore be checked against the present values.
+pub inline fn PackedList.of(ops: [Op]) -> PackedList? {
+  if not 2 <= ops.size <= capacity { return none }
+  low = (try bits_at(ops, 0)) | ((try bits_at(ops, 1)) << 32)
+  high = (try bits_at(ops, 2)) | ((try bits_at(ops, 3)) << 32)
+  PackedList { low, high }
 }
 
-pub inline fn PackedList.can_hold(ops: [Op]) -> Bool { ops.size <= capacity and ops.all(fits) }
-
-// Fills an empty list with the operations that its task is waiting on.
-pub inline fn PackedList.set_waiting(edit self, ops: [Op], watched: Size) {
-  for at, op in ops { @places[at] = PackedOp.of(op) }
-  @places[watched].bits |= watched_bit
+inline fn bits_at(ops: [Op], at: Size) -> u64? {
+  if at >= ops.size { return 0 }
+  op = ops[at]
+  if not fits(op) { return none }
+  if at > 0 and affects(ops[0], op) { return none }
+  if at > 1 and affects(ops[1], op) { return none }
+  if at > 2 and affects(ops[2], op) { return none }
+  u64(PackedOp.of(op).bits)
 }
 
-pub fn PackedList.watched(self) -> PackedOp {
-  @places.first_where(op => (op.bits & watched_bit) != 0) else panic("its task is in line")
+inline fn affects(earlier: Op, op: Op) -> Bool {
+  op.change <= 0 and earlier.change != 0 and earlier.counter == op.counter
 }
 
-// Returns a waiting list's operations, and how many there are.
-pub inline fn PackedList.unpacked(self) -> ([Op; capacity], Size) {
-  (arrays.map(@places, op => op.unpacked()), @places.count(op => op.is_present()))
+pub inline fn PackedList.at(self, at: Size) -> PackedOp {
+  PackedOp { bits: u32.wrap((if at < 2 { @low } else { @high }) >> (32 * (at & 1))) }
 }
 
-// Turns a waiting list that has been applied into the operations that a death would reverse.
-pub inline fn PackedList.keep_for_undo(edit self) {
-  for edit op in @places {
-    op.bits = if (op.bits & undo_bit) != 0 { op.bits & ~watched_bit } else { 0 }
+inline fn PackedList.set(edit self, at: Size, op: PackedOp) {
+  flips = u64(@at(at).bits ^ op.bits) << (32 * (at & 1))
+  if at < 2 { @low ^= flips } else { @high ^= flips }
+}
+
+pub inline fn PackedList.is_single(self) -> Bool { (@low >> 32) == 0 }
+
+// Whether it's one operation that changes a counter back from what `op` does to it.
+pub inline fn PackedList.takes_back(self, op: PackedOp) -> Bool {
+  (@low | undo_bit) == (op.reversed().bits | undo_bit)
+}
+
+// Visits a submitted list's operations, with their positions. A loop here wouldn't be unrolled.
+pub inline fn PackedList.each(self, visit: fn(Size, PackedOp)) {
+  visit(0, @at(0))
+  if @is_single() { return }
+  visit(1, @at(1))
+  if @high == 0 { return }
+  visit(2, @at(2))
+  if (@high >> 32) != 0 { visit(3, @at(3)) }
+}
+
+// Returns a submitted list's operations, and how many there are.
+pub fn PackedList.unpacked(self) -> ([Op; capacity], Size) {
+  var ops = [Op.add(0); capacity], size: Size = 0
+  @each((at, op) => {
+    ops[at] = op.unpacked()
+    size = at + 1
+  })
+
+  (ops, size)
+}
+
+pub inline fn PackedList.needs_undo(self) -> Bool { ((@low | @high) & both_undo_bits) != 0 }
+
+// Visits the operations that a death would reverse.
+pub fn PackedList.each_to_undo(self, visit: fn(PackedOp)) {
+  for at in 0..capacity {
+    if @at(at).needs_undo() { visit(@at(at)) }
   }
 }
 
-// Puts an operation in the first empty place, or returns false if there's none.
-pub inline fn PackedList.add(edit self, op: PackedOp) -> Bool { @replace_first(empty_place, op) }
-
-// Removes an operation that this one exactly reverses, or returns false if there's none.
-pub inline fn PackedList.cancel(edit self, op: PackedOp) -> Bool {
-  @replace_first(op.reversed(), empty_place)
-}
-
-inline fn PackedList.replace_first(edit self, from: PackedOp, to: PackedOp) -> Bool {
+// Puts an operation in a place that has nothing to undo, or returns false if there's none.
+pub fn PackedList.add(edit self, op: PackedOp) -> Bool {
   for at in 0..capacity {
-    if @places[at].bits == from.bits {
-      @places[at] = to
-      return true
-    }
+    if @at(at).needs_undo() { continue }
+    @set(at, op)
+    return true
   }
 
   false
+}
+
+// Removes an operation that this one exactly reverses, or returns false if there's none.
+pub inline fn PackedList.cancel(edit self, op: PackedOp) -> Bool {
+  held = op.reversed()
+  @clear_if(0, held) or @clear_if(1, held) or @clear_if(2, held) or @clear_if(3, held)
+}
+
+inline fn PackedList.clear_if(edit self, at: Size, op: PackedOp) -> Bool {
+  if @at(at) != op { return false }
+  @set(at, PackedOp { bits: 0 })
+  true
 }

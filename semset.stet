@@ -6,11 +6,15 @@
 
 pub module
 
+part quick
+
+import hint
 import ./conditions { Gauge }
 import ./counter_set { CounterSet }
 import ./id_table { Id, IdTable }
 import ./operations
-import ./task_table
+import ./packed { PackedList, PackedOp }
+import ./task_table { Slot }
 import ./undo { UndoLogs }
 import ./waiters { Waiters }
 
@@ -58,7 +62,7 @@ pub fn Facility.new() -> Facility { Facility {} }
 // Makes a set that has a counter for each starting value, numbered from 0.
 pub fn Facility.create_set(edit self, starting_values: [Amount]) -> SetId {
   created = @waiters.draw_ticket()
-  SetId { id: @sets.add(CounterSet.new(starting_values, created)) }
+  SetId { id: @sets.add(CounterSet.new(@sets.next_id(), starting_values, created)) }
 }
 
 // Removes a set, and wakes its sleepers with `:set_removed`, oldest first. The adjustments that
@@ -81,19 +85,23 @@ pub fn Facility.is_alive(self, task: TaskId) -> Bool { @waiters.tasks.has(task.k
 pub fn Facility.is_asleep(self, task: TaskId) -> Bool { @waiters.tasks.is_asleep(task.key) }
 
 // Applies the whole list if it can proceed now, and otherwise puts the task to sleep until it can.
-pub fn Facility.submit(edit self, task: TaskId, set: SetId, ops: [Op]) -> Progress fails Refusal {
+pub inline fn Facility.submit(edit self, task: TaskId, set: SetId, ops: [Op]) -> Progress
+    fails Refusal {
+  // This part is inlined, so packing a list that the caller spells out costs next to nothing.
+  if ops.size == 1 and packed.fits(ops[0]) { return @submit_one(task, set, PackedOp.of(ops[0])) }
+  if PackedList.of(ops) is some(list) { return @submit_few(task, set, list) }
+  @submit_any(task, set, ops)
+}
+
+fn Facility.submit_any(edit self, task: TaskId, set: SetId, ops: [Op]) -> Progress fails Refusal {
+  hint.no_inline()
   if @try_submit(task, set, ops) { return :applied }
-
-  slot = task.key.slot
-  if waiters.place_in_line(@sets.at(set.id), ops) is some(watched) {
-    edit caller = @waiters.tasks.at(slot)
-    if not caller.list.is_empty() { @undo_logs.make_room(edit caller, slot, @sets) }
-    @waiters.join_line(slot, set.id, edit @sets.at(set.id), ops, watched)
-  } else {
-    @waiters.join_queue(slot, set.id, edit @sets.at(set.id), ops)
-  }
-
+  @waiters.join_queue(task.key.slot, edit @sets.at(set.id), ops)
   :asleep
+}
+
+fn Facility.why_not_running(self, task: TaskId) -> Refusal {
+  if @is_alive(task) { :still_waiting } else { :no_such_task }
 }
 
 // Applies the whole list if it can proceed now. If it can't, this changes nothing and returns
@@ -106,10 +114,7 @@ pub fn Facility.try_submit(edit self, task: TaskId, set: SetId, ops: [Op]) -> Bo
   tested claim if fails { identical(self, old self) }
   tested claim if succeeds and not result { @values(set) == (old self).values(set) }
 
-  if not @waiters.tasks.is_in(task.key, :running) {
-    fail if @is_alive(task) { Refusal.still_waiting } else { Refusal.no_such_task }
-  }
-
+  if not @waiters.tasks.is_running(task.key) { fail @why_not_running(task) }
   edit counters = @sets.get(set.id) else fail :no_such_set
   for op in ops {
     if not 0 <= op.counter < counters.values.size { fail :no_such_counter(op.counter) }
@@ -117,19 +122,11 @@ pub fn Facility.try_submit(edit self, task: TaskId, set: SetId, ops: [Op]) -> Bo
 
   if not operations.apply(edit counters.values, ops) { return false }
   for op in ops {
-    @waiters.notice_change(set.id, edit counters, Gauge.moved(op.counter, op.change))
+    @waiters.notice_change(edit counters, Gauge.moved(op.counter, op.change))
   }
 
-  created = counters.created
   for op in ops {
-    @undo_logs.record(
-      edit @waiters.tasks.at(task.key.slot),
-      task.key.slot,
-      set.id,
-      created,
-      op,
-      @sets,
-    )
+    @undo_logs.record(edit @waiters.tasks.at(task.key.slot), task.key.slot, set.id, op, @sets)
   }
 
   if @waiters.has_candidates() { @run_cascade() }
@@ -148,7 +145,7 @@ pub fn Facility.cancel_wait(edit self, task: TaskId) -> Bool fails Refusal {
 
 // Returns the next task to resume, in the order that their waits ended. A task that has died since
 // is left out.
-pub fn Facility.next_wakeup(edit self) -> Wakeup? {
+pub inline fn Facility.next_wakeup(edit self) -> Wakeup? {
   if @waiters.wakeups.is_empty() { return none }
   slot = @waiters.wakeups.first
   @waiters.tasks.unlink_first(edit @waiters.wakeups)
@@ -180,7 +177,7 @@ pub fn Facility.kill(edit self, task: TaskId) fails Refusal {
   for (set, counter), adjustment in log.adjustments {
     edit counters = @sets.get(set) else continue  // The set has been removed.
     counters.values[counter] = undo.adjusted(counters.values[counter], adjustment)
-    @waiters.notice_change(set, edit counters, Gauge.moved(counter, adjustment))
+    @waiters.notice_change(edit counters, Gauge.moved(counter, adjustment))
   }
 
   @run_cascade()
@@ -188,6 +185,7 @@ pub fn Facility.kill(edit self, task: TaskId) fails Refusal {
 
 // Applies the oldest waiting list that can proceed, again and again until there's none.
 fn Facility.run_cascade(edit self) {
+  hint.no_inline()
   while @waiters.next_ready(edit @sets) is some(ready) {
     edit counters = @sets.at(ready.set)
     if not operations.apply(edit counters.values, @waiters.sleepers.ops_of(ready.sleeper)) {
@@ -197,19 +195,11 @@ fn Facility.run_cascade(edit self) {
     @waiters.sleepers.remove(edit counters, ready.sleeper)
     for at in 0..@waiters.sleepers.ops_of(ready.sleeper).size {
       op = @waiters.sleepers.ops_of(ready.sleeper)[at]
-      @waiters.notice_change(ready.set, edit counters, Gauge.moved(op.counter, op.change))
+      @waiters.notice_change(edit counters, Gauge.moved(op.counter, op.change))
     }
 
-    created = counters.created
     for op in @waiters.sleepers.ops_of(ready.sleeper) {
-      @undo_logs.record(
-        edit @waiters.tasks.at(ready.task),
-        ready.task,
-        ready.set,
-        created,
-        op,
-        @sets,
-      )
+      @undo_logs.record(edit @waiters.tasks.at(ready.task), ready.task, ready.set, op, @sets)
     }
 
     @waiters.wake(ready.task, :applied)

@@ -29,3 +29,18 @@ test "a list that names a missing counter is refused before any of it runs" {
   expect facility.try_submit(task, set, [first, Op.add(bad)]) fails :no_such_counter(bad)
   expect facility.values(set) == [0, 0]
 }
+
+test "a short list is refused just as a long one is" {
+  var facility = Facility.new()
+  set = facility.create_set([0, 0])
+  task = facility.spawn()
+  ops = List.filled(each(0..6), each(Op.add(0), Op.wait_for_zero(0))) + [Op.subtract(2)]
+  expect facility.submit(task, set, ops) fails :no_such_counter(2)
+  expect facility.submit(task, set, [Op.subtract(1), Op.add(3)] + ops) fails :no_such_counter(3)
+  expect facility.values(set) == [0, 0] and not facility.is_asleep(task)
+
+  facility.remove_set(set)
+  expect facility.submit(task, set, ops) fails :no_such_set
+  facility.kill(task)
+  expect facility.submit(task, set, ops) fails :no_such_task
+}

@@ -61,15 +61,15 @@ pub fn Sleepers.new() -> Sleepers { Sleepers {} }
 pub fn Sleepers.add(
   edit self,
   task: Slot,
-  set: Id<CounterSet>,
   edit counters: CounterSet,
   ops: [Op],
   ticket: Int,
   from_line: Gauge?,
 ) -> SleeperId {
   @translator.translate(ops, counters.values.size)
-  tag = fingerprint(@translator.conditions) +% (from_line.map(gauge => gauge.number() + 1) else 0)
-  entry = @matching_queue(counters, tag) else @open_queue(set, edit counters, tag, ticket)
+  tag = fingerprint(@translator.conditions)
+    +% (from_line.map(gauge => u64(gauge.number) + 1) else 0)
+  entry = @matching_queue(counters, tag) else @open_queue(edit counters, tag, ticket)
 
   edit queue = @queues.at(entry)
   id = @sleepers.acquire(() => Sleeper {})
@@ -107,13 +107,8 @@ fn Sleepers.matching_queue(self, counters: CounterSet, tag: u64) -> Entry? {
 }
 
 // Starts an empty queue for the conditions that were just translated.
-fn Sleepers.open_queue(
-  edit self,
-  set: Id<CounterSet>,
-  edit counters: CounterSet,
-  tag: u64,
-  ticket: Int,
-) -> Entry {
+fn Sleepers.open_queue(edit self, edit counters: CounterSet, tag: u64, ticket: Int) -> Entry {
+  set = counters.id
   entry = @queues.acquire(() => Queue { set })
   edit queue = @queues.at(entry)
   queue.set = set

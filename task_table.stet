@@ -3,7 +3,7 @@
 // A scheduler reaches its tasks in no particular order, so the records' size decides how often it
 // misses the cache. What only some tasks need is kept elsewhere.
 
-import ./packed { PackedList }
+import ./packed { PackedList, PackedOp }
 
 // A task's place in the table. It's used again after the task has died.
 pub type Slot = u32
@@ -15,9 +15,11 @@ pub const nobody: Slot = 0
 // be mistaken for the end of a later wait.
 pub type State = running | in_line | queued | applied | set_removed | vacant
 
-// A stamp has a State in its low bits, and the rest count the tasks that have died in the slot. So
-// one comparison shows that a task is both alive and running.
-const state_mask: u32 = 7
+// A stamp has a State in its low three bits. For a task in line, the next two say which of its
+// operations is held back there. The rest count the tasks that have died in the slot. So one
+// comparison shows that a task is both alive and running.
+const state_bits: u32 = 7
+const state_mask: u32 = 31
 const last_stamp: u32 = 0xffff_ffff
 
 type RunningStamp = u32 where (it & state_mask) == 0
@@ -42,9 +44,18 @@ pub type Task {
   pub list: PackedList = PackedList.new(),
 }
 
-pub fn Task.is_in(self, state: State) -> Bool { (@stamp & state_mask) == u32(Int(state)) }
+pub fn Task.is_in(self, state: State) -> Bool { (@stamp & state_bits) == u32(Int(state)) }
 
 pub fn Task.set_state(edit self, state: State) { @stamp = (@stamp & ~state_mask) | u32(Int(state)) }
+
+pub inline fn Task.set_in_line(edit self, watched: Size) {
+  require watched < 4
+
+  @stamp = (@stamp & ~state_mask) | (u32(watched) << 3) | u32(Int(State.in_line))
+}
+
+// The operation at whose counter it's in line.
+pub fn Task.watched(self) -> PackedOp { @list.at(Int(@stamp & state_mask) >> 3) }
 
 // A queued task is in no chain, so one of its links holds its number among the sleepers.
 pub fn Task.set_queued(edit self, sleeper: u32) {
@@ -55,11 +66,7 @@ pub fn Task.set_queued(edit self, sleeper: u32) {
 pub fn Task.sleeper(self) -> u32 { @next }
 
 // A task is in at most one chain at a time.
-pub type Chain {
-  pub readonly first: Slot = nobody,
-  pub readonly last: Slot = nobody,
-  pub readonly size: u32 = 0,
-}
+pub type Chain { pub readonly first: Slot = nobody, pub readonly last: Slot = nobody }
 
 pub fn Chain.new() -> Chain { Chain {} }
 
@@ -81,15 +88,18 @@ pub fn TaskTable.key_at(self, slot: Slot) -> Key {
 }
 
 pub fn TaskTable.has(self, key: Key) -> Bool {
-  key.slot < @tasks.size and (@tasks[key.slot].stamp ^ key.stamp) < u32(Int(State.vacant))
+  task = @tasks.get(key.slot) else return false
+  (task.stamp & ~state_mask) == key.stamp and not task.is_in(:vacant)
 }
 
-// Whether the task is alive, and in this state.
-pub fn TaskTable.is_in(self, key: Key, state: State) -> Bool {
-  key.slot < @tasks.size and @tasks[key.slot].stamp == (key.stamp | u32(Int(state)))
+pub inline fn TaskTable.is_running(self, key: Key) -> Bool {
+  key.slot < @tasks.size and @tasks[key.slot].stamp == key.stamp
 }
 
-pub fn TaskTable.is_asleep(self, key: Key) -> Bool { @is_in(key, :in_line) or @is_in(key, :queued) }
+pub fn TaskTable.is_asleep(self, key: Key) -> Bool {
+  task = @tasks.get(key.slot) else return false
+  (task.stamp & ~state_mask) == key.stamp and (task.is_in(:in_line) or task.is_in(:queued))
+}
 
 // Adds a running task.
 pub fn TaskTable.add(edit self) -> Key {
@@ -123,11 +133,7 @@ pub inline fn TaskTable.append(edit self, edit chain: Chain, slot: Slot) {
   @tasks[last].next = slot
   @tasks[slot].previous = last
   @tasks[slot].next = nobody
-  chain = Chain {
-    first: if last == nobody { slot } else { chain.first },
-    last: slot,
-    size: chain.size + 1,
-  }
+  chain = Chain { first: if last == nobody { slot } else { chain.first }, last: slot }
 }
 
 // The task has to be in this chain.
@@ -135,16 +141,11 @@ pub fn TaskTable.unlink(edit self, edit chain: Chain, slot: Slot) {
   Task { previous, next, .. } = @tasks[slot]
   if previous == nobody { chain.first = next } else { @tasks[previous].next = next }
   if next == nobody { chain.last = previous } else { @tasks[next].previous = previous }
-  chain.size -= 1
 }
 
 // Unlinks the first task of a chain that isn't empty.
 pub inline fn TaskTable.unlink_first(edit self, edit chain: Chain) {
   next = @tasks[chain.first].next
   @tasks[next].previous = nobody
-  chain = Chain {
-    first: next,
-    last: if next == nobody { nobody } else { chain.last },
-    size: chain.size - 1,
-  }
+  chain = Chain { first: next, last: if next == nobody { nobody } else { chain.last } }
 }

@@ -11,8 +11,8 @@ test "a dead task's key doesn't find the task that takes its slot" {
   added = table.add()
 
   expect added.slot == removed.slot
-  expect not table.has(removed) and not table.is_in(removed, :running)
-  expect table.is_in(kept, :running) and table.is_in(added, :running)
+  expect not table.has(removed) and not table.is_running(removed)
+  expect table.is_running(kept) and table.is_running(added)
 }
 
 test "a slot is retired before its stamp can wrap around" {
@@ -53,6 +53,6 @@ test "a chain agrees with a plain list" (seed: u64) {
       at = table.at(at).next
     }
 
-    expect linked == plain and chain.last == (plain.last() else nobody) and chain.size == plain.size
+    expect linked == plain and chain.last == (plain.last() else nobody)
   }
 }

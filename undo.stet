@@ -4,7 +4,6 @@
 // to reverse go in the task's own record, where a release cancels its acquisition. Only what
 // doesn't fit there goes to the task's log, and an adjustment is the sum of the two.
 
-import hint
 import ./counter_set { CounterSet }
 import ./id_table { Id, IdTable }
 import ./operations { Op, Value }
@@ -25,43 +24,35 @@ pub type UndoLogs { logs: List<UndoLog> = [] }
 
 pub fn UndoLogs.new() -> UndoLogs { UndoLogs {} }
 
-// Records the reverse of an operation that has taken effect, if it asks for undo.
+// Records a list that's taking effect, if the task holds nothing or the list only gives back what
+// it holds. Otherwise this changes nothing, and returns false.
+pub inline fn record_in_task(edit task: Task, counters: CounterSet, list: PackedList) -> Bool {
+  if not task.list.needs_undo() {
+    (task.set, task.ticket, task.list) = (counters.id.index, counters.created, list)
+    return true
+  }
+
+  if not is_for(task, counters) { return not list.needs_undo() }
+  var rest = task.list, is_recorded = true
+  list.each((_, op) => if op.needs_undo() and not rest.cancel(op) { is_recorded = false })
+  if is_recorded { task.list = rest }
+  is_recorded
+}
+
+// Records the reverse of an operation that's taking effect, if it asks for undo.
 pub inline fn UndoLogs.record(
   edit self,
   edit task: Task,
   slot: Slot,
   set: Id<CounterSet>,
-  created: Int,
   op: Op,
   sets: IdTable<CounterSet>,
 ) {
   if not packed.needs_undo(op) { return }
   if packed.fits(op) {
-    if task.list.is_empty() {
-      (task.set, task.ticket) = (set.index, created)
-      _ = task.list.add(PackedOp.of(op))
-      return
-    }
-
-    if is_for(task, set, created) and task.list.cancel(PackedOp.of(op)) { return }
-  }
-
-  @record_beside_others(edit task, slot, set, op, sets)
-}
-
-fn UndoLogs.record_beside_others(
-  edit self,
-  edit task: Task,
-  slot: Slot,
-  set: Id<CounterSet>,
-  op: Op,
-  sets: IdTable<CounterSet>,
-) {
-  hint.no_inline()
-  if packed.fits(op)
-      and is_for(task, set, sets.at(set).created)
-      and task.list.add(PackedOp.of(op)) {
-    return
+    counters = sets.at(set)
+    if record_in_task(edit task, counters, PackedList.single(PackedOp.of(op))) { return }
+    if is_for(task, counters) and task.list.add(PackedOp.of(op)) { return }
   }
 
   @log_of(slot).add(set, op.counter, op.change, sets)
@@ -73,8 +64,8 @@ fn UndoLogs.log_of(edit self, slot: Slot) -> edit UndoLog {
 }
 
 // Whether the list in a task's record is for this set.
-inline fn is_for(task: Task, set: Id<CounterSet>, created: Int) -> Bool {
-  task.set == set.index and task.ticket >= created
+inline fn is_for(task: Task, counters: CounterSet) -> Bool {
+  task.set == counters.id.index and task.ticket >= counters.created
 }
 
 pub fn UndoLogs.adjustment(
@@ -87,10 +78,8 @@ pub fn UndoLogs.adjustment(
 ) -> i128 {
   var adjustment: i128 = 0
   if @logs.get(slot) is some(log) { adjustment = log.adjustments.get((set, counter)) else 0 }
-  if not task.is_in(:in_line) and is_for(task, set, sets.at(set).created) {
-    for op in task.list.places {
-      if op.counter() == counter { adjustment -= op.change() }
-    }
+  if not task.is_in(:in_line) and is_for(task, sets.at(set)) {
+    task.list.each_to_undo(op => if op.counter() == counter { adjustment -= op.change() })
   }
 
   adjustment
@@ -115,13 +104,11 @@ pub fn UndoLogs.make_room(edit self, edit task: Task, slot: Slot, sets: IdTable<
 
 // Moves the list in a task's record to its log.
 fn UndoLog.absorb(edit self, edit task: Task, sets: IdTable<CounterSet>) {
-  if task.list.is_empty() { return }
+  if not task.list.needs_undo() { return }
   list = replace(edit task.list, PackedList.new())
   set = sets.id_at(task.set) else return
-  if not is_for(task, set, sets.at(set).created) { return }
-  for op in list.places {
-    if op.is_present() { @add(set, op.counter(), op.change(), sets) }
-  }
+  if not is_for(task, sets.at(set)) { return }
+  list.each_to_undo(op => @add(set, op.counter(), op.change(), sets))
 }
 
 fn UndoLog.add(

@@ -59,13 +59,11 @@ type Rig {
 
 fn Rig.create_set(edit self) -> Id<CounterSet> {
   @created += 1
-  @sets.add(CounterSet.new([0], @created))
+  @sets.add(CounterSet.new(@sets.next_id(), [0], @created))
 }
 
 fn Rig.record(edit self, slot: Slot, set: Id<CounterSet>, ops: [Op]) {
-  for op in ops {
-    @logs.record(edit @tasks.at(slot), slot, set, @sets.at(set).created, op, @sets)
-  }
+  for op in ops { @logs.record(edit @tasks.at(slot), slot, set, op, @sets) }
 }
 
 test "giving back what was taken leaves nothing in the record or the log" {
@@ -73,7 +71,7 @@ test "giving back what was taken leaves nothing in the record or the log" {
   (slot, set, amount) = (rig.tasks.add().slot, rig.create_set(), each(1, 1 << 40))
   rig.record(slot, set, [Op.subtract(0, amount).with_undo(), Op.wait_for_zero(0).with_undo()])
   rig.record(slot, set, [Op.add(0, amount).with_undo()])
-  expect rig.tasks.at(slot).list.is_empty() and rig.logs.log_of(slot).adjustments.is_empty()
+  expect not rig.tasks.at(slot).list.needs_undo() and rig.logs.log_of(slot).adjustments.is_empty()
 }
 
 test "a long-lived task's log drops removed sets, and keeps the rest" {

@@ -29,7 +29,7 @@ type Node {
 }
 
 // The leftmost entry is the one that needs least.
-pub type WaitList { root: Entry = nil, leftmost: Entry = nil }
+pub type WaitList { pub readonly root: Entry = nil, leftmost: Entry = nil }
 
 // The nodes of all the lists.
 pub type Forest { nodes: List<Node> = [Node {}] }

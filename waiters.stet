@@ -4,17 +4,14 @@
 // the line through, the list at its head can nearly always proceed, so a wait costs a few links. If
 // it can't, the task moves to the queues of sleepers.stet, which cost more but suit any list.
 
-import ./conditions { Direction, Gauge }
-import ./counter_set { CounterSet }
+import hint
+import ./conditions { Gauge }
+import ./counter_set { CounterSet, Gate }
 import ./id_table { Id, IdTable }
-import ./operations { Op, Value }
-import ./packed { PackedList }
+import ./operations { Op }
+import ./packed { PackedList, PackedOp }
 import ./sleepers { Sleepers }
 import ./task_table { Chain, Slot, State, TaskTable }
-
-// One change may have to move a whole line to the queues, a task at a time. To keep that short, a
-// list that could be moved only joins a line that's shorter than this.
-const long_line = 1024
 
 // A line that was open, and the ticket of the task that was then at its head.
 type OpenLine { ticket: Int, set: Id<CounterSet>, gauge: Gauge }
@@ -40,55 +37,30 @@ pub fn Waiters.draw_ticket(edit self) -> Int {
   @last_ticket
 }
 
-// Returns the position of the operation at whose counter a list can wait in line, if there's one.
-pub inline fn place_in_line(counters: CounterSet, ops: [Op]) -> Size? {
-  if not PackedList.can_hold(ops) { return none }
-  at = try ops.find_where(op => is_held_back(op, counters.values[op.counter]))
-  op = ops[at]
-
-  // After another operation on its counter, this one wouldn't see the counter's own value.
-  if ops[..at].any(earlier => earlier.counter == op.counter) { return none }
-  gate = counters.gate(Gauge.awaited(op.counter, op.needs_zero))
-  if gate.need != -op.change and not gate.line.is_empty() { return none }
-  if ops.size > 1 and gate.line.size >= long_line { return none }
-  at
-}
-
-inline fn is_held_back(op: Op, value: Value) -> Bool {
-  if op.needs_zero { value != 0 } else { value < -op.change }
-}
-
-// Puts a task to sleep where `place_in_line` said. The list takes over the task's record, so what
-// was there has to have been moved to its undo log.
+// Puts a task in line at the counter of its operation number `watched`. The list takes over the
+// task's record, so what was there has to have been moved to its undo log.
 pub inline fn Waiters.join_line(
   edit self,
   slot: Slot,
-  set: Id<CounterSet>,
   edit counters: CounterSet,
-  ops: [Op],
+  list: PackedList,
   watched: Size,
 ) {
   ticket = @draw_ticket()
   edit task = @tasks.at(slot)
-  task.set_state(:in_line)
-  (task.set, task.ticket) = (set.index, ticket)
-  task.list.set_waiting(ops, watched)
+  task.set_in_line(watched)
+  (task.set, task.ticket, task.list) = (counters.id.index, ticket, list)
 
-  op = ops[watched]
-  edit gate = counters.gate(Gauge.awaited(op.counter, op.needs_zero))
-  gate.need = i16(-op.change)
+  op = list.at(watched)
+  edit gate = counters.gate(op.awaited())
+  gate.need = u16(-op.change())
+  if not list.is_single() { gate.movable += 1 }
   @tasks.append(edit gate.line, slot)
 }
 
-pub fn Waiters.join_queue(
-  edit self,
-  slot: Slot,
-  set: Id<CounterSet>,
-  edit counters: CounterSet,
-  ops: [Op],
-) {
+pub fn Waiters.join_queue(edit self, slot: Slot, edit counters: CounterSet, ops: [Op]) {
   ticket = @draw_ticket()
-  sleeper = @sleepers.add(slot, set, edit counters, ops, ticket, from_line: none)
+  sleeper = @sleepers.add(slot, edit counters, ops, ticket, from_line: none)
   @tasks.at(slot).set_queued(sleeper)
 }
 
@@ -97,8 +69,9 @@ pub fn Waiters.withdraw(edit self, slot: Slot, edit sets: IdTable<CounterSet>) {
   task = copy @tasks.at(slot)
   if task.is_in(:in_line) {
     set = sets.id_at(task.set) else panic("removing a set empties its lines")
-    op = task.list.watched()
-    @tasks.unlink(edit sets.at(set).gate(Gauge.awaited(op.counter(), op.needs_zero())).line, slot)
+    edit gate = sets.at(set).gate(task.watched().awaited())
+    if not task.list.is_single() { gate.movable -= 1 }
+    @tasks.unlink(edit gate.line, slot)
     @tasks.at(slot).list = PackedList.new()
   } else if task.is_in(:queued) {
     @sleepers.remove(edit sets.at(@sleepers.set_of(task.sleeper())), task.sleeper())
@@ -112,16 +85,14 @@ pub fn Waiters.withdraw(edit self, slot: Slot, edit sets: IdTable<CounterSet>) {
 // Wakes all of a removed set's sleepers, oldest first.
 pub fn Waiters.wake_all(edit self, take counters: CounterSet) {
   var removed = List<(Int, Slot)>(), emptied = counters
-  for counter in 0..emptied.values.size {
-    for direction in Direction.all {
-      gauge = Gauge { counter, direction }
-      @sleepers.remove_all(edit emptied, gauge, edit removed)
-      edit line = emptied.gate(gauge).line
-      while not line.is_empty() {
-        removed.push((@tasks.at(line.first).ticket, line.first))
-        @tasks.at(line.first).list = PackedList.new()
-        @tasks.unlink_first(edit line)
-      }
+  for number in 0..2 * emptied.values.size {
+    gauge = Gauge { number }
+    @sleepers.remove_all(edit emptied, gauge, edit removed)
+    edit line = emptied.gate(gauge).line
+    while not line.is_empty() {
+      removed.push((@tasks.at(line.first).ticket, line.first))
+      @tasks.at(line.first).list = PackedList.new()
+      @tasks.unlink_first(edit line)
     }
   }
 
@@ -134,22 +105,20 @@ pub inline fn Waiters.wake(edit self, slot: Slot, state: State) {
   @tasks.append(edit @wakeups, slot)
 }
 
-// Has to be called whenever a counter changes.
-pub inline fn Waiters.notice_change(
-  edit self,
-  set: Id<CounterSet>,
-  edit counters: CounterSet,
-  gauge: Gauge,
-) {
+// Has to be called whenever a counter changes, with the gauge that has risen.
+pub fn Waiters.notice_change(edit self, edit counters: CounterSet, gauge: Gauge) {
   @sleepers.notice_change(counters, gauge)
-  if counters.is_line_open(gauge) { @offer_line(set, edit counters, gauge) }
+  if counters.is_line_open(gauge) { @offer_line(edit counters, gauge) }
 }
 
-fn Waiters.offer_line(edit self, set: Id<CounterSet>, edit counters: CounterSet, gauge: Gauge) {
+fn Waiters.offer_line(edit self, edit counters: CounterSet, gauge: Gauge) {
   edit gate = counters.gate(gauge)
   if gate.is_candidate { return }
   gate.is_candidate = true
-  @open_lines.push(OpenLine { ticket: @tasks.at(gate.line.first).ticket, set, gauge }, is_older)
+  @open_lines.push(
+    OpenLine { ticket: @tasks.at(gate.line.first).ticket, set: counters.id, gauge },
+    is_older,
+  )
 }
 
 pub fn Waiters.has_candidates(self) -> Bool {
@@ -166,48 +135,83 @@ pub fn Waiters.next_ready(edit self, edit sets: IdTable<CounterSet>) -> sleepers
     OpenLine { set, gauge, .. } = try @open_lines.pop(is_older)
     edit counters = sets.at(set)
     counters.gate(gauge).is_candidate = false
-    @serve_line(set, edit counters, gauge)
+    @serve_line(edit counters, gauge)
   }
 }
 
 // Lets tasks through from a line's head, until it closes or something older may be able to proceed.
-fn Waiters.serve_line(edit self, set: Id<CounterSet>, edit counters: CounterSet, gauge: Gauge) {
+fn Waiters.serve_line(edit self, edit counters: CounterSet, gauge: Gauge) {
   while counters.is_line_open(gauge) {
     slot = counters.gate(gauge).line.first
     if @has_candidates()
         and min(@oldest_line(), @sleepers.oldest_candidate()) < @tasks.at(slot).ticket {
-      @offer_line(set, edit counters, gauge)
+      @offer_line(edit counters, gauge)
       return
     }
 
-    @tasks.unlink_first(edit counters.gate(gauge).line)
-    (ops, size) = @tasks.at(slot).list.unpacked()
-    if not operations.apply(edit counters.values, ops[..size]) {
-      @move_to_queue(slot, set, edit counters, gauge)
-      continue
-    }
-
-    @tasks.at(slot).list.keep_for_undo()
-    @wake(slot, :applied)
-    for op in ops[..size] {
-      @notice_change(set, edit counters, Gauge.moved(op.counter, op.change))
+    list = @tasks.at(slot).list
+    @leave_line(edit counters.gate(gauge), list)
+    if counters.can_proceed(list) {
+      @wake(slot, :applied)
+      if counters.apply(list) is not :nowhere { @notice_list(edit counters, list) }
+    } else {
+      @move_to_queue(slot, edit counters, gauge)
     }
   }
 }
 
+// Removes the task at a line's head, which has this list.
+inline fn Waiters.leave_line(edit self, edit gate: Gate, list: PackedList) {
+  if not list.is_single() { gate.movable -= 1 }
+  @tasks.unlink_first(edit gate.line)
+}
+
+pub fn Waiters.notice_list(edit self, edit counters: CounterSet, list: PackedList) {
+  hint.no_inline()
+  list.each((_, op) => @notice_change(edit counters, op.moved()))
+}
+
+// If the oldest task that waits for an addition only wants what it adds, as with a lock, this wakes
+// that task and returns true. The two lists then cancel out, so the counter is to be left as it is,
+// and nobody else can proceed.
+pub inline fn Waiters.pass_directly(edit self, edit counters: CounterSet, op: PackedOp) -> Bool {
+  edit gate = counters.gate(op.moved())
+  slot = gate.line.first
+  if not gate.queues.is_empty() or not @tasks.at(slot).list.takes_back(op) { return false }
+  @tasks.unlink_first(edit gate.line)
+  @wake(slot, :applied)
+  true
+}
+
+// Takes the place of `notice_change` when just one gate has been stirred. Usually that lets one
+// task through from its line and no more, which is done here. Returns false if there may be a
+// cascade to run.
+pub fn Waiters.hand_over(edit self, edit counters: CounterSet, gauge: Gauge) -> Bool {
+  hint.no_inline()
+  if counters.gate(gauge).queues.is_empty() {
+    if not counters.is_line_open(gauge) { return true }
+    slot = counters.gate(gauge).line.first
+    list = copy @tasks.at(slot).list
+    if counters.can_proceed(list) {
+      @leave_line(edit counters.gate(gauge), list)
+      @wake(slot, :applied)
+      if counters.apply(list) is not :nowhere {
+        @notice_list(edit counters, list)
+      } else if not counters.is_line_open(gauge) {
+        return true
+      }
+    }
+  }
+
+  @notice_change(edit counters, gauge)
+  not @has_candidates()
+}
+
 // For a task that has left its line, but is held back by another counter. It keeps its age.
-fn Waiters.move_to_queue(
-  edit self,
-  slot: Slot,
-  set: Id<CounterSet>,
-  edit counters: CounterSet,
-  gauge: Gauge,
-) {
+fn Waiters.move_to_queue(edit self, slot: Slot, edit counters: CounterSet, gauge: Gauge) {
   edit task = @tasks.at(slot)
   (ops, size) = replace(edit task.list, PackedList.new()).unpacked()
-  task.set_queued(
-    @sleepers.add(slot, set, edit counters, ops[..size], task.ticket, from_line: gauge)
-  )
+  task.set_queued(@sleepers.add(slot, edit counters, ops[..size], task.ticket, from_line: gauge))
 }
 
 fn is_older(a: OpenLine, b: OpenLine) -> Bool { a.ticket < b.ticket }

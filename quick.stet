@@ -1,0 +1,119 @@
+// Submits the lists that can be packed, which is most of them. These do just what `try_submit` and
+// a wait in the queues would, and leave all that's unusual to functions of its own, so that the
+// common cases keep their values in registers.
+
+part of semset
+
+fn Facility.submit_one(edit self, task: TaskId, set: SetId, op: PackedOp) -> Progress
+    fails Refusal {
+  hint.no_inline()
+  if not @waiters.tasks.is_running(task.key) { fail @why_not_running(task) }
+  edit counters = @sets.get(set.id) else fail :no_such_set
+  if op.counter() >= counters.values.size { fail :no_such_counter(op.counter()) }
+
+  (slot, list) = (task.key.slot, PackedList.single(op))
+  edit caller = @waiters.tasks.at(slot)
+  if op.is_held_back(counters.values[op.counter()]) {
+    if caller.list.needs_undo() or not counters.can_join(list, op) {
+      return @sleep_slowly(slot, set, list, 0)
+    }
+
+    @waiters.join_line(slot, edit counters, list, 0)
+    return :asleep
+  }
+
+  if not undo.record_in_task(edit caller, counters, list) { return @apply_slowly(slot, set, list) }
+  if not counters.gate(op.moved()).has_waiters() {
+    counters.values[op.counter()] += op.change()
+  } else if not @waiters.pass_directly(edit counters, op) {
+    counters.values[op.counter()] += op.change()
+    if not @waiters.hand_over(edit counters, op.moved()) { @run_cascade() }
+  }
+
+  :applied
+}
+
+fn Facility.submit_few(edit self, task: TaskId, set: SetId, list: PackedList) -> Progress
+    fails Refusal {
+  hint.no_inline()
+  if not @waiters.tasks.is_running(task.key) { fail @why_not_running(task) }
+  edit counters = @sets.get(set.id) else fail :no_such_set
+
+  // Of the counters that hold it back, the one with the longest line is likely to be the last to
+  // let it through, so it waits there.
+  var is_missing = false, watched: Size = 0, longest = -1
+  list.each((at, op) => {
+    if op.counter() >= counters.values.size {
+      is_missing = true
+    } else if op.is_held_back(counters.values[op.counter()]) {
+      length = counters.gate(op.awaited()).movable
+      if length > longest { (watched, longest) = (at, length) }
+    }
+  })
+
+  if is_missing { return @refuse_slowly(task, set, list) }
+
+  slot = task.key.slot
+  edit caller = @waiters.tasks.at(slot)
+  if longest >= 0 {
+    if caller.list.needs_undo() or not counters.can_join(list, list.at(watched)) {
+      return @sleep_slowly(slot, set, list, watched)
+    }
+
+    @waiters.join_line(slot, edit counters, list, watched)
+    return :asleep
+  }
+
+  if not undo.record_in_task(edit caller, counters, list) { return @apply_slowly(slot, set, list) }
+  match counters.apply(list) {
+    :nowhere => {}
+    :at(gauge) => if not @waiters.hand_over(edit counters, gauge) { @run_cascade() }
+    :several => {
+      @waiters.notice_list(edit counters, list)
+      @run_cascade()
+    }
+  }
+
+  :applied
+}
+
+// Finds which counter is missing.
+fn Facility.refuse_slowly(edit self, task: TaskId, set: SetId, list: PackedList) -> Progress
+    fails Refusal {
+  hint.no_inline()
+  (ops, size) = list.unpacked()
+  @submit_any(task, set, ops[..size])
+}
+
+// For a task that already holds something, or that the line at its counter doesn't suit.
+fn Facility.sleep_slowly(
+  edit self,
+  slot: Slot,
+  set: SetId,
+  list: PackedList,
+  watched: Size,
+) -> Progress {
+  hint.no_inline()
+  if @sets.at(set.id).can_join(list, list.at(watched)) {
+    @undo_logs.make_room(edit @waiters.tasks.at(slot), slot, @sets)
+    @waiters.join_line(slot, edit @sets.at(set.id), list, watched)
+  } else {
+    (ops, size) = list.unpacked()
+    @waiters.join_queue(slot, edit @sets.at(set.id), ops[..size])
+  }
+
+  :asleep
+}
+
+// For a task that already holds something, and isn't just giving that back.
+fn Facility.apply_slowly(edit self, slot: Slot, set: SetId, list: PackedList) -> Progress {
+  hint.no_inline()
+  list.each_to_undo(
+    op => @undo_logs.record(edit @waiters.tasks.at(slot), slot, set.id, op.unpacked(), @sets)
+  )
+  edit counters = @sets.at(set.id)
+  if counters.apply(list) is :nowhere { return :applied }
+  @waiters.notice_list(edit counters, list)
+  @run_cascade()
+  :applied
+}
