@@ -83,6 +83,8 @@ pub fn TaskTable.new() -> TaskTable { TaskTable {} }
 
 pub fn TaskTable.at(self, slot: Slot) -> edit Task { @tasks[slot] }
 
+pub inline fn TaskTable.prefetch(self, slot: Slot) { @tasks.prefetch(slot) }
+
 pub fn TaskTable.key_at(self, slot: Slot) -> Key {
   Key { slot, stamp: @tasks[slot].stamp & ~state_mask }
 }

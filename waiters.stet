@@ -164,6 +164,9 @@ fn Waiters.serve_line(edit self, edit counters: CounterSet, gauge: Gauge) {
 inline fn Waiters.leave_line(edit self, edit gate: Gate, list: PackedList) {
   if not list.is_single() { gate.movable -= 1 }
   @tasks.unlink_first(edit gate.line)
+
+  // The next has probably been asleep long enough to have left the cache.
+  @tasks.prefetch(gate.line.first)
 }
 
 pub fn Waiters.notice_list(edit self, edit counters: CounterSet, list: PackedList) {
