@@ -11,23 +11,38 @@ import ./wait_lists { WaitList }
 // more than this many movable tasks go to the queues from the start, where equal lists move as one.
 const max_movable = 1024
 
+// A line whose tasks need different amounts has to be searched, so it's kept to this many.
+pub const max_mixed = 64
+
+// No packed amount is this large.
+const mixed_bit: u16 = 1 << 15
+
 // Where tasks wait for one counter to move one way.
 pub data Gate {
-  // Tasks that all need the same level here, oldest first, whatever else they need.
+  // Tasks that this counter holds back, oldest first, whatever else they need.
   line: Chain = Chain.new(),
+
+  // The amount that they all take from it. With `mixed_bit`, they take that much or more.
   need: u16 = 0,
 
   // How many of those have several operations, and so might have to move to another counter.
   movable: u16 = 0,
-
-  // Whether the line is among those that a cascade has yet to serve.
-  is_candidate: Bool = false,
 
   // The sleepers that are in no line.
   queues: WaitList = WaitList.new(),
 }
 
 pub inline fn Gate.has_waiters(self) -> Bool { (@line.first | @queues.root) != 0 }
+
+pub inline fn Gate.has_room_for(self, list: PackedList) -> Bool {
+  list.is_single() or @movable < max_movable
+}
+
+pub inline fn Gate.is_mixed(self) -> Bool { (@need & mixed_bit) != 0 }
+
+pub inline fn Gate.least_need(self) -> u16 { @need & ~mixed_bit }
+
+pub fn Gate.set_mixed(edit self, least_need: u16) { @need = least_need | mixed_bit }
 
 pub type CounterSet {
   pub readonly id: Id<CounterSet>,
@@ -51,19 +66,20 @@ pub fn CounterSet.gate(self, gauge: Gauge) -> edit Gate { @gates[gauge.number] }
 
 pub fn CounterSet.wait_list(self, gauge: Gauge) -> edit WaitList { @gate(gauge).queues }
 
-// Whether a line has tasks in it, and this counter no longer holds them back.
+// Whether a line has tasks in it that this counter no longer holds back. For a mixed line, true
+// only means that it may have.
 pub inline fn CounterSet.is_line_open(self, gauge: Gauge) -> Bool {
   gate = @gate(gauge)
   if gate.line.is_empty() { return false }
   value = @values[gauge.counter()]
-  if gauge.is_down() { value == 0 } else { value >= gate.need }
+  if gauge.is_down() { value == 0 } else { value >= gate.least_need() }
 }
 
-// Whether a list that's held back by `op` can wait in the line at that counter.
+// Whether a list that's held back by `op` can wait in the line at that counter, and leave
+// it unmixed.
 pub inline fn CounterSet.can_join(self, list: PackedList, op: PackedOp) -> Bool {
   gate = @gate(op.awaited())
-  (gate.need == -op.change() or gate.line.is_empty())
-    and (list.is_single() or gate.movable < max_movable)
+  (gate.need == op.need() or gate.line.is_empty()) and gate.has_room_for(list)
 }
 
 pub inline fn CounterSet.can_proceed(self, list: PackedList) -> Bool {

@@ -36,6 +36,9 @@ pub inline fn PackedOp.counter(self) -> Int { Int(u16.wrap(@bits)) >> 2 }
 
 pub inline fn PackedOp.change(self) -> Int { Int(i32.wrap(@bits)) >> 16 }
 
+// What a subtraction takes, or 0 for a wait for zero.
+pub inline fn PackedOp.need(self) -> u16 { u16(-@change()) }
+
 pub inline fn PackedOp.needs_undo(self) -> Bool { (@bits & undo_bit) != 0 }
 
 // The gauge that it raises.

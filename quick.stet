@@ -97,6 +97,9 @@ fn Facility.sleep_slowly(
   if @sets.at(set.id).can_join(list, list.at(watched)) {
     @undo_logs.make_room(edit @waiters.tasks.at(slot), slot, @sets)
     @waiters.join_line(slot, edit @sets.at(set.id), list, watched)
+  } else if @waiters.can_mix(@sets.at(set.id).gate(list.at(watched).awaited()), list) {
+    @undo_logs.make_room(edit @waiters.tasks.at(slot), slot, @sets)
+    @waiters.join_mixed_line(slot, edit @sets.at(set.id), list, watched)
   } else {
     (ops, size) = list.unpacked()
     @waiters.join_queue(slot, edit @sets.at(set.id), ops[..size])

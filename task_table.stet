@@ -16,10 +16,12 @@ pub const nobody: Slot = 0
 pub type State = running | in_line | queued | applied | set_removed | vacant
 
 // A stamp has a State in its low three bits. For a task in line, the next two say which of its
-// operations is held back there. The rest count the tasks that have died in the slot. So one
-// comparison shows that a task is both alive and running.
+// operations is held back there, and one more whether a cascade has yet to look at it. The rest
+// count the tasks that have died in the slot. So one comparison shows that a task is both alive and
+// running.
 const state_bits: u32 = 7
-const state_mask: u32 = 31
+const candidate_bit: u32 = 32
+const state_mask: u32 = 63
 const last_stamp: u32 = 0xffff_ffff
 
 type RunningStamp = u32 where (it & state_mask) == 0
@@ -55,7 +57,14 @@ pub inline fn Task.set_in_line(edit self, watched: Size) {
 }
 
 // The operation at whose counter it's in line.
-pub fn Task.watched(self) -> PackedOp { @list.at(Int(@stamp & state_mask) >> 3) }
+pub fn Task.watched(self) -> PackedOp { @list.at(Int(@stamp >> 3) & 3) }
+
+pub fn Task.is_candidate(self) -> Bool { (@stamp & candidate_bit) != 0 }
+
+// A change of state clears this too.
+pub fn Task.set_candidate(edit self, is_candidate: Bool) {
+  @stamp = if is_candidate { @stamp | candidate_bit } else { @stamp & ~candidate_bit }
+}
 
 // A queued task is in no chain, so one of its links holds its number among the sleepers.
 pub fn Task.set_queued(edit self, sleeper: u32) {
@@ -128,6 +137,26 @@ pub fn TaskTable.remove(edit self, key: Key) {
   if (task.stamp | state_mask) == last_stamp { return }
   task.next = @first_vacant
   @first_vacant = key.slot
+}
+
+// Returns the first task in a chain that passes a test.
+pub inline fn TaskTable.find(self, chain: Chain, test: fn(Task) -> Bool) -> Slot? {
+  var slot = chain.first
+  while slot != nobody {
+    if test(@tasks[slot]) { return slot }
+    slot = @tasks[slot].next
+  }
+
+  none
+}
+
+// Only looks at the first `size` tasks.
+pub fn TaskTable.is_shorter(self, chain: Chain, size: Int) -> Bool {
+  var seen = 0
+  @find(chain, _ => {
+    seen += 1
+    seen >= size
+  }) is none
 }
 
 pub inline fn TaskTable.append(edit self, edit chain: Chain, slot: Slot) {

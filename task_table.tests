@@ -53,6 +53,7 @@ test "a chain agrees with a plain list" (seed: u64) {
       at = table.at(at).next
     }
 
+    expect table.is_shorter(chain, 3) == (plain.size < 3)
     expect linked == plain and chain.last == (plain.last() else nobody)
   }
 }

@@ -99,7 +99,7 @@ pub fn UndoLogs.remove(
 
 // Empties the list in a task's record, to make room for one that it has to wait on.
 pub fn UndoLogs.make_room(edit self, edit task: Task, slot: Slot, sets: IdTable<CounterSet>) {
-  @log_of(slot).absorb(edit task, sets)
+  if task.list.needs_undo() { @log_of(slot).absorb(edit task, sets) }
 }
 
 // Moves the list in a task's record to its log.

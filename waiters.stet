@@ -13,8 +13,8 @@ import ./packed { PackedList, PackedOp }
 import ./sleepers { Sleepers }
 import ./task_table { Chain, Slot, State, TaskTable }
 
-// A line that was open, and the ticket of the task that was then at its head.
-type OpenLine { ticket: Int, set: Id<CounterSet>, gauge: Gauge }
+// A task in line that its counter no longer held back.
+type Candidate { ticket: Int, slot: Slot, set: Id<CounterSet>, gauge: Gauge }
 
 pub type Waiters {
   pub tasks: TaskTable = TaskTable.new(),
@@ -23,8 +23,9 @@ pub type Waiters {
   // The tasks whose waits have ended, until their wakeups are collected.
   pub wakeups: Chain = Chain.new(),
 
-  // Every open line is here, apart from one that's being served. It's empty between cascades.
-  open_lines: Heap<OpenLine> = Heap(),
+  // The lines to serve, which is empty between cascades. If a line that isn't being served has a
+  // task that its counter doesn't hold back, this has one from that line that's at least as old.
+  candidates: Heap<Candidate> = Heap(),
 
   // Tickets put sleepers, and the making of sets, in order. A lower one is older.
   last_ticket: Int = 0,
@@ -53,9 +54,27 @@ pub inline fn Waiters.join_line(
 
   op = list.at(watched)
   edit gate = counters.gate(op.awaited())
-  gate.need = u16(-op.change())
+  gate.need = op.need()
   if not list.is_single() { gate.movable += 1 }
   @tasks.append(edit gate.line, slot)
+}
+
+// As `join_line`, for a line in which others need a different amount.
+pub fn Waiters.join_mixed_line(
+  edit self,
+  slot: Slot,
+  edit counters: CounterSet,
+  list: PackedList,
+  watched: Size,
+) {
+  op = list.at(watched)
+  least_need = min(counters.gate(op.awaited()).least_need(), op.need())
+  @join_line(slot, edit counters, list, watched)
+  counters.gate(op.awaited()).set_mixed(least_need)
+}
+
+pub fn Waiters.can_mix(self, gate: Gate, list: PackedList) -> Bool {
+  gate.has_room_for(list) and @tasks.is_shorter(gate.line, counter_set.max_mixed)
 }
 
 pub fn Waiters.join_queue(edit self, slot: Slot, edit counters: CounterSet, ops: [Op]) {
@@ -69,9 +88,7 @@ pub fn Waiters.withdraw(edit self, slot: Slot, edit sets: IdTable<CounterSet>) {
   task = copy @tasks.at(slot)
   if task.is_in(:in_line) {
     set = sets.id_at(task.set) else panic("removing a set empties its lines")
-    edit gate = sets.at(set).gate(task.watched().awaited())
-    if not task.list.is_single() { gate.movable -= 1 }
-    @tasks.unlink(edit gate.line, slot)
+    @leave_line(edit sets.at(set).gate(task.watched().awaited()), slot)
     @tasks.at(slot).list = PackedList.new()
   } else if task.is_in(:queued) {
     @sleepers.remove(edit sets.at(@sleepers.set_of(task.sleeper())), task.sleeper())
@@ -108,49 +125,62 @@ pub inline fn Waiters.wake(edit self, slot: Slot, state: State) {
 // Has to be called whenever a counter changes, with the gauge that has risen.
 pub fn Waiters.notice_change(edit self, edit counters: CounterSet, gauge: Gauge) {
   @sleepers.notice_change(counters, gauge)
-  if counters.is_line_open(gauge) { @offer_line(edit counters, gauge) }
+  if @first_met(edit counters, gauge) is some(slot) { @add_candidate(slot, counters.id, gauge) }
 }
 
-fn Waiters.offer_line(edit self, edit counters: CounterSet, gauge: Gauge) {
+// Returns the oldest task in a line that this counter doesn't hold back.
+inline fn Waiters.first_met(self, edit counters: CounterSet, gauge: Gauge) -> Slot? {
+  if not counters.is_line_open(gauge) { return none }
+  value = counters.values[gauge.counter()]
   edit gate = counters.gate(gauge)
-  if gate.is_candidate { return }
-  gate.is_candidate = true
-  @open_lines.push(
-    OpenLine { ticket: @tasks.at(gate.line.first).ticket, set: counters.id, gauge },
-    is_older,
-  )
+  if not gate.is_mixed() { return gate.line.first }
+
+  var least_need = u16.max_value()
+  found = @tasks.find(gate.line, task => {
+    least_need = min(least_need, task.watched().need())
+    least_need <= value
+  })
+
+  // The task that needed least has left, and this saves searching again.
+  if found is none { gate.set_mixed(least_need) }
+  found
+}
+
+fn Waiters.add_candidate(edit self, slot: Slot, set: Id<CounterSet>, gauge: Gauge) {
+  edit task = @tasks.at(slot)
+  if task.is_candidate() { return }
+  task.set_candidate(true)
+  @candidates.push(Candidate { ticket: task.ticket, slot, set, gauge }, is_older)
 }
 
 pub fn Waiters.has_candidates(self) -> Bool {
-  not @open_lines.is_empty() or @sleepers.has_candidates()
+  not @candidates.is_empty() or @sleepers.has_candidates()
 }
 
-fn Waiters.oldest_line(self) -> Int { @open_lines.peek()?.ticket else Int.max_value() }
+fn Waiters.oldest_line(self) -> Int { @candidates.peek()?.ticket else Int.max_value() }
 
 // Serves the lines until a queued sleeper is the oldest that can proceed, and returns that one. The
 // caller has to apply its list as `Sleepers.next_ready` says, and call again until there's none.
 pub fn Waiters.next_ready(edit self, edit sets: IdTable<CounterSet>) -> sleepers.Ready? {
   loop {
     if @sleepers.next_ready(edit sets, before: @oldest_line()) is some(ready) { return ready }
-    OpenLine { set, gauge, .. } = try @open_lines.pop(is_older)
-    edit counters = sets.at(set)
-    counters.gate(gauge).is_candidate = false
-    @serve_line(edit counters, gauge)
+    Candidate { slot, set, gauge, .. } = try @candidates.pop(is_older)
+    @tasks.at(slot).set_candidate(false)
+    @serve_line(edit sets.at(set), gauge)
   }
 }
 
-// Lets tasks through from a line's head, until it closes or something older may be able to proceed.
+// Lets tasks through from a line, until it closes or something older may be able to proceed.
 fn Waiters.serve_line(edit self, edit counters: CounterSet, gauge: Gauge) {
-  while counters.is_line_open(gauge) {
-    slot = counters.gate(gauge).line.first
+  while @first_met(edit counters, gauge) is some(slot) {
     if @has_candidates()
         and min(@oldest_line(), @sleepers.oldest_candidate()) < @tasks.at(slot).ticket {
-      @offer_line(edit counters, gauge)
+      @add_candidate(slot, counters.id, gauge)
       return
     }
 
     list = @tasks.at(slot).list
-    @leave_line(edit counters.gate(gauge), list)
+    @leave_line(edit counters.gate(gauge), slot)
     if counters.can_proceed(list) {
       @wake(slot, :applied)
       if counters.apply(list) is not :nowhere { @notice_list(edit counters, list) }
@@ -160,8 +190,13 @@ fn Waiters.serve_line(edit self, edit counters: CounterSet, gauge: Gauge) {
   }
 }
 
+fn Waiters.leave_line(edit self, edit gate: Gate, slot: Slot) {
+  if not @tasks.at(slot).list.is_single() { gate.movable -= 1 }
+  @tasks.unlink(edit gate.line, slot)
+}
+
 // Removes the task at a line's head, which has this list.
-inline fn Waiters.leave_line(edit self, edit gate: Gate, list: PackedList) {
+inline fn Waiters.leave_front(edit self, edit gate: Gate, list: PackedList) {
   if not list.is_single() { gate.movable -= 1 }
   @tasks.unlink_first(edit gate.line)
 
@@ -196,7 +231,7 @@ pub fn Waiters.hand_over(edit self, edit counters: CounterSet, gauge: Gauge) -> 
     slot = counters.gate(gauge).line.first
     list = copy @tasks.at(slot).list
     if counters.can_proceed(list) {
-      @leave_line(edit counters.gate(gauge), list)
+      @leave_front(edit counters.gate(gauge), list)
       @wake(slot, :applied)
       if counters.apply(list) is not :nowhere {
         @notice_list(edit counters, list)
@@ -217,4 +252,4 @@ fn Waiters.move_to_queue(edit self, slot: Slot, edit counters: CounterSet, gauge
   task.set_queued(@sleepers.add(slot, edit counters, ops[..size], task.ticket, from_line: gauge))
 }
 
-fn is_older(a: OpenLine, b: OpenLine) -> Bool { a.ticket < b.ticket }
+fn is_older(a: Candidate, b: Candidate) -> Bool { a.ticket < b.ticket }

@@ -158,3 +158,25 @@ test "a task keeps what it holds while it waits for more, and its waiting list i
   facility.kill(task)
   expect facility.values(set) == [1, 0]
 }
+
+test "a cascade goes back to an older list in a line where it had passed that one over" {
+  var facility = Facility.new()
+  set = facility.create_set([0, 0, 0])
+  greedy = sleeper(edit facility, set, [Op.subtract(0, 3)])
+  giver = sleeper(edit facility, set, [Op.subtract(1), Op.add(0, 3)])
+  other = sleeper(edit facility, set, [Op.subtract(2)])
+  modest = sleeper(edit facility, set, [Op.subtract(0, 1)])
+
+  _ = runner(edit facility, set, [Op.add(0), Op.add(1), Op.add(2)])
+  expect woken(edit facility) == [giver, greedy, other, modest]
+}
+
+test "more different amounts than one line takes are served oldest first" {
+  var facility = Facility.new()
+  set = facility.create_set([0])
+  waiting = List.filled_by(200, n => sleeper(edit facility, set, [Op.subtract(0, 200 - n)]))
+  for left in [1, 150, 2, 199, 137, 136] {
+    _ = runner(edit facility, set, [Op.add(0, left)])
+    expect woken(edit facility) == [waiting[200 - left]]
+  }
+}
