@@ -29,6 +29,10 @@ pub type TaskId { key: task_table.Key }
 SetId is Equal
 TaskId is Equal
 
+// A small number, from 0, that no other living task has, so a scheduler can keep its own records in
+// a List. A dead task's index is given to a later one.
+pub fn TaskId.index(self) -> Int { Int(@key.slot) - 1 }
+
 // A call that fails with one of these has changed nothing.
 pub type Refusal = no_such_set | no_such_counter(Int) | no_such_task | still_waiting
 

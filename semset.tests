@@ -44,3 +44,13 @@ test "a short list is refused just as a long one is" {
   facility.kill(task)
   expect facility.submit(task, set, ops) fails :no_such_task
 }
+
+test "living tasks have different indexes, and a dead task's is used again" {
+  var facility = Facility.new()
+  tasks = List.filled_by(3, _ => facility.spawn())
+  expect tasks.map(task => task.index()) == [0, 1, 2]
+
+  facility.kill(tasks[1])
+  heir = facility.spawn()
+  expect heir.index() == 1 and heir != tasks[1] and facility.spawn().index() == 3
+}

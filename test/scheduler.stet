@@ -1,5 +1,8 @@
 // The load that the package is tuned on, written as any scheduler might be. Tasks take turns from a
 // queue, and most of them are asleep. It prints its time, and fails if an answer has changed.
+//
+// With `--map`, it finds a woken task's record through a Map and not by `TaskId.index`, as a caller
+// of the package's first version had to.
 
 import random
 import semset { Facility, Op, SetId, TaskId }
@@ -29,6 +32,7 @@ type Scheduler {
   rng: random.Rng = random.new(1),
   sets: List<SetId> = [],
   workers: List<Worker> = [],
+  has_map: Bool,
   numbers: Map<TaskId, u32> = Map(),
   ready: Deque<u32> = Deque(),
   lists: Int = 0,
@@ -44,23 +48,25 @@ fn starting_value(counter: Int) -> semset.Amount {
   if counter < first_room { 4 } else { 0 }
 }
 
-fn Scheduler.new() -> Scheduler {
-  var scheduler = Scheduler {}
+fn Scheduler.new(has_map: Bool) -> Scheduler {
+  var scheduler = Scheduler { has_map }
   for _ in 0..set_count {
     scheduler.sets.push(
       scheduler.facility.create_set(List.filled_by(counter_count, starting_value))
     )
   }
 
-  for number in 0..task_count { scheduler.workers.push(scheduler.start(u32(number))) }
+  for _ in 0..task_count { scheduler.start() }
   scheduler
 }
 
-fn Scheduler.start(edit self, number: u32) -> Worker {
+fn Scheduler.start(edit self) {
   id = @facility.spawn()
-  @numbers[id] = number
+  number = u32(id.index())
+  if @has_map { @numbers[id] = number }
+  @workers.grow_to(Int(number) + 1, Worker { id })
+  @workers[number] = Worker { id }
   @ready.push_back(number)
-  Worker { id }
 }
 
 fn Scheduler.turn(edit self) {
@@ -81,7 +87,7 @@ fn Scheduler.turn(edit self) {
 
   if luck >= 990 { @cancel(u32(@rng.below(task_count))) }
   while @facility.next_wakeup() is some(wakeup) {
-    woken = @numbers[wakeup.task]
+    woken = if @has_map { @numbers[wakeup.task] } else { u32(wakeup.task.index()) }
     @ready.push_back(woken)
     @wakeups += 1
     @digest = @digest *% 31 +% woken
@@ -140,8 +146,8 @@ fn give_back(buffers: Buffers) -> Op { Op.add(buffers.pool, buffers.amount).with
 fn Scheduler.replace(edit self, number: u32) {
   dead = @workers[number].id
   @facility.kill(dead)
-  @numbers.swap_remove(dead)
-  @workers[number] = @start(number)
+  if @has_map { @numbers.swap_remove(dead) }
+  @start()
 }
 
 fn Scheduler.cancel(edit self, number: u32) {
@@ -153,7 +159,7 @@ fn Scheduler.cancel(edit self, number: u32) {
 
 fn main() -> u8 {
   start = Clock.monotonic()
-  var scheduler = Scheduler.new()
+  var scheduler = Scheduler.new(Env.args().any(arg => arg == "--map"))
   while scheduler.lists < list_count { scheduler.turn() }
   nanoseconds = (Clock.monotonic() - start).float_seconds() * 1e9 / F64(list_count)
 
