@@ -4,7 +4,7 @@
 import ./conditions { Gauge }
 import ./operations { Op, Value }
 
-const capacity = 4
+pub const capacity = 4
 const counter_limit = 1 << 14
 const amount_limit = 1 << 15
 

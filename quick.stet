@@ -112,7 +112,7 @@ fn Facility.sleep_slowly(
 fn Facility.apply_slowly(edit self, slot: Slot, set: SetId, list: PackedList) -> Progress {
   hint.no_inline()
   list.each_to_undo(
-    op => @undo_logs.record(edit @waiters.tasks.at(slot), slot, set.id, op.unpacked(), @sets)
+    op => @undo_logs.record(edit @waiters.tasks.at(slot), slot, set.id, [op.unpacked()], @sets)
   )
   edit counters = @sets.at(set.id)
   if counters.apply(list) is :nowhere { return :applied }

@@ -129,10 +129,7 @@ pub fn Facility.try_submit(edit self, task: TaskId, set: SetId, ops: [Op]) -> Bo
     @waiters.notice_change(edit counters, Gauge.moved(op.counter, op.change))
   }
 
-  for op in ops {
-    @undo_logs.record(edit @waiters.tasks.at(task.key.slot), task.key.slot, set.id, op, @sets)
-  }
-
+  @undo_logs.record(edit @waiters.tasks.at(task.key.slot), task.key.slot, set.id, ops, @sets)
   if @waiters.has_candidates() { @run_cascade() }
   true
 }
@@ -202,10 +199,8 @@ fn Facility.run_cascade(edit self) {
       @waiters.notice_change(edit counters, Gauge.moved(op.counter, op.change))
     }
 
-    for op in @waiters.sleepers.ops_of(ready.sleeper) {
-      @undo_logs.record(edit @waiters.tasks.at(ready.task), ready.task, ready.set, op, @sets)
-    }
-
+    ops = @waiters.sleepers.ops_of(ready.sleeper)
+    @undo_logs.record(edit @waiters.tasks.at(ready.task), ready.task, ready.set, ops, @sets)
     @waiters.wake(ready.task, :applied)
   }
 }

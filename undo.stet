@@ -39,23 +39,28 @@ pub inline fn record_in_task(edit task: Task, counters: CounterSet, list: Packed
   is_recorded
 }
 
-// Records the reverse of an operation that's taking effect, if it asks for undo.
+// Records the reverse of each operation that asks for undo, in a list that's taking effect.
 pub inline fn UndoLogs.record(
   edit self,
   edit task: Task,
   slot: Slot,
   set: Id<CounterSet>,
-  op: Op,
+  ops: [Op],
   sets: IdTable<CounterSet>,
 ) {
-  if not packed.needs_undo(op) { return }
-  if packed.fits(op) {
-    counters = sets.at(set)
-    if record_in_task(edit task, counters, PackedList.single(PackedOp.of(op))) { return }
-    if is_for(task, counters) and task.list.add(PackedOp.of(op)) { return }
-  }
+  for op in ops {
+    if not packed.needs_undo(op) { continue }
 
-  @log_of(slot).add(set, op.counter, op.change, sets)
+    // If part of a long list went in the record, that part might not be what its release finds
+    // there.
+    if ops.size <= packed.capacity and packed.fits(op) {
+      counters = sets.at(set)
+      if record_in_task(edit task, counters, PackedList.single(PackedOp.of(op))) { continue }
+      if is_for(task, counters) and task.list.add(PackedOp.of(op)) { continue }
+    }
+
+    @log_of(slot).add(set, op.counter, op.change, sets)
+  }
 }
 
 fn UndoLogs.log_of(edit self, slot: Slot) -> edit UndoLog {

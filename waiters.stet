@@ -123,7 +123,11 @@ pub inline fn Waiters.wake(edit self, slot: Slot, state: State) {
 }
 
 // Has to be called whenever a counter changes, with the gauge that has risen.
-pub fn Waiters.notice_change(edit self, edit counters: CounterSet, gauge: Gauge) {
+pub inline fn Waiters.notice_change(edit self, edit counters: CounterSet, gauge: Gauge) {
+  if counters.gate(gauge).has_waiters() { @notice_waiters(edit counters, gauge) }
+}
+
+fn Waiters.notice_waiters(edit self, edit counters: CounterSet, gauge: Gauge) {
   @sleepers.notice_change(counters, gauge)
   if @first_met(edit counters, gauge) is some(slot) { @add_candidate(slot, counters.id, gauge) }
 }
