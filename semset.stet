@@ -91,6 +91,13 @@ pub fn Facility.is_asleep(self, task: TaskId) -> Bool { @waiters.tasks.is_asleep
 // Applies the whole list if it can proceed now, and otherwise puts the task to sleep until it can.
 pub inline fn Facility.submit(edit self, task: TaskId, set: SetId, ops: [Op]) -> Progress
     fails Refusal {
+  tested claim if succeeds {
+    (result == :applied) == operations.can_proceed((old self).values(set), ops)
+  }
+
+  claim if fails { identical(self, old self) }
+  tested claim if succeeds and result == :asleep { @values(set) == (old self).values(set) }
+
   // This part is inlined, so packing a list that the caller spells out costs next to nothing.
   if ops.size == 1 and packed.fits(ops[0]) { return @submit_one(task, set, PackedOp.of(ops[0])) }
   if PackedList.of(ops) is some(list) { return @submit_few(task, set, list) }
@@ -111,12 +118,12 @@ fn Facility.why_not_running(self, task: TaskId) -> Refusal {
 // Applies the whole list if it can proceed now. If it can't, this changes nothing and returns
 // false.
 pub fn Facility.try_submit(edit self, task: TaskId, set: SetId, ops: [Op]) -> Bool fails Refusal {
-  tested claim if succeeds {
+  claim if succeeds {
     result == operations.can_proceed((old self).values(set), ops)
   }
 
-  tested claim if fails { identical(self, old self) }
-  tested claim if succeeds and not result { @values(set) == (old self).values(set) }
+  claim if fails { identical(self, old self) }
+  claim if succeeds and not result { @values(set) == (old self).values(set) }
 
   if not @waiters.tasks.is_running(task.key) { fail @why_not_running(task) }
   edit counters = @sets.get(set.id) else fail :no_such_set
@@ -166,15 +173,14 @@ pub fn Facility.adjustment(self, task: TaskId, set: SetId, counter: Int) -> i128
 // Ends a task, and drops any list that it was waiting on. All of its adjustments are applied before
 // any sleeper proceeds.
 pub fn Facility.kill(edit self, task: TaskId) fails Refusal {
-  tested claim fails == not (old self).is_alive(task)
-  tested claim not @is_alive(task)
-  tested claim if fails { identical(self, old self) }
+  claim fails == not (old self).is_alive(task)
+  claim not @is_alive(task)
+  claim if fails { identical(self, old self) }
 
   if not @is_alive(task) { fail :no_such_task }
   slot = task.key.slot
   @waiters.withdraw(slot, edit @sets)
   log = @undo_logs.remove(edit @waiters.tasks.at(slot), slot, @sets)
-  @waiters.tasks.remove(task.key)
   for (set, counter), adjustment in log.adjustments {
     edit counters = @sets.get(set) else continue  // The set has been removed.
     counters.values[counter] = undo.adjusted(counters.values[counter], adjustment)
@@ -182,6 +188,7 @@ pub fn Facility.kill(edit self, task: TaskId) fails Refusal {
   }
 
   @run_cascade()
+  @waiters.tasks.remove(task.key)
 }
 
 // Applies the oldest waiting list that can proceed, again and again until there's none.

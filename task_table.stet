@@ -128,7 +128,7 @@ pub fn TaskTable.add(edit self) -> Key {
 
 // Removes a living task, which mustn't be in a chain.
 pub fn TaskTable.remove(edit self, key: Key) {
-  tested claim not @has(key)
+  claim not @has(key)
 
   edit task = @tasks[key.slot]
   task.stamp = key.stamp | u32(Int(State.vacant))
