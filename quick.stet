@@ -6,7 +6,6 @@ part of semset
 
 fn Facility.submit_one(edit self, task: TaskId, set: SetId, op: PackedOp) -> Progress
     fails Refusal {
-  hint.no_inline()
   if not @waiters.tasks.is_running(task.key) { fail @why_not_running(task) }
   edit counters = @sets.get(set.id) else fail :no_such_set
   if op.counter() >= counters.values.size { fail :no_such_counter(op.counter()) }
@@ -35,7 +34,6 @@ fn Facility.submit_one(edit self, task: TaskId, set: SetId, op: PackedOp) -> Pro
 
 fn Facility.submit_few(edit self, task: TaskId, set: SetId, list: PackedList) -> Progress
     fails Refusal {
-  hint.no_inline()
   if not @waiters.tasks.is_running(task.key) { fail @why_not_running(task) }
   edit counters = @sets.get(set.id) else fail :no_such_set
 
@@ -80,7 +78,6 @@ fn Facility.submit_few(edit self, task: TaskId, set: SetId, list: PackedList) ->
 // Finds which counter is missing.
 fn Facility.refuse_slowly(edit self, task: TaskId, set: SetId, list: PackedList) -> Progress
     fails Refusal {
-  hint.no_inline()
   (ops, size) = list.unpacked()
   @submit_any(task, set, ops[..size])
 }
@@ -93,7 +90,6 @@ fn Facility.sleep_slowly(
   list: PackedList,
   watched: Size,
 ) -> Progress {
-  hint.no_inline()
   if @sets.at(set.id).can_join(list, list.at(watched)) {
     @undo_logs.make_room(edit @waiters.tasks.at(slot), slot, @sets)
     @waiters.join_line(slot, edit @sets.at(set.id), list, watched)
@@ -110,7 +106,6 @@ fn Facility.sleep_slowly(
 
 // For a task that already holds something, and isn't just giving that back.
 fn Facility.apply_slowly(edit self, slot: Slot, set: SetId, list: PackedList) -> Progress {
-  hint.no_inline()
   list.each_to_undo(
     op => @undo_logs.record(edit @waiters.tasks.at(slot), slot, set.id, [op.unpacked()], @sets)
   )

@@ -8,7 +8,6 @@ pub module
 
 part quick
 
-import hint
 import ./conditions { Gauge }
 import ./counter_set { CounterSet }
 import ./id_table { Id, IdTable }
@@ -105,7 +104,6 @@ pub inline fn Facility.submit(edit self, task: TaskId, set: SetId, ops: [Op]) ->
 }
 
 fn Facility.submit_any(edit self, task: TaskId, set: SetId, ops: [Op]) -> Progress fails Refusal {
-  hint.no_inline()
   if @try_submit(task, set, ops) { return :applied }
   @waiters.join_queue(task.key.slot, edit @sets.at(set.id), ops)
   :asleep
@@ -193,7 +191,6 @@ pub fn Facility.kill(edit self, task: TaskId) fails Refusal {
 
 // Applies the oldest waiting list that can proceed, again and again until there's none.
 fn Facility.run_cascade(edit self) {
-  hint.no_inline()
   while @waiters.next_ready(edit @sets) is some(ready) {
     edit counters = @sets.at(ready.set)
     if not operations.apply(edit counters.values, @waiters.sleepers.ops_of(ready.sleeper)) {

@@ -4,7 +4,6 @@
 // the line through, the list at its head can nearly always proceed, so a wait costs a few links. If
 // it can't, the task moves to the queues of sleepers.stet, which cost more but suit any list.
 
-import hint
 import ./conditions { Gauge }
 import ./counter_set { CounterSet, Gate }
 import ./id_table { Id, IdTable }
@@ -209,7 +208,6 @@ inline fn Waiters.leave_front(edit self, edit gate: Gate, list: PackedList) {
 }
 
 pub fn Waiters.notice_list(edit self, edit counters: CounterSet, list: PackedList) {
-  hint.no_inline()
   list.each((_, op) => @notice_change(edit counters, op.moved()))
 }
 
@@ -229,7 +227,6 @@ pub inline fn Waiters.pass_directly(edit self, edit counters: CounterSet, op: Pa
 // task through from its line and no more, which is done here. Returns false if there may be a
 // cascade to run.
 pub fn Waiters.hand_over(edit self, edit counters: CounterSet, gauge: Gauge) -> Bool {
-  hint.no_inline()
   if counters.gate(gauge).queues.is_empty() {
     if not counters.is_line_open(gauge) { return true }
     slot = counters.gate(gauge).line.first
