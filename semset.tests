@@ -54,3 +54,22 @@ test "living tasks have different indexes, and a dead task's is used again" {
   heir = facility.spawn()
   expect heir.index() == 1 and heir != tasks[1] and facility.spawn().index() == 3
 }
+
+// This is what keeps one change from having to move a whole crowd, a task at a time.
+test "a line takes only so many tasks that might have to move, and has room again when they leave" {
+  var facility = Facility.new()
+  set = facility.create_set([0, 0])
+  tasks = List.filled_by(1100, _ => facility.spawn())
+  for task in tasks {
+    expect facility.submit(task, set, [Op.subtract(0), Op.subtract(1)]) == :asleep
+  }
+
+  gauge = Gauge.awaited(0, false)
+  expect facility.sets.at(set.id).gate(gauge).movable == 1024
+  expect facility.cancel_wait(tasks[5])
+  expect facility.submit(facility.spawn(), set, [Op.add(1)]) == :applied
+  expect facility.submit(facility.spawn(), set, [Op.add(0)]) == :applied
+  expect facility.sets.at(set.id).gate(gauge).movable == 1022
+  expect facility.submit(facility.spawn(), set, [Op.add(0)]) == :applied
+  expect facility.sets.at(set.id).gate(gauge).movable == 0
+}

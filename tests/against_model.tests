@@ -199,6 +199,12 @@ test "tasks that give back what they took behave as in the model" (seed: u64) {
   _ = run_trial(shape, seed, 300)
 }
 
+// Mostly single operations, so that the lines are long and their tasks need different amounts.
+test "tasks that compete for a few pools behave as in the model" (seed: u64) {
+  shape = Shape { tasks: 40, sets: 1, counters: 3, max_amount: 9, max_steps: 2, is_tidy: true }
+  _ = run_trial(shape, seed, 300)
+}
+
 test "a crowd behaves as in the model through a long run" {
   counters = each(1, 4)
   max_amount = each(2, 40)

@@ -180,3 +180,30 @@ test "more different amounts than one line takes are served oldest first" {
     expect woken(edit facility) == [waiting[200 - left]]
   }
 }
+
+test "counters on both sides of the last that can be packed aren't mixed up" {
+  var facility = Facility.new()
+  edge = 1 << 14
+  set = facility.create_set(List.filled(edge + 1, 0))
+  counters = [0, edge - 1, edge]
+  waiting = counters.map(counter => sleeper(edit facility, set, [Op.subtract(counter).with_undo()]))
+  at = each(0..3)
+  _ = runner(edit facility, set, [Op.add(counters[at])])
+  expect woken(edit facility) == [waiting[at]]
+
+  facility.kill(waiting[at])
+  expect facility.values(set)[counters[at]] == 1 and facility.values(set).sum() == 1
+}
+
+test "a list that moves to another counter stays ahead of a younger one with the same needs" {
+  var facility = Facility.new()
+  set = facility.create_set([1, 0])
+  both = [Op.subtract(0), Op.subtract(1)]
+  older = sleeper(edit facility, set, both)
+  _ = runner(edit facility, set, [Op.subtract(0)])
+  younger = sleeper(edit facility, set, both + [Op.add(0, 0)])  // This one can't wait in a line.
+
+  _ = runner(edit facility, set, [Op.add(1)])
+  _ = runner(edit facility, set, [Op.add(0)])
+  expect woken(edit facility) == [older] and facility.is_asleep(younger)
+}
