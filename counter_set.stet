@@ -25,7 +25,7 @@ pub data Gate {
   // The amount that they all take from it. With `mixed_bit`, they take that much or more.
   need: u16 = 0,
 
-  // How many of those have several operations, and so might have to move to another counter.
+  // How many of those tasks have several operations, and so might have to move to another counter.
   movable: u16 = 0,
 
   // The sleepers that are in no line.

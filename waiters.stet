@@ -72,8 +72,11 @@ pub fn Waiters.join_mixed_line(
   counters.gate(op.awaited()).set_mixed(least_need)
 }
 
+// Where others have had to go to the queues, the line is probably full, and isn't worth counting.
 pub fn Waiters.can_mix(self, gate: Gate, list: PackedList) -> Bool {
-  gate.has_room_for(list) and @tasks.is_shorter(gate.line, counter_set.max_mixed)
+  gate.queues.is_empty()
+    and gate.has_room_for(list)
+    and @tasks.is_shorter(gate.line, counter_set.max_mixed)
 }
 
 pub fn Waiters.join_queue(edit self, slot: Slot, edit counters: CounterSet, ops: [Op]) {
