@@ -5,6 +5,7 @@
 - **Does the order within a list matter?** We take it that it does, as in System V. Each operation sees what the earlier ones would leave, so "wait for zero, then add 1" is a lock, and "subtract 1, then add 1" waits for the counter to reach 1.
 - **Which adjustments are recorded?** Only those of operations that ask for undo. Otherwise a producer's death would take back the items that it had made.
 - **Is a task that waits for zero sure to see every zero?** No. The oldest list goes first, and if it raises the counter again, a younger one that waits for zero sleeps on.
+- **What are "turns in order" in the load that we tune on?** We take them to come from a queue of the tasks that are awake, so a sleeper gets no turn, and its being passed over isn't counted toward cancels or deaths.
 
 ## Rules that must always hold
 1. My list takes effect completely, or leaves every counter unchanged.

@@ -49,30 +49,37 @@ Each operation sees what the earlier ones in its list would leave.
 | `cancel_wait(task)` | Ends a wait, as for a timeout. Returns false if the task isn't asleep. |
 | `values(set)`, `adjustment(task, set, counter)`, `is_alive(task)`, `is_asleep(task)` | Read the state. |
 
+`task.index()` is a small number that no other living task has, so your scheduler can keep its records in a List and not a Map. A dead task's index is given to a later one.
+
 A call that names a dead task, a removed set or a missing counter fails with a `Refusal`, and changes nothing. `is_alive` and `is_asleep` just return false. Use an id only with the facility that made it.
 
 ## Speed
-Sleepers whose lists need the same things share a queue, and each queue waits at just one counter that's holding it back. So a change only looks at the queues that it has made progress for. If there are none, it takes constant time however many tasks sleep, and otherwise about O(log n) for each queue that it wakes or moves.
+test/scheduler.stet gives 20,000 tasks their turns on locks, pools and rooms, with over 19,000 of them asleep. A list takes about 40 ns, of which about half is the scheduler's own, and the whole program peaks at 2 MB. Build it like the demo.
 
-These are rough times from test/crowds.stet, which you can build like the demo.
+A list is quickest if it's *short*: at most four operations, with amounts from 1 to 32,767, on counters below 16,384, and no subtraction or wait on a counter that it has already changed. Such a list fits in its task's 40-byte record, both while it waits in line at a counter that's holding it back, and afterward as what to undo. So a task that takes some things and gives the same ones back allocates nothing.
+
+Other sleepers go to queues, as do those that reach the head of a line and are still held back elsewhere. Those whose lists need the same things share a queue, which also waits at just one counter. So a change only looks at the lines and queues that it has made progress for. If there are none, its time doesn't grow with the number of sleepers. Otherwise it takes constant time for each task that it wakes from a line, and about O(log n) for each queue that it wakes or moves, and for each task that it moves from a line to a queue. A task does that at most once in a wait, and a line holds at most 1,024 that could.
+
+These are rough times from test/crowds.stet.
 
 | One round | 100 asleep | 10,000 | 100,000 |
 |-|-:|-:|-:|
-| Take and release, past sleepers that need more | 45 ns | 45 ns | 45 ns |
-| The same, with undo | 70 ns | 70 ns | 70 ns |
-| Pass a lock to its oldest sleeper, and queue again | 95 ns | 95 ns | 130 ns |
-| The same, when each sleeper takes its own amount | 350 ns | 700 ns | 1,700 ns |
-| Sleep, then wake in a cascade through all of them | 160 ns | 180 ns | 280 ns |
+| Take and release, past sleepers that need more | 22 ns | 22 ns | 22 ns |
+| The same, with undo | 23 ns | 23 ns | 23 ns |
+| Pass a lock to its oldest sleeper, and queue again | 20 ns | 20 ns | 20 ns |
+| The same, when each sleeper takes its own amount | 165 ns | 500 ns | 1,100 ns |
+| Sleep, then wake in a cascade through all of them | 35 ns | 35 ns | 100 ns |
 
-The slow case is thousands of lists that are all *different* and need the same two counters, when those become available in turn but never together. Each turn then moves every queue to the other counter, which takes about 3 ms for 10,000. A sleeping task takes about 250 bytes, which are kept for reuse.
+The slow case is thousands of lists that are all *different* and need the same two counters, when those become available in turn but never together. Each turn then moves every queue to the other counter, which takes about 3 ms for 10,000. A sleeper in a queue takes about 250 more bytes, which are kept for reuse, and a counter takes 56.
 
 ## What's proved
 For calls that return:
-- The one function that applies a list changes each counter by exactly the list's total for it, or leaves every counter unchanged. It goes ahead exactly when, in order, no operation would take a counter below zero and each wait for zero finds a zero.
-- Unless it's refused, `try_submit` returns true exactly in that case. When it returns false the set's counters are unchanged, and when it's refused nothing is.
+- Unless it's refused, `try_submit` returns true exactly when, in order, no operation would take a counter below zero and each wait for zero finds a zero. When it returns false the set's counters are unchanged.
+- The function that applies its list changes each counter by exactly the list's total for it, or leaves every counter unchanged. That function also applies the lists that aren't short, and those that wake from a queue.
+- A `submit` or `try_submit` that's refused changes nothing.
 - An adjusted counter is its value plus the adjustment, or zero if that would be less.
 - `kill` is refused exactly when the task is already dead, and then changes nothing. The task is dead afterward.
 
 That no counter is ever negative is part of its type, which is checked at run time wherever the compiler can't prove it.
 
-The rest is only tested: that nobody is left asleep who could proceed, that the oldest goes first, that the right adjustments are recorded and each is applied once, that a dead task's id stays dead, and canceling and removal. Most of that is by random calls, compared with a plain model that searches every sleeper (tests/model.tests). test/crowds.stet checks that a crowd doesn't slow things down.
+**`submit` applies short lists by its own faster code, and it's only tested** that those take effect wholly or not at all, and exactly when they can. So is the rest: that nobody is left asleep who could proceed, that the oldest goes first, that the right adjustments are recorded and each is applied once, that a dead task's id stays dead, and canceling and removal. Most of that is by random calls, compared with a plain model that searches every sleeper (tests/model.tests). test/crowds.stet checks that a crowd doesn't slow things down, and test/scheduler.stet that 20 million lists wake the same tasks in the same order as they did before the package was tuned.

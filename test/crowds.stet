@@ -1,5 +1,5 @@
 // Times each kind of work with a few sleepers and with very many, and fails if the crowd makes it
-// much slower. It's also the package's benchmark.
+// much slower.
 
 import semset { Facility, Op, SetId, TaskId }
 
