@@ -13,10 +13,12 @@ pub type Op {
   pub readonly needs_zero: Bool = false,
   pub readonly has_undo: Bool = false,
 }
+  claim if @needs_zero { @change == 0 }
 
 // Adds to a counter, which never has to wait.
 pub fn Op.add(counter: Int, amount: Amount = 1) -> Op {
   claim result.counter == counter and result.change == amount and not result.needs_zero
+  claim not result.has_undo
 
   Op { counter, change: amount }
 }
@@ -24,6 +26,7 @@ pub fn Op.add(counter: Int, amount: Amount = 1) -> Op {
 // Subtracts from a counter, once it holds at least that much.
 pub fn Op.subtract(counter: Int, amount: Amount = 1) -> Op {
   claim result.counter == counter and result.change == -amount and not result.needs_zero
+  claim not result.has_undo
 
   Op { counter, change: -amount }
 }
@@ -31,16 +34,24 @@ pub fn Op.subtract(counter: Int, amount: Amount = 1) -> Op {
 // Holds the list back until a counter is zero.
 pub fn Op.wait_for_zero(counter: Int) -> Op {
   claim result.counter == counter and result.change == 0 and result.needs_zero
+  claim not result.has_undo
 
   Op { counter, change: 0, needs_zero: true }
 }
 
 // Returns the same operation, marked to be reversed when its task dies. If the task reverses it
 // itself, it should mark that operation too, so that the two cancel out.
-pub fn Op.with_undo(self) -> Op { Op { ..self, has_undo: true } }
+pub fn Op.with_undo(self) -> Op {
+  claim result.counter == @counter and result.change == @change and result.needs_zero == @needs_zero
+  claim result.has_undo
+
+  Op { ..self, has_undo: true }
+}
 
 // Puts together an operation that was taken apart. It's no method, so that callers don't see it.
 pub fn from_parts(counter: Int, change: Int, needs_zero: Bool, has_undo: Bool) -> Op {
+  proved require if needs_zero { change == 0 }
+
   Op { counter, change, needs_zero, has_undo }
 }
 
