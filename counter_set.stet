@@ -2,7 +2,7 @@
 
 import ./conditions { Gauge }
 import ./id_table { Id }
-import ./operations { Amount, Value }
+import ./operations { Amount, Value, net_change }
 import ./packed { PackedList, PackedOp }
 import ./task_table { Chain }
 import ./wait_lists { WaitList }
@@ -83,6 +83,9 @@ pub inline fn CounterSet.can_join(self, list: PackedList, op: PackedOp) -> Bool 
 }
 
 pub inline fn CounterSet.can_proceed(self, list: PackedList) -> Bool {
+  claim if list.is_whole() { result == operations.can_proceed(@values, list.ops()) }
+
+  proof if list.is_whole() { packed.proceeds_unless_held_back(list, @values) }
   var can_proceed = true
   list.each((_, op) => if op.is_held_back(@values[op.counter()]) { can_proceed = false })
   can_proceed
@@ -93,6 +96,13 @@ pub type Stirred = nowhere | at(Gauge) | several
 
 // The list has to be able to proceed.
 pub inline fn CounterSet.apply(edit self, list: PackedList) -> Stirred {
+  claim if list.is_whole() {
+    every counter in 0..@values.size {
+      @values[counter] == (old @values)[counter] + net_change(list.ops(), counter)
+    }
+  }
+
+  proof if list.is_whole() { packed.changes_add_up(list) }
   var stirred = Stirred.nowhere
   list.each((_, op) => {
     @values[op.counter()] += op.change()

@@ -93,6 +93,40 @@ pub spec fn net_change(ops: [Op], counter: Int) -> Int {
   ops.sum(op => if op.counter == counter { op.change } else { 0 })
 }
 
+// What a task's death would take back from a counter, for this list.
+pub spec fn undone_change(ops: [Op], counter: Int) -> Int {
+  ops.sum(op => if op.has_undo and op.counter == counter { op.change } else { 0 })
+}
+
+// Whether two operations are the same, but for asking to undo a change of 0.
+pub spec fn Op.is_like(self, other: Op) -> Bool {
+  @counter == other.counter
+    and @change == other.change
+    and @needs_zero == other.needs_zero
+    and (@has_undo == other.has_undo or @change == 0)
+}
+
+pub spec fn are_alike(a: [Op], b: [Op]) -> Bool {
+  a.size == b.size and every at in 0..a.size { a[at].is_like(b[at]) }
+}
+
+pub proof fn alike_lists_act_alike(a: [Op], b: [Op], values: [Value]) {
+  require are_alike(a, b)
+  claim every counter: Int { net_change(a, counter) == net_change(b, counter) }
+  claim every counter: Int { undone_change(a, counter) == undone_change(b, counter) }
+  claim can_proceed(values, a) == can_proceed(values, b)
+  claim are_within(a, values.size) == are_within(b, values.size)
+
+  prove every at in 0..a.size {
+    net_change(a[..at], a[at].counter) == net_change(b[..at], a[at].counter)
+  }
+}
+
+// Whether a set with this many counters has all that the list names.
+pub spec fn are_within(ops: [Op], counter_count: Int) -> Bool {
+  every op in ops { 0 <= op.counter < counter_count }
+}
+
 // Whether each operation is possible, given what the ones before it would leave.
 pub spec fn can_proceed(values: [Value], ops: [Op]) -> Bool {
   every at, op in ops {
@@ -101,6 +135,6 @@ pub spec fn can_proceed(values: [Value], ops: [Op]) -> Bool {
   }
 }
 
-spec fn is_possible(op: Op, value: Int) -> Bool {
+pub spec fn is_possible(op: Op, value: Int) -> Bool {
   value + op.change >= 0 and (value == 0 or not op.needs_zero)
 }

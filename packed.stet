@@ -1,8 +1,10 @@
 // Short lists of small operations, in 16 bytes, so that a task's own record can hold one. Any other
 // list takes a slower route.
 
+part proofs/packed
+
 import ./conditions { Gauge }
-import ./operations { Op, Value }
+import ./operations { Op, Value, are_alike, are_within, can_proceed, net_change, undone_change }
 
 pub const capacity = 4
 const counter_limit = 1 << 14
@@ -27,6 +29,7 @@ pub inline fn needs_undo(op: Op) -> Bool { op.has_undo and op.change != 0 }
 
 pub inline fn PackedOp.of(op: Op) -> PackedOp {
   require fits(op)
+  claim result.is_valid() and result.unpacked().is_like(op)
 
   flags = (u32(Int(op.change >= 0)) * up_bit) | (u32(Int(needs_undo(op))) * undo_bit)
   PackedOp { bits: (u32.wrap(op.change) <<% 16) | (u32(op.counter) << 2) | flags }
@@ -42,14 +45,22 @@ pub inline fn PackedOp.need(self) -> u16 { u16(-@change()) }
 pub inline fn PackedOp.needs_undo(self) -> Bool { (@bits & undo_bit) != 0 }
 
 // The gauge that it raises.
-pub inline fn PackedOp.moved(self) -> Gauge { Gauge { number: @awaited().number ^ 1 } }
+pub inline fn PackedOp.moved(self) -> Gauge {
+  claim if @is_valid() { result.number == 2 * @counter() + Int(@change() < 0) }
+
+  Gauge { number: @awaited().number ^ 1 }
+}
 
 // The gauge that has to rise if it's held back.
-pub inline fn PackedOp.awaited(self) -> Gauge { Gauge { number: Int(u16.wrap(@bits)) >> 1 } }
+pub inline fn PackedOp.awaited(self) -> Gauge {
+  claim if @is_valid() { result.number == 2 * @counter() + Int(@change() >= 0) }
+
+  Gauge { number: Int(u16.wrap(@bits)) >> 1 }
+}
 
 // Whether it would have to wait, if its counter held this.
 pub inline fn PackedOp.is_held_back(self, value: Value) -> Bool {
-  if @change() == 0 { value != 0 } else { value + @change() < 0 }
+  if @change() == 0 { value != 0 } else { value < -@change() }
 }
 
 pub fn PackedOp.unpacked(self) -> Op {
@@ -58,6 +69,9 @@ pub fn PackedOp.unpacked(self) -> Op {
 
 // The same addition or subtraction the other way.
 inline fn PackedOp.reversed(self) -> PackedOp {
+  claim if @is_valid() { result.change() == -@change() }
+  claim result.counter() == @counter() and result.needs_undo() == @needs_undo()
+
   PackedOp { bits: (@bits ^ (0xffff_0000 | up_bit)) +% 0x1_0000 }
 }
 
@@ -69,11 +83,19 @@ const both_undo_bits: u64 = 0x1_0000_0001
 
 pub fn PackedList.new() -> PackedList { PackedList {} }
 
-pub inline fn PackedList.single(op: PackedOp) -> PackedList { PackedList { low: op.bits } }
+pub inline fn PackedList.single(op: PackedOp) -> PackedList {
+  claim if op.is_valid() {
+    result.is_whole() and result.size() == 1 and result.at(0) == op
+  }
+
+  PackedList { low: op.bits }
+}
 
 // Packs a list of several operations, unless one of them has to wait on a counter that an earlier
 // one changes. Each operation that's packed can therefore be checked against the present values.
 pub inline fn PackedList.of(ops: [Op]) -> PackedList? {
+  claim if result is some(list) { list.is_whole() and are_alike(list.ops(), ops) }
+
   if not 2 <= ops.size <= capacity { return none }
   low = (try bits_at(ops, 0)) | ((try bits_at(ops, 1)) << 32)
   high = (try bits_at(ops, 2)) | ((try bits_at(ops, 3)) << 32)
@@ -81,6 +103,16 @@ pub inline fn PackedList.of(ops: [Op]) -> PackedList? {
 }
 
 inline fn bits_at(ops: [Op], at: Size) -> u64? {
+  claim if at < capacity and result is some(bits) {
+    if at < ops.size {
+      fits(ops[at])
+        and bits == PackedOp.of(ops[at]).bits
+        and every earlier in 0..at { not affects(ops[earlier], ops[at]) }
+    } else {
+      bits == 0
+    }
+  }
+
   if at >= ops.size { return 0 }
   op = ops[at]
   if not fits(op) { return none }
@@ -107,6 +139,13 @@ pub inline fn PackedList.is_single(self) -> Bool { (@low >> 32) == 0 }
 
 // Whether it's one operation that changes a counter back from what `op` does to it.
 pub inline fn PackedList.takes_back(self, op: PackedOp) -> Bool {
+  claim if result and @is_whole() and op.is_valid() {
+    @size() == 1
+      and @at(0).counter() == op.counter()
+      and @at(0).change() == -op.change()
+      and op.change() != 0
+  }
+
   (@low | undo_bit) == (op.reversed().bits | undo_bit)
 }
 
@@ -122,6 +161,8 @@ pub inline fn PackedList.each(self, visit: fn(Size, PackedOp)) {
 
 // Returns a submitted list's operations, and how many there are.
 pub fn PackedList.unpacked(self) -> ([Op; capacity], Size) {
+  claim if @is_whole() { result.1 <= capacity and result.0[..result.1] == @ops() }
+
   var ops = [Op.add(0); capacity], size: Size = 0
   @each((at, op) => {
     ops[at] = op.unpacked()

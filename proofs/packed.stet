@@ -1,0 +1,64 @@
+// What a packed list stands for.
+
+part of packed
+
+// Whether it's an operation that could have been packed, and so isn't an empty place.
+pub spec fn PackedOp.is_valid(self) -> Bool {
+  -amount_limit < @change()
+    and ((@bits & up_bit) != 0) == (@change() >= 0)
+    and (@change() != 0 or not @needs_undo())
+}
+
+// How many places a submitted list fills.
+pub spec fn PackedList.size(self) -> Int {
+  claim 1 <= result <= capacity
+
+  if @at(1).bits == 0 { 1 } else if @at(2).bits == 0 { 2 } else if @at(3).bits == 0 { 3 } else { 4 }
+}
+
+// The list that a submitted one stands for.
+pub spec fn PackedList.ops(self) -> [Op] {
+  opaque
+
+  claim result.size == @size()
+  claim every at in 0..@size() { result[at] == @at(at).unpacked() }
+
+  [@at(0).unpacked(), @at(1).unpacked(), @at(2).unpacked(), @at(3).unpacked()][..@size()]
+}
+
+// Whether it's as a submitted list is: it has no gaps, and nothing in it has to wait on a counter
+// that it has already changed.
+pub spec fn PackedList.is_whole(self) -> Bool {
+  opaque
+  (every at in 0..capacity {
+    if at < @size() { @at(at).is_valid() } else { @at(at).bits == 0 }
+  })
+    and every at in 0..@size() {
+      every earlier in 0..at { not affects(@at(earlier).unpacked(), @at(at).unpacked()) }
+    }
+}
+
+// What one place adds to a counter.
+pub spec fn PackedOp.change_to(self, counter: Int) -> Int {
+  if @counter() == counter { @change() } else { 0 }
+}
+
+pub proof fn changes_add_up(list: PackedList) {
+  require list.is_whole()
+  claim every counter: Int {
+    net_change(list.ops(), counter)
+      == list.at(0).change_to(counter)
+        + list.at(1).change_to(counter)
+        + list.at(2).change_to(counter)
+        + list.at(3).change_to(counter)
+  }
+}
+
+// This is why a packed list can be checked against the present values, in any order.
+pub proof fn proceeds_unless_held_back(list: PackedList, values: [Value]) {
+  require list.is_whole()
+  claim can_proceed(values, list.ops()) == every at in 0..list.size() {
+    list.at(at).counter() < values.size
+      and not list.at(at).is_held_back(values[list.at(at).counter()])
+  }
+}
