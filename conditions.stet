@@ -1,8 +1,10 @@
 // Restates a list as bounds on the counters' present values, so that a sleeper can wait at one
 // counter for one number.
 
+part proofs/conditions
+
 import splitmix
-import ./operations { Op, Value }
+import ./operations { Op, Value, are_within, can_proceed, net_change }
 
 // A reading of a counter that grows as it moves in one direction. Going down it reads the value's
 // negative, so "at most 3" becomes "at least -3", and one kind of wait list serves both. Counter n
@@ -39,14 +41,20 @@ pub type Translator {
   // For each counter, what the operations so far have added. It's all zeros between calls.
   offsets: List<i128> = [],
 }
+  claim every offset in @offsets { offset == 0 }
 
 pub fn Translator.new() -> Translator { Translator {} }
 
 // Sets `conditions` to bounds that are all met exactly when the list can proceed.
 pub fn Translator.translate(edit self, ops: [Op], counter_count: Size) {
+  claim stand_for(@conditions, ops)
+
   @conditions.clear()
   @offsets.grow_to(counter_count, 0)
-  for op in ops {
+  for at, op in ops {
+    invariant stand_for(@conditions, ops[..at])
+    invariant every counter, offset in @offsets { offset == net_change(ops[..at], counter) }
+
     counter = op.counter
     @offsets[counter] += op.change
     offset = @offsets[counter]
@@ -59,7 +67,13 @@ pub fn Translator.translate(edit self, ops: [Op], counter_count: Size) {
     }
   }
 
-  for op in ops { @offsets[op.counter] = 0 }
+  for at, op in ops {
+    invariant every counter, offset in @offsets {
+      offset == 0 or any later in at..ops.size { ops[later].counter == counter }
+    }
+
+    @offsets[op.counter] = 0
+  }
 }
 
 // Equal lists of conditions have the same fingerprint, and others seldom do.

@@ -110,7 +110,7 @@ pub spec fn are_alike(a: [Op], b: [Op]) -> Bool {
   a.size == b.size and every at in 0..a.size { a[at].is_like(b[at]) }
 }
 
-pub proof fn alike_lists_act_alike(a: [Op], b: [Op], values: [Value]) {
+pub proof fn alike_lists_act_alike(a: [Op], b: [Op], values: [Int]) {
   require are_alike(a, b)
   claim every counter: Int { net_change(a, counter) == net_change(b, counter) }
   claim every counter: Int { undone_change(a, counter) == undone_change(b, counter) }
@@ -122,13 +122,21 @@ pub proof fn alike_lists_act_alike(a: [Op], b: [Op], values: [Value]) {
   }
 }
 
+// The harm that `can_proceed` has to rule out: a list that it lets through leaves nothing negative.
+pub proof fn nothing_goes_negative(values: [Int], ops: [Op], counter: Int) {
+  require can_proceed(values, ops), 0 <= counter < values.size, values[counter] >= 0
+  claim values[counter] + net_change(ops, counter) >= 0
+
+  if ops.size > 0 { nothing_goes_negative(values, ops[..ops.size - 1], counter) }
+}
+
 // Whether a set with this many counters has all that the list names.
 pub spec fn are_within(ops: [Op], counter_count: Int) -> Bool {
   every op in ops { 0 <= op.counter < counter_count }
 }
 
 // Whether each operation is possible, given what the ones before it would leave.
-pub spec fn can_proceed(values: [Value], ops: [Op]) -> Bool {
+pub spec fn can_proceed(values: [Int], ops: [Op]) -> Bool {
   every at, op in ops {
     0 <= op.counter < values.size
       and is_possible(op, values[op.counter] + net_change(ops[..at], op.counter))

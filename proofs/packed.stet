@@ -38,6 +38,10 @@ pub spec fn PackedList.is_whole(self) -> Bool {
     }
 }
 
+pub spec fn PackedOp.is_possible(self, value: Int) -> Bool {
+  if @change() == 0 { value == 0 } else { value + @change() >= 0 }
+}
+
 // What one place adds to a counter.
 pub spec fn PackedOp.change_to(self, counter: Int) -> Int {
   if @counter() == counter { @change() } else { 0 }
@@ -55,10 +59,9 @@ pub proof fn changes_add_up(list: PackedList) {
 }
 
 // This is why a packed list can be checked against the present values, in any order.
-pub proof fn proceeds_unless_held_back(list: PackedList, values: [Value]) {
-  require list.is_whole()
+pub proof fn proceeds_unless_held_back(list: PackedList, values: [Int]) {
+  require list.is_whole(), every value in values { value >= 0 }
   claim can_proceed(values, list.ops()) == every at in 0..list.size() {
-    list.at(at).counter() < values.size
-      and not list.at(at).is_held_back(values[list.at(at).counter()])
+    list.at(at).counter() < values.size and list.at(at).is_possible(values[list.at(at).counter()])
   }
 }

@@ -1,0 +1,41 @@
+// Why a list's conditions are met exactly when it can proceed.
+
+part of conditions
+
+pub spec data Bound { gauge: Int, need: Int }
+
+pub spec fn Condition.bound(self) -> Bound { Bound { gauge: @gauge.number, need: @need } }
+
+pub spec fn Bound.is_met(self, values: [Int]) -> Bool {
+  0 <= @gauge < 2 * values.size
+    and (if @gauge % 2 == 1 { -values[@gauge / 2] } else { values[@gauge / 2] }) >= @need
+}
+
+pub spec fn bounds_of(ops: [Op]) -> [Bound] {
+  op = ops.last() else return []
+  earlier = bounds_of(ops[..ops.size - 1])
+  offset = net_change(ops, op.counter)
+  if op.needs_zero {
+    return earlier + [Bound { gauge: 2 * op.counter + 1, need: offset }]
+  }
+
+  if op.change < 0 { earlier + [Bound { gauge: 2 * op.counter, need: -offset }] } else { earlier }
+}
+
+pub spec fn stand_for(conditions: [Condition], ops: [Op]) -> Bool {
+  conditions.size == bounds_of(ops).size
+    and every at, condition in conditions { condition.bound() == bounds_of(ops)[at] }
+}
+
+pub proof fn met_exactly_when_possible(ops: [Op], values: [Int]) {
+  require are_within(ops, values.size), every value in values { value >= 0 }
+  claim can_proceed(values, ops) == every bound in bounds_of(ops) { bound.is_met(values) }
+
+  if ops.last() is some(op) {
+    earlier = ops[..ops.size - 1]
+    met_exactly_when_possible(earlier, values)
+    if can_proceed(values, earlier) {
+      operations.nothing_goes_negative(values, earlier, op.counter)
+    }
+  }
+}
