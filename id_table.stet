@@ -14,6 +14,16 @@ Id is Equal
 type Slot<T: Owned> { generation: u32, value: T? }
 
 pub type IdTable<T: Owned> { slots: List<Slot<T>> = [], vacant: List<u32> = [] }
+  claim every index in @vacant { index < @slots.size and @slots[index].value is none }
+  claim every j in 0..@vacant.size {
+    every i in 0..j { @vacant[i] != @vacant[j] }
+  }
+
+pub spec fn IdTable.index_count(self) -> Int { @slots.size }
+
+pub spec fn IdTable.has_removed(self, id: Id<T>) -> Bool {
+  id.index < @slots.size and id.generation < @slots[id.index].generation
+}
 
 pub fn IdTable.new() -> IdTable<T> { IdTable {} }
 
@@ -24,6 +34,20 @@ pub fn IdTable.next_id(self) -> Id<T> {
 }
 
 pub fn IdTable.add(edit self, take value: T) -> Id<T> {
+  claim result == (old self).next_id() and not (old self).has_removed(result)
+  claim result.index <= (old self).index_count()
+  claim @index_count() == max((old self).index_count(), result.index + 1)
+  claim identical(@get(result), some(value))
+  claim every other: Id<T> {
+    if other.index == result.index { not (old self).has(other) }
+  }
+
+  claim every other: Id<T> {
+    other == result or identical(@get(other), (old self).get(other))
+  }
+
+  claim every other: Id<T> { @has_removed(other) == (old self).has_removed(other) }
+
   if @vacant.pop() is some(index) {
     @slots[index].value = value
     return Id { index, generation: @slots[index].generation }
@@ -51,7 +75,13 @@ pub fn IdTable.has(self, id: Id<T>) -> Bool { @get(id) is not none }
 
 pub fn IdTable.remove(edit self, id: Id<T>) -> T? {
   claim (result is not none) == (old self).has(id)
-  claim not @has(id)
+  claim identical(result, (old self).get(id))
+  claim not @has(id) and @index_count() == (old self).index_count()
+  claim if result is none { identical(self, old self) }
+  claim every other: Id<T> { other == id or identical(@get(other), (old self).get(other)) }
+  claim every other: Id<T> {
+    @has_removed(other) == ((old self).has_removed(other) or (other == id and result is not none))
+  }
 
   if not @has(id) { return none }
   edit slot = @slots[id.index]
