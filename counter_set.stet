@@ -17,10 +17,13 @@ pub const max_mixed = 64
 // No packed amount is this large.
 const mixed_bit: u16 = 1 << 15
 
+// Names one gate of one set, for proofs.
+pub data GateId { set: Id<CounterSet>, gauge: Int }
+
 // Where tasks wait for one counter to move one way.
 pub data Gate {
   // Tasks that this counter holds back, oldest first, whatever else they need.
-  line: Chain = Chain.new(),
+  line: Chain,
 
   // The amount that they all take from it. With `mixed_bit`, they take that much or more.
   need: u16 = 0,
@@ -31,6 +34,8 @@ pub data Gate {
   // The sleepers that are in no line.
   queues: WaitList = WaitList.new(),
 }
+
+fn Gate.new(id: GateId) -> Gate { Gate { line: Chain.new(:line(id)) } }
 
 pub inline fn Gate.has_waiters(self) -> Bool { (@line.first | @queues.root) != 0 }
 
@@ -57,7 +62,7 @@ pub fn CounterSet.new(id: Id<CounterSet>, starting_values: [Amount], created: In
   CounterSet {
     id,
     values: starting_values.map(value => Value(value)),
-    gates: List.filled(2 * starting_values.size, Gate {}),
+    gates: List.filled_by(2 * starting_values.size, gauge => Gate.new(GateId { set: id, gauge })),
     created,
   }
 }

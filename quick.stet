@@ -11,9 +11,8 @@ fn Facility.submit_one(edit self, task: TaskId, set: SetId, op: PackedOp) -> Pro
   if op.counter() >= counters.values.size { fail :no_such_counter(op.counter()) }
 
   (slot, list) = (task.key.slot, PackedList.single(op))
-  edit caller = @waiters.tasks.at(slot)
   if op.is_held_back(counters.values[op.counter()]) {
-    if caller.list.needs_undo() or not counters.can_join(list, op) {
+    if @waiters.tasks.at(slot).list.needs_undo() or not counters.can_join(list, op) {
       return @sleep_slowly(slot, set, list, 0)
     }
 
@@ -21,7 +20,10 @@ fn Facility.submit_one(edit self, task: TaskId, set: SetId, op: PackedOp) -> Pro
     return :asleep
   }
 
-  if not undo.record_in_task(edit caller, counters, list) { return @apply_slowly(slot, set, list) }
+  if not undo.record_in_task(edit @waiters.tasks, slot, counters, list) {
+    return @apply_slowly(slot, set, list)
+  }
+
   if not counters.gate(op.moved()).has_waiters() {
     counters.values[op.counter()] += op.change()
   } else if not @waiters.pass_directly(edit counters, op) {
@@ -52,9 +54,8 @@ fn Facility.submit_few(edit self, task: TaskId, set: SetId, list: PackedList) ->
   if is_missing { return @refuse_slowly(task, set, list) }
 
   slot = task.key.slot
-  edit caller = @waiters.tasks.at(slot)
   if longest >= 0 {
-    if caller.list.needs_undo() or not counters.can_join(list, list.at(watched)) {
+    if @waiters.tasks.at(slot).list.needs_undo() or not counters.can_join(list, list.at(watched)) {
       return @sleep_slowly(slot, set, list, watched)
     }
 
@@ -62,7 +63,10 @@ fn Facility.submit_few(edit self, task: TaskId, set: SetId, list: PackedList) ->
     return :asleep
   }
 
-  if not undo.record_in_task(edit caller, counters, list) { return @apply_slowly(slot, set, list) }
+  if not undo.record_in_task(edit @waiters.tasks, slot, counters, list) {
+    return @apply_slowly(slot, set, list)
+  }
+
   match counters.apply(list) {
     :nowhere => {}
     :at(gauge) => if not @waiters.hand_over(edit counters, gauge) { @run_cascade() }
@@ -91,10 +95,10 @@ fn Facility.sleep_slowly(
   watched: Size,
 ) -> Progress {
   if @sets.at(set.id).can_join(list, list.at(watched)) {
-    @undo_logs.make_room(edit @waiters.tasks.at(slot), slot, @sets)
+    @undo_logs.make_room(edit @waiters.tasks, slot, @sets)
     @waiters.join_line(slot, edit @sets.at(set.id), list, watched)
   } else if @waiters.can_mix(@sets.at(set.id).gate(list.at(watched).awaited()), list) {
-    @undo_logs.make_room(edit @waiters.tasks.at(slot), slot, @sets)
+    @undo_logs.make_room(edit @waiters.tasks, slot, @sets)
     @waiters.join_mixed_line(slot, edit @sets.at(set.id), list, watched)
   } else {
     (ops, size) = list.unpacked()
@@ -107,7 +111,7 @@ fn Facility.sleep_slowly(
 // For a task that already holds something, and isn't just giving that back.
 fn Facility.apply_slowly(edit self, slot: Slot, set: SetId, list: PackedList) -> Progress {
   list.each_to_undo(
-    op => @undo_logs.record(edit @waiters.tasks.at(slot), slot, set.id, [op.unpacked()], @sets)
+    op => @undo_logs.record(edit @waiters.tasks, slot, set.id, [op.unpacked()], @sets)
   )
   edit counters = @sets.at(set.id)
   if counters.apply(list) is :nowhere { return :applied }

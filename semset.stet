@@ -134,7 +134,7 @@ pub fn Facility.try_submit(edit self, task: TaskId, set: SetId, ops: [Op]) -> Bo
     @waiters.notice_change(edit counters, Gauge.moved(op.counter, op.change))
   }
 
-  @undo_logs.record(edit @waiters.tasks.at(task.key.slot), task.key.slot, set.id, ops, @sets)
+  @undo_logs.record(edit @waiters.tasks, task.key.slot, set.id, ops, @sets)
   if @waiters.has_candidates() { @run_cascade() }
   true
 }
@@ -155,9 +155,8 @@ pub inline fn Facility.next_wakeup(edit self) -> Wakeup? {
   if @waiters.wakeups.is_empty() { return none }
   slot = @waiters.wakeups.first
   @waiters.tasks.unlink_first(edit @waiters.wakeups)
-  edit task = @waiters.tasks.at(slot)
-  outcome: Outcome = if task.is_in(:applied) { :applied } else { :set_removed }
-  task.set_state(:running)
+  outcome: Outcome = if @waiters.tasks.at(slot).is_in(:applied) { :applied } else { :set_removed }
+  @waiters.tasks.set_state(slot, :running)
   Wakeup { task: TaskId { key: @waiters.tasks.key_at(slot) }, outcome }
 }
 
@@ -178,7 +177,7 @@ pub fn Facility.kill(edit self, task: TaskId) fails Refusal {
   if not @is_alive(task) { fail :no_such_task }
   slot = task.key.slot
   @waiters.withdraw(slot, edit @sets)
-  log = @undo_logs.remove(edit @waiters.tasks.at(slot), slot, @sets)
+  log = @undo_logs.remove(edit @waiters.tasks, slot, @sets)
   for (set, counter), adjustment in log.adjustments {
     edit counters = @sets.get(set) else continue  // The set has been removed.
     counters.values[counter] = undo.adjusted(counters.values[counter], adjustment)
@@ -204,7 +203,7 @@ fn Facility.run_cascade(edit self) {
     }
 
     ops = @waiters.sleepers.ops_of(ready.sleeper)
-    @undo_logs.record(edit @waiters.tasks.at(ready.task), ready.task, ready.set, ops, @sets)
+    @undo_logs.record(edit @waiters.tasks, ready.task, ready.set, ops, @sets)
     @waiters.wake(ready.task, :applied)
   }
 }

@@ -4,7 +4,7 @@ test "a dead task's key doesn't find the task that takes its slot" {
   var table = TaskTable.new()
   kept = table.add()
   removed = table.add()
-  table.at(removed.slot).set_state(each(State.all.filter(state => state != :vacant)))
+  table.tasks[removed.slot].set_state(each(State.all.filter(state => state != :vacant)))
   expect table.has(removed)
   table.remove(removed)
   expect not table.has(removed)
@@ -18,7 +18,7 @@ test "a dead task's key doesn't find the task that takes its slot" {
 test "a slot is retired before its stamp can wrap around" {
   var table = TaskTable.new()
   slot = table.add().slot
-  table.at(slot).stamp = last_stamp - 2 * state_mask - 1
+  table.tasks[slot].stamp = last_stamp - 2 * state_mask - 1
   table.remove(table.key_at(slot))
 
   last = table.add()
@@ -27,13 +27,16 @@ test "a slot is retired before its stamp can wrap around" {
 }
 
 test "a chain agrees with a plain list" (seed: u64) {
-  var rng = random.new(seed), table = TaskTable.new(), chain = Chain.new(), plain = List<Slot>()
+  var rng = random.new(seed)
+  var table = TaskTable.new()
+  var chain = Chain.new(:wakeups)
+  var plain = List<Slot>()
   slots = List.filled_by(6, _ => table.add().slot)
-  for _ in 0..60 {
+  for step in 0..60 {
     slot = slots[rng.below(slots.size)]
     match plain.find(slot) {
       none => {
-        table.append(edit chain, slot)
+        table.append(edit chain, slot, proof_only(Rank { number: step }))
         plain.push(slot)
       }
       some(at) => {

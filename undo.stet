@@ -8,7 +8,7 @@ import ./counter_set { CounterSet }
 import ./id_table { Id, IdTable }
 import ./operations { Op, Value }
 import ./packed { PackedList, PackedOp }
-import ./task_table { Slot, Task }
+import ./task_table { Slot, Task, TaskTable }
 
 const min_sweep_size = 16
 
@@ -26,23 +26,29 @@ pub fn UndoLogs.new() -> UndoLogs { UndoLogs {} }
 
 // Records a list that's taking effect, if the task holds nothing or the list only gives back what
 // it holds. Otherwise this changes nothing, and returns false.
-pub inline fn record_in_task(edit task: Task, counters: CounterSet, list: PackedList) -> Bool {
+pub inline fn record_in_task(
+  edit tasks: TaskTable,
+  slot: Slot,
+  counters: CounterSet,
+  list: PackedList,
+) -> Bool {
+  task = tasks.at(slot)
   if not task.list.needs_undo() {
-    (task.set, task.ticket, task.list) = (counters.id.index, counters.created, list)
+    tasks.set_record(slot, counters.id.index, counters.created, list)
     return true
   }
 
   if not is_for(task, counters) { return not list.needs_undo() }
-  var rest = task.list, is_recorded = true
+  var rest = copy task.list, is_recorded = true
   list.each((_, op) => if op.needs_undo() and not rest.cancel(op) { is_recorded = false })
-  if is_recorded { task.list = rest }
+  if is_recorded { tasks.set_list(slot, rest) }
   is_recorded
 }
 
 // Records the reverse of each operation that asks for undo, in a list that's taking effect.
 pub inline fn UndoLogs.record(
   edit self,
-  edit task: Task,
+  edit tasks: TaskTable,
   slot: Slot,
   set: Id<CounterSet>,
   ops: [Op],
@@ -55,8 +61,12 @@ pub inline fn UndoLogs.record(
     // there.
     if ops.size <= packed.capacity and packed.fits(op) {
       counters = sets.at(set)
-      if record_in_task(edit task, counters, PackedList.single(PackedOp.of(op))) { continue }
-      if is_for(task, counters) and task.list.add(PackedOp.of(op)) { continue }
+      if record_in_task(edit tasks, slot, counters, PackedList.single(PackedOp.of(op))) { continue }
+      var list = copy tasks.at(slot).list
+      if is_for(tasks.at(slot), counters) and list.add(PackedOp.of(op)) {
+        tasks.set_list(slot, list)
+        continue
+      }
     }
 
     @log_of(slot).add(set, op.counter, op.change, sets)
@@ -93,27 +103,28 @@ pub fn UndoLogs.adjustment(
 // Returns all of a task's adjustments, and leaves it with none.
 pub fn UndoLogs.remove(
   edit self,
-  edit task: Task,
+  edit tasks: TaskTable,
   slot: Slot,
   sets: IdTable<CounterSet>,
 ) -> UndoLog {
   var log = if slot < @logs.size { replace(edit @logs[slot], UndoLog {}) } else { UndoLog {} }
-  log.absorb(edit task, sets)
+  log.absorb(edit tasks, slot, sets)
   log
 }
 
 // Empties the list in a task's record, to make room for one that it has to wait on.
-pub fn UndoLogs.make_room(edit self, edit task: Task, slot: Slot, sets: IdTable<CounterSet>) {
-  if task.list.needs_undo() { @log_of(slot).absorb(edit task, sets) }
+pub fn UndoLogs.make_room(edit self, edit tasks: TaskTable, slot: Slot, sets: IdTable<CounterSet>) {
+  if tasks.at(slot).list.needs_undo() { @log_of(slot).absorb(edit tasks, slot, sets) }
 }
 
 // Moves the list in a task's record to its log.
-fn UndoLog.absorb(edit self, edit task: Task, sets: IdTable<CounterSet>) {
+fn UndoLog.absorb(edit self, edit tasks: TaskTable, slot: Slot, sets: IdTable<CounterSet>) {
+  task = copy tasks.at(slot)
   if not task.list.needs_undo() { return }
-  list = replace(edit task.list, PackedList.new())
+  tasks.set_list(slot, PackedList.new())
   set = sets.id_at(task.set) else return
   if not is_for(task, sets.at(set)) { return }
-  list.each_to_undo(op => @add(set, op.counter(), op.change(), sets))
+  task.list.each_to_undo(op => @add(set, op.counter(), op.change(), sets))
 }
 
 fn UndoLog.add(

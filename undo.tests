@@ -63,7 +63,7 @@ fn Rig.create_set(edit self) -> Id<CounterSet> {
 }
 
 fn Rig.record(edit self, slot: Slot, set: Id<CounterSet>, ops: [Op]) {
-  @logs.record(edit @tasks.at(slot), slot, set, ops, @sets)
+  @logs.record(edit @tasks, slot, set, ops, @sets)
 }
 
 test "giving back what was taken leaves nothing in the record or the log" {

@@ -10,7 +10,7 @@ import ./id_table { Id, IdTable }
 import ./operations { Op }
 import ./packed { PackedList, PackedOp }
 import ./sleepers { Sleepers }
-import ./task_table { Chain, Slot, State, TaskTable }
+import ./task_table { Chain, Rank, Slot, State, TaskTable }
 
 // A task in line that its counter no longer held back.
 type Candidate { ticket: Int, slot: Slot, set: Id<CounterSet>, gauge: Gauge }
@@ -20,7 +20,7 @@ pub type Waiters {
   pub sleepers: Sleepers = Sleepers.new(),
 
   // The tasks whose waits have ended, until their wakeups are collected.
-  pub wakeups: Chain = Chain.new(),
+  pub wakeups: Chain = Chain.new(:wakeups),
 
   // The lines to serve, which is empty between cascades. If a line that isn't being served has a
   // task that its counter doesn't hold back, this has one from that line that's at least as old.
@@ -47,15 +47,14 @@ pub inline fn Waiters.join_line(
   watched: Size,
 ) {
   ticket = @draw_ticket()
-  edit task = @tasks.at(slot)
-  task.set_in_line(watched)
-  (task.set, task.ticket, task.list) = (counters.id.index, ticket, list)
+  @tasks.set_in_line(slot, watched)
+  @tasks.set_record(slot, counters.id.index, ticket, list)
 
   op = list.at(watched)
   edit gate = counters.gate(op.awaited())
   gate.need = op.need()
   if not list.is_single() { gate.movable += 1 }
-  @tasks.append(edit gate.line, slot)
+  @tasks.append(edit gate.line, slot, proof_only(Rank { number: ticket }))
 }
 
 // As `join_line`, for a line in which others need a different amount.
@@ -82,7 +81,7 @@ pub fn Waiters.can_mix(self, gate: Gate, list: PackedList) -> Bool {
 pub fn Waiters.join_queue(edit self, slot: Slot, edit counters: CounterSet, ops: [Op]) {
   ticket = @draw_ticket()
   sleeper = @sleepers.add(slot, edit counters, ops, ticket, from_line: none)
-  @tasks.at(slot).set_queued(sleeper)
+  @tasks.set_queued(slot, sleeper)
 }
 
 // Drops a task's list if it's asleep, and its wakeup if it has one, and leaves it running.
@@ -91,14 +90,14 @@ pub fn Waiters.withdraw(edit self, slot: Slot, edit sets: IdTable<CounterSet>) {
   if task.is_in(:in_line) {
     set = sets.id_at(task.set) else panic("removing a set empties its lines")
     @leave_line(edit sets.at(set).gate(task.watched().awaited()), slot)
-    @tasks.at(slot).list = PackedList.new()
+    @tasks.set_list(slot, PackedList.new())
   } else if task.is_in(:queued) {
     @sleepers.remove(edit sets.at(@sleepers.set_of(task.sleeper())), task.sleeper())
   } else if not task.is_in(:running) {
     @tasks.unlink(edit @wakeups, slot)
   }
 
-  @tasks.at(slot).set_state(:running)
+  @tasks.set_state(slot, :running)
 }
 
 // Wakes all of a removed set's sleepers, oldest first.
@@ -110,7 +109,7 @@ pub fn Waiters.wake_all(edit self, take counters: CounterSet) {
     edit line = emptied.gate(gauge).line
     while not line.is_empty() {
       removed.push((@tasks.at(line.first).ticket, line.first))
-      @tasks.at(line.first).list = PackedList.new()
+      @tasks.set_list(line.first, PackedList.new())
       @tasks.unlink_first(edit line)
     }
   }
@@ -120,8 +119,8 @@ pub fn Waiters.wake_all(edit self, take counters: CounterSet) {
 }
 
 pub inline fn Waiters.wake(edit self, slot: Slot, state: State) {
-  @tasks.at(slot).set_state(state)
-  @tasks.append(edit @wakeups, slot)
+  @tasks.set_state(slot, state)
+  @tasks.append(edit @wakeups, slot, proof_only(Rank { number: 0 }))
 }
 
 // Has to be called whenever a counter changes, with the gauge that has risen.
@@ -141,22 +140,22 @@ inline fn Waiters.first_met(self, edit counters: CounterSet, gauge: Gauge) -> Sl
   edit gate = counters.gate(gauge)
   if not gate.is_mixed() { return gate.line.first }
 
-  var least_need = u16.max_value()
-  found = @tasks.find(gate.line, task => {
-    least_need = min(least_need, task.watched().need())
-    least_need <= value
-  })
+  var least_need = u16.max_value(), slot = gate.line.first
+  while slot != task_table.nobody {
+    least_need = min(least_need, @tasks.at(slot).watched().need())
+    if least_need <= value { return slot }
+    slot = @tasks.after(slot)
+  }
 
   // The task that needed least has left, and this saves searching again.
-  if found is none { gate.set_mixed(least_need) }
-  found
+  gate.set_mixed(least_need)
+  none
 }
 
 fn Waiters.add_candidate(edit self, slot: Slot, set: Id<CounterSet>, gauge: Gauge) {
-  edit task = @tasks.at(slot)
-  if task.is_candidate() { return }
-  task.set_candidate(true)
-  @candidates.push(Candidate { ticket: task.ticket, slot, set, gauge }, is_older)
+  if @tasks.at(slot).is_candidate() { return }
+  @tasks.set_candidate(slot, true)
+  @candidates.push(Candidate { ticket: @tasks.at(slot).ticket, slot, set, gauge }, is_older)
 }
 
 pub fn Waiters.has_candidates(self) -> Bool {
@@ -171,7 +170,7 @@ pub fn Waiters.next_ready(edit self, edit sets: IdTable<CounterSet>) -> sleepers
   loop {
     if @sleepers.next_ready(edit sets, before: @oldest_line()) is some(ready) { return ready }
     Candidate { slot, set, gauge, .. } = try @candidates.pop(is_older)
-    @tasks.at(slot).set_candidate(false)
+    @tasks.set_candidate(slot, false)
     @serve_line(edit sets.at(set), gauge)
   }
 }
@@ -251,9 +250,11 @@ pub fn Waiters.hand_over(edit self, edit counters: CounterSet, gauge: Gauge) -> 
 
 // For a task that has left its line, but is held back by another counter. It keeps its age.
 fn Waiters.move_to_queue(edit self, slot: Slot, edit counters: CounterSet, gauge: Gauge) {
-  edit task = @tasks.at(slot)
-  (ops, size) = replace(edit task.list, PackedList.new()).unpacked()
-  task.set_queued(@sleepers.add(slot, edit counters, ops[..size], task.ticket, from_line: gauge))
+  (ops, size) = @tasks.at(slot).list.unpacked()
+  sleeper =
+    @sleepers.add(slot, edit counters, ops[..size], @tasks.at(slot).ticket, from_line: gauge)
+  @tasks.set_list(slot, PackedList.new())
+  @tasks.set_queued(slot, sleeper)
 }
 
 fn is_older(a: Candidate, b: Candidate) -> Bool { a.ticket < b.ticket }
