@@ -32,10 +32,12 @@ pub data Gate {
   movable: u16 = 0,
 
   // The sleepers that are in no line.
-  queues: WaitList = WaitList.new(),
+  queues: WaitList,
 }
 
-fn Gate.new(id: GateId) -> Gate { Gate { line: Chain.new(:line(id)) } }
+fn Gate.new(id: GateId) -> Gate {
+  Gate { line: Chain.new(:line(id)), queues: WaitList.new(id) }
+}
 
 pub inline fn Gate.has_waiters(self) -> Bool { (@line.first | @queues.root) != 0 }
 

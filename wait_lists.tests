@@ -1,4 +1,10 @@
 import random
+import ./counter_set { CounterSet }
+import ./id_table { IdTable }
+
+fn any_gate() -> GateId {
+  GateId { set: IdTable<CounterSet>.new().next_id(), gauge: 0 }
+}
 
 // Checks the links, the balance and the summaries under a node, and returns its entries in order.
 fn Forest.checked_entries(self, at: Entry, parent: Entry) -> List<Entry> {
@@ -22,7 +28,10 @@ fn Forest.height(self, at: Entry) -> Int {
 data Row { entry: Entry, key: SortKey, ticket: Int }
 
 test "a wait list agrees with a plain list that's searched in full" (seed: u64) {
-  var rng = random.new(seed), forest = Forest.new(), list = WaitList.new(), rows = List<Row>()
+  var rng = random.new(seed)
+  var forest = Forest.new()
+  var list = WaitList.new(any_gate())
+  var rows = List<Row>()
   for step in 0..80 {
     entry = u32(1 + rng.below(30))
     key = SortKey { need: rng.below(9) - 4, tag: u64(rng.below(2)) }
@@ -63,7 +72,7 @@ test "a wait list agrees with a plain list that's searched in full" (seed: u64) 
 }
 
 test "a list stays shallow when its needs arrive in order, or are all the same" {
-  var forest = Forest.new(), list = WaitList.new()
+  var forest = Forest.new(), list = WaitList.new(any_gate())
   slope = each(1, -1, 0)
   for n in 1..=10_000 {
     forest.insert(edit list, u32(n), SortKey { need: n * slope, tag: 0 }, n)
