@@ -26,13 +26,19 @@ pub fn Gauge.counter(self) -> Int { @number >> 1 }
 pub fn Gauge.is_down(self) -> Bool { (@number & 1) == 1 }
 
 pub fn Gauge.level(self, values: [Value]) -> i128 {
+  claim 0 <= @number < 2 * values.size and result == level_of(values, @number)
+
   value = values[@counter()]
   if @is_down() { -value } else { value }
 }
 
 pub data Condition { gauge: Gauge, need: i128 }
 
-pub fn Condition.is_met(self, values: [Value]) -> Bool { @gauge.level(values) >= @need }
+pub fn Condition.is_met(self, values: [Value]) -> Bool {
+  claim result == @bound().is_met(values)
+
+  @gauge.level(values) >= @need
+}
 
 // Works out lists' conditions in buffers that it reuses.
 pub type Translator {

@@ -54,19 +54,43 @@ pub fn Gate.set_mixed(edit self, least_need: u16) { @need = least_need | mixed_b
 pub type CounterSet {
   pub readonly id: Id<CounterSet>,
   pub values: List<Value>,
-  gates: List<Gate>,
+  pub readonly gates: List<Gate>,
 
   // The ticket that was drawn when it was made.
   pub readonly created: Int,
 }
 
 pub fn CounterSet.new(id: Id<CounterSet>, starting_values: [Amount], created: Int) -> CounterSet {
+  claim result.is_new() and result.id == id and result.created == created
+  claim result.values == starting_values
+
   CounterSet {
     id,
     values: starting_values.map(value => Value(value)),
     gates: List.filled_by(2 * starting_values.size, gauge => Gate.new(GateId { set: id, gauge })),
     created,
   }
+}
+
+pub spec fn CounterSet.gate_id(self, gauge: Gauge) -> GateId {
+  GateId { set: @id, gauge: gauge.number }
+}
+
+// Whether nobody waits at it.
+pub spec fn CounterSet.is_new(self) -> Bool {
+  @gates.size == 2 * @values.size
+    and every gauge in 0..@gates.size { @gates[gauge] == Gate.new(GateId { set: @id, gauge }) }
+}
+
+// Whether the only changes are in the gates' queues.
+pub spec fn CounterSet.has_lines_of(self, before: CounterSet) -> Bool {
+  @id == before.id
+    and @created == before.created
+    and @values == before.values
+    and @gates.size == before.gates.size
+    and every number, gate in @gates {
+      gate.line == before.gates[number].line and gate.need == before.gates[number].need
+    }
 }
 
 pub fn CounterSet.gate(self, gauge: Gauge) -> edit Gate { @gates[gauge.number] }

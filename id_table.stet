@@ -25,6 +25,15 @@ pub spec fn IdTable.has_removed(self, id: Id<T>) -> Bool {
   id.index < @slots.size and id.generation < @slots[id.index].generation
 }
 
+pub spec fn IdTable.has_ids_of(self, before: IdTable<T>) -> Bool {
+  @index_count() == before.index_count() and every id: Id<T> {
+    @has(id) == before.has(id) and @has_removed(id) == before.has_removed(id)
+  }
+}
+
+// Stands in for an id where a proof needs one, and it doesn't matter which.
+pub spec fn any_id<T>() -> Id<T> { Id { index: 0, generation: 0 } }
+
 pub fn IdTable.new() -> IdTable<T> { IdTable {} }
 
 // Returns the id that the next value will get.

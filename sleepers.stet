@@ -6,13 +6,15 @@
 // comes to be met, either the queue's first sleeper can proceed, or the queue moves on to watch
 // another.
 
-import ./conditions { Condition, Gauge, Translator, fingerprint }
-import ./counter_set { CounterSet }
+part proofs/sleepers
+
+import ./conditions { Condition, Gauge, Translator, fingerprint, level_of, stand_for }
+import ./counter_set { CounterSet, GateId }
 import ./id_table { Id, IdTable }
-import ./operations { Op, Value }
+import ./operations { Op, Value, are_within, can_proceed }
 import ./pool { Pool }
 import ./task_table { Slot }
-import ./wait_lists { Entry, Forest, SortKey, Ticketed }
+import ./wait_lists { Entry, Forest, Member, SortKey, Ticketed }
 
 pub type SleeperId = u32
 
@@ -53,11 +55,16 @@ pub type Sleepers {
 
 pub data Ready { sleeper: SleeperId, task: Slot, set: Id<CounterSet> }
 
-pub fn Sleepers.new() -> Sleepers { Sleepers {} }
+pub fn Sleepers.new() -> Sleepers {
+  claim result.is_valid()
+    and not result.has_candidates()
+    and every id: SleeperId { not result.has(id) }
 
-// Adds a sleeper whose list can't proceed now. It has to be the youngest of all, or else the
-// youngest to have come from its line. Each line's sleepers get their own queues, so that those
-// stay in order.
+  Sleepers {}
+}
+
+// Adds a sleeper whose list can't proceed now. It only joins a queue in which it's the youngest.
+// Each line's sleepers get their own queues, so that they always are.
 pub fn Sleepers.add(
   edit self,
   task: Slot,
@@ -66,10 +73,33 @@ pub fn Sleepers.add(
   ticket: Int,
   from_line: Gauge?,
 ) -> SleeperId {
+  proved require @is_valid() and @fits(counters) and ticket < Int.max_value()
+  proved require every id: SleeperId { not @has(id) or @view(id).ticket != ticket }
+  claim @is_valid() and @fits(counters) and counters.has_lines_of(old counters)
+  claim not (old self).has(result) and @has(result)
+  claim @view(result) == SleeperView { task, set: counters.id, ops, ticket }
+  claim @agrees_except(old self, result) and @keeps_up_with(old self, counters)
+  claim identical(@candidates, old @candidates)
+
   @translator.translate(ops, counters.values.size)
+  proof all_stay_covered(old self, self)
   tag = fingerprint(@translator.conditions)
     +% (from_line.map(gauge => u64(gauge.number) + 1) else 0)
-  entry = @matching_queue(counters, tag) else @open_queue(edit counters, tag, ticket)
+  entry = @matching_queue(counters, tag, ticket) else @open_queue(edit counters, tag, ticket)
+  spec opened = self
+  id = @push(entry, task, ops, ticket)
+  proof all_stay_covered(opened, self)
+  id
+}
+
+// Puts a sleeper at the end of a queue.
+inline fn Sleepers.push(edit self, entry: Entry, task: Slot, ops: [Op], ticket: Int) -> SleeperId {
+  proved require @has_valid_queues() and @are_linked(entry) and @has_room(entry, ticket)
+  proved require stand_for(@queue(entry).conditions, ops) and ticket < Int.max_value()
+  proved require every id: SleeperId { not @has(id) or @view(id).ticket != ticket }
+  claim @is_valid() and @has_queues_of(old self)
+  claim not (old self).has(result) and @has(result) and @agrees_except(old self, result)
+  claim @view(result) == SleeperView { task, set: @queue(entry).set, ops, ticket }
 
   edit queue = @queues.at(entry)
   id = @sleepers.acquire(() => Sleeper {})
@@ -83,24 +113,58 @@ pub fn Sleepers.add(
   sleeper.next = nobody
   if queue.last == nobody { queue.first = id } else { @sleepers.at(queue.last).next = id }
   queue.last = id
+  proof {
+    prove @has_queues_of(old self)
+    prove @has_valid_queues()
+    prove every other: SleeperId {
+      if @has(other) { @is_linked(other) }
+    } by {
+      prove other == id or (old self).is_linked(other)
+    }
+
+    prove every other: Entry {
+      if @is_open(other) { @has_ends(other) }
+    }
+  }
+
   id
 }
 
 pub fn Sleepers.set_of(self, id: SleeperId) -> Id<CounterSet> {
+  claim result == @view(id).set
+
   @queues.at(@sleepers.at(id).queue).set
 }
 
+pub fn Sleepers.task_of(self, id: SleeperId) -> Slot { @sleepers.at(id).task }
+
+pub fn Sleepers.ticket_of(self, id: SleeperId) -> Int { @sleepers.at(id).ticket }
+
 // A sleeper's list can still be read after it's removed, until the next one is added.
-pub fn Sleepers.ops_of(self, id: SleeperId) -> [Op] { @sleepers.at(id).ops }
+pub fn Sleepers.ops_of(self, id: SleeperId) -> [Op] {
+  claim result == @view(id).ops
+
+  @sleepers.at(id).ops
+}
 
 // Finds the queue for the conditions that were just translated. It can only be watching one that
 // isn't met. If a fingerprint collides this may miss it, and a second queue only costs time.
-fn Sleepers.matching_queue(self, counters: CounterSet, tag: u64) -> Entry? {
+fn Sleepers.matching_queue(self, counters: CounterSet, tag: u64, ticket: Int) -> Entry? {
+  proved require @is_valid() and @fits(counters)
+  claim if result is some(entry) {
+    @has_room(entry, ticket)
+      and @queue(entry).set == counters.id
+      and @queue(entry).conditions == @translator.conditions
+  }
+
   for condition in @translator.conditions {
     if condition.is_met(counters.values) { continue }
     key = SortKey { need: condition.need, tag }
     entry = @forest.find(counters.wait_list(condition.gauge), key) else continue
-    if @queues.at(entry).conditions == @translator.conditions { return entry }
+    queue = @queues.at(entry)
+    if queue.conditions == @translator.conditions and @ticket_of(queue.last) < ticket {
+      return entry
+    }
   }
 
   none
@@ -108,6 +172,15 @@ fn Sleepers.matching_queue(self, counters: CounterSet, tag: u64) -> Entry? {
 
 // Starts an empty queue for the conditions that were just translated.
 fn Sleepers.open_queue(edit self, edit counters: CounterSet, tag: u64, ticket: Int) -> Entry {
+  proved require @is_valid() and @fits(counters) and ticket < Int.max_value()
+  proved require every id: SleeperId { not @has(id) or @view(id).ticket != ticket }
+  claim @has_valid_queues() and @are_linked(result) and @has_room(result, ticket)
+  claim @queue(result).set == counters.id
+    and @queue(result).conditions == (old @translator).conditions
+  claim @fits(counters) and counters.has_lines_of(old counters)
+  claim @has_sleepers_of(old self) and @keeps_up_with(old self, counters)
+  claim identical(@candidates, old @candidates)
+
   set = counters.id
   entry = @queues.acquire(() => Queue { set })
   edit queue = @queues.at(entry)
@@ -115,14 +188,29 @@ fn Sleepers.open_queue(edit self, edit counters: CounterSet, tag: u64, ticket: I
   queue.tag = tag
   queue.conditions.clear()
   queue.conditions.extend(@translator.conditions)
-  queue.watched = 0
+  (queue.watched, queue.first, queue.last, queue.is_candidate) = (0, nobody, nobody, false)
   unmet =
     queue.next_unmet(counters.values) else panic("a list that's held back has an unmet condition")
+  proof tickets_are_the_sleepers(old self)
   @watch(edit counters, entry, unmet, ticket)
+  proof nothing_is_missed(old self, self, entry, counters)
   entry
 }
 
 fn Sleepers.watch(edit self, edit counters: CounterSet, entry: Entry, unmet: Size, ticket: Int) {
+  proved require @forest.is_valid() and @fits(counters) and @forest.member(entry).list is none
+  proved require @is_open(entry) and @queue(entry).set == counters.id and ticket < Int.max_value()
+  proved require every other: Entry {
+    @forest.member(other).list is none or @forest.member(other).ticket != ticket
+  }
+
+  claim @forest.is_valid() and @fits(counters) and counters.has_lines_of(old counters)
+  claim @has_moved(old self, entry) and @fits_others_of(old self, counters.id)
+  claim @is_member(entry)
+    and @queue(entry).watched == unmet
+    and @forest.member(entry).ticket == ticket
+  claim 0 <= @queue(entry).gate().gauge < 2 * counters.values.size
+
   edit queue = @queues.at(entry)
   queue.watched = unmet
   Condition { gauge, need } = queue.conditions[unmet]
@@ -132,40 +220,69 @@ fn Sleepers.watch(edit self, edit counters: CounterSet, entry: Entry, unmet: Siz
 // Removes a sleeper. In a cascade, it has to be the one that `next_ready` has just returned, and
 // nothing may have been noticed since.
 pub fn Sleepers.remove(edit self, edit counters: CounterSet, id: SleeperId) {
+  proved require @is_valid() and @fits(counters) and @has(id) and @view(id).set == counters.id
+  claim @is_valid() and @fits(counters) and counters.has_lines_of(old counters)
+  claim not @has(id) and @agrees_except(old self, id) and @view(id).ops == (old self).view(id).ops
+  claim every other: SleeperId {
+    if @has(other) { @gate_of(other) == (old self).gate_of(other) }
+  }
+
+  claim @keeps_up_with(old self, counters) and @has_noticed((old self).gate_of(id), counters.values)
+  claim if not (old self).has_candidates()
+      and (old self).has_noticed((old self).gate_of(id), counters.values) {
+    not @has_candidates()
+  }
+
+  gauge = @queues.at(@sleepers.at(id).queue).watched_gauge()
+  @unlink(edit counters, id)
+  @notice(counters, gauge)
+}
+
+inline fn Sleepers.unlink(edit self, edit counters: CounterSet, id: SleeperId) {
+  proved require @is_valid() and @fits(counters) and @has(id) and @view(id).set == counters.id
+  claim @is_valid() and @fits(counters) and counters.has_lines_of(old counters)
+  claim not @has(id) and @agrees_except(old self, id) and @view(id).ops == (old self).view(id).ops
+  claim every other: SleeperId {
+    if @has(other) { @gate_of(other) == (old self).gate_of(other) }
+  }
+
+  claim @keeps_up_with(old self, counters) and identical(@candidates, old @candidates)
+
   Sleeper { queue: entry, previous, next, .. } = @sleepers.at(id)
+  proof look_at(self, id)
   @sleepers.release(id)
   edit queue = @queues.at(entry)
   if queue.is_candidate { panic("a candidate's ticket never changes") }
   if previous == nobody { queue.first = next } else { @sleepers.at(previous).next = next }
   if next == nobody { queue.last = previous } else { @sleepers.at(next).previous = previous }
 
-  gauge = queue.watched_gauge()
   if queue.first == nobody {
-    @forest.remove(edit counters.wait_list(gauge), entry)
+    @forest.remove(edit counters.wait_list(queue.watched_gauge()), entry)
     @queues.release(entry)
   } else if previous == nobody {
     @forest.set_ticket(entry, @sleepers.at(next).ticket)
   }
 
-  @notice(counters, gauge)
+  proof unlinking_keeps_all(old self, self, id, counters)
 }
 
-// Removes all the sleepers at one gate, and adds their tickets and tasks to `removed`.
-pub fn Sleepers.remove_all(
-  edit self,
-  edit counters: CounterSet,
-  gauge: Gauge,
-  edit removed: List<(Int, Slot)>,
-) {
-  while @forest.oldest(counters.wait_list(gauge)) is some(entry) {
-    id = @queues.at(entry).first
-    removed.push((@sleepers.at(id).ticket, @sleepers.at(id).task))
-    @remove(edit counters, id)
+// Returns the oldest of the sleepers whose queues are at one gate.
+pub fn Sleepers.oldest_at(self, counters: CounterSet, gauge: Gauge) -> SleeperId? {
+  proved require @is_valid() and @fits(counters)
+  claim if result is some(id) { @has(id) and @gate_of(id) == counters.gate_id(gauge) }
+  claim every id: SleeperId {
+    if result is none and @has(id) { @gate_of(id) != counters.gate_id(gauge) }
   }
+
+  @queues.at(try @forest.oldest(counters.wait_list(gauge))).first
 }
 
 // Has to be called whenever a counter changes.
 pub inline fn Sleepers.notice_change(edit self, counters: CounterSet, gauge: Gauge) {
+  proved require @is_valid() and @fits(counters)
+  claim @is_valid() and @only_adds_candidates(old self)
+  claim @has_noticed(counters.gate_id(gauge), counters.values)
+
   if @forest.has_met(counters.wait_list(gauge), gauge.level(counters.values)) {
     @notice(counters, gauge)
   }
@@ -173,11 +290,21 @@ pub inline fn Sleepers.notice_change(edit self, counters: CounterSet, gauge: Gau
 
 // Makes a candidate of the oldest queue in one wait list whose watched condition is met.
 fn Sleepers.notice(edit self, counters: CounterSet, gauge: Gauge) {
+  proved require @is_valid() and @fits(counters)
+  claim @is_valid() and @only_adds_candidates(old self)
+  claim @has_noticed(counters.gate_id(gauge), counters.values)
+  claim if not (old self).has_candidates()
+      and (old self).has_noticed(counters.gate_id(gauge), counters.values) {
+    not @has_candidates()
+  }
+
   oldest = @forest.oldest_met(counters.wait_list(gauge), gauge.level(counters.values)) else return
+  proof oldest_is_first(self)
   edit queue = @queues.at(oldest.entry)
   if queue.is_candidate { return }
   queue.is_candidate = true
   @candidates.push(oldest, is_older)
+  proof all_stay_covered(old self, self)
 }
 
 pub fn Sleepers.has_candidates(self) -> Bool { not @candidates.is_empty() }
@@ -189,31 +316,83 @@ pub fn Sleepers.oldest_candidate(self) -> Int { @candidates.peek()?.ticket else 
 // has to apply that list, remove the sleeper, notice the changes, and call again until there's
 // none.
 pub fn Sleepers.next_ready(edit self, edit sets: IdTable<CounterSet>, before: Int) -> Ready? {
-  while @oldest_candidate() < before and @candidates.pop(is_older) is some(candidate) {
-    edit queue = @queues.at(candidate.entry)
-    queue.is_candidate = false
+  proved require @is_valid() and @fits_all(sets) and @has_noticed_all(sets, none)
+  claim @is_valid()
+    and @fits_all(sets)
+    and @has_sleepers_of(old self)
+    and have_same_lines(sets, old sets)
+  claim if result is some(ready) {
+    @is_first_to_go(ready, sets)
+      and @view(ready.sleeper).ticket < before
+      and @has_noticed_all(sets, @gate_of(ready.sleeper))
+  } else {
+    @has_noticed_all(sets, none) and @oldest_candidate() >= before
+  }
+
+  while @oldest_candidate() < before {
+    invariant @is_valid() and @fits_all(sets) and @has_noticed_all(sets, none)
+    invariant @has_sleepers_of(old self) and have_same_lines(sets, old sets)
+
+    spec (earlier, earlier_sets) = (self, sets)
+    entry = @take_candidate()
+    queue = @queues.at(entry)
     edit counters = sets.at(queue.set)
-    unmet = queue.next_unmet(counters.values) else return Ready {
-      sleeper: queue.first,
-      task: @sleepers.at(queue.first).task,
-      set: queue.set,
-    }
+    proof oldest_candidate_goes_first(earlier, self, earlier_sets, entry)
+    unmet = queue.next_unmet(counters.values)
+      else return Ready { sleeper: queue.first, task: @task_of(queue.first), set: queue.set }
 
     gauge = queue.watched_gauge()
-    if unmet != queue.watched {
-      @forest.remove(edit counters.wait_list(gauge), candidate.entry)
-      @watch(edit counters, candidate.entry, unmet, candidate.ticket)
-    }
-
+    if unmet != queue.watched { @move_on(edit counters, entry, unmet) }
     @notice(counters, gauge)
   }
 
   none
 }
 
+inline fn Sleepers.take_candidate(edit self) -> Entry {
+  proved require @is_valid()
+  claim @is_valid() and @has_taken(old self, result)
+
+  candidate = @candidates.pop(is_older) else panic("there's a candidate")
+  @queues.at(candidate.entry).is_candidate = false
+  candidate.entry
+}
+
+// Has a queue watch another of its conditions, which isn't met.
+inline fn Sleepers.move_on(edit self, edit counters: CounterSet, entry: Entry, unmet: Size) {
+  proved require @is_valid()
+    and @fits(counters)
+    and @is_open(entry)
+    and not @queue(entry).is_candidate
+  proved require @queue(entry).set == counters.id and unmet < @queue(entry).conditions.size
+  proved require not @queue(entry).conditions[unmet].bound().is_met(counters.values)
+  claim @is_valid() and @fits(counters) and counters.has_lines_of(old counters)
+  claim @has_sleepers_of(old self) and @keeps_up_with(old self, counters)
+
+  queue = @queues.at(entry)
+  ticket = @ticket_of(queue.first)
+  proof {
+    tickets_are_the_sleepers(self)
+    prove @is_member(entry) and @has_ends(entry)
+    look_at(self, queue.first)
+  }
+
+  @forest.remove(edit counters.wait_list(queue.watched_gauge()), entry)
+  prove @fits_others_of(old self, counters.id)
+  @watch(edit counters, entry, unmet, ticket)
+  proof moving_keeps_all(old self, self, entry)
+  proof nothing_is_missed(old self, self, entry, counters)
+}
+
 // The search goes round from the watched condition, so that a long list whose conditions are met
 // one by one isn't read from its start each time.
 fn Queue.next_unmet(self, values: [Value]) -> Size? {
+  claim if result is some(at) {
+    at < @conditions.size and not @conditions[at].bound().is_met(values)
+  } else {
+    every condition in @conditions { condition.bound().is_met(values) }
+  }
+
   for at in @watched..@conditions.size {
     if not @conditions[at].is_met(values) { return at }
   }

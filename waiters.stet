@@ -105,7 +105,11 @@ pub fn Waiters.wake_all(edit self, take counters: CounterSet) {
   var removed = List<(Int, Slot)>(), emptied = counters
   for number in 0..2 * emptied.values.size {
     gauge = Gauge { number }
-    @sleepers.remove_all(edit emptied, gauge, edit removed)
+    while @sleepers.oldest_at(emptied, gauge) is some(sleeper) {
+      removed.push((@sleepers.ticket_of(sleeper), @sleepers.task_of(sleeper)))
+      @sleepers.remove(edit emptied, sleeper)
+    }
+
     edit line = emptied.gate(gauge).line
     while not line.is_empty() {
       removed.push((@tasks.at(line.first).ticket, line.first))

@@ -7,8 +7,12 @@ pub spec data Bound { gauge: Int, need: Int }
 pub spec fn Condition.bound(self) -> Bound { Bound { gauge: @gauge.number, need: @need } }
 
 pub spec fn Bound.is_met(self, values: [Int]) -> Bool {
-  0 <= @gauge < 2 * values.size
-    and (if @gauge % 2 == 1 { -values[@gauge / 2] } else { values[@gauge / 2] }) >= @need
+  0 <= @gauge < 2 * values.size and level_of(values, @gauge) >= @need
+}
+
+pub spec fn level_of(values: [Int], gauge: Int) -> Int {
+  if not 0 <= gauge < 2 * values.size { return 0 }
+  if gauge % 2 == 1 { -values[gauge / 2] } else { values[gauge / 2] }
 }
 
 pub spec fn bounds_of(ops: [Op]) -> [Bound] {
@@ -23,6 +27,7 @@ pub spec fn bounds_of(ops: [Op]) -> [Bound] {
 }
 
 pub spec fn stand_for(conditions: [Condition], ops: [Op]) -> Bool {
+  opaque
   conditions.size == bounds_of(ops).size
     and every at, condition in conditions { condition.bound() == bounds_of(ops)[at] }
 }
@@ -38,4 +43,29 @@ pub proof fn met_exactly_when_possible(ops: [Op], values: [Int]) {
       operations.nothing_goes_negative(values, earlier, op.counter)
     }
   }
+}
+
+pub proof fn conditions_tell(conditions: [Condition], ops: [Op], values: [Int]) {
+  require stand_for(conditions, ops), every value in values { value >= 0 }
+  claim if are_within(ops, values.size) {
+    can_proceed(values, ops) == every condition in conditions { condition.bound().is_met(values) }
+  }
+
+  if are_within(ops, values.size) { met_exactly_when_possible(ops, values) }
+}
+
+pub proof fn gauges_are_within(conditions: [Condition], ops: [Op], counter_count: Int) {
+  require stand_for(conditions, ops)
+  claim if are_within(ops, counter_count) {
+    every condition in conditions { 0 <= condition.gauge.number < 2 * counter_count }
+  }
+
+  if are_within(ops, counter_count) { bounds_are_within(ops, counter_count) }
+}
+
+proof fn bounds_are_within(ops: [Op], counter_count: Int) {
+  require are_within(ops, counter_count)
+  claim every bound in bounds_of(ops) { 0 <= bound.gauge < 2 * counter_count }
+
+  if ops.size > 0 { bounds_are_within(ops[..ops.size - 1], counter_count) }
 }
