@@ -21,7 +21,7 @@ pub type IdTable<T: Owned> { slots: List<Slot<T>> = [], vacant: List<u32> = [] }
 
 pub spec fn IdTable.index_count(self) -> Int { @slots.size }
 
-pub spec fn IdTable.has_removed(self, id: Id<T>) -> Bool {
+pub fn IdTable.has_removed(self, id: Id<T>) -> Bool {
   id.index < @slots.size and id.generation < @slots[id.index].generation
 }
 

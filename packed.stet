@@ -131,6 +131,12 @@ pub inline fn PackedList.at(self, at: Size) -> PackedOp {
 }
 
 inline fn PackedList.set(edit self, at: Size, op: PackedOp) {
+  claim if at < capacity {
+    every other in 0..capacity {
+      @at(other) == if other == at { op } else { (old self).at(other) }
+    }
+  }
+
   flips = u64(@at(at).bits ^ op.bits) << (32 * (at & 1))
   if at < 2 { @low ^= flips } else { @high ^= flips }
 }
@@ -172,7 +178,11 @@ pub fn PackedList.unpacked(self) -> ([Op; capacity], Size) {
   (ops, size)
 }
 
-pub inline fn PackedList.needs_undo(self) -> Bool { ((@low | @high) & both_undo_bits) != 0 }
+pub inline fn PackedList.needs_undo(self) -> Bool {
+  claim every counter: Int { result or @undone(counter) == 0 }
+
+  ((@low | @high) & both_undo_bits) != 0
+}
 
 // Visits the operations that a death would reverse.
 pub fn PackedList.each_to_undo(self, visit: fn(PackedOp)) {
@@ -183,6 +193,10 @@ pub fn PackedList.each_to_undo(self, visit: fn(PackedOp)) {
 
 // Puts an operation in a place that has nothing to undo, or returns false if there's none.
 pub fn PackedList.add(edit self, op: PackedOp) -> Bool {
+  claim every counter: Int {
+    @undone(counter) == (old self).undone(counter) + if result { op.undone(counter) } else { 0 }
+  }
+
   for at in 0..capacity {
     if @at(at).needs_undo() { continue }
     @set(at, op)
@@ -194,11 +208,23 @@ pub fn PackedList.add(edit self, op: PackedOp) -> Bool {
 
 // Removes an operation that this one exactly reverses, or returns false if there's none.
 pub inline fn PackedList.cancel(edit self, op: PackedOp) -> Bool {
+  claim if op.is_valid() {
+    every counter: Int {
+      @undone(counter) == (old self).undone(counter) + if result { op.undone(counter) } else { 0 }
+    }
+  }
+
   held = op.reversed()
   @clear_if(0, held) or @clear_if(1, held) or @clear_if(2, held) or @clear_if(3, held)
 }
 
 inline fn PackedList.clear_if(edit self, at: Size, op: PackedOp) -> Bool {
+  claim if at < capacity {
+    every counter: Int {
+      @undone(counter) == (old self).undone(counter) - if result { op.undone(counter) } else { 0 }
+    }
+  }
+
   if @at(at) != op { return false }
   @set(at, PackedOp { bits: 0 })
   true

@@ -110,9 +110,7 @@ fn Facility.sleep_slowly(
 
 // For a task that already holds something, and isn't just giving that back.
 fn Facility.apply_slowly(edit self, slot: Slot, set: SetId, list: PackedList) -> Progress {
-  list.each_to_undo(
-    op => @undo_logs.record(edit @waiters.tasks, slot, set.id, [op.unpacked()], @sets)
-  )
+  @undo_logs.record_packed(edit @waiters.tasks, slot, set.id, list, @sets)
   edit counters = @sets.at(set.id)
   if counters.apply(list) is :nowhere { return :applied }
   @waiters.notice_list(edit counters, list)

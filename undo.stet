@@ -4,11 +4,13 @@
 // to reverse go in the task's own record, where a release cancels its acquisition. Only what
 // doesn't fit there goes to the task's log, and an adjustment is the sum of the two.
 
+part proofs/undo
+
 import ./counter_set { CounterSet }
 import ./id_table { Id, IdTable }
-import ./operations { Op, Value }
+import ./operations { Op, Value, undone_change }
 import ./packed { PackedList, PackedOp }
-import ./task_table { Slot, Task, TaskTable }
+import ./task_table { Slot, Task, TaskTable, TaskView }
 
 const min_sweep_size = 16
 
@@ -22,7 +24,15 @@ pub type UndoLog {
 // The tasks' logs, by slot. It only reaches as far as the last task that has needed one.
 pub type UndoLogs { logs: List<UndoLog> = [] }
 
-pub fn UndoLogs.new() -> UndoLogs { UndoLogs {} }
+pub fn UndoLogs.new() -> UndoLogs {
+  claim every slot: Slot {
+    every set: Id<CounterSet> {
+      every counter: Int { result.logged(slot, set, counter) == 0 }
+    }
+  }
+
+  UndoLogs {}
+}
 
 // Records a list that's taking effect, if the task holds nothing or the list only gives back what
 // it holds. Otherwise this changes nothing, and returns false.
@@ -32,6 +42,21 @@ pub inline fn record_in_task(
   counters: CounterSet,
   list: PackedList,
 ) -> Bool {
+  proved require list.is_whole()
+  claim if not result { identical(tasks, old tasks) }
+  claim changes_only_record(tasks, old tasks, slot, counters.created)
+  claim if result {
+    every other: CounterSet {
+      every counter: Int {
+        if other.id.index != counters.id.index or other.created == counters.created {
+          held(tasks.view(slot), other, counter)
+            == held((old tasks).view(slot), other, counter)
+              - if other.id.index == counters.id.index { list.undone(counter) } else { 0 }
+        }
+      }
+    }
+  }
+
   task = tasks.at(slot)
   if not task.list.needs_undo() {
     tasks.set_record(slot, counters.id.index, counters.created, list)
@@ -54,22 +79,117 @@ pub inline fn UndoLogs.record(
   ops: [Op],
   sets: IdTable<CounterSet>,
 ) {
-  for op in ops {
-    if not packed.needs_undo(op) { continue }
+  proved require are_labeled(sets) and sets.has(set) and slot < tasks.size()
+  claim @agrees_except(old self, slot)
+    and changes_only_record(tasks, old tasks, slot, sets.at(set).created)
+  claim every other: Id<CounterSet> {
+    every counter: Int {
+      if not sets.has_removed(other) {
+        @owed(tasks, slot, sets, other, counter)
+          == (old self).owed(old tasks, slot, sets, other, counter)
+            - if other == set { undone_change(ops, counter) } else { 0 }
+      }
+    }
+  }
 
-    // If part of a long list went in the record, that part might not be what its release finds
-    // there.
-    if ops.size <= packed.capacity and packed.fits(op) {
-      counters = sets.at(set)
-      if record_in_task(edit tasks, slot, counters, PackedList.single(PackedOp.of(op))) { continue }
-      var list = copy tasks.at(slot).list
-      if is_for(tasks.at(slot), counters) and list.add(PackedOp.of(op)) {
-        tasks.set_list(slot, list)
-        continue
+  for at, op in ops {
+    invariant @agrees_except(old self, slot)
+      and changes_only_record(tasks, old tasks, slot, sets.at(set).created)
+    invariant every other: Id<CounterSet> {
+      every counter: Int {
+        if not sets.has_removed(other) {
+          @owed(tasks, slot, sets, other, counter)
+            == (old self).owed(old tasks, slot, sets, other, counter)
+              - if other == set { undone_change(ops[..at], counter) } else { 0 }
+        }
       }
     }
 
-    @log_of(slot).add(set, op.counter, op.change, sets)
+    // If part of a long list went in the record, that part might not be what its release finds
+    // there.
+    if packed.needs_undo(op) {
+      @record_op(edit tasks, slot, set, op, sets, is_short: ops.size <= packed.capacity)
+    }
+  }
+}
+
+inline fn UndoLogs.record_op(
+  edit self,
+  edit tasks: TaskTable,
+  slot: Slot,
+  set: Id<CounterSet>,
+  op: Op,
+  sets: IdTable<CounterSet>,
+  is_short: Bool,
+) {
+  proved require are_labeled(sets)
+    and sets.has(set)
+    and slot < tasks.size()
+    and packed.needs_undo(op)
+  claim @agrees_except(old self, slot)
+    and changes_only_record(tasks, old tasks, slot, sets.at(set).created)
+  claim every other: Id<CounterSet> {
+    every counter: Int {
+      if not sets.has_removed(other) {
+        @owed(tasks, slot, sets, other, counter)
+          == (old self).owed(old tasks, slot, sets, other, counter)
+            - if other == set and counter == op.counter { op.change } else { 0 }
+      }
+    }
+  }
+
+  if is_short and packed.fits(op) {
+    counters = sets.at(set)
+    if record_in_task(edit tasks, slot, counters, PackedList.single(PackedOp.of(op))) { return }
+    var list = copy tasks.at(slot).list
+    if is_for(tasks.at(slot), counters) and list.add(PackedOp.of(op)) {
+      tasks.set_list(slot, list)
+      return
+    }
+  }
+
+  @log_of(slot).add(set, op.counter, op.change, sets)
+}
+
+// As `record`, for a packed list.
+pub inline fn UndoLogs.record_packed(
+  edit self,
+  edit tasks: TaskTable,
+  slot: Slot,
+  set: Id<CounterSet>,
+  list: PackedList,
+  sets: IdTable<CounterSet>,
+) {
+  proved require are_labeled(sets) and sets.has(set) and slot < tasks.size() and list.is_whole()
+  claim @agrees_except(old self, slot)
+    and changes_only_record(tasks, old tasks, slot, sets.at(set).created)
+  claim every other: Id<CounterSet> {
+    every counter: Int {
+      if not sets.has_removed(other) {
+        @owed(tasks, slot, sets, other, counter)
+          == (old self).owed(old tasks, slot, sets, other, counter)
+            - if other == set { list.undone(counter) } else { 0 }
+      }
+    }
+  }
+
+  for at in 0..packed.capacity {
+    invariant @agrees_except(old self, slot)
+      and changes_only_record(tasks, old tasks, slot, sets.at(set).created)
+    invariant every other: Id<CounterSet> {
+      every counter: Int {
+        if not sets.has_removed(other) {
+          @owed(tasks, slot, sets, other, counter)
+            == (old self).owed(old tasks, slot, sets, other, counter)
+              - if other == set { list.undone_before(at, counter) } else { 0 }
+        }
+      }
+    }
+
+    op = list.at(at)
+    if op.needs_undo() {
+      @record_op(edit tasks, slot, set, op.unpacked(), sets, is_short: true)
+    }
   }
 }
 
@@ -91,6 +211,10 @@ pub fn UndoLogs.adjustment(
   counter: Int,
   sets: IdTable<CounterSet>,
 ) -> i128 {
+  claim result
+    == @logged(slot, set, counter)
+      + if task.view().state == :in_line { 0 } else { held(task.view(), sets.at(set), counter) }
+
   var adjustment: i128 = 0
   if @logs.get(slot) is some(log) { adjustment = log.adjustments.get((set, counter)) else 0 }
   if not task.is_in(:in_line) and is_for(task, sets.at(set)) {
@@ -107,6 +231,16 @@ pub fn UndoLogs.remove(
   slot: Slot,
   sets: IdTable<CounterSet>,
 ) -> UndoLog {
+  proved require are_labeled(sets) and slot < tasks.size()
+  claim @agrees_except(old self, slot) and has_emptied_record(tasks, old tasks, slot)
+  claim every set: Id<CounterSet> {
+    every counter: Int {
+      @logged(slot, set, counter) == 0
+        and (sets.has_removed(set)
+          or result.logged(set, counter) == (old self).owed(old tasks, slot, sets, set, counter))
+    }
+  }
+
   var log = if slot < @logs.size { replace(edit @logs[slot], UndoLog {}) } else { UndoLog {} }
   log.absorb(edit tasks, slot, sets)
   log
@@ -114,11 +248,30 @@ pub fn UndoLogs.remove(
 
 // Empties the list in a task's record, to make room for one that it has to wait on.
 pub fn UndoLogs.make_room(edit self, edit tasks: TaskTable, slot: Slot, sets: IdTable<CounterSet>) {
+  proved require are_labeled(sets) and slot < tasks.size()
+  claim @agrees_except(old self, slot) and has_emptied_record(tasks, old tasks, slot)
+  claim every set: Id<CounterSet> {
+    every counter: Int {
+      sets.has_removed(set)
+        or @logged(slot, set, counter) == (old self).owed(old tasks, slot, sets, set, counter)
+    }
+  }
+
   if tasks.at(slot).list.needs_undo() { @log_of(slot).absorb(edit tasks, slot, sets) }
 }
 
 // Moves the list in a task's record to its log.
 fn UndoLog.absorb(edit self, edit tasks: TaskTable, slot: Slot, sets: IdTable<CounterSet>) {
+  proved require are_labeled(sets) and slot < tasks.size()
+  claim has_emptied_record(tasks, old tasks, slot)
+  claim every set: Id<CounterSet> {
+    every counter: Int {
+      sets.has_removed(set)
+        or @logged(set, counter)
+          == (old self).logged(set, counter) + held_in((old tasks).view(slot), sets, set, counter)
+    }
+  }
+
   task = copy tasks.at(slot)
   if not task.list.needs_undo() { return }
   tasks.set_list(slot, PackedList.new())
@@ -134,6 +287,15 @@ fn UndoLog.add(
   change: Int,
   sets: IdTable<CounterSet>,
 ) {
+  claim every other: Id<CounterSet> {
+    every number: Int {
+      sets.has_removed(other)
+        or @logged(other, number)
+          == (old self).logged(other, number)
+            - if other == set and number == counter { change } else { 0 }
+    }
+  }
+
   edit adjustment = @adjustments.get_or_insert((set, counter), 0)
   adjustment -= change
   if adjustment == 0 { @adjustments.swap_remove((set, counter)) }
@@ -143,7 +305,13 @@ fn UndoLog.add(
 // Drops the adjustments for sets that have been removed. Doing that each time the log has doubled
 // costs little, and saves a set from having to know who has adjustments for it.
 fn UndoLog.sweep(edit self, sets: IdTable<CounterSet>) {
-  @adjustments.retain(((set, _), _) => sets.has(set))
+  claim every set: Id<CounterSet> {
+    every counter: Int {
+      sets.has_removed(set) or @logged(set, counter) == (old self).logged(set, counter)
+    }
+  }
+
+  @adjustments.retain(((set, _), _) => not sets.has_removed(set))
   @sweep_size = max(2 * @adjustments.size, min_sweep_size)
 }
 

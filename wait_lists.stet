@@ -227,7 +227,7 @@ pub fn Forest.remove(edit self, edit list: WaitList, entry: Entry) {
     invariant @has_changed(old self, list.name, entry, (old self).member(entry))
     invariant @is_first_but(list.leftmost, entry)
 
-    Node { parent, left, right, .. } = @nodes[entry]
+    Node { left, right, .. } = @nodes[entry]
     if left == nil or right == nil {
       @cut_out(edit list, entry)
       return

@@ -9,6 +9,7 @@ import ./counter_set { CounterSet, Gate }
 import ./id_table { Id, IdTable }
 import ./operations { Op }
 import ./packed { PackedList, PackedOp }
+import ./rules { Request, World }
 import ./sleepers { Sleepers }
 import ./task_table { Chain, Rank, Slot, State, TaskTable }
 
@@ -28,6 +29,9 @@ pub type Waiters {
 
   // Tickets put sleepers, and the making of sets, in order. A lower one is older.
   last_ticket: Int = 0,
+
+  // What the whole facility stands for.
+  pub readonly world: ProofOnly<World> = proof_only(World.new()),
 }
 
 pub fn Waiters.new() -> Waiters { Waiters {} }

@@ -65,3 +65,27 @@ pub proof fn proceeds_unless_held_back(list: PackedList, values: [Int]) {
     list.at(at).counter() < values.size and list.at(at).is_possible(values[list.at(at).counter()])
   }
 }
+
+// What one place would have a death take back from a counter.
+pub spec fn PackedOp.undone(self, counter: Int) -> Int {
+  if @needs_undo() { @change_to(counter) } else { 0 }
+}
+
+// The same for all the places, whether or not they have gaps.
+pub spec fn PackedList.undone(self, counter: Int) -> Int {
+  opaque
+  @at(0).undone(counter) + @at(1).undone(counter) + @at(2).undone(counter) + @at(3).undone(counter)
+}
+
+pub proof fn undone_adds_up(list: PackedList) {
+  require list.is_whole()
+  claim every counter: Int { undone_change(list.ops(), counter) == list.undone(counter) }
+}
+
+// The same for the first few places.
+pub spec fn PackedList.undone_before(self, end: Int, counter: Int) -> Int {
+  (if end > 0 { @at(0).undone(counter) } else { 0 })
+    + (if end > 1 { @at(1).undone(counter) } else { 0 })
+    + (if end > 2 { @at(2).undone(counter) } else { 0 })
+    + if end > 3 { @at(3).undone(counter) } else { 0 }
+}

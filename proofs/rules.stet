@@ -1,0 +1,30 @@
+// How a cascade can be followed a step at a time.
+
+part of rules
+
+pub spec fn World.has_distinct_ages(self) -> Bool {
+  opaque
+  every a in 0..@tasks.size {
+    every b in 0..@tasks.size {
+      if a != b and @tasks[a].status == :asleep and @tasks[b].status == :asleep {
+        @tasks[a].age != @tasks[b].age
+      }
+    }
+  }
+}
+
+pub proof fn cascade_goes_on(world: World, slot: Int) {
+  require world.has_distinct_ages(), world.is_next(slot)
+  claim world.wake(slot).cascade() == world.cascade()
+
+  prove world.oldest_ready(world.tasks.size) == slot
+
+  unfold world.cascade()
+}
+
+pub proof fn cascade_ends(world: World) {
+  require world.is_settled()
+  claim world.cascade() == world
+
+  unfold world.cascade()
+}
