@@ -45,11 +45,29 @@ pub inline fn Gate.has_room_for(self, list: PackedList) -> Bool {
   list.is_single() or @movable < max_movable
 }
 
-pub inline fn Gate.is_mixed(self) -> Bool { (@need & mixed_bit) != 0 }
+pub inline fn Gate.is_mixed(self) -> Bool {
+  claim result == (@need >= mixed_bit)
 
-pub inline fn Gate.least_need(self) -> u16 { @need & ~mixed_bit }
+  (@need & mixed_bit) != 0
+}
 
-pub fn Gate.set_mixed(edit self, least_need: u16) { @need = least_need | mixed_bit }
+pub inline fn Gate.least_need(self) -> u16 {
+  claim result == @need % (1 << 15)
+
+  @need & ~mixed_bit
+}
+
+// Returns what a gate stores for a line whose tasks take this much or more.
+pub inline fn mixed_need(least_need: u16) -> u16 {
+  claim result == (1 << 15) + least_need % (1 << 15)
+
+  least_need | mixed_bit
+}
+
+// Whether a gate that stores this need can have a task in line that takes this much.
+pub spec fn admits(need: u16, amount: Int) -> Bool {
+  if need >= mixed_bit { amount >= need - mixed_bit } else { amount == need }
+}
 
 pub type CounterSet {
   pub readonly id: Id<CounterSet>,

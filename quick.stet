@@ -4,8 +4,13 @@
 
 part of semset
 
-fn Facility.submit_one(edit self, task: TaskId, set: SetId, op: PackedOp) -> Progress
-    fails Refusal {
+fn Facility.submit_one(
+  edit self,
+  task: TaskId,
+  set: SetId,
+  op: PackedOp,
+  request: ProofOnly<Request>,
+) -> Progress fails Refusal {
   if not @waiters.tasks.is_running(task.key) { fail @why_not_running(task) }
   edit counters = @sets.get(set.id) else fail :no_such_set
   if op.counter() >= counters.values.size { fail :no_such_counter(op.counter()) }
@@ -13,10 +18,10 @@ fn Facility.submit_one(edit self, task: TaskId, set: SetId, op: PackedOp) -> Pro
   (slot, list) = (task.key.slot, PackedList.single(op))
   if op.is_held_back(counters.values[op.counter()]) {
     if @waiters.tasks.at(slot).list.needs_undo() or not counters.can_join(list, op) {
-      return @sleep_slowly(slot, set, list, 0)
+      return @sleep_slowly(slot, set, list, 0, request)
     }
 
-    @waiters.join_line(slot, edit counters, list, 0)
+    @waiters.join_line(slot, edit counters, list, 0, request)
     return :asleep
   }
 
@@ -34,8 +39,13 @@ fn Facility.submit_one(edit self, task: TaskId, set: SetId, op: PackedOp) -> Pro
   :applied
 }
 
-fn Facility.submit_few(edit self, task: TaskId, set: SetId, list: PackedList) -> Progress
-    fails Refusal {
+fn Facility.submit_few(
+  edit self,
+  task: TaskId,
+  set: SetId,
+  list: PackedList,
+  request: ProofOnly<Request>,
+) -> Progress fails Refusal {
   if not @waiters.tasks.is_running(task.key) { fail @why_not_running(task) }
   edit counters = @sets.get(set.id) else fail :no_such_set
 
@@ -56,10 +66,10 @@ fn Facility.submit_few(edit self, task: TaskId, set: SetId, list: PackedList) ->
   slot = task.key.slot
   if longest >= 0 {
     if @waiters.tasks.at(slot).list.needs_undo() or not counters.can_join(list, list.at(watched)) {
-      return @sleep_slowly(slot, set, list, watched)
+      return @sleep_slowly(slot, set, list, watched, request)
     }
 
-    @waiters.join_line(slot, edit counters, list, watched)
+    @waiters.join_line(slot, edit counters, list, watched, request)
     return :asleep
   }
 
@@ -93,16 +103,17 @@ fn Facility.sleep_slowly(
   set: SetId,
   list: PackedList,
   watched: Size,
+  request: ProofOnly<Request>,
 ) -> Progress {
   if @sets.at(set.id).can_join(list, list.at(watched)) {
     @undo_logs.make_room(edit @waiters.tasks, slot, @sets)
-    @waiters.join_line(slot, edit @sets.at(set.id), list, watched)
+    @waiters.join_line(slot, edit @sets.at(set.id), list, watched, request)
   } else if @waiters.can_mix(@sets.at(set.id).gate(list.at(watched).awaited()), list) {
     @undo_logs.make_room(edit @waiters.tasks, slot, @sets)
-    @waiters.join_mixed_line(slot, edit @sets.at(set.id), list, watched)
+    @waiters.join_mixed_line(slot, edit @sets.at(set.id), list, watched, request)
   } else {
     (ops, size) = list.unpacked()
-    @waiters.join_queue(slot, edit @sets.at(set.id), ops[..size])
+    @waiters.join_queue(slot, edit @sets.at(set.id), ops[..size], request)
   }
 
   :asleep

@@ -13,6 +13,7 @@ import ./counter_set { CounterSet }
 import ./id_table { Id, IdTable }
 import ./operations
 import ./packed { PackedList, PackedOp }
+import ./rules { Request, World }
 import ./task_table { Slot }
 import ./undo { UndoLogs }
 import ./waiters { Waiters }
@@ -24,6 +25,8 @@ pub type Value = operations.Value
 // An id is never given out twice, but it only means something to the Facility that made it.
 pub type SetId { id: Id<CounterSet> }
 pub type TaskId { key: task_table.Key }
+
+spec fn SetId.request(self, ops: [Op]) -> Request { Request { set: @id, ops } }
 
 SetId is Equal
 TaskId is Equal
@@ -98,14 +101,20 @@ pub inline fn Facility.submit(edit self, task: TaskId, set: SetId, ops: [Op]) ->
   tested claim if succeeds and result == :asleep { @values(set) == (old self).values(set) }
 
   // This part is inlined, so packing a list that the caller spells out costs next to nothing.
-  if ops.size == 1 and packed.fits(ops[0]) { return @submit_one(task, set, PackedOp.of(ops[0])) }
-  if PackedList.of(ops) is some(list) { return @submit_few(task, set, list) }
+  if ops.size == 1 and packed.fits(ops[0]) {
+    return @submit_one(task, set, PackedOp.of(ops[0]), proof_only(set.request(ops)))
+  }
+
+  if PackedList.of(ops) is some(list) {
+    return @submit_few(task, set, list, proof_only(set.request(ops)))
+  }
+
   @submit_any(task, set, ops)
 }
 
 fn Facility.submit_any(edit self, task: TaskId, set: SetId, ops: [Op]) -> Progress fails Refusal {
   if @try_submit(task, set, ops) { return :applied }
-  @waiters.join_queue(task.key.slot, edit @sets.at(set.id), ops)
+  @waiters.join_queue(task.key.slot, edit @sets.at(set.id), ops, proof_only(set.request(ops)))
   :asleep
 }
 

@@ -253,6 +253,13 @@ pub fn TaskTable.remove(edit self, key: Key) {
 // Returns the next task in the same chain, or nobody.
 pub inline fn TaskTable.after(self, slot: Slot) -> Slot {
   claim if @places[slot].chain is not none { is_next(@places, slot, result) }
+  claim every place in @places {
+    if place.chain is not none
+        and place.chain == @places[slot].chain
+        and place.rank == @places[slot].rank {
+      place == @places[slot]
+    }
+  }
 
   @tasks[slot].next
 }
@@ -269,18 +276,20 @@ pub fn TaskTable.is_shorter(self, chain: Chain, size: Int) -> Bool {
 }
 
 // Adds a task at the end. Its rank has to be the highest there.
-pub inline fn TaskTable.append(edit self, edit chain: Chain, slot: Slot, rank: ProofOnly<Rank>) {
-  proved require chain.spans(@places) and slot < @size() and @places[slot].chain is none
+pub inline fn TaskTable.append(edit self, edit chain: Chain, slot: Slot, place: ProofOnly<Place>) {
+  proved require chain.spans(@places)
+    and @places.get(slot) == nowhere()
+    and place.chain == chain.name
   proved require @view(slot).state is not (:queued | :vacant)
-  proved require every place in @places { place.chain != chain.name or place.rank < rank.number }
-  claim @places == (old @places).with_item_at(slot, Place { chain: chain.name, rank: rank.number })
+  proved require every other in @places { other.chain != chain.name or other.rank < place.rank }
+  claim @places == (old @places).with_item_at(slot, place)
   claim chain.spans(@places) and chain.name == old chain.name and @has_views_of(old self)
 
   last = chain.last
   @tasks[last].next = slot
   @tasks[slot].previous = last
   @tasks[slot].next = nobody
-  @places = proof_only(@places.with_item_at(slot, Place { chain: chain.name, rank: rank.number }))
+  @places = proof_only(@places.with_item_at(slot, place))
   chain = Chain { ..chain, first: if last == nobody { slot } else { chain.first }, last: slot }
 }
 

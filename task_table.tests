@@ -36,7 +36,7 @@ test "a chain agrees with a plain list" (seed: u64) {
     slot = slots[rng.below(slots.size)]
     match plain.find(slot) {
       none => {
-        table.append(edit chain, slot, proof_only(Rank { number: step }))
+        table.append(edit chain, slot, proof_only(Place { chain: :wakeups, rank: step, need: 0 }))
         plain.push(slot)
       }
       some(at) => {

@@ -75,6 +75,8 @@ pub spec fn TaskTable.size(self) -> Int {
 }
 
 pub spec fn TaskTable.view(self, slot: Int) -> TaskView {
+  claim slot != nobody or result.state == :vacant
+
   if 0 <= slot < @tasks.size { @tasks[slot].view() } else { fresh(:vacant, -1) }
 }
 
@@ -98,11 +100,11 @@ pub spec fn TaskTable.has_views_of(self, other: TaskTable) -> Bool {
   every slot: Slot { @view(slot) == other.view(slot) }
 }
 
-// A chain's tasks are in the order of their ranks.
-pub spec data Rank { number: Int }
-pub spec data Place { chain: ChainName?, rank: Int }
+// A chain's tasks are in the order of their ranks. In a line, each also needs its gate's level to
+// reach some number.
+pub spec data Place { chain: ChainName?, rank: Int, need: Int }
 
-pub spec fn nowhere() -> Place { Place { chain: none, rank: 0 } }
+pub spec fn nowhere() -> Place { Place { chain: none, rank: 0, need: 0 } }
 
 pub spec fn is_in(places: [Place], slot: Int, chain: ChainName?) -> Bool {
   0 < slot < places.size and places[slot].chain == chain
@@ -150,7 +152,9 @@ spec fn are_linked(tasks: [Task], places: [Place]) -> Bool {
       tasks[slot].view().state is not (:queued | :vacant)
         and is_next(places, slot, tasks[slot].next)
         and is_previous(places, slot, tasks[slot].previous)
-        and every other in 0..places.size { other == slot or places[other] != place }
+        and every other in 0..places.size {
+          other == slot or places[other].chain != place.chain or places[other].rank != place.rank
+        }
     }
   }
 }
