@@ -2,8 +2,9 @@
 
 import ./conditions { Gauge }
 import ./id_table { Id }
-import ./operations { Amount, Value, net_change }
+import ./operations { Amount, Op, Value, net_change }
 import ./packed { PackedList, PackedOp }
+import ./rules
 import ./task_table { Chain }
 import ./wait_lists { WaitList }
 
@@ -143,15 +144,16 @@ pub inline fn CounterSet.can_proceed(self, list: PackedList) -> Bool {
 // Where a list has moved a counter the way that someone is waiting for.
 pub type Stirred = nowhere | at(Gauge) | several
 
-// The list has to be able to proceed.
 pub inline fn CounterSet.apply(edit self, list: PackedList) -> Stirred {
-  claim if list.is_whole() {
-    every counter in 0..@values.size {
-      @values[counter] == (old @values)[counter] + net_change(list.ops(), counter)
+  proved require list.is_whole() and operations.can_proceed(@values, list.ops())
+  claim @values == rules.after_list(old @values, list.ops())
+  claim @has_gates_of(old self)
+  claim every gauge: Int {
+    if list.moves(gauge) {
+      @is_quiet_at(gauge) or result == :several or result == :at(Gauge { number: gauge })
     }
   }
 
-  proof if list.is_whole() { packed.changes_add_up(list) }
   var stirred = Stirred.nowhere
   list.each((_, op) => {
     @values[op.counter()] += op.change()
@@ -160,5 +162,40 @@ pub inline fn CounterSet.apply(edit self, list: PackedList) -> Stirred {
     }
   })
 
+  proof packed.changes_add_up(list)
+  prove every counter, value in @values {
+    value == (old @values)[counter] + net_change(list.ops(), counter)
+  }
+
   stirred
+}
+
+// Applies a list of any length and returns true, or changes nothing and returns false.
+pub inline fn CounterSet.try_apply(edit self, ops: [Op]) -> Bool {
+  claim result == operations.can_proceed(old @values, ops)
+  claim if result { @values == rules.after_list(old @values, ops) } else { @values == old @values }
+  claim @has_gates_of(old self)
+
+  operations.apply(edit @values, ops)
+}
+
+pub inline fn CounterSet.apply_one(edit self, op: PackedOp) {
+  spec list = PackedList.single(op)
+  proved require op.is_valid() and operations.can_proceed(@values, list.ops())
+  claim @values == rules.after_list(old @values, list.ops())
+  claim @has_gates_of(old self)
+
+  @values[op.counter()] += op.change()
+  proof packed.changes_add_up(list)
+  prove every counter, value in @values {
+    value == (old @values)[counter] + net_change(list.ops(), counter)
+  }
+}
+
+pub spec fn CounterSet.has_gates_of(self, before: CounterSet) -> Bool {
+  identical(self, CounterSet { ..before, values: @values })
+}
+
+pub spec fn CounterSet.is_quiet_at(self, gauge: Int) -> Bool {
+  0 <= gauge < @gates.size and not @gates[gauge].has_waiters()
 }

@@ -29,13 +29,7 @@ fn Facility.submit_one(
     return @apply_slowly(slot, set, list)
   }
 
-  if not counters.gate(op.moved()).has_waiters() {
-    counters.values[op.counter()] += op.change()
-  } else if not @waiters.pass_directly(edit counters, op) {
-    counters.values[op.counter()] += op.change()
-    if not @waiters.hand_over(edit counters, op.moved()) { @run_cascade() }
-  }
-
+  if not @waiters.apply_one(edit counters, op) { @run_cascade() }
   :applied
 }
 
@@ -77,15 +71,7 @@ fn Facility.submit_few(
     return @apply_slowly(slot, set, list)
   }
 
-  match counters.apply(list) {
-    :nowhere => {}
-    :at(gauge) => if not @waiters.hand_over(edit counters, gauge) { @run_cascade() }
-    :several => {
-      @waiters.notice_list(edit counters, list)
-      @run_cascade()
-    }
-  }
-
+  if not @waiters.apply_few(edit counters, list) { @run_cascade() }
   :applied
 }
 
@@ -122,9 +108,6 @@ fn Facility.sleep_slowly(
 // For a task that already holds something, and isn't just giving that back.
 fn Facility.apply_slowly(edit self, slot: Slot, set: SetId, list: PackedList) -> Progress {
   @undo_logs.record_packed(edit @waiters.tasks, slot, set.id, list, @sets)
-  edit counters = @sets.at(set.id)
-  if counters.apply(list) is :nowhere { return :applied }
-  @waiters.notice_list(edit counters, list)
-  @run_cascade()
+  if not @waiters.apply_few(edit @sets.at(set.id), list) { @run_cascade() }
   :applied
 }

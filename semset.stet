@@ -138,11 +138,7 @@ pub fn Facility.try_submit(edit self, task: TaskId, set: SetId, ops: [Op]) -> Bo
     if not 0 <= op.counter < counters.values.size { fail :no_such_counter(op.counter) }
   }
 
-  if not operations.apply(edit counters.values, ops) { return false }
-  for op in ops {
-    @waiters.notice_change(edit counters, Gauge.moved(op.counter, op.change))
-  }
-
+  if not @waiters.try_apply(task.key.slot, edit counters, ops) { return false }
   @undo_logs.record(edit @waiters.tasks, task.key.slot, set.id, ops, @sets)
   if @waiters.has_candidates() { @run_cascade() }
   true
@@ -200,19 +196,8 @@ pub fn Facility.kill(edit self, task: TaskId) fails Refusal {
 // Applies the oldest waiting list that can proceed, again and again until there's none.
 fn Facility.run_cascade(edit self) {
   while @waiters.next_ready(edit @sets) is some(ready) {
-    edit counters = @sets.at(ready.set)
-    if not operations.apply(edit counters.values, @waiters.sleepers.ops_of(ready.sleeper)) {
-      panic("a list whose conditions are met can proceed")
-    }
-
-    @waiters.sleepers.remove(edit counters, ready.sleeper)
-    for at in 0..@waiters.sleepers.ops_of(ready.sleeper).size {
-      op = @waiters.sleepers.ops_of(ready.sleeper)[at]
-      @waiters.notice_change(edit counters, Gauge.moved(op.counter, op.change))
-    }
-
+    @waiters.serve_queued(edit @sets.at(ready.set), ready)
     ops = @waiters.sleepers.ops_of(ready.sleeper)
     @undo_logs.record(edit @waiters.tasks, ready.task, ready.set, ops, @sets)
-    @waiters.wake(ready.task, :applied)
   }
 }

@@ -326,7 +326,9 @@ pub fn Sleepers.next_ready(edit self, edit sets: IdTable<CounterSet>, before: In
       and @view(ready.sleeper).ticket < before
       and @has_noticed_all(sets, @gate_of(ready.sleeper))
   } else {
-    @has_noticed_all(sets, none) and @oldest_candidate() >= before
+    @has_noticed_all(sets, none)
+      and @oldest_candidate() >= before
+      and (before < Int.max_value() or not @has_candidates())
   }
 
   while @oldest_candidate() < before {
@@ -346,6 +348,7 @@ pub fn Sleepers.next_ready(edit self, edit sets: IdTable<CounterSet>, before: In
     @notice(counters, gauge)
   }
 
+  proof candidates_have_tickets(self)
   none
 }
 

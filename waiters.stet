@@ -4,7 +4,7 @@
 // the line through, the list at its head can nearly always proceed, so a wait costs a few links. If
 // it can't, the task moves to the queues of sleepers.stet, which cost more but suit any list.
 
-part proofs/waiters
+part proofs/waiters, proofs/serving
 
 import ./conditions { Gauge, level_of }
 import ./counter_set { CounterSet, Gate, GateId }
@@ -12,7 +12,7 @@ import ./id_table { Id, IdTable }
 import ./operations { Op, are_alike, are_within, can_proceed, net_change, undone_change }
 import ./packed { PackedList, PackedOp }
 import ./rules { Request, SetInfo, World }
-import ./sleepers { Level, SleeperId, SleeperView, Sleepers }
+import ./sleepers { Level, Ready, SleeperId, SleeperView, Sleepers }
 import ./task_table { Chain, Place, Slot, State, TaskTable, TaskView }
 
 // The largest Int is kept to stand for nobody.
@@ -235,12 +235,23 @@ pub fn Waiters.wake_all(edit self, take counters: CounterSet) {
   }
 
   removed.sort_by_int(((ticket, _)) => ticket)
-  for (_, slot) in removed { @wake(slot, :set_removed) }
+  for (_, slot) in removed { @wake(slot, :set_removed, proof_only(Turn { number: 0 })) }
 }
 
-pub inline fn Waiters.wake(edit self, slot: Slot, state: State) {
+inline fn Waiters.wake(edit self, slot: Slot, state: State, turn: ProofOnly<Turn>) {
+  proved require @state(slot) != :vacant
+    and @tasks.places.get(slot) == task_table.nowhere()
+    and state is (:applied | :set_removed)
+  proved require @wakeups.name == :wakeups and @wakeups.spans(@tasks.places)
+  proved require every place in @tasks.places {
+    place.chain != :wakeups or place.rank < turn.number
+  }
+
+  claim @has_woken(old self, slot, state, turn.number)
+  claim identical(@sleepers, old @sleepers) and @world == old @world
+
   @tasks.set_state(slot, state)
-  @tasks.append(edit @wakeups, slot, proof_only(wakeup_place(0)))
+  @tasks.append(edit @wakeups, slot, proof_only(wakeup_place(turn.number)))
 }
 
 // Has to be called whenever a counter changes, with the gauge that has risen.
@@ -344,33 +355,253 @@ fn Waiters.oldest_line(self) -> Int { @candidates.peek()?.ticket else Int.max_va
 
 // Serves the lines until a queued sleeper is the oldest that can proceed, and returns that one. The
 // caller has to apply its list as `Sleepers.next_ready` says, and call again until there's none.
-pub fn Waiters.next_ready(edit self, edit sets: IdTable<CounterSet>) -> sleepers.Ready? {
+pub fn Waiters.next_ready(edit self, edit sets: IdTable<CounterSet>) -> Ready? {
+  proved require @is_valid() and @fits_all(sets) and @has_noticed_all(none, none)
+  claim @has_served_in(old self, sets, old sets)
+  claim if result is some(ready) { @offers(ready) } else { @is_calm() }
+
   loop {
-    if @sleepers.next_ready(edit sets, before: @oldest_line()) is some(ready) { return ready }
-    Candidate { slot, set, gauge, .. } = try @candidates.pop(is_older)
-    @tasks.set_candidate(slot, false)
-    @serve_line(edit sets.at(set), gauge)
+    invariant @has_served_in(old self, sets, old sets) and @has_noticed_all(none, none)
+
+    if @next_in_queues(edit sets) is some(ready) { return ready }
+    candidate = try @take_candidate()
+    @serve_line(edit sets.at(candidate.set), candidate.gauge)
   }
+}
+
+// Returns a queued sleeper that can proceed, if it's older than the lines' candidates.
+inline fn Waiters.next_in_queues(edit self, edit sets: IdTable<CounterSet>) -> Ready? {
+  proved require @is_valid() and @fits_all(sets) and @has_noticed_all(none, none)
+  claim @has_served_in(old self, sets, old sets)
+  claim if result is some(ready) {
+    @offers(ready)
+  } else {
+    @has_noticed_all(none, none) and (not @candidates.is_empty() or not @has_candidates())
+  }
+
+  proof look_at(self, 0)
+  proof queues_know_the_sets(self, sets, none)
+  found = @sleepers.next_ready(edit sets, before: @oldest_line())
+  proof {
+    sleepers_change(old self, self)
+    queues_move(old self, self, old sets, sets)
+    if found is some(ready) {
+      queues_know_the_sets(self, sets, @sleepers.gate_of(ready.sleeper))
+      first_in_queues_is_next(self, sets, ready)
+    } else {
+      queues_know_the_sets(self, sets, none)
+    }
+  }
+
+  found
+}
+
+inline fn Waiters.take_candidate(edit self) -> Candidate? {
+  proved require @is_valid() and @has_noticed_all(none, none)
+  claim @is_valid() and @owes_as(old self) and @world == old @world
+  claim @tasks.places == old @tasks.places and identical(@sleepers, old @sleepers)
+  claim if result is some(taken) {
+    @has_noticed_all(taken.gate(), none)
+  } else {
+    (old @candidates).is_empty() and @candidates.is_empty() and @has_noticed_all(none, none)
+  }
+
+  proof look_at(self, 0)
+  if @candidates.is_empty() { return none }
+  taken = try @candidates.pop(is_older)
+  @tasks.set_candidate(taken.slot, false)
+  proof {
+    look_at(old self, taken.slot)
+    prove every candidate in (old @candidates).items() {
+      candidate == taken or @candidates.items().has(candidate)
+    }
+
+    other_lines_stay_covered(@tasks.places, (old @candidates).items(), @candidates.items(), taken)
+    one_task_changes(old self, self, taken.slot)
+  }
+
+  taken
+}
+
+// Wakes the sleeper that `next_ready` has returned, and applies its list. The caller has to record
+// that list's adjustments.
+pub inline fn Waiters.serve_queued(edit self, edit counters: CounterSet, ready: Ready) {
+  spec ops = (old self).sleepers.view(ready.sleeper).ops
+  proved require @is_valid() and @fits(counters) and @offers(ready) and counters.id == ready.set
+  claim @is_valid()
+    and @fits(counters)
+    and counters.id == ready.set
+    and @has_noticed_all(none, none)
+  claim @world.cascade() == (old @world).cascade() and @leaves_other_sets(old self, ready.set)
+  claim @has_to_record(old self, ready.task, ready.set, ops)
+    and @sleepers.view(ready.sleeper).ops == ops
+  claim @can_record(ready.task)
+
+  @wake_queued(edit counters, ready)
+  spec (woken, changed) = (self, counters)
+  for at in 0..@sleepers.ops_of(ready.sleeper).size {
+    invariant @has_noticed(woken, counters, changed) and @has_noticed_all_but(ready.set, ops[at..])
+
+    op = @sleepers.ops_of(ready.sleeper)[at]
+    proof first_raises(ops, at)
+    @notice_change(edit counters, Gauge.moved(op.counter, op.change))
+  }
+}
+
+inline fn Waiters.wake_queued(edit self, edit counters: CounterSet, ready: Ready) {
+  spec ops = (old self).sleepers.view(ready.sleeper).ops
+  proved require @is_valid() and @fits(counters) and @offers(ready) and counters.id == ready.set
+  claim @is_valid()
+    and @fits(counters)
+    and counters.id == ready.set
+    and @has_noticed_all_but(ready.set, ops)
+  claim @world.cascade() == (old @world).cascade() and @leaves_other_sets(old self, ready.set)
+  claim @has_to_record(old self, ready.task, ready.set, ops)
+    and @sleepers.view(ready.sleeper).ops == ops
+  claim @can_record(ready.task)
+
+  proof {
+    look_at(self, ready.task)
+    look_in_queue(self, ready.task)
+    lines_are_old(self)
+  }
+
+  is_applied = counters.try_apply(@sleepers.ops_of(ready.sleeper))
+
+  // So the panic is never reached.
+  prove is_applied
+  if not is_applied { panic("a list whose conditions are met can proceed") }
+
+  spec changed = counters
+  @sleepers.remove(edit counters, ready.sleeper)
+  @wake(ready.task, :applied, proof_only(Turn { number: @world.last_turn + 1 }))
+  @world = proof_only(@world.wake(ready.task))
+  proof waking_from_a_queue(old self, self, old counters, changed, counters, ready)
+}
+
+// Applies a running task's list, of any length, if it can proceed. The caller has to record its
+// adjustments, and run the cascade.
+pub inline fn Waiters.try_apply(
+  edit self,
+  slot: Slot,
+  edit counters: CounterSet,
+  ops: [Op],
+) -> Bool {
+  spec request = Request { set: (old counters).id, ops }
+  proved require @is_valid() and @fits(counters) and @is_calm() and @state(slot) == :running
+  claim result == (old @world).can_proceed(request)
+  claim if result {
+    @is_valid()
+      and @fits(counters)
+      and counters.id == request.set
+      and @has_noticed_all(none, none)
+      and @world == (old @world).apply(slot, request)
+      and @leaves_other_sets(old self, request.set)
+      and @has_to_record(old self, slot, request.set, ops)
+      and @can_record(slot)
+  } else {
+    identical(self, old self) and identical(counters, old counters)
+  }
+
+  if not counters.try_apply(ops) { return false }
+  @world = proof_only(@world.apply(slot, request))
+  proof running_task_applies(old self, self, slot, request)
+  proof unraised_gates_stay_covered(self, (old counters).values, ops)
+  spec (applied, changed) = (self, counters)
+  for at, op in ops {
+    invariant @has_noticed(applied, counters, changed)
+      and @has_noticed_all_but(request.set, ops[at..])
+
+    proof first_raises(ops, at)
+    @notice_change(edit counters, Gauge.moved(op.counter, op.change))
+  }
+
+  true
 }
 
 // Lets tasks through from a line, until it closes or something older may be able to proceed.
 fn Waiters.serve_line(edit self, edit counters: CounterSet, gauge: Gauge) {
+  spec gate = (old counters).gate_id(gauge)
+  proved require @is_valid() and @fits(counters) and @has_noticed_all(gate, none)
+  claim @has_served(old self, counters, old counters) and @has_noticed_all(none, none)
+
   while @first_met(edit counters, gauge) is some(slot) {
+    invariant @has_served(old self, counters, old counters) and @has_noticed_all(gate, none)
+
     if @has_candidates()
         and min(@oldest_line(), @sleepers.oldest_candidate()) < @tasks.at(slot).ticket {
       @add_candidate(slot, counters.id, gauge)
       return
     }
 
-    list = @tasks.at(slot).list
-    @leave_line(edit counters.gate(gauge), slot)
+    proof look_in_line(self, gate, slot)
+    list = copy @tasks.at(slot).list
     if counters.can_proceed(list) {
-      @wake(slot, :applied)
-      if counters.apply(list) is not :nowhere { @notice_list(edit counters, list) }
+      proof first_in_line_is_next(self, gate, slot)
+      _ = @serve(slot, edit counters, gauge, list, is_first: false)
     } else {
       @move_to_queue(slot, edit counters, gauge)
     }
   }
+}
+
+// Wakes the task that's next to go, from a line, and applies its list. Returns false if that has
+// moved no counter the way that someone is waiting for.
+inline fn Waiters.serve(
+  edit self,
+  slot: Slot,
+  edit counters: CounterSet,
+  gauge: Gauge,
+  list: PackedList,
+  is_first: Bool,
+) -> Bool {
+  proved require @is_valid()
+    and @fits(counters)
+    and @can_let_through(slot, counters, gauge, list, is_first)
+  claim @has_served(old self, counters, old counters) and @misses_no_more_than(old self)
+  claim result or (identical(@sleepers, old @sleepers) and identical(@candidates, old @candidates))
+
+  proof look_in_line(self, counters.gate_id(gauge), slot)
+  @let_through(slot, edit counters, gauge, list, is_first)
+  proof unraised_gates_stay_covered(self, counters.values, list.ops())
+  proof packed_lists_raise(list)
+  if counters.apply(list) is :nowhere {
+    proof quiet_gates_are_covered(self, counters)
+    return false
+  }
+
+  @notice_list(edit counters, list)
+  true
+}
+
+// Moves the task that's next to go from its line to the wakeups. Its list has yet to be applied.
+inline fn Waiters.let_through(
+  edit self,
+  slot: Slot,
+  edit counters: CounterSet,
+  gauge: Gauge,
+  list: PackedList,
+  is_first: Bool,
+) {
+  proved require @is_valid()
+    and @fits_gates(counters)
+    and @can_let_through(slot, counters, gauge, list, is_first)
+  claim @has_let_through(old self, slot, counters, old counters)
+
+  proof {
+    look_at(self, slot)
+    look_at_line(self, counters, gauge)
+    lines_are_old(self)
+  }
+
+  edit gate = counters.gate(gauge)
+  if is_first { @leave_front(edit gate, list) } else { @leave_line(edit gate, slot) }
+  spec left = @tasks.places
+  proof other_chains_stay(old @tasks.places, left, slot, @wakeups)
+  @wake(slot, :applied, proof_only(Turn { number: @world.last_turn + 1 }))
+  @world = proof_only(@world.wake(slot))
+  proof other_chains_stay(left, @tasks.places, slot, gate.line)
+  proof letting_through(old self, self, old counters, counters, slot, gauge)
 }
 
 fn Waiters.leave_line(edit self, edit gate: Gate, slot: Slot) {
@@ -384,6 +615,9 @@ fn Waiters.leave_line(edit self, edit gate: Gate, slot: Slot) {
 
 // Removes the task at a line's head, which has this list.
 inline fn Waiters.leave_front(edit self, edit gate: Gate, list: PackedList) {
+  proved require gate.line.spans(@tasks.places) and not gate.line.is_empty()
+  claim @has_unlinked(old self, (old gate).line.first, gate, old gate)
+
   if not list.is_single() { gate.movable -= 1 }
   @tasks.unlink_first(edit gate.line)
 
@@ -391,52 +625,139 @@ inline fn Waiters.leave_front(edit self, edit gate: Gate, list: PackedList) {
   @tasks.prefetch(gate.line.first)
 }
 
-pub fn Waiters.notice_list(edit self, edit counters: CounterSet, list: PackedList) {
+fn Waiters.notice_list(edit self, edit counters: CounterSet, list: PackedList) {
+  proved require @is_valid() and @fits_gates(counters) and list.is_whole()
+  claim @has_noticed(old self, counters, old counters)
+  claim every gate: GateId {
+    if gate.set == counters.id and list.moves(gate.gauge) {
+      @covers(gate, Level.of(counters.values, gate))
+    }
+  }
+
   list.each((_, op) => @notice_change(edit counters, op.moved()))
+}
+
+// Applies one operation that can proceed, and has been recorded. Returns false if there may be a
+// cascade to run.
+pub inline fn Waiters.apply_one(edit self, edit counters: CounterSet, op: PackedOp) -> Bool {
+  spec list = PackedList.single(op)
+  proved require op.is_valid() and @is_ahead_of(counters, list)
+  claim @has_served(old self, counters, old counters) and @has_noticed_all(none, none)
+  claim not result or @is_calm()
+
+  is_quiet = not counters.gate(op.moved()).has_waiters()
+  if not is_quiet and @pass_directly(edit counters, op) { return true }
+  proof unraised_gates_stay_covered(self, counters.values, list.ops())
+  proof packed_lists_raise(list)
+  counters.apply_one(op)
+  proof quiet_gates_are_covered(self, counters)
+  is_quiet or @hand_over(edit counters, op.moved())
+}
+
+// As `apply_one`, for any packed list.
+pub inline fn Waiters.apply_few(edit self, edit counters: CounterSet, list: PackedList) -> Bool {
+  proved require @is_ahead_of(counters, list)
+  claim @has_served(old self, counters, old counters) and @has_noticed_all(none, none)
+  claim not result or @is_calm()
+
+  proof unraised_gates_stay_covered(self, counters.values, list.ops())
+  proof packed_lists_raise(list)
+  stirred = counters.apply(list)
+  proof quiet_gates_are_covered(self, counters)
+  match stirred {
+    :nowhere => true
+    :at(gauge) => @hand_over(edit counters, gauge)
+    :several => {
+      @notice_list(edit counters, list)
+      false
+    }
+  }
 }
 
 // If the oldest task that waits for an addition only wants what it adds, as with a lock, this wakes
 // that task and returns true. The two lists then cancel out, so the counter is to be left as it is,
 // and nobody else can proceed.
-pub inline fn Waiters.pass_directly(edit self, edit counters: CounterSet, op: PackedOp) -> Bool {
-  edit gate = counters.gate(op.moved())
+inline fn Waiters.pass_directly(edit self, edit counters: CounterSet, op: PackedOp) -> Bool {
+  proved require op.is_valid()
+    and @is_ahead_of(counters, PackedList.single(op))
+    and not counters.is_quiet_at(op.moved().number)
+  claim if result {
+    @has_served(old self, counters, old counters)
+      and @is_calm()
+      and counters.values == (old counters).values
+  } else {
+    identical(self, old self) and identical(counters, old counters)
+  }
+
+  gate = counters.gate(op.moved())
   slot = gate.line.first
   if not gate.queues.is_empty() or not @tasks.at(slot).list.takes_back(op) { return false }
-  @tasks.unlink_first(edit gate.line)
-  @wake(slot, :applied)
+  proof taker_is_next(self, counters, op, slot)
+  @let_through(slot, edit counters, op.moved(), @tasks.at(slot).list, is_first: true)
   true
 }
 
 // Takes the place of `notice_change` when just one gate has been stirred. Usually that lets one
 // task through from its line and no more, which is done here. Returns false if there may be a
 // cascade to run.
-pub fn Waiters.hand_over(edit self, edit counters: CounterSet, gauge: Gauge) -> Bool {
+fn Waiters.hand_over(edit self, edit counters: CounterSet, gauge: Gauge) -> Bool {
+  spec gate = (old counters).gate_id(gauge)
+  proved require @is_valid()
+    and @fits(counters)
+    and @has_noticed_all(gate, gate)
+    and not @has_candidates()
+  claim @has_served(old self, counters, old counters) and @has_noticed_all(none, none)
+  claim not result or @is_calm()
+
   if counters.gate(gauge).queues.is_empty() {
+    proof head_is_first(self, counters, gauge)
+    proof closed_lines_are_covered(self, counters, gauge)
     if not counters.is_line_open(gauge) { return true }
     slot = counters.gate(gauge).line.first
     list = copy @tasks.at(slot).list
+    proof look_in_line(self, gate, slot)
     if counters.can_proceed(list) {
-      @leave_front(edit counters.gate(gauge), list)
-      @wake(slot, :applied)
-      if counters.apply(list) is not :nowhere {
-        @notice_list(edit counters, list)
-      } else if not counters.is_line_open(gauge) {
+      proof first_in_line_is_next(self, gate, slot)
+      if not @serve(slot, edit counters, gauge, list, is_first: true)
+          and not counters.is_line_open(gauge) {
+        proof closed_lines_are_covered(self, counters, gauge)
         return true
       }
     }
   }
 
+  prove @has_served(old self, counters, old counters) and @has_noticed_all(gate, gate)
   @notice_change(edit counters, gauge)
   not @has_candidates()
 }
 
-// For a task that has left its line, but is held back by another counter. It keeps its age.
+// For a task that its line lets through, but that another counter holds back. It keeps its age.
 fn Waiters.move_to_queue(edit self, slot: Slot, edit counters: CounterSet, gauge: Gauge) {
+  proved require @is_valid()
+    and @fits(counters)
+    and task_table.is_in(@tasks.places, slot, :line(counters.gate_id(gauge)))
+  claim @has_served(old self, counters, old counters) and @misses_no_more_than(old self)
+
+  proof {
+    look_at(self, slot)
+    look_in_line(self, counters.gate_id(gauge), slot)
+    look_at_line(self, counters, gauge)
+    sleepers_have_other_tickets(self, slot)
+  }
+
+  @leave_line(edit counters.gate(gauge), slot)
+  proof leaving_a_line(old self, self, old counters, counters, slot, gauge)
+  spec (left, shortened) = (self, counters)
   (ops, size) = @tasks.at(slot).list.unpacked()
   sleeper =
     @sleepers.add(slot, edit counters, ops[..size], @tasks.at(slot).ticket, from_line: gauge)
   @tasks.set_list(slot, PackedList.new())
   @tasks.set_queued(slot, sleeper)
+  proof {
+    queues_change(left, shortened, counters)
+    prove @is_right(slot)
+    one_task_changes(old self, self, slot)
+  }
 }
 
 fn is_older(a: Candidate, b: Candidate) -> Bool { a.ticket < b.ticket }

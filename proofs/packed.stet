@@ -89,3 +89,11 @@ pub spec fn PackedList.undone_before(self, end: Int, counter: Int) -> Int {
     + (if end > 2 { @at(2).undone(counter) } else { 0 })
     + if end > 3 { @at(3).undone(counter) } else { 0 }
 }
+
+// Whether one of a submitted list's operations raises a gauge.
+pub spec fn PackedList.moves(self, gauge: Int) -> Bool {
+  @at(0).moved().number == gauge
+    or (@size() > 1 and @at(1).moved().number == gauge)
+    or (@size() > 2 and @at(2).moved().number == gauge)
+    or (@size() > 3 and @at(3).moved().number == gauge)
+}

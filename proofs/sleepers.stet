@@ -632,3 +632,14 @@ proof fn tickets_are_the_sleepers(sleepers: Sleepers) {
     prove sleepers.is_member(entry)
   }
 }
+
+proof fn candidates_have_tickets(sleepers: Sleepers) {
+  require sleepers.is_valid()
+  claim if sleepers.candidates.peek() is some(top) { top.ticket < Int.max_value() }
+
+  if sleepers.candidates.peek() is some(top) {
+    prove sleepers.candidates.items().count_of(top) > 0
+    prove sleepers.is_candidate(top.entry) and sleepers.has_ends(top.entry)
+    look_at(sleepers, sleepers.queue(top.entry).first)
+  }
+}

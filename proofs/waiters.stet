@@ -124,6 +124,8 @@ spec fn sleeps_as(sleeper: SleeperView, slot: Slot, task: rules.Task) -> Bool {
     and are_alike(sleeper.ops, task.request.ops)
 }
 
+spec data Turn { number: Int }
+
 spec fn wakeup_place(turn: Int) -> Place { Place { chain: :wakeups, rank: turn, need: 0 } }
 
 spec fn line_place(set: Id<CounterSet>, op: PackedOp, age: Int) -> Place {

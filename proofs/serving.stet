@@ -1,0 +1,692 @@
+// Why whoever is woken is the oldest that can proceed, and why nobody is left who could.
+
+part of waiters
+
+// Whether the only change is that some of a cascade has been run, in one set.
+pub spec fn Waiters.has_served(self, before: Waiters, now: CounterSet, was: CounterSet) -> Bool {
+  @is_valid()
+    and @fits(now)
+    and now.id == was.id
+    and @carries_on(before, now.id)
+    and @world.cascade() == before.world.cascade()
+}
+
+// Whether a gate that was covered still is, unless it's the one that a list has raised.
+pub spec fn Waiters.misses_no_more_than(self, before: Waiters) -> Bool {
+  every gate: GateId {
+    if @world.has_set(gate.set) {
+      (not before.covers_line(gate, before.level(gate)) or @covers_line(gate, @level(gate)))
+        and (not before.sleepers.covers(gate, before.level(gate))
+          or @sleepers.covers(gate, @level(gate)))
+    }
+  }
+}
+
+// Whether the model has applied a list that a set's counters have yet to, when all else was calm.
+pub spec fn Waiters.is_ahead_of(self, counters: CounterSet, list: PackedList) -> Bool {
+  @is_valid()
+    and @fits_gates(counters)
+    and list.is_whole()
+    and can_proceed(counters.values, list.ops())
+    and @world.values_of(counters.id) == rules.after_list(counters.values, list.ops())
+    and not @has_candidates()
+    and @covers_all_with(counters)
+}
+
+// Whether every gate is covered, going by these counters for their own set.
+pub spec fn Waiters.covers_all_with(self, counters: CounterSet) -> Bool {
+  every gate: GateId {
+    if @world.has_set(gate.set) {
+      @covers(
+        gate,
+        if gate.set == counters.id { Level.of(counters.values, gate) } else { @level(gate) },
+      )
+    }
+  }
+}
+
+pub spec fn raises(ops: [Op], gauge: Int) -> Bool {
+  any op in ops { gauge == 2 * op.counter + Int(op.change < 0) }
+}
+
+// A level only rises if one of the list's operations raises it.
+proof fn only_raised_levels_rise(values: [Int], ops: [Op], gauge: Int) {
+  claim raises(ops, gauge)
+    or level_of(rules.after_list(values, ops), gauge) <= level_of(values, gauge)
+
+  if not raises(ops, gauge) and gauge >= 0 { change_has_a_sign(ops, gauge) }
+}
+
+proof fn change_has_a_sign(ops: [Op], gauge: Int) {
+  require gauge >= 0, every op in ops { gauge != 2 * op.counter + Int(op.change < 0) }
+  claim if gauge % 2 == 0 {
+    net_change(ops, gauge / 2) <= 0
+  } else {
+    net_change(ops, gauge / 2) >= 0
+  }
+
+  if ops.size > 0 { change_has_a_sign(ops[..ops.size - 1], gauge) }
+}
+
+pub proof fn lower_levels_are_covered(waiters: Waiters, gate: GateId, high: Level, low: Level) {
+  claim if low.value <= high.value {
+    (not waiters.covers_line(gate, high) or waiters.covers_line(gate, low))
+      and (not waiters.sleepers.covers(gate, high) or waiters.sleepers.covers(gate, low))
+  }
+
+  sleepers.lower_levels_are_covered(waiters.sleepers, gate, high, low)
+}
+
+// A gate that a list doesn't raise stays covered.
+pub proof fn unraised_gates_stay_covered(waiters: Waiters, values: [Int], ops: [Op]) {
+  claim every gate: GateId {
+    if not raises(ops, gate.gauge) {
+      (was, now) = (Level.of(values, gate), Level.of(rules.after_list(values, ops), gate))
+      (not waiters.covers_line(gate, was) or waiters.covers_line(gate, now))
+        and (not waiters.sleepers.covers(gate, was) or waiters.sleepers.covers(gate, now))
+    }
+  } by {
+    only_raised_levels_rise(values, ops, gate.gauge)
+    lower_levels_are_covered(
+      waiters,
+      gate,
+      Level.of(values, gate),
+      Level.of(rules.after_list(values, ops), gate),
+    )
+  }
+}
+
+proof fn packed_lists_raise(list: PackedList) {
+  require list.is_whole()
+  claim every gauge: Int { raises(list.ops(), gauge) == list.moves(gauge) }
+
+  prove every at in 0..list.size() {
+    list.at(at).moved().number == 2 * list.ops()[at].counter + Int(list.ops()[at].change < 0)
+  }
+}
+
+// Each gate that a list raises, and at which nobody waits, is covered already.
+proof fn quiet_gates_are_covered(waiters: Waiters, counters: CounterSet) {
+  require waiters.fits_gates(counters)
+  claim every gate: GateId {
+    if gate.set == counters.id and counters.is_quiet_at(gate.gauge) {
+      waiters.covers(gate, Level.of(counters.values, gate))
+    }
+  } by {
+    empty_gates_are_covered(
+      waiters,
+      counters,
+      Gauge { number: gate.gauge },
+      Level.of(counters.values, gate),
+    )
+  }
+}
+
+proof fn oldest_line_is_first(waiters: Waiters) {
+  require waiters.is_valid()
+  claim every candidate in waiters.candidates.items() { waiters.oldest_line() <= candidate.ticket }
+
+  look_at(waiters, 0)
+}
+
+// A task that could proceed is at a gate that lets it through, so a candidate there is as old.
+proof fn ready_tasks_are_seen(waiters: Waiters, slot: Slot) {
+  spec (gate, task) = (waiters.gate_of(slot), waiters.world.task(slot))
+
+  require waiters.is_valid(), waiters.world.is_ready(slot)
+
+  claim gate.set == task.request.set and waiters.state(slot) is (:in_line | :queued)
+  claim if waiters.state(slot) == :in_line {
+    task_table.is_in(waiters.tasks.places, slot, :line(gate))
+      and waiters.place(slot).need <= waiters.level(gate).value
+      and waiters.place(slot).rank == task.age
+      and (not waiters.covers_line(gate, waiters.level(gate))
+        or (not waiters.candidates.is_empty() and waiters.oldest_line() <= task.age))
+  } else {
+    not waiters.sleepers.covers(gate, waiters.level(gate))
+      or (waiters.sleepers.has_candidates() and waiters.sleepers.oldest_candidate() <= task.age)
+  }
+
+  look_at(waiters, slot)
+  look_at_set(waiters, task.request.set)
+  (view, values) = (waiters.tasks.view(slot), waiters.world.values_of(task.request.set))
+  if view.state == :in_line {
+    prove waits_by(view.list, view.watched, task.request)
+    unpack(view.list, task.request, values)
+    need_is_level(view.watched_op(), values)
+    oldest_line_is_first(waiters)
+  } else {
+    sleepers.gate_is_its_sets(waiters.sleepers, view.sleeper, values.size)
+    operations.alike_lists_act_alike(
+      waiters.sleepers.view(view.sleeper).ops,
+      task.request.ops,
+      values,
+    )
+    if waiters.sleepers.covers(gate, waiters.level(gate)) {
+      sleepers.none_is_overlooked(waiters.sleepers, view.sleeper, values)
+    }
+  }
+}
+
+pub proof fn calm_is_settled(waiters: Waiters) {
+  require waiters.is_valid(), waiters.is_calm()
+  claim waiters.world.is_settled() and waiters.world.cascade() == waiters.world
+
+  look_at(waiters, 0)
+  prove every slot in 0..waiters.world.tasks.size { not waiters.world.is_ready(slot) } by {
+    ready_tasks_are_seen(waiters, u32(slot))
+  }
+
+  rules.cascade_ends(waiters.world)
+}
+
+// Whether no candidate, and nobody whom this line's counter lets through, is older than a task in
+// it.
+spec fn Waiters.is_first_in(self, gate: GateId, slot: Slot) -> Bool {
+  age = @place(slot).rank
+  task_table.is_in(@tasks.places, slot, :line(gate))
+    and @has_noticed_all(gate, none)
+    and (not @has_candidates() or age <= min(@oldest_line(), @sleepers.oldest_candidate()))
+    and every place in @tasks.places {
+      if place.chain == :line(gate) and place.need <= @level(gate).value { age <= place.rank }
+    }
+}
+
+proof fn first_in_line_is_next(waiters: Waiters, gate: GateId, slot: Slot) {
+  require waiters.is_valid(), waiters.is_first_in(gate, slot), waiters.world.is_ready(slot)
+  claim waiters.world.is_next(slot)
+
+  ready_tasks_are_seen(waiters, slot)
+  look_at(waiters, slot)
+  prove every other in 0..waiters.world.tasks.size {
+    if waiters.world.is_ready(other) {
+      waiters.world.task(slot).age <= waiters.world.task(other).age
+    }
+  } by {
+    ready_tasks_are_seen(waiters, u32(other))
+  }
+}
+
+// What's known of a task in line.
+proof fn look_in_line(waiters: Waiters, gate: GateId, slot: Slot) {
+  spec (view, task) = (waiters.tasks.view(slot), waiters.world.task(slot))
+  spec values = waiters.world.values_of(gate.set)
+
+  require waiters.is_valid(), task_table.is_in(waiters.tasks.places, slot, :line(gate))
+
+  claim view.state == :in_line and task.is_asleep_on(gate.set) and waiters.world.has_set(gate.set)
+  claim view.ticket == task.age and waiters.place(slot).rank == task.age
+  claim view.list.is_whole()
+    and packs(view.list, task.request)
+    and are_within(task.request.ops, values.size)
+  claim waiters.world.is_ready(slot) == can_proceed(values, view.list.ops())
+  claim rules.after_list(values, task.request.ops) == rules.after_list(values, view.list.ops())
+
+  look_at(waiters, slot)
+  prove waits_by(view.list, view.watched, task.request) and can_wait(task, waiters.world.sets)
+  look_at_set(waiters, gate.set)
+  unpack(view.list, task.request, values)
+}
+
+// The model's sets are still valid once a list that can proceed has been applied.
+proof fn values_stay_valid(waiters: Waiters, request: Request) {
+  spec world = waiters.world
+
+  require waiters.is_valid(), world.can_proceed(request)
+
+  claim has_valid_sets(
+    world.sets,
+    rules.changed(
+      world.values,
+      request.set.index,
+      rules.after_list(world.values_of(request.set), request.ops),
+    ),
+  )
+
+  look_at(waiters, 0)
+  look_at_set(waiters, request.set)
+  values = world.values_of(request.set)
+  prove every counter in 0..values.size {
+    values[counter] + net_change(request.ops, counter) >= 0
+  } by {
+    operations.nothing_goes_negative(values, request.ops, counter)
+  }
+}
+
+// Whether the model has applied a task's list, and has no other change but to that task's status.
+spec fn has_applied(after: World, before: World, slot: Slot, request: Request) -> Bool {
+  after.sets == before.sets
+    and after.clock == before.clock
+    and after.values == rules.changed(
+      before.values,
+      request.set.index,
+      rules.after_list(before.values_of(request.set), request.ops),
+    )
+    and after.tasks.size == before.tasks.size
+    and (every other: Slot { other == slot or after.task(other) == before.task(other) })
+    and every set: Id<CounterSet> {
+      every counter: Int {
+        after.task(slot).adjustment(set, counter)
+          == before.task(slot).adjustment(set, counter)
+            - if set == request.set { undone_change(request.ops, counter) } else { 0 }
+      }
+    }
+}
+
+proof fn applying(world: World, slot: Slot, request: Request) {
+  require slot < world.tasks.size
+  claim has_applied(world.apply(slot, request), world, slot, request)
+  claim world.apply(slot, request).task(slot)
+    == rules.Task { ..world.task(slot), done: world.task(slot).done + [request] }
+}
+
+proof fn waking(world: World, slot: Slot) {
+  spec task = world.task(slot)
+
+  require slot < world.tasks.size
+
+  claim has_applied(world.wake(slot), world, slot, task.request)
+    and world.wake(slot).last_turn == world.last_turn + 1
+  claim world.wake(slot).task(slot) == rules.Task {
+    ..task,
+    done: task.done + [task.request],
+    status: :applied,
+    turn: world.last_turn + 1,
+  }
+
+  applying(world, slot, task.request)
+}
+
+// Whether a task is at the end of the wakeups, and the table has no other change.
+spec fn Waiters.has_woken(self, before: Waiters, slot: Slot, state: State, turn: Int) -> Bool {
+  @tasks.agrees_except(before.tasks, slot)
+    and @tasks.view(slot) == before.tasks.view(slot).in_state(state)
+    and differ_only_at(before.tasks.places, @tasks.places, slot)
+    and @place(slot) == wakeup_place(turn)
+    and @wakeups.name == before.wakeups.name
+    and @wakeups.spans(@tasks.places)
+    and @last_ticket == before.last_ticket
+    and identical(@candidates, before.candidates)
+}
+
+// Whether a task has been let through from a line, in the model and all but the set's counters.
+spec fn Waiters.has_let_through(
+  self,
+  before: Waiters,
+  slot: Slot,
+  now: CounterSet,
+  was: CounterSet,
+) -> Bool {
+  @is_valid()
+    and @fits_gates(now)
+    and now.id == was.id
+    and now.values == was.values
+    and @carries_on(before, now.id)
+    and @world.cascade() == before.world.cascade()
+    and @world.values_of(now.id)
+      == rules.after_list(before.world.values_of(now.id), before.tasks.view(slot).list.ops())
+    and (every set: Id<CounterSet> {
+      if set != now.id and @world.has_set(set) {
+        @world.values_of(set) == before.world.values_of(set)
+      }
+    })
+    and identical(@sleepers, before.sleepers)
+    and identical(@candidates, before.candidates)
+    and @covers_lines_of(before)
+}
+
+proof fn letting_through(
+  before: Waiters,
+  after: Waiters,
+  was: CounterSet,
+  now: CounterSet,
+  slot: Slot,
+  gauge: Gauge,
+) {
+  require before.is_valid(), before.fits_gates(was), before.world.is_next(slot)
+  require task_table.is_in(before.tasks.places, slot, :line(was.gate_id(gauge)))
+  require after.has_woken(before, slot, :applied, before.world.last_turn + 1),
+    after.world == before.world.wake(slot)
+  require identical(after.sleepers, before.sleepers)
+  require has_one_new_line(now, was, gauge.number), 0 <= gauge.number < now.gates.size
+  require is_shorter(now.gates[gauge.number], was.gates[gauge.number], after.tasks.places)
+  claim after.has_let_through(before, slot, now, was)
+
+  (view, request) = (before.tasks.view(slot), before.world.task(slot).request)
+  look_at(before, slot)
+  look_at_set(before, was.id)
+  look_in_line(before, was.gate_id(gauge), slot)
+  unpack(view.list, request, before.world.values_of(was.id))
+  leaving_a_line(before, after, was, now, slot, gauge)
+  values_stay_valid(before, request)
+  waking(before.world, slot)
+  rules.cascade_goes_on(before.world, slot)
+  prove view.set == was.id.index and view.ticket > was.created
+  prove after.is_right(slot)
+  one_task_changes(before, after, slot)
+  prove after.owes_as(before)
+}
+
+// A popped candidate only leaves its own line uncovered.
+proof fn other_lines_stay_covered(
+  places: [Place],
+  before: [Candidate],
+  after: [Candidate],
+  gone: Candidate,
+) {
+  require every candidate in before { candidate == gone or after.has(candidate) }
+  claim every gate: GateId {
+    every level: Level {
+      if gate != gone.gate() and covers_line(places, before, gate, level) {
+        covers_line(places, after, gate, level)
+      }
+    }
+  }
+}
+
+// Whether a queued sleeper is the next to go, and all else has been noticed.
+pub spec fn Waiters.offers(self, ready: Ready) -> Bool {
+  @world.is_next(ready.task)
+    and @is_queued_as(ready.task, ready.sleeper)
+    and @world.task(ready.task).request.set == ready.set
+    and @has_noticed_all(none, @sleepers.gate_of(ready.sleeper))
+}
+
+// Whether the only change is that some of a cascade has been run, in any of the sets.
+pub spec fn Waiters.has_served_in(
+  self,
+  before: Waiters,
+  sets: IdTable<CounterSet>,
+  old_sets: IdTable<CounterSet>,
+) -> Bool {
+  @is_valid()
+    and @fits_all(sets)
+    and sets.has_ids_of(old_sets)
+    and @world.sets == before.world.sets
+    and @owes_as(before)
+    and @world.cascade() == before.world.cascade()
+}
+
+proof fn queues_know_the_sets(waiters: Waiters, sets: IdTable<CounterSet>, but: GateId?) {
+  require waiters.fits_all(sets)
+  claim waiters.sleepers.fits_all(sets)
+  claim waiters.sleepers.has_noticed_all(sets, but) == every gate: GateId {
+    if waiters.world.has_set(gate.set) and gate != but {
+      waiters.sleepers.covers(gate, waiters.level(gate))
+    }
+  }
+}
+
+proof fn queues_move(
+  before: Waiters,
+  after: Waiters,
+  old_sets: IdTable<CounterSet>,
+  sets: IdTable<CounterSet>,
+) {
+  require before.fits_all(old_sets),
+    identical(after, Waiters { ..before, sleepers: after.sleepers })
+  require after.sleepers.fits_all(sets), sleepers.have_same_lines(sets, old_sets)
+  claim after.fits_all(sets)
+
+  prove every id: Id<CounterSet> {
+    if sets.has(id) { after.fits(sets.at(id)) }
+  } by {
+    prove old_sets.has(id)
+    queues_change(before, old_sets.at(id), sets.at(id))
+  }
+}
+
+proof fn first_in_queues_is_next(waiters: Waiters, sets: IdTable<CounterSet>, ready: Ready) {
+  require waiters.is_valid(), waiters.fits_all(sets), waiters.sleepers.is_first_to_go(ready, sets)
+  require waiters.sleepers.view(ready.sleeper).ticket < waiters.oldest_line()
+  require waiters.has_noticed_all(none, waiters.sleepers.gate_of(ready.sleeper))
+  claim waiters.offers(ready)
+
+  sleepers_have_old_tickets(waiters)
+  look_in_queue(waiters, ready.task)
+  prove waiters.world.is_ready(ready.task)
+  look_at(waiters, 0)
+  prove every other in 0..waiters.world.tasks.size {
+    if waiters.world.is_ready(other) {
+      waiters.world.task(ready.task).age <= waiters.world.task(other).age
+    }
+  } by {
+    ready_tasks_are_seen(waiters, u32(other))
+    if waiters.state(u32(other)) == :queued {
+      look_in_queue(waiters, u32(other))
+      prove waiters.sleepers.can_go(waiters.tasks.view(other).sleeper, sets)
+    }
+  }
+}
+
+// What's known of a queued task.
+pub proof fn look_in_queue(waiters: Waiters, slot: Slot) {
+  spec (id, task) = (waiters.tasks.view(slot).sleeper, waiters.world.task(slot))
+  spec (sleeper, values) = (waiters.sleepers.view(id), waiters.world.values_of(task.request.set))
+
+  require waiters.is_valid(), waiters.state(slot) == :queued
+
+  claim waiters.sleepers.has(id) and sleeper.task == slot and sleeper.ticket == task.age
+  claim task.is_asleep_on(sleeper.set)
+    and waiters.world.has_set(sleeper.set)
+    and are_within(sleeper.ops, values.size)
+  claim waiters.world.is_ready(slot) == can_proceed(values, sleeper.ops)
+  claim rules.after_list(values, task.request.ops) == rules.after_list(values, sleeper.ops)
+  claim every counter: Int {
+    undone_change(task.request.ops, counter) == undone_change(sleeper.ops, counter)
+  }
+
+  look_at(waiters, slot)
+  prove can_wait(task, waiters.world.sets)
+  look_at_set(waiters, task.request.set)
+  operations.alike_lists_act_alike(sleeper.ops, task.request.ops, values)
+}
+
+// Whether what each task's log has to hold is the same, but that one has yet to record a list.
+pub spec fn Waiters.has_to_record(
+  self,
+  before: Waiters,
+  changed: Slot,
+  own: Id<CounterSet>,
+  ops: [Op],
+) -> Bool {
+  every slot: Slot {
+    every set: Id<CounterSet> {
+      every counter: Int {
+        @unrecorded(slot, set, counter)
+          == before.unrecorded(slot, set, counter)
+            - if slot == changed and set == own { undone_change(ops, counter) } else { 0 }
+      }
+    }
+  }
+}
+
+// Whether all has been noticed, but for the gates that a list has raised.
+pub spec fn Waiters.has_noticed_all_but(self, set: Id<CounterSet>, ops: [Op]) -> Bool {
+  every gate: GateId {
+    if @world.has_set(gate.set) {
+      @covers(gate, @level(gate)) or (gate.set == set and raises(ops, gate.gauge))
+    }
+  }
+}
+
+spec fn Waiters.can_let_through(
+  self,
+  slot: Slot,
+  counters: CounterSet,
+  gauge: Gauge,
+  list: PackedList,
+  is_first: Bool,
+) -> Bool {
+  task_table.is_in(@tasks.places, slot, :line(counters.gate_id(gauge)))
+    and @world.is_next(slot)
+    and list == @tasks.view(slot).list
+    and (not is_first or counters.gates.get(gauge.number)?.line.first == slot)
+}
+
+// The head of a line, if no queue waits at its gate and no other gate has been raised, is first.
+proof fn head_is_first(waiters: Waiters, counters: CounterSet, gauge: Gauge) {
+  spec gate = counters.gate_id(gauge)
+
+  require waiters.is_valid(), waiters.fits_gates(counters), 0 <= gauge.number < counters.gates.size
+  require counters.gates[gauge.number].queues.is_empty(),
+    waiters.has_noticed_all(gate, gate),
+    not waiters.has_candidates()
+
+  claim waiters.has_noticed_all(gate, none)
+  claim counters.gates[gauge.number].line.is_empty()
+    or waiters.is_first_in(gate, counters.gates[gauge.number].line.first)
+
+  look_at_line(waiters, counters, gauge)
+  sleepers.empty_queues_are_covered(waiters.sleepers, counters, gauge.number, waiters.level(gate))
+}
+
+// A line that its counter doesn't let through is covered.
+proof fn closed_lines_are_covered(waiters: Waiters, counters: CounterSet, gauge: Gauge) {
+  spec gate = counters.gate_id(gauge)
+
+  require waiters.fits(counters), 0 <= gauge.number < counters.gates.size
+
+  claim counters.is_line_open(gauge) or waiters.covers_line(gate, waiters.level(gate))
+
+  look_at_line(waiters, counters, gauge)
+}
+
+// If the head of the line takes back what an operation adds, it goes next, and the counters end as
+// they began.
+proof fn taker_is_next(waiters: Waiters, counters: CounterSet, op: PackedOp, slot: Slot) {
+  spec (list, gauge) = (waiters.tasks.view(slot).list, op.moved())
+
+  require op.is_valid(),
+    waiters.is_ahead_of(counters, PackedList.single(op)),
+    0 <= gauge.number < counters.gates.size
+  require counters.gates[gauge.number].queues.is_empty(),
+    counters.gates[gauge.number].line.first == slot
+  require slot != task_table.nobody, list.takes_back(op)
+
+  claim waiters.can_let_through(slot, counters, gauge, list, true)
+  claim rules.after_list(waiters.world.values_of(counters.id), list.ops()) == counters.values
+
+  (given, gate) = (PackedList.single(op), counters.gate_id(gauge))
+  values = waiters.world.values_of(counters.id)
+  unraised_gates_stay_covered(waiters, counters.values, given.ops())
+  packed_lists_raise(given)
+  head_is_first(waiters, counters, gauge)
+  look_in_line(waiters, gate, slot)
+  look_at_set(waiters, counters.id)
+  packed.changes_add_up(given)
+  packed.changes_add_up(list)
+  packed.proceeds_unless_held_back(given, counters.values)
+  packed.proceeds_unless_held_back(list, values)
+  prove every counter: Int {
+    net_change(list.ops(), counter) == -net_change(given.ops(), counter)
+  }
+
+  prove can_proceed(values, list.ops())
+  first_in_line_is_next(waiters, gate, slot)
+}
+
+proof fn sleepers_have_other_tickets(waiters: Waiters, slot: Slot) {
+  require waiters.is_valid(), waiters.state(slot) == :in_line
+  claim every id: SleeperId {
+    if waiters.sleepers.has(id) {
+      waiters.sleepers.view(id).ticket != waiters.world.task(slot).age
+    }
+  } by {
+    sleepers_have_old_tickets(waiters)
+    look_at(waiters, slot)
+    prove waiters.world.has_distinct_ages()
+  }
+}
+
+proof fn first_raises(ops: [Op], at: Int) {
+  require 0 <= at < ops.size
+  claim every gauge: Int {
+    raises(ops[at..], gauge)
+      == (gauge == 2 * ops[at].counter + Int(ops[at].change < 0) or raises(ops[at + 1..], gauge))
+  }
+}
+
+// Whether a task's record is for what it holds, and not for a list that it's waiting on.
+pub spec fn Waiters.can_record(self, slot: Slot) -> Bool {
+  @world.task(slot).status is (:running | :applied)
+}
+
+// What follows when the model applies a running task's list.
+proof fn running_task_applies(before: Waiters, after: Waiters, slot: Slot, request: Request) {
+  require before.is_valid(), before.state(slot) == :running, before.world.can_proceed(request)
+  require identical(after, Waiters { ..before, world: before.world.apply(slot, request) })
+  claim after.is_valid()
+    and after.can_record(slot)
+    and after.has_to_record(before, slot, request.set, request.ops)
+  claim after.leaves_other_sets(before, request.set) and after.world.clock == before.world.clock
+  claim every set: Id<CounterSet> {
+    if after.world.has_set(set) {
+      values = before.world.values_of(set)
+      after.world.values_of(set)
+        == if set == request.set { rules.after_list(values, request.ops) } else { values }
+    }
+  }
+
+  look_at(before, slot)
+  look_at_set(before, request.set)
+  values_stay_valid(before, request)
+  applying(before.world, slot, request)
+  prove after.is_right(slot)
+  one_task_changes(before, after, slot)
+}
+
+proof fn waking_from_a_queue(
+  before: Waiters,
+  after: Waiters,
+  was: CounterSet,
+  changed: CounterSet,
+  now: CounterSet,
+  ready: Ready,
+) {
+  spec (slot, ops) = (ready.task, before.sleepers.view(ready.sleeper).ops)
+
+  require before.is_valid(), before.fits(was), before.offers(ready), was.id == ready.set
+  require changed.has_gates_of(was), changed.values == rules.after_list(was.values, ops)
+  require now.has_lines_of(changed), after.sleepers.is_valid(), after.sleepers.fits(now)
+  require not after.sleepers.has(ready.sleeper),
+    after.sleepers.agrees_except(before.sleepers, ready.sleeper)
+  require after.sleepers.keeps_up_with(before.sleepers, now),
+    after.sleepers.has_noticed(before.sleepers.gate_of(ready.sleeper), now.values)
+  require after.has_woken(before, slot, :applied, before.world.last_turn + 1),
+    after.world == before.world.wake(slot)
+
+  claim after.is_valid()
+    and after.fits(now)
+    and after.has_noticed_all_but(ready.set, ops)
+    and after.can_record(slot)
+  claim after.world.cascade() == before.world.cascade()
+    and after.leaves_other_sets(before, ready.set)
+  claim after.has_to_record(before, slot, ready.set, ops)
+
+  (old_places, places) = (before.tasks.places, after.tasks.places)
+  look_at(before, slot)
+  look_at_set(before, ready.set)
+  look_in_queue(before, slot)
+  sleepers_have_old_tickets(before)
+  sleepers.gate_is_its_sets(before.sleepers, ready.sleeper, was.values.size)
+  values_stay_valid(before, before.world.task(slot).request)
+  waking(before.world, slot)
+  rules.cascade_goes_on(before.world, slot)
+  queues_change(before, changed, now)
+  other_sets_lines_stay(old_places, places, slot)
+  lines_stay_covered(old_places, places, slot, before.candidates.items())
+  unraised_gates_stay_covered(before, was.values, ops)
+  prove after.is_right(slot)
+  one_task_changes(before, after, slot)
+  prove every set: Id<CounterSet> {
+    if after.world.has_set(set) {
+      after.world.values_of(set)
+        == if set == ready.set {
+          rules.after_list(was.values, ops)
+        } else {
+          before.world.values_of(set)
+        }
+    }
+  }
+}
