@@ -6,6 +6,7 @@ import ./operations { Amount, Op, Value, net_change }
 import ./packed { PackedList, PackedOp }
 import ./rules
 import ./task_table { Chain }
+import ./undo
 import ./wait_lists { WaitList }
 
 // One change may have to move a whole line to the queues, a task at a time. To keep that short, any
@@ -72,7 +73,7 @@ pub spec fn admits(need: u16, amount: Int) -> Bool {
 
 pub type CounterSet {
   pub readonly id: Id<CounterSet>,
-  pub values: List<Value>,
+  pub readonly values: List<Value>,
   pub readonly gates: List<Gate>,
 
   // The ticket that was drawn when it was made.
@@ -190,6 +191,16 @@ pub inline fn CounterSet.apply_one(edit self, op: PackedOp) {
   prove every counter, value in @values {
     value == (old @values)[counter] + net_change(list.ops(), counter)
   }
+}
+
+// Adds a dead task's adjustment to a counter, stopping at zero.
+pub inline fn CounterSet.adjust(edit self, counter: Int, adjustment: i128) {
+  claim @has_gates_of(old self) and 0 <= counter < @values.size and @values.size == old @values.size
+  claim every at, value in @values {
+    value == if at == counter { max((old @values)[at] + adjustment, 0) } else { (old @values)[at] }
+  }
+
+  @values[counter] = undo.adjusted(@values[counter], adjustment)
 }
 
 pub spec fn CounterSet.has_gates_of(self, before: CounterSet) -> Bool {

@@ -38,12 +38,22 @@ pub fn IdTable.new() -> IdTable<T> { IdTable {} }
 
 // Returns the id that the next value will get.
 pub fn IdTable.next_id(self) -> Id<T> {
+  claim @is_next(result) and result.index <= @index_count()
+  claim every id: Id<T> {
+    if id.index == result.index { not @has(id) }
+  }
+
   index = @vacant.last() else return Id { index: u32(@slots.size), generation: 0 }
   Id { index, generation: @slots[index].generation }
 }
 
+pub spec fn IdTable.is_next(self, id: Id<T>) -> Bool {
+  index = @vacant.last() else return id.index == @slots.size and id.generation == 0
+  id.index == index and id.generation == @slots[index].generation
+}
+
 pub fn IdTable.add(edit self, take value: T) -> Id<T> {
-  claim result == (old self).next_id() and not (old self).has_removed(result)
+  claim (old self).is_next(result) and not (old self).has_removed(result)
   claim result.index <= (old self).index_count()
   claim @index_count() == max((old self).index_count(), result.index + 1)
   claim identical(@get(result), some(value))

@@ -11,11 +11,22 @@ fn Facility.submit_one(
   op: PackedOp,
   request: ProofOnly<Request>,
 ) -> Progress fails Refusal {
-  if not @waiters.tasks.is_running(task.key) { fail @why_not_running(task) }
+  proved require op.is_valid()
+    and waiters.packs(PackedList.single(op), request)
+    and request.set == set.id
+  claim fails == not (old self).allows(task, set, request.ops)
+  claim if fails {
+    identical(self, old self)
+  } else {
+    @has_submitted(old self, task, request, result)
+  }
+
+  if not @is_running(task) { fail @why_not_running(task) }
   edit counters = @sets.get(set.id) else fail :no_such_set
+  (slot, list) = (task.key.slot, PackedList.single(op))
+  proof waiters.unpack(list, request, counters.values)
   if op.counter() >= counters.values.size { fail :no_such_counter(op.counter()) }
 
-  (slot, list) = (task.key.slot, PackedList.single(op))
   if op.is_held_back(counters.values[op.counter()]) {
     if @waiters.tasks.at(slot).list.needs_undo() or not counters.can_join(list, op) {
       return @sleep_slowly(slot, set, list, 0, request)
@@ -25,11 +36,12 @@ fn Facility.submit_one(
     return :asleep
   }
 
-  if not undo.record_in_task(edit @waiters.tasks, slot, counters, list) {
-    return @apply_slowly(slot, set, list)
+  if not @waiters.accept_quickly(slot, counters, list, request) {
+    return @apply_slowly(slot, set, list, request)
   }
 
-  if not @waiters.apply_one(edit counters, op) { @run_cascade() }
+  is_calm = @waiters.apply_one(edit counters, op)
+  finish(edit @waiters, edit @sets, edit @undo_logs, is_calm)
   :applied
 }
 
@@ -40,8 +52,52 @@ fn Facility.submit_few(
   list: PackedList,
   request: ProofOnly<Request>,
 ) -> Progress fails Refusal {
-  if not @waiters.tasks.is_running(task.key) { fail @why_not_running(task) }
+  proved require waiters.packs(list, request) and request.set == set.id
+  claim fails == not (old self).allows(task, set, request.ops)
+  claim if fails {
+    identical(self, old self)
+  } else {
+    @has_submitted(old self, task, request, result)
+  }
+
+  if not @is_running(task) { fail @why_not_running(task) }
   edit counters = @sets.get(set.id) else fail :no_such_set
+  slot = task.key.slot
+  match check(counters, list, request) {
+    :missing => return @refuse_slowly(task, set, list, request)
+    :held_back(watched) => {
+      if @waiters.tasks.at(slot).list.needs_undo()
+          or not counters.can_join(list, list.at(watched)) {
+        return @sleep_slowly(slot, set, list, watched, request)
+      }
+
+      @waiters.join_line(slot, edit counters, list, watched, request)
+      return :asleep
+    }
+    :free => {}
+  }
+
+  if not @waiters.accept_quickly(slot, counters, list, request) {
+    return @apply_slowly(slot, set, list, request)
+  }
+
+  is_calm = @waiters.apply_few(edit counters, list)
+  finish(edit @waiters, edit @sets, edit @undo_logs, is_calm)
+  :applied
+}
+
+// Whether a list names a missing counter, has an operation to wait on, or can proceed.
+type Verdict = missing | held_back(Size) | free
+
+inline fn check(counters: CounterSet, list: PackedList, request: ProofOnly<Request>) -> Verdict {
+  proved require waiters.packs(list, request)
+  claim (result == :missing) == not are_within(request.ops, counters.values.size)
+  claim (result == :free) == can_proceed(counters.values, request.ops)
+  claim if result is :held_back(watched) {
+    waiters.is_held_by(list, watched, request, counters.values)
+  }
+
+  proof waiters.unpack(list, request, counters.values)
 
   // Of the counters that hold it back, the one with the longest line is likely to be the last to
   // let it through, so it waits there.
@@ -55,30 +111,22 @@ fn Facility.submit_few(
     }
   })
 
-  if is_missing { return @refuse_slowly(task, set, list) }
-
-  slot = task.key.slot
-  if longest >= 0 {
-    if @waiters.tasks.at(slot).list.needs_undo() or not counters.can_join(list, list.at(watched)) {
-      return @sleep_slowly(slot, set, list, watched, request)
-    }
-
-    @waiters.join_line(slot, edit counters, list, watched, request)
-    return :asleep
-  }
-
-  if not undo.record_in_task(edit @waiters.tasks, slot, counters, list) {
-    return @apply_slowly(slot, set, list)
-  }
-
-  if not @waiters.apply_few(edit counters, list) { @run_cascade() }
-  :applied
+  if is_missing { :missing } else if longest >= 0 { :held_back(watched) } else { :free }
 }
 
 // Finds which counter is missing.
-fn Facility.refuse_slowly(edit self, task: TaskId, set: SetId, list: PackedList) -> Progress
-    fails Refusal {
+fn Facility.refuse_slowly(
+  edit self,
+  task: TaskId,
+  set: SetId,
+  list: PackedList,
+  request: ProofOnly<Request>,
+) -> Progress fails Refusal {
+  proved require waiters.packs(list, request) and not @allows(task, set, request.ops)
+  claim fails and identical(self, old self)
+
   (ops, size) = list.unpacked()
+  proof operations.alike_lists_act_alike(ops[..size], request.ops, @world().values_of(set.id))
   @submit_any(task, set, ops[..size])
 }
 
@@ -91,11 +139,16 @@ fn Facility.sleep_slowly(
   watched: Size,
   request: ProofOnly<Request>,
 ) -> Progress {
+  proved require @sets.get(set.id) is some(counters)
+    and @waiters.can_put_to_sleep(slot, request, counters)
+    and waiters.is_held_by(list, watched, request, counters.values)
+  claim result == :asleep and @world() == (old self).world().sleep(slot, request)
+
   if @sets.at(set.id).can_join(list, list.at(watched)) {
-    @undo_logs.make_room(edit @waiters.tasks, slot, @sets)
+    @make_room(slot)
     @waiters.join_line(slot, edit @sets.at(set.id), list, watched, request)
   } else if @waiters.can_mix(@sets.at(set.id).gate(list.at(watched).awaited()), list) {
-    @undo_logs.make_room(edit @waiters.tasks, slot, @sets)
+    @make_room(slot)
     @waiters.join_mixed_line(slot, edit @sets.at(set.id), list, watched, request)
   } else {
     (ops, size) = list.unpacked()
@@ -105,9 +158,43 @@ fn Facility.sleep_slowly(
   :asleep
 }
 
+// Moves what a running task's record holds to its log.
+inline fn Facility.make_room(edit self, slot: Slot) {
+  proved require @waiters.state(slot) == :running
+  claim @waiters.has_new_record(old @waiters, slot)
+    and not @waiters.tasks.view(slot).list.needs_undo()
+  claim identical(@sets, old @sets)
+
+  proof waiters.look_at(@waiters, slot)
+  proof waiters.records_agree(@waiters, @sets, slot)
+  @undo_logs.make_room(edit @waiters.tasks, slot, @sets)
+  proof waiters.record_changes(old @waiters, @waiters, slot)
+}
+
 // For a task that already holds something, and isn't just giving that back.
-fn Facility.apply_slowly(edit self, slot: Slot, set: SetId, list: PackedList) -> Progress {
+fn Facility.apply_slowly(
+  edit self,
+  slot: Slot,
+  set: SetId,
+  list: PackedList,
+  request: ProofOnly<Request>,
+) -> Progress {
+  proved require @sets.get(set.id) is some(counters)
+    and @waiters.can_apply(slot, counters, list, request)
+  claim result == :applied and @world() == (old self).world().apply(slot, request).cascade()
+
+  proof waiters.look_at(@waiters, slot)
+  proof waiters.unpack(list, request, @sets.at(set.id).values)
   @undo_logs.record_packed(edit @waiters.tasks, slot, set.id, list, @sets)
-  if not @waiters.apply_few(edit @sets.at(set.id), list) { @run_cascade() }
+  proof {
+    waiters.record_changes(old @waiters, @waiters, slot)
+    waiters.records_agree(old @waiters, @sets, slot)
+    waiters.records_agree(@waiters, @sets, slot)
+  }
+
+  edit counters = @sets.at(set.id)
+  @waiters.accept(slot, counters, list, request)
+  is_calm = @waiters.apply_few(edit counters, list)
+  finish(edit @waiters, edit @sets, edit @undo_logs, is_calm)
   :applied
 }

@@ -99,6 +99,11 @@ pub spec fn Task.evicted(self, last_turn: Int) -> Task {
   Task { ..self, status: :set_removed, turn: last_turn + @age }
 }
 
+// A new task takes a new slot, or that of a dead task of an earlier generation.
+pub spec fn World.has_room_for(self, slot: Int, generation: Int) -> Bool {
+  0 < slot <= @tasks.size and @task(slot).status == :dead and @task(slot).generation < generation
+}
+
 pub spec fn World.spawn(self, slot: Int, generation: Int) -> World {
   World { ..self, tasks: placed(@tasks, slot, Task.new(generation, :running)) }
 }
@@ -221,6 +226,16 @@ pub spec fn World.wake(self, slot: Int) -> World {
 }
 
 pub spec fn Task.has_wakeup(self) -> Bool { @status == :applied or @status == :set_removed }
+
+pub spec fn World.has_no_wakeups(self) -> Bool {
+  every slot in 0..@tasks.size { not @task(slot).has_wakeup() }
+}
+
+pub spec fn World.has_first_wakeup(self, slot: Int) -> Bool {
+  @task(slot).has_wakeup() and every other in 0..@tasks.size {
+    if @task(other).has_wakeup() { @task(slot).turn <= @task(other).turn }
+  }
+}
 
 pub spec fn World.with_task(self, slot: Int, task: Task) -> World {
   World { ..self, tasks: changed(@tasks, slot, task) }

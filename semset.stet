@@ -6,16 +6,15 @@
 
 pub module
 
-part quick
+part quick, proofs/semset
 
-import ./conditions { Gauge }
 import ./counter_set { CounterSet }
 import ./id_table { Id, IdTable }
-import ./operations
+import ./operations { are_within, can_proceed, net_change, undone_change }
 import ./packed { PackedList, PackedOp }
 import ./rules { Request, World }
 import ./task_table { Slot }
-import ./undo { UndoLogs }
+import ./undo { UndoLog, UndoLogs }
 import ./waiters { Waiters }
 
 pub type Op = operations.Op
@@ -62,58 +61,132 @@ pub type Facility {
   waiters: Waiters = Waiters.new(),
   undo_logs: UndoLogs = UndoLogs.new(),
 }
+  claim are_in_step(@waiters, @sets, @undo_logs) and @waiters.is_calm()
 
-pub fn Facility.new() -> Facility { Facility {} }
+// What the facility stands for, in the plain terms of rules.stet.
+spec fn Facility.world(self) -> World { @waiters.world }
+
+spec fn Facility.status(self, task: TaskId) -> rules.Status {
+  latest = @world().task(task.key.slot)
+  if latest.generation == task.key.generation() { latest.status } else { :dead }
+}
+
+// Whether a task may submit this list.
+spec fn Facility.allows(self, task: TaskId, set: SetId, ops: [Op]) -> Bool {
+  @status(task) == :running
+    and @world().has_set(set.id)
+    and are_within(ops, @world().values_of(set.id).size)
+}
+
+pub fn Facility.new() -> Facility {
+  claim result.world() == World.new()
+
+  Facility {}
+}
 
 // Makes a set that has a counter for each starting value, numbered from 0.
 pub fn Facility.create_set(edit self, starting_values: [Amount]) -> SetId {
-  created = @waiters.draw_ticket()
-  SetId { id: @sets.add(CounterSet.new(@sets.next_id(), starting_values, created)) }
+  claim not (old @sets).has(result.id) and not (old @sets).has_removed(result.id)
+  claim @world() == (old self).world().create_set(result.id, starting_values)
+
+  SetId { id: @sets.add(@waiters.new_set(@sets.next_id(), starting_values)) }
 }
 
 // Removes a set, and wakes its sleepers with `:set_removed`, oldest first. The adjustments that
 // tasks have for it are forgotten.
 pub fn Facility.remove_set(edit self, set: SetId) fails Refusal {
+  claim fails == not (old self).world().has_set(set.id)
+  claim if fails {
+    identical(self, old self)
+  } else {
+    @world() == (old self).world().remove_set(set.id)
+  }
+
   @waiters.wake_all(@sets.remove(set.id) else fail :no_such_set)
 }
 
 // Returns what a set's counters hold now.
 pub fn Facility.values(self, set: SetId) -> [Value] fails Refusal {
+  claim fails == not @world().has_set(set.id)
+  claim if succeeds { result == @world().values_of(set.id) }
+
   counters = @sets.get(set.id) else fail :no_such_set
   counters.values
 }
 
-pub fn Facility.spawn(edit self) -> TaskId { TaskId { key: @waiters.tasks.add() } }
+pub fn Facility.spawn(edit self) -> TaskId {
+  claim (old self).world().has_room_for(result.key.slot, result.key.generation())
+  claim @world() == (old self).world().spawn(result.key.slot, result.key.generation())
 
-pub fn Facility.is_alive(self, task: TaskId) -> Bool { @waiters.tasks.has(task.key) }
+  TaskId { key: @waiters.add_task() }
+}
+
+pub fn Facility.is_alive(self, task: TaskId) -> Bool {
+  claim result == (@status(task) != :dead)
+
+  proof waiters.look_at(@waiters, task.key.slot)
+  @waiters.tasks.has(task.key)
+}
 
 // Whether the task is alive, and has a list that's still held back.
-pub fn Facility.is_asleep(self, task: TaskId) -> Bool { @waiters.tasks.is_asleep(task.key) }
+pub fn Facility.is_asleep(self, task: TaskId) -> Bool {
+  claim result == (@status(task) == :asleep)
+
+  proof waiters.look_at(@waiters, task.key.slot)
+  @waiters.tasks.is_asleep(task.key)
+}
+
+inline fn Facility.is_running(self, task: TaskId) -> Bool {
+  claim result == (@status(task) == :running)
+  claim if result { @waiters.state(task.key.slot) == :running }
+
+  proof waiters.look_at(@waiters, task.key.slot)
+  @waiters.tasks.is_running(task.key)
+}
 
 // Applies the whole list if it can proceed now, and otherwise puts the task to sleep until it can.
 pub inline fn Facility.submit(edit self, task: TaskId, set: SetId, ops: [Op]) -> Progress
     fails Refusal {
-  tested claim if succeeds {
-    (result == :applied) == operations.can_proceed((old self).values(set), ops)
+  spec request = set.request(ops)
+  claim fails == not (old self).allows(task, set, ops)
+  claim if fails { identical(self, old self) }
+  claim if succeeds { @has_submitted(old self, task, request, result) }
+  claim if succeeds {
+    (result == :applied) == can_proceed((old self).values(set), ops)
   }
 
-  claim if fails { identical(self, old self) }
-  tested claim if succeeds and result == :asleep { @values(set) == (old self).values(set) }
+  claim if succeeds and result == :asleep { @values(set) == (old self).values(set) }
 
   // This part is inlined, so packing a list that the caller spells out costs next to nothing.
   if ops.size == 1 and packed.fits(ops[0]) {
-    return @submit_one(task, set, PackedOp.of(ops[0]), proof_only(set.request(ops)))
+    return @submit_one(task, set, PackedOp.of(ops[0]), proof_only(request))
   }
 
-  if PackedList.of(ops) is some(list) {
-    return @submit_few(task, set, list, proof_only(set.request(ops)))
-  }
-
+  if PackedList.of(ops) is some(list) { return @submit_few(task, set, list, proof_only(request)) }
   @submit_any(task, set, ops)
 }
 
+spec fn Facility.has_submitted(
+  self,
+  before: Facility,
+  task: TaskId,
+  request: Request,
+  progress: Progress,
+) -> Bool {
+  @world() == before.world().submit(task.key.slot, request)
+    and (progress == :applied) == before.world().can_proceed(request)
+}
+
 fn Facility.submit_any(edit self, task: TaskId, set: SetId, ops: [Op]) -> Progress fails Refusal {
+  claim fails == not (old self).allows(task, set, ops)
+  claim if fails {
+    identical(self, old self)
+  } else {
+    @has_submitted(old self, task, set.request(ops), result)
+  }
+
   if @try_submit(task, set, ops) { return :applied }
+  proof waiters.look_at(@waiters, task.key.slot)
   @waiters.join_queue(task.key.slot, edit @sets.at(set.id), ops, proof_only(set.request(ops)))
   :asleep
 }
@@ -125,22 +198,24 @@ fn Facility.why_not_running(self, task: TaskId) -> Refusal {
 // Applies the whole list if it can proceed now. If it can't, this changes nothing and returns
 // false.
 pub fn Facility.try_submit(edit self, task: TaskId, set: SetId, ops: [Op]) -> Bool fails Refusal {
+  claim fails == not (old self).allows(task, set, ops)
+  claim if fails { identical(self, old self) }
   claim if succeeds {
-    result == operations.can_proceed((old self).values(set), ops)
+    @world() == (old self).world().try_submit(task.key.slot, set.request(ops))
   }
 
-  claim if fails { identical(self, old self) }
-  claim if succeeds and not result { @values(set) == (old self).values(set) }
+  claim if succeeds { result == can_proceed((old self).values(set), ops) }
+  claim if succeeds and not result { identical(self, old self) }
 
-  if not @waiters.tasks.is_running(task.key) { fail @why_not_running(task) }
+  if not @is_running(task) { fail @why_not_running(task) }
   edit counters = @sets.get(set.id) else fail :no_such_set
   for op in ops {
     if not 0 <= op.counter < counters.values.size { fail :no_such_counter(op.counter) }
   }
 
   if not @waiters.try_apply(task.key.slot, edit counters, ops) { return false }
-  @undo_logs.record(edit @waiters.tasks, task.key.slot, set.id, ops, @sets)
-  if @waiters.has_candidates() { @run_cascade() }
+  record(edit @waiters, @sets, edit @undo_logs, task.key.slot, set.id, ops)
+  finish(edit @waiters, edit @sets, edit @undo_logs, is_calm: not @waiters.has_candidates())
   true
 }
 
@@ -148,6 +223,15 @@ pub fn Facility.try_submit(edit self, task: TaskId, set: SetId, ops: [Op]) -> Bo
 // again at once, and gets no wakeup. Returns false if it wasn't asleep, in which case a wakeup that
 // it's due still comes.
 pub fn Facility.cancel_wait(edit self, task: TaskId) -> Bool fails Refusal {
+  claim fails == not (old self).is_alive(task)
+  claim if succeeds { result == (old self).is_asleep(task) }
+  claim if succeeds and result {
+    @world() == (old self).world().resume(task.key.slot)
+  } else {
+    identical(self, old self)
+  }
+
+  proof waiters.look_at(@waiters, task.key.slot)
   if not @is_alive(task) { fail :no_such_task }
   if not @is_asleep(task) { return false }
   @waiters.withdraw(task.key.slot, edit @sets)
@@ -157,16 +241,30 @@ pub fn Facility.cancel_wait(edit self, task: TaskId) -> Bool fails Refusal {
 // Returns the next task to resume, in the order that their waits ended. A task that has died since
 // is left out.
 pub inline fn Facility.next_wakeup(edit self) -> Wakeup? {
-  if @waiters.wakeups.is_empty() { return none }
-  slot = @waiters.wakeups.first
-  @waiters.tasks.unlink_first(edit @waiters.wakeups)
-  outcome: Outcome = if @waiters.tasks.at(slot).is_in(:applied) { :applied } else { :set_removed }
-  @waiters.tasks.set_state(slot, :running)
+  claim if result is some(Wakeup { task, outcome }) {
+    (old self).world().has_first_wakeup(task.key.slot)
+      and (old self).status(task) == (if outcome == :applied { :applied } else { :set_removed })
+      and @world() == (old self).world().resume(task.key.slot)
+  } else {
+    identical(self, old self) and @world().has_no_wakeups()
+  }
+
+  (slot, is_applied) = try @waiters.collect_wakeup()
+  proof waiters.look_at(@waiters, slot)
+  outcome: Outcome = if is_applied { :applied } else { :set_removed }
   Wakeup { task: TaskId { key: @waiters.tasks.key_at(slot) }, outcome }
 }
 
 // Returns what the task's death would add to a counter, before stopping at zero.
 pub fn Facility.adjustment(self, task: TaskId, set: SetId, counter: Int) -> i128 fails Refusal {
+  claim succeeds
+    == (@is_alive(task)
+      and @world().has_set(set.id)
+      and 0 <= counter < @world().values_of(set.id).size)
+  claim if succeeds {
+    result == @world().task(task.key.slot).adjustment(set.id, counter)
+  }
+
   if not @is_alive(task) { fail :no_such_task }
   if not 0 <= counter < @values(set).size { fail :no_such_counter(counter) }
   @undo_logs.adjustment(@waiters.tasks.at(task.key.slot), task.key.slot, set.id, counter, @sets)
@@ -177,27 +275,124 @@ pub fn Facility.adjustment(self, task: TaskId, set: SetId, counter: Int) -> i128
 pub fn Facility.kill(edit self, task: TaskId) fails Refusal {
   claim fails == not (old self).is_alive(task)
   claim not @is_alive(task)
-  claim if fails { identical(self, old self) }
+  claim if fails {
+    identical(self, old self)
+  } else {
+    @world() == (old self).world().kill(task.key.slot)
+  }
 
   if not @is_alive(task) { fail :no_such_task }
   slot = task.key.slot
+  proof waiters.look_at(@waiters, slot)
   @waiters.withdraw(slot, edit @sets)
-  log = @undo_logs.remove(edit @waiters.tasks, slot, @sets)
-  for (set, counter), adjustment in log.adjustments {
-    edit counters = @sets.get(set) else continue  // The set has been removed.
-    counters.values[counter] = undo.adjusted(counters.values[counter], adjustment)
-    @waiters.notice_change(edit counters, Gauge.moved(counter, adjustment))
+  prove are_in_step(@waiters, @sets, @undo_logs)
+  bury(edit @waiters, edit @sets, edit @undo_logs, task.key)
+  proof rules.cascade_leaves_the_rest(@waiters.world, slot)
+  run_cascade(edit @waiters, edit @sets, edit @undo_logs)
+}
+
+// The functions below run while the facility's own claim doesn't hold, so they take its parts.
+
+// Applies a running task's adjustments, and removes it.
+inline fn bury(
+  edit waiting: Waiters,
+  edit sets: IdTable<CounterSet>,
+  edit logs: UndoLogs,
+  key: task_table.Key,
+) {
+  spec task = (old waiting).world.task(key.slot)
+  proved require are_in_step(waiting, sets, logs) and waiting.is_calm()
+  proved require task.status == :running and task.generation == key.generation()
+  claim are_in_step(waiting, sets, logs)
+    and waiting.has_noticed_all(none, none)
+    and sets.has_ids_of(old sets)
+  claim waiting.world == (old waiting).world.die(key.slot)
+
+  proof waiters.look_at(waiting, key.slot)
+  proof waiters.records_agree(waiting, sets, key.slot)
+  log = logs.remove(edit waiting.tasks, key.slot, sets)
+  proof waiters.record_changes(old waiting, waiting, key.slot)
+  prove every set: Id<CounterSet> {
+    every counter: Int {
+      if sets.has(set) { log.logged(set, counter) == task.adjustment(set, counter) }
+    }
   }
 
-  @run_cascade()
-  @waiters.tasks.remove(task.key)
+  apply_adjustments(edit waiting, edit sets, log)
+  proof waiters.look_at(waiting, key.slot)
+  waiting.remove_task(key)
+  prove every set: Id<CounterSet> {
+    if sets.has(set) { sets.at(set).values == waiting.world.values_of(set) }
+  }
+}
+
+inline fn apply_adjustments(edit waiting: Waiters, edit sets: IdTable<CounterSet>, log: UndoLog) {
+  proved require waiting.is_valid() and waiting.fits_all(sets) and waiting.is_calm()
+  claim waiting.only_adds_candidates(old waiting)
+    and are_adjusted(waiting, sets, old sets, log, SpecMap())
+
+  for (set, counter), adjustment in log.adjustments {
+    invariant waiting.only_adds_candidates(old waiting)
+      and are_adjusted(waiting, sets, old sets, log, _rest)
+
+    edit counters = sets.get(set) else continue  // The set has been removed.
+    waiting.adjust(edit counters, counter, adjustment)
+  }
+}
+
+// Records the adjustments of a list that has just been applied.
+inline fn record(
+  edit waiting: Waiters,
+  sets: IdTable<CounterSet>,
+  edit logs: UndoLogs,
+  slot: Slot,
+  set: Id<CounterSet>,
+  ops: [Op],
+) {
+  proved require is_one_list_behind(waiting, sets, logs, slot, set, ops)
+  claim are_in_step(waiting, sets, logs) and waiting.has_new_record(old waiting, slot)
+
+  proof waiters.look_at(waiting, slot)
+  logs.record(edit waiting.tasks, slot, set, ops, sets)
+  proof catching_up(old waiting, waiting, sets, old logs, logs, slot, set, ops)
+}
+
+// Ends a call that has changed some counters, by running the cascade if there may be one.
+inline fn finish(
+  edit waiting: Waiters,
+  edit sets: IdTable<CounterSet>,
+  edit logs: UndoLogs,
+  is_calm: Bool,
+) {
+  proved require are_in_step(waiting, sets, logs) and waiting.has_noticed_all(none, none)
+  proved require not is_calm or waiting.is_calm()
+  claim are_in_step(waiting, sets, logs) and waiting.is_calm() and sets.has_ids_of(old sets)
+  claim waiting.world == (old waiting).world.cascade()
+
+  proof if is_calm { waiters.calm_is_settled(waiting) }
+  if not is_calm { run_cascade(edit waiting, edit sets, edit logs) }
 }
 
 // Applies the oldest waiting list that can proceed, again and again until there's none.
-fn Facility.run_cascade(edit self) {
-  while @waiters.next_ready(edit @sets) is some(ready) {
-    @waiters.serve_queued(edit @sets.at(ready.set), ready)
-    ops = @waiters.sleepers.ops_of(ready.sleeper)
-    @undo_logs.record(edit @waiters.tasks, ready.task, ready.set, ops, @sets)
+fn run_cascade(edit waiting: Waiters, edit sets: IdTable<CounterSet>, edit logs: UndoLogs) {
+  proved require are_in_step(waiting, sets, logs) and waiting.has_noticed_all(none, none)
+  claim are_in_step(waiting, sets, logs) and waiting.is_calm() and sets.has_ids_of(old sets)
+  claim waiting.world == (old waiting).world.cascade()
+
+  while waiting.next_ready(edit sets) is some(ready) {
+    invariant are_in_step(waiting, sets, logs) and waiting.has_noticed_all(none, none)
+    invariant waiting.world.cascade() == (old waiting).world.cascade() and sets.has_ids_of(old sets)
+
+    prove are_in_step(waiting, sets, logs)
+    waiting.serve_queued(edit sets.at(ready.set), ready)
+    spec served = waiting
+    ops = waiting.sleepers.ops_of(ready.sleeper)
+    prove is_one_list_behind(waiting, sets, logs, ready.task, ready.set, ops)
+    proof waiters.look_at(waiting, ready.task)
+    spec earlier_logs = logs
+    logs.record(edit waiting.tasks, ready.task, ready.set, ops, sets)
+    proof catching_up(served, waiting, sets, earlier_logs, logs, ready.task, ready.set, ops)
   }
+
+  proof waiters.calm_is_settled(waiting)
 }

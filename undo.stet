@@ -46,15 +46,7 @@ pub inline fn record_in_task(
   claim if not result { identical(tasks, old tasks) }
   claim changes_only_record(tasks, old tasks, slot, counters.created)
   claim if result {
-    every other: CounterSet {
-      every counter: Int {
-        if other.id.index != counters.id.index or other.created == counters.created {
-          held(tasks.view(slot), other, counter)
-            == held((old tasks).view(slot), other, counter)
-              - if other.id.index == counters.id.index { list.undone(counter) } else { 0 }
-        }
-      }
-    }
+    holds_more(tasks.view(slot), (old tasks).view(slot), counters, list)
   }
 
   task = tasks.at(slot)

@@ -4,16 +4,17 @@
 // the line through, the list at its head can nearly always proceed, so a wait costs a few links. If
 // it can't, the task moves to the queues of sleepers.stet, which cost more but suit any list.
 
-part proofs/waiters, proofs/serving
+part proofs/waiters, proofs/serving, proofs/changes
 
 import ./conditions { Gauge, level_of }
 import ./counter_set { CounterSet, Gate, GateId }
 import ./id_table { Id, IdTable }
-import ./operations { Op, are_alike, are_within, can_proceed, net_change, undone_change }
+import ./operations { Amount, Op, are_alike, are_within, can_proceed, net_change, undone_change }
 import ./packed { PackedList, PackedOp }
 import ./rules { Request, SetInfo, World }
 import ./sleepers { Level, Ready, SleeperId, SleeperView, Sleepers }
-import ./task_table { Chain, Place, Slot, State, TaskTable, TaskView }
+import ./task_table { Chain, Key, Place, Slot, State, TaskTable, TaskView }
+import ./undo
 
 // The largest Int is kept to stand for nobody.
 type Ticket = Int where it < Int.max_value()
@@ -23,10 +24,10 @@ type Candidate { ticket: Int, slot: Slot, set: Id<CounterSet>, gauge: Gauge }
 
 pub type Waiters {
   pub tasks: TaskTable = TaskTable.new(),
-  pub sleepers: Sleepers = Sleepers.new(),
+  pub readonly sleepers: Sleepers = Sleepers.new(),
 
   // The tasks whose waits have ended, until their wakeups are collected.
-  pub wakeups: Chain = Chain.new(:wakeups),
+  wakeups: Chain = Chain.new(:wakeups),
 
   // The lines to serve, which is empty between cascades. If a line that isn't being served has a
   // task that its counter doesn't hold back, this has one from that line that's at least as old.
@@ -46,9 +47,163 @@ pub fn Waiters.new() -> Waiters {
   Waiters {}
 }
 
-pub fn Waiters.draw_ticket(edit self) -> Int {
+fn Waiters.draw_ticket(edit self) -> Int {
   @last_ticket += 1
   @last_ticket
+}
+
+// Makes a set that nobody waits on.
+pub fn Waiters.new_set(edit self, id: Id<CounterSet>, starting_values: [Amount]) -> CounterSet {
+  proved require @is_valid() and @is_calm() and @has_room_for(id)
+  claim @has_changed_set(old self, id) and @fits(result) and result.id == id
+  claim @world == (old @world).create_set(id, starting_values)
+
+  proof look_at(self, 0)
+  counters = CounterSet.new(id, starting_values, created: @draw_ticket())
+  @world = proof_only(@world.create_set(id, starting_values))
+  proof adding_a_set(old self, self, counters)
+  counters
+}
+
+pub inline fn Waiters.add_task(edit self) -> Key {
+  proved require @is_valid()
+  claim @is_valid() and @has_gates_of(old self) and @owes_as(old self)
+  claim @world == (old @world).spawn(result.slot, result.generation())
+    and (old @world).has_room_for(result.slot, result.generation())
+
+  key = @tasks.add()
+  @world = proof_only(@world.spawn(key.slot, key.generation()))
+  proof spawning(old self, self, key.slot, key.generation())
+  key
+}
+
+// Removes a running task, whose adjustments the caller has taken from its record and applied.
+pub inline fn Waiters.remove_task(edit self, key: Key) {
+  proved require @is_valid()
+    and @tasks.is_running(key)
+    and not @tasks.view(key.slot).list.needs_undo()
+  claim @is_valid() and @has_gates_of(old self) and @world == (old @world).die(key.slot)
+  claim every set: Id<CounterSet> {
+    if @world.has_set(set) {
+      @world.values_of(set)
+        == rules.adjusted((old @world).values_of(set), (old @world).task(key.slot), set)
+    }
+  }
+
+  claim every slot: Slot {
+    every set: Id<CounterSet> {
+      every counter: Int {
+        @unrecorded(slot, set, counter)
+          == if slot == key.slot { 0 } else { (old self).unrecorded(slot, set, counter) }
+      }
+    }
+  }
+
+  proof look_at(self, key.slot)
+  proof dying(self, key.slot)
+  @tasks.remove(key)
+  @world = proof_only(@world.die(key.slot))
+  prove @is_right(key.slot)
+  proof one_task_changes(old self, self, key.slot)
+}
+
+// Adds a dead task's adjustment to a counter, stopping at zero.
+pub inline fn Waiters.adjust(edit self, edit counters: CounterSet, counter: Int, adjustment: i128) {
+  proved require @is_valid() and @fits_gates(counters) and @covers_set(counters)
+  claim @only_adds_candidates(old self) and @fits_gates(counters) and @covers_set(counters)
+  claim counters.id == (old counters).id and counters.values.size == (old counters).values.size
+  claim every at, value in counters.values {
+    value
+      == if at == counter {
+        max((old counters).values[at] + adjustment, 0)
+      } else {
+        (old counters).values[at]
+      }
+  }
+
+  counters.adjust(counter, adjustment)
+  gauge = Gauge.moved(counter, adjustment)
+  prove every gate: GateId {
+    if gate.set == counters.id and gate.gauge != gauge.number {
+      @covers(gate, Level.of(counters.values, gate))
+    }
+  } by {
+    lower_levels_are_covered(
+      self,
+      gate,
+      Level.of((old counters).values, gate),
+      Level.of(counters.values, gate),
+    )
+  }
+
+  @notice_change(edit counters, gauge)
+}
+
+// Returns the task whose wait ended first, which is then running, and whether its list was applied.
+pub inline fn Waiters.collect_wakeup(edit self) -> (Slot, Bool)? {
+  proved require @is_valid() and @is_calm()
+  claim if result is some((slot, is_applied)) {
+    (old @world).has_first_wakeup(slot)
+      and is_applied == ((old @world).task(slot).status == :applied)
+      and @has_resumed(old self, slot)
+      and every counters: CounterSet {
+        if (old self).fits(counters) { @fits(counters) }
+      }
+  } else {
+    identical(self, old self) and @world.has_no_wakeups()
+  }
+
+  proof first_wakeup_is_first(self)
+  if @wakeups.is_empty() { return none }
+  slot = @wakeups.first
+  proof look_at(self, slot)
+  @tasks.unlink_first(edit @wakeups)
+  is_applied = @tasks.at(slot).is_in(:applied)
+  @tasks.set_state(slot, :running)
+  @world = proof_only(@world.resume(slot))
+  proof dropping_a_wakeup(old self, self, slot)
+  (slot, is_applied)
+}
+
+// Records a running task's list in the task's own record, or changes nothing and returns false. The
+// list has to be applied next.
+pub inline fn Waiters.accept_quickly(
+  edit self,
+  slot: Slot,
+  counters: CounterSet,
+  list: PackedList,
+  request: ProofOnly<Request>,
+) -> Bool {
+  proved require @can_apply(slot, counters, list, request)
+  claim if result {
+    @has_accepted(old self, slot, counters, list, request) and @owes_as(old self)
+  } else {
+    identical(self, old self)
+  }
+
+  proof look_at(self, slot)
+  proof unpack(list, request, counters.values)
+  if not undo.record_in_task(edit @tasks, slot, counters, list) { return false }
+  proof record_changes(old self, self, slot)
+  @accept(slot, counters, list, request)
+  true
+}
+
+// Tells the model that a running task's list is to be recorded and applied next. This has no code.
+pub inline fn Waiters.accept(
+  edit self,
+  _slot: Slot,
+  _counters: CounterSet,
+  _list: PackedList,
+  request: ProofOnly<Request>,
+) {
+  proved require @can_apply(_slot, _counters, _list, request)
+  claim @has_accepted(old self, _slot, _counters, _list, request)
+  claim @has_to_record(old self, _slot, request.set, request.ops)
+
+  proof unpack(_list, request, _counters.values)
+  @world = proof_only(@world.apply(_slot, request))
+  proof running_task_applies(old self, self, _slot, request)
 }
 
 // Puts a task in line at the counter of its operation number `watched`. The list takes over the
@@ -218,24 +373,130 @@ inline fn Waiters.stop_waiting(edit self, slot: Slot, edit counters: CounterSet)
 
 // Wakes all of a removed set's sleepers, oldest first.
 pub fn Waiters.wake_all(edit self, take counters: CounterSet) {
-  var removed = List<(Int, Slot)>(), emptied = counters
-  for number in 0..2 * emptied.values.size {
-    gauge = Gauge { number }
-    while @sleepers.oldest_at(emptied, gauge) is some(sleeper) {
-      removed.push((@sleepers.ticket_of(sleeper), @sleepers.task_of(sleeper)))
-      @sleepers.remove(edit emptied, sleeper)
-    }
+  spec set = (old counters).id
+  spec world = old @world
+  proved require @is_valid() and @is_calm() and @fits(counters)
+  claim @has_changed_set(old self, set) and @world == world.remove_set(set)
 
-    edit line = emptied.gate(gauge).line
-    while not line.is_empty() {
-      removed.push((@tasks.at(line.first).ticket, line.first))
-      @tasks.set_list(line.first, PackedList.new())
-      @tasks.unlink_first(edit line)
+  proof look_at(self, 0)
+  proof ages_are_readings(self)
+  var removed = @take_sleepers(counters)
+  spec unsorted = removed
+  removed.sort_by_int(((ticket, _)) => ticket)
+  prove world.has_distinct_ages()
+  prove lists_sleepers(removed, world, set)
+  prove is_in_order(removed, world, set)
+  spec var age = 0
+  for at, (ticket, slot) in removed {
+    invariant @is_valid() and @is_calm() and @carries_on(old self, set)
+    invariant has_evicted(@world, world, set, age)
+      and age == if at == 0 { 0 } else { removed[at - 1].0 }
+
+    proof next_to_evict(removed, world, set, at)
+    @evict(slot, proof_only(Turn { number: world.last_turn + ticket }))
+    spec age = ticket
+  }
+
+  spec emptied = self
+  prove every slot: Slot {
+    if world.task(slot).is_asleep_on(set) { world.task(slot).age <= age }
+  }
+
+  @world = proof_only(world.remove_set(set))
+  proof all_are_evicted(emptied.world, world, set, age)
+  proof dropping_a_set(emptied, self, set)
+}
+
+// Ends the waits of all of a set's sleepers, and returns their tickets and slots.
+inline fn Waiters.take_sleepers(edit self, take counters: CounterSet) -> List<(Int, Slot)> {
+  spec set = (old counters).id
+  proved require @is_valid() and @is_calm() and @fits(counters)
+  claim @is_valid() and @is_calm() and @carries_on(old self, set)
+  claim has_taken_out(@world, old @world, set, result)
+  claim every slot: Slot { not @world.task(slot).is_asleep_on(set) }
+
+  var taken = List<(Int, Slot)>(), emptied = counters
+  proof sleepers_are_at_gates(self, emptied)
+  gate_count = 2 * emptied.values.size
+  for number in 0..gate_count {
+    invariant @is_valid()
+      and @is_calm()
+      and @carries_on(old self, set)
+      and @fits(emptied)
+      and emptied.id == set
+    invariant has_taken_out(@world, old @world, set, taken)
+      and @sleep_between(set, number, gate_count)
+
+    while @any_waiter(emptied, Gauge { number }) is some((ticket, slot)) {
+      invariant @is_valid()
+        and @is_calm()
+        and @carries_on(old self, set)
+        and @fits(emptied)
+        and emptied.id == set
+      invariant has_taken_out(@world, old @world, set, taken)
+        and @sleep_between(set, number, gate_count)
+
+      proof taking_out(@world, old @world, set, taken, ticket, slot)
+      taken.push((ticket, slot))
+      @stop_waiting(slot, edit emptied)
     }
   }
 
-  removed.sort_by_int(((ticket, _)) => ticket)
-  for (_, slot) in removed { @wake(slot, :set_removed, proof_only(Turn { number: 0 })) }
+  taken
+}
+
+// Returns the ticket and the slot of a task that waits at a gate.
+fn Waiters.any_waiter(self, counters: CounterSet, gauge: Gauge) -> (Int, Slot)? {
+  proved require @is_valid() and @fits(counters)
+  claim if result is some((ticket, slot)) {
+    @world.task(slot).is_asleep_on(counters.id) and @world.task(slot).age == ticket
+  } else {
+    every slot: Slot {
+      @world.task(slot).status != :asleep or @gate_of(slot) != counters.gate_id(gauge)
+    }
+  }
+
+  proof look_at(self, 0)
+  proof look_at_line(self, counters, gauge)
+  if @sleepers.oldest_at(counters, gauge) is some(sleeper) {
+    proof sleepers_have_old_tickets(self)
+    proof sleepers.gate_is_its_sets(@sleepers, sleeper, 0)
+    return (@sleepers.ticket_of(sleeper), @sleepers.task_of(sleeper))
+  }
+
+  slot = counters.gate(gauge).line.first
+  if slot == task_table.nobody {
+    prove every other: Slot {
+      @world.task(other).status != :asleep or @gate_of(other) != counters.gate_id(gauge)
+    } by {
+      look_at(self, other)
+    }
+
+    return none
+  }
+
+  proof look_in_line(self, counters.gate_id(gauge), slot)
+  (@tasks.at(slot).ticket, slot)
+}
+
+// Gives a task whose wait has been ended a wakeup that says that its set was removed.
+inline fn Waiters.evict(edit self, slot: Slot, turn: ProofOnly<Turn>) {
+  spec task = rules.Task { ..(old @world).task(slot), status: :set_removed, turn: turn.number }
+  proved require @is_valid()
+    and @world.task(slot).status == :running
+    and turn.number > @world.last_turn
+  claim @is_valid() and @has_gates_of(old self) and @owes_as(old self)
+  claim @world == World { ..(old @world).with_task(slot, task), last_turn: turn.number }
+
+  proof look_at(self, slot)
+  proof lines_are_old(self)
+  @wake(slot, :set_removed, turn)
+  @world = proof_only(World { ..@world.with_task(slot, task), last_turn: turn.number })
+  proof {
+    other_sets_lines_stay(old @tasks.places, @tasks.places, slot)
+    lines_stay_covered(old @tasks.places, @tasks.places, slot, @candidates.items())
+    one_task_changes(old self, self, slot)
+  }
 }
 
 inline fn Waiters.wake(edit self, slot: Slot, state: State, turn: ProofOnly<Turn>) {

@@ -28,3 +28,14 @@ pub proof fn cascade_ends(world: World) {
 
   unfold world.cascade()
 }
+
+// A cascade only changes tasks that were asleep.
+pub proof fn cascade_leaves_the_rest(world: World, slot: Int) {
+  decreases world.tasks.count(task => task.status == :asleep)
+  claim world.task(slot).status == :asleep or world.cascade().task(slot) == world.task(slot)
+
+  unfold world.cascade()
+  if world.oldest_ready(world.tasks.size) is some(next) {
+    cascade_leaves_the_rest(world.wake(next), slot)
+  }
+}

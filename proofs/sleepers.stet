@@ -198,7 +198,7 @@ pub proof fn new_sets_fit(sleepers: Sleepers, counters: CounterSet) {
     prove sleepers.is_member(entry)
   }
 
-  prove every gauge, gate in counters.gates { sleepers.forest.knows(gate.queues) } by {
+  prove every gate in counters.gates { sleepers.forest.knows(gate.queues) } by {
     wait_lists.emptiness_is_known(sleepers.forest, gate.queues)
   }
 }

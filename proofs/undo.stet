@@ -77,3 +77,19 @@ pub spec fn has_emptied_record(tasks: TaskTable, before: TaskTable, slot: Slot) 
   list = tasks.view(slot).list
   tasks.has_changed(before, slot, TaskView { ..before.view(slot), list }) and not list.needs_undo()
 }
+
+// Whether a record now also has what a list would have a death take back from a set.
+pub spec fn holds_more(
+  now: TaskView,
+  was: TaskView,
+  counters: CounterSet,
+  list: PackedList,
+) -> Bool {
+  every counter: Int {
+    held(now, counters, counter) == held(was, counters, counter) - list.undone(counter)
+      and ((now.set == was.set
+          and now.ticket == was.ticket
+          and (now.set == counters.id.index or now.list == was.list))
+        or (now.set == counters.id.index and was.list.undone(counter) == 0))
+  }
+}

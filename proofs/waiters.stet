@@ -11,6 +11,7 @@ spec fn Waiters.has_valid_parts(self) -> Bool {
   @tasks.size() == @world.tasks.size
     and @tasks.size() <= 1 << 32
     and 0 <= @last_ticket
+    and 0 <= @world.last_turn
     and @last_ticket == @world.clock
     and has_valid_sets(@world.sets, @world.values)
     and @sleepers.is_valid()
@@ -558,6 +559,7 @@ pub spec fn Waiters.only_adds_candidates(self, before: Waiters) -> Bool {
     and @world == before.world
     and @tasks.places == before.tasks.places
     and @owes_as(before)
+    and (every slot: Slot { @tasks.view(slot).list == before.tasks.view(slot).list })
     and @covers_as_much_as(before)
     and (every counters: CounterSet {
       if before.sleepers.fits(counters) { @sleepers.fits(counters) }

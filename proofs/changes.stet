@@ -1,0 +1,445 @@
+// Why the model is still followed when sets and tasks come and go, and when a record changes.
+
+part of waiters
+
+// Whether the only change is to what one task's record holds.
+pub spec fn Waiters.has_new_record(self, before: Waiters, slot: Slot) -> Bool {
+  (was, now) = (before.tasks.view(slot), @tasks.view(slot))
+  identical(self, Waiters { ..before, tasks: @tasks })
+    and @tasks.has_changed(before.tasks, slot, TaskView {
+      ..was,
+      set: now.set,
+      ticket: now.ticket,
+      list: now.list,
+    })
+    and (now.ticket == was.ticket or now.ticket <= before.world.clock)
+}
+
+pub proof fn record_changes(before: Waiters, after: Waiters, slot: Slot) {
+  require before.is_valid(), before.can_record(slot), after.has_new_record(before, slot)
+  claim after.is_valid() and after.state(slot) != :in_line
+
+  look_at(before, slot)
+  prove after.is_right(slot)
+  one_task_changes(before, after, slot)
+}
+
+// The undo logs' proofs go by the real sets, and these by the model's.
+pub proof fn records_agree(waiters: Waiters, sets: IdTable<CounterSet>, slot: Slot) {
+  require waiters.fits_all(sets), waiters.state(slot) != :in_line
+  claim every set: Id<CounterSet> {
+    every counter: Int {
+      recorded(waiters.tasks.view(slot), waiters.world.sets, set, counter)
+        == undo.held_in(waiters.tasks.view(slot), sets, set, counter)
+    }
+  }
+}
+
+// Whether a running task's list can proceed, when all is calm.
+pub spec fn Waiters.can_apply(
+  self,
+  slot: Slot,
+  counters: CounterSet,
+  list: PackedList,
+  request: Request,
+) -> Bool {
+  @is_valid()
+    and @is_calm()
+    and @fits(counters)
+    and @state(slot) == :running
+    and counters.id == request.set
+    and packs(list, request)
+    and can_proceed(counters.values, request.ops)
+}
+
+// Whether the model has applied a running task's packed list, and the counters have yet to.
+pub spec fn Waiters.has_accepted(
+  self,
+  before: Waiters,
+  slot: Slot,
+  counters: CounterSet,
+  list: PackedList,
+  request: Request,
+) -> Bool {
+  @is_ahead_of(counters, list)
+    and @world == before.world.apply(slot, request)
+    and @leaves_other_sets(before, counters.id)
+    and @can_record(slot)
+}
+
+proof fn sets_change(before: Waiters, after: Waiters, changed: Id<CounterSet>) {
+  require before.is_valid(), after.has_valid_parts(), after.world.tasks == before.world.tasks
+  require identical(after, Waiters { ..before, last_ticket: after.last_ticket, world: after.world })
+  require after.world.clock >= before.world.clock, after.world.last_turn >= before.world.last_turn
+  require every slot: Slot { not before.world.task(slot).is_asleep_on(changed) }
+  require every set: Id<CounterSet> {
+    if set != changed and before.world.has_set(set) {
+      after.world.has_set(set) and after.world.sets[set.index] == before.world.sets[set.index]
+    }
+  }
+
+  claim after.is_valid()
+
+  prove every slot: Slot { after.is_right(slot) } by {
+    look_at(before, slot)
+    prove not before.world.task(slot).is_asleep_on(changed)
+  }
+
+  prove after.owns_all_sleepers()
+  prove after.world.has_distinct_ages()
+}
+
+// Whether the only change is that a set has come or gone.
+pub spec fn Waiters.has_changed_set(self, before: Waiters, changed: Id<CounterSet>) -> Bool {
+  @is_valid()
+    and @is_calm()
+    and (every set: Id<CounterSet> {
+      set == changed or @world.has_set(set) == before.world.has_set(set)
+    })
+    and (every other: CounterSet {
+      if other.id != changed and before.fits(other) { @fits(other) }
+    })
+    and every slot: Slot {
+      every set: Id<CounterSet> {
+        every counter: Int {
+          if set != changed or @world.has_set(set) {
+            @unrecorded(slot, set, counter) == before.unrecorded(slot, set, counter)
+          }
+        }
+      }
+    }
+}
+
+proof fn adding_a_set(before: Waiters, after: Waiters, counters: CounterSet) {
+  spec id = counters.id
+
+  require before.is_valid(), before.is_calm(), before.has_room_for(id), counters.is_new()
+  require counters.created == before.world.clock + 1, after.last_ticket == counters.created
+  require identical(after, Waiters {
+    ..before,
+    last_ticket: after.last_ticket,
+    world: before.world.create_set(id, counters.values),
+  })
+
+  claim after.has_changed_set(before, id) and after.fits(counters)
+
+  places = before.tasks.places
+  look_at(before, 0)
+  prove every slot: Slot {
+    not before.world.task(slot).is_asleep_on(id)
+      and not is_at(before.place(slot), id)
+      and before.tasks.view(slot).ticket <= before.world.clock
+  } by {
+    look_at(before, slot)
+  }
+
+  prove every slot in 0..places.size { not is_at(places[slot], id) } by {
+    prove not is_at(before.place(u32(slot)), id)
+  }
+
+  sleepers_have_old_tickets(before)
+  sleepers.new_sets_fit(before.sleepers, counters)
+  prove every gauge, gate in counters.gates {
+    is_line(places, GateId { set: id, gauge }, gate.line, gate.need)
+  }
+
+  prove every gate: GateId { gate.set != id or after.covers_line(gate, after.level(gate)) }
+  a_new_set_is_valid(before.world, id, counters.values)
+  sets_change(before, after, id)
+  prove every set: Id<CounterSet> {
+    if set != id and before.world.has_set(set) {
+      after.world.values_of(set) == before.world.values_of(set)
+    }
+  }
+}
+
+// Whether a new set can have this id.
+pub spec fn Waiters.has_room_for(self, id: Id<CounterSet>) -> Bool {
+  id.index <= @world.sets.size
+    and every set: Id<CounterSet> { set.index != id.index or not @world.has_set(set) }
+}
+
+proof fn dropping_a_set(before: Waiters, after: Waiters, id: Id<CounterSet>) {
+  require before.is_valid(),
+    before.is_calm(),
+    before.world.has_set(id),
+    after.world.last_turn >= before.world.last_turn
+  require every slot: Slot { not before.world.task(slot).is_asleep_on(id) }
+  require identical(after, Waiters {
+    ..before,
+    world: World {
+      ..before.world,
+      sets: before.world.sets.with_item_at(id.index, SetInfo {
+        ..before.world.sets[id.index],
+        is_removed: true,
+      }),
+      last_turn: after.world.last_turn,
+    },
+  })
+
+  claim after.has_changed_set(before, id)
+
+  look_at(before, 0)
+  prove has_valid_sets(after.world.sets, after.world.values)
+  sets_change(before, after, id)
+}
+
+// Whether some of a set's sleepers have been taken out, and the model has no other change.
+spec fn has_taken_out(now: World, was: World, set: Id<CounterSet>, taken: [(Int, Slot)]) -> Bool {
+  now == World { ..was, tasks: now.tasks }
+    and now.tasks.size == was.tasks.size
+    and (every slot: Slot {
+      task = was.task(slot)
+      now.task(slot) == task
+        or (task.is_asleep_on(set) and now.task(slot) == rules.Task { ..task, status: :running })
+    })
+    and lists_sleepers(taken, was, set)
+    and (every entry in taken { now.task(entry.1).status == :running })
+    and every slot: Slot {
+      if now.task(slot) != was.task(slot) {
+        any entry in taken { entry.1 == slot }
+      }
+    }
+}
+
+// Whether these are the ages and slots of different tasks that were asleep on a set.
+spec fn lists_sleepers(taken: [(Int, Slot)], world: World, set: Id<CounterSet>) -> Bool {
+  (every entry in taken {
+    world.task(entry.1).is_asleep_on(set) and world.task(entry.1).age == entry.0
+  })
+    and every j in 0..taken.size {
+      every i in 0..taken.size { i == j or taken[i].1 != taken[j].1 }
+    }
+}
+
+// Whether the model is as it was, but that a set's sleepers up to some age have been woken, and the
+// rest are running.
+spec fn has_evicted(now: World, was: World, set: Id<CounterSet>, age: Int) -> Bool {
+  now == World { ..was, tasks: now.tasks, last_turn: was.last_turn + age }
+    and now.tasks.size == was.tasks.size
+    and every slot: Slot {
+      task = was.task(slot)
+      now.task(slot)
+        == if not task.is_asleep_on(set) {
+          task
+        } else if task.age <= age {
+          task.evicted(was.last_turn)
+        } else {
+          rules.Task { ..task, status: :running }
+        }
+    }
+}
+
+// Whether these are just the sleepers on a set, oldest first.
+spec fn is_in_order(taken: [(Int, Slot)], world: World, set: Id<CounterSet>) -> Bool {
+  (every entry in taken {
+    world.task(entry.1).is_asleep_on(set)
+      and world.task(entry.1).age == entry.0
+      and 0 < entry.0 <= world.clock
+  })
+    and (every j in 0..taken.size {
+      every i in 0..j { taken[i].0 < taken[j].0 }
+    })
+    and every slot: Slot {
+      if world.task(slot).is_asleep_on(set) {
+        any entry in taken { entry.1 == slot }
+      }
+    }
+}
+
+proof fn ages_are_readings(waiters: Waiters) {
+  require waiters.is_valid()
+  claim every slot: Slot {
+    if waiters.world.task(slot).status == :asleep {
+      0 < waiters.world.task(slot).age <= waiters.world.clock
+    }
+  } by {
+    look_at(waiters, slot)
+  }
+}
+
+// Each of a set's sleepers is at one of its gates.
+proof fn sleepers_are_at_gates(waiters: Waiters, counters: CounterSet) {
+  require waiters.is_valid(), waiters.fits(counters)
+  claim every slot: Slot {
+    if waiters.world.task(slot).is_asleep_on(counters.id) {
+      waiters.gate_of(slot).set == counters.id
+        and 0 <= waiters.gate_of(slot).gauge < 2 * counters.values.size
+    }
+  } by {
+    look_at(waiters, slot)
+    view = waiters.tasks.view(slot)
+    if view.state == :queued {
+      look_in_queue(waiters, slot)
+      sleepers.gate_is_its_sets(waiters.sleepers, view.sleeper, counters.values.size)
+    } else {
+      prove waits_by(view.list, view.watched, waiters.world.task(slot).request)
+      unpack(view.list, waiters.world.task(slot).request, counters.values)
+    }
+  }
+}
+
+// Whether the sets and the clock are as they were, and nobody has come to a chain or a queue.
+pub spec fn Waiters.has_gates_of(self, before: Waiters) -> Bool {
+  @world.sets == before.world.sets
+    and @world.clock == before.world.clock
+    and identical(@sleepers, before.sleepers)
+    and identical(@candidates, before.candidates)
+    and @covers_lines_of(before)
+    and every counters: CounterSet {
+      if before.fits_gates(counters) { @fits_gates(counters) }
+    }
+}
+
+// Whether all of a set's gates are covered, going by its real counters.
+pub spec fn Waiters.covers_set(self, counters: CounterSet) -> Bool {
+  every gate: GateId {
+    if gate.set == counters.id { @covers(gate, Level.of(counters.values, gate)) }
+  }
+}
+
+proof fn dying(before: Waiters, slot: Slot) {
+  spec world = before.world.die(slot)
+
+  require before.is_valid()
+
+  claim has_valid_sets(world.sets, world.values)
+  claim every set: Id<CounterSet> {
+    if before.world.has_set(set) {
+      world.values_of(set)
+        == rules.adjusted(before.world.values_of(set), before.world.task(slot), set)
+    }
+  }
+
+  look_at(before, slot)
+}
+
+// Whether all of a set's sleepers are at its gates from `low` up to `high`.
+spec fn Waiters.sleep_between(self, set: Id<CounterSet>, low: Int, high: Int) -> Bool {
+  every slot: Slot {
+    if @world.task(slot).is_asleep_on(set) {
+      @gate_of(slot).set == set and low <= @gate_of(slot).gauge < high
+    }
+  }
+}
+
+proof fn taking_out(
+  now: World,
+  was: World,
+  set: Id<CounterSet>,
+  taken: [(Int, Slot)],
+  ticket: Int,
+  slot: Slot,
+) {
+  require has_taken_out(now, was, set, taken),
+    now.task(slot).is_asleep_on(set),
+    now.task(slot).age == ticket
+  claim has_taken_out(now.resume(slot), was, set, taken + [(ticket, slot)])
+
+  prove (taken + [(ticket, slot)])[taken.size].1 == slot
+}
+
+proof fn next_to_evict(taken: [(Int, Slot)], world: World, set: Id<CounterSet>, at: Int) {
+  require is_in_order(taken, world, set), 0 <= at < taken.size
+  claim every slot: Slot {
+    task = world.task(slot)
+    if task.is_asleep_on(set) and task.age <= taken[at].0 {
+      slot == taken[at].1 or (at > 0 and task.age <= taken[at - 1].0)
+    }
+  }
+}
+
+proof fn all_are_evicted(now: World, was: World, set: Id<CounterSet>, age: Int) {
+  require has_evicted(now, was, set, age), was.tasks.size <= 1 << 32, was.has_set(set)
+  require every slot: Slot {
+    if was.task(slot).is_asleep_on(set) { was.task(slot).age <= age }
+  }
+
+  claim now.tasks == was.remove_set(set).tasks
+
+  prove every slot in 0..now.tasks.size { now.tasks[slot] == was.remove_set(set).tasks[slot] } by {
+    prove now.task(u32(slot)) == was.remove_set(set).task(u32(slot))
+  }
+}
+
+proof fn first_wakeup_is_first(waiters: Waiters) {
+  require waiters.is_valid()
+  claim if waiters.wakeups.is_empty() {
+    waiters.world.has_no_wakeups()
+  } else {
+    waiters.world.has_first_wakeup(waiters.wakeups.first)
+  }
+
+  look_at(waiters, waiters.wakeups.first)
+  prove every slot in 0..waiters.world.tasks.size {
+    if waiters.world.task(slot).has_wakeup() {
+      not waiters.wakeups.is_empty()
+        and waiters.world.task(waiters.wakeups.first).turn <= waiters.world.task(slot).turn
+    }
+  } by {
+    look_at(waiters, u32(slot))
+  }
+}
+
+proof fn spawning(before: Waiters, after: Waiters, slot: Slot, generation: Int) {
+  spec (old_places, places) = (before.tasks.places, after.tasks.places)
+
+  require before.is_valid(),
+    identical(after, Waiters {
+      ..before,
+      tasks: after.tasks,
+      world: before.world.spawn(slot, generation),
+    })
+
+  require after.tasks.view(slot) == task_table.fresh(:running, generation),
+    after.tasks.agrees_except(before.tasks, slot)
+  require before.state(slot) == :vacant, slot <= before.tasks.size()
+  require places
+    == if slot < before.tasks.size() { old_places } else { old_places + [task_table.nowhere()] }
+
+  claim after.is_valid() and after.has_gates_of(before) and after.owes_as(before)
+
+  look_at(before, slot)
+  look_at(before, 0)
+  if slot == before.tasks.size() {
+    a_new_place_changes_nothing(old_places, before.candidates.items())
+  }
+
+  prove after.is_right(slot)
+  one_task_changes(before, after, slot)
+}
+
+proof fn a_new_place_changes_nothing(places: [Place], candidates: [Candidate]) {
+  spec more = places + [task_table.nowhere()]
+  claim every chain: Chain {
+    if chain.spans(places) { chain.spans(more) }
+  }
+
+  claim every counters: CounterSet {
+    if have_lines(places, counters.id, counters.gates) {
+      have_lines(more, counters.id, counters.gates)
+    }
+  }
+
+  claim every gate: GateId {
+    every level: Level {
+      if covers_line(places, candidates, gate, level) { covers_line(more, candidates, gate, level) }
+    }
+  }
+}
+
+proof fn a_new_set_is_valid(world: World, id: Id<CounterSet>, values: [Int]) {
+  spec after = world.create_set(id, values)
+
+  require has_valid_sets(world.sets, world.values),
+    id.index <= world.sets.size,
+    every value in values { value >= 0 }
+
+  claim has_valid_sets(after.sets, after.values)
+
+  prove every index in 0..after.values.size {
+    every value in after.values[index] { value >= 0 }
+  } by {
+    cases index == id.index
+  }
+}

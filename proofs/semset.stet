@@ -1,0 +1,109 @@
+// How the facility's three parts are kept in step.
+
+part of semset
+
+// Whether the sets, the sleepers and the undo logs all stand for the same model.
+spec fn are_in_step(waiting: Waiters, sets: IdTable<CounterSet>, logs: UndoLogs) -> Bool {
+  have_same_sets(waiting, sets, logs) and every slot: Slot {
+    every set: Id<CounterSet> {
+      every counter: Int {
+        sets.has_removed(set)
+          or logs.logged(slot, set, counter) == waiting.unrecorded(slot, set, counter)
+      }
+    }
+  }
+}
+
+// No log has anything for an id that has yet to be given out.
+spec fn have_same_sets(waiting: Waiters, sets: IdTable<CounterSet>, logs: UndoLogs) -> Bool {
+  waiting.is_valid()
+    and waiting.fits_all(sets)
+    and sets.index_count() == waiting.world.sets.size
+    and every slot: Slot {
+      every set: Id<CounterSet> {
+        every counter: Int {
+          sets.has(set) or sets.has_removed(set) or logs.logged(slot, set, counter) == 0
+        }
+      }
+    }
+}
+
+// Whether they're in step, but that one task's list has yet to be recorded.
+spec fn is_one_list_behind(
+  waiting: Waiters,
+  sets: IdTable<CounterSet>,
+  logs: UndoLogs,
+  own_slot: Slot,
+  own_set: Id<CounterSet>,
+  ops: [Op],
+) -> Bool {
+  have_same_sets(waiting, sets, logs)
+    and waiting.can_record(own_slot)
+    and sets.has(own_set)
+    and every slot: Slot {
+      every set: Id<CounterSet> {
+        every counter: Int {
+          sets.has_removed(set)
+            or logs.logged(slot, set, counter)
+              == waiting.unrecorded(slot, set, counter)
+                + if slot == own_slot and set == own_set { undone_change(ops, counter) } else { 0 }
+        }
+      }
+    }
+}
+
+proof fn catching_up(
+  before: Waiters,
+  after: Waiters,
+  sets: IdTable<CounterSet>,
+  old_logs: UndoLogs,
+  logs: UndoLogs,
+  slot: Slot,
+  set: Id<CounterSet>,
+  ops: [Op],
+) {
+  require is_one_list_behind(before, sets, old_logs, slot, set, ops),
+    after.has_new_record(before, slot)
+  require logs.agrees_except(old_logs, slot)
+  require every other: Id<CounterSet> {
+    every counter: Int {
+      if not sets.has_removed(other) {
+        logs.owed(after.tasks, slot, sets, other, counter)
+          == old_logs.owed(before.tasks, slot, sets, other, counter)
+            - if other == set { undone_change(ops, counter) } else { 0 }
+      }
+    }
+  }
+
+  claim are_in_step(after, sets, logs)
+
+  waiters.record_changes(before, after, slot)
+  waiters.records_agree(before, sets, slot)
+  waiters.records_agree(after, sets, slot)
+}
+
+// Whether a log's adjustments have been applied to the sets, apart from those that are `left`.
+spec fn are_adjusted(
+  waiting: Waiters,
+  sets: IdTable<CounterSet>,
+  before: IdTable<CounterSet>,
+  log: UndoLog,
+  left: SpecMap<(Id<CounterSet>, Int), i128>,
+) -> Bool {
+  sets.has_ids_of(before) and every set: Id<CounterSet> {
+    if sets.get(set) is some(counters) {
+      counters.id == set
+        and waiting.fits_gates(counters)
+        and waiting.covers_set(counters)
+        and before.get(set) is some(was)
+        and was.values.size == counters.values.size
+        and every counter, value in counters.values {
+          value == max(
+            was.values[counter]
+              + if left.has((set, counter)) { 0 } else { log.logged(set, counter) },
+            0,
+          )
+        }
+    }
+  }
+}
