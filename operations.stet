@@ -106,6 +106,8 @@ pub spec fn Op.is_like(self, other: Op) -> Bool {
     and (@has_undo == other.has_undo or @change == 0)
 }
 
+pub spec fn plain(op: Op) -> Op { Op { ..op, has_undo: op.has_undo and op.change != 0 } }
+
 pub spec fn are_alike(a: [Op], b: [Op]) -> Bool {
   a.size == b.size and every at in 0..a.size { a[at].is_like(b[at]) }
 }

@@ -4,16 +4,10 @@
 
 part of semset
 
-fn Facility.submit_one(
-  edit self,
-  task: TaskId,
-  set: SetId,
-  op: PackedOp,
-  request: ProofOnly<Request>,
-) -> Progress fails Refusal {
+fn Facility.submit_one(edit self, task: TaskId, set: SetId, op: PackedOp) -> Progress
+    fails Refusal {
+  spec request = Request.of(set.id, PackedList.single(op).ops())
   proved require op.is_valid()
-    and waiters.packs(PackedList.single(op), request)
-    and request.set == set.id
   claim fails == not (old self).allows(task, set, request.ops)
   claim if fails {
     identical(self, old self)
@@ -29,30 +23,24 @@ fn Facility.submit_one(
 
   if op.is_held_back(counters.values[op.counter()]) {
     if @waiters.tasks.at(slot).list.needs_undo() or not counters.can_join(list, op) {
-      return @sleep_slowly(slot, set, list, 0, request)
+      return @sleep_slowly(slot, set, list, 0)
     }
 
-    @waiters.join_line(slot, edit counters, list, 0, request)
+    @waiters.join_line(slot, edit counters, list, 0)
     return :asleep
   }
 
-  if not @waiters.accept_quickly(slot, counters, list, request) {
-    return @apply_slowly(slot, set, list, request)
-  }
+  if not @waiters.accept_quickly(slot, counters, list) { return @apply_slowly(slot, set, list) }
 
   is_calm = @waiters.apply_one(edit counters, op)
   finish(edit @waiters, edit @sets, edit @undo_logs, is_calm)
   :applied
 }
 
-fn Facility.submit_few(
-  edit self,
-  task: TaskId,
-  set: SetId,
-  list: PackedList,
-  request: ProofOnly<Request>,
-) -> Progress fails Refusal {
-  proved require waiters.packs(list, request) and request.set == set.id
+fn Facility.submit_few(edit self, task: TaskId, set: SetId, list: PackedList) -> Progress
+    fails Refusal {
+  spec request = Request.of(set.id, list.ops())
+  proved require list.is_whole()
   claim fails == not (old self).allows(task, set, request.ops)
   claim if fails {
     identical(self, old self)
@@ -63,23 +51,21 @@ fn Facility.submit_few(
   if not @is_running(task) { fail @why_not_running(task) }
   edit counters = @sets.get(set.id) else fail :no_such_set
   slot = task.key.slot
-  match check(counters, list, request) {
-    :missing => return @refuse_slowly(task, set, list, request)
+  match check(counters, list) {
+    :missing => return @refuse_slowly(task, set, list)
     :held_back(watched) => {
       if @waiters.tasks.at(slot).list.needs_undo()
           or not counters.can_join(list, list.at(watched)) {
-        return @sleep_slowly(slot, set, list, watched, request)
+        return @sleep_slowly(slot, set, list, watched)
       }
 
-      @waiters.join_line(slot, edit counters, list, watched, request)
+      @waiters.join_line(slot, edit counters, list, watched)
       return :asleep
     }
     :free => {}
   }
 
-  if not @waiters.accept_quickly(slot, counters, list, request) {
-    return @apply_slowly(slot, set, list, request)
-  }
+  if not @waiters.accept_quickly(slot, counters, list) { return @apply_slowly(slot, set, list) }
 
   is_calm = @waiters.apply_few(edit counters, list)
   finish(edit @waiters, edit @sets, edit @undo_logs, is_calm)
@@ -89,8 +75,9 @@ fn Facility.submit_few(
 // Whether a list names a missing counter, has an operation to wait on, or can proceed.
 type Verdict = missing | held_back(Size) | free
 
-inline fn check(counters: CounterSet, list: PackedList, request: ProofOnly<Request>) -> Verdict {
-  proved require waiters.packs(list, request)
+inline fn check(counters: CounterSet, list: PackedList) -> Verdict {
+  spec request = Request.of(counters.id, list.ops())
+  proved require list.is_whole()
   claim (result == :missing) == not are_within(request.ops, counters.values.size)
   claim (result == :free) == can_proceed(counters.values, request.ops)
   claim if result is :held_back(watched) {
@@ -115,14 +102,10 @@ inline fn check(counters: CounterSet, list: PackedList, request: ProofOnly<Reque
 }
 
 // Finds which counter is missing.
-fn Facility.refuse_slowly(
-  edit self,
-  task: TaskId,
-  set: SetId,
-  list: PackedList,
-  request: ProofOnly<Request>,
-) -> Progress fails Refusal {
-  proved require waiters.packs(list, request) and not @allows(task, set, request.ops)
+fn Facility.refuse_slowly(edit self, task: TaskId, set: SetId, list: PackedList) -> Progress
+    fails Refusal {
+  spec request = Request.of(set.id, list.ops())
+  proved require list.is_whole() and not @allows(task, set, request.ops)
   claim fails and identical(self, old self)
 
   (ops, size) = list.unpacked()
@@ -137,8 +120,8 @@ fn Facility.sleep_slowly(
   set: SetId,
   list: PackedList,
   watched: Size,
-  request: ProofOnly<Request>,
 ) -> Progress {
+  spec request = Request.of(set.id, list.ops())
   proved require @sets.get(set.id) is some(counters)
     and @waiters.can_put_to_sleep(slot, request, counters)
     and waiters.is_held_by(list, watched, request, counters.values)
@@ -146,13 +129,14 @@ fn Facility.sleep_slowly(
 
   if @sets.at(set.id).can_join(list, list.at(watched)) {
     @make_room(slot)
-    @waiters.join_line(slot, edit @sets.at(set.id), list, watched, request)
+    @waiters.join_line(slot, edit @sets.at(set.id), list, watched)
   } else if @waiters.can_mix(@sets.at(set.id).gate(list.at(watched).awaited()), list) {
     @make_room(slot)
-    @waiters.join_mixed_line(slot, edit @sets.at(set.id), list, watched, request)
+    @waiters.join_mixed_line(slot, edit @sets.at(set.id), list, watched)
   } else {
     (ops, size) = list.unpacked()
-    @waiters.join_queue(slot, edit @sets.at(set.id), ops[..size], request)
+    prove ops[..size] == list.ops()
+    @waiters.join_queue(slot, edit @sets.at(set.id), ops[..size])
   }
 
   :asleep
@@ -172,13 +156,8 @@ inline fn Facility.make_room(edit self, slot: Slot) {
 }
 
 // For a task that already holds something, and isn't just giving that back.
-fn Facility.apply_slowly(
-  edit self,
-  slot: Slot,
-  set: SetId,
-  list: PackedList,
-  request: ProofOnly<Request>,
-) -> Progress {
+fn Facility.apply_slowly(edit self, slot: Slot, set: SetId, list: PackedList) -> Progress {
+  spec request = Request.of(set.id, list.ops())
   proved require @sets.get(set.id) is some(counters)
     and @waiters.can_apply(slot, counters, list, request)
   claim result == :applied and @world() == (old self).world().apply(slot, request).cascade()
@@ -193,7 +172,7 @@ fn Facility.apply_slowly(
   }
 
   edit counters = @sets.at(set.id)
-  @waiters.accept(slot, counters, list, request)
+  @waiters.accept(slot, counters, list)
   is_calm = @waiters.apply_few(edit counters, list)
   finish(edit @waiters, edit @sets, edit @undo_logs, is_calm)
   :applied

@@ -7,12 +7,21 @@ part proofs/rules
 
 import ./counter_set { CounterSet }
 import ./id_table { Id }
-import ./operations { Op, net_change, undone_change }
+import ./operations { Op, are_alike, net_change, undone_change }
 
 pub type SetId = Id<CounterSet>
 
 // A list, and the set that it's for.
 pub spec data Request { set: SetId, ops: List<Op> }
+
+// Asking to undo a change of 0 means nothing, so it's left out.
+pub spec fn Request.of(set: SetId, ops: [Op]) -> Request {
+  opaque
+
+  claim result.set == set and are_alike(ops, result.ops)
+
+  Request { set, ops: ops.map(op => operations.plain(op)) }
+}
 
 // A task stays `applied` or `set_removed` until its wakeup is collected.
 pub type Status = running | asleep | applied | set_removed | dead

@@ -25,8 +25,6 @@ pub type Value = operations.Value
 pub type SetId { id: Id<CounterSet> }
 pub type TaskId { key: task_table.Key }
 
-spec fn SetId.request(self, ops: [Op]) -> Request { Request { set: @id, ops } }
-
 SetId is Equal
 TaskId is Equal
 
@@ -147,7 +145,7 @@ inline fn Facility.is_running(self, task: TaskId) -> Bool {
 // Applies the whole list if it can proceed now, and otherwise puts the task to sleep until it can.
 pub inline fn Facility.submit(edit self, task: TaskId, set: SetId, ops: [Op]) -> Progress
     fails Refusal {
-  spec request = set.request(ops)
+  spec request = Request.of(set.id, ops)
   claim fails == not (old self).allows(task, set, ops)
   claim if fails { identical(self, old self) }
   claim if succeeds { @has_submitted(old self, task, request, result) }
@@ -157,12 +155,12 @@ pub inline fn Facility.submit(edit self, task: TaskId, set: SetId, ops: [Op]) ->
 
   claim if succeeds and result == :asleep { @values(set) == (old self).values(set) }
 
-  // This part is inlined, so packing a list that the caller spells out costs next to nothing.
-  if ops.size == 1 and packed.fits(ops[0]) {
-    return @submit_one(task, set, PackedOp.of(ops[0]), proof_only(request))
-  }
+  proof submitting(set.id, ops, @world().values_of(set.id))
 
-  if PackedList.of(ops) is some(list) { return @submit_few(task, set, list, proof_only(request)) }
+  // This part is inlined, so packing a list that the caller spells out costs next to nothing.
+  if ops.size == 1 and packed.fits(ops[0]) { return @submit_one(task, set, PackedOp.of(ops[0])) }
+
+  if PackedList.of(ops) is some(list) { return @submit_few(task, set, list) }
   @submit_any(task, set, ops)
 }
 
@@ -182,12 +180,13 @@ fn Facility.submit_any(edit self, task: TaskId, set: SetId, ops: [Op]) -> Progre
   claim if fails {
     identical(self, old self)
   } else {
-    @has_submitted(old self, task, set.request(ops), result)
+    @has_submitted(old self, task, Request.of(set.id, ops), result)
   }
 
+  proof rules.request_acts_as_its_list(set.id, ops, @world().values_of(set.id))
   if @try_submit(task, set, ops) { return :applied }
   proof waiters.look_at(@waiters, task.key.slot)
-  @waiters.join_queue(task.key.slot, edit @sets.at(set.id), ops, proof_only(set.request(ops)))
+  @waiters.join_queue(task.key.slot, edit @sets.at(set.id), ops)
   :asleep
 }
 
@@ -201,7 +200,7 @@ pub fn Facility.try_submit(edit self, task: TaskId, set: SetId, ops: [Op]) -> Bo
   claim fails == not (old self).allows(task, set, ops)
   claim if fails { identical(self, old self) }
   claim if succeeds {
-    @world() == (old self).world().try_submit(task.key.slot, set.request(ops))
+    @world() == (old self).world().try_submit(task.key.slot, Request.of(set.id, ops))
   }
 
   claim if succeeds { result == can_proceed((old self).values(set), ops) }
@@ -213,6 +212,7 @@ pub fn Facility.try_submit(edit self, task: TaskId, set: SetId, ops: [Op]) -> Bo
     if not 0 <= op.counter < counters.values.size { fail :no_such_counter(op.counter) }
   }
 
+  proof rules.request_acts_as_its_list(set.id, ops, counters.values)
   if not @waiters.try_apply(task.key.slot, edit counters, ops) { return false }
   record(edit @waiters, @sets, edit @undo_logs, task.key.slot, set.id, ops)
   finish(edit @waiters, edit @sets, edit @undo_logs, is_calm: not @waiters.has_candidates())

@@ -172,8 +172,8 @@ pub inline fn Waiters.accept_quickly(
   slot: Slot,
   counters: CounterSet,
   list: PackedList,
-  request: ProofOnly<Request>,
 ) -> Bool {
+  spec request = Request.of(counters.id, list.ops())
   proved require @can_apply(slot, counters, list, request)
   claim if result {
     @has_accepted(old self, slot, counters, list, request) and @owes_as(old self)
@@ -185,18 +185,13 @@ pub inline fn Waiters.accept_quickly(
   proof unpack(list, request, counters.values)
   if not undo.record_in_task(edit @tasks, slot, counters, list) { return false }
   proof record_changes(old self, self, slot)
-  @accept(slot, counters, list, request)
+  @accept(slot, counters, list)
   true
 }
 
 // Tells the model that a running task's list is to be recorded and applied next. This has no code.
-pub inline fn Waiters.accept(
-  edit self,
-  _slot: Slot,
-  _counters: CounterSet,
-  _list: PackedList,
-  request: ProofOnly<Request>,
-) {
+pub inline fn Waiters.accept(edit self, _slot: Slot, _counters: CounterSet, _list: PackedList) {
+  spec request = Request.of(_counters.id, _list.ops())
   proved require @can_apply(_slot, _counters, _list, request)
   claim @has_accepted(old self, _slot, _counters, _list, request)
   claim @has_to_record(old self, _slot, request.set, request.ops)
@@ -214,15 +209,15 @@ pub inline fn Waiters.join_line(
   edit counters: CounterSet,
   list: PackedList,
   watched: Size,
-  request: ProofOnly<Request>,
 ) {
+  spec request = Request.of((old counters).id, list.ops())
   proved require @can_put_in_line(slot, request, counters, list, watched)
     and counters.can_join(list, list.at(watched))
   claim @has_put_to_sleep(old self, slot, request, counters)
 
   proof look_at_line(self, counters, list.at(watched).awaited())
   proof unpack(list, request, counters.values)
-  @enter_line(slot, edit counters, list, watched, list.at(watched).need(), request)
+  @enter_line(slot, edit counters, list, watched, list.at(watched).need())
 }
 
 // As `join_line`, for a line in which others need a different amount.
@@ -232,8 +227,8 @@ pub fn Waiters.join_mixed_line(
   edit counters: CounterSet,
   list: PackedList,
   watched: Size,
-  request: ProofOnly<Request>,
 ) {
+  spec request = Request.of((old counters).id, list.ops())
   proved require @can_put_in_line(slot, request, counters, list, watched)
   claim @has_put_to_sleep(old self, slot, request, counters)
 
@@ -241,7 +236,7 @@ pub fn Waiters.join_mixed_line(
   least_need = min(counters.gate(op.awaited()).least_need(), op.need())
   proof look_at_line(self, counters, op.awaited())
   proof unpack(list, request, counters.values)
-  @enter_line(slot, edit counters, list, watched, counter_set.mixed_need(least_need), request)
+  @enter_line(slot, edit counters, list, watched, counter_set.mixed_need(least_need))
 }
 
 // The gate's new need has to suit this task and all that are in its line.
@@ -252,8 +247,8 @@ inline fn Waiters.enter_line(
   list: PackedList,
   watched: Size,
   need: u16,
-  request: ProofOnly<Request>,
 ) {
+  spec request = Request.of((old counters).id, list.ops())
   proved require @can_put_in_line(slot, request, counters, list, watched)
   proved require counter_set.admits(need, -list.at(watched).change())
   proved require every place in @tasks.places {
@@ -290,14 +285,9 @@ pub fn Waiters.can_mix(self, gate: Gate, list: PackedList) -> Bool {
     and @tasks.is_shorter(gate.line, counter_set.max_mixed)
 }
 
-pub fn Waiters.join_queue(
-  edit self,
-  slot: Slot,
-  edit counters: CounterSet,
-  ops: [Op],
-  request: ProofOnly<Request>,
-) {
-  proved require @can_put_to_sleep(slot, request, counters) and are_alike(ops, request.ops)
+pub fn Waiters.join_queue(edit self, slot: Slot, edit counters: CounterSet, ops: [Op]) {
+  spec request = Request.of((old counters).id, ops)
+  proved require @can_put_to_sleep(slot, request, counters)
   claim @has_put_to_sleep(old self, slot, request, counters)
 
   proof look_at(self, slot)
@@ -748,7 +738,7 @@ pub inline fn Waiters.try_apply(
   edit counters: CounterSet,
   ops: [Op],
 ) -> Bool {
-  spec request = Request { set: (old counters).id, ops }
+  spec request = Request.of((old counters).id, ops)
   proved require @is_valid() and @fits(counters) and @is_calm() and @state(slot) == :running
   claim result == (old @world).can_proceed(request)
   claim if result {
@@ -764,6 +754,7 @@ pub inline fn Waiters.try_apply(
     identical(self, old self) and identical(counters, old counters)
   }
 
+  proof rules.request_acts_as_its_list(counters.id, ops, counters.values)
   if not counters.try_apply(ops) { return false }
   @world = proof_only(@world.apply(slot, request))
   proof running_task_applies(old self, self, slot, request)

@@ -39,3 +39,18 @@ pub proof fn cascade_leaves_the_rest(world: World, slot: Int) {
     cascade_leaves_the_rest(world.wake(next), slot)
   }
 }
+
+pub proof fn alike_lists_are_one_request(set: SetId, a: [Op], b: [Op]) {
+  require are_alike(a, b)
+  claim Request.of(set, a) == Request.of(set, b)
+}
+
+pub proof fn request_acts_as_its_list(set: SetId, ops: [Op], values: [Int]) {
+  spec plain = Request.of(set, ops).ops
+  claim after_list(values, plain) == after_list(values, ops)
+  claim every counter: Int { undone_change(plain, counter) == undone_change(ops, counter) }
+  claim operations.can_proceed(values, plain) == operations.can_proceed(values, ops)
+  claim operations.are_within(plain, values.size) == operations.are_within(ops, values.size)
+
+  operations.alike_lists_act_alike(ops, plain, values)
+}
