@@ -126,6 +126,7 @@ fn Facility.sleep_slowly(
     and @waiters.can_put_to_sleep(slot, request, counters)
     and waiters.is_held_by(list, watched, request, counters.values)
   claim result == :asleep and @world() == (old self).world().sleep(slot, request)
+  claim @sets.has_ids_of(old @sets)
 
   if @sets.at(set.id).can_join(list, list.at(watched)) {
     @make_room(slot)
@@ -161,6 +162,7 @@ fn Facility.apply_slowly(edit self, slot: Slot, set: SetId, list: PackedList) ->
   proved require @sets.get(set.id) is some(counters)
     and @waiters.can_apply(slot, counters, list, request)
   claim result == :applied and @world() == (old self).world().apply(slot, request).cascade()
+  claim @sets.has_ids_of(old @sets)
 
   proof waiters.look_at(@waiters, slot)
   proof waiters.unpack(list, request, @sets.at(set.id).values)

@@ -70,6 +70,10 @@ pub spec fn is_among(sets: [SetInfo], set: SetId) -> Bool {
 
 pub spec fn World.values_of(self, set: SetId) -> [Int] { @values.get(set.index) else [] }
 
+pub spec fn World.value(self, set: SetId, counter: Int) -> Int {
+  @values_of(set).get(counter) else 0
+}
+
 pub spec fn World.can_proceed(self, request: Request) -> Bool {
   @has_set(request.set) and operations.can_proceed(@values_of(request.set), request.ops)
 }

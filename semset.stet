@@ -6,7 +6,7 @@
 
 pub module
 
-part quick, proofs/semset
+part quick, laws, proofs/semset
 
 import ./counter_set { CounterSet }
 import ./id_table { Id, IdTable }
@@ -60,6 +60,15 @@ pub type Facility {
   undo_logs: UndoLogs = UndoLogs.new(),
 }
   claim are_in_step(@waiters, @sets, @undo_logs) and @waiters.is_calm()
+  // A dead task's id stays dead, and a removed set's stays removed.
+  claim every pub method {
+    (every task: TaskId {
+      if (old self).has_died(task) { @has_died(task) }
+    })
+      and every set: SetId {
+        if (old @sets).has_removed(set.id) { @sets.has_removed(set.id) }
+      }
+  }
 
 // What the facility stands for, in the plain terms of rules.stet.
 spec fn Facility.world(self) -> World { @waiters.world }
@@ -154,7 +163,13 @@ pub inline fn Facility.submit(edit self, task: TaskId, set: SetId, ops: [Op]) ->
   }
 
   claim if succeeds and result == :asleep { @values(set) == (old self).values(set) }
+  claim if succeeds and result == :applied {
+    @has_applied(old self, set, ops)
+      and @has_recorded(old self, task, set, ops)
+      and @only_wakes_others(old self, task)
+  }
 
+  proof applied_lists_add_up(self, task, set, ops)
   proof submitting(set.id, ops, @world().values_of(set.id))
 
   // This part is inlined, so packing a list that the caller spells out costs next to nothing.
@@ -173,6 +188,7 @@ spec fn Facility.has_submitted(
 ) -> Bool {
   @world() == before.world().submit(task.key.slot, request)
     and (progress == :applied) == before.world().can_proceed(request)
+    and @sets.has_ids_of(before.sets)
 }
 
 fn Facility.submit_any(edit self, task: TaskId, set: SetId, ops: [Op]) -> Progress fails Refusal {
@@ -203,9 +219,16 @@ pub fn Facility.try_submit(edit self, task: TaskId, set: SetId, ops: [Op]) -> Bo
     @world() == (old self).world().try_submit(task.key.slot, Request.of(set.id, ops))
   }
 
+  claim @sets.has_ids_of(old @sets)
   claim if succeeds { result == can_proceed((old self).values(set), ops) }
   claim if succeeds and not result { identical(self, old self) }
+  claim if succeeds and result {
+    @has_applied(old self, set, ops)
+      and @has_recorded(old self, task, set, ops)
+      and @only_wakes_others(old self, task)
+  }
 
+  proof applied_lists_add_up(self, task, set, ops)
   if not @is_running(task) { fail @why_not_running(task) }
   edit counters = @sets.get(set.id) else fail :no_such_set
   for op in ops {
@@ -281,13 +304,17 @@ pub fn Facility.kill(edit self, task: TaskId) fails Refusal {
     @world() == (old self).world().kill(task.key.slot)
   }
 
+  claim if succeeds {
+    @has_died(task) and @has_undone(old self, task) and @only_wakes_others(old self, task)
+  }
+
   if not @is_alive(task) { fail :no_such_task }
   slot = task.key.slot
+  proof deaths_add_up(self, task)
   proof waiters.look_at(@waiters, slot)
   @waiters.withdraw(slot, edit @sets)
   prove are_in_step(@waiters, @sets, @undo_logs)
   bury(edit @waiters, edit @sets, edit @undo_logs, task.key)
-  proof rules.cascade_leaves_the_rest(@waiters.world, slot)
   run_cascade(edit @waiters, edit @sets, edit @undo_logs)
 }
 

@@ -443,3 +443,11 @@ proof fn a_new_set_is_valid(world: World, id: Id<CounterSet>, values: [Int]) {
     cases index == id.index
   }
 }
+
+pub proof fn sleepers_have_sets(waiters: Waiters, slot: Slot) {
+  require waiters.is_valid()
+  claim waiters.world.task(slot).status != :asleep
+    or waiters.world.has_set(waiters.world.task(slot).request.set)
+
+  look_at(waiters, slot)
+}

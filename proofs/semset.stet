@@ -121,3 +121,47 @@ proof fn submitting(set: Id<CounterSet>, ops: [Op], values: [Int]) {
 
   rules.request_acts_as_its_list(set, ops, values)
 }
+
+// What follows when the model's `apply` is followed by its cascade.
+proof fn applied_lists_add_up(before: Facility, task: TaskId, set: SetId, ops: [Op]) {
+  spec (world, slot) = (before.world(), task.key.slot)
+  spec start = world.apply(slot, Request.of(set.id, ops))
+  claim if before.allows(task, set, ops) {
+    every after: Facility {
+      if after.world() == start.cascade() {
+        after.has_applied(before, set, ops)
+          and after.has_recorded(before, task, set, ops)
+          and after.only_wakes_others(before, task)
+          and every other: TaskId {
+            if before.has_died(other) { after.has_died(other) }
+          }
+      }
+    }
+  }
+
+  if before.allows(task, set, ops) {
+    waiters.look_at(before.waiters, slot)
+    rules.request_acts_as_its_list(set.id, ops, world.values_of(set.id))
+    rules.call_adds_up(world, start, slot)
+  }
+}
+
+proof fn deaths_add_up(before: Facility, task: TaskId) {
+  spec (world, slot) = (before.world(), task.key.slot)
+
+  require before.status(task) != :dead
+
+  claim every after: Facility {
+    if after.world() == world.kill(slot) {
+      after.has_undone(before, task)
+        and after.only_wakes_others(before, task)
+        and after.has_died(task)
+        and every other: TaskId {
+          if before.has_died(other) { after.has_died(other) }
+        }
+    }
+  }
+
+  waiters.look_at(before.waiters, slot)
+  rules.call_adds_up(world, world.resume(slot).die(slot), slot)
+}
