@@ -213,3 +213,84 @@ test "a crowd behaves as in the model through a long run" {
   // A run in which little woke would show little.
   expect trial.lists_woken >= 200 and trial.longest_cascade >= 4
 }
+
+fn subtraction(counter: Int, amount: Int) -> Step {
+  Step { counter, action: :subtract(amount), has_undo: true }
+}
+
+fn addition(counter: Int, amount: Int) -> Step {
+  Step { counter, action: :add(amount), has_undo: false }
+}
+
+// Has a new task submit a list, since the others may all be asleep.
+fn Trial.release(edit self, take steps: List<Step>) {
+  @spawn()
+  @submit(Request { task: @task_ids.size - 1, set: 0, steps })
+}
+
+// Every list needs counter 0, which is empty, so they all try to wait there. Most have a second
+// operation, and a few are too long to be packed.
+fn Trial.flood(edit self, max_need: Int) {
+  for task in copy @living {
+    var steps: List<Step> = [subtraction(0, 1 + @rng.below(max_need))]
+    match @rng.below(40) {
+      0 => {}
+      1 => steps.append(List.filled(4, addition(2, 1)))
+      else => steps.push(subtraction(1 + @rng.below(2), 1))
+    }
+
+    expect @facility.submit(@task_ids[task], @set_ids[0], steps.map(to_op)) == :asleep
+    @model.waiting.push(Request { task, set: 0, steps })
+  }
+}
+
+// Opens the counters a little at a time and out of step, so that tasks move from lines to queues
+// while others leave, and then join again behind them.
+fn Trial.drain(edit self, calls: Int) {
+  for _ in 0..calls {
+    task = @living[@rng.below(@living.size)]
+    match @rng.below(8) {
+      0 => @replace_task(task)
+      1 | 2 => {
+        @cancel_wait(task)
+        @submit(Request { task, set: 0, steps: [subtraction(0, 1), subtraction(1, 1)] })
+      }
+      else => @release([addition(@rng.below(3), 1 + @rng.below(6))])
+    }
+
+    @collect_wakeups()
+    @expect_same_state()
+  }
+}
+
+// A line takes 1,024 tasks that might have to move, or 64 that need different amounts. The rest go
+// to the queues, and all of them have to keep one order.
+test "more tasks than a line holds behave as in the model" (
+  seed: u64,
+  is_mixed: Bool,
+  is_removed: Bool,
+) {
+  shape = Shape {
+    tasks: if is_mixed { 300 } else { 1400 },
+    sets: 1,
+    counters: 3,
+    max_amount: 0,
+    max_steps: 2,
+  }
+
+  var trial = run_trial(shape, seed, 0)
+  trial.release([addition(1, 1), addition(2, 1)])
+  trial.flood(max_need: if is_mixed { 4 } else { 1 })
+  trial.drain(calls: 40)
+
+  expect trial.model.waiting.size > if is_mixed { 64 } else { 1024 }
+  if is_removed {
+    trial.replace_set(0)
+  } else {
+    trial.release([0, 1, 2].map(counter => addition(counter, 10_000)))
+  }
+
+  trial.collect_wakeups()
+  expect trial.model.waiting.is_empty()
+  trial.expect_same_state()
+}

@@ -60,7 +60,7 @@ fn Model.run_cascade(edit self) {
 
 pub fn Model.try_submit(edit self, request: Request) -> Bool {
   is_applied = @apply(request)
-  @run_cascade()
+  if is_applied { @run_cascade() }
   is_applied
 }
 
