@@ -289,7 +289,8 @@ pub fn Facility.adjustment(self, task: TaskId, set: SetId, counter: Int) -> i128
   }
 
   if not @is_alive(task) { fail :no_such_task }
-  if not 0 <= counter < @values(set).size { fail :no_such_counter(counter) }
+  counter_count = @values(set).size
+  if not 0 <= counter < counter_count { fail :no_such_counter(counter) }
   @undo_logs.adjustment(@waiters.tasks.at(task.key.slot), task.key.slot, set.id, counter, @sets)
 }
 

@@ -75,3 +75,51 @@ test "a line takes only so many tasks that might have to move, and has room agai
   expect facility.submit(facility.spawn(), set, [Op.add(0)]) == :applied
   expect facility.sets.at(set.id).gate(gauge).movable == 0
 }
+
+// The claims say when these are refused, and this says why.
+test "reading and canceling are refused with the first reason that applies" {
+  var facility = Facility.new()
+  set = facility.create_set([0])
+  task = facility.spawn()
+  bad = each(-1, 1)
+  expect facility.adjustment(task, set, bad) fails :no_such_counter(bad)
+
+  facility.remove_set(set)
+  expect facility.values(set) fails :no_such_set
+  expect facility.adjustment(task, set, bad) fails :no_such_set
+
+  facility.kill(task)
+  expect facility.adjustment(task, set, bad) fails :no_such_task
+  expect facility.cancel_wait(task) fails :no_such_task
+  expect not facility.is_alive(task) and not facility.is_asleep(task)
+}
+
+type Call = take_one(Bool) | take_both | give(Bool) | cancel(u8) | kill(u8)
+
+// No proof covers this count, since it only decides who waits in a line. If it drifted up, the line
+// would fill for good, and if it drifted down, a later call would panic.
+test "a gate's count of movable tasks stays right, however they leave" (calls: List<Call>) {
+  var facility = Facility.new(), tasks = List<TaskId>()
+  set = facility.create_set([0, 0])
+  for call in calls {
+    task = facility.spawn()
+    tasks.push(task)
+    match call {
+      :take_one(counter) => _ = facility.submit(task, set, [Op.subtract(Int(counter))])
+      :take_both => _ = facility.submit(task, set, [Op.subtract(0), Op.subtract(1)])
+      :give(counter) => _ = facility.submit(task, set, [Op.add(Int(counter))])
+      :cancel(n) => _ = facility.cancel_wait(tasks[n % tasks.size])
+      :kill(n) => facility.kill(tasks.remove(n % tasks.size))
+    }
+
+    for gate in facility.sets.at(set.id).gates {
+      var movable = 0, slot = gate.line.first
+      while slot != task_table.nobody {
+        movable += Int(not facility.waiters.tasks.at(slot).list.is_single())
+        slot = facility.waiters.tasks.after(slot)
+      }
+
+      expect gate.movable == movable
+    }
+  }
+}
