@@ -1,0 +1,374 @@
+// Notices whom a change may have let through, and serves them oldest first.
+
+part of waiters
+
+// Has to be called whenever a counter changes, with the gauge that has risen.
+inline fn Waiters.notice_change(edit self, edit counters: CounterSet, gauge: Gauge) {
+  proved require @is_valid() and @fits_gates(counters)
+  claim @has_noticed(old self, counters, old counters) and @covers_at(counters, gauge)
+
+  if counters.gate(gauge).has_waiters() {
+    @notice_waiters(edit counters, gauge)
+  } else {
+    proof empty_gates_are_covered(
+      self,
+      counters,
+      gauge,
+      Level.of(counters.values, counters.gate_id(gauge)),
+    )
+  }
+}
+
+fn Waiters.notice_waiters(edit self, edit counters: CounterSet, gauge: Gauge) {
+  proved require @is_valid() and @fits_gates(counters)
+  claim @has_noticed(old self, counters, old counters) and @covers_at(counters, gauge)
+
+  proof look_at(self, 0)
+  @sleepers.notice_change(counters, gauge)
+  proof sleepers_change(old self, self)
+  if @first_met(edit counters, gauge) is some(slot) { @add_candidate(slot, counters.id, gauge) }
+}
+
+fn Waiters.notice_list(edit self, edit counters: CounterSet, list: PackedList) {
+  proved require @is_valid() and @fits_gates(counters) and list.is_whole()
+  claim @has_noticed(old self, counters, old counters)
+  claim every gate: GateId {
+    if gate.set == counters.id and list.moves(gate.gauge) {
+      @covers(gate, Level.of(counters.values, gate))
+    }
+  }
+
+  list.each((_, op) => @notice_change(edit counters, op.moved()))
+}
+
+// Returns the oldest task in a line that this counter doesn't hold back.
+inline fn Waiters.first_met(self, edit counters: CounterSet, gauge: Gauge) -> Slot? {
+  proved require @is_valid() and @fits_gates(counters)
+  claim @fits_gates(counters) and has_one_new_line(counters, old counters, gauge.number)
+  claim is_first_met(
+    @tasks.places,
+    counters.gate_id(gauge),
+    Level.of(counters.values, counters.gate_id(gauge)),
+    result,
+  )
+
+  spec id = counters.gate_id(gauge)
+  proof look_at_line(self, counters, gauge)
+  if not counters.is_line_open(gauge) { return none }
+  value = counters.values[gauge.counter()]
+  if not counters.gate(gauge).is_mixed() { return counters.gate(gauge).line.first }
+
+  var least_need = u16.max_value(), slot = counters.gate(gauge).line.first
+  while slot != task_table.nobody {
+    invariant slot == task_table.nobody or task_table.is_in(@tasks.places, slot, :line(id))
+    invariant least_need < 1 << 15 or slot == counters.gates[gauge.number].line.first
+    invariant least_need > value or slot == counters.gates[gauge.number].line.first
+    invariant if slot == counters.gates[gauge.number].line.first { least_need == u16.max_value() }
+    invariant every place in @tasks.places {
+      if place.chain == :line(id)
+          and (slot == task_table.nobody or place.rank < @place(slot).rank) {
+        place.need >= least_need
+      }
+    }
+
+    proof look_at(self, slot)
+    least_need = min(least_need, @tasks.at(slot).watched().need())
+    if least_need <= value { return slot }
+    slot = @tasks.after(slot)
+  }
+
+  // The task that needed least has left, and this saves searching again.
+  counters.gate(gauge).need = counter_set.mixed_need(least_need)
+  prove is_line(
+    @tasks.places,
+    id,
+    counters.gates[gauge.number].line,
+    counters.gates[gauge.number].need,
+  )
+  none
+}
+
+fn Waiters.add_candidate(edit self, slot: Slot, set: Id<CounterSet>, gauge: Gauge) {
+  spec gate = GateId { set, gauge: gauge.number }
+  proved require @is_valid() and @place(slot).chain == :line(gate)
+  claim @only_adds_candidates(old self) and identical(@sleepers, old @sleepers)
+  claim every level: Level {
+    if is_first_met(@tasks.places, gate, level, slot) { @covers_line(gate, level) }
+  }
+
+  proof look_at(self, slot)
+  spec candidate = Candidate.of(slot, @tasks.view(slot).ticket, gate)
+  prove candidate.gate() == gate and candidate.ticket == @place(slot).rank
+  if @tasks.at(slot).is_candidate() { return }
+  @tasks.set_candidate(slot, true)
+  @candidates.push(Candidate { ticket: @tasks.at(slot).ticket, slot, set, gauge }, is_older)
+  prove @candidates.items().has(candidate)
+  prove every other in (old @candidates).items() { @candidates.items().has(other) }
+  proof one_task_changes(old self, self, slot)
+}
+
+pub fn Waiters.has_candidates(self) -> Bool {
+  not @candidates.is_empty() or @sleepers.has_candidates()
+}
+
+fn Waiters.oldest_line(self) -> Int { @candidates.peek()?.ticket else Int.max_value() }
+
+// Serves the lines until a queued sleeper is the oldest that can proceed, and returns that one. The
+// caller has to apply its list as `Sleepers.next_ready` says, and call again until there's none.
+pub fn Waiters.next_ready(edit self, edit sets: IdTable<CounterSet>) -> Ready? {
+  proved require @is_valid() and @fits_all(sets) and @has_noticed_all(none, none)
+  claim @has_served_in(old self, sets, old sets)
+  claim if result is some(ready) { @offers(ready) } else { @is_calm() }
+
+  loop {
+    invariant @has_served_in(old self, sets, old sets) and @has_noticed_all(none, none)
+
+    if @next_in_queues(edit sets) is some(ready) { return ready }
+    candidate = try @take_candidate()
+    @serve_line(edit sets.at(candidate.set), candidate.gauge)
+  }
+}
+
+// Returns a queued sleeper that can proceed, if it's older than the lines' candidates.
+inline fn Waiters.next_in_queues(edit self, edit sets: IdTable<CounterSet>) -> Ready? {
+  proved require @is_valid() and @fits_all(sets) and @has_noticed_all(none, none)
+  claim @has_served_in(old self, sets, old sets)
+  claim if result is some(ready) {
+    @offers(ready)
+  } else {
+    @has_noticed_all(none, none) and (not @candidates.is_empty() or not @has_candidates())
+  }
+
+  proof look_at(self, 0)
+  proof queues_know_the_sets(self, sets, none)
+  found = @sleepers.next_ready(edit sets, before: @oldest_line())
+  proof {
+    sleepers_change(old self, self)
+    queues_move(old self, self, old sets, sets)
+    if found is some(ready) {
+      queues_know_the_sets(self, sets, @sleepers.gate_of(ready.sleeper))
+      first_in_queues_is_next(self, sets, ready)
+    } else {
+      queues_know_the_sets(self, sets, none)
+    }
+  }
+
+  found
+}
+
+inline fn Waiters.take_candidate(edit self) -> Candidate? {
+  proved require @is_valid() and @has_noticed_all(none, none)
+  claim @is_valid() and @owes_as(old self) and @world == old @world
+  claim @tasks.places == old @tasks.places and identical(@sleepers, old @sleepers)
+  claim if result is some(taken) {
+    @has_noticed_all(taken.gate(), none)
+  } else {
+    (old @candidates).is_empty() and @candidates.is_empty() and @has_noticed_all(none, none)
+  }
+
+  proof look_at(self, 0)
+  taken = try @candidates.pop(is_older)
+  @tasks.set_candidate(taken.slot, false)
+  proof {
+    look_at(old self, taken.slot)
+    prove every candidate in (old @candidates).items() {
+      candidate == taken or @candidates.items().has(candidate)
+    }
+
+    other_lines_stay_covered(@tasks.places, (old @candidates).items(), @candidates.items(), taken)
+    one_task_changes(old self, self, taken.slot)
+  }
+
+  taken
+}
+
+// Wakes the sleeper that `next_ready` has returned, and applies its list. The caller has to record
+// that list's adjustments.
+pub inline fn Waiters.serve_queued(edit self, edit counters: CounterSet, ready: Ready) {
+  spec ops = (old self).sleepers.view(ready.sleeper).ops
+  proved require @is_valid() and @fits(counters) and @offers(ready) and counters.id == ready.set
+  claim @is_valid()
+    and @fits(counters)
+    and counters.id == ready.set
+    and @has_noticed_all(none, none)
+  claim @world.cascade() == (old @world).cascade() and @leaves_other_sets(old self, ready.set)
+  claim @has_to_record(old self, ready.task, ready.set, ops)
+    and @sleepers.view(ready.sleeper).ops == ops
+  claim @can_record(ready.task)
+
+  @wake_queued(edit counters, ready)
+  spec (woken, changed) = (self, counters)
+  for at in 0..@sleepers.ops_of(ready.sleeper).size {
+    invariant @has_noticed(woken, counters, changed) and @has_noticed_all_but(ready.set, ops[at..])
+
+    op = @sleepers.ops_of(ready.sleeper)[at]
+    proof first_raises(ops, at)
+    @notice_change(edit counters, Gauge.moved(op.counter, op.change))
+  }
+}
+
+inline fn Waiters.wake_queued(edit self, edit counters: CounterSet, ready: Ready) {
+  spec ops = (old self).sleepers.view(ready.sleeper).ops
+  proved require @is_valid() and @fits(counters) and @offers(ready) and counters.id == ready.set
+  claim @is_valid()
+    and @fits(counters)
+    and counters.id == ready.set
+    and @has_noticed_all_but(ready.set, ops)
+  claim @world.cascade() == (old @world).cascade() and @leaves_other_sets(old self, ready.set)
+  claim @has_to_record(old self, ready.task, ready.set, ops)
+    and @sleepers.view(ready.sleeper).ops == ops
+  claim @can_record(ready.task)
+
+  proof {
+    look_at(self, ready.task)
+    look_in_queue(self, ready.task)
+    lines_are_old(self)
+  }
+
+  is_applied = counters.try_apply(@sleepers.ops_of(ready.sleeper))
+
+  // So the panic is never reached.
+  prove is_applied
+  if not is_applied { panic("a list whose conditions are met can proceed") }
+
+  spec changed = counters
+  @sleepers.remove(edit counters, ready.sleeper)
+  @wake(ready.task, :applied, proof_only(Turn { number: @world.last_turn + 1 }))
+  @world = proof_only(@world.wake(ready.task))
+  proof waking_from_a_queue(old self, self, old counters, changed, counters, ready)
+}
+
+// Lets tasks through from a line, until it closes or something older may be able to proceed.
+fn Waiters.serve_line(edit self, edit counters: CounterSet, gauge: Gauge) {
+  spec gate = (old counters).gate_id(gauge)
+  proved require @is_valid() and @fits(counters) and @has_noticed_all(gate, none)
+  claim @has_served(old self, counters, old counters) and @has_noticed_all(none, none)
+
+  while @first_met(edit counters, gauge) is some(slot) {
+    invariant @has_served(old self, counters, old counters) and @has_noticed_all(gate, none)
+
+    if @has_candidates()
+        and min(@oldest_line(), @sleepers.oldest_candidate()) < @tasks.at(slot).ticket {
+      @add_candidate(slot, counters.id, gauge)
+      return
+    }
+
+    proof look_in_line(self, gate, slot)
+    list = copy @tasks.at(slot).list
+    if counters.can_proceed(list) {
+      proof first_in_line_is_next(self, gate, slot)
+      _ = @serve(slot, edit counters, gauge, list, is_first: false)
+    } else {
+      @move_to_queue(slot, edit counters, gauge)
+    }
+  }
+}
+
+// Wakes the task that's next to go, from a line, and applies its list. Returns false if that has
+// moved no counter the way that someone is waiting for.
+inline fn Waiters.serve(
+  edit self,
+  slot: Slot,
+  edit counters: CounterSet,
+  gauge: Gauge,
+  list: PackedList,
+  is_first: Bool,
+) -> Bool {
+  proved require @is_valid()
+    and @fits(counters)
+    and @can_let_through(slot, counters, gauge, list, is_first)
+  claim @has_served(old self, counters, old counters) and @misses_no_more_than(old self)
+  claim result or (identical(@sleepers, old @sleepers) and identical(@candidates, old @candidates))
+
+  proof look_in_line(self, counters.gate_id(gauge), slot)
+  @let_through(slot, edit counters, gauge, list, is_first)
+  proof unraised_gates_stay_covered(self, counters.values, list.ops())
+  proof packed_lists_raise(list)
+  if counters.apply(list) is :nowhere {
+    proof quiet_gates_are_covered(self, counters)
+    return false
+  }
+
+  @notice_list(edit counters, list)
+  true
+}
+
+// Moves the task that's next to go from its line to the wakeups. Its list has yet to be applied.
+inline fn Waiters.let_through(
+  edit self,
+  slot: Slot,
+  edit counters: CounterSet,
+  gauge: Gauge,
+  list: PackedList,
+  is_first: Bool,
+) {
+  proved require @is_valid()
+    and @fits_gates(counters)
+    and @can_let_through(slot, counters, gauge, list, is_first)
+  claim @has_let_through(old self, slot, counters, old counters)
+
+  proof {
+    look_at(self, slot)
+    look_at_line(self, counters, gauge)
+    lines_are_old(self)
+  }
+
+  edit gate = counters.gate(gauge)
+  if is_first { @leave_front(edit gate, list) } else { @leave_line(edit gate, slot) }
+  spec left = @tasks.places
+  proof other_chains_stay(old @tasks.places, left, slot, @wakeups)
+  @wake(slot, :applied, proof_only(Turn { number: @world.last_turn + 1 }))
+  @world = proof_only(@world.wake(slot))
+  proof other_chains_stay(left, @tasks.places, slot, gate.line)
+  proof letting_through(old self, self, old counters, counters, slot, gauge)
+}
+
+// For a task that its line lets through, but that another counter holds back. It keeps its age.
+fn Waiters.move_to_queue(edit self, slot: Slot, edit counters: CounterSet, gauge: Gauge) {
+  proved require @is_valid()
+    and @fits(counters)
+    and task_table.is_in(@tasks.places, slot, :line(counters.gate_id(gauge)))
+  claim @has_served(old self, counters, old counters) and @misses_no_more_than(old self)
+
+  proof {
+    look_at(self, slot)
+    look_in_line(self, counters.gate_id(gauge), slot)
+    look_at_line(self, counters, gauge)
+    sleepers_have_other_tickets(self, slot)
+  }
+
+  @leave_line(edit counters.gate(gauge), slot)
+  proof leaving_a_line(old self, self, old counters, counters, slot, gauge)
+  spec (left, shortened) = (self, counters)
+  (ops, size) = @tasks.at(slot).list.unpacked()
+  sleeper =
+    @sleepers.add(slot, edit counters, ops[..size], @tasks.at(slot).ticket, from_line: gauge)
+  @tasks.set_list(slot, PackedList.new())
+  @tasks.set_queued(slot, sleeper)
+  proof {
+    queues_change(left, shortened, counters)
+    prove @is_right(slot)
+    one_task_changes(old self, self, slot)
+  }
+}
+
+fn Waiters.leave_line(edit self, edit gate: Gate, slot: Slot) {
+  proved require gate.line.spans(@tasks.places)
+    and task_table.is_in(@tasks.places, slot, gate.line.name)
+  claim @has_unlinked(old self, slot, gate, old gate)
+
+  if not @tasks.at(slot).list.is_single() { gate.movable -= 1 }
+  @tasks.unlink(edit gate.line, slot)
+}
+
+// Removes the task at a line's head, which has this list.
+inline fn Waiters.leave_front(edit self, edit gate: Gate, list: PackedList) {
+  proved require gate.line.spans(@tasks.places) and not gate.line.is_empty()
+  claim @has_unlinked(old self, (old gate).line.first, gate, old gate)
+
+  if not list.is_single() { gate.movable -= 1 }
+  @tasks.unlink_first(edit gate.line)
+
+  // The next has probably been asleep long enough to have left the cache.
+  @tasks.prefetch(gate.line.first)
+}

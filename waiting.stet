@@ -1,0 +1,291 @@
+// Puts tasks in lines and queues, and takes them out without applying their lists.
+
+part of waiters
+
+// Puts a task in line at the counter of its operation number `watched`. The list takes over the
+// task's record, so what was there has to have been moved to its undo log.
+pub inline fn Waiters.join_line(
+  edit self,
+  slot: Slot,
+  edit counters: CounterSet,
+  list: PackedList,
+  watched: Size,
+) {
+  spec request = Request.of((old counters).id, list.ops())
+  proved require @can_put_in_line(slot, request, counters, list, watched)
+    and counters.can_join(list, list.at(watched))
+  claim @has_put_to_sleep(old self, slot, request, counters)
+
+  proof look_at_line(self, counters, list.at(watched).awaited())
+  proof unpack(list, request, counters.values)
+  @enter_line(slot, edit counters, list, watched, list.at(watched).need())
+}
+
+// As `join_line`, for a line in which others need a different amount.
+pub fn Waiters.join_mixed_line(
+  edit self,
+  slot: Slot,
+  edit counters: CounterSet,
+  list: PackedList,
+  watched: Size,
+) {
+  spec request = Request.of((old counters).id, list.ops())
+  proved require @can_put_in_line(slot, request, counters, list, watched)
+  claim @has_put_to_sleep(old self, slot, request, counters)
+
+  op = list.at(watched)
+  least_need = min(counters.gate(op.awaited()).least_need(), op.need())
+  proof look_at_line(self, counters, op.awaited())
+  proof unpack(list, request, counters.values)
+  @enter_line(slot, edit counters, list, watched, counter_set.mixed_need(least_need))
+}
+
+// The gate's new need has to suit this task and all that are in its line.
+inline fn Waiters.enter_line(
+  edit self,
+  slot: Slot,
+  edit counters: CounterSet,
+  list: PackedList,
+  watched: Size,
+  need: u16,
+) {
+  spec request = Request.of((old counters).id, list.ops())
+  proved require @can_put_in_line(slot, request, counters, list, watched)
+  proved require counter_set.admits(need, -list.at(watched).change())
+  proved require every place in @tasks.places {
+    place.chain != :line(counters.gate_id(list.at(watched).awaited()))
+      or counter_set.admits(need, place.need)
+  }
+
+  claim @has_put_to_sleep(old self, slot, request, counters)
+
+  op = list.at(watched)
+  proof {
+    look_at(self, slot)
+    look_at_line(self, counters, op.awaited())
+    lines_are_old(self)
+  }
+
+  ticket = @draw_ticket()
+  @tasks.set_in_line(slot, watched)
+  @tasks.set_record(slot, counters.id.index, ticket, list)
+
+  spec place = line_place(counters.id, op, ticket)
+  edit gate = counters.gate(op.awaited())
+  gate.need = need
+  if not list.is_single() { gate.movable += 1 }
+  @tasks.append(edit gate.line, slot, proof_only(place))
+  @world = proof_only(@world.sleep(slot, request))
+  proof joining_a_line(old self, self, old counters, counters, slot, request, list, watched)
+}
+
+// Where others have had to go to the queues, the line is probably full, and isn't worth counting.
+pub fn Waiters.can_mix(self, gate: Gate, list: PackedList) -> Bool {
+  gate.queues.is_empty()
+    and gate.has_room_for(list)
+    and @tasks.is_shorter(gate.line, counter_set.max_mixed)
+}
+
+pub fn Waiters.join_queue(edit self, slot: Slot, edit counters: CounterSet, ops: [Op]) {
+  spec request = Request.of((old counters).id, ops)
+  proved require @can_put_to_sleep(slot, request, counters)
+  claim @has_put_to_sleep(old self, slot, request, counters)
+
+  proof look_at(self, slot)
+  proof sleepers_have_old_tickets(self)
+  ticket = @draw_ticket()
+  sleeper = @sleepers.add(slot, edit counters, ops, ticket, from_line: none)
+  @tasks.set_queued(slot, sleeper)
+  @world = proof_only(@world.sleep(slot, request))
+  proof one_task_changes(old self, self, slot)
+  proof queues_change(old self, old counters, counters)
+}
+
+// Drops a task's list if it's asleep, and its wakeup if it has one, and leaves it running.
+pub fn Waiters.withdraw(edit self, slot: Slot, edit sets: IdTable<CounterSet>) {
+  proved require @is_valid() and @is_calm() and @fits_all(sets) and @state(slot) != :vacant
+  claim @has_resumed(old self, slot) and @fits_all(sets) and sets.has_ids_of(old sets)
+
+  task = copy @tasks.at(slot)
+  proof look_at(self, slot)
+  if task.is_in(:in_line) {
+    set = sets.id_at(task.set) else panic("removing a set empties its lines")
+    prove set == @world.task(slot).request.set
+    @stop_waiting(slot, edit sets.at(set))
+  } else if task.is_in(:queued) {
+    @stop_waiting(slot, edit sets.at(@sleepers.set_of(task.sleeper())))
+  } else if not task.is_in(:running) {
+    @tasks.unlink(edit @wakeups, slot)
+    @tasks.set_state(slot, :running)
+    @world = proof_only(@world.resume(slot))
+    proof dropping_a_wakeup(old self, self, slot)
+  }
+}
+
+// Drops a sleeping task's list, and leaves it running.
+inline fn Waiters.stop_waiting(edit self, slot: Slot, edit counters: CounterSet) {
+  proved require @is_valid()
+    and @is_calm()
+    and @fits(counters)
+    and @world.task(slot).is_asleep_on(counters.id)
+  claim @has_resumed(old self, slot) and @leaves_other_sets(old self, counters.id)
+  claim @fits(counters) and counters.id == old counters.id
+  claim every other: Slot {
+    if @world.task(other).status == :asleep { @gate_of(other) == (old self).gate_of(other) }
+  }
+
+  proof look_at(self, slot)
+  if @tasks.at(slot).is_in(:in_line) {
+    gauge = @tasks.at(slot).watched().awaited()
+    proof look_at_line(self, counters, gauge)
+    @leave_line(edit counters.gate(gauge), slot)
+    @tasks.set_list(slot, PackedList.new())
+    @tasks.set_state(slot, :running)
+    @world = proof_only(@world.resume(slot))
+    proof leaving_a_line(old self, self, old counters, counters, slot, gauge)
+    proof one_task_changes(old self, self, slot)
+  } else {
+    spec sleeper = @tasks.view(slot).sleeper
+    proof sleepers.gate_is_its_sets(@sleepers, sleeper, counters.values.size)
+    proof sleepers_have_old_tickets(self)
+    @sleepers.remove(edit counters, @tasks.at(slot).sleeper())
+    @tasks.set_state(slot, :running)
+    @world = proof_only(@world.resume(slot))
+    proof one_task_changes(old self, self, slot)
+    proof queues_change(old self, old counters, counters)
+  }
+
+  prove every other: Slot {
+    if @world.task(other).status == :asleep { @gate_of(other) == (old self).gate_of(other) }
+  } by {
+    look_at(self, other)
+  }
+}
+
+// Wakes all of a removed set's sleepers, oldest first.
+pub fn Waiters.wake_all(edit self, take counters: CounterSet) {
+  spec set = (old counters).id
+  spec world = old @world
+  proved require @is_valid() and @is_calm() and @fits(counters)
+  claim @has_changed_set(old self, set) and @world == world.remove_set(set)
+
+  proof look_at(self, 0)
+  proof ages_are_readings(self)
+  var removed = @take_sleepers(counters)
+  spec unsorted = removed
+  removed.sort_by_int(((ticket, _)) => ticket)
+  prove world.has_distinct_ages()
+  prove lists_sleepers(removed, world, set)
+  prove is_in_order(removed, world, set)
+  spec var age = 0
+  for at, (ticket, slot) in removed {
+    invariant @is_valid() and @is_calm() and @carries_on(old self, set)
+    invariant has_evicted(@world, world, set, age)
+      and age == if at == 0 { 0 } else { removed[at - 1].0 }
+
+    proof next_to_evict(removed, world, set, at)
+    @evict(slot, proof_only(Turn { number: world.last_turn + ticket }))
+    spec age = ticket
+  }
+
+  spec emptied = self
+  prove every slot: Slot {
+    if world.task(slot).is_asleep_on(set) { world.task(slot).age <= age }
+  }
+
+  @world = proof_only(world.remove_set(set))
+  proof all_are_evicted(emptied.world, world, set, age)
+  proof dropping_a_set(emptied, self, set)
+}
+
+// Ends the waits of all of a set's sleepers, and returns their tickets and slots.
+inline fn Waiters.take_sleepers(edit self, take counters: CounterSet) -> List<(Int, Slot)> {
+  spec set = (old counters).id
+  proved require @is_valid() and @is_calm() and @fits(counters)
+  claim @is_valid() and @is_calm() and @carries_on(old self, set)
+  claim has_taken_out(@world, old @world, set, result)
+  claim every slot: Slot { not @world.task(slot).is_asleep_on(set) }
+
+  var taken = List<(Int, Slot)>(), emptied = counters
+  proof sleepers_are_at_gates(self, emptied)
+  gate_count = 2 * emptied.values.size
+  for number in 0..gate_count {
+    invariant @is_valid()
+      and @is_calm()
+      and @carries_on(old self, set)
+      and @fits(emptied)
+      and emptied.id == set
+    invariant has_taken_out(@world, old @world, set, taken)
+      and @sleep_between(set, number, gate_count)
+
+    while @any_waiter(emptied, Gauge { number }) is some((ticket, slot)) {
+      invariant @is_valid()
+        and @is_calm()
+        and @carries_on(old self, set)
+        and @fits(emptied)
+        and emptied.id == set
+      invariant has_taken_out(@world, old @world, set, taken)
+        and @sleep_between(set, number, gate_count)
+
+      proof taking_out(@world, old @world, set, taken, ticket, slot)
+      taken.push((ticket, slot))
+      @stop_waiting(slot, edit emptied)
+    }
+  }
+
+  taken
+}
+
+// Returns the ticket and the slot of a task that waits at a gate.
+fn Waiters.any_waiter(self, counters: CounterSet, gauge: Gauge) -> (Int, Slot)? {
+  proved require @is_valid() and @fits(counters)
+  claim if result is some((ticket, slot)) {
+    @world.task(slot).is_asleep_on(counters.id) and @world.task(slot).age == ticket
+  } else {
+    every slot: Slot {
+      @world.task(slot).status != :asleep or @gate_of(slot) != counters.gate_id(gauge)
+    }
+  }
+
+  proof look_at(self, 0)
+  proof look_at_line(self, counters, gauge)
+  if @sleepers.oldest_at(counters, gauge) is some(sleeper) {
+    proof sleepers_have_old_tickets(self)
+    proof sleepers.gate_is_its_sets(@sleepers, sleeper, 0)
+    return (@sleepers.ticket_of(sleeper), @sleepers.task_of(sleeper))
+  }
+
+  slot = counters.gate(gauge).line.first
+  if slot == task_table.nobody {
+    prove every other: Slot {
+      @world.task(other).status != :asleep or @gate_of(other) != counters.gate_id(gauge)
+    } by {
+      look_at(self, other)
+    }
+
+    return none
+  }
+
+  proof look_in_line(self, counters.gate_id(gauge), slot)
+  (@tasks.at(slot).ticket, slot)
+}
+
+// Gives a task whose wait has been ended a wakeup that says that its set was removed.
+inline fn Waiters.evict(edit self, slot: Slot, turn: ProofOnly<Turn>) {
+  spec task = rules.Task { ..(old @world).task(slot), status: :set_removed, turn: turn.number }
+  proved require @is_valid()
+    and @world.task(slot).status == :running
+    and turn.number > @world.last_turn
+  claim @is_valid() and @has_gates_of(old self) and @owes_as(old self)
+  claim @world == World { ..(old @world).with_task(slot, task), last_turn: turn.number }
+
+  proof look_at(self, slot)
+  proof lines_are_old(self)
+  @wake(slot, :set_removed, turn)
+  @world = proof_only(World { ..@world.with_task(slot, task), last_turn: turn.number })
+  proof {
+    other_sets_lines_stay(old @tasks.places, @tasks.places, slot)
+    lines_stay_covered(old @tasks.places, @tasks.places, slot, @candidates.items())
+    one_task_changes(old self, self, slot)
+  }
+}
