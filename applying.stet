@@ -113,7 +113,6 @@ fn Waiters.hand_over(edit self, edit counters: CounterSet, gauge: Gauge) -> Bool
 
   if counters.gate(gauge).queues.is_empty() {
     proof head_is_first(self, counters, gauge)
-    proof closed_lines_are_covered(self, counters, gauge)
     if not counters.is_line_open(gauge) { return true }
     slot = counters.gate(gauge).line.first
     list = copy @tasks.at(slot).list
@@ -167,7 +166,6 @@ pub inline fn Waiters.try_apply(
     invariant @has_noticed(applied, counters, changed)
       and @has_noticed_all_but(request.set, ops[at..])
 
-    proof first_raises(ops, at)
     @notice_change(edit counters, Gauge.moved(op.counter, op.change))
   }
 
@@ -194,13 +192,6 @@ pub inline fn Waiters.adjust(edit self, edit counters: CounterSet, counter: Int,
     if gate.set == counters.id and gate.gauge != gauge.number {
       @covers(gate, Level.of(counters.values, gate))
     }
-  } by {
-    lower_levels_are_covered(
-      self,
-      gate,
-      Level.of((old counters).values, gate),
-      Level.of(counters.values, gate),
-    )
   }
 
   @notice_change(edit counters, gauge)

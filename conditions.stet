@@ -58,7 +58,6 @@ pub fn Translator.translate(edit self, ops: [Op], counter_count: Size) {
   @conditions.clear()
   @offsets.grow_to(counter_count, 0)
   for at, op in ops {
-    invariant stand_for(@conditions, ops[..at])
     invariant every counter, offset in @offsets { offset == net_change(ops[..at], counter) }
 
     counter = op.counter

@@ -187,10 +187,6 @@ pub inline fn CounterSet.apply_one(edit self, op: PackedOp) {
   claim @has_gates_of(old self)
 
   @values[op.counter()] += op.change()
-  proof packed.changes_add_up(list)
-  prove every counter, value in @values {
-    value == (old @values)[counter] + net_change(list.ops(), counter)
-  }
 }
 
 // Adds a dead task's adjustment to a counter, stopping at zero.

@@ -82,8 +82,6 @@ pub proof fn nobody_is_left_asleep(facility: Facility, task: TaskId) {
 
   waiters.look_at(facility.waiters, task.key.slot)
   waiters.calm_is_settled(facility.waiters)
-  waiters.sleepers_have_sets(facility.waiters, task.key.slot)
-  prove not facility.world().is_ready(task.key.slot)
 }
 
 // A list goes to sleep behind all that are asleep already.

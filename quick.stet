@@ -109,7 +109,6 @@ fn Facility.refuse_slowly(edit self, task: TaskId, set: SetId, list: PackedList)
   claim fails and identical(self, old self)
 
   (ops, size) = list.unpacked()
-  proof operations.alike_lists_act_alike(ops[..size], request.ops, @world().values_of(set.id))
   @submit_any(task, set, ops[..size])
 }
 

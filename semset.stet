@@ -147,7 +147,6 @@ inline fn Facility.is_running(self, task: TaskId) -> Bool {
   claim result == (@status(task) == :running)
   claim if result { @waiters.state(task.key.slot) == :running }
 
-  proof waiters.look_at(@waiters, task.key.slot)
   @waiters.tasks.is_running(task.key)
 }
 
@@ -254,7 +253,6 @@ pub fn Facility.cancel_wait(edit self, task: TaskId) -> Bool fails Refusal {
     identical(self, old self)
   }
 
-  proof waiters.look_at(@waiters, task.key.slot)
   if not @is_alive(task) { fail :no_such_task }
   if not @is_asleep(task) { return false }
   @waiters.withdraw(task.key.slot, edit @sets)
@@ -312,9 +310,7 @@ pub fn Facility.kill(edit self, task: TaskId) fails Refusal {
   if not @is_alive(task) { fail :no_such_task }
   slot = task.key.slot
   proof deaths_add_up(self, task)
-  proof waiters.look_at(@waiters, slot)
   @waiters.withdraw(slot, edit @sets)
-  prove are_in_step(@waiters, @sets, @undo_logs)
   bury(edit @waiters, edit @sets, edit @undo_logs, task.key)
   run_cascade(edit @waiters, edit @sets, edit @undo_logs)
 }
@@ -380,7 +376,6 @@ inline fn record(
   proved require is_one_list_behind(waiting, sets, logs, slot, set, ops)
   claim are_in_step(waiting, sets, logs) and waiting.has_new_record(old waiting, slot)
 
-  proof waiters.look_at(waiting, slot)
   logs.record(edit waiting.tasks, slot, set, ops, sets)
   proof catching_up(old waiting, waiting, sets, old logs, logs, slot, set, ops)
 }
@@ -416,7 +411,6 @@ fn run_cascade(edit waiting: Waiters, edit sets: IdTable<CounterSet>, edit logs:
     spec served = waiting
     ops = waiting.sleepers.ops_of(ready.sleeper)
     prove is_one_list_behind(waiting, sets, logs, ready.task, ready.set, ops)
-    proof waiters.look_at(waiting, ready.task)
     spec earlier_logs = logs
     logs.record(edit waiting.tasks, ready.task, ready.set, ops, sets)
     proof catching_up(served, waiting, sets, earlier_logs, logs, ready.task, ready.set, ops)

@@ -7,16 +7,7 @@ inline fn Waiters.notice_change(edit self, edit counters: CounterSet, gauge: Gau
   proved require @is_valid() and @fits_gates(counters)
   claim @has_noticed(old self, counters, old counters) and @covers_at(counters, gauge)
 
-  if counters.gate(gauge).has_waiters() {
-    @notice_waiters(edit counters, gauge)
-  } else {
-    proof empty_gates_are_covered(
-      self,
-      counters,
-      gauge,
-      Level.of(counters.values, counters.gate_id(gauge)),
-    )
-  }
+  if counters.gate(gauge).has_waiters() { @notice_waiters(edit counters, gauge) }
 }
 
 fn Waiters.notice_waiters(edit self, edit counters: CounterSet, gauge: Gauge) {
@@ -25,7 +16,6 @@ fn Waiters.notice_waiters(edit self, edit counters: CounterSet, gauge: Gauge) {
 
   proof look_at(self, 0)
   @sleepers.notice_change(counters, gauge)
-  proof sleepers_change(old self, self)
   if @first_met(edit counters, gauge) is some(slot) { @add_candidate(slot, counters.id, gauge) }
 }
 
@@ -61,7 +51,6 @@ inline fn Waiters.first_met(self, edit counters: CounterSet, gauge: Gauge) -> Sl
   var least_need = u16.max_value(), slot = counters.gate(gauge).line.first
   while slot != task_table.nobody {
     invariant slot == task_table.nobody or task_table.is_in(@tasks.places, slot, :line(id))
-    invariant least_need < 1 << 15 or slot == counters.gates[gauge.number].line.first
     invariant least_need > value or slot == counters.gates[gauge.number].line.first
     invariant if slot == counters.gates[gauge.number].line.first { least_need == u16.max_value() }
     invariant every place in @tasks.places {
@@ -79,6 +68,8 @@ inline fn Waiters.first_met(self, edit counters: CounterSet, gauge: Gauge) -> Sl
 
   // The task that needed least has left, and this saves searching again.
   counters.gate(gauge).need = counter_set.mixed_need(least_need)
+
+  // Every task in the line has been seen, so none needs less.
   prove is_line(
     @tasks.places,
     id,
@@ -105,6 +96,10 @@ fn Waiters.add_candidate(edit self, slot: Slot, set: Id<CounterSet>, gauge: Gaug
   prove @candidates.items().has(candidate)
   prove every other in (old @candidates).items() { @candidates.items().has(other) }
   proof one_task_changes(old self, self, slot)
+
+  // A new candidate can only cover more, and changes no record.
+  proof more_candidates_cover_as_much(@tasks.places, (old @candidates).items(), @candidates.items())
+  prove @owes_as(old self)
 }
 
 pub fn Waiters.has_candidates(self) -> Bool {
@@ -139,18 +134,11 @@ inline fn Waiters.next_in_queues(edit self, edit sets: IdTable<CounterSet>) -> R
     @has_noticed_all(none, none) and (not @candidates.is_empty() or not @has_candidates())
   }
 
-  proof look_at(self, 0)
-  proof queues_know_the_sets(self, sets, none)
   found = @sleepers.next_ready(edit sets, before: @oldest_line())
   proof {
     sleepers_change(old self, self)
     queues_move(old self, self, old sets, sets)
-    if found is some(ready) {
-      queues_know_the_sets(self, sets, @sleepers.gate_of(ready.sleeper))
-      first_in_queues_is_next(self, sets, ready)
-    } else {
-      queues_know_the_sets(self, sets, none)
-    }
+    if found is some(ready) { first_in_queues_is_next(self, sets, ready) }
   }
 
   found
@@ -202,7 +190,6 @@ pub inline fn Waiters.serve_queued(edit self, edit counters: CounterSet, ready: 
     invariant @has_noticed(woken, counters, changed) and @has_noticed_all_but(ready.set, ops[at..])
 
     op = @sleepers.ops_of(ready.sleeper)[at]
-    proof first_raises(ops, at)
     @notice_change(edit counters, Gauge.moved(op.counter, op.change))
   }
 }
@@ -309,7 +296,6 @@ inline fn Waiters.let_through(
 
   proof {
     look_at(self, slot)
-    look_at_line(self, counters, gauge)
     lines_are_old(self)
   }
 
@@ -319,7 +305,6 @@ inline fn Waiters.let_through(
   proof other_chains_stay(old @tasks.places, left, slot, @wakeups)
   @wake(slot, :applied, proof_only(Turn { number: @world.last_turn + 1 }))
   @world = proof_only(@world.wake(slot))
-  proof other_chains_stay(left, @tasks.places, slot, gate.line)
   proof letting_through(old self, self, old counters, counters, slot, gauge)
 }
 

@@ -115,7 +115,6 @@ inline fn Sleepers.push(edit self, entry: Entry, task: Slot, ops: [Op], ticket: 
   queue.last = id
   proof {
     prove @has_queues_of(old self)
-    prove @has_valid_queues()
     prove every other: SleeperId {
       if @has(other) { @is_linked(other) }
     } by {
@@ -348,7 +347,6 @@ pub fn Sleepers.next_ready(edit self, edit sets: IdTable<CounterSet>, before: In
     @notice(counters, gauge)
   }
 
-  proof candidates_have_tickets(self)
   none
 }
 
@@ -377,7 +375,6 @@ inline fn Sleepers.move_on(edit self, edit counters: CounterSet, entry: Entry, u
   proof {
     tickets_are_the_sleepers(self)
     prove @is_member(entry) and @has_ends(entry)
-    look_at(self, queue.first)
   }
 
   @forest.remove(edit counters.wait_list(queue.watched_gauge()), entry)

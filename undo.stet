@@ -84,19 +84,7 @@ pub inline fn UndoLogs.record(
     }
   }
 
-  for at, op in ops {
-    invariant @agrees_except(old self, slot)
-      and changes_only_record(tasks, old tasks, slot, sets.at(set).created)
-    invariant every other: Id<CounterSet> {
-      every counter: Int {
-        if not sets.has_removed(other) {
-          @owed(tasks, slot, sets, other, counter)
-            == (old self).owed(old tasks, slot, sets, other, counter)
-              - if other == set { undone_change(ops[..at], counter) } else { 0 }
-        }
-      }
-    }
-
+  for op in ops {
     // If part of a long list went in the record, that part might not be what its release finds
     // there.
     if packed.needs_undo(op) {

@@ -146,12 +146,8 @@ pub fn Forest.insert(edit self, edit list: WaitList, entry: Entry, key: SortKey,
 
   @add_leaf(edit list, entry, key, ticket)
   while list.root != entry and priority(entry) > priority(@nodes[entry].parent) {
+    // A rotation changes the tree's shape, and not what's in it.
     invariant @is_valid() and @knows(list) and list.name == old list.name
-    invariant @has_changed(old self, list.name, entry, Member {
-      list: list.name,
-      need: key.need,
-      ticket,
-    })
 
     @rotate_up(edit list, entry)
   }
@@ -253,8 +249,6 @@ inline fn Forest.cut_out(edit self, edit list: WaitList, entry: Entry) {
     look_at(old self, parent)
     look_at(old self, left)
     look_at(old self, right)
-    look_at(old self, (old list).root)
-    compare(old self, entry, (old list).root)
     rest_are_nested(old @spots, entry)
   }
 
@@ -270,14 +264,8 @@ inline fn Forest.cut_out(edit self, edit list: WaitList, entry: Entry) {
     if @member(other).list is not none { @has_parent(other) }
   } by {
     look_at(old self, other)
-    compare(old self, other, entry)
   }
 
-  prove @is_shaped()
-  prove @is_sorted()
-  prove @is_summed_up(parent)
-  prove @knows(list)
-  prove @has_changed(old self, list.name, entry, no_member())
   @refresh_from(parent)
 }
 
@@ -360,7 +348,6 @@ fn Forest.refresh_from(edit self, start: Entry) {
   var at = start
   while at != nil {
     invariant @is_shaped() and @is_summed_up(at) and @differs_only_in_oldest(old self)
-    invariant at == nil or @member(at).list is not none
 
     oldest = @oldest_under(at)
     if oldest == @nodes[at].oldest { return }

@@ -58,7 +58,6 @@ pub fn Waiters.new_set(edit self, id: Id<CounterSet>, starting_values: [Amount])
   claim @has_changed_set(old self, id) and @fits(result) and result.id == id
   claim @world == (old @world).create_set(id, starting_values)
 
-  proof look_at(self, 0)
   counters = CounterSet.new(id, starting_values, created: @draw_ticket())
   @world = proof_only(@world.create_set(id, starting_values))
   proof adding_a_set(old self, self, counters)

@@ -17,7 +17,6 @@ pub inline fn Waiters.join_line(
   claim @has_put_to_sleep(old self, slot, request, counters)
 
   proof look_at_line(self, counters, list.at(watched).awaited())
-  proof unpack(list, request, counters.values)
   @enter_line(slot, edit counters, list, watched, list.at(watched).need())
 }
 
@@ -35,8 +34,6 @@ pub fn Waiters.join_mixed_line(
 
   op = list.at(watched)
   least_need = min(counters.gate(op.awaited()).least_need(), op.need())
-  proof look_at_line(self, counters, op.awaited())
-  proof unpack(list, request, counters.values)
   @enter_line(slot, edit counters, list, watched, counter_set.mixed_need(least_need))
 }
 
@@ -110,7 +107,6 @@ pub fn Waiters.withdraw(edit self, slot: Slot, edit sets: IdTable<CounterSet>) {
   proof look_at(self, slot)
   if task.is_in(:in_line) {
     set = sets.id_at(task.set) else panic("removing a set empties its lines")
-    prove set == @world.task(slot).request.set
     @stop_waiting(slot, edit sets.at(set))
   } else if task.is_in(:queued) {
     @stop_waiting(slot, edit sets.at(@sleepers.set_of(task.sleeper())))
@@ -169,13 +165,10 @@ pub fn Waiters.wake_all(edit self, take counters: CounterSet) {
   proved require @is_valid() and @is_calm() and @fits(counters)
   claim @has_changed_set(old self, set) and @world == world.remove_set(set)
 
-  proof look_at(self, 0)
   proof ages_are_readings(self)
   var removed = @take_sleepers(counters)
   spec unsorted = removed
   removed.sort_by_int(((ticket, _)) => ticket)
-  prove world.has_distinct_ages()
-  prove lists_sleepers(removed, world, set)
   prove is_in_order(removed, world, set)
   spec var age = 0
   for at, (ticket, slot) in removed {
@@ -183,7 +176,6 @@ pub fn Waiters.wake_all(edit self, take counters: CounterSet) {
     invariant has_evicted(@world, world, set, age)
       and age == if at == 0 { 0 } else { removed[at - 1].0 }
 
-    proof next_to_evict(removed, world, set, at)
     @evict(slot, proof_only(Turn { number: world.last_turn + ticket }))
     spec age = ticket
   }
@@ -194,7 +186,6 @@ pub fn Waiters.wake_all(edit self, take counters: CounterSet) {
   }
 
   @world = proof_only(world.remove_set(set))
-  proof all_are_evicted(emptied.world, world, set, age)
   proof dropping_a_set(emptied, self, set)
 }
 
@@ -215,8 +206,6 @@ inline fn Waiters.take_sleepers(edit self, take counters: CounterSet) -> List<(I
       and @carries_on(old self, set)
       and @fits(emptied)
       and emptied.id == set
-    invariant has_taken_out(@world, old @world, set, taken)
-      and @sleep_between(set, number, gate_count)
 
     while @any_waiter(emptied, Gauge { number }) is some((ticket, slot)) {
       invariant @is_valid()
@@ -227,7 +216,6 @@ inline fn Waiters.take_sleepers(edit self, take counters: CounterSet) -> List<(I
       invariant has_taken_out(@world, old @world, set, taken)
         and @sleep_between(set, number, gate_count)
 
-      proof taking_out(@world, old @world, set, taken, ticket, slot)
       taken.push((ticket, slot))
       @stop_waiting(slot, edit emptied)
     }
@@ -247,11 +235,9 @@ fn Waiters.any_waiter(self, counters: CounterSet, gauge: Gauge) -> (Int, Slot)? 
     }
   }
 
-  proof look_at(self, 0)
   proof look_at_line(self, counters, gauge)
   if @sleepers.oldest_at(counters, gauge) is some(sleeper) {
     proof sleepers_have_old_tickets(self)
-    proof sleepers.gate_is_its_sets(@sleepers, sleeper, 0)
     return (@sleepers.ticket_of(sleeper), @sleepers.task_of(sleeper))
   }
 

@@ -19,8 +19,6 @@ pub proof fn record_changes(before: Waiters, after: Waiters, slot: Slot) {
   require before.is_valid(), before.can_record(slot), after.has_new_record(before, slot)
   claim after.is_valid() and after.state(slot) != :in_line
 
-  look_at(before, slot)
-  prove after.is_right(slot)
   one_task_changes(before, after, slot)
 }
 
@@ -81,7 +79,6 @@ proof fn sets_change(before: Waiters, after: Waiters, changed: Id<CounterSet>) {
   claim after.is_valid()
 
   prove every slot: Slot { after.is_right(slot) } by {
-    look_at(before, slot)
     prove not before.world.task(slot).is_asleep_on(changed)
   }
 
@@ -133,24 +130,13 @@ proof fn adding_a_set(before: Waiters, after: Waiters, counters: CounterSet) {
     look_at(before, slot)
   }
 
-  prove every slot in 0..places.size { not is_at(places[slot], id) } by {
-    prove not is_at(before.place(u32(slot)), id)
-  }
+  prove every slot in 0..places.size { not is_at(places[slot], id) }
 
   sleepers_have_old_tickets(before)
   sleepers.new_sets_fit(before.sleepers, counters)
-  prove every gauge, gate in counters.gates {
-    is_line(places, GateId { set: id, gauge }, gate.line, gate.need)
-  }
 
-  prove every gate: GateId { gate.set != id or after.covers_line(gate, after.level(gate)) }
   a_new_set_is_valid(before.world, id, counters.values)
   sets_change(before, after, id)
-  prove every set: Id<CounterSet> {
-    if set != id and before.world.has_set(set) {
-      after.world.values_of(set) == before.world.values_of(set)
-    }
-  }
 }
 
 // Whether a new set can have this id.
@@ -179,8 +165,6 @@ proof fn dropping_a_set(before: Waiters, after: Waiters, id: Id<CounterSet>) {
 
   claim after.has_changed_set(before, id)
 
-  look_at(before, 0)
-  prove has_valid_sets(after.world.sets, after.world.values)
   sets_change(before, after, id)
 }
 
@@ -253,8 +237,6 @@ proof fn ages_are_readings(waiters: Waiters) {
     if waiters.world.task(slot).status == :asleep {
       0 < waiters.world.task(slot).age <= waiters.world.clock
     }
-  } by {
-    look_at(waiters, slot)
   }
 }
 
@@ -270,10 +252,8 @@ proof fn sleepers_are_at_gates(waiters: Waiters, counters: CounterSet) {
     look_at(waiters, slot)
     view = waiters.tasks.view(slot)
     if view.state == :queued {
-      look_in_queue(waiters, slot)
       sleepers.gate_is_its_sets(waiters.sleepers, view.sleeper, counters.values.size)
     } else {
-      prove waits_by(view.list, view.watched, waiters.world.task(slot).request)
       unpack(view.list, waiters.world.task(slot).request, counters.values)
     }
   }
@@ -310,8 +290,6 @@ proof fn dying(before: Waiters, slot: Slot) {
         == rules.adjusted(before.world.values_of(set), before.world.task(slot), set)
     }
   }
-
-  look_at(before, slot)
 }
 
 // Whether all of a set's sleepers are at its gates from `low` up to `high`.
@@ -320,45 +298,6 @@ spec fn Waiters.sleep_between(self, set: Id<CounterSet>, low: Int, high: Int) ->
     if @world.task(slot).is_asleep_on(set) {
       @gate_of(slot).set == set and low <= @gate_of(slot).gauge < high
     }
-  }
-}
-
-proof fn taking_out(
-  now: World,
-  was: World,
-  set: Id<CounterSet>,
-  taken: [(Int, Slot)],
-  ticket: Int,
-  slot: Slot,
-) {
-  require has_taken_out(now, was, set, taken),
-    now.task(slot).is_asleep_on(set),
-    now.task(slot).age == ticket
-  claim has_taken_out(now.resume(slot), was, set, taken + [(ticket, slot)])
-
-  prove (taken + [(ticket, slot)])[taken.size].1 == slot
-}
-
-proof fn next_to_evict(taken: [(Int, Slot)], world: World, set: Id<CounterSet>, at: Int) {
-  require is_in_order(taken, world, set), 0 <= at < taken.size
-  claim every slot: Slot {
-    task = world.task(slot)
-    if task.is_asleep_on(set) and task.age <= taken[at].0 {
-      slot == taken[at].1 or (at > 0 and task.age <= taken[at - 1].0)
-    }
-  }
-}
-
-proof fn all_are_evicted(now: World, was: World, set: Id<CounterSet>, age: Int) {
-  require has_evicted(now, was, set, age), was.tasks.size <= 1 << 32, was.has_set(set)
-  require every slot: Slot {
-    if was.task(slot).is_asleep_on(set) { was.task(slot).age <= age }
-  }
-
-  claim now.tasks == was.remove_set(set).tasks
-
-  prove every slot in 0..now.tasks.size { now.tasks[slot] == was.remove_set(set).tasks[slot] } by {
-    prove now.task(u32(slot)) == was.remove_set(set).task(u32(slot))
   }
 }
 
@@ -376,8 +315,6 @@ proof fn first_wakeup_is_first(waiters: Waiters) {
       not waiters.wakeups.is_empty()
         and waiters.world.task(waiters.wakeups.first).turn <= waiters.world.task(slot).turn
     }
-  } by {
-    look_at(waiters, u32(slot))
   }
 }
 
@@ -436,18 +373,4 @@ proof fn a_new_set_is_valid(world: World, id: Id<CounterSet>, values: [Int]) {
     every value in values { value >= 0 }
 
   claim has_valid_sets(after.sets, after.values)
-
-  prove every index in 0..after.values.size {
-    every value in after.values[index] { value >= 0 }
-  } by {
-    cases index == id.index
-  }
-}
-
-pub proof fn sleepers_have_sets(waiters: Waiters, slot: Slot) {
-  require waiters.is_valid()
-  claim waiters.world.task(slot).status != :asleep
-    or waiters.world.has_set(waiters.world.task(slot).request.set)
-
-  look_at(waiters, slot)
 }

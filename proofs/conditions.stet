@@ -59,13 +59,4 @@ pub proof fn gauges_are_within(conditions: [Condition], ops: [Op], counter_count
   claim if are_within(ops, counter_count) {
     every condition in conditions { 0 <= condition.gauge.number < 2 * counter_count }
   }
-
-  if are_within(ops, counter_count) { bounds_are_within(ops, counter_count) }
-}
-
-proof fn bounds_are_within(ops: [Op], counter_count: Int) {
-  require are_within(ops, counter_count)
-  claim every bound in bounds_of(ops) { 0 <= bound.gauge < 2 * counter_count }
-
-  if ops.size > 0 { bounds_are_within(ops[..ops.size - 1], counter_count) }
 }

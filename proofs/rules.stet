@@ -16,17 +16,6 @@ pub spec fn World.has_distinct_ages(self) -> Bool {
 pub proof fn cascade_goes_on(world: World, slot: Int) {
   require world.has_distinct_ages(), world.is_next(slot)
   claim world.wake(slot).cascade() == world.cascade()
-
-  prove world.oldest_ready(world.tasks.size) == slot
-
-  unfold world.cascade()
-}
-
-pub proof fn cascade_ends(world: World) {
-  require world.is_settled()
-  claim world.cascade() == world
-
-  unfold world.cascade()
 }
 
 // Whether a task is as it was, or else was asleep and has had its list applied once.
@@ -55,7 +44,6 @@ pub proof fn cascade_only_wakes(world: World) {
   claim world.cascade().sets == world.sets and world.cascade().tasks.size == world.tasks.size
   claim every slot in 0..world.tasks.size { world.cascade().task(slot).follows(world.task(slot)) }
 
-  unfold world.cascade()
   if world.oldest_ready(world.tasks.size) is some(next) { cascade_only_wakes(world.wake(next)) }
 }
 
@@ -106,7 +94,6 @@ pub proof fn call_adds_up(before: World, start: World, slot: Int) {
       }
     }
   } by {
-    cascade_only_wakes(start)
     cascade_adds_up(start, set, counter)
     sum_same(
       range_list(0, before.tasks.size),
@@ -116,11 +103,6 @@ pub proof fn call_adds_up(before: World, start: World, slot: Int) {
   }
 
   cascade_only_wakes(start)
-}
-
-pub proof fn alike_lists_are_one_request(set: SetId, a: [Op], b: [Op]) {
-  require are_alike(a, b)
-  claim Request.of(set, a) == Request.of(set, b)
 }
 
 pub proof fn request_acts_as_its_list(set: SetId, ops: [Op], values: [Int]) {

@@ -115,8 +115,6 @@ proof fn submitting(set: Id<CounterSet>, ops: [Op], values: [Int]) {
   claim are_within(request.ops, values.size) == are_within(ops, values.size)
   claim every list: PackedList {
     if operations.are_alike(list.ops(), ops) { Request.of(set, list.ops()) == request }
-  } by {
-    rules.alike_lists_are_one_request(set, list.ops(), ops)
   }
 
   rules.request_acts_as_its_list(set, ops, values)

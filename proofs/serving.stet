@@ -49,25 +49,6 @@ pub spec fn raises(ops: [Op], gauge: Int) -> Bool {
   any op in ops { gauge == 2 * op.counter + Int(op.change < 0) }
 }
 
-// A level only rises if one of the list's operations raises it.
-proof fn only_raised_levels_rise(values: [Int], ops: [Op], gauge: Int) {
-  claim raises(ops, gauge)
-    or level_of(rules.after_list(values, ops), gauge) <= level_of(values, gauge)
-
-  if not raises(ops, gauge) and gauge >= 0 { change_has_a_sign(ops, gauge) }
-}
-
-proof fn change_has_a_sign(ops: [Op], gauge: Int) {
-  require gauge >= 0, every op in ops { gauge != 2 * op.counter + Int(op.change < 0) }
-  claim if gauge % 2 == 0 {
-    net_change(ops, gauge / 2) <= 0
-  } else {
-    net_change(ops, gauge / 2) >= 0
-  }
-
-  if ops.size > 0 { change_has_a_sign(ops[..ops.size - 1], gauge) }
-}
-
 pub proof fn lower_levels_are_covered(waiters: Waiters, gate: GateId, high: Level, low: Level) {
   claim if low.value <= high.value {
     (not waiters.covers_line(gate, high) or waiters.covers_line(gate, low))
@@ -85,24 +66,12 @@ pub proof fn unraised_gates_stay_covered(waiters: Waiters, values: [Int], ops: [
       (not waiters.covers_line(gate, was) or waiters.covers_line(gate, now))
         and (not waiters.sleepers.covers(gate, was) or waiters.sleepers.covers(gate, now))
     }
-  } by {
-    only_raised_levels_rise(values, ops, gate.gauge)
-    lower_levels_are_covered(
-      waiters,
-      gate,
-      Level.of(values, gate),
-      Level.of(rules.after_list(values, ops), gate),
-    )
   }
 }
 
 proof fn packed_lists_raise(list: PackedList) {
   require list.is_whole()
   claim every gauge: Int { raises(list.ops(), gauge) == list.moves(gauge) }
-
-  prove every at in 0..list.size() {
-    list.at(at).moved().number == 2 * list.ops()[at].counter + Int(list.ops()[at].change < 0)
-  }
 }
 
 // Each gate that a list raises, and at which nobody waits, is covered already.
@@ -112,21 +81,12 @@ proof fn quiet_gates_are_covered(waiters: Waiters, counters: CounterSet) {
     if gate.set == counters.id and counters.is_quiet_at(gate.gauge) {
       waiters.covers(gate, Level.of(counters.values, gate))
     }
-  } by {
-    empty_gates_are_covered(
-      waiters,
-      counters,
-      Gauge { number: gate.gauge },
-      Level.of(counters.values, gate),
-    )
   }
 }
 
 proof fn oldest_line_is_first(waiters: Waiters) {
   require waiters.is_valid()
   claim every candidate in waiters.candidates.items() { waiters.oldest_line() <= candidate.ticket }
-
-  look_at(waiters, 0)
 }
 
 // A task that could proceed is at a gate that lets it through, so a candidate there is as old.
@@ -148,7 +108,6 @@ proof fn ready_tasks_are_seen(waiters: Waiters, slot: Slot) {
   }
 
   look_at(waiters, slot)
-  look_at_set(waiters, task.request.set)
   (view, values) = (waiters.tasks.view(slot), waiters.world.values_of(task.request.set))
   if view.state == :in_line {
     prove waits_by(view.list, view.watched, task.request)
@@ -156,7 +115,6 @@ proof fn ready_tasks_are_seen(waiters: Waiters, slot: Slot) {
     need_is_level(view.watched_op(), values)
     oldest_line_is_first(waiters)
   } else {
-    sleepers.gate_is_its_sets(waiters.sleepers, view.sleeper, values.size)
     operations.alike_lists_act_alike(
       waiters.sleepers.view(view.sleeper).ops,
       task.request.ops,
@@ -172,12 +130,9 @@ pub proof fn calm_is_settled(waiters: Waiters) {
   require waiters.is_valid(), waiters.is_calm()
   claim waiters.world.is_settled() and waiters.world.cascade() == waiters.world
 
-  look_at(waiters, 0)
   prove every slot in 0..waiters.world.tasks.size { not waiters.world.is_ready(slot) } by {
     ready_tasks_are_seen(waiters, u32(slot))
   }
-
-  rules.cascade_ends(waiters.world)
 }
 
 // Whether no candidate, and nobody whom this line's counter lets through, is older than a task in
@@ -197,7 +152,6 @@ proof fn first_in_line_is_next(waiters: Waiters, gate: GateId, slot: Slot) {
   claim waiters.world.is_next(slot)
 
   ready_tasks_are_seen(waiters, slot)
-  look_at(waiters, slot)
   prove every other in 0..waiters.world.tasks.size {
     if waiters.world.is_ready(other) {
       waiters.world.task(slot).age <= waiters.world.task(other).age
@@ -243,8 +197,6 @@ proof fn values_stay_valid(waiters: Waiters, request: Request) {
     ),
   )
 
-  look_at(waiters, 0)
-  look_at_set(waiters, request.set)
   values = world.values_of(request.set)
   prove every counter in 0..values.size {
     values[counter] + net_change(request.ops, counter) >= 0
@@ -293,8 +245,6 @@ proof fn waking(world: World, slot: Slot) {
     status: :applied,
     turn: world.last_turn + 1,
   }
-
-  applying(world, slot, task.request)
 }
 
 // Whether a task is at the end of the wakeups, and the table has no other change.
@@ -407,16 +357,6 @@ pub spec fn Waiters.has_served_in(
     and @world.cascade() == before.world.cascade()
 }
 
-proof fn queues_know_the_sets(waiters: Waiters, sets: IdTable<CounterSet>, but: GateId?) {
-  require waiters.fits_all(sets)
-  claim waiters.sleepers.fits_all(sets)
-  claim waiters.sleepers.has_noticed_all(sets, but) == every gate: GateId {
-    if waiters.world.has_set(gate.set) and gate != but {
-      waiters.sleepers.covers(gate, waiters.level(gate))
-    }
-  }
-}
-
 proof fn queues_move(
   before: Waiters,
   after: Waiters,
@@ -427,13 +367,6 @@ proof fn queues_move(
     identical(after, Waiters { ..before, sleepers: after.sleepers })
   require after.sleepers.fits_all(sets), sleepers.have_same_lines(sets, old_sets)
   claim after.fits_all(sets)
-
-  prove every id: Id<CounterSet> {
-    if sets.has(id) { after.fits(sets.at(id)) }
-  } by {
-    prove old_sets.has(id)
-    queues_change(before, old_sets.at(id), sets.at(id))
-  }
 }
 
 proof fn first_in_queues_is_next(waiters: Waiters, sets: IdTable<CounterSet>, ready: Ready) {
@@ -444,18 +377,13 @@ proof fn first_in_queues_is_next(waiters: Waiters, sets: IdTable<CounterSet>, re
 
   sleepers_have_old_tickets(waiters)
   look_in_queue(waiters, ready.task)
-  prove waiters.world.is_ready(ready.task)
-  look_at(waiters, 0)
   prove every other in 0..waiters.world.tasks.size {
     if waiters.world.is_ready(other) {
       waiters.world.task(ready.task).age <= waiters.world.task(other).age
     }
   } by {
     ready_tasks_are_seen(waiters, u32(other))
-    if waiters.state(u32(other)) == :queued {
-      look_in_queue(waiters, u32(other))
-      prove waiters.sleepers.can_go(waiters.tasks.view(other).sleeper, sets)
-    }
+    if waiters.state(u32(other)) == :queued { look_in_queue(waiters, u32(other)) }
   }
 }
 
@@ -477,8 +405,6 @@ pub proof fn look_in_queue(waiters: Waiters, slot: Slot) {
   }
 
   look_at(waiters, slot)
-  prove can_wait(task, waiters.world.sets)
-  look_at_set(waiters, task.request.set)
   operations.alike_lists_act_alike(sleeper.ops, task.request.ops, values)
 }
 
@@ -536,9 +462,6 @@ proof fn head_is_first(waiters: Waiters, counters: CounterSet, gauge: Gauge) {
   claim waiters.has_noticed_all(gate, none)
   claim counters.gates[gauge.number].line.is_empty()
     or waiters.is_first_in(gate, counters.gates[gauge.number].line.first)
-
-  look_at_line(waiters, counters, gauge)
-  sleepers.empty_queues_are_covered(waiters.sleepers, counters, gauge.number, waiters.level(gate))
 }
 
 // A line that its counter doesn't let through is covered.
@@ -548,8 +471,6 @@ proof fn closed_lines_are_covered(waiters: Waiters, counters: CounterSet, gauge:
   require waiters.fits(counters), 0 <= gauge.number < counters.gates.size
 
   claim counters.is_line_open(gauge) or waiters.covers_line(gate, waiters.level(gate))
-
-  look_at_line(waiters, counters, gauge)
 }
 
 // If the head of the line takes back what an operation adds, it goes next, and the counters end as
@@ -594,16 +515,6 @@ proof fn sleepers_have_other_tickets(waiters: Waiters, slot: Slot) {
     }
   } by {
     sleepers_have_old_tickets(waiters)
-    look_at(waiters, slot)
-    prove waiters.world.has_distinct_ages()
-  }
-}
-
-proof fn first_raises(ops: [Op], at: Int) {
-  require 0 <= at < ops.size
-  claim every gauge: Int {
-    raises(ops[at..], gauge)
-      == (gauge == 2 * ops[at].counter + Int(ops[at].change < 0) or raises(ops[at + 1..], gauge))
   }
 }
 
@@ -629,10 +540,8 @@ proof fn running_task_applies(before: Waiters, after: Waiters, slot: Slot, reque
   }
 
   look_at(before, slot)
-  look_at_set(before, request.set)
   values_stay_valid(before, request)
   applying(before.world, slot, request)
-  prove after.is_right(slot)
   one_task_changes(before, after, slot)
 }
 
@@ -687,6 +596,15 @@ proof fn waking_from_a_queue(
         } else {
           before.world.values_of(set)
         }
+    }
+  }
+}
+
+proof fn more_candidates_cover_as_much(places: [Place], before: [Candidate], after: [Candidate]) {
+  require every candidate in before { after.has(candidate) }
+  claim every gate: GateId {
+    every level: Level {
+      if covers_line(places, before, gate, level) { covers_line(places, after, gate, level) }
     }
   }
 }

@@ -149,39 +149,16 @@ pub proof fn none_is_overlooked(sleepers: Sleepers, id: SleeperId, values: [Int]
     can_proceed(values, sleepers.view(id).ops)
   claim sleepers.has_candidates() and sleepers.oldest_candidate() <= sleepers.view(id).ticket
 
-  look_at(sleepers, id)
   conditions.conditions_tell(
     sleepers.queue(sleepers.sleeper(id).queue).conditions,
     sleepers.view(id).ops,
     values,
   )
-  entry = sleepers.sleeper(id).queue
-  queue = sleepers.queue(entry)
-  prove queue.conditions[queue.watched].bound().is_met(values)
-  prove sleepers.forest.meets(entry, queue.gate(), level_of(values, queue.gate().gauge))
-  prove sleepers.has_candidate(queue.gate(), sleepers.forest.member(entry).ticket)
   oldest_is_first(sleepers)
 }
 
 pub proof fn lower_levels_are_covered(sleepers: Sleepers, gate: GateId, high: Level, low: Level) {
   claim if sleepers.covers(gate, high) and low.value <= high.value { sleepers.covers(gate, low) }
-}
-
-pub proof fn empty_queues_are_covered(
-  sleepers: Sleepers,
-  counters: CounterSet,
-  gauge: Int,
-  level: Level,
-) {
-  require sleepers.fits(counters)
-  claim counters.gates.size == 2 * counters.values.size
-  claim if 0 <= gauge < counters.gates.size and counters.gates[gauge].queues.is_empty() {
-    sleepers.covers(GateId { set: counters.id, gauge }, level)
-  }
-
-  if 0 <= gauge < counters.gates.size {
-    wait_lists.emptiness_is_known(sleepers.forest, counters.gates[gauge].queues)
-  }
 }
 
 // Only a sleeper's own set has its queue, so one that has no sleepers has nothing to notice.
@@ -191,15 +168,6 @@ pub proof fn new_sets_fit(sleepers: Sleepers, counters: CounterSet) {
   claim sleepers.fits(counters)
   claim every gate: GateId {
     every level: Level { gate.set != counters.id or sleepers.covers(gate, level) }
-  }
-
-  tickets_are_the_sleepers(sleepers)
-  prove every entry: Entry { sleepers.forest.member(entry).list?.set != counters.id } by {
-    prove sleepers.is_member(entry)
-  }
-
-  prove every gate in counters.gates { sleepers.forest.knows(gate.queues) } by {
-    wait_lists.emptiness_is_known(sleepers.forest, gate.queues)
   }
 }
 
@@ -211,7 +179,6 @@ pub proof fn gate_is_its_sets(sleepers: Sleepers, id: SleeperId, counter_count: 
     0 <= sleepers.gate_of(id).gauge < 2 * counter_count
   }
 
-  look_at(sleepers, id)
   conditions.gauges_are_within(
     sleepers.queue(sleepers.sleeper(id).queue).conditions,
     sleepers.view(id).ops,
@@ -436,39 +403,12 @@ spec fn Sleepers.keeps_candidates(self, before: Sleepers, changed: Entry) -> Boo
   }
 }
 
-proof fn stays_covered(
-  before: Sleepers,
-  after: Sleepers,
-  changed: Entry,
-  gate: GateId,
-  level: Level,
-) {
-  require after.keeps_candidates(before, changed), before.covers(gate, level)
-  require if after.forest.meets(changed, gate, level.value) {
-    before.forest.meets(changed, gate, level.value)
-      and before.forest.member(changed).ticket <= after.forest.member(changed).ticket
-  }
-
-  claim after.covers(gate, level)
-
-  prove every entry: Entry {
-    if after.forest.meets(entry, gate, level.value) {
-      after.has_candidate(gate, after.forest.member(entry).ticket)
-    }
-  } by {
-    prove before.forest.meets(entry, gate, level.value)
-    prove before.has_candidate(gate, before.forest.member(entry).ticket)
-  }
-}
-
 proof fn all_stay_covered(before: Sleepers, after: Sleepers) {
   require after.keeps_candidates(before, 0), after.forest.member(0) == before.forest.member(0)
   claim every gate: GateId {
     every level: Level {
       if before.covers(gate, level) { after.covers(gate, level) }
     }
-  } by {
-    stays_covered(before, after, 0, gate, level)
   }
 }
 
@@ -487,22 +427,6 @@ proof fn nothing_is_missed(
   }
 
   claim after.misses_no_more_than(before, counters)
-
-  prove every gate: GateId {
-    if gate.set == counters.id and before.has_noticed(gate, counters.values) {
-      after.has_noticed(gate, counters.values)
-    }
-  } by {
-    stays_covered(before, after, changed, gate, Level.of(counters.values, gate))
-  }
-
-  prove every gate: GateId {
-    every level: Level {
-      if gate.set != counters.id and before.covers(gate, level) { after.covers(gate, level) }
-    }
-  } by {
-    stays_covered(before, after, changed, gate, level)
-  }
 }
 
 // Whether a sleeper is as it's left when `gone` is unlinked.
@@ -571,7 +495,6 @@ proof fn unlinking_keeps_all(
     look_at(before, id)
     prove after.is_relinked(before, gone, id)
     prove after.is_shortened(before, gone, before.sleeper(id).queue)
-    cases before.sleeper(id).queue == own, id == previous, id == next
   }
 
   prove every entry: Entry {
@@ -579,7 +502,6 @@ proof fn unlinking_keeps_all(
   } by {
     prove after.is_shortened(before, gone, entry)
     prove before.has_ends(entry)
-    cases entry == own
   }
 
   nothing_is_missed(before, after, own, counters)
@@ -607,18 +529,10 @@ proof fn moving_keeps_all(before: Sleepers, after: Sleepers, moved: Entry) {
   require after.forest.member(moved).ticket == before.forest.member(moved).ticket
   claim after.is_valid() and after.has_sleepers_of(before)
 
-  prove every entry: Entry { after.is_member(entry) } by { prove before.is_member(entry) }
-  prove after.has_heap_items()
   prove every id: SleeperId {
     if after.has(id) { after.is_linked(id) }
   } by {
     look_at(before, id)
-  }
-
-  prove every entry: Entry {
-    if after.is_open(entry) { after.has_ends(entry) }
-  } by {
-    prove before.has_ends(entry)
   }
 }
 
@@ -628,18 +542,5 @@ proof fn tickets_are_the_sleepers(sleepers: Sleepers) {
     if sleepers.forest.member(entry).list is not none {
       sleepers.is_open(entry) and sleepers.has_ends(entry)
     }
-  } by {
-    prove sleepers.is_member(entry)
-  }
-}
-
-proof fn candidates_have_tickets(sleepers: Sleepers) {
-  require sleepers.is_valid()
-  claim if sleepers.candidates.peek() is some(top) { top.ticket < Int.max_value() }
-
-  if sleepers.candidates.peek() is some(top) {
-    prove sleepers.candidates.items().count_of(top) > 0
-    prove sleepers.is_candidate(top.entry) and sleepers.has_ends(top.entry)
-    look_at(sleepers, sleepers.queue(top.entry).first)
   }
 }

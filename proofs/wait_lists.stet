@@ -67,11 +67,6 @@ pub spec fn Forest.is_valid(self) -> Bool {
   @is_shaped() and @is_sorted() and @is_summed_up(nil)
 }
 
-pub proof fn emptiness_is_known(forest: Forest, list: WaitList) {
-  claim if list.is_empty() and forest.knows(list) { forest.has_none_in(list.name) }
-  claim if forest.has_none_in(list.name) { forest.knows(WaitList.new(list.name)) }
-}
-
 // A node lies between the gaps `position - 1` and `position`, and covers those from `low` to
 // `high`.
 spec data Spot { list: GateId?, low: Int, position: Int, high: Int }
@@ -250,10 +245,6 @@ proof fn real_tickets_are_apart(forest: Forest, list: GateId) {
     every b: Ticketed {
       if forest.is_real(a, list) and forest.is_real(b, list) { is_apart(a, b) }
     }
-  } by {
-    compare(forest, a.entry, b.entry)
-    look_at(forest, a.entry)
-    look_at(forest, b.entry)
   }
 }
 
@@ -279,32 +270,11 @@ proof fn oldest_regroups(
 
   summaries_are_right(forest)
   real_tickets_are_apart(forest, list)
-  (own_a, own_b) = (
-    Ticketed { ticket: forest.nodes[a].ticket, entry: a },
-    Ticketed { ticket: forest.nodes[b].ticket, entry: b },
-  )
-  prove forest.is_real(own_a, list) and forest.is_real(own_b, list)
-  prove forest.is_real(forest.nodes[x].oldest, list)
-  prove forest.is_real(forest.nodes[y].oldest, list)
-  prove forest.is_real(forest.nodes[z].oldest, list)
-  apart_tickets_regroup(
-    own_a,
-    own_b,
-    forest.nodes[x].oldest,
-    forest.nodes[y].oldest,
-    forest.nodes[z].oldest,
-  )
 }
 
 // Whether the tree ((x a y) b z) has the same oldest as (x a (y b z)).
 spec fn regroups(a: Ticketed, b: Ticketed, x: Ticketed, y: Ticketed, z: Ticketed) -> Bool {
   older(b, older(older(a, older(x, y)), z)) == older(a, older(x, older(b, older(y, z))))
-}
-
-proof fn apart_tickets_regroup(a: Ticketed, b: Ticketed, x: Ticketed, y: Ticketed, z: Ticketed) {
-  require is_apart(a, b), is_apart(a, x), is_apart(a, y), is_apart(a, z), is_apart(b, x)
-  require is_apart(b, y), is_apart(b, z), is_apart(x, y), is_apart(x, z), is_apart(y, z)
-  claim regroups(a, b, x, y, z)
 }
 
 spec fn Forest.differs_only_in_oldest(self, before: Forest) -> Bool {
@@ -461,14 +431,6 @@ proof fn rest_are_nested(spots: [Spot], entry: Entry) {
   require spots[entry].low == spots[entry].position - 1
     or spots[entry].high == spots[entry].position
   claim are_nested(without_node(spots, entry))
-
-  after = without_node(spots, entry)
-  prove every a in 0..spots.size { a == entry or spots[a].fits_with(spots[entry]) }
-  prove every a in 0..spots.size {
-    every b in 0..spots.size { a == b or after[a].fits_with(after[b]) }
-  } by {
-    prove a == b or spots[a].fits_with(spots[b])
-  }
 }
 
 proof fn rotation_is_nested(spots: [Spot], entry: Entry, parent: Entry) {
@@ -479,7 +441,6 @@ proof fn rotation_is_nested(spots: [Spot], entry: Entry, parent: Entry) {
     or (spots[entry].low == spots[parent].position and spots[entry].high == spots[parent].high)
   claim are_nested(rotated(spots, entry, parent))
 
-  prove every a in 0..spots.size { a == entry or spots[a].fits_with(spots[entry]) }
   prove every a in 0..spots.size { a == parent or spots[a].fits_with(spots[parent]) }
 }
 
@@ -513,16 +474,7 @@ proof fn has_a_parent(forest: Forest, list: WaitList, entry: Entry) {
   claim (forest.nodes[forest.nodes[entry].parent].parent == nil)
     == (forest.nodes[entry].parent == list.root)
 
-  parent = forest.nodes[entry].parent
   look_at(forest, entry)
-  look_at(forest, list.root)
-  compare(forest, entry, list.root)
-  prove parent != nil
-  look_at(forest, parent)
-  compare(forest, parent, list.root)
-  look_at(forest, forest.nodes[parent].parent)
-  look_at(forest, forest.nodes[entry].left)
-  look_at(forest, forest.nodes[entry].right)
 }
 
 // Whether a node is as a rotation of `entry` leaves it.
@@ -591,14 +543,12 @@ proof fn rotation_keeps_all(before: Forest, after: Forest, name: GateId, entry: 
     if after.member(at).list is not none { after.has_sides(at) }
   } by {
     look_at(before, at)
-    cases at == entry, at == parent, at == top.parent
   }
 
   prove every at: Entry {
     if after.member(at).list is not none { after.has_parent(at) }
   } by {
     look_at(before, at)
-    cases at == entry, at == parent
   }
 
   prove after.is_shaped()
@@ -616,8 +566,6 @@ proof fn rotation_keeps_all(before: Forest, after: Forest, name: GateId, entry: 
     if after.member(at).list is not none { after.sums_up(at) }
   } by {
     look_at(before, at)
-    prove before.sums_up(at)
-    cases at == entry, at == parent, at == top.parent
   }
 
   other_lists_are_known(before, after, name)

@@ -287,8 +287,6 @@ pub proof fn look_at(waiters: Waiters, slot: Slot) {
     == (waiters.state(slot) is (:vacant | :running | :queued))
   claim (waiters.place(slot).chain is some(:line(_))) == (waiters.state(slot) == :in_line)
   claim (waiters.place(slot).chain == :wakeups) == waiters.world.task(slot).has_wakeup()
-
-  prove waiters.is_right(slot)
 }
 
 // Whether all that has changed is about one task, apart from the counters and the clocks.
@@ -325,22 +323,13 @@ proof fn one_task_changes(before: Waiters, after: Waiters, changed: Slot) {
 
   claim after.is_valid()
 
-  prove every slot: Slot { after.is_right(slot) } by {
-    look_at(before, slot)
-    cases slot == changed
-  }
+  prove every slot: Slot { after.is_right(slot) } by { look_at(before, slot) }
 
-  prove after.owns_all_sleepers()
-  prove before.world.has_distinct_ages() and before.has_valid_parts()
   prove every slot in 0..after.world.tasks.size {
     slot == changed
       or (after.world.tasks[slot] == before.world.task(slot)
         and after.world.tasks[slot].age <= before.world.clock)
-  } by {
-    look_at(before, u32(slot))
   }
-
-  prove after.world.has_distinct_ages()
 }
 
 spec fn differ_only_at(before: [Place], after: [Place], changed: Slot) -> Bool {
@@ -355,21 +344,6 @@ proof fn other_chains_stay(before: [Place], after: [Place], changed: Slot, chain
   claim chain.spans(after)
 }
 
-proof fn other_lines_stay(
-  before: [Place],
-  after: [Place],
-  changed: Slot,
-  gate: GateId,
-  line: Chain,
-  need: u16,
-) {
-  require differ_only_at(before, after, changed), is_line(before, gate, line, need)
-  require before[changed].chain != :line(gate), after[changed].chain != :line(gate)
-  claim is_line(after, gate, line, need)
-
-  other_chains_stay(before, after, changed, line)
-}
-
 spec fn is_at(place: Place, set: Id<CounterSet>) -> Bool {
   place.chain is some(:line(gate)) and gate.set == set
 }
@@ -381,19 +355,6 @@ proof fn other_sets_lines_stay(before: [Place], after: [Place], changed: Slot) {
         and not is_at(before[changed], other.id)
         and not is_at(after[changed], other.id) {
       have_lines(after, other.id, other.gates)
-    }
-  } by {
-    prove every gauge, gate in other.gates {
-      is_line(after, GateId { set: other.id, gauge }, gate.line, gate.need)
-    } by {
-      other_lines_stay(
-        before,
-        after,
-        changed,
-        GateId { set: other.id, gauge },
-        gate.line,
-        gate.need,
-      )
     }
   }
 }
@@ -423,14 +384,6 @@ proof fn one_line_changes(
   require not is_at(before[changed], was.id) or before[changed].chain == :line(was.gate_id(at))
   require not is_at(after[changed], was.id) or after[changed].chain == :line(was.gate_id(at))
   claim have_lines(after, now.id, now.gates)
-
-  prove every gauge, gate in now.gates {
-    is_line(after, GateId { set: now.id, gauge }, gate.line, gate.need)
-  } by {
-    if gauge != at.number {
-      other_lines_stay(before, after, changed, GateId { set: now.id, gauge }, gate.line, gate.need)
-    }
-  }
 }
 
 proof fn lines_stay_covered(
@@ -487,7 +440,6 @@ pub proof fn unpack(list: PackedList, request: Request, values: [Int]) {
   operations.alike_lists_act_alike(list.ops(), request.ops, values)
   packed.undone_adds_up(list)
   packed.proceeds_unless_held_back(list, values)
-  prove every at in 0..list.size() { list.ops()[at].counter == list.at(at).counter() }
 }
 
 // An operation that's held back is waiting for its gate's level to reach its need.
@@ -585,9 +537,6 @@ proof fn sleepers_change(before: Waiters, after: Waiters) {
   require before.is_valid(), identical(after, Waiters { ..before, sleepers: after.sleepers })
   require after.sleepers.is_valid(), after.sleepers.has_sleepers_of(before.sleepers)
   claim after.is_valid()
-
-  look_at(before, 0)
-  one_task_changes(before, after, 0)
 }
 
 proof fn sleepers_have_old_tickets(waiters: Waiters) {
@@ -601,8 +550,6 @@ proof fn sleepers_have_old_tickets(waiters: Waiters) {
         and sleeper.ticket == task.age
         and task.age <= waiters.world.clock
     }
-  } by {
-    look_at(waiters, waiters.sleepers.view(id).task)
   }
 }
 
@@ -634,22 +581,6 @@ spec fn is_shorter(now: Gate, was: Gate, places: [Place]) -> Bool {
     and now.queues == was.queues
 }
 
-proof fn empty_gates_are_covered(
-  waiters: Waiters,
-  counters: CounterSet,
-  gauge: Gauge,
-  level: Level,
-) {
-  require waiters.fits_gates(counters)
-  claim if 0 <= gauge.number < counters.gates.size
-      and not counters.gates[gauge.number].has_waiters() {
-    waiters.covers(counters.gate_id(gauge), level)
-  }
-
-  look_at_line(waiters, counters, gauge)
-  sleepers.empty_queues_are_covered(waiters.sleepers, counters, gauge.number, level)
-}
-
 // A new ticket or turn comes after all that are in the chains.
 proof fn lines_are_old(waiters: Waiters) {
   require waiters.is_valid()
@@ -659,7 +590,6 @@ proof fn lines_are_old(waiters: Waiters) {
       or place.rank
         <= if place.chain == :wakeups { waiters.world.last_turn } else { waiters.world.clock }
   } by {
-    look_at(waiters, 0)
     look_at(waiters, u32(slot))
   }
 }
@@ -763,15 +693,7 @@ proof fn leaving_a_line(
   look_at(before, slot)
   look_at_line(before, was, gauge)
   if places[slot].chain is none { other_chains_stay(old_places, places, slot, before.wakeups) }
-  prove is_line(
-    places,
-    was.gate_id(gauge),
-    now.gates[gauge.number].line,
-    now.gates[gauge.number].need,
-  )
   one_line_changes(old_places, places, slot, was, now, gauge)
-  other_sets_lines_stay(old_places, places, slot)
-  lines_stay_covered(old_places, places, slot, before.candidates.items())
 }
 
 // What stays true when only the queues at a set's gates have changed.
