@@ -1,5 +1,5 @@
-// The spec's rules, as a model that only proofs use. Each call of a Facility is proved to do what
-// the function of the same name does here.
+// The spec's rules, as a model that only proofs use. Each call of a Facility claims which of these
+// steps it takes.
 //
 // It has no packing, lines, queues or logs, and calls none of the code that it judges.
 

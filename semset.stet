@@ -95,6 +95,10 @@ pub fn Facility.new() -> Facility {
 pub fn Facility.create_set(edit self, starting_values: [Amount]) -> SetId {
   claim not (old @sets).has(result.id) and not (old @sets).has_removed(result.id)
   claim @world() == (old self).world().create_set(result.id, starting_values)
+  claim @values(result) == starting_values
+  claim every set: SetId {
+    if (old self).values(set) returns values { @values(set) == values }
+  }
 
   SetId { id: @sets.add(@waiters.new_set(@sets.next_id(), starting_values)) }
 }
