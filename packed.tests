@@ -63,3 +63,9 @@ test "a packed list can proceed exactly when none of its operations is held back
 
   expect packed_count > 1000
 }
+
+test "a lone subtraction takes back just the same addition, with or without undo" {
+  taker = PackedList.single(PackedOp.of(each(Op.subtract(3, 2), Op.subtract(3, 2).with_undo())))
+  expect taker.takes_back(PackedOp.of(each(Op.add(3, 2), Op.add(3, 2).with_undo())))
+  expect not taker.takes_back(PackedOp.of(each(Op.add(3, 1), Op.add(2, 2), Op.subtract(3, 2))))
+}

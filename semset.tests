@@ -123,3 +123,20 @@ test "a gate's count of movable tasks stays right, however they leave" (calls: L
     }
   }
 }
+
+// The claims would hold if every list went the slow way, so this shows that short ones don't.
+test "tasks that pass short lists around need no log and no queue" {
+  var facility = Facility.new()
+  set = facility.create_set([1, 1])
+  counters = List.filled_by(each(1, 2), n => n)
+  acquire = counters.map(counter => Op.subtract(counter).with_undo())
+  release = counters.map(counter => Op.add(counter).with_undo())
+  (ann, bo) = (facility.spawn(), facility.spawn())
+
+  expect facility.submit(ann, set, acquire) == :applied
+    and facility.submit(bo, set, acquire) == :asleep
+  expect facility.sets.at(set.id).gates.all(gate => gate.queues.is_empty())
+  expect facility.submit(ann, set, release) == :applied and facility.next_wakeup()?.task == bo
+  expect facility.submit(bo, set, release) == :applied
+  expect facility.undo_logs == UndoLogs.new()
+}
