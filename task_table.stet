@@ -81,6 +81,14 @@ pub fn Task.is_candidate(self) -> Bool {
   (@stamp & candidate_bit) != 0
 }
 
+inline fn Task.set_candidate(edit self, is_candidate: Bool) {
+  proved require @is_in(:in_line) or not is_candidate
+  claim self == Task { ..old self, stamp: @stamp }
+  claim @view() == TaskView { ..(old self).view(), is_candidate }
+
+  @stamp = if is_candidate { @stamp | candidate_bit } else { @stamp & ~candidate_bit }
+}
+
 // A queued task is in no chain, so one of its links holds its number among the sleepers.
 pub fn Task.sleeper(self) -> u32 {
   claim if @is_in(:queued) { result == @view().sleeper }
@@ -162,8 +170,7 @@ pub fn TaskTable.set_candidate(edit self, slot: Slot, is_candidate: Bool) {
   proved require @view(slot).state == :in_line or not is_candidate
   claim @has_changed(old self, slot, TaskView { ..(old self).view(slot), is_candidate })
 
-  edit task = @tasks[slot]
-  task.stamp = if is_candidate { task.stamp | candidate_bit } else { task.stamp & ~candidate_bit }
+  @tasks[slot].set_candidate(is_candidate)
 }
 
 pub inline fn TaskTable.set_record(edit self, slot: Slot, set: u32, ticket: Int, list: PackedList) {
