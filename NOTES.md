@@ -24,3 +24,4 @@
 - A counter has no maximum that a program could reach.
 - Wakeups come in the order that the waits ended. A task that dies before its wakeup is collected gets none, though its list has taken effect.
 - Removing a set forgets the adjustments for it.
+- A call that has several faults is refused for its task first, then its set, and then its first missing counter.

@@ -73,13 +73,27 @@ These are rough times from test/crowds.stet.
 The slow case is thousands of lists that are all *different* and need the same two counters, when those become available in turn but never together. Each turn then moves every queue to the other counter, which takes about 3 ms for 10,000. A sleeper in a queue takes about 250 more bytes, which are kept for reuse, and a counter takes 56.
 
 ## What's proved
-For calls that return:
-- Unless it's refused, `try_submit` returns true exactly when, in order, no operation would take a counter below zero and each wait for zero finds a zero. When it returns false the set's counters are unchanged.
-- The function that applies its list changes each counter by exactly the list's total for it, or leaves every counter unchanged. That function also applies the lists that aren't short, and those that wake from a queue.
-- A `submit` or `try_submit` that's refused changes nothing.
-- An adjusted counter is its value plus the adjustment, or zero if that would be less.
-- `kill` is refused exactly when the task is already dead, and then changes nothing. The task is dead afterward.
+rules.stet states the rules as a plain model, with no packing, lines, queues or logs. Each call of a `Facility` is proved to do what that model does, for lists of any length and any number of sleepers. The claims are on the calls in semset.stet, and laws.stet has the terms that they use. For calls that return:
+- **All or nothing.** Unless they're refused, `submit` and `try_submit` apply a list exactly when, in order, no operation would take a counter below zero and each wait for zero finds a zero. Each counter then changes by the list's total for it, plus the totals of the lists that the call wakes, and by nothing else. A list that sleeps or is turned down changes no counter.
+- **A sleeper's list** is applied whole, once, and only when it can proceed, whether it wakes from a line or a queue, or is passed a release directly.
+- **The oldest goes first.** Each list that's woken is the oldest that can proceed at that moment, across all sets, and a list that goes to sleep is younger than all that are asleep.
+- **Nobody is left asleep** whose list could proceed, after any call.
+- **Adjustments.** A task's adjustment is the reverse of the operations with undo in its lists that have taken effect. `kill` adds it to each counter once, stopping at zero, before anyone wakes. A list that the task was waiting on is dropped.
+- **Canceling** ends one task's wait and does nothing else. **Removing a set** wakes just its sleepers, oldest first, and applies none of their lists.
+- **Wakeups** are returned once each, with the right outcome, in the order that the waits ended. A dead task gets none.
+- **Refusals.** A call that can be refused is refused exactly when it names a dead task, a removed set or a missing counter, or submits for a task that's still waiting. It then changes nothing.
+- **Ids.** A dead task stays dead, a removed set stays removed, and no id is given out twice.
+- **Operations.** `add`, `subtract` and `wait_for_zero` make what they say, without undo, and `with_undo` changes nothing but the mark.
 
-That no counter is ever negative is part of its type, which is checked at run time wherever the compiler can't prove it.
+### Where the proofs stop
+**That a call returns is only tested.** No claim rules out a panic or an endless loop. That no counter is negative is part of its type, and that, indexes and overflow are checked at run time wherever the compiler can't prove them.
 
-**`submit` applies short lists by its own faster code, and it's only tested** that those take effect wholly or not at all, and exactly when they can. So is the rest: that nobody is left asleep who could proceed, that the oldest goes first, that the right adjustments are recorded and each is applied once, that a dead task's id stays dead, and canceling and removal. Most of that is by random calls, compared with a plain model that searches every sleeper (tests/model.tests). test/crowds.stet checks that a crowd doesn't slow things down, and test/scheduler.stet that 20 million lists wake the same tasks in the same order as they did before the package was tuned.
+These are only tested too:
+- Which `Refusal` a call fails with.
+- `TaskId.index`.
+- Time and memory, including that short lists take the quick paths, that a line is kept to its limit, and that the wait lists stay balanced.
+
+tests/against_model.tests makes random calls, and compares them with a second model that shares no code with rules.stet, so it would also show a slip in that. Its crowds of up to 1,400 tasks overflow both kinds of line. test/crowds.stet checks that a crowd doesn't slow things down, and test/scheduler.stet that 20 million lists wake the same tasks in the same order as they did before the package was tuned.
+
+### Changing the code
+The facility carries the model in a proof-only field, which isn't built. Each function that takes one of the model's steps says so with a line such as `@world = proof_only(@world.wake(slot))`, and the files in proofs/ say how the real data stands for it. To change a rule, change rules.stet and tests/model.tests first. `stet doc FILE --code` prints a file without its proofs. Proving everything from nothing takes about two minutes on four cores.
