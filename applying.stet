@@ -50,7 +50,6 @@ pub inline fn Waiters.apply_one(edit self, edit counters: CounterSet, op: Packed
   is_quiet = not counters.gate(op.moved()).has_waiters()
   if not is_quiet and @pass_directly(edit counters, op) { return true }
   proof unraised_gates_stay_covered(self, counters.values, list.ops())
-  proof packed_lists_raise(list)
   counters.apply_one(op)
   proof quiet_gates_are_covered(self, counters)
   is_quiet or @hand_over(edit counters, op.moved())

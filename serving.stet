@@ -14,7 +14,6 @@ fn Waiters.notice_waiters(edit self, edit counters: CounterSet, gauge: Gauge) {
   proved require @is_valid() and @fits_gates(counters)
   claim @has_noticed(old self, counters, old counters) and @covers_at(counters, gauge)
 
-  proof look_at(self, 0)
   @sleepers.notice_change(counters, gauge)
   if @first_met(edit counters, gauge) is some(slot) { @add_candidate(slot, counters.id, gauge) }
 }
@@ -136,7 +135,6 @@ inline fn Waiters.next_in_queues(edit self, edit sets: IdTable<CounterSet>) -> R
 
   found = @sleepers.next_ready(edit sets, before: @oldest_line())
   proof {
-    sleepers_change(old self, self)
     queues_move(old self, self, old sets, sets)
     if found is some(ready) { first_in_queues_is_next(self, sets, ready) }
   }

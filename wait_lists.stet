@@ -262,8 +262,6 @@ inline fn Forest.cut_out(edit self, edit list: WaitList, entry: Entry) {
 
   prove every other: Entry {
     if @member(other).list is not none { @has_parent(other) }
-  } by {
-    look_at(old self, other)
   }
 
   @refresh_from(parent)

@@ -181,9 +181,6 @@ pub fn Waiters.wake_all(edit self, take counters: CounterSet) {
   }
 
   spec emptied = self
-  prove every slot: Slot {
-    if world.task(slot).is_asleep_on(set) { world.task(slot).age <= age }
-  }
 
   @world = proof_only(world.remove_set(set))
   proof dropping_a_set(emptied, self, set)
@@ -235,7 +232,6 @@ fn Waiters.any_waiter(self, counters: CounterSet, gauge: Gauge) -> (Int, Slot)? 
     }
   }
 
-  proof look_at_line(self, counters, gauge)
   if @sleepers.oldest_at(counters, gauge) is some(sleeper) {
     proof sleepers_have_old_tickets(self)
     return (@sleepers.ticket_of(sleeper), @sleepers.task_of(sleeper))

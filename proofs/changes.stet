@@ -81,9 +81,6 @@ proof fn sets_change(before: Waiters, after: Waiters, changed: Id<CounterSet>) {
   prove every slot: Slot { after.is_right(slot) } by {
     prove not before.world.task(slot).is_asleep_on(changed)
   }
-
-  prove after.owns_all_sleepers()
-  prove after.world.has_distinct_ages()
 }
 
 // Whether the only change is that a set has come or gone.

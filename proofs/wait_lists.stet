@@ -440,8 +440,6 @@ proof fn rotation_is_nested(spots: [Spot], entry: Entry, parent: Entry) {
       and spots[entry].high == spots[parent].position - 1)
     or (spots[entry].low == spots[parent].position and spots[entry].high == spots[parent].high)
   claim are_nested(rotated(spots, entry, parent))
-
-  prove every a in 0..spots.size { a == parent or spots[a].fits_with(spots[parent]) }
 }
 
 // Whether a node, its parent, its grandparent and its children are wired, and all different.

@@ -533,12 +533,6 @@ spec fn is_first_met(places: [Place], gate: GateId, level: Level, found: Slot?) 
     }
 }
 
-proof fn sleepers_change(before: Waiters, after: Waiters) {
-  require before.is_valid(), identical(after, Waiters { ..before, sleepers: after.sleepers })
-  require after.sleepers.is_valid(), after.sleepers.has_sleepers_of(before.sleepers)
-  claim after.is_valid()
-}
-
 proof fn sleepers_have_old_tickets(waiters: Waiters) {
   require waiters.is_valid()
   claim every id: SleeperId {
@@ -589,8 +583,6 @@ proof fn lines_are_old(waiters: Waiters) {
     place.chain is none
       or place.rank
         <= if place.chain == :wakeups { waiters.world.last_turn } else { waiters.world.clock }
-  } by {
-    look_at(waiters, u32(slot))
   }
 }
 
@@ -693,7 +685,6 @@ proof fn leaving_a_line(
   look_at(before, slot)
   look_at_line(before, was, gauge)
   if places[slot].chain is none { other_chains_stay(old_places, places, slot, before.wakeups) }
-  one_line_changes(old_places, places, slot, was, now, gauge)
 }
 
 // What stays true when only the queues at a set's gates have changed.
