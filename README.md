@@ -70,7 +70,9 @@ These are rough times from test/crowds.stet.
 | The same, when each sleeper takes its own amount | 165 ns | 500 ns | 1,100 ns |
 | Sleep, then wake in a cascade through all of them | 35 ns | 35 ns | 100 ns |
 
-The slow case is thousands of lists that are all *different* and need the same two counters, when those become available in turn but never together. Each turn then moves every queue to the other counter, which takes about 3 ms for 10,000. A sleeper in a queue takes about 250 more bytes, which are kept for reuse, and a counter takes 56.
+The slow case is thousands of lists that are all *different* and need the same two counters, when those become available in turn but never together. Each turn then moves every queue to the other counter, which takes about 3 ms for 10,000.
+
+A counter takes 56 bytes. A sleeper in a queue takes about 250 more than one in a line, which are kept for reuse. A list of more than eight operations takes up to 56 bytes for each while it waits, and that's freed afterward. A task's adjustments for a set that has been removed keep their memory until the task dies or has recorded about as many again.
 
 ## What's proved
 rules.stet states the rules as a plain model, with no packing, lines, queues or logs. Each call of a `Facility` is proved to do what that model does, for lists of any length and any number of sleepers. The claims are on the calls in semset.stet, and laws.stet has the terms that they use. For calls that return:

@@ -1,5 +1,7 @@
 // Numbered items that are reused along with their buffers, so that steady work allocates nothing.
 
+const max_kept_size = 8
+
 pub type Pool<T: Owned> { items: List<T> = [], vacant: List<u32> = [] }
   claim every number in @vacant { 1 <= number <= @items.size }
   claim every j in 0..@vacant.size {
@@ -52,3 +54,9 @@ pub fn Pool.release(edit self, number: u32) {
 }
 
 pub fn Pool.at(self, number: u32) -> edit T { @items[Int(number) - 1] }
+
+// Frees a released item's buffer if it's long. Otherwise one long list could pass through every
+// item in turn, and leave each with room for all of it.
+pub inline fn free_if_long<T: Owned>(edit buffer: List<T>) {
+  if buffer.size > max_kept_size { buffer = [] }
+}

@@ -413,7 +413,7 @@ fn run_cascade(edit waiting: Waiters, edit sets: IdTable<CounterSet>, edit logs:
     prove are_in_step(waiting, sets, logs)
     waiting.serve_queued(edit sets.at(ready.set), ready)
     spec served = waiting
-    ops = waiting.sleepers.ops_of(ready.sleeper)
+    ops = waiting.sleepers.removed_ops
     prove is_one_list_behind(waiting, sets, logs, ready.task, ready.set, ops)
     spec earlier_logs = logs
     logs.record(edit waiting.tasks, ready.task, ready.set, ops, sets)

@@ -178,16 +178,15 @@ pub inline fn Waiters.serve_queued(edit self, edit counters: CounterSet, ready: 
     and counters.id == ready.set
     and @has_noticed_all(none, none)
   claim @world.cascade() == (old @world).cascade() and @leaves_other_sets(old self, ready.set)
-  claim @has_to_record(old self, ready.task, ready.set, ops)
-    and @sleepers.view(ready.sleeper).ops == ops
+  claim @has_to_record(old self, ready.task, ready.set, ops) and @sleepers.removed_ops == ops
   claim @can_record(ready.task)
 
   @wake_queued(edit counters, ready)
   spec (woken, changed) = (self, counters)
-  for at in 0..@sleepers.ops_of(ready.sleeper).size {
+  for at in 0..@sleepers.removed_ops.size {
     invariant @has_noticed(woken, counters, changed) and @has_noticed_all_but(ready.set, ops[at..])
 
-    op = @sleepers.ops_of(ready.sleeper)[at]
+    op = @sleepers.removed_ops[at]
     @notice_change(edit counters, Gauge.moved(op.counter, op.change))
   }
 }
@@ -200,8 +199,7 @@ inline fn Waiters.wake_queued(edit self, edit counters: CounterSet, ready: Ready
     and counters.id == ready.set
     and @has_noticed_all_but(ready.set, ops)
   claim @world.cascade() == (old @world).cascade() and @leaves_other_sets(old self, ready.set)
-  claim @has_to_record(old self, ready.task, ready.set, ops)
-    and @sleepers.view(ready.sleeper).ops == ops
+  claim @has_to_record(old self, ready.task, ready.set, ops) and @sleepers.removed_ops == ops
   claim @can_record(ready.task)
 
   proof {

@@ -47,6 +47,9 @@ pub type Sleepers {
   forest: Forest = Forest.new(),
   translator: Translator = Translator.new(),
 
+  // The list of the sleeper that was removed last, which a cascade has yet to notice and record.
+  pub readonly removed_ops: List<Op> = [],
+
   // The queues to examine, which is empty between cascades. Whenever a wait list has a queue whose
   // watched condition is met, this has a queue from that list that's at least as old. So if the
   // oldest candidate can proceed, nothing older can.
@@ -139,7 +142,6 @@ pub fn Sleepers.task_of(self, id: SleeperId) -> Slot { @sleepers.at(id).task }
 
 pub fn Sleepers.ticket_of(self, id: SleeperId) -> Int { @sleepers.at(id).ticket }
 
-// A sleeper's list can still be read after it's removed, until the next one is added.
 pub fn Sleepers.ops_of(self, id: SleeperId) -> [Op] {
   claim result == @view(id).ops
 
@@ -221,7 +223,7 @@ fn Sleepers.watch(edit self, edit counters: CounterSet, entry: Entry, unmet: Siz
 pub fn Sleepers.remove(edit self, edit counters: CounterSet, id: SleeperId) {
   proved require @is_valid() and @fits(counters) and @has(id) and @view(id).set == counters.id
   claim @is_valid() and @fits(counters) and counters.has_lines_of(old counters)
-  claim not @has(id) and @agrees_except(old self, id) and @view(id).ops == (old self).view(id).ops
+  claim not @has(id) and @agrees_except(old self, id) and @removed_ops == (old self).view(id).ops
   claim every other: SleeperId {
     if @has(other) { @gate_of(other) == (old self).gate_of(other) }
   }
@@ -240,7 +242,7 @@ pub fn Sleepers.remove(edit self, edit counters: CounterSet, id: SleeperId) {
 inline fn Sleepers.unlink(edit self, edit counters: CounterSet, id: SleeperId) {
   proved require @is_valid() and @fits(counters) and @has(id) and @view(id).set == counters.id
   claim @is_valid() and @fits(counters) and counters.has_lines_of(old counters)
-  claim not @has(id) and @agrees_except(old self, id) and @view(id).ops == (old self).view(id).ops
+  claim not @has(id) and @agrees_except(old self, id) and @removed_ops == (old self).view(id).ops
   claim every other: SleeperId {
     if @has(other) { @gate_of(other) == (old self).gate_of(other) }
   }
@@ -249,6 +251,8 @@ inline fn Sleepers.unlink(edit self, edit counters: CounterSet, id: SleeperId) {
 
   Sleeper { queue: entry, previous, next, .. } = @sleepers.at(id)
   proof look_at(self, id)
+  swap(edit @removed_ops, edit @sleepers.at(id).ops)
+  pool.free_if_long(edit @sleepers.at(id).ops)
   @sleepers.release(id)
   edit queue = @queues.at(entry)
   if queue.is_candidate { panic("a candidate's ticket never changes") }
@@ -257,6 +261,7 @@ inline fn Sleepers.unlink(edit self, edit counters: CounterSet, id: SleeperId) {
 
   if queue.first == nobody {
     @forest.remove(edit counters.wait_list(queue.watched_gauge()), entry)
+    pool.free_if_long(edit queue.conditions)
     @queues.release(entry)
   } else if previous == nobody {
     @forest.set_ticket(entry, @sleepers.at(next).ticket)

@@ -279,11 +279,13 @@ fn UndoLog.add(
   edit adjustment = @adjustments.get_or_insert((set, counter), 0)
   adjustment -= change
   if adjustment == 0 { @adjustments.swap_remove((set, counter)) }
-  if @adjustments.size >= @sweep_size { @sweep(sets) }
+  has_shrunk = 4 * max(@adjustments.size, min_sweep_size) < @sweep_size
+  if @adjustments.size >= @sweep_size or has_shrunk { @sweep(sets) }
 }
 
-// Drops the adjustments for sets that have been removed. Doing that each time the log has doubled
-// costs little, and saves a set from having to know who has adjustments for it.
+// Drops the adjustments for sets that have been removed, and the room for those that have been
+// given back. Doing that each time the log has doubled or halved costs little, and saves a set from
+// having to know who has adjustments for it.
 fn UndoLog.sweep(edit self, sets: IdTable<CounterSet>) {
   claim every set: Id<CounterSet> {
     every counter: Int {
@@ -292,7 +294,9 @@ fn UndoLog.sweep(edit self, sets: IdTable<CounterSet>) {
   }
 
   @adjustments.retain(((set, _), _) => not sets.has_removed(set))
-  @sweep_size = max(2 * @adjustments.size, min_sweep_size)
+  next_size = max(2 * @adjustments.size, min_sweep_size)
+  if next_size < @sweep_size { @adjustments.shrink_to_fit() }
+  @sweep_size = next_size
 }
 
 // Returns a counter's value after a dead task's adjustment. Others may already have taken what the

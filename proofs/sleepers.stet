@@ -104,9 +104,8 @@ spec fn Sleepers.misses_no_more_than(self, before: Sleepers, counters: CounterSe
 
 pub spec fn Sleepers.only_adds_candidates(self, before: Sleepers) -> Bool {
   @has_sleepers_of(before)
-    and (every id: SleeperId {
-      @view(id).ops == before.view(id).ops and @gate_of(id) == before.gate_of(id)
-    })
+    and @removed_ops == before.removed_ops
+    and (every id: SleeperId { @gate_of(id) == before.gate_of(id) })
     and (every counters: CounterSet {
       if before.fits(counters) { @fits(counters) }
     })
@@ -435,6 +434,7 @@ spec fn Sleepers.is_relinked(self, before: Sleepers, gone: SleeperId, id: Sleepe
   @has(id) == (id != gone and before.has(id))
     and @sleeper(id) == Sleeper {
       ..was,
+      ops: if id == gone { @sleeper(id).ops } else { was.ops },
       next: if id != nobody and id == left.previous { left.next } else { was.next },
       previous: if id != nobody and id == left.next { left.previous } else { was.previous },
     }
@@ -448,6 +448,11 @@ spec fn Sleepers.is_shortened(self, before: Sleepers, gone: SleeperId, entry: En
         and not (is_own and left.previous == nobody and left.next == nobody))
     and @queue(entry) == Queue {
       ..was,
+      conditions: if is_own and not @is_open(entry) {
+        @queue(entry).conditions
+      } else {
+        was.conditions
+      },
       first: if is_own and left.previous == nobody { left.next } else { was.first },
       last: if is_own and left.next == nobody { left.previous } else { was.last },
     }
@@ -477,7 +482,7 @@ proof fn unlinking_keeps_all(
     and after.agrees_except(before, gone)
     and after.misses_no_more_than(before, counters)
   claim every id: SleeperId {
-    after.gate_of(id) == before.gate_of(id) and after.view(id) == before.view(id)
+    if after.has(id) { after.gate_of(id) == before.gate_of(id) }
   }
 
   Sleeper { queue: own, previous, next, .. } = before.sleeper(gone)

@@ -516,7 +516,7 @@ pub spec fn Waiters.only_adds_candidates(self, before: Waiters) -> Bool {
     and (every counters: CounterSet {
       if before.sleepers.fits(counters) { @sleepers.fits(counters) }
     })
-    and every id: SleeperId { @sleepers.view(id).ops == before.sleepers.view(id).ops }
+    and @sleepers.removed_ops == before.sleepers.removed_ops
 }
 
 // Whether a slot is the oldest in a line whose need is met, or is none if there's no such task.
