@@ -25,6 +25,23 @@ test "every small list's conditions are met exactly when it can proceed" {
   }
 }
 
+// Sleepers share a queue if their conditions are equal. No list here needs more than 8.
+test "small lists that can proceed at just the same values have the same conditions" {
+  var translator = Translator.new(), seen = Map<List<Bool>, List<Condition>>()
+  choices = small_ops()
+  for number in 0..10_000 {
+    ops = [1, 10, 100, 1000].map(place => choices[number / place % 10])
+    verdicts = List.filled_by(100, start => {
+      var values = [Value(start / 10), Value(start % 10)]
+      operations.apply(edit values, ops)
+    })
+
+    if not verdicts.has(true) { continue }
+    translator.translate(ops, 2)
+    expect seen.get_or_insert(verdicts, translator.conditions) == translator.conditions
+  }
+}
+
 test "lists that differ only in what they add to other counters have the same conditions" {
   var first = Translator.new(), second = Translator.new()
   first.translate([Op.subtract(0), Op.add(1)], 3)
