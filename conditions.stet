@@ -51,7 +51,8 @@ pub type Translator {
 
 pub fn Translator.new() -> Translator { Translator {} }
 
-// Sets `conditions` to bounds that are all met exactly when the list can proceed.
+// Sets `conditions` to bounds that are all met exactly when the list can proceed. Lists that need
+// the same things get the same conditions, however they're ordered or split.
 pub fn Translator.translate(edit self, ops: [Op], counter_count: Size) {
   claim stand_for(@conditions, ops)
 
@@ -67,7 +68,7 @@ pub fn Translator.translate(edit self, ops: [Op], counter_count: Size) {
     // A wait for zero needs no lower bound, since the subtractions before it have given one.
     if op.needs_zero {
       @conditions.push(Condition { gauge: Gauge.awaited(counter, true), need: offset })
-    } else if op.change < 0 {
+    } else if op.change < 0 and offset < 0 {
       @conditions.push(Condition { gauge: Gauge.awaited(counter, false), need: -offset })
     }
   }
@@ -79,6 +80,21 @@ pub fn Translator.translate(edit self, ops: [Op], counter_count: Size) {
 
     @offsets[op.counter] = 0
   }
+
+  keep_strictest(edit @conditions)
+}
+
+// Leaves one condition for each gauge, in the gauges' order.
+fn keep_strictest(edit conditions: List<Condition>) {
+  claim are_strictest_of(conditions, old conditions)
+
+  conditions.sort_with(comes_before)
+  proof first_of_each_is_strictest(conditions)
+  conditions.dedup_by(condition => condition.gauge)
+}
+
+fn comes_before(a: Condition, b: Condition) -> Bool {
+  a.gauge.number < b.gauge.number or (a.gauge == b.gauge and a.need > b.need)
 }
 
 // Equal lists of conditions have the same fingerprint, and others seldom do.

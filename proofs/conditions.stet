@@ -23,13 +23,40 @@ pub spec fn bounds_of(ops: [Op]) -> [Bound] {
     return earlier + [Bound { gauge: 2 * op.counter + 1, need: offset }]
   }
 
-  if op.change < 0 { earlier + [Bound { gauge: 2 * op.counter, need: -offset }] } else { earlier }
+  if op.change < 0 and offset < 0 {
+    earlier + [Bound { gauge: 2 * op.counter, need: -offset }]
+  } else {
+    earlier
+  }
 }
 
 pub spec fn stand_for(conditions: [Condition], ops: [Op]) -> Bool {
   opaque
-  conditions.size == bounds_of(ops).size
-    and every at, condition in conditions { condition.bound() == bounds_of(ops)[at] }
+  (every condition in conditions { bounds_of(ops).has(condition.bound()) })
+    and every bound in bounds_of(ops) { imply(conditions, bound) }
+}
+
+spec fn imply(conditions: [Condition], bound: Bound) -> Bool {
+  any condition in conditions {
+    condition.gauge.number == bound.gauge and condition.need >= bound.need
+  }
+}
+
+spec fn are_strictest_of(kept: [Condition], all: [Condition]) -> Bool {
+  (every condition in kept { all.has(condition) })
+    and every condition in all { imply(kept, condition.bound()) }
+}
+
+proof fn first_of_each_is_strictest(conditions: [Condition]) {
+  spec kept = conditions.deduped_by(condition => condition.gauge)
+
+  require conditions.sorted(comes_before)
+
+  claim are_strictest_of(kept, conditions)
+
+  if conditions.size > 0 {
+    first_of_each_is_strictest(conditions[..conditions.size - 1])
+  }
 }
 
 pub proof fn met_exactly_when_possible(ops: [Op], values: [Int]) {
