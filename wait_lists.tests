@@ -80,3 +80,13 @@ test "a list stays shallow when its needs arrive in order, or are all the same" 
 
   expect forest.height(list.root) <= 40
 }
+
+// A simulation may well get each task's amount by hashing its number.
+test "a list stays shallow when each need is a hash of its entry's number" {
+  var forest = Forest.new(), list = WaitList.new(any_gate())
+  for n in 1..=10_000 {
+    forest.insert(edit list, u32(n), SortKey { need: splitmix.mix(u64(n)) >> 24, tag: 0 }, n)
+  }
+
+  expect forest.height(list.root) <= 40
+}
