@@ -81,11 +81,23 @@ test "a list stays shallow when its needs arrive in order, or are all the same" 
   expect forest.height(list.root) <= 40
 }
 
-// A simulation may well get each task's amount by hashing its number.
-test "a list stays shallow when each need is a hash of its entry's number" {
+type Source = hashed | hashed_twice | splitmix_stream | random_stream
+
+fn Source.numbers(self, start: u64, count: Size) -> List<u64> {
+  var state = start, rng = random.new(start)
+  List.filled_by(count, n => match self {
+    :hashed => splitmix.mix(start + u64(n))
+    :hashed_twice => splitmix.mix(splitmix.mix(start + u64(n)))
+    :splitmix_stream => splitmix.next(edit state)
+    :random_stream => u64(rng.below(Int.max_value()))
+  })
+}
+
+// The priorities mustn't follow any numbers that a simulation is likely to use for its amounts.
+test "a list stays shallow when its needs come from std's hash or random numbers" {
   var forest = Forest.new(), list = WaitList.new(any_gate())
-  for n in 1..=10_000 {
-    forest.insert(edit list, u32(n), SortKey { need: splitmix.mix(u64(n)) >> 24, tag: 0 }, n)
+  for at, number in each(Source.all).numbers(start: u64(each(0..3)), count: 10_000) {
+    forest.insert(edit list, u32(at + 1), SortKey { need: number >> 24, tag: 0 }, at)
   }
 
   expect forest.height(list.root) <= 40
