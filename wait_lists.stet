@@ -368,4 +368,8 @@ fn older(a: Ticketed, b: Ticketed) -> Ticketed {
   if a.ticket <= b.ticket { a } else { b }
 }
 
-fn priority(entry: Entry) -> u64 { splitmix.mix(entry) }
+// A caller's needs may be hashes of small numbers too, and if they followed the priorities the tree
+// would be a chain. Any large number would do to keep them apart.
+const priority_salt: u64 = 0x5e45_e75e_45e7_0000
+
+fn priority(entry: Entry) -> u64 { splitmix.mix(priority_salt +% entry) }
