@@ -84,7 +84,7 @@ rules.stet states the rules as a plain model, with no packing, lines, queues or 
 - **Canceling** ends one task's wait and does nothing else. **Removing a set** wakes just its sleepers, oldest first, and applies none of their lists.
 - **Wakeups** are returned once each, with the right outcome, in the order that the waits ended. A dead task gets none.
 - **Refusals.** A call that can be refused is refused exactly when it names a dead task, a removed set or a missing counter, or submits for a task that's still waiting. It then changes nothing.
-- **Ids.** A dead task stays dead, a removed set stays removed, and no id is given out twice.
+- **Ids.** A dead task stays dead, a removed set stays removed, and no id is given out twice. No two living tasks have the same index.
 - **Operations.** `add`, `subtract` and `wait_for_zero` make what they say, without undo, and `with_undo` changes nothing but the mark.
 
 ### Where the proofs stop
@@ -92,7 +92,7 @@ rules.stet states the rules as a plain model, with no packing, lines, queues or 
 
 These are only tested too:
 - Which `Refusal` a call fails with.
-- `TaskId.index`.
+- That indexes are used again, and so stay small.
 - Time and memory, including that short lists take the quick paths, that a line is kept to its limit, and that the wait lists stay balanced.
 
 tests/against_model.tests makes random calls, and compares them with a second model that shares no code with rules.stet, so it would also show a slip in that. Its crowds of up to 1,400 tasks overflow both kinds of line. test/crowds.stet checks that a crowd doesn't slow things down, and test/scheduler.stet that 20 million lists wake the same tasks in the same order as they did before the package was tuned.

@@ -100,3 +100,11 @@ pub proof fn a_new_sleeper_is_the_youngest(
 
   waiters.look_at(facility.waiters, other.key.slot)
 }
+
+// A scheduler that keeps its records by index never takes one living task for another.
+pub proof fn living_tasks_have_their_own_indexes(facility: Facility, task: TaskId, other: TaskId) {
+  require facility.is_alive(task), facility.is_alive(other)
+  claim task.index() >= 0 and (task.index() == other.index()) == (task == other)
+
+  waiters.look_at(facility.waiters, task.key.slot)
+}
