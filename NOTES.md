@@ -1,6 +1,9 @@
 # Notes
 
 ## Open questions about the spec
+- **Is the slow case acceptable?** The spec wants simple operations to stay quick, and in the case that README.md describes, one takes 3 ms with 10,000 sleepers, and a cascade can take 30 s. We accept that, since each queue waits for just one need. An index for exact values, or for a pair of counters, would cure those forms of it, but would slow every change and wouldn't cure them all.
+- **Should an id from another facility be refused?** It isn't, so `kill` may end an unrelated task. Refusing it would take a name for each facility, from the caller or from a port, and larger ids.
+- **Should removing a set free its adjustments' memory at once?** It doesn't, so thousands of living tasks that each held a thousand counters of a removed set keep about 50 KB each. Freeing it would take a list in each set of who has adjustments for it, or a sweep of the tasks' logs when a set is removed.
 - **May a new list overtake sleepers?** The spec only orders the waiting lists that can proceed. So a new list that can proceed does so at once, and a sleeper that needs a lot can be passed for ever by tasks that need little.
 - **Does the order within a list matter?** We take it that it does, as in System V. Each operation sees what the earlier ones would leave, so "wait for zero, then add 1" is a lock, and "subtract 1, then add 1" waits for the counter to reach 1.
 - **Which adjustments are recorded?** Only those of operations that ask for undo. Otherwise a producer's death would take back the items that it had made.

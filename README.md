@@ -49,16 +49,16 @@ Each operation sees what the earlier ones in its list would leave.
 | `cancel_wait(task)` | Ends a wait, as for a timeout. Returns false if the task isn't asleep. |
 | `values(set)`, `adjustment(task, set, counter)`, `is_alive(task)`, `is_asleep(task)` | Read the state. |
 
-`task.index()` is a small number that no other living task has, so your scheduler can keep its records in a List and not a Map. A dead task's index is given to a later one.
+`task.index()` is a small number that no other living task has, so your scheduler can keep its records in a List and not a Map. A dead task's index is given to a later one, until 67 million have had it and it's retired. So let that List grow, even if the number of tasks is fixed.
 
-A call that names a dead task, a removed set or a missing counter fails with a `Refusal`, and changes nothing. `is_alive` and `is_asleep` just return false. Use an id only with the facility that made it.
+A call that names a dead task, a removed set or a missing counter fails with a `Refusal`, and changes nothing. `is_alive` and `is_asleep` just return false. Use an id only with the facility that made it, since another may take it for one of its own.
 
 ## Speed
 test/scheduler.stet gives 20,000 tasks their turns on locks, pools and rooms, with over 19,000 of them asleep. A list takes about 40 ns, of which about half is the scheduler's own, and the whole program peaks at 2 MB. Build it like the demo.
 
-A list is quickest if it's *short*: at most four operations, with amounts from 1 to 32,767, on counters below 16,384, and no subtraction or wait on a counter that it has already changed. Such a list fits in its task's 40-byte record, both while it waits in line at a counter that's holding it back, and afterward as what to undo. So a task that takes some things and gives the same ones back allocates nothing.
+A list is quickest if it's *short*: at most four operations, with amounts from 1 to 32,767, on counters below 16,384, and no subtraction or wait on a counter that it has already changed. Such a list fits in its task's 40-byte record, both while it waits in line at a counter that's holding it back, and afterward as what to undo. So a task that takes things with one such list, and gives them back before it takes more, allocates nothing unless it goes to a queue.
 
-Other sleepers go to queues, as do those that reach the head of a line and are still held back elsewhere. Those whose lists need the same things share a queue, which also waits at just one counter. So a change only looks at the lines and queues that it has made progress for. If there are none, its time doesn't grow with the number of sleepers. Otherwise it takes constant time for each task that it wakes from a line, and about O(log n) for each queue that it wakes or moves, and for each task that it moves from a line to a queue. A task does that at most once in a wait, and a line holds at most 1,024 that could.
+Other sleepers go to queues, as do those that reach the head of a line and are still held back elsewhere. Those whose lists need the same things, in any order, share a queue, which also waits at just one counter. So a change only looks at the lines and queues that it has made progress for. If there are none, its time doesn't grow with the number of sleepers. Otherwise it takes constant time for each task that it wakes from a line, and about O(log n) for each queue that it wakes or moves, and for each task that it moves from a line to a queue. A task does that at most once in a wait, and a line holds at most 1,024 that could. Looking at a queue may also mean reading each counter that its list needs.
 
 These are rough times from test/crowds.stet.
 
@@ -70,9 +70,9 @@ These are rough times from test/crowds.stet.
 | The same, when each sleeper takes its own amount | 165 ns | 500 ns | 1,100 ns |
 | Sleep, then wake in a cascade through all of them | 35 ns | 35 ns | 100 ns |
 
-The slow case is thousands of lists that are all *different* and need the same two counters, when those become available in turn but never together. Each turn then moves every queue to the other counter, which takes about 3 ms for 10,000.
+The slow case is thousands of lists that all need *different* things, and each have two needs that are met in turn but never together. They may need the same two counters, or wait for exact values (a subtraction and then a wait for zero) of one counter that keeps jumping past them. Each turn then moves every queue, which takes about 3 ms for 10,000. If a cascade makes the turns, they add up in one call: 10,000 turns past 10,000 such lists take about 30 s.
 
-A counter takes 56 bytes. A sleeper in a queue takes about 250 more than one in a line, which are kept for reuse. A list of more than eight operations takes up to 56 bytes for each while it waits, and that's freed afterward. A task's adjustments for a set that has been removed keep their memory until the task dies or has recorded about as many again.
+A counter takes 56 bytes. A sleeper in a queue takes about 250 more than one in a line, which are kept for reuse. A list of more than eight operations takes up to about 56 bytes for each while it waits, and that's freed afterward. A task's adjustments for a set that has been removed keep their memory until the task dies or has recorded about as many again.
 
 ## What's proved
 rules.stet states the rules as a plain model, with no packing, lines, queues or logs. Each call of a `Facility` is proved to do what that model does, for lists of any length and any number of sleepers. The claims are on the calls in semset.stet, and laws.stet has the terms that they use. For calls that return:

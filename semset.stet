@@ -29,7 +29,8 @@ SetId is Equal
 TaskId is Equal
 
 // A small number, from 0, that no other living task has, so a scheduler can keep its own records in
-// a List. A dead task's index is given to a later one.
+// a List. A dead task's index is given to a later one, until 2^26 have had it, so that List has to
+// be able to grow.
 pub fn TaskId.index(self) -> Int { Int(@key.slot) - 1 }
 
 // A call that fails with one of these has changed nothing.
