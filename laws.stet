@@ -105,6 +105,4 @@ pub proof fn a_new_sleeper_is_the_youngest(
 pub proof fn living_tasks_have_their_own_indexes(facility: Facility, task: TaskId, other: TaskId) {
   require facility.is_alive(task), facility.is_alive(other)
   claim task.index() >= 0 and (task.index() == other.index()) == (task == other)
-
-  waiters.look_at(facility.waiters, task.key.slot)
 }

@@ -248,7 +248,6 @@ fn Waiters.any_waiter(self, counters: CounterSet, gauge: Gauge) -> (Int, Slot)? 
     return none
   }
 
-  proof look_in_line(self, counters.gate_id(gauge), slot)
   (@tasks.at(slot).ticket, slot)
 }
 
