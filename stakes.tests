@@ -1,0 +1,43 @@
+import ./operations { Value }
+
+test "a list needs what its operations do in order, and loses only its totals" {
+  at_least_4 = [Op.subtract(0, 2), Op.add(0), Op.subtract(0, 3)]
+  expect stakes_of(at_least_4) == Map.of_pairs([(0, Stake { need: 4, loss: 4 })])
+
+  exactly_2 = stakes_of([Op.subtract(1, 2), Op.wait_for_zero(1)])
+  expect exactly_2.size == 2 and exactly_2[2].need == 2 and exactly_2[3].need == -2
+
+  expect stakes_of([Op.add(0, 5)]) == Map.of_pairs([(1, Stake { loss: 5 })])
+  expect stakes_of([Op.add(0), Op.subtract(0), Op.subtract(1, 0)]).is_empty()
+}
+
+test "a list's stakes don't overflow" {
+  most = Int.max_value()
+  stakes = stakes_of(List.filled(3, Op.subtract(0, most)) + List.filled(3, Op.add(1, most)))
+  expect stakes[0].need == 3 * i128(most) and stakes[3].loss == 3 * i128(most)
+}
+
+// No list here needs more than 8.
+test "small lists proceed when their needs are met, and are hopeless if they never do" {
+  choices = [0, 1].flat_map(counter => [
+    Op.add(counter, 1),
+    Op.add(counter, 2),
+    Op.subtract(counter, 1),
+    Op.subtract(counter, 2),
+    Op.wait_for_zero(counter),
+  ])
+
+  for number in 0..10_000 {
+    ops = [1, 10, 100, 1000].map(place => choices[number / place % 10])
+    stakes = stakes_of(ops)
+    var has_proceeded = false
+    for start in 0..81 {
+      var values = [Value(start / 9), Value(start % 9)]
+      are_met = stakes.all((gauge, stake) => Gauge { number: gauge }.level(values) >= stake.need)
+      expect are_met == operations.apply(edit values, ops)
+      if are_met { has_proceeded = true }
+    }
+
+    expect is_hopeless(ops, stakes) == not has_proceeded
+  }
+}
