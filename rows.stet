@@ -1,0 +1,185 @@
+// Keeps the stakes that a fair set's sleepers have in one gauge, in order of age, and finds the
+// oldest watcher that the gauge lets through.
+//
+// A watcher's threshold depends on the most that any older sleeper needs, so one sleeper's leaving
+// can change thousands of them. None is stored. Each fork of the tree only sums up what's under it,
+// and is told what the older ones need on the way down. A change takes O(log² n) time at worst.
+//
+// The tree branches on the tickets' bits, so it needs no balancing, and is never over 64 deep.
+
+import ./stakes { Stake, no_need }
+import ./task_table { Slot }
+
+// The threshold of a row that has no watchers.
+const unreachable = i128.max_value()
+
+// Each of a sleeper's stakes is protected, but it only watches one.
+pub data Entry { ticket: Int, slot: Slot, stake: Stake, is_watching: Bool }
+
+pub type Row = empty | leaf(Entry) | fork(Box<Fork>)
+
+type Fork {
+  older: Row,
+  younger: Row,
+
+  // The younger side has the tickets from this one up.
+  split: Int,
+
+  // How many of the leading bits all of its tickets share.
+  shared_bits: Int,
+
+  summary: Summary,
+
+  // The lowest threshold on the younger side, counting what the older side needs.
+  younger_threshold: i128,
+}
+
+data Summary {
+  most_needed: i128 = no_need,
+
+  // Of the watchers that would lower the gauge, the least that one would take.
+  least_loss: i128 = unreachable,
+
+  // Of the other watchers, the least that one needs.
+  least_need: i128 = unreachable,
+}
+
+inline fn Summary.joined(self, other: Summary) -> Summary {
+  Summary {
+    most_needed: max(@most_needed, other.most_needed),
+    least_loss: min(@least_loss, other.least_loss),
+    least_need: min(@least_need, other.least_need),
+  }
+}
+
+// No threshold is below this. If `protected` is at least `most_needed`, it's the lowest one.
+inline fn Summary.floor(self, protected: i128) -> i128 {
+  if @least_loss == unreachable { return @least_need }
+  if protected == no_need { no_need } else { min(@least_need, protected + @least_loss) }
+}
+
+inline fn Row.summary(self) -> Summary {
+  match self {
+    :empty => Summary {}
+    :leaf(Entry { stake, is_watching, .. }) => Summary {
+      most_needed: stake.need,
+      least_loss: if is_watching and stake.loss > 0 { stake.loss } else { unreachable },
+      least_need: if is_watching and stake.loss <= 0 { stake.need } else { unreachable },
+    }
+    :fork(fork) => fork.summary
+  }
+}
+
+// Returns the most that a sleeper with a lower ticket needs.
+pub fn Row.needed_before(self, ticket: Int) -> i128 {
+  match self {
+    :empty => no_need
+    :leaf(entry) => if entry.ticket < ticket { entry.stake.need } else { no_need }
+    :fork(fork) if ticket < fork.split => fork.older.needed_before(ticket)
+    :fork(fork) => max(fork.older.summary().most_needed, fork.younger.needed_before(ticket))
+  }
+}
+
+// Returns the lowest of the watchers' thresholds, if sleepers older than all here need `protected`.
+fn Row.lowest_threshold(self, protected: i128) -> i128 {
+  match self {
+    :empty => unreachable
+    :leaf(entry) => if entry.is_watching { entry.stake.threshold(protected) } else { unreachable }
+    :fork(fork) => {
+      floor = fork.summary.floor(protected)
+      if protected >= fork.summary.most_needed or floor == unreachable { return floor }
+      older = fork.older.summary()
+      if protected >= older.most_needed {
+        min(older.floor(protected), fork.younger.lowest_threshold(protected))
+      } else {
+        min(fork.older.lowest_threshold(protected), fork.younger_threshold)
+      }
+    }
+  }
+}
+
+// Returns the oldest watcher whose threshold is at most `level`.
+pub fn Row.first_met(self, level: i128, protected: i128 = no_need) -> Entry? {
+  match self {
+    :empty => none
+    :leaf(entry) => {
+      if entry.is_watching and entry.stake.threshold(protected) <= level { entry } else { none }
+    }
+    :fork(fork) => {
+      if fork.summary.floor(protected) > level { return none }
+      if fork.older.first_met(level, protected) is some(entry) { return entry }
+      if fork.younger_threshold > level { return none }
+      fork.younger.first_met(level, max(protected, fork.older.summary().most_needed))
+    }
+  }
+}
+
+// Adds an entry that's younger than all the others.
+pub fn Row.append(edit self, entry: Entry) {
+  match edit self {
+    :empty => self = :leaf(entry)
+    :leaf(last) => @branch(entry, bits_in_common(last.ticket, entry.ticket))
+    :fork(fork) => {
+      shared_bits = bits_in_common(fork.split, entry.ticket)
+      if shared_bits <= fork.shared_bits { return @branch(entry, shared_bits) }
+      fork.younger.append(entry)
+      fork.sum_up()
+    }
+  }
+}
+
+// Puts the whole row on the older side of a new fork.
+fn Row.branch(edit self, entry: Entry, shared_bits: Int) {
+  older = replace(edit self, :empty)
+  younger = Row.leaf(entry)
+  summary = older.summary().joined(younger.summary())
+  younger_threshold = younger.lowest_threshold(older.summary().most_needed)
+  split = entry.ticket
+  self = :fork(Box.of(Fork { older, younger, split, shared_bits, summary, younger_threshold }))
+}
+
+fn bits_in_common(a: Int, b: Int) -> Int { u64.wrap(a ^ b).leading_zeros() }
+
+pub fn Row.remove(edit self, ticket: Int) {
+  match edit self {
+    :empty => {}
+    :leaf(entry) => if entry.ticket == ticket { self = :empty }
+    :fork(fork) => {
+      if ticket < fork.split { fork.older.remove(ticket) } else { fork.younger.remove(ticket) }
+      if fork.older is :empty {
+        self = replace(edit fork.younger, :empty)
+      } else if fork.younger is :empty {
+        self = replace(edit fork.older, :empty)
+      } else {
+        fork.sum_up()
+      }
+    }
+  }
+}
+
+pub fn Row.set_watching(edit self, ticket: Int, is_watching: Bool) {
+  match edit self {
+    :empty => {}
+    :leaf(entry) => if entry.ticket == ticket { entry.is_watching = is_watching }
+    :fork(fork) => {
+      edit side = if ticket < fork.split { fork.older } else { fork.younger }
+      side.set_watching(ticket, is_watching)
+      fork.sum_up()
+    }
+  }
+}
+
+inline fn Fork.sum_up(edit self) {
+  older = @older.summary()
+  @summary = older.joined(@younger.summary())
+  @younger_threshold = @younger.lowest_threshold(older.most_needed)
+}
+
+// Returns any one of the entries.
+pub fn Row.any_entry(self) -> Entry? {
+  match self {
+    :empty => none
+    :leaf(entry) => entry
+    :fork(fork) => fork.older.any_entry() else fork.younger.any_entry()
+  }
+}
