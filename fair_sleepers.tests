@@ -1,0 +1,45 @@
+import ./id_table { IdTable }
+import ./operations { Amount }
+
+fn new_set(values: [Amount]) -> CounterSet {
+  CounterSet.new(IdTable<CounterSet>.new().next_id(), values, created: 0)
+}
+
+// Runs a cascade, and returns the slots that it woke.
+fn FairSleepers.serve_all(edit self, edit counters: CounterSet) -> List<Slot> {
+  var woken = List<Slot>()
+  while @has_candidates() {
+    slot = @examine(counters) else continue
+    ops = @remove(slot, counters)
+    expect counters.try_apply(ops)
+    @notice_list(counters, ops)
+    woken.push(slot)
+  }
+
+  woken
+}
+
+test "a new list only gets what the sleepers can spare" {
+  var fair = FairSleepers.new()
+  counters = new_set([4, 0])
+  fair.add(1, counters, [Op.subtract(0, 2), Op.subtract(1)], ticket: 1)
+  fair.add(2, counters, [Op.subtract(0, 4), Op.add(1), Op.wait_for_zero(1)], ticket: 2)
+
+  expect fair.lets_through(counters, [Op.subtract(0, 2), Op.add(1, 9)])
+  expect not fair.lets_through(counters, [Op.subtract(0, 3)])
+  expect not fair.lets_through(counters, [Op.subtract(0, 5), Op.add(0, 5)])
+}
+
+test "those that a sleeper held up go in order when it leaves, and nothing is left behind" {
+  var fair = FairSleepers.new(), counters = new_set([2, 1])
+  fair.add(1, counters, [Op.subtract(0, 3)], ticket: 1)
+  fair.add(2, counters, [Op.subtract(1), Op.subtract(0)], ticket: 2)
+  fair.add(3, counters, [Op.subtract(0), Op.subtract(1)], ticket: 3)
+  fair.add(4, counters, [Op.add(1), Op.wait_for_zero(1)], ticket: 4)
+  expect not fair.has_candidates()
+
+  _ = fair.remove(1, counters)
+  expect fair.serve_all(edit counters) == [2] and counters.values == [1, 0]
+  while fair.any_sleeper(counters.id) is some((_, slot)) { _ = fair.remove(slot, counters) }
+  expect fair.sleepers.is_empty() and fair.rows.is_empty()
+}
