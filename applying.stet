@@ -156,7 +156,9 @@ pub inline fn Waiters.try_apply(
   }
 
   proof rules.request_acts_as_its_list(counters.id, ops, counters.values)
+  if counters.is_fair and not @fair.lets_through(counters, ops) { return false }
   if not counters.try_apply(ops) { return false }
+  if counters.is_fair { @fair.notice_list(counters, ops) }
   @world = proof_only(@world.apply(slot, request))
   proof running_task_applies(old self, self, slot, request)
   proof unraised_gates_stay_covered(self, (old counters).values, ops)
@@ -194,4 +196,5 @@ pub inline fn Waiters.adjust(edit self, edit counters: CounterSet, counter: Int,
   }
 
   @notice_change(edit counters, gauge)
+  if counters.is_fair { @fair.notice(counters, gauge.number) }
 }

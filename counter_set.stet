@@ -78,9 +78,15 @@ pub type CounterSet {
 
   // The ticket that was drawn when it was made.
   pub readonly created: Int,
+  pub readonly is_fair: Bool,
 }
 
-pub fn CounterSet.new(id: Id<CounterSet>, starting_values: [Amount], created: Int) -> CounterSet {
+pub fn CounterSet.new(
+  id: Id<CounterSet>,
+  starting_values: [Amount],
+  created: Int,
+  is_fair: Bool = false,
+) -> CounterSet {
   claim result.is_new() and result.id == id and result.created == created
   claim result.values == starting_values
 
@@ -89,6 +95,7 @@ pub fn CounterSet.new(id: Id<CounterSet>, starting_values: [Amount], created: In
     values: starting_values.map(value => Value(value)),
     gates: List.filled_by(2 * starting_values.size, gauge => Gate.new(GateId { set: id, gauge })),
     created,
+    is_fair,
   }
 }
 

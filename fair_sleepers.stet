@@ -125,6 +125,8 @@ pub fn FairSleepers.remove(edit self, slot: Slot, counters: CounterSet) -> List<
 
 pub fn FairSleepers.set_of(self, slot: Slot) -> Id<CounterSet> { @sleepers[slot].set }
 
+pub fn FairSleepers.ops_of(self, slot: Slot) -> [Op] { @sleepers[slot].ops }
+
 // Returns the ticket and the slot of one of a set's sleepers.
 pub fn FairSleepers.any_sleeper(self, set: Id<CounterSet>) -> (Int, Slot)? {
   entry = try (try @rows.get(GateId { set, gauge: roll })).any_entry()

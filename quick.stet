@@ -18,6 +18,7 @@ fn Facility.submit_one(edit self, task: TaskId, set: SetId, op: PackedOp) -> Pro
   if not @is_running(task) { fail @why_not_running(task) }
   edit counters = @sets.get(set.id) else fail :no_such_set
   (slot, list) = (task.key.slot, PackedList.single(op))
+  if counters.is_fair { return @submit_unpacked(task, set, list) }
   proof waiters.unpack(list, request, counters.values)
   if op.counter() >= counters.values.size { fail :no_such_counter(op.counter()) }
 
@@ -50,9 +51,10 @@ fn Facility.submit_few(edit self, task: TaskId, set: SetId, list: PackedList) ->
 
   if not @is_running(task) { fail @why_not_running(task) }
   edit counters = @sets.get(set.id) else fail :no_such_set
+  if counters.is_fair { return @submit_unpacked(task, set, list) }
   slot = task.key.slot
   match check(counters, list) {
-    :missing => return @refuse_slowly(task, set, list)
+    :missing => return @submit_unpacked(task, set, list)
     :held_back(watched) => {
       if @waiters.tasks.at(slot).list.needs_undo()
           or not counters.can_join(list, list.at(watched)) {
@@ -101,12 +103,17 @@ inline fn check(counters: CounterSet, list: PackedList) -> Verdict {
   if is_missing { :missing } else if longest >= 0 { :held_back(watched) } else { :free }
 }
 
-// Finds which counter is missing.
-fn Facility.refuse_slowly(edit self, task: TaskId, set: SetId, list: PackedList) -> Progress
+// For a fair set, or to find which counter is missing.
+fn Facility.submit_unpacked(edit self, task: TaskId, set: SetId, list: PackedList) -> Progress
     fails Refusal {
   spec request = Request.of(set.id, list.ops())
-  proved require list.is_whole() and not @allows(task, set, request.ops)
-  claim fails and identical(self, old self)
+  proved require list.is_whole()
+  claim fails == not (old self).allows(task, set, request.ops)
+  claim if fails {
+    identical(self, old self)
+  } else {
+    @has_submitted(old self, task, request, result)
+  }
 
   (ops, size) = list.unpacked()
   @submit_any(task, set, ops[..size])

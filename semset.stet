@@ -93,7 +93,10 @@ pub fn Facility.new() -> Facility {
 }
 
 // Makes a set that has a counter for each starting value, numbered from 0.
-pub fn Facility.create_set(edit self, starting_values: [Amount]) -> SetId {
+//
+// On a fair set, a list also waits while it would set back an older sleeper, by lowering a counter
+// below what that one needs, or raising one above the exact value that it needs.
+pub fn Facility.create_set(edit self, starting_values: [Amount], is_fair: Bool = false) -> SetId {
   claim not (old @sets).has(result.id) and not (old @sets).has_removed(result.id)
   claim @world() == (old self).world().create_set(result.id, starting_values)
   claim @values(result) == starting_values
@@ -101,7 +104,7 @@ pub fn Facility.create_set(edit self, starting_values: [Amount]) -> SetId {
     if (old self).values(set) returns values { @values(set) == values }
   }
 
-  SetId { id: @sets.add(@waiters.new_set(@sets.next_id(), starting_values)) }
+  SetId { id: @sets.add(@waiters.new_set(@sets.next_id(), starting_values, is_fair)) }
 }
 
 // Removes a set, and wakes its sleepers with `:set_removed`, oldest first. The adjustments that
@@ -115,6 +118,9 @@ pub fn Facility.remove_set(edit self, set: SetId) fails Refusal {
   }
 
   @waiters.wake_all(@sets.remove(set.id) else fail :no_such_set)
+
+  // This wakes nobody, but clears away the candidates that a fair set's sleepers left.
+  finish(edit @waiters, edit @sets, edit @undo_logs, is_calm: not @waiters.fair.has_candidates())
 }
 
 // Returns what a set's counters hold now.
@@ -206,7 +212,13 @@ fn Facility.submit_any(edit self, task: TaskId, set: SetId, ops: [Op]) -> Progre
   proof rules.request_acts_as_its_list(set.id, ops, @world().values_of(set.id))
   if @try_submit(task, set, ops) { return :applied }
   proof waiters.look_at(@waiters, task.key.slot)
-  @waiters.join_queue(task.key.slot, edit @sets.at(set.id), ops)
+  edit counters = @sets.at(set.id)
+  if counters.is_fair {
+    @waiters.join_fair_set(task.key.slot, counters, ops)
+  } else {
+    @waiters.join_queue(task.key.slot, edit counters, ops)
+  }
+
   :asleep
 }
 
@@ -242,13 +254,14 @@ pub fn Facility.try_submit(edit self, task: TaskId, set: SetId, ops: [Op]) -> Bo
   proof rules.request_acts_as_its_list(set.id, ops, counters.values)
   if not @waiters.try_apply(task.key.slot, edit counters, ops) { return false }
   record(edit @waiters, @sets, edit @undo_logs, task.key.slot, set.id, ops)
-  finish(edit @waiters, edit @sets, edit @undo_logs, is_calm: not @waiters.has_candidates())
+  is_calm = not @waiters.has_candidates() and not @waiters.fair.has_candidates()
+  finish(edit @waiters, edit @sets, edit @undo_logs, is_calm)
   true
 }
 
 // Ends a task's wait without applying its list, as a timeout or a signal would. The task is running
 // again at once, and gets no wakeup. Returns false if it wasn't asleep, in which case a wakeup that
-// it's due still comes.
+// it's due still comes. On a fair set, this wakes the lists that only this one was holding up.
 pub fn Facility.cancel_wait(edit self, task: TaskId) -> Bool fails Refusal {
   claim fails == not (old self).is_alive(task)
   claim if succeeds { result == (old self).is_asleep(task) }
@@ -261,6 +274,7 @@ pub fn Facility.cancel_wait(edit self, task: TaskId) -> Bool fails Refusal {
   if not @is_alive(task) { fail :no_such_task }
   if not @is_asleep(task) { return false }
   @waiters.withdraw(task.key.slot, edit @sets)
+  finish(edit @waiters, edit @sets, edit @undo_logs, is_calm: not @waiters.fair.has_candidates())
   true
 }
 
@@ -407,18 +421,26 @@ fn run_cascade(edit waiting: Waiters, edit sets: IdTable<CounterSet>, edit logs:
   claim are_in_step(waiting, sets, logs) and waiting.is_calm() and sets.has_ids_of(old sets)
   claim waiting.world == (old waiting).world.cascade()
 
-  while waiting.next_ready(edit sets) is some(ready) {
+  while waiting.next_ready(edit sets) is some(next) {
     invariant are_in_step(waiting, sets, logs) and waiting.has_noticed_all(none, none)
     invariant waiting.world.cascade() == (old waiting).world.cascade() and sets.has_ids_of(old sets)
 
     prove are_in_step(waiting, sets, logs)
-    waiting.serve_queued(edit sets.at(ready.set), ready)
-    spec served = waiting
-    ops = waiting.sleepers.removed_ops
-    prove is_one_list_behind(waiting, sets, logs, ready.task, ready.set, ops)
-    spec earlier_logs = logs
-    logs.record(edit waiting.tasks, ready.task, ready.set, ops, sets)
-    proof catching_up(served, waiting, sets, earlier_logs, logs, ready.task, ready.set, ops)
+    match next {
+      :queued(ready) => {
+        waiting.serve_queued(edit sets.at(ready.set), ready)
+        spec served = waiting
+        ops = waiting.sleepers.removed_ops
+        prove is_one_list_behind(waiting, sets, logs, ready.task, ready.set, ops)
+        spec earlier_logs = logs
+        logs.record(edit waiting.tasks, ready.task, ready.set, ops, sets)
+        proof catching_up(served, waiting, sets, earlier_logs, logs, ready.task, ready.set, ops)
+      }
+      :fair(set, slot) => {
+        ops = waiting.serve_fairly(edit sets.at(set), slot)
+        record(edit waiting, sets, edit logs, slot, set, ops)
+      }
+    }
   }
 
   proof waiters.calm_is_settled(waiting)

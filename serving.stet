@@ -107,23 +107,29 @@ pub fn Waiters.has_candidates(self) -> Bool {
 
 fn Waiters.oldest_line(self) -> Int { @candidates.peek()?.ticket else Int.max_value() }
 
-// Serves the lines until a queued sleeper is the oldest that can proceed, and returns that one. The
-// caller has to apply its list as `Sleepers.next_ready` says, and call again until there's none.
-pub fn Waiters.next_ready(edit self, edit sets: IdTable<CounterSet>) -> Ready? {
+fn Waiters.oldest_candidate(self) -> Int {
+  min(@oldest_line(), min(@sleepers.oldest_candidate(), @fair.oldest_candidate()))
+}
+
+// Serves the lines until another sleeper is the oldest that can proceed, and returns that one. The
+// caller has to serve it, and call again until there's none.
+pub fn Waiters.next_ready(edit self, edit sets: IdTable<CounterSet>) -> Next? {
   proved require @is_valid() and @fits_all(sets) and @has_noticed_all(none, none)
   claim @has_served_in(old self, sets, old sets)
-  claim if result is some(ready) { @offers(ready) } else { @is_calm() }
+  claim if result is some(:queued(ready)) { @offers(ready) } else { @is_calm() }
 
   loop {
     invariant @has_served_in(old self, sets, old sets) and @has_noticed_all(none, none)
 
-    if @next_in_queues(edit sets) is some(ready) { return ready }
+    if @next_in_queues(edit sets) is some(ready) { return :queued(ready) }
+    if @fair.oldest_candidate() < @oldest_line() { return @next_in_fair_sets(sets) else continue }
+
     candidate = try @take_candidate()
     @serve_line(edit sets.at(candidate.set), candidate.gauge)
   }
 }
 
-// Returns a queued sleeper that can proceed, if it's older than the lines' candidates.
+// Returns a queued sleeper that can proceed, if it's older than the other candidates.
 inline fn Waiters.next_in_queues(edit self, edit sets: IdTable<CounterSet>) -> Ready? {
   proved require @is_valid() and @fits_all(sets) and @has_noticed_all(none, none)
   claim @has_served_in(old self, sets, old sets)
@@ -133,7 +139,7 @@ inline fn Waiters.next_in_queues(edit self, edit sets: IdTable<CounterSet>) -> R
     @has_noticed_all(none, none) and (not @candidates.is_empty() or not @has_candidates())
   }
 
-  found = @sleepers.next_ready(edit sets, before: @oldest_line())
+  found = @sleepers.next_ready(edit sets, before: min(@oldest_line(), @fair.oldest_candidate()))
   proof {
     queues_move(old self, self, old sets, sets)
     if found is some(ready) { first_in_queues_is_next(self, sets, ready) }
@@ -230,8 +236,8 @@ fn Waiters.serve_line(edit self, edit counters: CounterSet, gauge: Gauge) {
   while @first_met(edit counters, gauge) is some(slot) {
     invariant @has_served(old self, counters, old counters) and @has_noticed_all(gate, none)
 
-    if @has_candidates()
-        and min(@oldest_line(), @sleepers.oldest_candidate()) < @tasks.at(slot).ticket {
+    if (@has_candidates() or @fair.has_candidates())
+        and @oldest_candidate() < @tasks.at(slot).ticket {
       @add_candidate(slot, counters.id, gauge)
       return
     }

@@ -16,7 +16,7 @@ pub const nobody: Slot = 0
 
 // A task stays `applied` or `set_removed` until its wakeup is collected, so that the wakeup can't
 // be mistaken for the end of a later wait.
-pub type State = running | in_line | queued | applied | set_removed | vacant
+pub type State = running | in_line | queued | on_fair_set | applied | set_removed | vacant
 
 // A stamp has a State in its low three bits. For a task in line, the next two say which of its
 // operations is held back there, and one more whether a cascade has yet to look at it. The rest
@@ -136,7 +136,7 @@ pub inline fn TaskTable.at(self, slot: Slot) -> read Task {
 }
 
 pub inline fn TaskTable.set_state(edit self, slot: Slot, state: State) {
-  proved require @view(slot).state != :vacant and state is (:running | :applied | :set_removed)
+  proved require @view(slot).state != :vacant and state is not (:in_line | :queued | :vacant)
   claim @has_changed(old self, slot, (old self).view(slot).in_state(state))
 
   @tasks[slot].set_state(state)
@@ -211,7 +211,8 @@ pub fn TaskTable.is_asleep(self, key: Key) -> Bool {
   claim result == (@is_latest(key) and @view(key.slot).is_asleep())
 
   task = @tasks.get(key.slot) else return false
-  (task.stamp & ~state_mask) == key.stamp and (task.is_in(:in_line) or task.is_in(:queued))
+  (task.stamp & ~state_mask) == key.stamp
+    and (task.is_in(:in_line) or task.is_in(:queued) or task.is_in(:on_fair_set))
 }
 
 // Adds a running task.

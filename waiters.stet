@@ -2,12 +2,14 @@
 //
 // A task with a short list waits in a line, at a counter that holds it back. When that counter lets
 // the line through, the list at its head can nearly always proceed, so a wait costs a few links. If
-// it can't, the task moves to the queues of sleepers.stet, which cost more but suit any list.
+// it can't, the task moves to the queues of sleepers.stet, which cost more but suit any list. On a
+// fair set, every task waits in fair_sleepers.stet instead.
 
-part applying, serving, waiting, proofs/waiters, proofs/serving, proofs/changes
+part applying, fairness, serving, waiting, proofs/waiters, proofs/serving, proofs/changes
 
 import ./conditions { Gauge, level_of }
 import ./counter_set { CounterSet, Gate, GateId }
+import ./fair_sleepers { FairSleepers }
 import ./id_table { Id, IdTable }
 import ./operations { Amount, Op, are_alike, are_within, can_proceed, net_change, undone_change }
 import ./packed { PackedList, PackedOp }
@@ -22,9 +24,13 @@ type Ticket = Int where it < Int.max_value()
 // A task in line that its counter no longer held back.
 type Candidate { ticket: Int, slot: Slot, set: Id<CounterSet>, gauge: Gauge }
 
+// The sleeper that's next to go, if it isn't in a line.
+pub type Next = queued(Ready) | fair(Id<CounterSet>, Slot)
+
 pub type Waiters {
   pub tasks: TaskTable = TaskTable.new(),
   pub readonly sleepers: Sleepers = Sleepers.new(),
+  pub readonly fair: FairSleepers = FairSleepers.new(),
 
   // The tasks whose waits have ended, until their wakeups are collected.
   wakeups: Chain = Chain.new(:wakeups),
@@ -53,12 +59,17 @@ fn Waiters.draw_ticket(edit self) -> Int {
 }
 
 // Makes a set that nobody waits on.
-pub fn Waiters.new_set(edit self, id: Id<CounterSet>, starting_values: [Amount]) -> CounterSet {
+pub fn Waiters.new_set(
+  edit self,
+  id: Id<CounterSet>,
+  starting_values: [Amount],
+  is_fair: Bool,
+) -> CounterSet {
   proved require @is_valid() and @is_calm() and @has_room_for(id)
   claim @has_changed_set(old self, id) and @fits(result) and result.id == id
   claim @world == (old @world).create_set(id, starting_values)
 
-  counters = CounterSet.new(id, starting_values, created: @draw_ticket())
+  counters = CounterSet.new(id, starting_values, created: @draw_ticket(), is_fair)
   @world = proof_only(@world.create_set(id, starting_values))
   proof adding_a_set(old self, self, counters)
   counters

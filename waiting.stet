@@ -98,7 +98,8 @@ pub fn Waiters.join_queue(edit self, slot: Slot, edit counters: CounterSet, ops:
   proof queues_change(old self, old counters, counters)
 }
 
-// Drops a task's list if it's asleep, and its wakeup if it has one, and leaves it running.
+// Drops a task's list if it's asleep, and its wakeup if it has one, and leaves it running. If it
+// was on a fair set, there may be a cascade to run.
 pub fn Waiters.withdraw(edit self, slot: Slot, edit sets: IdTable<CounterSet>) {
   proved require @is_valid() and @is_calm() and @fits_all(sets) and @state(slot) != :vacant
   claim @has_resumed(old self, slot) and @fits_all(sets) and sets.has_ids_of(old sets)
@@ -110,6 +111,8 @@ pub fn Waiters.withdraw(edit self, slot: Slot, edit sets: IdTable<CounterSet>) {
     @stop_waiting(slot, edit sets.at(set))
   } else if task.is_in(:queued) {
     @stop_waiting(slot, edit sets.at(@sleepers.set_of(task.sleeper())))
+  } else if task.is_in(:on_fair_set) {
+    @leave_fair_set(slot, sets.at(@fair.set_of(slot)))
   } else if not task.is_in(:running) {
     @tasks.unlink(edit @wakeups, slot)
     @tasks.set_state(slot, :running)
@@ -195,6 +198,11 @@ inline fn Waiters.take_sleepers(edit self, take counters: CounterSet) -> List<(I
   claim every slot: Slot { not @world.task(slot).is_asleep_on(set) }
 
   var taken = List<(Int, Slot)>(), emptied = counters
+  while @fair.any_sleeper(emptied.id) is some((ticket, slot)) {
+    taken.push((ticket, slot))
+    @leave_fair_set(slot, emptied)
+  }
+
   proof sleepers_are_at_gates(self, emptied)
   gate_count = 2 * emptied.values.size
   for number in 0..gate_count {

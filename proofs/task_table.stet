@@ -24,8 +24,9 @@ pub spec fn Task.view(self) -> TaskView {
     0 => :running
     1 => :in_line
     2 => :queued
-    3 => :applied
-    4 => :set_removed
+    3 => :on_fair_set
+    4 => :applied
+    5 => :set_removed
     else => :vacant
   }
 
@@ -59,7 +60,7 @@ pub spec fn TaskView.in_state(self, state: State) -> TaskView {
   TaskView { ..self, state, watched: 0, is_candidate: false, sleeper: 0 }
 }
 
-pub spec fn TaskView.is_asleep(self) -> Bool { @state == :in_line or @state == :queued }
+pub spec fn TaskView.is_asleep(self) -> Bool { @state is (:in_line | :queued | :on_fair_set) }
 
 pub spec fn TaskView.watched_op(self) -> PackedOp {
   if 0 <= @watched < 4 { @list.at(@watched) } else { @list.at(0) }

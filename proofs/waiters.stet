@@ -81,7 +81,7 @@ spec fn stands_for(view: TaskView, place: Place, task: rules.Task, sets: [SetInf
     :vacant => place == task_table.nowhere() and task.done.is_empty() and not view.list.needs_undo()
     :running => place == task_table.nowhere()
     :applied | :set_removed => place == wakeup_place(task.turn)
-    :queued => place == task_table.nowhere() and can_wait(task, sets)
+    :queued | :on_fair_set => place == task_table.nowhere() and can_wait(task, sets)
     :in_line => can_wait(task, sets)
       and waits_by(view.list, view.watched, task.request)
       and view.set == task.request.set.index
@@ -93,7 +93,7 @@ spec fn stands_for(view: TaskView, place: Place, task: rules.Task, sets: [SetInf
 pub spec fn status_of(state: State) -> rules.Status {
   match state {
     :running => :running
-    :in_line | :queued => :asleep
+    :in_line | :queued | :on_fair_set => :asleep
     :applied => :applied
     :set_removed => :set_removed
     :vacant => :dead

@@ -1,0 +1,169 @@
+import semset { Facility, Op, Wakeup }
+import ./helpers { runner, sleeper, woken }
+
+test "the writer gets its turn" {
+  var facility = Facility.new()
+  set = facility.create_set([4], is_fair: true)
+  a = runner(edit facility, set, [Op.subtract(0)])
+  expect facility.values(set) == [3]
+  b = sleeper(edit facility, set, [Op.subtract(0, 4)])
+  c = facility.spawn()
+  expect not facility.try_submit(c, set, [Op.subtract(0)])
+  expect facility.submit(c, set, [Op.subtract(0)]) == :asleep
+  expect woken(edit facility) == [] and facility.values(set) == [3]
+
+  expect facility.submit(a, set, [Op.add(0)]) == :applied
+  expect woken(edit facility) == [b] and facility.values(set) == [0]
+  expect facility.submit(b, set, [Op.add(0, 4)]) == :applied
+  expect woken(edit facility) == [c] and facility.values(set) == [3]
+}
+
+test "on an ordinary set, a reader still passes the writer" {
+  var facility = Facility.new()
+  set = facility.create_set([4])
+  _ = runner(edit facility, set, [Op.subtract(0)])
+  _ = sleeper(edit facility, set, [Op.subtract(0, 4)])
+  expect facility.try_submit(facility.spawn(), set, [Op.subtract(0)])
+  expect woken(edit facility) == [] and facility.values(set) == [2]
+}
+
+test "spare buffers can be taken while older tasks wait for the channel" {
+  var facility = Facility.new()
+  set = facility.create_set([4, 0], is_fair: true)
+  a = sleeper(edit facility, set, [Op.subtract(0, 2), Op.subtract(1)])
+  b = sleeper(edit facility, set, [Op.subtract(0, 2), Op.subtract(1)])
+  c = runner(edit facility, set, [Op.subtract(0, 2)])
+  expect facility.values(set) == [2, 0]
+  d = sleeper(edit facility, set, [Op.subtract(0)])
+  _ = runner(edit facility, set, [Op.subtract(0, 2), Op.add(0, 2)])
+  expect woken(edit facility) == [] and facility.values(set) == [2, 0]
+
+  expect facility.submit(c, set, [Op.add(0)]) == :applied
+  expect woken(edit facility) == [d] and facility.values(set) == [2, 0]
+  expect facility.is_asleep(a) and facility.is_asleep(b)
+}
+
+test "readers and writers take turns" {
+  var facility = Facility.new()
+  set = facility.create_set([0, 0], is_fair: true)
+  start_reading = [Op.wait_for_zero(1), Op.add(0)]
+  start_writing = [Op.wait_for_zero(0), Op.wait_for_zero(1), Op.add(1)]
+  a = runner(edit facility, set, start_reading)
+  b = sleeper(edit facility, set, start_writing)
+  c = sleeper(edit facility, set, start_reading)
+  d = sleeper(edit facility, set, start_writing)
+  e = sleeper(edit facility, set, start_reading)
+  expect woken(edit facility) == [] and facility.values(set) == [1, 0]
+
+  expect facility.submit(a, set, [Op.subtract(0)]) == :applied
+  expect woken(edit facility) == [b] and facility.values(set) == [0, 1]
+  expect facility.submit(b, set, [Op.subtract(1)]) == :applied
+  expect woken(edit facility) == [c] and facility.values(set) == [1, 0]
+  expect facility.submit(c, set, [Op.subtract(0)]) == :applied
+  expect woken(edit facility) == [d] and facility.values(set) == [0, 1]
+  expect facility.submit(d, set, [Op.subtract(1)]) == :applied
+  expect woken(edit facility) == [e] and facility.values(set) == [1, 0]
+}
+
+test "canceling wakes others" {
+  var facility = Facility.new()
+  set = facility.create_set([2, 1], is_fair: true)
+  a = sleeper(edit facility, set, [Op.subtract(0, 3)])
+  b = sleeper(edit facility, set, [Op.subtract(0), Op.subtract(1)])
+  c = sleeper(edit facility, set, [Op.subtract(1)])
+  d = sleeper(edit facility, set, [Op.subtract(0)])
+  expect woken(edit facility) == []
+
+  if each(true, false) {
+    expect facility.cancel_wait(a)
+    expect woken(edit facility) == [b, d] and facility.values(set) == [0, 0]
+    expect facility.is_asleep(c)
+  } else {
+    expect facility.cancel_wait(b)
+    expect woken(edit facility) == [c] and facility.values(set) == [2, 0]
+  }
+}
+
+test "an exact value is protected on both sides, and a hopeless list isn't" {
+  var facility = Facility.new()
+  set = facility.create_set([0], is_fair: true)
+  a = sleeper(edit facility, set, [Op.add(0), Op.wait_for_zero(0)])
+  b = runner(edit facility, set, [Op.add(0)])
+  c = sleeper(edit facility, set, [Op.subtract(0, 3), Op.wait_for_zero(0)])
+  expect not facility.try_submit(b, set, [Op.add(0, 3)])
+  expect not facility.try_submit(b, set, [Op.subtract(0)])
+  expect woken(edit facility) == [] and facility.values(set) == [1]
+
+  expect facility.submit(b, set, [Op.add(0)]) == :applied
+  expect woken(edit facility) == [] and facility.values(set) == [2]
+  expect facility.submit(b, set, [Op.add(0)]) == :applied
+  expect woken(edit facility) == [c] and facility.values(set) == [0] and facility.is_asleep(a)
+}
+
+test "a death isn't held up, and removing the set applies no list" {
+  var facility = Facility.new()
+  set = facility.create_set([1], is_fair: true)
+  a = runner(edit facility, set, [Op.add(0, 2).with_undo()])
+  expect facility.values(set) == [3]
+  b = sleeper(edit facility, set, [Op.subtract(0, 4)])
+  c = sleeper(edit facility, set, [Op.subtract(0)])
+  facility.kill(a)
+  expect woken(edit facility) == [] and facility.values(set) == [1]
+
+  facility.remove_set(set)
+  expect facility.next_wakeup() == Wakeup { task: b, outcome: :set_removed }
+  expect facility.next_wakeup() == Wakeup { task: c, outcome: :set_removed }
+  expect facility.next_wakeup() is none
+}
+
+test "one death wakes the sleepers of both kinds of set, oldest first" {
+  var facility = Facility.new()
+  fair = facility.create_set([3], is_fair: true)
+  ordinary = facility.create_set([1])
+  a = runner(edit facility, fair, [Op.subtract(0).with_undo()])
+  expect facility.submit(a, ordinary, [Op.subtract(0).with_undo()]) == :applied
+  expect facility.submit(a, fair, [Op.subtract(0, 5)]) == :asleep
+  b = sleeper(edit facility, fair, [Op.subtract(0, 2)])
+  c = sleeper(edit facility, ordinary, [Op.subtract(0)])
+  d = sleeper(edit facility, fair, [Op.subtract(0)])
+  expect woken(edit facility) == []
+
+  facility.kill(a)
+  expect woken(edit facility) == [b, c, d]
+  expect facility.values(fair) == [0] and facility.values(ordinary) == [0]
+}
+
+test "nobody slips in between a dead task's wait and its adjustments" {
+  var facility = Facility.new()
+  set = facility.create_set([0], is_fair: true)
+  a = runner(edit facility, set, [Op.add(0).with_undo()])
+  expect facility.submit(a, set, [Op.subtract(0, 2)]) == :asleep
+  b = sleeper(edit facility, set, [Op.subtract(0)])
+  facility.kill(a)
+  expect woken(edit facility) == [] and facility.is_asleep(b) and facility.values(set) == [0]
+}
+
+test "a fair set refuses what an ordinary one does" {
+  var facility = Facility.new()
+  set = facility.create_set([0, 0], is_fair: true)
+  waiting = sleeper(edit facility, set, [Op.subtract(0)])
+  task = facility.spawn()
+  bad = each(-1, 2, Int.max_value())
+  ops = List.filled(each(0..6), Op.subtract(0)) + [Op.add(bad)]
+  expect facility.submit(task, set, ops) fails :no_such_counter(bad)
+  expect facility.try_submit(task, set, ops) fails :no_such_counter(bad)
+  expect facility.submit(waiting, set, ops) fails :still_waiting
+
+  facility.remove_set(set)
+  expect facility.submit(task, set, ops) fails :no_such_set
+}
+
+test "needs and totals that don't fit in an Int are protected exactly" {
+  var facility = Facility.new()
+  most = Int.max_value()
+  set = facility.create_set([most, 0], is_fair: true)
+  task = runner(edit facility, set, [Op.add(0, most), Op.add(0, most)])
+  _ = sleeper(edit facility, set, [Op.subtract(0, most), Op.subtract(0, most), Op.subtract(1)])
+  expect not facility.try_submit(task, set, [Op.subtract(0, most), Op.subtract(0)])
+  expect facility.try_submit(task, set, [Op.subtract(0, most)])
+}
