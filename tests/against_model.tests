@@ -17,6 +17,9 @@ data Shape {
 
   // Whether tasks ask for undo throughout, and often give back what they last took.
   is_tidy: Bool = false,
+
+  // How many of the sets are fair at any time.
+  fair_sets: Int = 0,
 }
 
 type Trial {
@@ -36,7 +39,7 @@ type Trial {
 
 fn run_trial(shape: Shape, seed: u64, calls: Int) -> Trial {
   var trial = Trial { shape, rng: random.new(seed) }
-  for _ in 0..shape.sets { trial.create_set() }
+  for n in 0..shape.sets { trial.create_set(is_fair: n < shape.fair_sets) }
   for _ in 0..shape.tasks { trial.spawn() }
   for _ in 0..calls {
     trial.make_random_call()
@@ -55,16 +58,20 @@ fn Trial.make_random_call(edit self) {
     1..=14 => @replace_task(task)
     15..=24 => @cancel_wait(task)
     25..=64 => @collect_wakeups()
+
+    // Otherwise a few sleepers that ask for too much would soon hold everyone up.
+    65..=89 if @shape.fair_sets > 0 => @cancel_wait(@model.waiting.first()?.task else task)
     else => @submit(@random_request(task, set))
   }
 
   @longest_cascade = max(@longest_cascade, @model.wakeups.count(((_, ran)) => ran) - wakeups_before)
 }
 
-fn Trial.create_set(edit self) {
+fn Trial.create_set(edit self, is_fair: Bool) {
   values = List.filled_by(@shape.counters, _ => @rng.below(@shape.max_amount + 1) * @shape.unit)
   @model.sets[@set_ids.size] = values
-  @set_ids.push(@facility.create_set(values.map(value => semset.Amount(value))))
+  if is_fair { @model.fair_sets.add(@set_ids.size) }
+  @set_ids.push(@facility.create_set(values.map(value => semset.Amount(value)), is_fair))
 }
 
 fn Trial.spawn(edit self) {
@@ -75,7 +82,7 @@ fn Trial.spawn(edit self) {
 fn Trial.replace_set(edit self, set: Int) {
   @facility.remove_set(@set_ids[set])
   @model.remove_set(set)
-  @create_set()
+  @create_set(is_fair: @model.fair_sets.has(set))
 }
 
 fn Trial.replace_task(edit self, task: Int) {
@@ -211,6 +218,39 @@ test "a crowd behaves as in the model through a long run" {
   trial = run_trial(Shape { tasks: 200, sets: 1, counters, max_amount, max_steps: 4 }, 7, 5000)
 
   // A run in which little woke would show little.
+  expect trial.lists_woken >= 200 and trial.longest_cascade >= 4
+}
+
+test "tasks on a fair set behave as in the model" (seed: u64) {
+  shape = Shape { tasks: 12, sets: 1, counters: 3, max_amount: 3, max_steps: 3, fair_sets: 1 }
+  _ = run_trial(shape, seed, 300)
+}
+
+test "tasks with similar lists on a fair set behave as in the model" (seed: u64) {
+  shape = Shape { tasks: 20, sets: 1, counters: 2, max_amount: 1, max_steps: 2, fair_sets: 1 }
+  _ = run_trial(shape, seed, 300)
+}
+
+// One death often frees something in several sets.
+test "tasks that hold things in both kinds of set behave as in the model" (seed: u64) {
+  shape = Shape {
+    tasks: 16,
+    sets: 4,
+    counters: 2,
+    max_amount: 3,
+    max_steps: 2,
+    is_tidy: true,
+    fair_sets: 2,
+  }
+
+  _ = run_trial(shape, seed, 300)
+}
+
+test "a crowd on a fair set behaves as in the model through a long run" {
+  counters = each(1, 4)
+  max_amount = each(2, 40)
+  shape = Shape { tasks: 100, sets: 1, counters, max_amount, max_steps: 5, fair_sets: 1 }
+  trial = run_trial(shape, 7, 10_000)
   expect trial.lists_woken >= 200 and trial.longest_cascade >= 4
 }
 
