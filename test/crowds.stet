@@ -19,6 +19,15 @@ table Work      | title: Str {
   cascade       | "sleep, then wake in a cascade through all of them"
   deaths        | "die holding a lock, and queue a new task"
   long_list     | "wait for one counter of a list that has them all"
+  fair_spares   | "fair: take and release what the sleepers can spare"
+  fair_stairs   | "the same, when half of them only just miss"
+  fair_lock     | "fair: pass a lock on, and queue again"
+  fair_amounts  | "the same, when each sleeper takes its own amount"
+  fair_rooms    | "fair: pass a room between readers and writers"
+  fair_timeouts | "fair: cancel the oldest wait, and queue again"
+  fair_cascade  | "fair: sleep, then wake in one cascade"
+  fair_deaths   | "fair: die holding a lock, and queue a new task"
+  fair_long     | "fair: wait for one counter of a list with them all"
 }
 
 fn check(is_right: Bool) {
@@ -28,9 +37,9 @@ fn check(is_right: Bool) {
 // One set, and a task that's never put to sleep.
 type Rig { facility: Facility, set: SetId, driver: TaskId }
 
-fn Rig.new(counter_count: Size) -> Rig {
+fn Rig.new(counter_count: Size, is_fair: Bool = false) -> Rig {
   var facility = Facility.new()
-  set = facility.create_set(List.filled(counter_count, 0))
+  set = facility.create_set(List.filled(counter_count, 0), is_fair)
   driver = facility.spawn()
   Rig { facility, set, driver }
 }
@@ -70,8 +79,8 @@ fn bystanders(crowd: Size, has_undo: Bool) -> F64 {
   })
 }
 
-fn hand_over(crowd: Size, amount_of: fn(Int) -> semset.Amount) -> F64 {
-  var rig = Rig.new(1)
+fn hand_over(crowd: Size, is_fair: Bool, amount_of: fn(Int) -> semset.Amount) -> F64 {
+  var rig = Rig.new(1, is_fair)
   waiting = List.filled_by(crowd, n => rig.add_sleeper([Op.subtract(0, amount_of(n))]))
   time_rounds(1, round => {
     n = round % crowd
@@ -105,8 +114,8 @@ fn cascade(crowd: Size) -> F64 {
   })
 }
 
-fn deaths(crowd: Size) -> F64 {
-  var rig = Rig.new(1), holder = rig.driver
+fn deaths(crowd: Size, is_fair: Bool) -> F64 {
+  var rig = Rig.new(1, is_fair), holder = rig.driver
   rig.run([Op.add(0), Op.subtract(0).with_undo()])
   lock = [Op.subtract(0).with_undo()]
   var waiting = List.filled_by(crowd, _ => rig.add_sleeper(lock))
@@ -119,8 +128,8 @@ fn deaths(crowd: Size) -> F64 {
 }
 
 // Here the crowd is of counters, and there's one sleeper.
-fn long_list(crowd: Size) -> F64 {
-  var rig = Rig.new(crowd)
+fn long_list(crowd: Size, is_fair: Bool) -> F64 {
+  var rig = Rig.new(crowd, is_fair)
   task = rig.facility.spawn()
   ops = List.filled_by(crowd, n => Op.subtract(n))
   time_rounds(crowd, _ => {
@@ -130,16 +139,87 @@ fn long_list(crowd: Size) -> F64 {
   })
 }
 
+// Each sleeper needs more buffers than the last, and the channel. With `has_misses`, each is
+// followed by one that asks for one buffer more than it can spare.
+fn fair_spares(crowd: Size, has_misses: Bool) -> F64 {
+  var rig = Rig.new(2, is_fair: true)
+  rig.run([Op.add(0, 2 * crowd)])
+  for n in 0..crowd by 1 + Int(has_misses) {
+    _ = rig.add_sleeper([Op.subtract(0, crowd + n), Op.subtract(1)])
+    if has_misses { _ = rig.add_sleeper([Op.subtract(0, crowd - n + 1)]) }
+  }
+
+  time_rounds(1, _ => {
+    rig.run([Op.subtract(0)])
+    rig.run([Op.add(0)])
+    rig.check_woken(none)
+  })
+}
+
+// Counter 0 has the readers, and counter 1 the writer. The sleepers are of each kind in turn.
+fn fair_rooms(crowd: Size) -> F64 {
+  var rig = Rig.new(2, is_fair: true)
+  enter: List<List<Op>> = [
+    [Op.wait_for_zero(1), Op.add(0)],
+    [Op.wait_for_zero(0), Op.wait_for_zero(1), Op.add(1)],
+  ]
+  rig.run([Op.add(1)])
+  waiting = List.filled_by(crowd, n => rig.add_sleeper(enter[n % 2]))
+  time_rounds(1, round => {
+    n = round % crowd
+    rig.run([Op.subtract(1 - n % 2)])
+    rig.check_woken(waiting[n])
+    rig.sleep(waiting[n], enter[n % 2])
+  })
+}
+
+// Every other sleeper asks for too much, and holds up the one behind it.
+fn fair_timeouts(crowd: Size) -> F64 {
+  var rig = Rig.new(1, is_fair: true)
+  rig.run([Op.add(0, 2)])
+  (greedy, modest) = ([Op.subtract(0, 3)], [Op.subtract(0)])
+  waiting = List.filled_by(crowd, n => rig.add_sleeper(if n % 2 == 0 { greedy } else { modest }))
+  time_rounds(1, round => {
+    n = 2 * round % crowd
+    check(rig.facility.cancel_wait(waiting[n]))
+    rig.check_woken(waiting[n + 1])
+    rig.run([Op.add(0)])
+    rig.sleep(waiting[n], greedy)
+    rig.sleep(waiting[n + 1], modest)
+  })
+}
+
+// Each of the older half raises the counter that the younger half waits at.
+fn fair_cascade(crowd: Size) -> F64 {
+  var rig = Rig.new(2, is_fair: true)
+  tasks = List.filled_by(crowd, _ => rig.facility.spawn())
+  time_rounds(crowd, _ => {
+    for task in tasks[..crowd / 2] { rig.sleep(task, [Op.subtract(0), Op.add(1)]) }
+    for task in tasks[crowd / 2..] { rig.sleep(task, [Op.subtract(1)]) }
+    rig.run([Op.add(0, crowd / 2)])
+    for task in tasks { rig.check_woken(task) }
+  })
+}
+
 fn time_work(work: Work, crowd: Size) -> F64 {
   match work {
     :bystanders => bystanders(crowd, false)
     :with_undo => bystanders(crowd, true)
-    :hand_over => hand_over(crowd, _ => 1)
-    :mixed_amounts => hand_over(crowd, n => 1 + n * 7919 % crowd)
+    :hand_over => hand_over(crowd, false, _ => 1)
+    :mixed_amounts => hand_over(crowd, false, n => 1 + n * 7919 % crowd)
     :near_misses => near_misses(crowd)
     :cascade => cascade(crowd)
-    :deaths => deaths(crowd)
-    :long_list => long_list(crowd)
+    :deaths => deaths(crowd, false)
+    :long_list => long_list(crowd, false)
+    :fair_spares => fair_spares(crowd, false)
+    :fair_stairs => fair_spares(crowd, true)
+    :fair_lock => hand_over(crowd, true, _ => 1)
+    :fair_amounts => hand_over(crowd, true, n => 1 + n * 7919 % crowd)
+    :fair_rooms => fair_rooms(crowd)
+    :fair_timeouts => fair_timeouts(crowd)
+    :fair_cascade => fair_cascade(crowd)
+    :fair_deaths => deaths(crowd, true)
+    :fair_long => long_list(crowd, true)
   }
 }
 
