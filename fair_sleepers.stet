@@ -4,19 +4,25 @@
 // younger lists. It watches one stake that holds it up, because the gauge is below its own need or
 // has too little to spare for the older sleepers. When that stake comes to be met, either the list
 // can proceed, or the sleeper moves on to watch another.
+//
+// Sleepers with the same stakes are twins, and only the oldest can be the first to proceed. The
+// others wait behind it, so a thousand that want the same things cost no more to move than one.
 
 import ./conditions { Gauge }
 import ./counter_set { CounterSet, GateId }
 import ./id_table { Id }
 import ./operations { Op, Value }
 import ./rows { Entry, Row }
-import ./stakes { Stake, Stakes, is_hopeless, no_need, stakes_of }
+import ./stakes { Stake, Stakes, fingerprint, is_hopeless, no_need, stakes_of }
 import ./task_table { Slot }
 
 // A gauge with a negative number belongs to no counter, and always reads 0. All of a set's sleepers
 // have a stake in this one, so its row lists them. A hopeless list needs it to read 1, and has no
 // other stake.
 const roll = -1
+
+// Twins have this stake in a gauge of their own, below the roll. It's only met for the oldest.
+const twin_stake = Stake { need: 0, loss: 1 }
 
 type Sleeper {
   set: Id<CounterSet>,
@@ -93,21 +99,36 @@ fn FairSleepers.next_unmet(
 
 // Adds the youngest sleeper, whose list can't proceed now.
 pub fn FairSleepers.add(edit self, slot: Slot, counters: CounterSet, ops: [Op], ticket: Int) {
-  var stakes = stakes_of(ops)
-  if is_hopeless(ops, stakes) {
-    stakes = Stakes()
-    stakes[roll] = Stake { need: 1 }
-  } else {
-    stakes[roll] = Stake {}
-  }
+  stakes = @stakes_for(counters.id, ops)
 
-  watched = @next_unmet(counters, stakes, ticket, 0) else panic("something holds the list up")
+  // A twin stake comes last, and is the best one to watch.
+  watched = @next_unmet(counters, stakes, ticket, start: stakes.size - 1)
+    else panic("something holds the list up")
+
   for gauge, stake in stakes {
     entry = Entry { ticket, slot, stake, is_watching: gauge == watched }
     @rows.get_or_insert(GateId { set: counters.id, gauge }, :empty).append(entry)
   }
 
   @sleepers[slot] = Sleeper { set: counters.id, ticket, ops, stakes, watched }
+}
+
+// Returns a new sleeper's stakes, including those in the gauges that belong to no counter.
+fn FairSleepers.stakes_for(self, set: Id<CounterSet>, ops: [Op]) -> Stakes {
+  var stakes = stakes_of(ops)
+  if is_hopeless(ops, stakes) { return Map.of_pairs([(roll, Stake { need: 1 })]) }
+  can_move = stakes.size > 1
+  stakes[roll] = Stake {}
+  if not can_move { return stakes }
+
+  // If a fingerprint collides, the sleeper goes without its twins, which only costs time.
+  gauge = roll - 1 - Int(fingerprint(stakes) >> 2)
+  stakes[gauge] = twin_stake
+  if @any_entry(GateId { set, gauge }) is some(twin) and @sleepers[twin.slot].stakes != stakes {
+    stakes.swap_remove(gauge)
+  }
+
+  stakes
 }
 
 // Removes a sleeper, notices whom it was holding up, and returns its list.
@@ -129,9 +150,11 @@ pub fn FairSleepers.ops_of(self, slot: Slot) -> [Op] { @sleepers[slot].ops }
 
 // Returns the ticket and the slot of one of a set's sleepers.
 pub fn FairSleepers.any_sleeper(self, set: Id<CounterSet>) -> (Int, Slot)? {
-  entry = try (try @rows.get(GateId { set, gauge: roll })).any_entry()
+  entry = try @any_entry(GateId { set, gauge: roll })
   (entry.ticket, entry.slot)
 }
+
+fn FairSleepers.any_entry(self, gate: GateId) -> Entry? { (try @rows.get(gate)).any_entry() }
 
 // Has to be called whenever a counter changes, with the gauge that has risen.
 pub fn FairSleepers.notice(edit self, counters: CounterSet, gauge: Int) {

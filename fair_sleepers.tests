@@ -1,3 +1,4 @@
+import random
 import ./id_table { IdTable }
 import ./operations { Amount }
 
@@ -42,4 +43,28 @@ test "those that a sleeper held up go in order when it leaves, and nothing is le
   expect fair.serve_all(edit counters) == [2] and counters.values == [1, 0]
   while fair.any_sleeper(counters.id) is some((_, slot)) { _ = fair.remove(slot, counters) }
   expect fair.sleepers.is_empty() and fair.rows.is_empty()
+}
+
+// One change moves every sleeper that watches a stake that it has met.
+test "of the lists that take the same counters in any order, only the oldest watches one" {
+  var fair = FairSleepers.new(), rng = random.new(1)
+  counters = new_set(List.filled(8, 0))
+  var ops = List.filled_by(8, counter => Op.subtract(counter))
+  for ticket in 1..=100 {
+    rng.shuffle(edit ops)
+    fair.add(Slot(ticket), counters, ops, ticket)
+    expect (fair.sleepers[Slot(ticket)].watched >= 0) == (ticket == 1)
+  }
+}
+
+test "lists whose fingerprints collide aren't taken for twins" {
+  var fair = FairSleepers.new()
+  counters = new_set([0, 0])
+  small = [Op.subtract(0), Op.subtract(1)]
+  huge = List.filled(4, Op.subtract(0, 1 << 62)) + small
+  expect fingerprint(stakes_of(huge)) == fingerprint(stakes_of(small))
+
+  fair.add(1, counters, huge, ticket: 1)
+  fair.add(2, counters, small, ticket: 2)
+  expect fair.sleepers[2].stakes.all((gauge, _) => gauge >= roll)
 }

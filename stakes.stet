@@ -1,6 +1,7 @@
 // Restates a list as what it needs of each gauge, and what it would take from each. On a fair set,
 // those are all that decide whether one list sets another back.
 
+import splitmix
 import ./conditions { Gauge }
 import ./operations { Op }
 
@@ -49,4 +50,15 @@ pub fn is_hopeless(ops: [Op], stakes: Stakes) -> Bool {
   }
 
   false
+}
+
+// Equal stakes have the same fingerprint, whatever their order, and others seldom do.
+pub fn fingerprint(stakes: Stakes) -> u64 {
+  var sum: u64 = 0
+  for gauge, stake in stakes {
+    hash = splitmix.mix(splitmix.increment +% u64.wrap(gauge)) +% u64.wrap(stake.need)
+    sum = sum +% splitmix.mix(splitmix.mix(hash) +% u64.wrap(stake.loss))
+  }
+
+  sum
 }

@@ -24,6 +24,7 @@ table Work      | title: Str {
   fair_lock     | "fair: pass a lock on, and queue again"
   fair_amounts  | "the same, when each sleeper takes its own amount"
   fair_rooms    | "fair: pass a room between readers and writers"
+  fair_misses   | "fair: fill in turn two counters that all need"
   fair_timeouts | "fair: cancel the oldest wait, and queue again"
   fair_cascade  | "fair: sleep, then wake in one cascade"
   fair_deaths   | "fair: die holding a lock, and queue a new task"
@@ -173,6 +174,20 @@ fn fair_rooms(crowd: Size) -> F64 {
   })
 }
 
+// Each addition wakes two, and leaves plenty of one counter and none of the other.
+fn fair_near_misses(crowd: Size) -> F64 {
+  var rig = Rig.new(2, is_fair: true)
+  both = [Op.subtract(0), Op.subtract(1)]
+  waiting = List.filled_by(crowd, _ => rig.add_sleeper(both))
+  rig.run([Op.add(1, 2)])
+  time_rounds(2, step => {
+    rig.run([Op.add(step % 2, 4)])
+    pair = waiting[2 * step % crowd..][..2]
+    for task in pair { rig.check_woken(task) }
+    for task in pair { rig.sleep(task, both) }
+  })
+}
+
 // Every other sleeper asks for too much, and holds up the one behind it.
 fn fair_timeouts(crowd: Size) -> F64 {
   var rig = Rig.new(1, is_fair: true)
@@ -216,6 +231,7 @@ fn time_work(work: Work, crowd: Size) -> F64 {
     :fair_lock => hand_over(crowd, true, _ => 1)
     :fair_amounts => hand_over(crowd, true, n => 1 + n * 7919 % crowd)
     :fair_rooms => fair_rooms(crowd)
+    :fair_misses => fair_near_misses(crowd)
     :fair_timeouts => fair_timeouts(crowd)
     :fair_cascade => fair_cascade(crowd)
     :fair_deaths => deaths(crowd, true)
