@@ -1,14 +1,17 @@
 // Restates a list as what it needs of each gauge, and what it would take from each. On a fair set,
 // those are all that decide whether one list sets another back.
 
-import splitmix
-import ./conditions { Gauge }
-import ./operations { Op }
+part proofs/stakes
 
-// No list is long enough to need this, or to lose it.
+import splitmix
+import ./conditions { Gauge, level_of }
+import ./needs { exactly_needed, least_needed }
+import ./operations { Op, are_within, can_proceed, net_change }
+
 pub const no_need = i128.min_value()
 
-type Loss = i128 where it > no_need
+// No list is long enough to reach either end, so those are kept to stand for nothing.
+type Loss = i128 where no_need < it < i128.max_value()
 
 // A list needs a gauge to read at least `need`, and would leave it lower by `loss`. Adding to a
 // counter is a loss to the gauge for going down, and an exact value is a need of both gauges.
@@ -19,13 +22,27 @@ pub type Stakes = Map<Int, Stake>
 
 // Returns the level that the gauge has to reach, if older sleepers need it to be `protected`.
 pub inline fn Stake.threshold(self, protected: i128) -> i128 {
+  claim result == threshold_of(self, protected)
+
   if @loss > 0 and protected != no_need { max(@need, protected + @loss) } else { @need }
 }
 
 // Leaves out the gauges that a list neither needs nor lowers.
 pub fn stakes_of(ops: [Op]) -> Stakes {
+  proved require every op in ops { op.counter >= 0 }
+  claim stand_for(result, ops) and every gauge: Int { gauge >= 0 or not result.has(gauge) }
+
   var stakes = Stakes()
-  for op in ops {
+  for at, op in ops {
+    invariant every gauge: Int {
+      stake = stake_in(stakes, gauge)
+      if gauge < 0 {
+        not stakes.has(gauge)
+      } else {
+        has_need_of(stake, ops[..at], gauge) and stake.loss == loss_of(ops[..at], gauge)
+      }
+    }
+
     edit up = stakes.get_or_insert(Gauge.awaited(op.counter, false).number, Stake {})
     up.loss -= op.change
     if up.loss > 0 { up.need = max(up.need, up.loss) }
@@ -42,7 +59,15 @@ pub fn stakes_of(ops: [Op]) -> Stakes {
 // Whether no values could let a list through, since it needs a counter to be below zero, or below
 // what it also needs that counter to reach.
 pub fn is_hopeless(ops: [Op], stakes: Stakes) -> Bool {
-  for op in ops {
+  proved require stand_for(stakes, ops) and every op in ops { op.counter >= 0 }
+  claim result == needs.is_hopeless(ops)
+
+  for at, op in ops {
+    invariant every earlier in ops[..at] {
+      not earlier.needs_zero
+        or not needs.is_above_need(ops, earlier.counter, least_needed(ops, earlier.counter))
+    }
+
     if not op.needs_zero { continue }
     least = stakes.get(Gauge.awaited(op.counter, false).number)?.need else 0
     most = -stakes[Gauge.awaited(op.counter, true).number].need
