@@ -7,7 +7,9 @@
 //
 // The tree branches on the tickets' bits, so it needs no balancing, and is never over 64 deep.
 
-import ./stakes { Stake, no_need }
+part proofs/rows
+
+import ./stakes { Stake, hurts, no_need, reaches }
 import ./task_table { Slot }
 
 // The threshold of a row that has no watchers.
@@ -52,10 +54,15 @@ inline fn Summary.joined(self, other: Summary) -> Summary {
   }
 }
 
-// No threshold is below this. If `protected` is at least `most_needed`, it's the lowest one.
-inline fn Summary.floor(self, protected: i128) -> i128 {
-  if @least_loss == unreachable { return @least_need }
-  if protected == no_need { no_need } else { min(@least_need, protected + @least_loss) }
+// No threshold is below this. If nobody here needs more than `protected`, it's the lowest one.
+inline fn Row.floor(self, protected: i128) -> i128 {
+  proved require @is_valid()
+  claim @opens_at(result, protected)
+
+  proof summary_is_right(self)
+  Summary { least_loss, least_need, .. } = @summary()
+  if least_loss == unreachable { return least_need }
+  if protected == no_need { no_need } else { min(least_need, protected + least_loss) }
 }
 
 inline fn Row.summary(self) -> Summary {
@@ -72,6 +79,17 @@ inline fn Row.summary(self) -> Summary {
 
 // Returns the most that a sleeper with a lower ticket needs.
 pub fn Row.needed_before(self, ticket: Int) -> i128 {
+  proved require @is_valid()
+  claim every older: Int {
+    if older < ticket and @get(older) is some(entry) { entry.stake.need <= result }
+  }
+
+  claim result == no_need or any older: Int {
+    older < ticket and @get(older) is some(entry) and entry.stake.need == result
+  }
+
+  proof if self is :fork(fork) { summary_is_right(fork.older) }
+  prove if self is :leaf(entry) { @get(entry.ticket) == entry }
   match self {
     :empty => no_need
     :leaf(entry) => if entry.ticket < ticket { entry.stake.need } else { no_need }
@@ -82,15 +100,18 @@ pub fn Row.needed_before(self, ticket: Int) -> i128 {
 
 // Returns the lowest of the watchers' thresholds, if sleepers older than all here need `protected`.
 fn Row.lowest_threshold(self, protected: i128) -> i128 {
+  proved require @is_valid()
+  claim @opens_at(result, protected)
+
+  proof met_on_one_side(self)
   match self {
     :empty => unreachable
     :leaf(entry) => if entry.is_watching { entry.stake.threshold(protected) } else { unreachable }
     :fork(fork) => {
-      floor = fork.summary.floor(protected)
+      floor = @floor(protected)
       if protected >= fork.summary.most_needed or floor == unreachable { return floor }
-      older = fork.older.summary()
-      if protected >= older.most_needed {
-        min(older.floor(protected), fork.younger.lowest_threshold(protected))
+      if protected >= fork.older.summary().most_needed {
+        min(fork.older.floor(protected), fork.younger.lowest_threshold(protected))
       } else {
         min(fork.older.lowest_threshold(protected), fork.younger_threshold)
       }
@@ -100,13 +121,20 @@ fn Row.lowest_threshold(self, protected: i128) -> i128 {
 
 // Returns the oldest watcher whose threshold is at most `level`.
 pub fn Row.first_met(self, level: i128, protected: i128 = no_need) -> Entry? {
+  proved require @is_valid()
+  claim if result is some(entry) { @get(entry.ticket) == entry }
+  claim every ticket: Int {
+    if @is_met_after(protected, ticket, level) { result is some(entry) and entry.ticket <= ticket }
+  }
+
+  proof met_on_one_side(self)
   match self {
     :empty => none
     :leaf(entry) => {
       if entry.is_watching and entry.stake.threshold(protected) <= level { entry } else { none }
     }
     :fork(fork) => {
-      if fork.summary.floor(protected) > level { return none }
+      if @floor(protected) > level { return none }
       if fork.older.first_met(level, protected) is some(entry) { return entry }
       if fork.younger_threshold > level { return none }
       fork.younger.first_met(level, max(protected, fork.older.summary().most_needed))
@@ -116,12 +144,16 @@ pub fn Row.first_met(self, level: i128, protected: i128 = no_need) -> Entry? {
 
 // Adds an entry that's younger than all the others.
 pub fn Row.append(edit self, entry: Entry) {
+  proved require @is_valid() and @ends_before(entry.ticket)
+  claim @is_valid() and self is not :empty and @has_changed(old self, entry.ticket, entry)
+
   match edit self {
     :empty => self = :leaf(entry)
     :leaf(last) => @branch(entry, bits_in_common(last.ticket, entry.ticket))
     :fork(fork) => {
       shared_bits = bits_in_common(fork.split, entry.ticket)
       if shared_bits <= fork.shared_bits { return @branch(entry, shared_bits) }
+      proof summary_is_right(fork.younger)
       fork.younger.append(entry)
       fork.sum_up()
     }
@@ -130,6 +162,9 @@ pub fn Row.append(edit self, entry: Entry) {
 
 // Puts the whole row on the older side of a new fork.
 fn Row.branch(edit self, entry: Entry, shared_bits: Int) {
+  proved require @is_valid() and @ends_before(entry.ticket)
+  claim @is_valid() and self is not :empty and @has_changed(old self, entry.ticket, entry)
+
   older = replace(edit self, :empty)
   younger = Row.leaf(entry)
   summary = older.summary().joined(younger.summary())
@@ -141,6 +176,9 @@ fn Row.branch(edit self, entry: Entry, shared_bits: Int) {
 fn bits_in_common(a: Int, b: Int) -> Int { u64.wrap(a ^ b).leading_zeros() }
 
 pub fn Row.remove(edit self, ticket: Int) {
+  proved require @is_valid()
+  claim @is_valid() and @has_changed(old self, ticket, none)
+
   match edit self {
     :empty => {}
     :leaf(entry) => if entry.ticket == ticket { self = :empty }
@@ -158,6 +196,11 @@ pub fn Row.remove(edit self, ticket: Int) {
 }
 
 pub fn Row.set_watching(edit self, ticket: Int, is_watching: Bool) {
+  proved require @is_valid()
+  claim @is_valid() and (self is :empty) == (old self is :empty)
+  claim @has_changed(old self, ticket, (old self).get(ticket)
+    .map(entry => Entry { ..entry, is_watching }))
+
   match edit self {
     :empty => {}
     :leaf(entry) => if entry.ticket == ticket { entry.is_watching = is_watching }
@@ -177,6 +220,9 @@ inline fn Fork.sum_up(edit self) {
 
 // Returns any one of the entries.
 pub fn Row.any_entry(self) -> Entry? {
+  proved require @is_valid()
+  claim if result is some(entry) { @get(entry.ticket) == entry } else { self is :empty }
+
   match self {
     :empty => none
     :leaf(entry) => entry
