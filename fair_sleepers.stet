@@ -8,13 +8,22 @@
 // Sleepers with the same stakes are twins, and only the oldest can be the first to proceed. The
 // others wait behind it, so a thousand that want the same things cost no more to move than one.
 
-import ./conditions { Gauge }
+part proofs/fair_sleepers
+
+import ./conditions { Gauge, level_of }
 import ./counter_set { CounterSet, GateId }
 import ./id_table { Id }
-import ./operations { Op, Value }
+import ./needs
+import ./operations { Op, Value, are_within, can_proceed }
 import ./rows { Entry, Row }
-import ./stakes { Stake, Stakes, fingerprint, is_hopeless, no_need, stakes_of }
+import ./rules { Request }
+import ./sleepers { Level }
+import ./stakes {
+  Stake, Stakes, alike_lists_have_the_same_stakes, are_values, fingerprint, hurts, is_hopeless,
+  losses_tell, needs_tell, no_need, reaches, stake_in, stakes_of, stand_for,
+}
 import ./task_table { Slot }
+import ./waiters
 
 // A gauge with a negative number belongs to no counter, and always reads 0. All of a set's sleepers
 // have a stake in this one, so its row lists them. A hopeless list needs it to read 1, and has no
@@ -48,15 +57,26 @@ pub type FairSleepers {
   candidates: Heap<Candidate> = Heap(),
 }
 
-pub fn FairSleepers.new() -> FairSleepers { FairSleepers {} }
+pub fn FairSleepers.new() -> FairSleepers {
+  claim result.is_valid() and not result.has_candidates()
+  claim every slot: Slot { result.view(slot) is none }
+
+  FairSleepers {}
+}
 
 // Whether the counters allow a new list, and it sets no sleeper back.
 pub fn FairSleepers.lets_through(self, counters: CounterSet, ops: [Op]) -> Bool {
-  for gauge, stake in stakes_of(ops) {
-    if @holds_up(counters, gauge, stake, Int.max_value()) { return false }
+  spec request = Request.of(counters.id, ops)
+  proved require @is_valid() and are_within(ops, counters.values.size)
+  claim result == @can_go(request, Int.max_value(), counters.values)
+
+  stakes = stakes_of(ops)
+  proof {
+    alike_lists_have_the_same_stakes(stakes, ops, request.ops)
+    stakes_tell(self, request, stakes, Int.max_value(), counters.values)
   }
 
-  true
+  @next_unmet(counters, stakes, Int.max_value(), start: 0) is none
 }
 
 // Whether one of its stakes keeps the list with this ticket from proceeding.
@@ -67,11 +87,17 @@ fn FairSleepers.holds_up(
   stake: Stake,
   ticket: Int,
 ) -> Bool {
+  proved require @is_valid()
+  claim result == not @allows(counters, gauge, stake, ticket)
+
+  proof look_in_row(self, GateId { set: counters.id, gauge })
   protected = @rows.get(GateId { set: counters.id, gauge })?.needed_before(ticket) else no_need
   stake.threshold(protected) > level_at(counters.values, gauge)
 }
 
 fn level_at(values: [Value], gauge: Int) -> i128 {
+  claim result == level_of(values, gauge)
+
   if gauge < 0 { 0 } else { Gauge { number: gauge }.level(values) }
 }
 
@@ -84,6 +110,13 @@ fn FairSleepers.next_unmet(
   ticket: Int,
   start: Size,
 ) -> Int? {
+  proved require @is_valid()
+  claim if result is some(gauge) {
+    stakes.get(gauge) is some(stake) and not @allows(counters, gauge, stake, ticket)
+  } else {
+    @allows_each(counters, stakes, ticket)
+  }
+
   for at in start..stakes.size {
     gauge = stakes.key_at(at)
     if @holds_up(counters, gauge, stakes.value_at(at), ticket) { return gauge }
@@ -99,23 +132,55 @@ fn FairSleepers.next_unmet(
 
 // Adds the youngest sleeper, whose list can't proceed now.
 pub fn FairSleepers.add(edit self, slot: Slot, counters: CounterSet, ops: [Op], ticket: Int) {
+  proved require @is_valid() and @view(slot) is none and are_within(ops, counters.values.size)
+  proved require 0 <= ticket < Int.max_value()
+  proved require every other: Slot {
+    if @view(other) is some(view) { view.ticket < ticket }
+  }
+
+  claim @is_valid()
+    and @keeps_up_with(old self, counters)
+    and identical(@candidates, old @candidates)
+  claim @has_changed(old self, slot, SleeperView { request: Request.of(counters.id, ops), ticket })
+
   stakes = @stakes_for(counters.id, ops)
 
   // A twin stake comes last, and is the best one to watch.
   watched = @next_unmet(counters, stakes, ticket, start: stakes.size - 1)
     else panic("something holds the list up")
 
+  prove every gate: GateId { @row(gate).ends_before(ticket) } by { look_in_row(self, gate) }
   for gauge, stake in stakes {
+    invariant every gate: GateId {
+      @row(gate).is_valid()
+        and if gate.set == counters.id
+            and stakes.get(gate.gauge) is some(own)
+            and not _rest.has(gate.gauge) {
+              own_entry = Entry { ticket, slot, stake: own, is_watching: gate.gauge == watched }
+              @row(gate).has_changed((old self).row(gate), ticket, own_entry)
+            } else {
+              identical(@row(gate), (old self).row(gate))
+            }
+    }
+
     entry = Entry { ticket, slot, stake, is_watching: gauge == watched }
     @rows.get_or_insert(GateId { set: counters.id, gauge }, :empty).append(entry)
   }
 
   @sleepers[slot] = Sleeper { set: counters.id, ticket, ops, stakes, watched }
+  proof {
+    one_sleeper_changes(old self, self, slot, counters.id, ticket)
+    nothing_is_missed(old self, self, slot, counters, ticket)
+  }
 }
 
 // Returns a new sleeper's stakes, including those in the gauges that belong to no counter.
 fn FairSleepers.stakes_for(self, set: Id<CounterSet>, ops: [Op]) -> Stakes {
+  proved require @is_valid() and every op in ops { op.counter >= 0 }
+  claim describe(result, Request.of(set, ops).ops) and @suits_its_twins(set, result)
+
   var stakes = stakes_of(ops)
+  proof alike_lists_have_the_same_stakes(stakes, ops, Request.of(set, ops).ops)
   if is_hopeless(ops, stakes) { return Map.of_pairs([(roll, Stake { need: 1 })]) }
   can_move = stakes.size > 1
   stakes[roll] = Stake {}
@@ -133,41 +198,128 @@ fn FairSleepers.stakes_for(self, set: Id<CounterSet>, ops: [Op]) -> Stakes {
 
 // Removes a sleeper, notices whom it was holding up, and returns its list.
 pub fn FairSleepers.remove(edit self, slot: Slot, counters: CounterSet) -> List<Op> {
+  proved require @is_valid() and @view(slot)?.request.set == counters.id
+  claim @is_valid() and @has_changed(old self, slot, none) and @keeps_up_with(old self, counters)
+  claim result == (old self).ops_of(slot)
+
   sleeper = @sleepers.swap_remove(slot) else panic("the task is asleep on a fair set")
   for gauge, _ in sleeper.stakes {
-    gate = GateId { set: counters.id, gauge }
-    edit row = @rows[gate]
-    row.remove(sleeper.ticket)
-    if row is :empty { @rows.swap_remove(gate) } else { @notice(counters, gauge) }
+    invariant @has_valid_parts() and @keeps_up_with(old self, counters)
+    invariant every gate: GateId {
+      if gate.set == counters.id and sleeper.stakes.has(gate.gauge) and not _rest.has(gate.gauge) {
+        @row(gate).has_changed((old self).row(gate), sleeper.ticket, none)
+      } else {
+        identical(@row(gate), (old self).row(gate))
+      }
+    }
+
+    @leave_row(counters, gauge, sleeper.ticket)
+  }
+
+  proof {
+    tickets_differ(old self, slot)
+    prove every gate: GateId {
+      if gate.set == counters.id { @row(gate).get(sleeper.ticket) is none }
+    } by {
+      look_in_row(old self, gate)
+    }
+
+    one_sleeper_changes(old self, self, slot, counters.id, sleeper.ticket)
   }
 
   sleeper.ops
 }
 
-pub fn FairSleepers.set_of(self, slot: Slot) -> Id<CounterSet> { @sleepers[slot].set }
+fn FairSleepers.leave_row(edit self, counters: CounterSet, gauge: Int, ticket: Int) {
+  spec own = GateId { set: counters.id, gauge }
+  proved require @has_valid_parts()
+  claim @has_valid_parts() and @keeps_up_with(old self, counters)
+  claim @row(own).has_changed((old self).row(own), ticket, none)
+  claim every other: GateId {
+    other == own or identical(@row(other), (old self).row(other))
+  }
 
-pub fn FairSleepers.ops_of(self, slot: Slot) -> [Op] { @sleepers[slot].ops }
+  gate = GateId { set: counters.id, gauge }
+  edit row = @rows[gate]
+  row.remove(ticket)
+  if row is :empty { @rows.swap_remove(gate) } else { @notice(counters, gauge) }
+}
+
+pub fn FairSleepers.set_of(self, slot: Slot) -> Id<CounterSet> {
+  claim @view(slot)?.request.set == result
+
+  @sleepers[slot].set
+}
+
+pub fn FairSleepers.ops_of(self, slot: Slot) -> [Op] {
+  claim @view(slot) is some(view) and view.request == Request.of(view.request.set, result)
+
+  @sleepers[slot].ops
+}
 
 // Returns the ticket and the slot of one of a set's sleepers.
 pub fn FairSleepers.any_sleeper(self, set: Id<CounterSet>) -> (Int, Slot)? {
+  proved require @is_valid()
+  claim if result is some((ticket, slot)) {
+    @view(slot) is some(view) and view.request.set == set and view.ticket == ticket
+  } else {
+    every slot: Slot { @view(slot)?.request.set != set }
+  }
+
+  prove every slot: Slot {
+    @view(slot)?.request.set != set or @entry_of(slot, GateId { set, gauge: roll }) is not none
+  } by {
+    look_at(self, slot, GateId { set, gauge: roll })
+  }
+
   entry = try @any_entry(GateId { set, gauge: roll })
   (entry.ticket, entry.slot)
 }
 
-fn FairSleepers.any_entry(self, gate: GateId) -> Entry? { (try @rows.get(gate)).any_entry() }
+fn FairSleepers.any_entry(self, gate: GateId) -> Entry? {
+  proved require @is_valid()
+  claim if result is some(entry) {
+    @entry_of(entry.slot, gate) == entry
+  } else {
+    every slot: Slot { @entry_of(slot, gate) is none }
+  }
+
+  proof look_in_row(self, gate)
+  (try @rows.get(gate)).any_entry()
+}
 
 // Has to be called whenever a counter changes, with the gauge that has risen.
 pub fn FairSleepers.notice(edit self, counters: CounterSet, gauge: Int) {
+  spec own = GateId { set: counters.id, gauge }
+  proved require @has_valid_parts()
+  claim @only_adds_candidates(old self) and @covers(own, Level.of(counters.values, own))
+
   first = @first_met(counters, gauge) else return
   gate = GateId { set: counters.id, gauge }
   @candidates.push(Candidate { ticket: first.ticket, gate }, is_older)
 }
 
 pub fn FairSleepers.notice_list(edit self, counters: CounterSet, ops: [Op]) {
-  for op in ops { @notice(counters, Gauge.moved(op.counter, op.change).number) }
+  proved require @is_valid()
+  claim @only_adds_candidates(old self) and @covers_raised(counters, ops)
+
+  for at, op in ops {
+    invariant @only_adds_candidates(old self) and @covers_raised(counters, ops[..at])
+
+    @notice(counters, Gauge.moved(op.counter, op.change).number)
+  }
 }
 
 fn FairSleepers.first_met(self, counters: CounterSet, gauge: Int) -> Entry? {
+  spec own = @row(GateId { set: counters.id, gauge })
+  proved require @has_valid_parts()
+  claim if result is some(entry) { own.get(entry.ticket) == entry }
+  claim every ticket: Int {
+    if own.is_met(ticket, level_of(counters.values, gauge)) {
+      result is some(entry) and entry.ticket <= ticket
+    }
+  }
+
   row = try @rows.get(GateId { set: counters.id, gauge })
   row.first_met(level_at(counters.values, gauge))
 }
@@ -189,12 +341,25 @@ fn FairSleepers.next_candidate(self) -> Candidate {
 // Looks at the oldest candidate, which is in this set. Returns a sleeper if it can proceed and no
 // older one here can. The caller has to apply its list, notice the changes and remove it.
 pub fn FairSleepers.examine(edit self, counters: CounterSet) -> Slot? {
+  proved require @is_valid() and @next_gate()?.set == counters.id
+  claim @is_valid() and @has_sleepers_of(old self) and @keeps_up_with(old self, counters)
+  claim if result is some(slot) {
+    identical(self, old self)
+      and @view(slot) is some(SleeperView { request, ticket })
+      and request.set == counters.id
+      and ticket <= @oldest_candidate()
+      and (not are_within(request.ops, counters.values.size)
+        or @can_go(request, ticket, counters.values))
+  }
+
   Candidate { ticket, gate } = @next_candidate()
+  proof look_in_row(self, gate)
   if @first_met(counters, gate.gauge) is some(first) and first.ticket <= ticket {
+    proof met_sleepers_can_go(self, first.slot, counters)
     stakes = @sleepers[first.slot].stakes
     start = stakes.position(gate.gauge) else panic("an entry is for one of its sleeper's stakes")
     unmet = @next_unmet(counters, stakes, first.ticket, start) else return first.slot
-    @move_on(first.slot, unmet)
+    @move_on(first.slot, counters, unmet)
   }
 
   @drop_candidate()
@@ -205,16 +370,55 @@ pub fn FairSleepers.examine(edit self, counters: CounterSet) -> Slot? {
 // Drops the oldest candidate, along with its copies. If those were examined one by one, a cascade
 // could gather thousands, and go through them all for each task that it woke.
 pub fn FairSleepers.drop_candidate(edit self) {
+  proved require @is_valid()
+  claim @is_valid() and identical(self, FairSleepers { ..old self, candidates: @candidates })
+  claim every gate: GateId {
+    every level: Level {
+      if gate != (old self).next_gate() and (old self).covers(gate, level) { @covers(gate, level) }
+    }
+  }
+
   dropped = @next_candidate()
-  while @candidates.peek() == dropped { @candidates.pop(is_older) }
+  while @candidates.peek() == dropped {
+    invariant is_heap(@candidates.items(), is_older)
+    invariant every candidate in (old @candidates).items() {
+      candidate == dropped or @candidates.items().has(candidate)
+    }
+
+    @candidates.pop(is_older)
+  }
 }
 
 // Has a sleeper watch another of its stakes, which isn't met.
-fn FairSleepers.move_on(edit self, slot: Slot, unmet: Int) {
+fn FairSleepers.move_on(edit self, slot: Slot, counters: CounterSet, unmet: Int) {
+  proved require @is_valid()
+    and @sleepers.get(slot) is some(moved)
+    and moved.set == counters.id
+    and moved.stakes.get(unmet) is some(stake)
+    and not @allows(counters, unmet, stake, moved.ticket)
+  claim @is_valid() and @has_sleepers_of(old self) and @keeps_up_with(old self, counters)
+  claim identical(@candidates, old @candidates)
+
   edit sleeper = @sleepers[slot]
-  @rows[GateId { set: sleeper.set, gauge: sleeper.watched }].set_watching(sleeper.ticket, false)
-  @rows[GateId { set: sleeper.set, gauge: unmet }].set_watching(sleeper.ticket, true)
+  ticket = sleeper.ticket
+  prove every gate: GateId {
+    if gate.set == counters.id {
+      (old self).row(gate).get(ticket) == (old self).entry_of(slot, gate)
+    }
+  } by {
+    look_at(old self, slot, gate)
+    look_in_row(old self, gate)
+    tickets_differ(old self, slot)
+  }
+
+  @rows[GateId { set: counters.id, gauge: sleeper.watched }].set_watching(ticket, false)
+  @rows[GateId { set: counters.id, gauge: unmet }].set_watching(ticket, true)
   sleeper.watched = unmet
+  proof {
+    tickets_differ(old self, slot)
+    one_sleeper_changes(old self, self, slot, counters.id, ticket)
+    nothing_is_missed(old self, self, slot, counters, ticket)
+  }
 }
 
 // A ticket is only ever in one set, so this brings a candidate's copies together.
