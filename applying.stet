@@ -107,6 +107,7 @@ fn Waiters.hand_over(edit self, edit counters: CounterSet, gauge: Gauge) -> Bool
     and @fits(counters)
     and @has_noticed_all(gate, gate)
     and not @has_candidates()
+    and not @fair.has_candidates()
   claim @has_served(old self, counters, old counters) and @has_noticed_all(none, none)
   claim not result or @is_calm()
 
@@ -141,6 +142,7 @@ pub inline fn Waiters.try_apply(
 ) -> Bool {
   spec request = Request.of((old counters).id, ops)
   proved require @is_valid() and @fits(counters) and @is_calm() and @state(slot) == :running
+  proved require are_within(ops, counters.values.size)
   claim result == (old @world).can_proceed(request)
   claim if result {
     @is_valid()
@@ -156,11 +158,16 @@ pub inline fn Waiters.try_apply(
   }
 
   proof rules.request_acts_as_its_list(counters.id, ops, counters.values)
-  if counters.is_fair and not @fair.lets_through(counters, ops) { return false }
-  if not counters.try_apply(ops) { return false }
-  if counters.is_fair { @fair.notice_list(counters, ops) }
+  is_applied = if counters.is_fair {
+    @try_apply_fairly(edit counters, ops)
+  } else {
+    counters.try_apply(ops)
+  }
+
+  if not is_applied { return false }
+  spec noticed = self
   @world = proof_only(@world.apply(slot, request))
-  proof running_task_applies(old self, self, slot, request)
+  proof running_task_applies(noticed, self, slot, request)
   proof unraised_gates_stay_covered(self, (old counters).values, ops)
   spec (applied, changed) = (self, counters)
   for at, op in ops {
@@ -195,6 +202,19 @@ pub inline fn Waiters.adjust(edit self, edit counters: CounterSet, counter: Int,
     }
   }
 
+  prove every gate: GateId {
+    if counters.is_fair and gate.set == counters.id and gate.gauge != gauge.number {
+      @fair.covers(gate, Level.of(counters.values, gate))
+    }
+  } by {
+    fair_sleepers.lower_levels_are_covered(
+      @fair,
+      gate,
+      Level.of((old counters).values, gate),
+      Level.of(counters.values, gate),
+    )
+  }
+
   @notice_change(edit counters, gauge)
-  if counters.is_fair { @fair.notice(counters, gauge.number) }
+  if counters.is_fair { @notice_fairly(counters, gauge) }
 }

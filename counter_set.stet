@@ -88,6 +88,7 @@ pub fn CounterSet.new(
   is_fair: Bool = false,
 ) -> CounterSet {
   claim result.is_new() and result.id == id and result.created == created
+  claim result.is_fair == is_fair
   claim result.values == starting_values
 
   CounterSet {
@@ -113,6 +114,7 @@ pub spec fn CounterSet.is_new(self) -> Bool {
 pub spec fn CounterSet.has_lines_of(self, before: CounterSet) -> Bool {
   @id == before.id
     and @created == before.created
+    and @is_fair == before.is_fair
     and @values == before.values
     and @gates.size == before.gates.size
     and every number, gate in @gates {

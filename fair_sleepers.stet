@@ -44,7 +44,7 @@ type Sleeper {
 }
 
 // A row that had a watcher with this ticket whose stake was met.
-type Candidate { ticket: Int, gate: GateId }
+type Candidate { ticket: waiters.Ticket, gate: GateId }
 
 pub type FairSleepers {
   sleepers: Map<Slot, Sleeper> = Map(),
@@ -200,7 +200,7 @@ fn FairSleepers.stakes_for(self, set: Id<CounterSet>, ops: [Op]) -> Stakes {
 pub fn FairSleepers.remove(edit self, slot: Slot, counters: CounterSet) -> List<Op> {
   proved require @is_valid() and @view(slot)?.request.set == counters.id
   claim @is_valid() and @has_changed(old self, slot, none) and @keeps_up_with(old self, counters)
-  claim result == (old self).ops_of(slot)
+  claim result == (old self).list_of(slot)
 
   sleeper = @sleepers.swap_remove(slot) else panic("the task is asleep on a fair set")
   for gauge, _ in sleeper.stakes {
@@ -253,6 +253,7 @@ pub fn FairSleepers.set_of(self, slot: Slot) -> Id<CounterSet> {
 
 pub fn FairSleepers.ops_of(self, slot: Slot) -> [Op] {
   claim @view(slot) is some(view) and view.request == Request.of(view.request.set, result)
+  claim result == @list_of(slot)
 
   @sleepers[slot].ops
 }

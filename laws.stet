@@ -28,6 +28,22 @@ spec fn Facility.has_applied(self, before: Facility, own_set: SetId, ops: [Op]) 
   }
 }
 
+// Whether each counter has changed by all of each woken list, and nothing else.
+spec fn Facility.has_only_woken(self, before: Facility) -> Bool {
+  every set: SetId {
+    every counter: Int {
+      if before.has_counter(set, counter) {
+        @value(set, counter) == before.value(set, counter) + @woken_change(before, set, counter)
+      }
+    }
+  }
+}
+
+// Whether the list that a task last waited on is for a fair set.
+spec fn Facility.is_on_fair_set(self, task: TaskId) -> Bool {
+  @world().is_fair(@world().task(task.key.slot).request.set)
+}
+
 // Whether a task's adjustments have changed by the reverse of what this list asks to have undone.
 spec fn Facility.has_recorded(
   self,
@@ -73,11 +89,14 @@ spec fn Facility.has_died(self, task: TaskId) -> Bool {
     or (task.key.generation() == latest.generation and latest.status == :dead)
 }
 
-// Between calls, nobody is asleep whose whole list could proceed.
+// Between calls, nobody is asleep whose whole list could proceed. If the counters allow it, then
+// its set is fair and it would set back an older sleeper.
 pub proof fn nobody_is_left_asleep(facility: Facility, task: TaskId) {
   spec request = facility.world().task(task.key.slot).request
+  spec age = facility.world().task(task.key.slot).age
   claim if facility.is_asleep(task) {
     not can_proceed(facility.values(SetId { id: request.set }), request.ops)
+      or facility.world().is_held_up(request, age)
   }
 
   waiters.look_at(facility.waiters, task.key.slot)

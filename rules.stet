@@ -7,6 +7,7 @@ part proofs/rules
 
 import ./counter_set { CounterSet }
 import ./id_table { Id }
+import ./needs
 import ./operations { Op, are_alike, net_change, undone_change }
 
 pub type SetId = Id<CounterSet>
@@ -42,7 +43,13 @@ pub spec data Task {
   done: List<Request> = [],
 }
 
-pub spec data SetInfo { id: SetId, size: Int, created: Int, is_removed: Bool = false }
+pub spec data SetInfo {
+  id: SetId,
+  size: Int,
+  created: Int,
+  is_fair: Bool,
+  is_removed: Bool = false,
+}
 
 // Sets and their values are listed by the indexes of their ids, and tasks by their slots.
 pub spec data World {
@@ -68,14 +75,43 @@ pub spec fn is_among(sets: [SetInfo], set: SetId) -> Bool {
   set.index < sets.size and sets[set.index].id == set and not sets[set.index].is_removed
 }
 
+pub spec fn World.is_fair(self, set: SetId) -> Bool { is_fair_in(@sets, set) }
+
+pub spec fn is_fair_in(sets: [SetInfo], set: SetId) -> Bool {
+  set.index < sets.size and sets[set.index].is_fair
+}
+
 pub spec fn World.values_of(self, set: SetId) -> [Int] { @values.get(set.index) else [] }
 
 pub spec fn World.value(self, set: SetId, counter: Int) -> Int {
   @values_of(set).get(counter) else 0
 }
 
-pub spec fn World.can_proceed(self, request: Request) -> Bool {
+pub spec fn World.counters_allow(self, request: Request) -> Bool {
   @has_set(request.set) and operations.can_proceed(@values_of(request.set), request.ops)
+}
+
+// For a new list, which is younger than every sleeper.
+pub spec fn World.can_proceed(self, request: Request) -> Bool {
+  @counters_allow(request) and not @is_held_up(request, @clock + 1)
+}
+
+// Whether a list of this age has to wait for a sleeper's sake, as it only may on a fair set.
+pub spec fn World.is_held_up(self, request: Request, age: Int) -> Bool {
+  @is_fair(request.set) and @would_set_anyone_back(request, age)
+}
+
+spec fn World.would_set_anyone_back(self, request: Request, age: Int) -> Bool {
+  opaque
+  any slot in 0..@tasks.size { @would_set_back(request, age, slot) }
+}
+
+pub spec fn World.would_set_back(self, request: Request, age: Int, slot: Int) -> Bool {
+  sleeper = @task(slot)
+  sleeper.is_asleep_on(request.set)
+    and sleeper.age < age
+    and not needs.is_hopeless(sleeper.request.ops)
+    and needs.sets_back(@values_of(request.set), request.ops, sleeper.request.ops)
 }
 
 // What a task's death would add to a counter, before stopping at zero.
@@ -83,8 +119,8 @@ pub spec fn Task.adjustment(self, set: SetId, counter: Int) -> Int {
   -@done.sum(request => if request.set == set { undone_change(request.ops, counter) } else { 0 })
 }
 
-pub spec fn World.create_set(self, set: SetId, values: [Int]) -> World {
-  info = SetInfo { id: set, size: values.size, created: @clock + 1 }
+pub spec fn World.create_set(self, set: SetId, values: [Int], is_fair: Bool) -> World {
+  info = SetInfo { id: set, size: values.size, created: @clock + 1, is_fair }
   World {
     ..self,
     sets: placed(@sets, set.index, info),
@@ -133,6 +169,9 @@ pub spec fn World.try_submit(self, slot: Int, request: Request) -> World {
 pub spec fn World.resume(self, slot: Int) -> World {
   @with_task(slot, Task { ..@task(slot), status: :running })
 }
+
+// The lists that only this one was holding up then go.
+pub spec fn World.cancel(self, slot: Int) -> World { @resume(slot).cascade() }
 
 // A list that the task was waiting on is dropped first.
 pub spec fn World.kill(self, slot: Int) -> World { @resume(slot).die(slot).cascade() }
@@ -203,7 +242,10 @@ pub spec fn World.cascade(self) -> World {
 }
 
 pub spec fn World.is_ready(self, slot: Int) -> Bool {
-  @task(slot).status == :asleep and @can_proceed(@task(slot).request)
+  task = @task(slot)
+  task.status == :asleep
+    and @counters_allow(task.request)
+    and not @is_held_up(task.request, task.age)
 }
 
 // Looks at the first `count` slots.

@@ -60,7 +60,7 @@ pub type Facility {
   waiters: Waiters = Waiters.new(),
   undo_logs: UndoLogs = UndoLogs.new(),
 }
-  claim are_in_step(@waiters, @sets, @undo_logs) and @waiters.is_calm()
+  claim are_in_step(@waiters, @sets, @undo_logs) and @waiters.is_at_rest()
   // A dead task's id stays dead, and a removed set's stays removed.
   claim every pub method {
     (every task: TaskId {
@@ -86,6 +86,12 @@ spec fn Facility.allows(self, task: TaskId, set: SetId, ops: [Op]) -> Bool {
     and are_within(ops, @world().values_of(set.id).size)
 }
 
+// Whether the counters allow a new list, and on a fair set, it sets back no sleeper.
+spec fn Facility.lets_through(self, set: SetId, ops: [Op]) -> Bool {
+  can_proceed(@world().values_of(set.id), ops)
+    and not @world().is_held_up(Request.of(set.id, ops), @world().clock + 1)
+}
+
 pub fn Facility.new() -> Facility {
   claim result.world() == World.new()
 
@@ -98,7 +104,7 @@ pub fn Facility.new() -> Facility {
 // below what that one needs, or raising one above the exact value that it needs.
 pub fn Facility.create_set(edit self, starting_values: [Amount], is_fair: Bool = false) -> SetId {
   claim not (old @sets).has(result.id) and not (old @sets).has_removed(result.id)
-  claim @world() == (old self).world().create_set(result.id, starting_values)
+  claim @world() == (old self).world().create_set(result.id, starting_values, is_fair)
   claim @values(result) == starting_values
   claim every set: SetId {
     if (old self).values(set) returns values { @values(set) == values }
@@ -117,6 +123,7 @@ pub fn Facility.remove_set(edit self, set: SetId) fails Refusal {
     @world() == (old self).world().remove_set(set.id)
   }
 
+  proof removing_wakes_no_others(self, set)
   @waiters.wake_all(@sets.remove(set.id) else fail :no_such_set)
 
   // This wakes nobody, but clears away the candidates that a fair set's sleepers left.
@@ -168,9 +175,7 @@ pub inline fn Facility.submit(edit self, task: TaskId, set: SetId, ops: [Op]) ->
   claim fails == not (old self).allows(task, set, ops)
   claim if fails { identical(self, old self) }
   claim if succeeds { @has_submitted(old self, task, request, result) }
-  claim if succeeds {
-    (result == :applied) == can_proceed((old self).values(set), ops)
-  }
+  claim if succeeds { (result == :applied) == (old self).lets_through(set, ops) }
 
   claim if succeeds and result == :asleep { @values(set) == (old self).values(set) }
   claim if succeeds and result == :applied {
@@ -236,7 +241,7 @@ pub fn Facility.try_submit(edit self, task: TaskId, set: SetId, ops: [Op]) -> Bo
   }
 
   claim @sets.has_ids_of(old @sets)
-  claim if succeeds { result == can_proceed((old self).values(set), ops) }
+  claim if succeeds { result == (old self).lets_through(set, ops) }
   claim if succeeds and not result { identical(self, old self) }
   claim if succeeds and result {
     @has_applied(old self, set, ops)
@@ -266,14 +271,25 @@ pub fn Facility.cancel_wait(edit self, task: TaskId) -> Bool fails Refusal {
   claim fails == not (old self).is_alive(task)
   claim if succeeds { result == (old self).is_asleep(task) }
   claim if succeeds and result {
-    @world() == (old self).world().resume(task.key.slot)
+    @world() == (old self).world().cancel(task.key.slot)
   } else {
     identical(self, old self)
   }
 
+  // On an ordinary set, it does nothing else.
+  claim if succeeds and result and not (old self).is_on_fair_set(task) {
+    @world() == (old self).world().resume(task.key.slot)
+  }
+
+  claim if succeeds and result {
+    @has_only_woken(old self) and @only_wakes_others(old self, task)
+  }
+
   if not @is_alive(task) { fail :no_such_task }
   if not @is_asleep(task) { return false }
+  proof cancels_add_up(self, task)
   @waiters.withdraw(task.key.slot, edit @sets)
+  proof if not @waiters.fair.has_candidates() { waiters.calm_is_settled(@waiters) }
   finish(edit @waiters, edit @sets, edit @undo_logs, is_calm: not @waiters.fair.has_candidates())
   true
 }
@@ -363,6 +379,12 @@ inline fn bury(
 
   apply_adjustments(edit waiting, edit sets, log)
   proof waiters.look_at(waiting, key.slot)
+  prove every set: Id<CounterSet> {
+    if sets.has(set) {
+      sets.at(set).values == rules.adjusted(waiting.world.values_of(set), task, set)
+    }
+  }
+
   waiting.remove_task(key)
   prove every set: Id<CounterSet> {
     if sets.has(set) { sets.at(set).values == waiting.world.values_of(set) }
@@ -407,8 +429,8 @@ inline fn finish(
   is_calm: Bool,
 ) {
   proved require are_in_step(waiting, sets, logs) and waiting.has_noticed_all(none, none)
-  proved require not is_calm or waiting.is_calm()
-  claim are_in_step(waiting, sets, logs) and waiting.is_calm() and sets.has_ids_of(old sets)
+  proved require not is_calm or waiting.is_at_rest()
+  claim are_in_step(waiting, sets, logs) and waiting.is_at_rest() and sets.has_ids_of(old sets)
   claim waiting.world == (old waiting).world.cascade()
 
   proof if is_calm { waiters.calm_is_settled(waiting) }
@@ -418,7 +440,7 @@ inline fn finish(
 // Applies the oldest waiting list that can proceed, again and again until there's none.
 fn run_cascade(edit waiting: Waiters, edit sets: IdTable<CounterSet>, edit logs: UndoLogs) {
   proved require are_in_step(waiting, sets, logs) and waiting.has_noticed_all(none, none)
-  claim are_in_step(waiting, sets, logs) and waiting.is_calm() and sets.has_ids_of(old sets)
+  claim are_in_step(waiting, sets, logs) and waiting.is_at_rest() and sets.has_ids_of(old sets)
   claim waiting.world == (old waiting).world.cascade()
 
   while waiting.next_ready(edit sets) is some(next) {

@@ -116,7 +116,11 @@ fn Waiters.oldest_candidate(self) -> Int {
 pub fn Waiters.next_ready(edit self, edit sets: IdTable<CounterSet>) -> Next? {
   proved require @is_valid() and @fits_all(sets) and @has_noticed_all(none, none)
   claim @has_served_in(old self, sets, old sets)
-  claim if result is some(:queued(ready)) { @offers(ready) } else { @is_calm() }
+  claim match result {
+    some(:queued(ready)) => @offers(ready)
+    some(:fair(set, slot)) => @offers_fairly(set, slot)
+    none => @is_at_rest()
+  }
 
   loop {
     invariant @has_served_in(old self, sets, old sets) and @has_noticed_all(none, none)
@@ -136,7 +140,9 @@ inline fn Waiters.next_in_queues(edit self, edit sets: IdTable<CounterSet>) -> R
   claim if result is some(ready) {
     @offers(ready)
   } else {
-    @has_noticed_all(none, none) and (not @candidates.is_empty() or not @has_candidates())
+    @has_noticed_all(none, none)
+      and @sleepers.oldest_candidate() >= min(@oldest_line(), @fair.oldest_candidate())
+      and (not @candidates.is_empty() or @fair.has_candidates() or not @has_candidates())
   }
 
   found = @sleepers.next_ready(edit sets, before: min(@oldest_line(), @fair.oldest_candidate()))

@@ -5,7 +5,14 @@
 // it can't, the task moves to the queues of sleepers.stet, which cost more but suit any list. On a
 // fair set, every task waits in fair_sleepers.stet instead.
 
-part applying, fairness, serving, waiting, proofs/waiters, proofs/serving, proofs/changes
+part applying
+part fairness
+part serving
+part waiting
+part proofs/waiters
+part proofs/serving
+part proofs/changes
+part proofs/fairness
 
 import ./conditions { Gauge, level_of }
 import ./counter_set { CounterSet, Gate, GateId }
@@ -19,7 +26,7 @@ import ./task_table { Chain, Key, Place, Slot, State, TaskTable, TaskView }
 import ./undo
 
 // The largest Int is kept to stand for nobody.
-type Ticket = Int where it < Int.max_value()
+pub type Ticket = Int where it < Int.max_value()
 
 // A task in line that its counter no longer held back.
 type Candidate { ticket: Int, slot: Slot, set: Id<CounterSet>, gauge: Gauge }
@@ -47,7 +54,7 @@ pub type Waiters {
 }
 
 pub fn Waiters.new() -> Waiters {
-  claim result.is_valid() and result.is_calm() and result.world == World.new()
+  claim result.is_valid() and result.is_at_rest() and result.world == World.new()
   claim every slot: Slot { result.state(slot) == :vacant }
 
   Waiters {}
@@ -67,10 +74,10 @@ pub fn Waiters.new_set(
 ) -> CounterSet {
   proved require @is_valid() and @is_calm() and @has_room_for(id)
   claim @has_changed_set(old self, id) and @fits(result) and result.id == id
-  claim @world == (old @world).create_set(id, starting_values)
+  claim @world == (old @world).create_set(id, starting_values, is_fair)
 
   counters = CounterSet.new(id, starting_values, created: @draw_ticket(), is_fair)
-  @world = proof_only(@world.create_set(id, starting_values))
+  @world = proof_only(@world.create_set(id, starting_values, is_fair))
   proof adding_a_set(old self, self, counters)
   counters
 }
@@ -92,6 +99,7 @@ pub inline fn Waiters.remove_task(edit self, key: Key) {
   proved require @is_valid()
     and @tasks.is_running(key)
     and not @tasks.view(key.slot).list.needs_undo()
+  proved require @covers_adjustments(key.slot)
   claim @is_valid() and @has_gates_of(old self) and @world == (old @world).die(key.slot)
   claim every set: Id<CounterSet> {
     if @world.has_set(set) {

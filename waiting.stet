@@ -103,6 +103,7 @@ pub fn Waiters.join_queue(edit self, slot: Slot, edit counters: CounterSet, ops:
 pub fn Waiters.withdraw(edit self, slot: Slot, edit sets: IdTable<CounterSet>) {
   proved require @is_valid() and @is_calm() and @fits_all(sets) and @state(slot) != :vacant
   claim @has_resumed(old self, slot) and @fits_all(sets) and sets.has_ids_of(old sets)
+  claim (old self).state(slot) == :on_fair_set or identical(@fair, old @fair)
 
   task = copy @tasks.at(slot)
   proof look_at(self, slot)
@@ -127,6 +128,7 @@ inline fn Waiters.stop_waiting(edit self, slot: Slot, edit counters: CounterSet)
     and @is_calm()
     and @fits(counters)
     and @world.task(slot).is_asleep_on(counters.id)
+    and @state(slot) != :on_fair_set
   claim @has_resumed(old self, slot) and @leaves_other_sets(old self, counters.id)
   claim @fits(counters) and counters.id == old counters.id
   claim every other: Slot {
@@ -199,6 +201,10 @@ inline fn Waiters.take_sleepers(edit self, take counters: CounterSet) -> List<(I
 
   var taken = List<(Int, Slot)>(), emptied = counters
   while @fair.any_sleeper(emptied.id) is some((ticket, slot)) {
+    invariant @is_valid() and @is_calm() and @carries_on(old self, set) and @fits(emptied)
+    invariant has_taken_out(@world, old @world, set, taken)
+
+    proof look_at(self, slot)
     taken.push((ticket, slot))
     @leave_fair_set(slot, emptied)
   }
@@ -233,7 +239,9 @@ inline fn Waiters.take_sleepers(edit self, take counters: CounterSet) -> List<(I
 fn Waiters.any_waiter(self, counters: CounterSet, gauge: Gauge) -> (Int, Slot)? {
   proved require @is_valid() and @fits(counters)
   claim if result is some((ticket, slot)) {
-    @world.task(slot).is_asleep_on(counters.id) and @world.task(slot).age == ticket
+    @world.task(slot).is_asleep_on(counters.id)
+      and @world.task(slot).age == ticket
+      and @state(slot) != :on_fair_set
   } else {
     every slot: Slot {
       @world.task(slot).status != :asleep or @gate_of(slot) != counters.gate_id(gauge)

@@ -42,8 +42,9 @@ pub spec fn Waiters.can_apply(
   request: Request,
 ) -> Bool {
   @is_valid()
-    and @is_calm()
+    and @is_at_rest()
     and @fits(counters)
+    and not counters.is_fair
     and @state(slot) == :running
     and counters.id == request.set
     and packs(list, request)
@@ -112,7 +113,7 @@ proof fn adding_a_set(before: Waiters, after: Waiters, counters: CounterSet) {
   require identical(after, Waiters {
     ..before,
     last_ticket: after.last_ticket,
-    world: before.world.create_set(id, counters.values),
+    world: before.world.create_set(id, counters.values, counters.is_fair),
   })
 
   claim after.has_changed_set(before, id) and after.fits(counters)
@@ -132,7 +133,9 @@ proof fn adding_a_set(before: Waiters, after: Waiters, counters: CounterSet) {
   sleepers_have_old_tickets(before)
   sleepers.new_sets_fit(before.sleepers, counters)
 
-  a_new_set_is_valid(before.world, id, counters.values)
+  fair_sleepers_are_asleep(before)
+  fair_sleepers.empty_sets_are_covered(before.fair, id, counters.values)
+  a_new_set_is_valid(before.world, id, counters.values, counters.is_fair)
   sets_change(before, after, id)
 }
 
@@ -237,9 +240,10 @@ proof fn ages_are_readings(waiters: Waiters) {
   }
 }
 
-// Each of a set's sleepers is at one of its gates.
+// Each of a set's sleepers is at one of its gates, once none is among the fair ones.
 proof fn sleepers_are_at_gates(waiters: Waiters, counters: CounterSet) {
   require waiters.is_valid(), waiters.fits(counters)
+  require every slot: Slot { waiters.fair.view(slot)?.request.set != counters.id }
   claim every slot: Slot {
     if waiters.world.task(slot).is_asleep_on(counters.id) {
       waiters.gate_of(slot).set == counters.id
@@ -270,17 +274,27 @@ pub spec fn Waiters.has_gates_of(self, before: Waiters) -> Bool {
 
 // Whether all of a set's gates are covered, going by its real counters.
 pub spec fn Waiters.covers_set(self, counters: CounterSet) -> Bool {
-  every gate: GateId {
+  (not counters.is_fair or @fair.covers_set(counters.id, counters.values)) and every gate: GateId {
     if gate.set == counters.id { @covers(gate, Level.of(counters.values, gate)) }
+  }
+}
+
+// Whether the fair sets are covered, going by what a task's death will leave.
+pub spec fn Waiters.covers_adjustments(self, slot: Slot) -> Bool {
+  every set: Id<CounterSet> {
+    if @world.has_set(set) and @world.is_fair(set) {
+      @fair.covers_set(set, rules.adjusted(@world.values_of(set), @world.task(slot), set))
+    }
   }
 }
 
 proof fn dying(before: Waiters, slot: Slot) {
   spec world = before.world.die(slot)
 
-  require before.is_valid()
+  require before.is_valid(), before.covers_adjustments(slot)
 
   claim has_valid_sets(world.sets, world.values)
+  claim are_noticed(before.fair, world.sets, world.values)
   claim every set: Id<CounterSet> {
     if before.world.has_set(set) {
       world.values_of(set)
@@ -362,11 +376,12 @@ proof fn a_new_place_changes_nothing(places: [Place], candidates: [Candidate]) {
   }
 }
 
-proof fn a_new_set_is_valid(world: World, id: Id<CounterSet>, values: [Int]) {
-  spec after = world.create_set(id, values)
+proof fn a_new_set_is_valid(world: World, id: Id<CounterSet>, values: [Int], is_fair: Bool) {
+  spec after = world.create_set(id, values, is_fair)
 
   require has_valid_sets(world.sets, world.values),
     id.index <= world.sets.size,
+    values.size <= 1 << 56,
     every value in values { value >= 0 }
 
   claim has_valid_sets(after.sets, after.values)

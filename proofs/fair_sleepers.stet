@@ -10,6 +10,9 @@ pub spec fn FairSleepers.view(self, slot: Slot) -> SleeperView? {
   SleeperView { request: Request.of(sleeper.set, sleeper.ops), ticket: sleeper.ticket }
 }
 
+// The list as it was submitted.
+pub spec fn FairSleepers.list_of(self, slot: Slot) -> [Op] { @sleepers.get(slot)?.ops else [] }
+
 pub spec fn FairSleepers.has_changed(
   self,
   before: FairSleepers,

@@ -114,3 +114,21 @@ pub proof fn request_acts_as_its_list(set: SetId, ops: [Op], values: [Int]) {
 
   operations.alike_lists_act_alike(ops, plain, values)
 }
+
+pub proof fn removing_leaves_it_settled(world: World, set: SetId) {
+  spec after = world.remove_set(set)
+
+  require world.is_settled(), world.has_set(set)
+
+  claim after.cascade() == after
+
+  prove every slot in 0..after.tasks.size { not after.is_ready(slot) } by {
+    Task { request, age, .. } = world.task(slot)
+    prove not world.is_ready(slot)
+    prove every other in 0..world.tasks.size {
+      if request.set != set and world.would_set_back(request, age, other) {
+        after.would_set_back(request, age, other)
+      }
+    }
+  }
+}

@@ -163,3 +163,32 @@ proof fn deaths_add_up(before: Facility, task: TaskId) {
   waiters.look_at(before.waiters, slot)
   rules.call_adds_up(world, world.resume(slot).die(slot), slot)
 }
+
+proof fn cancels_add_up(before: Facility, task: TaskId) {
+  spec (world, slot) = (before.world(), task.key.slot)
+
+  require before.status(task) == :asleep
+
+  claim before.is_on_fair_set(task) == (before.waiters.state(slot) == :on_fair_set)
+  claim every after: Facility {
+    if after.world() == world.cancel(slot) {
+      after.has_only_woken(before)
+        and after.only_wakes_others(before, task)
+        and every other: TaskId {
+          if before.has_died(other) { after.has_died(other) }
+        }
+    }
+  }
+
+  waiters.look_at(before.waiters, slot)
+  rules.call_adds_up(world, world.resume(slot), slot)
+}
+
+// A set's sleepers hold up nobody on another set.
+proof fn removing_wakes_no_others(before: Facility, set: SetId) {
+  spec after = before.world().remove_set(set.id)
+  claim if before.world().has_set(set.id) { after.cascade() == after }
+
+  waiters.calm_is_settled(before.waiters)
+  if before.world().has_set(set.id) { rules.removing_leaves_it_settled(before.world(), set.id) }
+}

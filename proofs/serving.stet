@@ -30,6 +30,7 @@ pub spec fn Waiters.is_ahead_of(self, counters: CounterSet, list: PackedList) ->
     and can_proceed(counters.values, list.ops())
     and @world.values_of(counters.id) == rules.after_list(counters.values, list.ops())
     and not @has_candidates()
+    and not @fair.has_candidates()
     and @covers_all_with(counters)
 }
 
@@ -95,13 +96,15 @@ proof fn ready_tasks_are_seen(waiters: Waiters, slot: Slot) {
 
   require waiters.is_valid(), waiters.world.is_ready(slot)
 
-  claim gate.set == task.request.set and waiters.state(slot) is (:in_line | :queued)
+  claim gate.set == task.request.set and waiters.state(slot) is (:in_line | :queued | :on_fair_set)
   claim if waiters.state(slot) == :in_line {
     task_table.is_in(waiters.tasks.places, slot, :line(gate))
       and waiters.place(slot).need <= waiters.level(gate).value
       and waiters.place(slot).rank == task.age
       and (not waiters.covers_line(gate, waiters.level(gate))
         or (not waiters.candidates.is_empty() and waiters.oldest_line() <= task.age))
+  } else if waiters.state(slot) == :on_fair_set {
+    waiters.fair.has_candidates() and waiters.fair.oldest_candidate() <= task.age
   } else {
     not waiters.sleepers.covers(gate, waiters.level(gate))
       or (waiters.sleepers.has_candidates() and waiters.sleepers.oldest_candidate() <= task.age)
@@ -114,6 +117,8 @@ proof fn ready_tasks_are_seen(waiters: Waiters, slot: Slot) {
     unpack(view.list, task.request, values)
     need_is_level(view.watched_op(), values)
     oldest_line_is_first(waiters)
+  } else if view.state == :on_fair_set {
+    ready_fair_tasks_are_seen(waiters, slot)
   } else {
     operations.alike_lists_act_alike(
       waiters.sleepers.view(view.sleeper).ops,
@@ -127,7 +132,7 @@ proof fn ready_tasks_are_seen(waiters: Waiters, slot: Slot) {
 }
 
 pub proof fn calm_is_settled(waiters: Waiters) {
-  require waiters.is_valid(), waiters.is_calm()
+  require waiters.is_valid(), waiters.is_at_rest()
   claim waiters.world.is_settled() and waiters.world.cascade() == waiters.world
 
   prove every slot in 0..waiters.world.tasks.size { not waiters.world.is_ready(slot) } by {
@@ -142,6 +147,7 @@ spec fn Waiters.is_first_in(self, gate: GateId, slot: Slot) -> Bool {
   task_table.is_in(@tasks.places, slot, :line(gate))
     and @has_noticed_all(gate, none)
     and (not @has_candidates() or age <= min(@oldest_line(), @sleepers.oldest_candidate()))
+    and (not @fair.has_candidates() or age <= @fair.oldest_candidate())
     and every place in @tasks.places {
       if place.chain == :line(gate) and place.need <= @level(gate).value { age <= place.rank }
     }
@@ -169,6 +175,7 @@ proof fn look_in_line(waiters: Waiters, gate: GateId, slot: Slot) {
   require waiters.is_valid(), task_table.is_in(waiters.tasks.places, slot, :line(gate))
 
   claim view.state == :in_line and task.is_asleep_on(gate.set) and waiters.world.has_set(gate.set)
+  claim not waiters.world.is_fair(gate.set)
   claim view.ticket == task.age and waiters.place(slot).rank == task.age
   claim view.list.is_whole()
     and packs(view.list, task.request)
@@ -177,7 +184,8 @@ proof fn look_in_line(waiters: Waiters, gate: GateId, slot: Slot) {
   claim rules.after_list(values, task.request.ops) == rules.after_list(values, view.list.ops())
 
   look_at(waiters, slot)
-  prove waits_by(view.list, view.watched, task.request) and can_wait(task, waiters.world.sets)
+  prove waits_by(view.list, view.watched, task.request)
+    and can_wait(task, waiters.world.sets, is_fair: false)
   look_at_set(waiters, gate.set)
   unpack(view.list, task.request, values)
 }
@@ -186,7 +194,7 @@ proof fn look_in_line(waiters: Waiters, gate: GateId, slot: Slot) {
 proof fn values_stay_valid(waiters: Waiters, request: Request) {
   spec world = waiters.world
 
-  require waiters.is_valid(), world.can_proceed(request)
+  require waiters.is_valid(), world.counters_allow(request)
 
   claim has_valid_sets(
     world.sets,
@@ -297,7 +305,7 @@ proof fn letting_through(
   require task_table.is_in(before.tasks.places, slot, :line(was.gate_id(gauge)))
   require after.has_woken(before, slot, :applied, before.world.last_turn + 1),
     after.world == before.world.wake(slot)
-  require identical(after.sleepers, before.sleepers)
+  require identical(after.sleepers, before.sleepers), identical(after.fair, before.fair)
   require has_one_new_line(now, was, gauge.number), 0 <= gauge.number < now.gates.size
   require is_shorter(now.gates[gauge.number], was.gates[gauge.number], after.tasks.places)
   claim after.has_let_through(before, slot, now, was)
@@ -309,6 +317,12 @@ proof fn letting_through(
   unpack(view.list, request, before.world.values_of(was.id))
   leaving_a_line(before, after, was, now, slot, gauge)
   values_stay_valid(before, request)
+  one_set_changes(
+    before,
+    before.fair,
+    was.id,
+    rules.after_list(before.world.values_of(was.id), request.ops),
+  )
   waking(before.world, slot)
   rules.cascade_goes_on(before.world, slot)
   prove view.set == was.id.index and view.ticket > was.created
@@ -371,7 +385,8 @@ proof fn queues_move(
 
 proof fn first_in_queues_is_next(waiters: Waiters, sets: IdTable<CounterSet>, ready: Ready) {
   require waiters.is_valid(), waiters.fits_all(sets), waiters.sleepers.is_first_to_go(ready, sets)
-  require waiters.sleepers.view(ready.sleeper).ticket < waiters.oldest_line()
+  require waiters.sleepers.view(ready.sleeper).ticket
+    < min(waiters.oldest_line(), waiters.fair.oldest_candidate())
   require waiters.has_noticed_all(none, waiters.sleepers.gate_of(ready.sleeper))
   claim waiters.offers(ready)
 
@@ -397,6 +412,7 @@ pub proof fn look_in_queue(waiters: Waiters, slot: Slot) {
   claim waiters.sleepers.has(id) and sleeper.task == slot and sleeper.ticket == task.age
   claim task.is_asleep_on(sleeper.set)
     and waiters.world.has_set(sleeper.set)
+    and not waiters.world.is_fair(sleeper.set)
     and are_within(sleeper.ops, values.size)
   claim waiters.world.is_ready(slot) == can_proceed(values, sleeper.ops)
   claim rules.after_list(values, task.request.ops) == rules.after_list(values, sleeper.ops)
@@ -457,7 +473,8 @@ proof fn head_is_first(waiters: Waiters, counters: CounterSet, gauge: Gauge) {
   require waiters.is_valid(), waiters.fits_gates(counters), 0 <= gauge.number < counters.gates.size
   require counters.gates[gauge.number].queues.is_empty(),
     waiters.has_noticed_all(gate, gate),
-    not waiters.has_candidates()
+    not waiters.has_candidates(),
+    not waiters.fair.has_candidates()
 
   claim waiters.has_noticed_all(gate, none)
   claim counters.gates[gauge.number].line.is_empty()
@@ -526,6 +543,11 @@ pub spec fn Waiters.can_record(self, slot: Slot) -> Bool {
 // What follows when the model applies a running task's list.
 proof fn running_task_applies(before: Waiters, after: Waiters, slot: Slot, request: Request) {
   require before.is_valid(), before.state(slot) == :running, before.world.can_proceed(request)
+  require not before.world.is_fair(request.set)
+    or before.fair.covers_set(
+      request.set,
+      rules.after_list(before.world.values_of(request.set), request.ops),
+    )
   require identical(after, Waiters { ..before, world: before.world.apply(slot, request) })
   claim after.is_valid()
     and after.can_record(slot)
@@ -541,6 +563,12 @@ proof fn running_task_applies(before: Waiters, after: Waiters, slot: Slot, reque
 
   look_at(before, slot)
   values_stay_valid(before, request)
+  one_set_changes(
+    before,
+    before.fair,
+    request.set,
+    rules.after_list(before.world.values_of(request.set), request.ops),
+  )
   applying(before.world, slot, request)
   one_task_changes(before, after, slot)
 }
@@ -558,6 +586,7 @@ proof fn waking_from_a_queue(
   require before.is_valid(), before.fits(was), before.offers(ready), was.id == ready.set
   require changed.has_gates_of(was), changed.values == rules.after_list(was.values, ops)
   require now.has_lines_of(changed), after.sleepers.is_valid(), after.sleepers.fits(now)
+  require identical(after.fair, before.fair)
   require not after.sleepers.has(ready.sleeper),
     after.sleepers.agrees_except(before.sleepers, ready.sleeper)
   require after.sleepers.keeps_up_with(before.sleepers, now),
@@ -580,6 +609,7 @@ proof fn waking_from_a_queue(
   sleepers_have_old_tickets(before)
   sleepers.gate_is_its_sets(before.sleepers, ready.sleeper, was.values.size)
   values_stay_valid(before, before.world.task(slot).request)
+  one_set_changes(before, before.fair, ready.set, now.values)
   waking(before.world, slot)
   rules.cascade_goes_on(before.world, slot)
   queues_change(before, changed, now)

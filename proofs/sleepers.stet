@@ -170,6 +170,14 @@ pub proof fn new_sets_fit(sleepers: Sleepers, counters: CounterSet) {
   }
 }
 
+pub proof fn empty_sets_are_covered(sleepers: Sleepers, set: Id<CounterSet>) {
+  require sleepers.is_valid()
+  require every id: SleeperId { not sleepers.has(id) or sleepers.view(id).set != set }
+  claim every gate: GateId {
+    every level: Level { gate.set != set or sleepers.covers(gate, level) }
+  }
+}
+
 // A sleeper waits at a gate of its own set, and it's one that the set has.
 pub proof fn gate_is_its_sets(sleepers: Sleepers, id: SleeperId, counter_count: Int) {
   require sleepers.is_valid(), sleepers.has(id)

@@ -15,6 +15,8 @@ spec fn Waiters.has_valid_parts(self) -> Bool {
     and @last_ticket == @world.clock
     and has_valid_sets(@world.sets, @world.values)
     and @sleepers.is_valid()
+    and @fair.is_valid()
+    and are_noticed(@fair, @world.sets, @world.values)
     and is_heap(@candidates.items(), is_older)
     and @wakeups.name == :wakeups
     and @wakeups.spans(@tasks.places)
@@ -25,6 +27,7 @@ spec fn has_valid_sets(sets: [SetInfo], values: [List<Int>]) -> Bool {
   sets.size == values.size and every index, set in sets {
     set.id.index == index
       and set.size == values[index].size
+      and set.size <= 1 << 56
       and every value in values[index] { value >= 0 }
   }
 }
@@ -59,6 +62,7 @@ spec fn Waiters.is_right(self, slot: Slot) -> Bool {
     and task.turn <= @world.last_turn
     and (view.state != :queued
       or (@sleepers.has(view.sleeper) and sleeps_as(@sleepers.view(view.sleeper), slot, task)))
+    and @fair.view(slot) == (if view.state == :on_fair_set { fair_view(task) } else { none })
     and (not view.is_candidate
       or (@place(slot).chain is some(:line(gate))
         and @candidates.items().has(Candidate.of(slot, view.ticket, gate))))
@@ -81,8 +85,9 @@ spec fn stands_for(view: TaskView, place: Place, task: rules.Task, sets: [SetInf
     :vacant => place == task_table.nowhere() and task.done.is_empty() and not view.list.needs_undo()
     :running => place == task_table.nowhere()
     :applied | :set_removed => place == wakeup_place(task.turn)
-    :queued | :on_fair_set => place == task_table.nowhere() and can_wait(task, sets)
-    :in_line => can_wait(task, sets)
+    :queued => place == task_table.nowhere() and can_wait(task, sets, is_fair: false)
+    :on_fair_set => place == task_table.nowhere() and can_wait(task, sets, is_fair: true)
+    :in_line => can_wait(task, sets, is_fair: false)
       and waits_by(view.list, view.watched, task.request)
       and view.set == task.request.set.index
       and view.ticket == task.age
@@ -100,9 +105,10 @@ pub spec fn status_of(state: State) -> rules.Status {
   }
 }
 
-spec fn can_wait(task: rules.Task, sets: [SetInfo]) -> Bool {
+spec fn can_wait(task: rules.Task, sets: [SetInfo], is_fair: Bool) -> Bool {
   set = task.request.set
   rules.is_among(sets, set)
+    and sets[set.index].is_fair == is_fair
     and are_within(task.request.ops, sets[set.index].size)
     and task.age > max(sets[set.index].created, 0)
 }
@@ -143,6 +149,7 @@ pub spec fn Waiters.fits(self, counters: CounterSet) -> Bool {
 pub spec fn Waiters.fits_gates(self, counters: CounterSet) -> Bool {
   @world.has_set(counters.id)
     and @world.sets[counters.id.index].created == counters.created
+    and @world.sets[counters.id.index].is_fair == counters.is_fair
     and @world.sets[counters.id.index].size == counters.values.size
     and counters.created <= @world.clock
     and @sleepers.fits(counters)
@@ -246,8 +253,11 @@ pub spec fn Waiters.has_noticed_all(self, but_line: GateId?, but_queues: GateId?
   }
 }
 
-// How things stand between calls.
+// Whether no line or queue has anything to serve.
 pub spec fn Waiters.is_calm(self) -> Bool { not @has_candidates() and @has_noticed_all(none, none) }
+
+// How things stand between calls.
+pub spec fn Waiters.is_at_rest(self) -> Bool { @is_calm() and not @fair.has_candidates() }
 
 pub spec fn Waiters.covers_as_much_as(self, before: Waiters) -> Bool {
   @covers_lines_of(before) and every gate: GateId {
@@ -265,10 +275,12 @@ spec fn Waiters.covers_lines_of(self, before: Waiters) -> Bool {
   }
 }
 
-// The gate at which a sleeping task waits.
+// The gate at which a sleeping task waits. On a fair set, it's none that the set has.
 spec fn Waiters.gate_of(self, slot: Slot) -> GateId {
   if @place(slot).chain is some(:line(gate)) {
     gate
+  } else if @state(slot) == :on_fair_set {
+    GateId { set: @world.task(slot).request.set, gauge: -1 }
   } else {
     @sleepers.gate_of(@tasks.view(slot).sleeper)
   }
@@ -284,9 +296,13 @@ pub proof fn look_at(waiters: Waiters, slot: Slot) {
   claim waiters.world.task(slot).generation == waiters.tasks.view(slot).generation
   claim waiters.state(slot) == :vacant or 0 < slot < waiters.tasks.size()
   claim (waiters.place(slot) == task_table.nowhere())
-    == (waiters.state(slot) is (:vacant | :running | :queued))
+    == (waiters.state(slot) is (:vacant | :running | :queued | :on_fair_set))
   claim (waiters.place(slot).chain is some(:line(_))) == (waiters.state(slot) == :in_line)
   claim (waiters.place(slot).chain == :wakeups) == waiters.world.task(slot).has_wakeup()
+  claim if waiters.world.task(slot).status == :asleep {
+    waiters.world.is_fair(waiters.world.task(slot).request.set)
+      == (waiters.state(slot) == :on_fair_set)
+  }
 }
 
 // Whether all that has changed is about one task, apart from the counters and the clocks.
@@ -296,6 +312,7 @@ spec fn Waiters.differs_only_at(self, before: Waiters, changed: Slot) -> Bool {
       slot == changed
         or (@place(slot) == before.place(slot) and @world.task(slot) == before.world.task(slot))
     })
+    and @fair.has_changed(before.fair, changed, @fair.view(changed))
     and @world.sets == before.world.sets
     and @world.clock >= before.world.clock
     and @world.last_turn >= before.world.last_turn
@@ -363,6 +380,7 @@ proof fn other_sets_lines_stay(before: [Place], after: [Place], changed: Slot) {
 spec fn has_one_new_line(now: CounterSet, was: CounterSet, changed: Int) -> Bool {
   now.id == was.id
     and now.created == was.created
+    and now.is_fair == was.is_fair
     and now.values == was.values
     and now.gates.size == was.gates.size
     and every gauge, gate in now.gates {
@@ -419,6 +437,7 @@ proof fn look_at_set(waiters: Waiters, set: Id<CounterSet>) {
   claim set.index < waiters.world.values.size
   claim waiters.world.values_of(set).size == waiters.world.sets[set.index].size
   claim every value in waiters.world.values_of(set) { value >= 0 }
+  claim waiters.world.values_of(set).size <= 1 << 56
 }
 
 // What a packed list and the request that it packs have in common.
@@ -466,13 +485,17 @@ pub spec fn Waiters.has_put_to_sleep(
     and @carries_on(before, request.set)
 }
 
-// Whether a running task can go to sleep on this request, whatever holds it back.
+// Whether a running task can wait in a line or a queue on this request, whatever holds it back.
 pub spec fn Waiters.can_put_to_sleep(
   self,
   slot: Slot,
   request: Request,
   counters: CounterSet,
 ) -> Bool {
+  @can_sleep(slot, request, counters) and not counters.is_fair
+}
+
+pub spec fn Waiters.can_sleep(self, slot: Slot, request: Request, counters: CounterSet) -> Bool {
   @is_valid()
     and @is_calm()
     and @fits(counters)
@@ -513,6 +536,7 @@ pub spec fn Waiters.only_adds_candidates(self, before: Waiters) -> Bool {
     and @owes_as(before)
     and (every slot: Slot { @tasks.view(slot).list == before.tasks.view(slot).list })
     and @covers_as_much_as(before)
+    and @fair.covers_as_much_as(before.fair)
     and (every counters: CounterSet {
       if before.sleepers.fits(counters) { @sleepers.fits(counters) }
     })

@@ -1,0 +1,228 @@
+// How the sleepers of the fair sets stand for the model in rules.stet.
+
+part of waiters
+
+// Whether every watcher whom a fair set's counters would let through has been noticed.
+spec fn are_noticed(fair: FairSleepers, sets: [SetInfo], values: [List<Int>]) -> Bool {
+  opaque
+  every set: Id<CounterSet> {
+    if rules.is_among(sets, set) and rules.is_fair_in(sets, set) {
+      fair.covers_set(set, values.get(set.index) else [])
+    }
+  }
+}
+
+// Whether a fair set's sleeper is the next to go, and all else has been noticed.
+pub spec fn Waiters.offers_fairly(self, set: Id<CounterSet>, slot: Slot) -> Bool {
+  @world.is_next(slot)
+    and @state(slot) == :on_fair_set
+    and @world.task(slot).request.set == set
+    and @has_noticed_all(none, none)
+}
+
+proof fn fair_sleepers_are_asleep(waiters: Waiters) {
+  require waiters.is_valid()
+  claim every slot: Slot {
+    task = waiters.world.task(slot)
+    if task.status == :asleep and waiters.world.is_fair(task.request.set) {
+      waiters.fair.view(slot) == fair_view(task) and task.age <= waiters.world.clock
+    } else {
+      waiters.fair.view(slot) is none
+    }
+  } by {
+    look_at(waiters, slot)
+  }
+}
+
+spec fn fair_view(task: rules.Task) -> fair_sleepers.SleeperView {
+  fair_sleepers.SleeperView { request: task.request, ticket: task.age }
+}
+
+// A new list's age and ticket needn't be equal, so long as both come after every sleeper's.
+proof fn same_lists_are_held_up(waiters: Waiters, request: Request, age: Int, ticket: Int) {
+  spec world = waiters.world
+
+  require waiters.is_valid(), age == ticket or min(age, ticket) > world.clock
+
+  claim world.is_held_up(request, age)
+    == waiters.fair.is_held_up(request, ticket, world.values_of(request.set))
+
+  fair_sleepers_are_asleep(waiters)
+  prove every slot in 0..world.tasks.size {
+    if world.is_fair(request.set) and world.would_set_back(request, age, slot) {
+      waiters.fair.is_held_up(request, ticket, world.values_of(request.set))
+    }
+  } by {
+    prove waiters.fair.view(u32(slot)) == fair_view(world.task(slot))
+  }
+
+  prove every slot: Slot {
+    world.is_held_up(request, age)
+      or not world.is_fair(request.set)
+      or not world.would_set_back(request, age, slot)
+  }
+}
+
+proof fn fair_sets_stay_noticed(before: Waiters, fair: FairSleepers, counters: CounterSet) {
+  require before.is_valid(), before.fits(counters), fair.keeps_up_with(before.fair, counters)
+  claim are_noticed(fair, before.world.sets, before.world.values)
+}
+
+proof fn fair_candidates_change(before: Waiters, after: Waiters) {
+  require before.is_valid(), identical(after, Waiters { ..before, fair: after.fair })
+  require after.fair.is_valid(), after.fair.has_sleepers_of(before.fair)
+  require are_noticed(after.fair, after.world.sets, after.world.values)
+  claim after.is_valid()
+
+  look_at(before, 0)
+  one_task_changes(before, after, 0)
+}
+
+// The other fair sets are still noticed when a list changes one set's counters.
+proof fn one_set_changes(before: Waiters, fair: FairSleepers, set: Id<CounterSet>, values: [Int]) {
+  spec world = before.world
+
+  require before.is_valid(),
+    world.has_set(set),
+    not world.is_fair(set) or fair.covers_set(set, values)
+  require every gate: GateId {
+    every level: Level {
+      if gate.set != set and before.fair.covers(gate, level) { fair.covers(gate, level) }
+    }
+  }
+
+  claim are_noticed(fair, world.sets, rules.changed(world.values, set.index, values))
+}
+
+// A row whose gauge a list doesn't raise stays covered.
+proof fn unraised_rows_stay_covered(waiters: Waiters, counters: CounterSet, ops: [Op]) {
+  spec after = rules.after_list(counters.values, ops)
+
+  require waiters.is_valid(), waiters.fits(counters), counters.is_fair
+
+  claim every gate: GateId {
+    if gate.set == counters.id and not raises(ops, gate.gauge) {
+      waiters.fair.covers(gate, Level.of(after, gate))
+    }
+  } by {
+    prove waiters.fair.covers(gate, Level.of(counters.values, gate))
+    prove Level.of(after, gate).value <= Level.of(counters.values, gate).value
+    fair_sleepers.lower_levels_are_covered(
+      waiters.fair,
+      gate,
+      Level.of(counters.values, gate),
+      Level.of(after, gate),
+    )
+  }
+}
+
+// Nobody waits in a fair set's lines or queues, so they have nothing to notice.
+proof fn fair_gates_are_covered(waiters: Waiters, set: Id<CounterSet>) {
+  require waiters.is_valid(), waiters.world.is_fair(set)
+  claim every gate: GateId {
+    every level: Level { gate.set != set or waiters.covers(gate, level) }
+  }
+
+  places = waiters.tasks.places
+  look_at(waiters, 0)
+  prove every slot in 0..places.size { not is_at(places[slot], set) } by {
+    look_at(waiters, u32(slot))
+  }
+
+  sleepers_have_old_tickets(waiters)
+  prove every id: SleeperId {
+    not waiters.sleepers.has(id) or waiters.sleepers.view(id).set != set
+  } by {
+    look_at(waiters, waiters.sleepers.view(id).task)
+  }
+
+  sleepers.empty_sets_are_covered(waiters.sleepers, set)
+}
+
+proof fn ready_fair_tasks_are_seen(waiters: Waiters, slot: Slot) {
+  spec task = waiters.world.task(slot)
+
+  require waiters.is_valid(), waiters.world.is_ready(slot), waiters.state(slot) == :on_fair_set
+
+  claim waiters.fair.has_candidates() and waiters.fair.oldest_candidate() <= task.age
+
+  look_at(waiters, slot)
+  look_at_set(waiters, task.request.set)
+  same_lists_are_held_up(waiters, task.request, task.age, task.age)
+  fair_sleepers.none_is_overlooked(
+    waiters.fair,
+    slot,
+    fair_view(task),
+    waiters.world.values_of(task.request.set),
+  )
+}
+
+proof fn first_in_fair_sets_is_next(waiters: Waiters, slot: Slot) {
+  require waiters.is_valid(), waiters.has_noticed_all(none, none)
+  require waiters.fair.view(slot) is some(view) and view.ticket <= waiters.oldest_candidate()
+  claim if waiters.fair.view(slot) is some(view) {
+    values = waiters.world.values_of(view.request.set)
+    are_within(view.request.ops, values.size)
+      and (not waiters.fair.can_go(view.request, view.ticket, values)
+        or waiters.offers_fairly(view.request.set, slot))
+  }
+
+  task = waiters.world.task(slot)
+  look_at(waiters, slot)
+  prove can_wait(task, waiters.world.sets, is_fair: true)
+  look_at_set(waiters, task.request.set)
+  same_lists_are_held_up(waiters, task.request, task.age, task.age)
+  prove every other in 0..waiters.world.tasks.size {
+    if waiters.world.is_ready(other) { task.age <= waiters.world.task(other).age }
+  } by {
+    ready_tasks_are_seen(waiters, u32(other))
+  }
+}
+
+proof fn waking_from_a_fair_set(
+  before: Waiters,
+  after: Waiters,
+  was: CounterSet,
+  now: CounterSet,
+  slot: Slot,
+  ops: [Op],
+) {
+  spec request = before.world.task(slot).request
+
+  require before.is_valid(), before.fits(was), before.offers_fairly(was.id, slot)
+  require request == Request.of(was.id, ops), after.world == before.world.wake(slot)
+  require now.has_gates_of(was), now.values == rules.after_list(was.values, ops)
+  require after.fair.is_valid(), after.fair.has_changed(before.fair, slot, none)
+  require after.fair.keeps_up_with(before.fair, now), after.fair.covers_set(now.id, now.values)
+  require after.has_woken(before, slot, :applied, before.world.last_turn + 1),
+    identical(after.sleepers, before.sleepers)
+
+  claim after.is_valid() and after.fits(now) and after.has_noticed_all(none, none)
+  claim after.world.cascade() == before.world.cascade() and after.leaves_other_sets(before, was.id)
+  claim after.has_to_record(before, slot, was.id, ops) and after.can_record(slot)
+
+  (old_places, places) = (before.tasks.places, after.tasks.places)
+  look_at(before, slot)
+  look_at_set(before, was.id)
+  rules.request_acts_as_its_list(was.id, ops, was.values)
+  values_stay_valid(before, request)
+  one_set_changes(before, after.fair, was.id, now.values)
+  waking(before.world, slot)
+  rules.cascade_goes_on(before.world, slot)
+  other_sets_lines_stay(old_places, places, slot)
+  lines_stay_covered(old_places, places, slot, before.candidates.items())
+  fair_gates_are_covered(before, was.id)
+  prove after.is_right(slot)
+  one_task_changes(before, after, slot)
+  prove after.sleepers.fits(now)
+  prove every set: Id<CounterSet> {
+    if after.world.has_set(set) {
+      after.world.values_of(set)
+        == if set == was.id {
+          rules.after_list(was.values, ops)
+        } else {
+          before.world.values_of(set)
+        }
+    }
+  }
+}
