@@ -80,7 +80,13 @@ pub fn Waiters.serve_fairly(edit self, edit counters: CounterSet, slot: Slot) ->
     lines_are_old(self)
   }
 
-  if not counters.try_apply(@fair.ops_of(slot)) { panic("a list whose stakes are met can proceed") }
+  proof rules.request_acts_as_its_list(counters.id, @fair.list_of(slot), counters.values)
+  is_applied = counters.try_apply(@fair.ops_of(slot))
+
+  // So the panic is never reached.
+  prove is_applied
+  if not is_applied { panic("a list whose stakes are met can proceed") }
+
   proof unraised_rows_stay_covered(self, old counters, @fair.list_of(slot))
   ops = @fair.remove(slot, counters)
   @fair.notice_list(counters, ops)

@@ -82,6 +82,12 @@ spec fn Facility.only_wakes_others(self, before: Facility, task: TaskId) -> Bool
   }
 }
 
+// Whether each protected sleeper is no worse off than in `before`, unless it or an older sleeper of
+// its set has been woken since.
+spec fn Facility.protects_sleepers(self, before: World) -> Bool {
+  every slot in 0..before.tasks.size { @world().protects(before, slot) }
+}
+
 // Whether a task has lived and died. Its slot may have another by now.
 spec fn Facility.has_died(self, task: TaskId) -> Bool {
   latest = @world().task(task.key.slot)

@@ -54,6 +54,16 @@ pub spec fn is_setback(sleeper: [Op], counter: Int, was: Int, now: Int) -> Bool 
     or (now > was and is_above_need(sleeper, counter, now))
 }
 
+// Whether a change leaves each of a list's needs met if it was, and otherwise no further off.
+pub spec fn is_no_worse_for(ops: [Op], was: [Int], now: [Int]) -> Bool {
+  now.size == was.size and every counter in 0..was.size {
+    now[counter] >= min(was[counter], least_needed(ops, counter))
+      and if exactly_needed(ops, counter) is some(exact) {
+        now[counter] <= max(was[counter], exact)
+      }
+  }
+}
+
 // The needs are just what it takes for a list's operations to go through in order.
 pub proof fn needs_are_exact(values: [Int], ops: [Op]) {
   require are_within(ops, values.size), every value in values { value >= 0 }

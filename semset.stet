@@ -182,9 +182,11 @@ pub inline fn Facility.submit(edit self, task: TaskId, set: SetId, ops: [Op]) ->
     @has_applied(old self, set, ops)
       and @has_recorded(old self, task, set, ops)
       and @only_wakes_others(old self, task)
+      and @protects_sleepers((old self).world())
   }
 
   proof applied_lists_add_up(self, task, set, ops)
+  proof applied_lists_protect(self, task, set, ops)
   proof submitting(set.id, ops, @world().values_of(set.id))
 
   // This part is inlined, so packing a list that the caller spells out costs next to nothing.
@@ -247,9 +249,11 @@ pub fn Facility.try_submit(edit self, task: TaskId, set: SetId, ops: [Op]) -> Bo
     @has_applied(old self, set, ops)
       and @has_recorded(old self, task, set, ops)
       and @only_wakes_others(old self, task)
+      and @protects_sleepers((old self).world())
   }
 
   proof applied_lists_add_up(self, task, set, ops)
+  proof applied_lists_protect(self, task, set, ops)
   if not @is_running(task) { fail @why_not_running(task) }
   edit counters = @sets.get(set.id) else fail :no_such_set
   for op in ops {
@@ -282,12 +286,15 @@ pub fn Facility.cancel_wait(edit self, task: TaskId) -> Bool fails Refusal {
   }
 
   claim if succeeds and result {
-    @has_only_woken(old self) and @only_wakes_others(old self, task)
+    @has_only_woken(old self)
+      and @only_wakes_others(old self, task)
+      and @protects_sleepers((old self).world().resume(task.key.slot))
   }
 
   if not @is_alive(task) { fail :no_such_task }
   if not @is_asleep(task) { return false }
   proof cancels_add_up(self, task)
+  proof cascades_protect(@world().resume(task.key.slot))
   @waiters.withdraw(task.key.slot, edit @sets)
   proof if not @waiters.fair.has_candidates() { waiters.calm_is_settled(@waiters) }
   finish(edit @waiters, edit @sets, edit @undo_logs, is_calm: not @waiters.fair.has_candidates())
@@ -342,8 +349,14 @@ pub fn Facility.kill(edit self, task: TaskId) fails Refusal {
     @has_died(task) and @has_undone(old self, task) and @only_wakes_others(old self, task)
   }
 
+  // The adjustments may set a sleeper back, but the lists that follow them don't.
+  claim if succeeds {
+    @protects_sleepers((old self).world().resume(task.key.slot).die(task.key.slot))
+  }
+
   if not @is_alive(task) { fail :no_such_task }
   slot = task.key.slot
+  proof cascades_protect(@world().resume(slot).die(slot))
   proof deaths_add_up(self, task)
   @waiters.withdraw(slot, edit @sets)
   bury(edit @waiters, edit @sets, edit @undo_logs, task.key)

@@ -105,6 +105,90 @@ pub proof fn call_adds_up(before: World, start: World, slot: Int) {
   cascade_only_wakes(start)
 }
 
+// Whether a task is asleep on a fair set, with a list that some values would let through.
+pub spec fn World.is_protected(self, slot: Int) -> Bool {
+  request = @task(slot).request
+  @task(slot).status == :asleep
+    and @has_set(request.set)
+    and @is_fair(request.set)
+    and not needs.is_hopeless(request.ops)
+}
+
+// Whether a protected sleeper is no worse off, unless it or an older one has been woken.
+pub spec fn World.protects(self, before: World, slot: Int) -> Bool {
+  opaque
+  Task { request, age, .. } = before.task(slot)
+  not before.is_protected(slot)
+    or needs.is_no_worse_for(request.ops, before.values_of(request.set), @values_of(request.set))
+    or any other in 0..before.tasks.size {
+      before.task(other).is_asleep_on(request.set)
+        and before.task(other).age <= age
+        and @task(other).status == :applied
+    }
+}
+
+// No younger list that can proceed, new or waiting, leaves a protected sleeper worse off. This also
+// covers each step of a call that wakes an older sleeper too.
+pub proof fn younger_lists_do_no_harm(
+  world: World,
+  slot: Int,
+  owner: Int,
+  request: Request,
+  age: Int,
+) {
+  spec own = world.task(slot).request
+
+  require world.is_protected(slot),
+    world.counters_allow(request),
+    not world.is_held_up(request, age)
+  require request.set != own.set or world.task(slot).age < age
+
+  claim needs.is_no_worse_for(
+    own.ops,
+    world.values_of(own.set),
+    world.apply(owner, request).values_of(own.set),
+  )
+
+  if request.set == own.set {
+    prove not world.would_set_back(request, age, slot)
+    prove not needs.sets_back(world.values_of(own.set), request.ops, own.ops)
+  }
+}
+
+pub proof fn cascade_protects(world: World, slot: Int) {
+  decreases world.tasks.count(task => task.status == :asleep)
+  claim world.cascade().protects(world, slot)
+
+  unfold world.cascade()
+  if world.is_protected(slot) and world.oldest_ready(world.tasks.size) is some(next) {
+    (task, other, woken) = (world.task(slot), world.task(next), world.wake(next))
+    cascade_only_wakes(woken)
+    if other.request.set == task.request.set and other.age <= task.age {
+      prove woken.cascade().task(next).follows(woken.task(next))
+    } else {
+      younger_lists_do_no_harm(world, slot, next, other.request, other.age)
+      cascade_protects(woken, slot)
+      prove woken.is_protected(slot)
+    }
+  }
+}
+
+// The same, when the cascade follows a running task's list.
+pub proof fn call_protects(world: World, slot: Int, owner: Int, request: Request) {
+  spec start = world.apply(owner, request)
+
+  require world.can_proceed(request), world.task(owner).status == :running
+  require world.task(slot).age <= world.clock
+
+  claim start.cascade().protects(world, slot)
+
+  cascade_protects(start, slot)
+  if world.is_protected(slot) {
+    younger_lists_do_no_harm(world, slot, owner, request, world.clock + 1)
+    prove start.is_protected(slot)
+  }
+}
+
 pub proof fn request_acts_as_its_list(set: SetId, ops: [Op], values: [Int]) {
   spec plain = Request.of(set, ops).ops
   claim after_list(values, plain) == after_list(values, ops)

@@ -144,6 +144,25 @@ proof fn applied_lists_add_up(before: Facility, task: TaskId, set: SetId, ops: [
   }
 }
 
+proof fn applied_lists_protect(before: Facility, task: TaskId, set: SetId, ops: [Op]) {
+  spec (world, request) = (before.world(), Request.of(set.id, ops))
+  claim every slot in 0..world.tasks.size {
+    if before.status(task) == :running and world.can_proceed(request) {
+      world.apply(task.key.slot, request).cascade().protects(world, slot)
+    }
+  } by {
+    waiters.look_at(before.waiters, 0)
+    waiters.look_at(before.waiters, u32(slot))
+    rules.call_protects(world, slot, task.key.slot, request)
+  }
+}
+
+proof fn cascades_protect(world: World) {
+  claim every slot in 0..world.tasks.size { world.cascade().protects(world, slot) } by {
+    rules.cascade_protects(world, slot)
+  }
+}
+
 proof fn deaths_add_up(before: Facility, task: TaskId) {
   spec (world, slot) = (before.world(), task.key.slot)
 
