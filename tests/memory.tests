@@ -13,9 +13,10 @@ const counter_count = 1000
 fn starting_values() -> List<semset.Amount> { [0] + List.filled(counter_count - 1, 1) }
 
 test "a long list that keeps timing out, while others go to sleep, is only paid for once" {
+  is_fair = each(false, true)
   tasks.isolated(limits, () => {
     var facility = Facility.new()
-    set = facility.create_set(starting_values())
+    set = facility.create_set(starting_values(), is_fair)
     supervisor = facility.spawn()
     all_idle = List.filled_by(counter_count, counter => Op.wait_for_zero(counter))
     for n in 1..=1000 {
@@ -36,8 +37,8 @@ type Ending =
   | partly_given_back
 
 // A new task waits on a long list, in a set of its own. Afterward it holds at most one counter.
-fn come_and_go(edit facility: Facility, ending: Ending) {
-  set = facility.create_set(starting_values())
+fn come_and_go(edit facility: Facility, ending: Ending, is_fair: Bool) {
+  set = facility.create_set(starting_values(), is_fair)
   take_all = List.filled_by(counter_count, counter => Op.subtract(counter).with_undo())
   give_back = List.filled_by(counter_count, counter => Op.add(counter).with_undo())
   task = sleeper(edit facility, set, take_all)
@@ -67,12 +68,13 @@ fn join_crowd(edit facility: Facility, pool: SetId, edit rng: random.Rng) -> Tas
 test "long lists that come one at a time never add up, as a crowd grows or shrinks" {
   ending = each(Ending.all)
   is_growing = each(true, false)
+  is_fair = each(false, true)
   tasks.isolated(limits, () => {
     var facility = Facility.new(), rng = random.new(1)
-    pool = facility.create_set([0])
+    pool = facility.create_set([0], is_fair)
     var crowd = List.filled_by(300, _ => join_crowd(edit facility, pool, edit rng))
     for _ in 0..300 {
-      come_and_go(edit facility, ending)
+      come_and_go(edit facility, ending, is_fair)
       if is_growing {
         crowd.push(join_crowd(edit facility, pool, edit rng))
       } else {
