@@ -41,6 +41,9 @@ type Sleeper {
 
   // The number of the gauge that it watches.
   watched: Int,
+
+  // Its stakes before the harmless ones were dropped.
+  all_stakes: ProofOnly<Stakes>,
 }
 
 // A row that had a watcher with this ticket whose stake was met.
@@ -143,7 +146,11 @@ pub fn FairSleepers.add(edit self, slot: Slot, counters: CounterSet, ops: [Op], 
     and identical(@candidates, old @candidates)
   claim @has_changed(old self, slot, SleeperView { request: Request.of(counters.id, ops), ticket })
 
-  stakes = @stakes_for(counters.id, ops)
+  var stakes = sleeper_stakes(ops)
+  all_stakes: ProofOnly<Stakes> = proof_only(stakes)
+  proof alike_lists_have_the_same_stakes(stakes, ops, Request.of(counters.id, ops).ops)
+  @drop_harmless(counters.id, edit stakes)
+  @join_twins(counters.id, edit stakes)
 
   // A twin stake comes last, and is the best one to watch.
   watched = @next_unmet(counters, stakes, ticket, start: stakes.size - 1)
@@ -167,33 +174,62 @@ pub fn FairSleepers.add(edit self, slot: Slot, counters: CounterSet, ops: [Op], 
     @rows.get_or_insert(GateId { set: counters.id, gauge }, :empty).append(entry)
   }
 
-  @sleepers[slot] = Sleeper { set: counters.id, ticket, ops, stakes, watched }
+  @sleepers[slot] = Sleeper { set: counters.id, ticket, ops, stakes, watched, all_stakes }
   proof {
     one_sleeper_changes(old self, self, slot, counters.id, ticket)
     nothing_is_missed(old self, self, slot, counters, ticket)
   }
 }
 
-// Returns a new sleeper's stakes, including those in the gauges that belong to no counter.
-fn FairSleepers.stakes_for(self, set: Id<CounterSet>, ops: [Op]) -> Stakes {
-  proved require @is_valid() and every op in ops { op.counter >= 0 }
-  claim describe(result, Request.of(set, ops).ops) and @suits_its_twins(set, result)
+// Returns a new sleeper's stakes in the counters and the roll.
+fn sleeper_stakes(ops: [Op]) -> Stakes {
+  proved require every op in ops { op.counter >= 0 }
+  claim describe(result, ops)
 
   var stakes = stakes_of(ops)
-  proof alike_lists_have_the_same_stakes(stakes, ops, Request.of(set, ops).ops)
   if is_hopeless(ops, stakes) { return Map.of_pairs([(roll, Stake { need: 1 })]) }
-  can_move = stakes.size > 1
   stakes[roll] = Stake {}
-  if not can_move { return stakes }
+  stakes
+}
 
-  // If a fingerprint collides, the sleeper goes without its twins, which only costs time.
+// An addition can only ever hold a list up if an older sleeper needs an exact value there. Leaving
+// out the others lets lists that take the same things be twins, whatever they add.
+fn FairSleepers.drop_harmless(self, set: Id<CounterSet>, edit stakes: Stakes) {
+  proved require @is_valid()
+  claim every gauge: Int {
+    stakes.get(gauge) == (old stakes).get(gauge)
+      or (is_left_out(stakes, old stakes, gauge)
+        and @row(GateId { set, gauge }).needs_nothing_before(Int.max_value()))
+  }
+
+  proof look_in_row(self, GateId { set, gauge: roll })
+  stakes.retain((gauge, stake) => {
+    gauge == roll or stake.need != no_need or @has_needs(GateId { set, gauge })
+  })
+}
+
+fn FairSleepers.has_needs(self, gate: GateId) -> Bool {
+  claim if @has_valid_parts() and not result { @row(gate).needs_nothing_before(Int.max_value()) }
+
+  @rows.get(gate) is some(row) and row.has_needs()
+}
+
+// Gives a new sleeper a twin stake, unless it has only one counter's gauge to watch.
+fn FairSleepers.join_twins(self, set: Id<CounterSet>, edit stakes: Stakes) {
+  proved require @is_valid() and every gauge: Int { gauge >= roll or not stakes.has(gauge) }
+  claim @suits_its_twins(set, stakes) and every gauge: Int {
+    stakes.get(gauge) == (old stakes).get(gauge)
+      or (gauge < roll and stakes.get(gauge) == twin_stake)
+  }
+
+  if stakes.size <= 2 { return }
   gauge = roll - 1 - Int(fingerprint(stakes) >> 2)
   stakes[gauge] = twin_stake
+
+  // If a fingerprint collides, the sleeper goes without its twins, which only costs time.
   if @any_entry(GateId { set, gauge }) is some(twin) and @sleepers[twin.slot].stakes != stakes {
     stakes.swap_remove(gauge)
   }
-
-  stakes
 }
 
 // Removes a sleeper, notices whom it was holding up, and returns its list.

@@ -47,12 +47,14 @@ test "those that a sleeper held up go in order when it leaves, and nothing is le
 
 // One change moves every sleeper that watches a stake that it has met.
 test "of the lists that take the same counters in any order, only the oldest watches one" {
+  has_additions = each(false, true)
   var fair = FairSleepers.new(), rng = random.new(1)
-  counters = new_set(List.filled(8, 0))
+  counters = new_set(List.filled(9, 0))
   var ops = List.filled_by(8, counter => Op.subtract(counter))
   for ticket in 1..=100 {
     rng.shuffle(edit ops)
-    fair.add(Slot(ticket), counters, ops, ticket)
+    additions = List.filled(Int(has_additions), Op.add(8, ticket))
+    fair.add(Slot(ticket), counters, ops + additions, ticket)
     expect (fair.sleepers[Slot(ticket)].watched >= 0) == (ticket == 1)
   }
 }

@@ -46,7 +46,11 @@ pub spec fn FairSleepers.can_go(self, request: Request, ticket: Int, values: [In
 
 pub spec fn FairSleepers.is_valid(self) -> Bool {
   opaque
-  @has_valid_parts() and @has_valid_sleepers() and @has_right_entries() and @has_true_twins()
+  @has_valid_parts()
+    and @has_valid_sleepers()
+    and @has_right_entries()
+    and @has_true_twins()
+    and @leaves_out_no_harm()
 }
 
 spec fn FairSleepers.row(self, gate: GateId) -> Row { @rows.get(gate) else :empty }
@@ -64,7 +68,32 @@ spec fn FairSleepers.has_valid_sleepers(self) -> Bool {
 spec fn Sleeper.is_valid(self) -> Bool {
   0 <= @ticket < Int.max_value()
     and @stakes.has(@watched)
-    and describe(@stakes, Request.of(@set, @ops).ops)
+    and describe(@all_stakes, Request.of(@set, @ops).ops)
+    and every gauge: Int {
+      @stakes.get(gauge) == @all_stakes.get(gauge)
+        or is_left_out(@stakes, @all_stakes, gauge)
+        or (gauge < roll and @stakes.get(gauge) == twin_stake)
+    }
+}
+
+spec fn is_left_out(stakes: Stakes, all: Stakes, gauge: Int) -> Bool {
+  gauge != roll and not stakes.has(gauge) and all.get(gauge)?.need == no_need
+}
+
+// Whether no sleeper that's older than this one has a need where it has left out a stake.
+spec fn FairSleepers.can_leave_out(self, sleeper: Sleeper) -> Bool {
+  every gate: GateId {
+    if gate.set == sleeper.set and is_left_out(sleeper.stakes, sleeper.all_stakes, gate.gauge) {
+      @row(gate).needs_nothing_before(sleeper.ticket)
+    }
+  }
+}
+
+spec fn FairSleepers.leaves_out_no_harm(self) -> Bool {
+  opaque
+  every slot: Slot {
+    if @sleepers.get(slot) is some(sleeper) { @can_leave_out(sleeper) }
+  }
 }
 
 // Whether these are the stakes of a sleeper with this list.
@@ -76,9 +105,7 @@ spec fn describe(stakes: Stakes, ops: [Op]) -> Bool {
     } else {
       stand_for(stakes, ops) and stakes.get(roll) == Stake {}
     })
-    and every gauge: Int {
-      if gauge < roll and stakes.get(gauge) is some(stake) { stake == twin_stake }
-    }
+    and every gauge: Int { gauge >= roll or not stakes.has(gauge) }
 }
 
 // The entry that a task should have in a row.
@@ -244,11 +271,11 @@ proof fn setbacks_are_seen(
   if fair.sleepers.get(slot) is some(other) and other.set == request.set and other.ticket < ticket {
     ops = Request.of(other.set, other.ops).ops
     if not needs.is_hopeless(ops) {
-      losses_tell(stakes, request.ops, other.stakes, ops, values)
+      losses_tell(stakes, request.ops, other.all_stakes, ops, values)
       prove every gauge: Int {
         not hurts(
           stake_in(stakes, gauge),
-          stake_in(other.stakes, gauge).need,
+          stake_in(other.all_stakes, gauge).need,
           level_of(values, gauge),
         )
       } by {
@@ -282,14 +309,14 @@ proof fn needs_are_real(
       and fair.sleepers.get(entry.slot) is some(other) {
     ops = Request.of(other.set, other.ops).ops
     look_at(fair, entry.slot, gate)
-    prove entry.stake == stake_in(other.stakes, gate.gauge)
+    prove entry.stake == stake_in(other.all_stakes, gate.gauge)
     if needs.is_hopeless(ops) {
-      prove stand_for(other.stakes, [])
+      prove stand_for(other.all_stakes, [])
       prove entry.stake.need == no_need
     } else {
       prove fair.view(entry.slot) is not none
       prove not needs.sets_back(values, request.ops, ops)
-      losses_tell(stakes, request.ops, other.stakes, ops, values)
+      losses_tell(stakes, request.ops, other.all_stakes, ops, values)
     }
   }
 }
@@ -386,7 +413,7 @@ pub proof fn none_is_overlooked(fair: FairSleepers, slot: Slot, view: SleeperVie
   look_at(fair, slot, GateId { set: view.request.set, gauge: roll })
   needs.hopeless_lists_never_proceed(values, view.request.ops)
   if fair.sleepers.get(slot) is some(sleeper) {
-    stakes_tell(fair, view.request, sleeper.stakes, view.ticket, values)
+    stakes_tell(fair, view.request, sleeper.all_stakes, view.ticket, values)
     free_sleepers_are_seen(fair, slot, sleeper, values)
   }
 }
@@ -407,7 +434,8 @@ proof fn met_sleepers_can_go(fair: FairSleepers, slot: Slot, counters: CounterSe
     request = Request.of(sleeper.set, sleeper.ops)
     prove fair.allows(counters, roll, sleeper.stakes[roll], sleeper.ticket)
     if are_within(request.ops, counters.values.size) {
-      stakes_tell(fair, request, sleeper.stakes, sleeper.ticket, counters.values)
+      prove fair.can_leave_out(sleeper)
+      stakes_tell(fair, request, sleeper.all_stakes, sleeper.ticket, counters.values)
     }
   }
 }
@@ -473,6 +501,14 @@ proof fn one_sleeper_changes(
       and sleeper.set == set
       and sleeper.ticket == ticket
       and before.suits_its_twins(set, sleeper.stakes)
+      and before.can_leave_out(sleeper)
+      and if before.sleepers.get(changed) is some(was) {
+        identical(was.stakes, sleeper.stakes)
+      } else {
+        every slot: Slot {
+          if before.sleepers.get(slot) is some(other) { other.ticket < ticket }
+        }
+      }
   }
 
   claim after.is_valid() and after.has_changed(before, changed, after.view(changed))
@@ -494,6 +530,11 @@ proof fn one_sleeper_changes(
   }
 
   prove after.has_true_twins()
+  prove every slot: Slot {
+    if after.sleepers.get(slot) is some(sleeper) { after.can_leave_out(sleeper) }
+  } by {
+    if before.sleepers.get(slot) is some(was) { prove before.can_leave_out(was) }
+  }
 }
 
 // The roll has one entry for each ticket.

@@ -21,6 +21,12 @@ pub spec fn Row.ends_before(self, end: Int) -> Bool {
   every ticket: Int { ticket < end or @get(ticket) is none }
 }
 
+pub spec fn Row.needs_nothing_before(self, end: Int) -> Bool {
+  every ticket: Int {
+    if ticket < end and @get(ticket) is some(entry) { entry.stake.need == no_need }
+  }
+}
+
 // Whether the only change is to the entry with one ticket.
 pub spec fn Row.has_changed(self, before: Row, changed: Int, entry: Entry?) -> Bool {
   every ticket: Int {

@@ -25,6 +25,7 @@ table Work      | title: Str {
   fair_amounts  | "the same, when each sleeper takes its own amount"
   fair_rooms    | "fair: pass a room between readers and writers"
   fair_misses   | "fair: fill in turn two counters that all need"
+  fair_credits  | "the same, when each sleeper adds its own amount"
   fair_timeouts | "fair: cancel the oldest wait, and queue again"
   fair_cascade  | "fair: sleep, then wake in one cascade"
   fair_deaths   | "fair: die holding a lock, and queue a new task"
@@ -175,16 +176,16 @@ fn fair_rooms(crowd: Size) -> F64 {
 }
 
 // Each addition wakes two, and leaves plenty of one counter and none of the other.
-fn fair_near_misses(crowd: Size) -> F64 {
-  var rig = Rig.new(2, is_fair: true)
-  both = [Op.subtract(0), Op.subtract(1)]
-  waiting = List.filled_by(crowd, _ => rig.add_sleeper(both))
+fn fair_near_misses(crowd: Size, credit_of: fn(Int) -> semset.Amount) -> F64 {
+  var rig = Rig.new(3, is_fair: true)
+  lists = List.filled_by(crowd, n => [Op.subtract(0), Op.subtract(1), Op.add(2, credit_of(n))])
+  waiting = lists.map(ops => rig.add_sleeper(ops))
   rig.run([Op.add(1, 2)])
   time_rounds(2, step => {
     rig.run([Op.add(step % 2, 4)])
-    pair = waiting[2 * step % crowd..][..2]
-    for task in pair { rig.check_woken(task) }
-    for task in pair { rig.sleep(task, both) }
+    first = 2 * step % crowd
+    for n in first..first + 2 { rig.check_woken(waiting[n]) }
+    for n in first..first + 2 { rig.sleep(waiting[n], lists[n]) }
   })
 }
 
@@ -231,7 +232,8 @@ fn time_work(work: Work, crowd: Size) -> F64 {
     :fair_lock => hand_over(crowd, true, _ => 1)
     :fair_amounts => hand_over(crowd, true, n => 1 + n * 7919 % crowd)
     :fair_rooms => fair_rooms(crowd)
-    :fair_misses => fair_near_misses(crowd)
+    :fair_misses => fair_near_misses(crowd, _ => 0)
+    :fair_credits => fair_near_misses(crowd, n => n)
     :fair_timeouts => fair_timeouts(crowd)
     :fair_cascade => fair_cascade(crowd)
     :fair_deaths => deaths(crowd, true)
