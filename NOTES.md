@@ -1,7 +1,7 @@
 # Notes
 
 ## Open questions about the spec
-- **On a fair set, which lists "need different things", for the slow case?** We count a list's totals among them, since they decide whom it would set back. So lists that take the same things, but that each add something different, can meet the slow case on a fair set, and can't on an ordinary one.
+- **On a fair set, which lists "need different things", for the slow case?** We count the room that a list needs in order to set nobody back. So thousands of lists with the same needs can meet the slow case on a fair set, though not on an ordinary one, if each would leave a different amount of a counter that an older sleeper needs. An example is "subtract 1,000 from A, add n to A, subtract 1 from B", with its own n for each.
 
 ## Rules that must always hold
 1. My list takes effect completely, or leaves every counter unchanged.

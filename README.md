@@ -39,24 +39,61 @@ Each operation sees what the earlier ones in its list would leave.
 
 | Method of `Facility` | What it does |
 |-|-|
-| `create_set(values)` | Makes a set, with counters numbered from 0. |
+| `create_set(values)` | Makes an *ordinary* set, with counters numbered from 0. |
+| `create_set(values, is_fair: true)` | Makes a [fair set](#fair-sets). |
 | `remove_set(set)` | Removes it, and wakes its sleepers with `:set_removed`. |
 | `spawn()` | Starts a task. |
 | `kill(task)` | Ends a task, drops the list that it's waiting on, and applies its adjustments. |
 | `submit(task, set, ops)` | Returns `:applied` or `:asleep`. |
 | `try_submit(task, set, ops)` | Returns false in place of sleeping. |
 | `next_wakeup()` | Returns the next task to resume, and how its wait ended. A task can't submit again until its wakeup has been collected. |
-| `cancel_wait(task)` | Ends a wait, as for a timeout. Returns false if the task isn't asleep. |
+| `cancel_wait(task)` | Ends a wait, as for a timeout. Returns false if the task isn't asleep. On a fair set, it may wake others. |
 | `values(set)`, `adjustment(task, set, counter)`, `is_alive(task)`, `is_asleep(task)` | Read the state. |
 
 `task.index()` is a small number that no other living task has, so your scheduler can keep its records in a List and not a Map. A dead task's index is given to a later one, until 67 million have had it and it's retired. So let that List grow, even if the number of tasks is fixed.
 
 A call that names a dead task, a removed set or a missing counter fails with a `Refusal`, and changes nothing. `is_alive` and `is_asleep` just return false. Use an id only with the facility that made it, since another may take it for one of its own.
 
+## Fair sets
+On an ordinary set, a new list goes as soon as the counters allow it, so a task that needs a lot can be passed for ever. On a fair set, a list also waits while it would set an older sleeper back.
+
+```stet
+import local/semset { Facility, Op }
+
+fn main() {
+  var facility = Facility.new()
+  pool = facility.create_set([4], is_fair: true)
+  (one_slot, all_slots) = ([Op.subtract(0).with_undo()], [Op.subtract(0, 4).with_undo()])
+
+  (ann, writer, bo) = (facility.spawn(), facility.spawn(), facility.spawn())
+  Console.print("Ann: {facility.submit(ann, pool, one_slot)}")  // Ann: applied
+  Console.print("Writer: {facility.submit(writer, pool, all_slots)}")  // Writer: asleep
+
+  // Three slots are free, but the writer needs them.
+  Console.print("Bo: {facility.submit(bo, pool, one_slot)}")  // Bo: asleep
+
+  _ = facility.submit(ann, pool, [Op.add(0).with_undo()])
+  while facility.next_wakeup() is some(wakeup) {
+    if wakeup.task == writer { Console.print("Writer: {wakeup.outcome}") }  // Writer: applied
+  }
+}
+```
+
+A list *needs* each counter to be at least some value, or exactly some value. "Subtract 2, add 1, subtract 3" needs at least 4, "subtract 2, wait for zero" needs exactly 2, and only adding needs nothing. A list *sets a sleeper back* if its total for a counter would lower it and leave it below what the sleeper needs, or raise it and leave it above the exact value that the sleeper needs.
+- Each sleeper is taken alone, so their needs aren't added up. You can still take a spare buffer while older tasks wait for the channel.
+- A sleeper is protected whether the counters hold it up or an older sleeper does. A list that no values could let through, such as "add 1, then wait for zero", holds nobody up.
+- Protection ends when the list is applied, its wait is canceled or its task dies. Those that can then proceed do so within that call, so **collect wakeups after `cancel_wait` too.**
+- A dead task's adjustments are never held up, even if they set a sleeper back.
+
+**Fairness has a price.**
+- **A task that holds one thing and asks for another may wait behind a sleeper that's waiting for it.** Say you hold lock A, and a sleeper needs both A and B. If you now ask for B, you wait although it's free, and neither of you wakes until a wait is canceled or a task dies. Ask for all that you need in one list.
+- **A sleeper that asks for more than there will ever be holds others up until it's canceled.** One that asks for 5 from a pool of 4 stops every younger list that would lower the pool.
+- It's slower, and takes more memory, as the next section says.
+
 ## Speed
 test/scheduler.stet gives 20,000 tasks their turns on locks, pools and rooms, with over 19,000 of them asleep. A list takes about 40 ns, of which about half is the scheduler's own, and the whole program peaks at 2 MB. Build it like the demo.
 
-A list is quickest if it's *short*: at most four operations, with amounts from 1 to 32,767, on counters below 16,384, and no subtraction or wait on a counter that it has already changed. Such a list fits in its task's 40-byte record, both while it waits in line at a counter that's holding it back, and afterward as what to undo. So a task that takes things with one such list, and gives them back before it takes more, allocates nothing unless it goes to a queue.
+On an ordinary set, a list is quickest if it's *short*: at most four operations, with amounts from 1 to 32,767, on counters below 16,384, and no subtraction or wait on a counter that it has already changed. Such a list fits in its task's 40-byte record, both while it waits in line at a counter that's holding it back, and afterward as what to undo. So a task that takes things with one such list, and gives them back before it takes more, allocates nothing unless it goes to a queue.
 
 Other sleepers go to queues, as do those that reach the head of a line and are still held back elsewhere. Those whose lists need the same things, in any order, share a queue, which also waits at just one counter. So a change only looks at the lines and queues that it has made progress for. If there are none, its time doesn't grow with the number of sleepers. Otherwise it takes constant time for each task that it wakes from a line, and about O(log n) for each queue that it wakes or moves, and for each task that it moves from a line to a queue. A task does that at most once in a wait, and a line holds at most 1,024 that could. Looking at a queue may also mean reading each counter that its list needs.
 
@@ -70,18 +107,29 @@ These are rough times from test/crowds.stet.
 | The same, when each sleeper takes its own amount | 165 ns | 500 ns | 1,100 ns |
 | Sleep, then wake in a cascade through all of them | 35 ns | 35 ns | 100 ns |
 
-The slow case is thousands of lists that all need *different* things, and each have two needs that are met in turn but never together. They may need the same two counters, or wait for exact values (a subtraction and then a wait for zero) of one counter that keeps jumping past them. Each turn then moves every queue, which takes about 3 ms for 10,000. If a cascade makes the turns, they add up in one call: 10,000 turns past 10,000 such lists take about 30 s.
+A fair set has no lines or queues, and allocates for each list. Each sleeper has an entry in a tree for every counter that it uses, which takes O(log² n) time to change. So none of these visits the crowd.
 
-A counter takes 56 bytes. A sleeper in a queue takes about 250 more than one in a line, which are kept for reuse. A list of more than eight operations takes up to about 56 bytes for each while it waits, and that's freed afterward. A task's adjustments for a set that has been removed keep their memory until the task dies or has recorded about as many again.
+| One round on a fair set | 100 asleep | 10,000 | 100,000 |
+|-|-:|-:|-:|
+| Take and release, setting nobody back | 180 ns | 210 ns | 220 ns |
+| Pass a lock to its oldest sleeper, and queue again | 850 ns | 1,200 ns | 1,400 ns |
+| The same, when each sleeper takes its own amount | 1,100 ns | 1,700 ns | 2,200 ns |
+| Pass a room between readers and writers | 1,700 ns | 2,600 ns | 3,000 ns |
+
+The slow case is thousands of lists that all need *different* things, and each have two needs that are met in turn but never together. They may need the same two counters, or wait for exact values (a subtraction and then a wait for zero) of one counter that keeps jumping past them. Each turn then moves every queue, which takes about 3 ms for 10,000. If a cascade makes the turns, they add up in one call: 10,000 turns past 10,000 such lists take about 30 s. On a fair set, such a turn takes about 12 ms, and what a list needs includes the room to set nobody back. So two lists also differ there if they'd leave different amounts of a counter that an older sleeper needs.
+
+A counter takes 56 bytes. A sleeper in a queue takes about 250 more than one in a line, which are kept for reuse. A list of more than eight operations takes up to about 56 bytes for each while it waits, and that's freed afterward. A sleeper on a fair set takes about 700 bytes, and 300 to 400 more for each further counter that it uses. A task's adjustments for a set that has been removed keep their memory until the task dies or has recorded about as many again.
 
 ## What's proved
-rules.stet states the rules as a plain model, with no packing, lines, queues or logs. Each call of a `Facility` is proved to do what that model does, for lists of any length and any number of sleepers. The claims are on the calls in semset.stet, and laws.stet has the terms that they use. For calls that return:
-- **All or nothing.** Unless they're refused, `submit` and `try_submit` apply a list exactly when, in order, no operation would take a counter below zero and each wait for zero finds a zero. Each counter then changes by the list's total for it, plus the totals of the lists that the call wakes, and by nothing else. A list that sleeps or is turned down changes no counter.
-- **A sleeper's list** is applied whole, once, and only when it can proceed, whether it wakes from a line or a queue, or is passed a release directly.
+rules.stet states the rules as a plain model, with no packing, lines, queues, trees or logs, and needs.stet defines needs and setbacks for it. Each call of a `Facility` is proved to do what that model does, for both kinds of set, lists of any length and any number of sleepers. The claims are on the calls in semset.stet, and laws.stet has the terms that they use. For calls that return:
+- **All or nothing.** Unless they're refused, `submit` and `try_submit` apply a list exactly when, in order, no operation would take a counter below zero and each wait for zero finds a zero, and on a fair set, it sets back no protected sleeper. Each counter then changes by the list's total for it, plus the totals of the lists that the call wakes, and by nothing else. A list that sleeps or is turned down changes no counter.
+- **A sleeper's list** is applied whole, once, and only when it can proceed, whether it wakes from a line or a queue, or is passed a release directly. On a fair set, it can't proceed while it would set back an older protected sleeper.
+- **No younger list sets a protected sleeper back,** whether it's new or is woken. A sleeper is *protected* if its set is fair and some values would let its list through. Unless a call wakes it or an older sleeper of its set, each of its needs is still met afterward if it was before, and otherwise is no further off. For `kill`, that counts from after the adjustments.
+- **Needs** are exactly what it takes for the counters to allow a list, and a list counts as hopeless just if no values would let it through.
 - **The oldest goes first.** Each list that's woken is the oldest that can proceed at that moment, across all sets, and a list that goes to sleep is younger than all that are asleep.
 - **Nobody is left asleep** whose list could proceed, after any call.
 - **Adjustments.** A task's adjustment is the reverse of the operations with undo in its lists that have taken effect. `kill` adds it to each counter once, stopping at zero, before anyone wakes. A list that the task was waiting on is dropped.
-- **Canceling** ends one task's wait and does nothing else. **Removing a set** wakes just its sleepers, oldest first, and applies none of their lists.
+- **Canceling** ends one task's wait. On an ordinary set it does nothing else, and on a fair one the counters change only by the lists that it wakes. **Removing a set** wakes just its sleepers, oldest first, and applies none of their lists.
 - **Wakeups** are returned once each, with the right outcome, in the order that the waits ended. A dead task gets none.
 - **Refusals.** A call that can be refused is refused exactly when it names a dead task, a removed set or a missing counter, or submits for a task that's still waiting. It then changes nothing.
 - **Ids.** A dead task stays dead, a removed set stays removed, and no id is given out twice. No two living tasks have the same index.
@@ -93,9 +141,9 @@ rules.stet states the rules as a plain model, with no packing, lines, queues or 
 These are only tested too:
 - Which `Refusal` a call fails with.
 - That indexes are used again, and so stay small.
-- Time and memory, including that short lists take the quick paths, that a line is kept to its limit, and that the wait lists stay balanced.
+- Time and memory, including that short lists take the quick paths, that a line is kept to its limit, that the wait lists and a fair set's trees stay shallow, and that lists which need the same things wait together.
 
-tests/against_model.tests makes random calls, and compares them with a second model that shares no code with rules.stet, so it would also show a slip in that. Its crowds of up to 1,400 tasks overflow both kinds of line. test/crowds.stet checks that a crowd doesn't slow things down, and test/scheduler.stet that 20 million lists wake the same tasks in the same order as they did before the package was tuned.
+tests/against_model.tests makes random calls, and compares them with a second model that shares no code with rules.stet, so it would also show a slip in that. It covers both kinds of set. Its crowds of up to 1,400 tasks overflow both kinds of line. test/crowds.stet checks that a crowd doesn't slow things down, test/fair_pool.stet that a fair pool is passed on in order a million times within 10 seconds, and test/scheduler.stet that 20 million lists wake the same tasks in the same order as they did before the package was tuned.
 
 ### Changing the code
 The facility carries the model in a proof-only field, which isn't built. Each function that takes one of the model's steps says so with a line such as `@world = proof_only(@world.wake(slot))`, and the files in proofs/ say how the real data stands for it. To change a rule, change rules.stet and tests/model.tests first. `stet doc FILE --code` prints a file without its proofs. Proving everything from nothing takes about two minutes on four cores.

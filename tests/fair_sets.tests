@@ -167,3 +167,15 @@ test "needs and totals that don't fit in an Int are protected exactly" {
   expect not facility.try_submit(task, set, [Op.subtract(0, most), Op.subtract(0)])
   expect facility.try_submit(task, set, [Op.subtract(0, most)])
 }
+
+// This is the price that README.md gives.
+test "a task that holds one lock waits for another behind a sleeper that needs both" {
+  var facility = Facility.new()
+  set = facility.create_set([1, 1], is_fair: true)
+  holder = runner(edit facility, set, [Op.subtract(0)])
+  both = sleeper(edit facility, set, [Op.subtract(0), Op.subtract(1)])
+  expect facility.submit(holder, set, [Op.subtract(1)]) == :asleep
+
+  expect facility.cancel_wait(both)
+  expect woken(edit facility) == [holder] and facility.values(set) == [0, 0]
+}
