@@ -93,7 +93,6 @@ fn FairSleepers.holds_up(
   proved require @is_valid()
   claim result == not @allows(counters, gauge, stake, ticket)
 
-  proof look_in_row(self, GateId { set: counters.id, gauge })
   protected = @rows.get(GateId { set: counters.id, gauge })?.needed_before(ticket) else no_need
   stake.threshold(protected) > level_at(counters.values, gauge)
 }
@@ -202,7 +201,6 @@ fn FairSleepers.drop_harmless(self, set: Id<CounterSet>, edit stakes: Stakes) {
         and @row(GateId { set, gauge }).needs_nothing_before(Int.max_value()))
   }
 
-  proof look_in_row(self, GateId { set, gauge: roll })
   stakes.retain((gauge, stake) => {
     gauge == roll or stake.need != no_need or @has_needs(GateId { set, gauge })
   })
@@ -303,12 +301,6 @@ pub fn FairSleepers.any_sleeper(self, set: Id<CounterSet>) -> (Int, Slot)? {
     every slot: Slot { @view(slot)?.request.set != set }
   }
 
-  prove every slot: Slot {
-    @view(slot)?.request.set != set or @entry_of(slot, GateId { set, gauge: roll }) is not none
-  } by {
-    look_at(self, slot, GateId { set, gauge: roll })
-  }
-
   entry = try @any_entry(GateId { set, gauge: roll })
   (entry.ticket, entry.slot)
 }
@@ -321,7 +313,6 @@ fn FairSleepers.any_entry(self, gate: GateId) -> Entry? {
     every slot: Slot { @entry_of(slot, gate) is none }
   }
 
-  proof look_in_row(self, gate)
   (try @rows.get(gate)).any_entry()
 }
 
@@ -340,11 +331,7 @@ pub fn FairSleepers.notice_list(edit self, counters: CounterSet, ops: [Op]) {
   proved require @is_valid()
   claim @only_adds_candidates(old self) and @covers_raised(counters, ops)
 
-  for at, op in ops {
-    invariant @only_adds_candidates(old self) and @covers_raised(counters, ops[..at])
-
-    @notice(counters, Gauge.moved(op.counter, op.change).number)
-  }
+  for op in ops { @notice(counters, Gauge.moved(op.counter, op.change).number) }
 }
 
 fn FairSleepers.first_met(self, counters: CounterSet, gauge: Int) -> Entry? {
@@ -416,14 +403,7 @@ pub fn FairSleepers.drop_candidate(edit self) {
   }
 
   dropped = @next_candidate()
-  while @candidates.peek() == dropped {
-    invariant is_heap(@candidates.items(), is_older)
-    invariant every candidate in (old @candidates).items() {
-      candidate == dropped or @candidates.items().has(candidate)
-    }
-
-    @candidates.pop(is_older)
-  }
+  while @candidates.peek() == dropped { @candidates.pop(is_older) }
 }
 
 // Has a sleeper watch another of its stakes, which isn't met.
@@ -443,7 +423,6 @@ fn FairSleepers.move_on(edit self, slot: Slot, counters: CounterSet, unmet: Int)
       (old self).row(gate).get(ticket) == (old self).entry_of(slot, gate)
     }
   } by {
-    look_at(old self, slot, gate)
     look_in_row(old self, gate)
     tickets_differ(old self, slot)
   }

@@ -8,11 +8,7 @@ pub fn Waiters.join_fair_set(edit self, slot: Slot, counters: CounterSet, ops: [
   claim @has_put_to_sleep(old self, slot, request, counters)
   claim @fair.has_candidates() == (old @fair).has_candidates()
 
-  proof {
-    look_at(self, slot)
-    fair_sleepers_are_asleep(self)
-  }
-
+  proof look_at(self, slot)
   ticket = @draw_ticket()
   @fair.add(slot, counters, ops, ticket)
   @tasks.set_state(slot, :on_fair_set)
@@ -48,7 +44,6 @@ fn Waiters.next_in_fair_sets(edit self, sets: IdTable<CounterSet>) -> Next? {
   claim @is_valid() and identical(self, Waiters { ..old self, fair: @fair })
   claim if result is some(next) { next is :fair(set, slot) and @offers_fairly(set, slot) }
 
-  proof look_at(self, 0)
   set = @fair.next_set()
   counters = sets.get(set) else {
     @fair.drop_candidate()
@@ -59,7 +54,6 @@ fn Waiters.next_in_fair_sets(edit self, sets: IdTable<CounterSet>) -> Next? {
   found = @fair.examine(counters)
   proof {
     fair_sets_stay_noticed(old self, @fair, counters)
-    fair_candidates_change(old self, self)
     if found is some(slot) { first_in_fair_sets_is_next(self, slot) }
   }
 
@@ -113,7 +107,6 @@ fn Waiters.try_apply_fairly(edit self, edit counters: CounterSet, ops: [Op]) -> 
   }
 
   proof {
-    look_at(self, 0)
     rules.request_acts_as_its_list(counters.id, ops, counters.values)
     same_lists_are_held_up(self, Request.of(counters.id, ops), @world.clock + 1, Int.max_value())
   }
@@ -121,7 +114,6 @@ fn Waiters.try_apply_fairly(edit self, edit counters: CounterSet, ops: [Op]) -> 
   if not @fair.lets_through(counters, ops) or not counters.try_apply(ops) { return false }
   proof unraised_rows_stay_covered(self, old counters, ops)
   @fair.notice_list(counters, ops)
-  proof fair_candidates_change(old self, self)
   true
 }
 
@@ -131,7 +123,6 @@ fn Waiters.notice_fairly(edit self, counters: CounterSet, gauge: Gauge) {
   proved require @is_valid()
   claim @only_adds_candidates(old self) and @fair.covers(gate, Level.of(counters.values, gate))
 
-  proof look_at(self, 0)
   @fair.notice(counters, gauge.number)
   proof fair_candidates_change(old self, self)
 }

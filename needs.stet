@@ -75,17 +75,6 @@ pub proof fn needs_are_exact(values: [Int], ops: [Op]) {
   if ops.last() is some(op) {
     earlier = ops[..ops.size - 1]
     needs_are_exact(values, earlier)
-    prove can_proceed(values, ops)
-      == (can_proceed(values, earlier)
-        and operations.is_possible(op, values[op.counter] + net_change(earlier, op.counter)))
-    prove every counter in 0..values.size {
-      counter == op.counter
-        or (least_needed(ops, counter) == least_needed(earlier, counter)
-          and exactly_needed(ops, counter) == exactly_needed(earlier, counter))
-    }
-
-    prove least_needed(ops, op.counter)
-      == max(least_needed(earlier, op.counter), -net_change(earlier, op.counter) - op.change)
   }
 }
 
@@ -98,7 +87,6 @@ pub proof fn hopeless_lists_never_proceed(values: [Int], ops: [Op]) {
   claim if is_hopeless(ops) { not can_proceed(values, ops) } else { can_proceed(least, ops) }
 
   needs_are_exact(values, ops)
-  needs_are_exact(least, ops)
 }
 
 pub proof fn alike_lists_need_alike(a: [Op], b: [Op]) {

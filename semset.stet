@@ -384,6 +384,8 @@ inline fn bury(
   proof waiters.records_agree(waiting, sets, key.slot)
   log = logs.remove(edit waiting.tasks, key.slot, sets)
   proof waiters.record_changes(old waiting, waiting, key.slot)
+
+  // The log now has all of the task's adjustments.
   prove every set: Id<CounterSet> {
     every counter: Int {
       if sets.has(set) { log.logged(set, counter) == task.adjustment(set, counter) }

@@ -212,12 +212,6 @@ inline fn Waiters.take_sleepers(edit self, take counters: CounterSet) -> List<(I
   proof sleepers_are_at_gates(self, emptied)
   gate_count = 2 * emptied.values.size
   for number in 0..gate_count {
-    invariant @is_valid()
-      and @is_calm()
-      and @carries_on(old self, set)
-      and @fits(emptied)
-      and emptied.id == set
-
     while @any_waiter(emptied, Gauge { number }) is some((ticket, slot)) {
       invariant @is_valid()
         and @is_calm()

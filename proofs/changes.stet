@@ -348,7 +348,6 @@ proof fn spawning(before: Waiters, after: Waiters, slot: Slot, generation: Int) 
   claim after.is_valid() and after.has_gates_of(before) and after.owes_as(before)
 
   look_at(before, slot)
-  look_at(before, 0)
   if slot == before.tasks.size() {
     a_new_place_changes_nothing(old_places, before.candidates.items())
   }

@@ -281,7 +281,6 @@ proof fn setbacks_are_seen(
       } by {
         gate = GateId { set: request.set, gauge }
         look_at(fair, slot, gate)
-        prove fair.row(gate).allows(stake_in(stakes, gauge), ticket, level_of(values, gauge))
       }
     }
   }
@@ -315,7 +314,6 @@ proof fn needs_are_real(
       prove entry.stake.need == no_need
     } else {
       prove fair.view(entry.slot) is not none
-      prove not needs.sets_back(values, request.ops, ops)
       losses_tell(stakes, request.ops, other.all_stakes, ops, values)
     }
   }
@@ -364,13 +362,6 @@ proof fn stakes_tell(
   }
 }
 
-proof fn oldest_is_first(fair: FairSleepers) {
-  require fair.is_valid()
-  claim every candidate in fair.candidates.items() {
-    fair.has_candidates() and fair.oldest_candidate() <= candidate.ticket
-  }
-}
-
 // If no stake in a counter holds a sleeper up, then its oldest twin's watched stake is met.
 proof fn free_sleepers_are_seen(fair: FairSleepers, slot: Slot, sleeper: Sleeper, values: [Int]) {
   require fair.is_valid(), identical(fair.sleepers.get(slot), some(sleeper))
@@ -383,7 +374,6 @@ proof fn free_sleepers_are_seen(fair: FairSleepers, slot: Slot, sleeper: Sleeper
   row = fair.row(gate)
   look_at(fair, slot, gate)
   look_in_row(fair, gate)
-  oldest_is_first(fair)
   prove fair.covers(gate, Level.of(values, gate))
   if gate.gauge < roll {
     prove every older: Int {
@@ -428,11 +418,9 @@ proof fn met_sleepers_can_go(fair: FairSleepers, slot: Slot, counters: CounterSe
     fair.can_go(Request.of(sleeper.set, sleeper.ops), sleeper.ticket, counters.values)
   }
 
-  look_at(fair, slot, GateId { set: counters.id, gauge: roll })
   if fair.sleepers.get(slot) is some(sleeper)
       and fair.allows_each(counters, sleeper.stakes, sleeper.ticket) {
     request = Request.of(sleeper.set, sleeper.ops)
-    prove fair.allows(counters, roll, sleeper.stakes[roll], sleeper.ticket)
     if are_within(request.ops, counters.values.size) {
       prove fair.can_leave_out(sleeper)
       stakes_tell(fair, request, sleeper.all_stakes, sleeper.ticket, counters.values)
@@ -454,10 +442,6 @@ pub proof fn lower_levels_are_covered(fair: FairSleepers, gate: GateId, high: Le
 pub proof fn empty_sets_are_covered(fair: FairSleepers, set: Id<CounterSet>, values: [Int]) {
   require fair.is_valid(), every slot: Slot { fair.view(slot)?.request.set != set }
   claim fair.covers_set(set, values)
-
-  prove every gate: GateId { gate.set != set or fair.covers(gate, Level.of(values, gate)) } by {
-    look_in_row(fair, gate)
-  }
 }
 
 // Whether the only change to the sleepers and the rows is to one task, with this set and ticket.
@@ -574,21 +558,4 @@ proof fn nothing_is_missed(
     and not before.allows(counters, sleeper.watched, stake, ticket)
 
   claim after.keeps_up_with(before, counters)
-
-  prove every gate: GateId {
-    every other: Int {
-      level = level_of(counters.values, gate.gauge)
-      if gate.set == counters.id and after.row(gate).is_met(other, level) {
-        before.row(gate).is_met(other, level)
-      }
-    }
-  } by {
-    rows.others_are_met_as_before(
-      before.row(gate),
-      after.row(gate),
-      ticket,
-      other,
-      level_of(counters.values, gate.gauge),
-    )
-  }
 }

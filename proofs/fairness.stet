@@ -29,8 +29,6 @@ proof fn fair_sleepers_are_asleep(waiters: Waiters) {
     } else {
       waiters.fair.view(slot) is none
     }
-  } by {
-    look_at(waiters, slot)
   }
 }
 
@@ -48,19 +46,6 @@ proof fn same_lists_are_held_up(waiters: Waiters, request: Request, age: Int, ti
     == waiters.fair.is_held_up(request, ticket, world.values_of(request.set))
 
   fair_sleepers_are_asleep(waiters)
-  prove every slot in 0..world.tasks.size {
-    if world.is_fair(request.set) and world.would_set_back(request, age, slot) {
-      waiters.fair.is_held_up(request, ticket, world.values_of(request.set))
-    }
-  } by {
-    prove waiters.fair.view(u32(slot)) == fair_view(world.task(slot))
-  }
-
-  prove every slot: Slot {
-    world.is_held_up(request, age)
-      or not world.is_fair(request.set)
-      or not world.would_set_back(request, age, slot)
-  }
 }
 
 proof fn fair_sets_stay_noticed(before: Waiters, fair: FairSleepers, counters: CounterSet) {
@@ -74,7 +59,6 @@ proof fn fair_candidates_change(before: Waiters, after: Waiters) {
   require are_noticed(after.fair, after.world.sets, after.world.values)
   claim after.is_valid()
 
-  look_at(before, 0)
   one_task_changes(before, after, 0)
 }
 
@@ -105,8 +89,6 @@ proof fn unraised_rows_stay_covered(waiters: Waiters, counters: CounterSet, ops:
       waiters.fair.covers(gate, Level.of(after, gate))
     }
   } by {
-    prove waiters.fair.covers(gate, Level.of(counters.values, gate))
-    prove Level.of(after, gate).value <= Level.of(counters.values, gate).value
     fair_sleepers.lower_levels_are_covered(
       waiters.fair,
       gate,
@@ -124,18 +106,11 @@ proof fn fair_gates_are_covered(waiters: Waiters, set: Id<CounterSet>) {
   }
 
   places = waiters.tasks.places
-  look_at(waiters, 0)
   prove every slot in 0..places.size { not is_at(places[slot], set) } by {
     look_at(waiters, u32(slot))
   }
 
   sleepers_have_old_tickets(waiters)
-  prove every id: SleeperId {
-    not waiters.sleepers.has(id) or waiters.sleepers.view(id).set != set
-  } by {
-    look_at(waiters, waiters.sleepers.view(id).task)
-  }
-
   sleepers.empty_sets_are_covered(waiters.sleepers, set)
 }
 
@@ -147,7 +122,6 @@ proof fn ready_fair_tasks_are_seen(waiters: Waiters, slot: Slot) {
   claim waiters.fair.has_candidates() and waiters.fair.oldest_candidate() <= task.age
 
   look_at(waiters, slot)
-  look_at_set(waiters, task.request.set)
   same_lists_are_held_up(waiters, task.request, task.age, task.age)
   fair_sleepers.none_is_overlooked(
     waiters.fair,
@@ -169,8 +143,6 @@ proof fn first_in_fair_sets_is_next(waiters: Waiters, slot: Slot) {
 
   task = waiters.world.task(slot)
   look_at(waiters, slot)
-  prove can_wait(task, waiters.world.sets, is_fair: true)
-  look_at_set(waiters, task.request.set)
   same_lists_are_held_up(waiters, task.request, task.age, task.age)
   prove every other in 0..waiters.world.tasks.size {
     if waiters.world.is_ready(other) { task.age <= waiters.world.task(other).age }

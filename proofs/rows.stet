@@ -106,13 +106,6 @@ proof fn summary_is_right(row: Row) {
     :fork(fork) => {
       summary_is_right(fork.older)
       summary_is_right(fork.younger)
-      prove every ticket: Int {
-        fork.older.get(ticket) is none or row.get(ticket) == fork.older.get(ticket)
-      }
-
-      prove every ticket: Int {
-        fork.younger.get(ticket) is none or row.get(ticket) == fork.younger.get(ticket)
-      }
     }
   }
 }
@@ -143,28 +136,5 @@ proof fn met_on_one_side(row: Row) {
     prove every ticket: Int {
       fork.younger.get(ticket) is none or row.get(ticket) == fork.younger.get(ticket)
     }
-  }
-}
-
-// A new entry, or a change in what one watches, makes no difference to the other watchers.
-pub proof fn others_are_met_as_before(
-  before: Row,
-  after: Row,
-  changed: Int,
-  ticket: Int,
-  level: Int,
-) {
-  require after.has_changed(before, changed, after.get(changed))
-  require before.ends_before(changed) or before.get(changed)?.stake == after.get(changed)?.stake
-  claim if after.is_met(ticket, level) and after.get(ticket) is some(entry) {
-    if ticket == changed {
-      entry.is_watching and before.allows(entry.stake, ticket, level)
-    } else {
-      before.is_met(ticket, level)
-    }
-  }
-
-  prove every older: Int {
-    if before.get(older) is some(entry) { after.get(older)?.stake == entry.stake }
   }
 }

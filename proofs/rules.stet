@@ -148,24 +148,16 @@ pub proof fn younger_lists_do_no_harm(
     world.values_of(own.set),
     world.apply(owner, request).values_of(own.set),
   )
-
-  if request.set == own.set {
-    prove not world.would_set_back(request, age, slot)
-    prove not needs.sets_back(world.values_of(own.set), request.ops, own.ops)
-  }
 }
 
 pub proof fn cascade_protects(world: World, slot: Int) {
   decreases world.tasks.count(task => task.status == :asleep)
   claim world.cascade().protects(world, slot)
 
-  unfold world.cascade()
   if world.is_protected(slot) and world.oldest_ready(world.tasks.size) is some(next) {
     (task, other, woken) = (world.task(slot), world.task(next), world.wake(next))
     cascade_only_wakes(woken)
-    if other.request.set == task.request.set and other.age <= task.age {
-      prove woken.cascade().task(next).follows(woken.task(next))
-    } else {
+    if other.request.set != task.request.set or other.age > task.age {
       younger_lists_do_no_harm(world, slot, next, other.request, other.age)
       cascade_protects(woken, slot)
       prove woken.is_protected(slot)
@@ -185,7 +177,6 @@ pub proof fn call_protects(world: World, slot: Int, owner: Int, request: Request
   cascade_protects(start, slot)
   if world.is_protected(slot) {
     younger_lists_do_no_harm(world, slot, owner, request, world.clock + 1)
-    prove start.is_protected(slot)
   }
 }
 
@@ -206,13 +197,5 @@ pub proof fn removing_leaves_it_settled(world: World, set: SetId) {
 
   claim after.cascade() == after
 
-  prove every slot in 0..after.tasks.size { not after.is_ready(slot) } by {
-    Task { request, age, .. } = world.task(slot)
-    prove not world.is_ready(slot)
-    prove every other in 0..world.tasks.size {
-      if request.set != set and world.would_set_back(request, age, other) {
-        after.would_set_back(request, age, other)
-      }
-    }
-  }
+  prove every slot in 0..after.tasks.size { not after.is_ready(slot) }
 }

@@ -152,7 +152,6 @@ proof fn applied_lists_protect(before: Facility, task: TaskId, set: SetId, ops: 
     }
   } by {
     waiters.look_at(before.waiters, 0)
-    waiters.look_at(before.waiters, u32(slot))
     rules.call_protects(world, slot, task.key.slot, request)
   }
 }

@@ -184,8 +184,6 @@ proof fn look_in_line(waiters: Waiters, gate: GateId, slot: Slot) {
   claim rules.after_list(values, task.request.ops) == rules.after_list(values, view.list.ops())
 
   look_at(waiters, slot)
-  prove waits_by(view.list, view.watched, task.request)
-    and can_wait(task, waiters.world.sets, is_fair: false)
   look_at_set(waiters, gate.set)
   unpack(view.list, task.request, values)
 }

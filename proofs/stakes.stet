@@ -118,25 +118,5 @@ pub proof fn losses_tell(mine: Stakes, ops: [Op], theirs: Stakes, sleeper: [Op],
         or hurts(stake_in(mine, down), stake_in(theirs, down).need, level_of(values, down)))
   } by {
     operations.nothing_goes_negative(values, ops, counter)
-    prove is_stake_of(stake_in(mine, 2 * counter), ops, 2 * counter)
-    prove is_stake_of(stake_in(mine, 2 * counter + 1), ops, 2 * counter + 1)
-    prove is_stake_of(stake_in(theirs, 2 * counter), sleeper, 2 * counter)
-    prove is_stake_of(stake_in(theirs, 2 * counter + 1), sleeper, 2 * counter + 1)
-  }
-
-  prove every gauge: Int {
-    if hurts(stake_in(mine, gauge), stake_in(theirs, gauge).need, level_of(values, gauge)) {
-      needs.sets_back(values, ops, sleeper)
-    }
-  } by {
-    counter = gauge / 2
-    if counter >= values.size { others_are_untouched(ops, values.size, counter) }
-    prove 0 <= counter < values.size
-    prove needs.is_setback(
-      sleeper,
-      counter,
-      values[counter],
-      values[counter] + net_change(ops, counter),
-    )
   }
 }

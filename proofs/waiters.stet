@@ -656,7 +656,6 @@ proof fn joining_a_line(
   (old_places, places) = (before.tasks.places, after.tasks.places)
   look_at(before, slot)
   look_at_line(before, was, gauge)
-  unpack(list, request, was.values)
   need_is_level(op, was.values)
   other_chains_stay(old_places, places, slot, before.wakeups)
   prove is_line(
