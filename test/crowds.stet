@@ -10,26 +10,28 @@ const rounds = 200_000
 // and for a busy machine.
 const max_slowdown = 50.0
 
-table Work      | title: Str {
-  bystanders    | "take and release, past sleepers that need more"
-  with_undo     | "the same, with undo"
-  hand_over     | "pass a lock to its oldest sleeper, and queue again"
-  mixed_amounts | "the same, when each sleeper takes its own amount"
-  near_misses   | "open and close two counters that all need together"
-  cascade       | "sleep, then wake in a cascade through all of them"
-  deaths        | "die holding a lock, and queue a new task"
-  long_list     | "wait for one counter of a list that has them all"
-  fair_spares   | "fair: take and release what the sleepers can spare"
-  fair_stairs   | "the same, when half of them only just miss"
-  fair_lock     | "fair: pass a lock on, and queue again"
-  fair_amounts  | "the same, when each sleeper takes its own amount"
-  fair_rooms    | "fair: pass a room between readers and writers"
-  fair_misses   | "fair: fill in turn two counters that all need"
-  fair_credits  | "the same, when each sleeper adds its own amount"
-  fair_timeouts | "fair: cancel the oldest wait, and queue again"
-  fair_cascade  | "fair: sleep, then wake in one cascade"
-  fair_deaths   | "fair: die holding a lock, and queue a new task"
-  fair_long     | "fair: wait for one counter of a list with them all"
+// The best of three tries leaves out a moment when the machine was busy. A fair set's rounds take
+// long enough for one to do.
+table Work      | tries: Int | title: Str {
+  bystanders    | 3          | "take and release, past sleepers that need more"
+  with_undo     | 3          | "the same, with undo"
+  hand_over     | 3          | "pass a lock to its oldest sleeper, and queue again"
+  mixed_amounts | 3          | "the same, when each sleeper takes its own amount"
+  near_misses   | 3          | "open and close two counters that all need together"
+  cascade       | 3          | "sleep, then wake in a cascade through all of them"
+  deaths        | 3          | "die holding a lock, and queue a new task"
+  long_list     | 3          | "wait for one counter of a list that has them all"
+  fair_spares   | 1          | "fair: take and release what the sleepers can spare"
+  fair_stairs   | 1          | "the same, when half of them only just miss"
+  fair_lock     | 1          | "fair: pass a lock on, and queue again"
+  fair_amounts  | 1          | "the same, when each sleeper takes its own amount"
+  fair_rooms    | 1          | "fair: pass a room between readers and writers"
+  fair_misses   | 1          | "fair: fill in turn two counters that all need"
+  fair_credits  | 1          | "the same, when each sleeper adds its own amount"
+  fair_timeouts | 1          | "fair: cancel the oldest wait, and queue again"
+  fair_cascade  | 1          | "fair: sleep, then wake in one cascade"
+  fair_deaths   | 1          | "fair: die holding a lock, and queue a new task"
+  fair_long     | 1          | "fair: wait for one counter of a list with them all"
 }
 
 fn check(is_right: Bool) {
@@ -249,9 +251,10 @@ fn main() -> u8 {
   var status: u8 = 0
   print_row("Nanoseconds a round, with a crowd of", crowd_sizes.map(size => size.with_commas()))
   for work in Work.all {
-    // The best of three leaves out a moment when the machine was busy.
     times = crowd_sizes.map(size => {
-      min(time_work(work, size), min(time_work(work, size), time_work(work, size)))
+      var best = time_work(work, size)
+      for _ in 1..work.tries { best = min(best, time_work(work, size)) }
+      best
     })
 
     print_row(work.title, times.map(time => time.to_fixed(0)))
