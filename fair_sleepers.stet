@@ -82,6 +82,16 @@ pub fn FairSleepers.lets_through(self, counters: CounterSet, ops: [Op]) -> Bool 
   @next_unmet(counters, stakes, Int.max_value(), start: 0) is none
 }
 
+// Returns the most that a new list could subtract from a counter, and set no sleeper back.
+pub fn FairSleepers.spare(self, counters: CounterSet, counter: Int) -> Value {
+  proved require @is_valid() and 0 <= counter < counters.values.size
+
+  value = counters.values[counter]
+  gate = GateId { set: counters.id, gauge: Gauge.awaited(counter, false).number }
+  needed = @rows.get(gate)?.needed_before(Int.max_value()) else no_need
+  if needed == no_need { value } else { max(value - needed, 0) }
+}
+
 // Whether one of its stakes keeps the list with this ticket from proceeding.
 fn FairSleepers.holds_up(
   self,

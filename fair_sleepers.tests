@@ -31,6 +31,18 @@ test "a new list only gets what the sleepers can spare" {
   expect not fair.lets_through(counters, [Op.subtract(0, 5), Op.add(0, 5)])
 }
 
+test "a counter can spare what's over the most that any one sleeper needs" {
+  var fair = FairSleepers.new()
+  counters = new_set([10, 1, 7])
+  fair.add(1, counters, [Op.subtract(0, 2), Op.subtract(1, 2)], ticket: 1)
+  fair.add(2, counters, [Op.subtract(0, 4), Op.subtract(1), Op.add(2)], ticket: 2)
+  fair.add(3, counters, [Op.subtract(0, 9), Op.add(2), Op.wait_for_zero(2)], ticket: 3)
+  expect [0, 1, 2].map(counter => fair.spare(counters, counter)) == [6, 0, 7]
+
+  _ = fair.remove(2, counters)
+  expect fair.spare(counters, 0) == 8
+}
+
 test "those that a sleeper held up go in order when it leaves, and nothing is left behind" {
   var fair = FairSleepers.new(), counters = new_set([2, 1])
   fair.add(1, counters, [Op.subtract(0, 3)], ticket: 1)
