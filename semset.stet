@@ -268,6 +268,28 @@ pub fn Facility.try_submit(edit self, task: TaskId, set: SetId, ops: [Op]) -> Bo
   true
 }
 
+// Subtracts the limit or all that the counter holds, whichever is less, and returns that amount. On
+// a fair set, it leaves what any sleeper needs. It never sleeps, so it may take 0.
+pub fn Facility.take_up_to(
+  edit self,
+  task: TaskId,
+  set: SetId,
+  counter: Int,
+  limit: Amount,
+  with_undo: Bool = false,
+) -> Amount fails Refusal {
+  if not @is_running(task) { fail @why_not_running(task) }
+  counters = @sets.get(set.id) else fail :no_such_set
+  if not 0 <= counter < counters.values.size { fail :no_such_counter(counter) }
+
+  // An ordinary set has no sleepers in `fair`, so all of its counter is spare.
+  amount = Amount(min(@waiters.fair.spare(counters, counter), limit))
+  op = Op.subtract(counter, amount)
+  is_applied = @try_submit(task, set, [if with_undo { op.with_undo() } else { op }])
+  if not is_applied { panic("a list that takes what's spare can proceed") }
+  amount
+}
+
 // Ends a task's wait without applying its list, as a timeout or a signal would. The task is running
 // again at once, and gets no wakeup. Returns false if it wasn't asleep, in which case a wakeup that
 // it's due still comes. On a fair set, this wakes the lists that only this one was holding up.
