@@ -35,6 +35,9 @@ type Trial {
   last_requests: Map<Int, Request> = Map(),
   lists_woken: Int = 0,
   longest_cascade: Int = 0,
+
+  // How often `take_up_to` took something, but less than it would have on an ordinary set.
+  takes_cut_short: Int = 0,
 }
 
 fn run_trial(shape: Shape, seed: u64, calls: Int) -> Trial {
@@ -61,6 +64,7 @@ fn Trial.make_random_call(edit self) {
 
     // Otherwise a few sleepers that ask for too much would soon hold everyone up.
     65..=89 if @shape.fair_sets > 0 => @cancel_wait(@model.waiting.first()?.task else task)
+    90..=99 => @take_up_to(task, set)
     else => @submit(@random_request(task, set))
   }
 
@@ -134,7 +138,7 @@ fn Trial.submit(edit self, request: Request) {
   task = request.task
   (task_id, set_id) = (@task_ids[task], @set_ids[request.set])
 
-  if @model.is_asleep(task) or @model.wakeups.any(((woken, _)) => woken == task) {
+  if @is_waiting(task) {
     expect @facility.submit(task_id, set_id, ops) fails :still_waiting
   } else if @rng.below(8) == 0 {
     expect @facility.try_submit(task_id, set_id, ops) == @model.try_submit(request)
@@ -144,6 +148,26 @@ fn Trial.submit(edit self, request: Request) {
     expect @facility.submit(task_id, set_id, ops) == :asleep
     @model.waiting.push(request)
   }
+}
+
+fn Trial.take_up_to(edit self, task: Int, set: Int) {
+  (task_id, set_id) = (@task_ids[task], @set_ids[set])
+  counter = @rng.below(@shape.counters)
+  limit = @rng.below(2 * @shape.max_amount + 1) * @shape.unit
+  has_undo = @rng.below(2) == 0
+  if @is_waiting(task) {
+    expect @facility.take_up_to(task_id, set_id, counter, limit, has_undo) fails :still_waiting
+    return
+  }
+
+  held = @model.sets[set][counter]
+  taken = @model.take_up_to(task, set, counter, limit, has_undo)
+  expect @facility.take_up_to(task_id, set_id, counter, limit, has_undo) == taken
+  @takes_cut_short += Int(0 < taken < min(limit, held))
+}
+
+fn Trial.is_waiting(self, task: Int) -> Bool {
+  @model.is_asleep(task) or @model.wakeups.any(((woken, _)) => woken == task)
 }
 
 // Subtractions outnumber additions, which keeps the counters low and many tasks asleep.
@@ -252,6 +276,12 @@ test "a crowd on a fair set behaves as in the model through a long run" {
   shape = Shape { tasks: 100, sets: 1, counters, max_amount, max_steps: 5, fair_sets: 1 }
   trial = run_trial(shape, 7, 10_000)
   expect trial.lists_woken >= 200 and trial.longest_cascade >= 4
+}
+
+test "takes that leave a fair set's sleepers their share behave as in the model" {
+  shape = Shape { tasks: 8, sets: 1, counters: 3, max_amount: 9, max_steps: 4, fair_sets: 1 }
+  trial = run_trial(shape, 7, 40_000)
+  expect trial.takes_cut_short >= 20
 }
 
 fn subtraction(counter: Int, amount: Int) -> Step {

@@ -104,6 +104,23 @@ pub fn Model.try_submit(edit self, request: Request) -> Bool {
   true
 }
 
+// Tries the whole amount, and then each smaller one, since a fair set may turn some down.
+pub fn Model.take_up_to(
+  edit self,
+  task: Int,
+  set: Int,
+  counter: Int,
+  limit: Int,
+  has_undo: Bool,
+) -> Int {
+  for amount in reverse 0..=min(limit, @sets[set][counter]) {
+    step = Step { counter, action: :subtract(amount), has_undo }
+    if @try_submit(Request { task, set, steps: [step] }) { return amount }
+  }
+
+  panic("a subtraction of 0 always proceeds")
+}
+
 pub fn Model.is_asleep(self, task: Int) -> Bool { @waiting.any(request => request.task == task) }
 
 pub fn Model.cancel_wait(edit self, task: Int) {
