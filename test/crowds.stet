@@ -21,6 +21,7 @@ table Work      | tries: Int | title: Str {
   cascade       | 3          | "sleep, then wake in a cascade through all of them"
   deaths        | 3          | "die holding a lock, and queue a new task"
   long_list     | 3          | "wait for one counter of a list that has them all"
+  batches       | 3          | "add a batch, and take up to a limit"
   fair_spares   | 1          | "fair: take and release what the sleepers can spare"
   fair_stairs   | 1          | "the same, when half of them only just miss"
   fair_lock     | 1          | "fair: pass a lock on, and queue again"
@@ -32,6 +33,7 @@ table Work      | tries: Int | title: Str {
   fair_cascade  | 1          | "fair: sleep, then wake in one cascade"
   fair_deaths   | 1          | "fair: die holding a lock, and queue a new task"
   fair_long     | 1          | "fair: wait for one counter of a list with them all"
+  fair_batches  | 1          | "fair: add a batch, and take what's spare"
 }
 
 fn check(is_right: Bool) {
@@ -143,6 +145,18 @@ fn long_list(crowd: Size, is_fair: Bool) -> F64 {
   })
 }
 
+// Each sleeper needs its own number of items, and the channel. A fair set keeps those items for it.
+fn batches(crowd: Size, is_fair: Bool) -> F64 {
+  var rig = Rig.new(2, is_fair)
+  if is_fair { rig.run([Op.add(0, crowd)]) }
+  for n in 0..crowd { _ = rig.add_sleeper([Op.subtract(0, 1 + n), Op.subtract(1)]) }
+  time_rounds(1, _ => {
+    rig.run([Op.add(0, 5)])
+    check(rig.facility.take_up_to(rig.driver, rig.set, 0, 64) == 5)
+    rig.check_woken(none)
+  })
+}
+
 // Each sleeper needs more buffers than the last, and the channel. With `has_misses`, each is
 // followed by one that asks for one buffer more than it can spare.
 fn fair_spares(crowd: Size, has_misses: Bool) -> F64 {
@@ -229,6 +243,7 @@ fn time_work(work: Work, crowd: Size) -> F64 {
     :cascade => cascade(crowd)
     :deaths => deaths(crowd, false)
     :long_list => long_list(crowd, false)
+    :batches => batches(crowd, false)
     :fair_spares => fair_spares(crowd, false)
     :fair_stairs => fair_spares(crowd, true)
     :fair_lock => hand_over(crowd, true, _ => 1)
@@ -240,6 +255,7 @@ fn time_work(work: Work, crowd: Size) -> F64 {
     :fair_cascade => fair_cascade(crowd)
     :fair_deaths => deaths(crowd, true)
     :fair_long => long_list(crowd, true)
+    :fair_batches => batches(crowd, true)
   }
 }
 
