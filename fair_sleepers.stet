@@ -14,7 +14,7 @@ import ./conditions { Gauge, level_of }
 import ./counter_set { CounterSet, GateId }
 import ./id_table { Id }
 import ./needs
-import ./operations { Op, Value, are_within, can_proceed }
+import ./operations { Amount, Op, Value, are_within, can_proceed, taking }
 import ./rows { Entry, Row }
 import ./rules { Request }
 import ./sleepers { Level }
@@ -85,11 +85,14 @@ pub fn FairSleepers.lets_through(self, counters: CounterSet, ops: [Op]) -> Bool 
 // Returns the most that a new list could subtract from a counter, and set no sleeper back.
 pub fn FairSleepers.spare(self, counters: CounterSet, counter: Int) -> Value {
   proved require @is_valid() and 0 <= counter < counters.values.size
+  claim result <= counters.values[counter] and @can_spare(counters, counter, result)
 
   value = counters.values[counter]
   gate = GateId { set: counters.id, gauge: Gauge.awaited(counter, false).number }
   needed = @rows.get(gate)?.needed_before(Int.max_value()) else no_need
-  if needed == no_need { value } else { max(value - needed, 0) }
+  spare = if needed == no_need { value } else { max(value - needed, 0) }
+  proof rows_tell_what_is_spare(self, counters, counter, needed, spare)
+  spare
 }
 
 // Whether one of its stakes keeps the list with this ticket from proceeding.

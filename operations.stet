@@ -106,6 +106,11 @@ pub spec fn Op.is_like(self, other: Op) -> Bool {
     and (@has_undo == other.has_undo or @change == 0)
 }
 
+// A list of one subtraction.
+pub spec fn taking(counter: Int, amount: Amount, has_undo: Bool) -> [Op] {
+  [Op { counter, change: -amount, has_undo }]
+}
+
 pub spec fn plain(op: Op) -> Op { Op { ..op, has_undo: op.has_undo and op.change != 0 } }
 
 pub spec fn are_alike(a: [Op], b: [Op]) -> Bool {

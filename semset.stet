@@ -10,7 +10,7 @@ part quick, laws, proofs/semset
 
 import ./counter_set { CounterSet }
 import ./id_table { Id, IdTable }
-import ./operations { are_within, can_proceed, net_change, undone_change }
+import ./operations { are_within, can_proceed, net_change, taking, undone_change }
 import ./packed { PackedList, PackedOp }
 import ./rules { Request, World }
 import ./task_table { Slot }
@@ -278,14 +278,55 @@ pub fn Facility.take_up_to(
   limit: Amount,
   with_undo: Bool = false,
 ) -> Amount fails Refusal {
+  claim fails == not (old self).allows(task, set, taking(counter, 0, with_undo))
+  claim if fails { identical(self, old self) }
+  claim if succeeds { result <= limit and @status(task) == :running }
+
+  // It takes the most that a new list could, which on an ordinary set is all that's there.
+  claim if succeeds {
+    every amount: Amount {
+      amount > limit
+        or (old self).lets_through(set, taking(counter, amount, with_undo)) == (amount <= result)
+    }
+  }
+
+  claim if succeeds and not (old self).world().is_fair(set.id) {
+    result == min((old self).value(set, counter), limit)
+  }
+
+  claim if succeeds {
+    ops = taking(counter, result, with_undo)
+    @world() == (old self).world().apply(task.key.slot, Request.of(set.id, ops)).cascade()
+      and @has_applied(old self, set, ops)
+      and @has_recorded(old self, task, set, ops)
+      and @only_wakes_others(old self, task)
+      and @protects_sleepers((old self).world())
+  }
+
   if not @is_running(task) { fail @why_not_running(task) }
   counters = @sets.get(set.id) else fail :no_such_set
   if not 0 <= counter < counters.values.size { fail :no_such_counter(counter) }
 
+  proof waiters.look_at(@waiters, task.key.slot)
+
   // An ordinary set has no sleepers in `fair`, so all of its counter is spare.
-  amount = Amount(min(@waiters.fair.spare(counters, counter), limit))
+  spare = @waiters.fair.spare(counters, counter)
+  proof waiters.spare_is_for_the_taking(@waiters, counters, counter, spare, with_undo)
+  amount = Amount(min(spare, limit))
+  prove if not counters.is_fair and amount < limit {
+    not can_proceed(counters.values, taking(counter, amount + 1, with_undo))
+  }
+
+  proof applying_keeps_it_running(
+    self,
+    task,
+    Request.of(set.id, taking(counter, amount, with_undo)),
+  )
   op = Op.subtract(counter, amount)
   is_applied = @try_submit(task, set, [if with_undo { op.with_undo() } else { op }])
+
+  // So the panic is never reached.
+  prove is_applied
   if not is_applied { panic("a list that takes what's spare can proceed") }
   amount
 }

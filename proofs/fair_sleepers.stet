@@ -44,6 +44,17 @@ pub spec fn FairSleepers.can_go(self, request: Request, ticket: Int, values: [In
   can_proceed(values, request.ops) and not @is_held_up(request, ticket, values)
 }
 
+// Whether a new list could subtract any amount up to `spare` from a counter, and no more.
+pub spec fn FairSleepers.can_spare(self, counters: CounterSet, counter: Int, spare: Int) -> Bool {
+  opaque
+  every amount: Amount {
+    every has_undo: Bool {
+      request = Request.of(counters.id, taking(counter, amount, has_undo))
+      @can_go(request, Int.max_value(), counters.values) == (amount <= spare)
+    }
+  }
+}
+
 pub spec fn FairSleepers.is_valid(self) -> Bool {
   opaque
   @has_valid_parts()
@@ -358,6 +369,124 @@ proof fn stakes_tell(
       }
     } by {
       needs_are_real(fair, request, stakes, ticket, values, gate, older)
+    }
+  }
+}
+
+// What a task's list needs a counter to reach, if it's protected on this set.
+spec fn FairSleepers.need_of(self, slot: Slot, set: Id<CounterSet>, counter: Int) -> Int {
+  request = @view(slot)?.request else return 0
+  if request.set != set or needs.is_hopeless(request.ops) { return 0 }
+  needs.least_needed(request.ops, counter)
+}
+
+proof fn entries_have_the_needs(
+  fair: FairSleepers,
+  slot: Slot,
+  set: Id<CounterSet>,
+  counter: Size,
+) {
+  spec gate = GateId { set, gauge: 2 * counter }
+  spec need = fair.need_of(slot, set, counter)
+
+  require fair.is_valid()
+
+  claim (fair.entry_of(slot, gate)?.stake.need else no_need)
+    == if need > 0 { need } else { no_need }
+
+  look_at(fair, slot, gate)
+  if fair.sleepers.get(slot) is some(sleeper) and sleeper.set == set {
+    ops = Request.of(set, sleeper.ops).ops
+    if needs.is_hopeless(ops) {
+      prove stand_for(sleeper.all_stakes, [])
+    } else {
+      prove stand_for(sleeper.all_stakes, ops)
+    }
+  }
+}
+
+// The most that's needed in a counter's row is the most that a protected sleeper needs of it.
+proof fn rows_tell_what_is_spare(
+  fair: FairSleepers,
+  counters: CounterSet,
+  counter: Size,
+  needed: Int,
+  spare: Int,
+) {
+  spec gate = GateId { set: counters.id, gauge: 2 * counter }
+
+  require fair.is_valid(), counter < counters.values.size
+  require every ticket: Int {
+    if ticket < Int.max_value() and fair.row(gate).get(ticket) is some(entry) {
+      entry.stake.need <= needed
+    }
+  }
+
+  require needed == no_need or any ticket: Int {
+    fair.row(gate).get(ticket) is some(entry) and entry.stake.need == needed
+  }
+
+  require spare == max(counters.values[counter] - max(needed, 0), 0)
+
+  claim fair.can_spare(counters, counter, spare)
+
+  prove every slot: Slot {
+    fair.need_of(slot, counters.id, counter) <= max(needed, 0)
+      and if fair.view(slot) is some(view) { view.ticket < Int.max_value() }
+  } by {
+    look_at(fair, slot, gate)
+    entries_have_the_needs(fair, slot, counters.id, counter)
+  }
+
+  look_in_row(fair, gate)
+  prove every ticket: Int {
+    if fair.row(gate).get(ticket) is some(entry) and entry.stake.need > 0 {
+      fair.need_of(entry.slot, counters.id, counter) == entry.stake.need
+    }
+  } by {
+    if fair.row(gate).get(ticket) is some(entry) {
+      entries_have_the_needs(fair, entry.slot, counters.id, counter)
+    }
+  }
+
+  prove every amount: Amount {
+    every has_undo: Bool {
+      request = Request.of(counters.id, taking(counter, amount, has_undo))
+      fair.can_go(request, Int.max_value(), counters.values) == (amount <= spare)
+    }
+  } by {
+    needs_decide_a_subtraction(fair, counters, counter, amount, has_undo)
+  }
+}
+
+proof fn needs_decide_a_subtraction(
+  fair: FairSleepers,
+  counters: CounterSet,
+  counter: Size,
+  amount: Amount,
+  has_undo: Bool,
+) {
+  spec request = Request.of(counters.id, taking(counter, amount, has_undo))
+  spec left = counters.values[counter] - amount
+
+  require counter < counters.values.size
+  require every slot: Slot {
+    if fair.view(slot) is some(view) { view.ticket < Int.max_value() }
+  }
+
+  claim fair.can_go(request, Int.max_value(), counters.values)
+    == (amount == 0
+      or (left >= 0 and every slot: Slot { fair.need_of(slot, counters.id, counter) <= left }))
+
+  prove every other: Int {
+    operations.net_change(request.ops, other) == if other == counter { -amount } else { 0 }
+  }
+
+  prove can_proceed(counters.values, request.ops) == (left >= 0)
+  prove every slot: Slot {
+    if fair.view(slot) is some(view) {
+      needs.sets_back(counters.values, request.ops, view.request.ops)
+        == (amount > 0 and left < needs.least_needed(view.request.ops, counter))
     }
   }
 }

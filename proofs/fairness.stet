@@ -48,6 +48,32 @@ proof fn same_lists_are_held_up(waiters: Waiters, request: Request, age: Int, ti
   fair_sleepers_are_asleep(waiters)
 }
 
+// What the fair sleepers can spare is what the model lets a new list take, on either kind of set.
+pub proof fn spare_is_for_the_taking(
+  waiters: Waiters,
+  counters: CounterSet,
+  counter: Int,
+  spare: Int,
+  has_undo: Bool,
+) {
+  spec world = waiters.world
+
+  require waiters.is_valid(),
+    waiters.fits(counters),
+    waiters.fair.can_spare(counters, counter, spare)
+
+  claim every amount: Amount {
+    ops = operations.taking(counter, amount, has_undo)
+    (can_proceed(counters.values, ops)
+        and not world.is_held_up(Request.of(counters.id, ops), world.clock + 1))
+      == (amount <= spare)
+  } by {
+    ops = operations.taking(counter, amount, has_undo)
+    rules.request_acts_as_its_list(counters.id, ops, counters.values)
+    same_lists_are_held_up(waiters, Request.of(counters.id, ops), world.clock + 1, Int.max_value())
+  }
+}
+
 proof fn fair_sets_stay_noticed(before: Waiters, fair: FairSleepers, counters: CounterSet) {
   require before.is_valid(), before.fits(counters), fair.keeps_up_with(before.fair, counters)
   claim are_noticed(fair, before.world.sets, before.world.values)

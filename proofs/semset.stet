@@ -144,6 +144,18 @@ proof fn applied_lists_add_up(before: Facility, task: TaskId, set: SetId, ops: [
   }
 }
 
+proof fn applying_keeps_it_running(before: Facility, task: TaskId, request: Request) {
+  spec start = before.world().apply(task.key.slot, request)
+
+  require before.status(task) == :running
+
+  claim every after: Facility {
+    if after.world() == start.cascade() { after.status(task) == :running }
+  }
+
+  rules.cascade_only_wakes(start)
+}
+
 proof fn applied_lists_protect(before: Facility, task: TaskId, set: SetId, ops: [Op]) {
   spec (world, request) = (before.world(), Request.of(set.id, ops))
   claim every slot in 0..world.tasks.size {
