@@ -434,18 +434,12 @@ proof fn rows_tell_what_is_spare(
     fair.need_of(slot, counters.id, counter) <= max(needed, 0)
       and if fair.view(slot) is some(view) { view.ticket < Int.max_value() }
   } by {
-    look_at(fair, slot, gate)
     entries_have_the_needs(fair, slot, counters.id, counter)
   }
 
-  look_in_row(fair, gate)
   prove every ticket: Int {
     if fair.row(gate).get(ticket) is some(entry) and entry.stake.need > 0 {
       fair.need_of(entry.slot, counters.id, counter) == entry.stake.need
-    }
-  } by {
-    if fair.row(gate).get(ticket) is some(entry) {
-      entries_have_the_needs(fair, entry.slot, counters.id, counter)
     }
   }
 
@@ -480,14 +474,6 @@ proof fn needs_decide_a_subtraction(
 
   prove every other: Int {
     operations.net_change(request.ops, other) == if other == counter { -amount } else { 0 }
-  }
-
-  prove can_proceed(counters.values, request.ops) == (left >= 0)
-  prove every slot: Slot {
-    if fair.view(slot) is some(view) {
-      needs.sets_back(counters.values, request.ops, view.request.ops)
-        == (amount > 0 and left < needs.least_needed(view.request.ops, counter))
-    }
   }
 }
 

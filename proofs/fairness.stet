@@ -69,7 +69,6 @@ pub proof fn spare_is_for_the_taking(
       == (amount <= spare)
   } by {
     ops = operations.taking(counter, amount, has_undo)
-    rules.request_acts_as_its_list(counters.id, ops, counters.values)
     same_lists_are_held_up(waiters, Request.of(counters.id, ops), world.clock + 1, Int.max_value())
   }
 }
