@@ -46,6 +46,7 @@ Each operation sees what the earlier ones in its list would leave.
 | `kill(task)` | Ends a task, drops the list that it's waiting on, and applies its adjustments. |
 | `submit(task, set, ops)` | Returns `:applied` or `:asleep`. |
 | `try_submit(task, set, ops)` | Returns false in place of sleeping. |
+| `take_up_to(task, set, counter, limit)` | Takes [what's there, up to a limit](#taking-a-batch), and returns how many it took. It never sleeps. |
 | `next_wakeup()` | Returns the next task to resume, and how its wait ended. A task can't submit again until its wakeup has been collected. |
 | `cancel_wait(task)` | Ends a wait, as for a timeout. Returns false if the task isn't asleep. On a fair set, it may wake others. |
 | `values(set)`, `adjustment(task, set, counter)`, `is_alive(task)`, `is_asleep(task)` | Read the state. |
@@ -53,6 +54,28 @@ Each operation sees what the earlier ones in its list would leave.
 `task.index()` is a small number that no other living task has, so your scheduler can keep its records in a List and not a Map. A dead task's index is given to a later one, until 67 million have had it and it's retired. So let that List grow, even if the number of tasks is fixed.
 
 A call that names a dead task, a removed set or a missing counter fails with a `Refusal`, and changes nothing. `is_alive` and `is_asleep` just return false. Use an id only with the facility that made it, since another may take it for one of its own.
+
+## Taking a batch
+`take_up_to` subtracts the limit or all that the counter holds, whichever is less, and returns that number, which may be 0.
+
+```stet
+import local/semset { Facility }
+
+fn main() {
+  var facility = Facility.new()
+  queue = facility.create_set([100])
+  consumer = facility.spawn()
+
+  Console.print("{facility.take_up_to(consumer, queue, 0, 64)}")  // 64
+  Console.print("{facility.take_up_to(consumer, queue, 0, 64, with_undo: true)}")  // 36
+  Console.print("{facility.take_up_to(consumer, queue, 0, 64)}")  // 0
+}
+```
+
+- What it takes counts as a new list of one subtraction. That may let sleepers proceed, so **collect wakeups afterward.** Their changes don't count in the number returned.
+- `with_undo: true` records the number taken, and not the limit.
+- **On a fair set, it leaves what the sleepers need.** It takes the most that sets nobody back, so 0 needn't mean that the counter is empty. If the counter holds 10, and a sleeper needs 4 of those and something else, it takes at most 6. If a sleeper needs 11, it takes none.
+- It's refused just as `try_submit` on that counter would be, even if it would have taken nothing. A negative limit panics, like a negative amount.
 
 ## Fair sets
 On an ordinary set, a new list goes as soon as the counters allow it, so a task that needs a lot can be passed for ever. On a fair set, a list also waits while it would set an older sleeper back.
@@ -116,6 +139,8 @@ A fair set has no lines or queues, and allocates for each list. Each sleeper has
 | The same, when each sleeper takes its own amount | 1,100 ns | 1,700 ns | 2,200 ns |
 | Pass a room between readers and writers | 1,700 ns | 2,600 ns | 3,000 ns |
 
+`take_up_to` costs about as much as trying a list of one subtraction. Working out the amount doesn't visit the crowd on either kind of set.
+
 The slow case is thousands of lists that all need *different* things, and each have two needs that are met in turn but never together. They may need the same two counters, or wait for exact values (a subtraction and then a wait for zero) of one counter that keeps jumping past them. Each turn then moves every queue, which takes about 3 ms for 10,000. If a cascade makes the turns, they add up in one call: 10,000 turns past 10,000 such lists take about 30 s. On a fair set, such a turn takes about 12 ms, and what a list needs includes the room to set nobody back. So two lists also differ there if they'd leave different amounts of a counter that an older sleeper needs.
 
 A counter takes 56 bytes. A sleeper in a queue takes about 250 more than one in a line, which are kept for reuse. A list of more than eight operations takes up to about 56 bytes for each while it waits, and that's freed afterward. A sleeper on a fair set takes about 700 bytes, and 300 to 400 more for each further counter that it uses. A task's adjustments for a set that has been removed keep their memory until the task dies or has recorded about as many again.
@@ -123,6 +148,7 @@ A counter takes 56 bytes. A sleeper in a queue takes about 250 more than one in 
 ## What's proved
 rules.stet states the rules as a plain model, with no packing, lines, queues, trees or logs, and needs.stet defines needs and setbacks for it. Each call of a `Facility` is proved to do what that model does, for both kinds of set, lists of any length and any number of sleepers. The claims are on the calls in semset.stet, and laws.stet has the terms that they use. For calls that return:
 - **All or nothing.** Unless they're refused, `submit` and `try_submit` apply a list exactly when, in order, no operation would take a counter below zero and each wait for zero finds a zero, and on a fair set, it sets back no protected sleeper. Each counter then changes by the list's total for it, plus the totals of the lists that the call wakes, and by nothing else. A list that sleeps or is turned down changes no counter.
+- **Taking a batch.** Unless it's refused, `take_up_to` returns the largest amount, up to the limit, that a new list of one subtraction could take. On an ordinary set, that's the limit or all that the counter holds, whichever is less. The call then does just what applying that list would, with undo if you asked for it, so the number is exactly what it took. It leaves the task running.
 - **A sleeper's list** is applied whole, once, and only when it can proceed, whether it wakes from a line or a queue, or is passed a release directly. On a fair set, it can't proceed while it would set back an older protected sleeper.
 - **No younger list sets a protected sleeper back,** whether it's new or is woken. A sleeper is *protected* if its set is fair and some values would let its list through. Unless a call wakes it or an older sleeper of its set, each of its needs is still met afterward if it was before, and otherwise is no further off. For `kill`, that counts from after the adjustments.
 - **Needs** are exactly what it takes for the counters to allow a list, and a list counts as hopeless just if no values would let it through.
@@ -131,7 +157,7 @@ rules.stet states the rules as a plain model, with no packing, lines, queues, tr
 - **Adjustments.** A task's adjustment is the reverse of the operations with undo in its lists that have taken effect. `kill` adds it to each counter once, stopping at zero, before anyone wakes. A list that the task was waiting on is dropped.
 - **Canceling** ends one task's wait. On an ordinary set it does nothing else, and on a fair one the counters change only by the lists that it wakes. **Removing a set** wakes just its sleepers, oldest first, and applies none of their lists.
 - **Wakeups** are returned once each, with the right outcome, in the order that the waits ended. A dead task gets none.
-- **Refusals.** A call that can be refused is refused exactly when it names a dead task, a removed set or a missing counter, or submits for a task that's still waiting. It then changes nothing.
+- **Refusals.** A call that can be refused is refused exactly when it names a dead task, a removed set or a missing counter, or submits or takes for a task that's still waiting. It then changes nothing.
 - **Ids.** A dead task stays dead, a removed set stays removed, and no id is given out twice. No two living tasks have the same index.
 - **Operations.** `add`, `subtract` and `wait_for_zero` make what they say, without undo, and `with_undo` changes nothing but the mark.
 
@@ -143,7 +169,7 @@ These are only tested too:
 - That indexes are used again, and so stay small.
 - Time and memory, including that short lists take the quick paths, that a line is kept to its limit, that the wait lists and a fair set's trees stay shallow, and that lists which need the same things wait together.
 
-tests/against_model.tests makes random calls, and compares them with a second model that shares no code with rules.stet, so it would also show a slip in that. It covers both kinds of set. Its crowds of up to 1,400 tasks overflow both kinds of line. test/crowds.stet checks that a crowd doesn't slow things down, test/fair_pool.stet that a fair pool is passed on in order a million times within 10 seconds, and test/scheduler.stet that 20 million lists wake the same tasks in the same order as they did before the package was tuned.
+tests/against_model.tests makes random calls, and compares them with a second model that shares no code with rules.stet, so it would also show a slip in that. It covers both kinds of set. Its crowds of up to 1,400 tasks overflow both kinds of line. test/crowds.stet checks that a crowd doesn't slow things down, test/fair_pool.stet that a fair pool is passed on in order a million times within 10 seconds, test/batches.stet that a million batches are taken past 100,000 sleepers within 10 seconds, and test/scheduler.stet that 20 million lists wake the same tasks in the same order as they did before the package was tuned.
 
 ### Changing the code
 The facility carries the model in a proof-only field, which isn't built. Each function that takes one of the model's steps says so with a line such as `@world = proof_only(@world.wake(slot))`, and the files in proofs/ say how the real data stands for it. To change a rule, change rules.stet and tests/model.tests first. `stet doc FILE --code` prints a file without its proofs. Proving everything from nothing takes about two minutes on four cores.
