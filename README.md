@@ -111,7 +111,7 @@ A list *needs* each counter to be at least some value, or exactly some value. "S
 **Fairness has a price.**
 - **A task that holds one thing and asks for another may wait behind a sleeper that's waiting for it.** Say you hold lock A, and a sleeper needs both A and B. If you now ask for B, you wait although it's free, and neither of you wakes until a wait is canceled or a task dies. Ask for all that you need in one list.
 - **A sleeper that asks for more than there will ever be holds others up until it's canceled.** One that asks for 5 from a pool of 4 stops every younger list that would lower the pool.
-- It's slower, and takes more memory, as the next section says.
+- It's slower, and takes more memory, as the next section says. A queue of jobs that each want their own amounts of two things can be far slower.
 
 ## Speed
 test/scheduler.stet gives 20,000 tasks their turns on locks, pools and rooms, with over 19,000 of them asleep. A list takes about 40 ns, of which about half is the scheduler's own, and the whole program peaks at 2 MB. Build it like the demo.
@@ -142,6 +142,15 @@ A fair set has no lines or queues, and allocates for each list. Each sleeper has
 `take_up_to` costs about as much as trying a list of one subtraction. Working out the amount doesn't visit the crowd on either kind of set.
 
 The slow case is thousands of lists that all need *different* things, and each have two needs that are met in turn but never together. They may need the same two counters, or wait for exact values (a subtraction and then a wait for zero) of one counter that keeps jumping past them. Each turn then moves every queue, which takes about 3 ms for 10,000. If a cascade makes the turns, they add up in one call: 10,000 turns past 10,000 such lists take about 30 s. On a fair set, such a turn takes about 12 ms, and what a list needs includes the room to set nobody back. So two lists also differ there if they'd leave different amounts of a counter that an older sleeper needs.
+
+**An everyday job queue meets the slow case.** Say each job on a fair set wants 1 to 32 of 256 cores, and its own amount of memory, up to an eighth of it. Hardly any two lists then need the same things, and the cores and the memory hold them up in turn. **It helps to round the amounts up to a few sizes,** since lists that need the same things wait together and move as one.
+
+| One such job | 10,000 asleep | 100,000 |
+|-|-:|-:|
+| With its own amount of memory | 230 µs | 3,400 µs |
+| With the memory rounded to eight sizes | under 50 µs | under 50 µs |
+
+The same queue meets it on an ordinary set too, though less badly, and rounding helps there as well.
 
 A counter takes 56 bytes. A sleeper in a queue takes about 250 more than one in a line, which are kept for reuse. A list of more than eight operations takes up to about 56 bytes for each while it waits, and that's freed afterward. A sleeper on a fair set takes about 700 bytes, and 300 to 400 more for each further counter that it uses. A task's adjustments for a set that has been removed keep their memory until the task dies or has recorded about as many again.
 
