@@ -155,23 +155,28 @@ The same queue meets it on an ordinary set too, though less badly, and rounding 
 A counter takes 56 bytes. A sleeper in a queue takes about 250 more than one in a line, which are kept for reuse. A list of more than eight operations takes up to about 56 bytes for each while it waits, and that's freed afterward. A sleeper on a fair set takes about 700 bytes, and 300 to 400 more for each further counter that it uses. A task's adjustments for a set that has been removed keep their memory until the task dies or has recorded about as many again.
 
 ## What's proved
-rules.stet states the rules as a plain model, with no packing, lines, queues, trees or logs, and needs.stet defines needs and setbacks for it. Each call of a `Facility` is proved to do what that model does, for both kinds of set, lists of any length and any number of sleepers. The claims are on the calls in semset.stet, and laws.stet has the terms that they use. For calls that return:
-- **All or nothing.** Unless they're refused, `submit` and `try_submit` apply a list exactly when, in order, no operation would take a counter below zero and each wait for zero finds a zero, and on a fair set, it sets back no protected sleeper. Each counter then changes by the list's total for it, plus the totals of the lists that the call wakes, and by nothing else. A list that sleeps or is turned down changes no counter.
-- **Taking a batch.** Unless it's refused, `take_up_to` returns the largest amount, up to the limit, that a new list of one subtraction could take. On an ordinary set, that's the limit or all that the counter holds, whichever is less. The call then does just what applying that list would, with undo if you asked for it, so the number is exactly what it took. It leaves the task running.
-- **A sleeper's list** is applied whole, once, and only when it can proceed, whether it wakes from a line or a queue, or is passed a release directly. On a fair set, it can't proceed while it would set back an older protected sleeper.
-- **No younger list sets a protected sleeper back,** whether it's new or is woken. A sleeper is *protected* if its set is fair and some values would let its list through. Unless a call wakes it or an older sleeper of its set, each of its needs is still met afterward if it was before, and otherwise is no further off. For `kill`, that counts from after the adjustments.
-- **Needs** are exactly what it takes for the counters to allow a list, and a list counts as hopeless just if no values would let it through.
-- **The oldest goes first.** Each list that's woken is the oldest that can proceed at that moment, across all sets, and a list that goes to sleep is younger than all that are asleep.
+These rules are proved for both kinds of set, lists of any length and any number of sleepers. A sleeper is *protected* if its set is fair and some values would let its list through. A list *can proceed* if, taken in order, no operation would go below zero and each wait for zero finds a zero, and it sets back no older protected sleeper.
+- **All or nothing.** Unless they're refused, `submit` and `try_submit` apply a list exactly when it can proceed. Each counter then changes by that list's total and the totals of the lists that the call wakes, and by nothing else. A list that sleeps or is turned down changes no counter.
+- **Taking a batch.** Unless it's refused, `take_up_to` takes the most that a new list of one subtraction could, up to the limit, and returns exactly that number. On an ordinary set, that's the limit or all that the counter holds, whichever is less. On a fair set it may be less, even 0. The call does just what that list would, with undo if you asked for it, and never puts the task to sleep.
+- **A sleeper's list** is applied whole, once, and only when it can proceed.
+- **No younger list sets a protected sleeper back,** whether it's new or is woken. So after a call, each of the sleeper's needs is still met if it was, and otherwise is no further off. The exceptions are a dead task's adjustments, and a call that wakes this sleeper or an older one of its set.
+- **Needs** are exactly what it takes for the counters to allow a list. A fair set's sleeper goes unprotected only if no values would meet them.
+- **The oldest sleeper goes first.** Each list that's woken is the oldest that can proceed at that moment, across all sets. A list that goes to sleep is younger than all that are asleep.
 - **Nobody is left asleep** whose list could proceed, after any call.
-- **Adjustments.** A task's adjustment is the reverse of the operations with undo in its lists that have taken effect. `kill` adds it to each counter once, stopping at zero, before anyone wakes. A list that the task was waiting on is dropped.
-- **Canceling** ends one task's wait. On an ordinary set it does nothing else, and on a fair one the counters change only by the lists that it wakes. **Removing a set** wakes just its sleepers, oldest first, and applies none of their lists.
-- **Wakeups** are returned once each, with the right outcome, in the order that the waits ended. A dead task gets none.
-- **Refusals.** A call that can be refused is refused exactly when it names a dead task, a removed set or a missing counter, or submits or takes for a task that's still waiting. It then changes nothing.
-- **Ids.** A dead task stays dead, a removed set stays removed, and no id is given out twice. No two living tasks have the same index.
+- **Adjustments.** A task's adjustment is the reverse of the operations with undo in its lists that have taken effect. `kill` adds it to each counter once, stopping at zero, before anyone wakes. A list that the task was asleep on is dropped.
+- **Canceling** ends one task's wait. On an ordinary set it does nothing else, and on a fair one the counters change only by the lists that it wakes.
+- **Removing a set** wakes just its sleepers, oldest first, and applies none of their lists.
+- **Wakeups** are returned once each, with the right outcome, in the order that the waits ended. A task that dies first gets none, even if its list was applied.
+- **Refusals.** A call that can be refused is refused exactly when it names a dead task, a removed set or a missing counter, or submits or takes for a task that's asleep or whose wakeup hasn't been collected. It then changes nothing.
+- **Ids.** A dead task stays dead, a removed set stays removed, and a facility gives out no id twice. No two of its living tasks have the same index.
 - **Operations.** `add`, `subtract` and `wait_for_zero` make what they say, without undo, and `with_undo` changes nothing but the mark.
 
+rules.stet and needs.stet state the rules as a plain model, and each call of a `Facility` is proved to do what that model does. The claims are on the calls in semset.stet, and laws.stet has the terms that they use.
+
 ### Where the proofs stop
-**That a call returns is only tested.** No claim rules out a panic or an endless loop. That no counter is negative is part of its type, and that, indexes and overflow are checked at run time wherever the compiler can't prove them.
+**That a call returns is only tested.** The rules above hold for calls that do, and no claim rules out a panic or an endless loop. Where the compiler can't rule out a negative counter, an index out of range or an overflow, it's checked at run time, and would panic.
+
+The rules don't protect you from an id that another facility made, which may be taken for one of this facility's own. Nor do they say that a sleeper ever wakes: on an ordinary set new lists may pass it for ever, and on either kind tasks may wait for each other.
 
 These are only tested too:
 - Which `Refusal` a call fails with.
