@@ -100,6 +100,22 @@ test "an exact value is protected on both sides, and a hopeless list isn't" {
   expect woken(edit facility) == [c] and facility.values(set) == [0] and facility.is_asleep(a)
 }
 
+test "a wait for zero holds up a younger worker's addition, and not an older one's" {
+  var facility = Facility.new()
+  set = facility.create_set([0, 0, 1], is_fair: true)
+  parts = [Op.subtract(0), Op.subtract(1)]
+  a = sleeper(edit facility, set, parts + [Op.add(2)])
+  b = sleeper(edit facility, set, [Op.wait_for_zero(2)])
+  c = sleeper(edit facility, set, parts + [Op.add(2)])
+  d = sleeper(edit facility, set, parts)
+  expect woken(edit facility) == []
+
+  supplier = runner(edit facility, set, [Op.add(0, 3), Op.add(1, 3)])
+  expect woken(edit facility) == [a, d] and facility.values(set) == [1, 1, 2]
+  expect facility.submit(supplier, set, [Op.subtract(2, 2)]) == :applied
+  expect woken(edit facility) == [b, c] and facility.values(set) == [0, 0, 1]
+}
+
 test "a death isn't held up, and removing the set applies no list" {
   var facility = Facility.new()
   set = facility.create_set([1], is_fair: true)

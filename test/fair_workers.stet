@@ -1,0 +1,126 @@
+// Serves 100,000 workers on a fair set, after other waits have come and gone. It fails if anyone
+// wakes out of order, if the counters end up wrong, or if a run takes 10 seconds.
+//
+// Counters 0 and 1 are two kinds of part, and each worker needs one of each.
+
+import semset { Facility, Op, SetId, TaskId }
+
+const worker_count = 100_000
+const time_limit = 10s
+
+// What the workers add in all, when each adds its own number.
+const output = 5_000_050_000
+
+table Load   | title: Str {
+  satisfied  | "a supervisor sees its zero"
+  canceled   | "its wait is canceled"
+  killed     | "it's killed"
+  replaced   | "a younger supervisor takes over"
+  timing_out | "a supervisor keeps timing out"
+}
+
+type TooSlow {}
+
+fn check(is_right: Bool) {
+  if not is_right { panic("the facility gave a wrong answer") }
+}
+
+type Shop {
+  facility: Facility,
+  set: SetId,
+  supplier: TaskId,
+  start: MonotonicTime,
+
+  // Those that need parts, oldest first.
+  waiting: Deque<TaskId> = Deque(),
+}
+
+fn Shop.new(values: [semset.Amount]) -> Shop {
+  var facility = Facility.new()
+  set = facility.create_set(values, is_fair: true)
+  supplier = facility.spawn()
+  Shop { facility, set, supplier, start: Clock.monotonic() }
+}
+
+// A slow run is cut short, since it could take hours.
+fn Shop.check_time(self) {
+  if Clock.monotonic() - @start >= time_limit { fail TooSlow {} }
+}
+
+fn Shop.supply(edit self, op: Op) { check(@facility.submit(@supplier, @set, [op]) == :applied) }
+
+fn Shop.sleep(edit self, task: TaskId, ops: [Op]) {
+  check(@facility.submit(task, @set, ops) == :asleep)
+}
+
+fn Shop.cancel(edit self, task: TaskId) {
+  check(@facility.cancel_wait(task) and @facility.next_wakeup() is none)
+  @check_time()
+}
+
+fn Shop.add_supervisor(edit self) -> TaskId {
+  task = @facility.spawn()
+  @sleep(task, [Op.wait_for_zero(2)])
+  task
+}
+
+fn Shop.add_worker(edit self, after_parts: [Op]) {
+  task = @facility.spawn()
+  @sleep(task, [Op.subtract(0), Op.subtract(1)] + after_parts)
+  @waiting.push_back(task)
+}
+
+// Each turn wakes two, and leaves plenty of one part and none of the other.
+fn Shop.serve(edit self) {
+  @supply(Op.add(1, 2))
+  for turn in 0..@waiting.size.ceil_div(2) {
+    @supply(Op.add(turn % 2, 4))
+    for _ in 0..2 { check(@facility.next_wakeup()?.task == @waiting.pop_front()) }
+    check(@facility.next_wakeup() is none)
+    @check_time()
+  }
+}
+
+fn Shop.check_values(self, values: [semset.Value]) { check(@facility.values(@set) == values) }
+
+// The workers go to sleep while a supervisor waits for zero at counter 2, where they add.
+fn supervised(load: Load) {
+  var shop = Shop.new([0, 0, 1])
+  supervisor = shop.add_supervisor()
+  for number in 1..=worker_count { shop.add_worker([Op.add(2, number)]) }
+  successor = if load is :replaced { shop.add_supervisor() } else { none }
+  match load {
+    :satisfied => {
+      shop.supply(Op.subtract(2))
+      check(shop.facility.next_wakeup()?.task == supervisor)
+    }
+    :killed => shop.facility.kill(supervisor)
+    else => shop.cancel(supervisor)
+  }
+
+  if load is :timing_out {
+    for _ in 0..100_000 {
+      shop.sleep(supervisor, [Op.wait_for_zero(2)])
+      shop.cancel(supervisor)
+    }
+  }
+
+  shop.serve()
+  shop.check_values([0, 2, output + Int(load is not :satisfied)])
+  if successor is some(task) { check(shop.facility.is_asleep(task)) }
+}
+
+fn main() -> u8 {
+  var status: u8 = 0
+  for load in Load.all {
+    start = Clock.monotonic()
+    supervised(load) catch TooSlow(_) {
+      Log.line("this took over {time_limit}: {load.title}")
+      status = 1
+    }
+
+    Console.print("{load.title}: {(Clock.monotonic() - start).ms()} ms")
+  }
+
+  status
+}
