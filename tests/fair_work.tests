@@ -1,0 +1,121 @@
+// Outside the slow case, the work of serving a fair set's crowd has to follow the number of waits,
+// whatever others have come and gone. These count it, so that small crowds show it exactly.
+
+import random
+import ../counter_set { CounterSet }
+import ../fair_sleepers { FairSleepers }
+import ../id_table { IdTable }
+import ../operations { Amount, Op }
+import ../task_table { Slot }
+
+const crowd_size = 200
+
+// Moving the whole crowd at each turn would take about 100 looks for each of them.
+const max_looks_per_wait = 8
+
+// Counters 0 and 1 are two kinds of part, and each worker needs one of each. The others are
+// outputs.
+type Shop {
+  counters: CounterSet,
+  rng: random.Rng,
+  fair: FairSleepers = FairSleepers.new(),
+  asleep: Set<Slot> = Set(),
+  waits: Int = 0,
+  turns: Int = 0,
+
+  // How many candidates have been examined.
+  looks: Int = 0,
+}
+
+fn Shop.new(output_count: Size, seed: u64) -> Shop {
+  values: List<Amount> = [0, 0] + List.filled(output_count, 1)
+  counters = CounterSet.new(IdTable<CounterSet>.new().next_id(), values, created: 0)
+  Shop { counters, rng: random.new(seed) }
+}
+
+fn Shop.sleep(edit self, ops: [Op]) -> Slot {
+  expect not @fair.lets_through(@counters, ops)
+  @waits += 1
+  @fair.add(Slot(@waits), @counters, ops, ticket: @waits)
+  @asleep.add(Slot(@waits))
+  Slot(@waits)
+}
+
+fn Shop.add_worker(edit self, outputs: [Op]) -> Slot {
+  var ops = [Op.subtract(0), Op.subtract(1)] + outputs
+  @rng.shuffle(edit ops)
+  @sleep(ops)
+}
+
+fn Shop.apply(edit self, ops: [Op]) {
+  expect @counters.try_apply(ops)
+  @fair.notice_list(@counters, ops)
+}
+
+fn Shop.run_cascade(edit self) {
+  while @fair.has_candidates() {
+    @looks += 1
+    slot = @fair.examine(@counters) else continue
+    @asleep.swap_remove(slot)
+    @apply(@fair.remove(slot, @counters))
+  }
+}
+
+fn Shop.cancel(edit self, slot: Slot) {
+  @asleep.swap_remove(slot)
+  _ = @fair.remove(slot, @counters)
+  @run_cascade()
+}
+
+// Supplies each part in turn, with enough over that the other is then the one that's missing.
+fn Shop.take_turn(edit self) {
+  @apply([Op.add(@turns % 2, if @turns == 0 { 2 } else { 4 })])
+  @turns += 1
+  @run_cascade()
+}
+
+// Returns a list that needs an exact value of an output. A high one leaves the workers room to add.
+fn supervision(counter: Int, has_room: Bool) -> List<Op> {
+  [Op.subtract(counter, if has_room { 1 << 40 } else { 0 }), Op.wait_for_zero(counter)]
+}
+
+// The workers all add the same to the shared outputs, whose supervisors leave one by one as the
+// crowd is served. Each adds its own amounts to the rest, whose supervisors have left by then.
+test "supervisors that come and go cost each worker only a few looks" (seed: u64) {
+  (shared_count, own_count) = (12, 3)
+  var shop = Shop.new(shared_count + own_count, seed)
+  first_own = 2 + shared_count
+  shared = List.filled_by(shared_count, n => Op.add(2 + n, 1 + shop.rng.below(3)))
+  var lasting = shared.map(op => shop.sleep(supervision(op.counter, has_room: true)))
+
+  var passing = List<Slot>(), workers = List<Slot>()
+  while workers.size < crowd_size {
+    match shop.rng.below(10) {
+      0 => {
+        ops = supervision(first_own + shop.rng.below(own_count), has_room: shop.rng.below(2) == 0)
+        passing.push(shop.sleep(ops))
+      }
+      1 if passing.size > 0 => shop.cancel(passing.swap_remove(shop.rng.below(passing.size)))
+      else => {
+        own = List.filled_by(own_count, n => Op.add(first_own + n, shop.rng.below(20)))
+        workers.push(shop.add_worker(shared + own))
+      }
+    }
+  }
+
+  shop.rng.shuffle(edit passing)
+  for slot in passing { shop.cancel(slot) }
+
+  // A younger supervisor is there at every turn, and changes nothing for the workers.
+  for _ in 0..=crowd_size / 2 {
+    younger = shop.sleep(supervision(2 + shop.rng.below(shared_count + own_count), has_room: false))
+    shop.take_turn()
+    shop.cancel(younger)
+    if lasting.size > 0 and shop.rng.below(3) == 0 {
+      shop.cancel(lasting.swap_remove(shop.rng.below(lasting.size)))
+    }
+  }
+
+  expect not workers.any(slot => shop.asleep.has(slot))
+  expect shop.looks <= max_looks_per_wait * shop.waits
+}
