@@ -183,7 +183,7 @@ pub fn FairSleepers.add(edit self, slot: Slot, counters: CounterSet, ops: [Op], 
     }
 
     entry = Entry { ticket, slot, stake, is_watching: gauge == watched }
-    @rows.get_or_insert(GateId { set: counters.id, gauge }, :empty).append(entry)
+    @rows.get_or_insert(GateId { set: counters.id, gauge }, :empty).insert(entry)
   }
 
   @sleepers[slot] = Sleeper { set: counters.id, ticket, ops, stakes, watched, all_stakes }
@@ -326,7 +326,7 @@ fn FairSleepers.any_entry(self, gate: GateId) -> Entry? {
     every slot: Slot { @entry_of(slot, gate) is none }
   }
 
-  (try @rows.get(gate)).any_entry()
+  (try @rows.get(gate)).last_before(Int.max_value())
 }
 
 // Has to be called whenever a counter changes, with the gauge that has risen.

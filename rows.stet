@@ -27,8 +27,8 @@ type Fork {
   // The younger side has the tickets from this one up.
   split: Int,
 
-  // How many of the leading bits all of its tickets share.
-  shared_bits: Int,
+  // A mask of the low bits in which its tickets may differ. The highest one tells the sides apart.
+  spread: u64,
 
   summary: Summary,
 
@@ -149,38 +149,52 @@ pub fn Row.first_met(self, level: i128, protected: i128 = no_need) -> Entry? {
   }
 }
 
-// Adds an entry that's younger than all the others.
-pub fn Row.append(edit self, entry: Entry) {
-  proved require @is_valid() and @ends_before(entry.ticket)
+pub fn Row.insert(edit self, entry: Entry) {
+  proved require @is_valid() and @get(entry.ticket) is none
   claim @is_valid() and self is not :empty and @has_changed(old self, entry.ticket, entry)
 
+  proof far_tickets_are_outside(self, entry.ticket)
   match edit self {
     :empty => self = :leaf(entry)
-    :leaf(last) => @branch(entry, bits_in_common(last.ticket, entry.ticket))
+    :leaf(other) => @branch(entry, near: other.ticket)
     :fork(fork) => {
-      shared_bits = bits_in_common(fork.split, entry.ticket)
-      if shared_bits <= fork.shared_bits { return @branch(entry, shared_bits) }
-      proof summary_is_right(fork.younger)
-      fork.younger.append(entry)
+      if distance(fork.split, entry.ticket) > fork.spread {
+        return @branch(entry, near: fork.split)
+      }
+
+      edit side = if entry.ticket < fork.split { fork.older } else { fork.younger }
+      side.insert(entry)
       fork.sum_up()
     }
   }
 }
 
-// Puts the whole row on the older side of a new fork.
-fn Row.branch(edit self, entry: Entry, shared_bits: Int) {
-  proved require @is_valid() and @ends_before(entry.ticket)
+// Puts the whole row on one side of a new fork, and an entry on the other. The entry's ticket
+// differs from `near` in a higher bit than any of the row's does.
+fn Row.branch(edit self, entry: Entry, near: Int) {
+  proved require @is_valid() and self is not :empty and near != entry.ticket
+  proved require @is_within(near, spread_of(near, entry.ticket) >> 1)
   claim @is_valid() and self is not :empty and @has_changed(old self, entry.ticket, entry)
 
-  older = replace(edit self, :empty)
-  younger = Row.leaf(entry)
+  spread = spread_of(near, entry.ticket)
+  split = max(near, entry.ticket) & ~Int(spread >> 1)
+  proof split_is_between(self, near, entry.ticket, spread, split)
+  var older = replace(edit self, :empty), younger = Row.leaf(entry)
+  if entry.ticket < near { swap(edit older, edit younger) }
   summary = older.summary().joined(younger.summary())
   younger_threshold = younger.lowest_threshold(older.summary().most_needed)
-  split = entry.ticket
-  self = :fork(Box.of(Fork { older, younger, split, shared_bits, summary, younger_threshold }))
+  self = :fork(Box.of(Fork { older, younger, split, spread, summary, younger_threshold }))
 }
 
-fn bits_in_common(a: Int, b: Int) -> Int { u64.wrap(a ^ b).leading_zeros() }
+fn distance(a: Int, b: Int) -> u64 { u64.wrap(a ^ b) }
+
+// Returns a mask of the highest bit in which two different tickets differ, and all the lower ones.
+fn spread_of(a: Int, b: Int) -> u64 {
+  proved require a != b
+  claim is_mask(result) and result >> 1 < distance(a, b) <= result by bits
+
+  u64.max_value() >> distance(a, b).leading_zeros()
+}
 
 pub fn Row.remove(edit self, ticket: Int) {
   proved require @is_valid()
@@ -225,14 +239,38 @@ inline fn Fork.sum_up(edit self) {
   @younger_threshold = @younger.lowest_threshold(older.most_needed)
 }
 
-// Returns any one of the entries.
-pub fn Row.any_entry(self) -> Entry? {
+// Returns the youngest entry that has a lower ticket.
+pub fn Row.last_before(self, ticket: Int) -> Entry? {
   proved require @is_valid()
-  claim if result is some(entry) { @get(entry.ticket) == entry } else { self is :empty }
+  claim if result is some(entry) { @get(entry.ticket) == entry and entry.ticket < ticket }
+  claim every older: Int {
+    if older < ticket and @get(older) is not none {
+      result is some(entry) and older <= entry.ticket
+    }
+  }
 
   match self {
     :empty => none
-    :leaf(entry) => entry
-    :fork(fork) => fork.older.any_entry() else fork.younger.any_entry()
+    :leaf(entry) => if entry.ticket < ticket { entry } else { none }
+    :fork(fork) if ticket <= fork.split => fork.older.last_before(ticket)
+    :fork(fork) => fork.younger.last_before(ticket) else fork.older.last_before(ticket)
+  }
+}
+
+// Returns the oldest entry that has a higher ticket.
+pub fn Row.first_after(self, ticket: Int) -> Entry? {
+  proved require @is_valid()
+  claim if result is some(entry) { @get(entry.ticket) == entry and entry.ticket > ticket }
+  claim every younger: Int {
+    if younger > ticket and @get(younger) is not none {
+      result is some(entry) and entry.ticket <= younger
+    }
+  }
+
+  match self {
+    :empty => none
+    :leaf(entry) => if entry.ticket > ticket { entry } else { none }
+    :fork(fork) if ticket >= fork.split => fork.younger.first_after(ticket)
+    :fork(fork) => fork.older.first_after(ticket) else fork.younger.first_after(ticket)
   }
 }

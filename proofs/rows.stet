@@ -59,9 +59,21 @@ pub spec fn Row.is_valid(self) -> Bool {
     and fork.younger.is_valid()
     and fork.younger is not :empty
     and are_split(fork.older, fork.younger, fork.split)
+    and is_mask(fork.spread)
+    and fork.older.is_within(fork.split, fork.spread)
+    and fork.younger.is_within(fork.split, fork.spread)
     and fork.summary == fork.older.summary().joined(fork.younger.summary())
     and fork.younger.opens_at(fork.younger_threshold, fork.older.summary().most_needed)
 }
+
+// Whether every ticket here differs from `near` only within a mask.
+spec fn Row.is_within(self, near: Int, mask: u64) -> Bool {
+  every ticket: Int {
+    if @get(ticket) is some(entry) { distance(near, entry.ticket) <= mask }
+  }
+}
+
+spec fn is_mask(bits: u64) -> Bool { (bits & (bits +% 1)) == 0 }
 
 spec fn are_split(older: Row, younger: Row, split: Int) -> Bool {
   every ticket: Int {
@@ -137,4 +149,47 @@ proof fn met_on_one_side(row: Row) {
       fork.younger.get(ticket) is none or row.get(ticket) == fork.younger.get(ticket)
     }
   }
+}
+
+proof fn far_tickets_are_outside(row: Row, far: Int) {
+  require row.is_valid()
+  claim if row is :fork(fork) and distance(fork.split, far) > fork.spread {
+    fork.split != far and row.is_within(fork.split, spread_of(fork.split, far) >> 1)
+  }
+
+  if row is :fork(fork) and distance(fork.split, far) > fork.spread {
+    masks_double(fork.spread, spread_of(fork.split, far))
+  }
+}
+
+proof fn masks_double(small: u64, large: u64) {
+  require is_mask(small), is_mask(large), small < large
+  claim small <= large >> 1 by bits
+}
+
+// A new fork's split has the whole row on one side, and the far ticket on the other.
+proof fn split_is_between(row: Row, near: Int, far: Int, spread: u64, split: Int) {
+  require is_mask(spread), spread >> 1 < distance(near, far) <= spread
+  require split == max(near, far) & ~Int(spread >> 1), row.is_within(near, spread >> 1)
+  claim (far < split) == (far < near) and distance(split, far) <= spread
+  claim row.is_within(split, spread)
+    and every ticket: Int { row.get(ticket) is none or (ticket < split) == (near < far) }
+
+  bits_decide_the_side(near, far, spread, split, near)
+  prove every ticket: Int {
+    if row.get(ticket) is some(entry) {
+      (entry.ticket < split) == (near < far) and distance(split, entry.ticket) <= spread
+    }
+  } by {
+    if row.get(ticket) is some(entry) {
+      bits_decide_the_side(near, far, spread, split, entry.ticket)
+    }
+  }
+}
+
+proof fn bits_decide_the_side(near: Int, far: Int, spread: u64, split: Int, ticket: Int) {
+  require is_mask(spread), spread >> 1 < distance(near, far) <= spread
+  require split == max(near, far) & ~Int(spread >> 1), distance(near, ticket) <= spread >> 1
+  claim (far < split) == (far < near) and distance(split, far) <= spread by bits
+  claim (ticket < split) == (near < far) and distance(split, ticket) <= spread by bits
 }
