@@ -7,6 +7,11 @@
 //
 // Sleepers with the same stakes are twins, and only the oldest can be the first to proceed. The
 // others wait behind it, so a thousand that want the same things cost no more to move than one.
+//
+// A stake that only adds turns harmless when the last older sleeper that it could set back leaves,
+// and that call visits nobody. Instead, a sleeper that has moved round all its stakes drops the
+// harmless ones, and joins the twins that it then has. It also stays among its old twins, so those
+// that wait behind it needn't move.
 
 part proofs/fair_sleepers
 
@@ -89,7 +94,7 @@ pub fn FairSleepers.spare(self, counters: CounterSet, counter: Int) -> Value {
 
   value = counters.values[counter]
   gate = GateId { set: counters.id, gauge: Gauge.awaited(counter, false).number }
-  needed = @rows.get(gate)?.needed_before(Int.max_value()) else no_need
+  needed = @needed_before(gate, Int.max_value())
   spare = if needed == no_need { value } else { max(value - needed, 0) }
   proof rows_tell_what_is_spare(self, counters, counter, needed, spare)
   spare
@@ -106,8 +111,14 @@ fn FairSleepers.holds_up(
   proved require @is_valid()
   claim result == not @allows(counters, gauge, stake, ticket)
 
-  protected = @rows.get(GateId { set: counters.id, gauge })?.needed_before(ticket) else no_need
+  protected = @needed_before(GateId { set: counters.id, gauge }, ticket)
   stake.threshold(protected) > level_at(counters.values, gauge)
+}
+
+inline fn FairSleepers.needed_before(self, gate: GateId, ticket: Int) -> i128 {
+  proved require @has_valid_parts()
+
+  @rows.get(gate)?.needed_before(ticket) else no_need
 }
 
 fn level_at(values: [Value], gauge: Int) -> i128 {
@@ -161,8 +172,12 @@ pub fn FairSleepers.add(edit self, slot: Slot, counters: CounterSet, ops: [Op], 
   var stakes = sleeper_stakes(ops)
   all_stakes: ProofOnly<Stakes> = proof_only(stakes)
   proof alike_lists_have_the_same_stakes(stakes, ops, Request.of(counters.id, ops).ops)
-  @drop_harmless(counters.id, edit stakes)
-  @join_twins(counters.id, edit stakes)
+  @drop_harmless(counters.id, edit stakes, ticket)
+
+  // With only one counter's gauge to watch, it will never move, and needs no twins.
+  if stakes.size > 2 and @find_twins(counters.id, stakes, ticket) is some(gauge) {
+    stakes[gauge] = twin_stake
+  }
 
   // A twin stake comes last, and is the best one to watch.
   watched = @next_unmet(counters, stakes, ticket, start: stakes.size - 1)
@@ -204,43 +219,59 @@ fn sleeper_stakes(ops: [Op]) -> Stakes {
   stakes
 }
 
-// An addition can only ever hold a list up if an older sleeper needs an exact value there. Leaving
-// out the others lets lists that take the same things be twins, whatever they add.
-fn FairSleepers.drop_harmless(self, set: Id<CounterSet>, edit stakes: Stakes) {
+// An addition can only hold a list up while an older sleeper needs an exact value there. Nobody can
+// become older, so a stake that's harmless stays so.
+fn FairSleepers.is_harmless(self, gate: GateId, stake: Stake, ticket: Int) -> Bool {
+  proved require @is_valid()
+  claim result == @does_no_harm(gate, stake, ticket)
+
+  gate.gauge > roll and stake.need == no_need and @needed_before(gate, ticket) == no_need
+}
+
+// Leaving out the harmless stakes lets lists that take the same things be twins, whatever they add.
+fn FairSleepers.drop_harmless(self, set: Id<CounterSet>, edit stakes: Stakes, ticket: Int) {
   proved require @is_valid()
   claim every gauge: Int {
     stakes.get(gauge) == (old stakes).get(gauge)
       or (is_left_out(stakes, old stakes, gauge)
-        and @row(GateId { set, gauge }).needs_nothing_before(Int.max_value()))
+        and @row(GateId { set, gauge }).needs_nothing_before(ticket))
   }
 
-  stakes.retain((gauge, stake) => {
-    gauge == roll or stake.need != no_need or @has_needs(GateId { set, gauge })
-  })
+  stakes.retain((gauge, stake) => not @is_harmless(GateId { set, gauge }, stake, ticket))
 }
 
-fn FairSleepers.has_needs(self, gate: GateId) -> Bool {
-  claim if @has_valid_parts() and not result { @row(gate).needs_nothing_before(Int.max_value()) }
-
-  @rows.get(gate) is some(row) and row.has_needs()
-}
-
-// Gives a new sleeper a twin stake, unless it has only one counter's gauge to watch.
-fn FairSleepers.join_twins(self, set: Id<CounterSet>, edit stakes: Stakes) {
-  proved require @is_valid() and every gauge: Int { gauge >= roll or not stakes.has(gauge) }
-  claim @suits_its_twins(set, stakes) and every gauge: Int {
-    stakes.get(gauge) == (old stakes).get(gauge)
-      or (gauge < roll and stakes.get(gauge) == twin_stake)
+// Returns the gauge for the twins of a sleeper that has no harmless stakes.
+fn FairSleepers.find_twins(self, set: Id<CounterSet>, stakes: Stakes, ticket: Int) -> Int? {
+  proved require @is_valid()
+  claim if result is some(gauge) {
+    gauge < roll and not stakes.has(gauge) and @fits_among(GateId { set, gauge }, stakes, ticket)
   }
-
-  if stakes.size <= 2 { return }
-  gauge = roll - 1 - Int(fingerprint(stakes) >> 2)
-  stakes[gauge] = twin_stake
 
   // If a fingerprint collides, the sleeper goes without its twins, which only costs time.
-  if @any_entry(GateId { set, gauge }) is some(twin) and @sleepers[twin.slot].stakes != stakes {
-    stakes.swap_remove(gauge)
+  gauge = roll - 1 - Int(fingerprint(stakes) >> 2)
+  if stakes.has(gauge) or not @can_join(GateId { set, gauge }, stakes, ticket) { return none }
+  gauge
+}
+
+// Whether a sleeper can wait behind the older ones in a row of twins, and the younger behind it.
+// Those may have dropped stakes since they joined, and the older ones drop theirs first.
+fn FairSleepers.can_join(self, gate: GateId, stakes: Stakes, ticket: Int) -> Bool {
+  proved require @is_valid() and gate.gauge < roll
+  claim if result { @fits_among(gate, stakes, ticket) }
+
+  row = @rows.get(gate) else return true
+  if row.last_before(ticket) is some(older)
+      and not are_among(@sleepers[older.slot].stakes, stakes) {
+    return false
   }
+
+  younger = row.first_after(ticket) else return true
+  are_among(stakes, @sleepers[younger.slot].stakes)
+}
+
+// Whether one sleeper's stakes are all another's too, leaving aside the twin stakes.
+fn are_among(stakes: Stakes, others: Stakes) -> Bool {
+  stakes.all((gauge, stake) => gauge < roll or others.get(gauge) == stake)
 }
 
 // Removes a sleeper, notices whom it was holding up, and returns its list.
@@ -314,19 +345,9 @@ pub fn FairSleepers.any_sleeper(self, set: Id<CounterSet>) -> (Int, Slot)? {
     every slot: Slot { @view(slot)?.request.set != set }
   }
 
-  entry = try @any_entry(GateId { set, gauge: roll })
+  gate = GateId { set, gauge: roll }
+  entry = try @rows.get(gate)?.last_before(Int.max_value())
   (entry.ticket, entry.slot)
-}
-
-fn FairSleepers.any_entry(self, gate: GateId) -> Entry? {
-  proved require @is_valid()
-  claim if result is some(entry) {
-    @entry_of(entry.slot, gate) == entry
-  } else {
-    every slot: Slot { @entry_of(slot, gate) is none }
-  }
-
-  (try @rows.get(gate)).last_before(Int.max_value())
 }
 
 // Has to be called whenever a counter changes, with the gauge that has risen.
@@ -396,7 +417,9 @@ pub fn FairSleepers.examine(edit self, counters: CounterSet) -> Slot? {
     stakes = @sleepers[first.slot].stakes
     start = stakes.position(gate.gauge) else panic("an entry is for one of its sleeper's stakes")
     unmet = @next_unmet(counters, stakes, first.ticket, start) else return first.slot
+    has_gone_round = stakes.position(unmet) is some(end) and end < start
     @move_on(first.slot, counters, unmet)
+    if has_gone_round { @regroup(first.slot, counters.id) }
   }
 
   @drop_candidate()
@@ -448,6 +471,41 @@ fn FairSleepers.move_on(edit self, slot: Slot, counters: CounterSet, unmet: Int)
     one_sleeper_changes(old self, self, slot, counters.id, ticket)
     nothing_is_missed(old self, self, slot, counters, ticket)
   }
+}
+
+// Drops the stakes that have turned harmless, for a sleeper that has just moved on. If there were
+// any, it joins the twins that it has now.
+fn FairSleepers.regroup(edit self, slot: Slot, set: Id<CounterSet>) {
+  proved require @is_valid() and @view(slot)?.request.set == set
+  claim @is_valid() and @has_sleepers_of(old self) and @covers_as_much_as(old self)
+  claim identical(@candidates, old @candidates)
+
+  (ticket, stake_count) = (@sleepers[slot].ticket, @sleepers[slot].stakes.size)
+  for at in reverse 0..stake_count {
+    gate = GateId { set, gauge: @sleepers[slot].stakes.key_at(at) }
+    if @is_harmless(gate, @sleepers[slot].stakes.value_at(at), ticket) { @drop_stake(slot, gate) }
+  }
+
+  if @sleepers[slot].stakes.size == stake_count { return }
+  gauge = @find_twins(set, @sleepers[slot].stakes, ticket) else return
+  @sleepers[slot].stakes[gauge] = twin_stake
+  entry = Entry { ticket, slot, stake: twin_stake, is_watching: false }
+  @rows.get_or_insert(GateId { set, gauge }, :empty).insert(entry)
+}
+
+// A harmless stake needs nothing, so its going lets nobody through.
+fn FairSleepers.drop_stake(edit self, slot: Slot, gate: GateId) {
+  require gate.gauge != @sleepers[slot].watched
+  proved require @is_valid()
+    and @entry_of(slot, gate) is some(entry)
+    and @does_no_harm(gate, entry.stake, entry.ticket)
+  claim @is_valid() and @has_sleepers_of(old self) and @covers_as_much_as(old self)
+  claim identical(@candidates, old @candidates)
+
+  @sleepers[slot].stakes.swap_remove(gate.gauge)
+  edit row = @rows[gate]
+  row.remove(@sleepers[slot].ticket)
+  if row is :empty { @rows.swap_remove(gate) }
 }
 
 // A ticket is only ever in one set, so this brings a candidate's copies together.

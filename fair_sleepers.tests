@@ -71,6 +71,32 @@ test "of the lists that take the same counters in any order, only the oldest wat
   }
 }
 
+// Gives a counter enough for two tasks and takes it away again, as its giver's death would.
+fn FairSleepers.tease(edit self, edit counters: CounterSet, counter: Int) {
+  expect counters.try_apply([Op.add(counter, 2)])
+  @notice_list(counters, [Op.add(counter, 2)])
+  expect @serve_all(edit counters) == [] and counters.try_apply([Op.subtract(counter, 2)])
+}
+
+test "those that outlast a supervisor join their twins of any age, and leave nothing behind" {
+  var fair = FairSleepers.new(), counters = new_set([0, 0, 1])
+  parts = [Op.subtract(0), Op.subtract(1)]
+  fair.add(1, counters, parts, ticket: 1)
+  fair.add(2, counters, [Op.wait_for_zero(2)], ticket: 2)
+  fair.add(3, counters, parts + [Op.add(2, 3)], ticket: 3)
+  fair.add(4, counters, parts + [Op.add(2, 4)], ticket: 4)
+  fair.add(5, counters, parts, ticket: 5)
+  _ = fair.remove(2, counters)
+  for turn in 0..4 { fair.tease(edit counters, turn % 2) }
+  expect fair.sleepers.all((slot, sleeper) => (sleeper.watched >= 0) == (slot == 1))
+
+  supplies = [Op.add(0, 4), Op.add(1, 4)]
+  expect counters.try_apply(supplies)
+  fair.notice_list(counters, supplies)
+  expect fair.serve_all(edit counters) == [1, 3, 4, 5] and counters.values == [0, 0, 8]
+  expect fair.sleepers.is_empty() and fair.rows.is_empty()
+}
+
 test "lists whose fingerprints collide aren't taken for twins" {
   var fair = FairSleepers.new()
   counters = new_set([0, 0])

@@ -77,13 +77,6 @@ inline fn Row.summary(self) -> Summary {
   }
 }
 
-pub fn Row.has_needs(self) -> Bool {
-  claim if @is_valid() and not result { @needs_nothing_before(Int.max_value()) }
-
-  proof if @is_valid() { summary_is_right(self) }
-  @summary().most_needed != no_need
-}
-
 // Returns the most that a sleeper with a lower ticket needs.
 pub fn Row.needed_before(self, ticket: Int) -> i128 {
   proved require @is_valid()

@@ -77,10 +77,12 @@ pub fn is_hopeless(ops: [Op], stakes: Stakes) -> Bool {
   false
 }
 
-// Equal stakes have the same fingerprint, whatever their order, and others seldom do.
+// Equal stakes have the same fingerprint, whatever their order, and others seldom do. Only the
+// counters' gauges count.
 pub fn fingerprint(stakes: Stakes) -> u64 {
   var sum: u64 = 0
   for gauge, stake in stakes {
+    if gauge < 0 { continue }
     hash = splitmix.mix(splitmix.increment +% u64.wrap(gauge)) +% u64.wrap(stake.need)
     sum = sum +% splitmix.mix(splitmix.mix(hash) +% u64.wrap(stake.loss))
   }

@@ -143,22 +143,54 @@ spec fn FairSleepers.has_right_entries(self) -> Bool {
 spec fn FairSleepers.has_true_twins(self) -> Bool {
   opaque
   every slot: Slot {
-    if @sleepers.get(slot) is some(sleeper) { @suits_its_twins(sleeper.set, sleeper.stakes) }
-  }
-}
-
-// Whether each sleeper that shares a twin stake with these has all the same stakes.
-spec fn FairSleepers.suits_its_twins(self, set: Id<CounterSet>, stakes: Stakes) -> Bool {
-  every slot: Slot {
-    if @sleepers.get(slot) is some(other) and other.set == set {
-      are_twins_or_apart(stakes, other.stakes)
+    if @sleepers.get(slot) is some(sleeper) {
+      @suits_its_twins(sleeper.set, sleeper.stakes, sleeper.ticket)
     }
   }
 }
 
-spec fn are_twins_or_apart(a: Stakes, b: Stakes) -> Bool {
-  (every gauge: Int { a.get(gauge) == b.get(gauge) })
-    or every gauge: Int { gauge >= roll or not a.has(gauge) or not b.has(gauge) }
+spec fn FairSleepers.suits_its_twins(
+  self,
+  set: Id<CounterSet>,
+  stakes: Stakes,
+  ticket: Int,
+) -> Bool {
+  every gate: GateId {
+    if gate.set == set and gate.gauge < roll and stakes.has(gate.gauge) {
+      @fits_among(gate, stakes, ticket)
+    }
+  }
+}
+
+// Whether the older sleepers that have a twin stake go before this one, and the younger after it.
+spec fn FairSleepers.fits_among(self, gate: GateId, stakes: Stakes, ticket: Int) -> Bool {
+  every slot: Slot {
+    if @sleepers.get(slot) is some(twin) and twin.set == gate.set and twin.stakes.has(gate.gauge) {
+      (twin.ticket >= ticket or @goes_first(gate.set, twin.stakes, twin.ticket, stakes))
+        and (twin.ticket <= ticket or @goes_first(gate.set, stakes, ticket, twin.stakes))
+    }
+  }
+}
+
+// Whether each of a sleeper's stakes, but for those of twins, is harmless or is a younger one's
+// too.
+spec fn FairSleepers.goes_first(
+  self,
+  set: Id<CounterSet>,
+  stakes: Stakes,
+  ticket: Int,
+  younger: Stakes,
+) -> Bool {
+  opaque
+  every gate: GateId {
+    if gate.set == set and gate.gauge >= roll and stakes.get(gate.gauge) is some(stake) {
+      younger.get(gate.gauge) == stake or @does_no_harm(gate, stake, ticket)
+    }
+  }
+}
+
+spec fn FairSleepers.does_no_harm(self, gate: GateId, stake: Stake, ticket: Int) -> Bool {
+  gate.gauge > roll and stake.need == no_need and @row(gate).needs_nothing_before(ticket)
 }
 
 // Whether each watcher in a row that's met at this level has a candidate there that's as old.
@@ -498,8 +530,7 @@ proof fn free_sleepers_are_seen(fair: FairSleepers, slot: Slot, sleeper: Sleeper
     } by {
       if row.get(older) is some(entry) and fair.sleepers.get(entry.slot) is some(twin) {
         look_at(fair, entry.slot, gate)
-        prove are_twins_or_apart(sleeper.stakes, twin.stakes)
-        prove every gauge: Int { sleeper.stakes.get(gauge) == twin.stakes.get(gauge) }
+        prove fair.goes_first(twin.set, twin.stakes, twin.ticket, sleeper.stakes)
         free_sleepers_are_seen(fair, entry.slot, twin, values)
       }
     }
@@ -599,7 +630,7 @@ proof fn one_sleeper_changes(
     sleeper.is_valid()
       and sleeper.set == set
       and sleeper.ticket == ticket
-      and before.suits_its_twins(set, sleeper.stakes)
+      and before.suits_its_twins(set, sleeper.stakes, ticket)
       and before.can_leave_out(sleeper)
       and if before.sleepers.get(changed) is some(was) {
         identical(was.stakes, sleeper.stakes)

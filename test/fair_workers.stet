@@ -17,6 +17,7 @@ table Load   | title: Str {
   killed     | "it's killed"
   replaced   | "a younger supervisor takes over"
   timing_out | "a supervisor keeps timing out"
+  long_list  | "a long list outlasts its supervisors"
 }
 
 type TooSlow {}
@@ -58,9 +59,9 @@ fn Shop.cancel(edit self, task: TaskId) {
   @check_time()
 }
 
-fn Shop.add_supervisor(edit self) -> TaskId {
+fn Shop.add_supervisor(edit self, counter: Int = 2) -> TaskId {
   task = @facility.spawn()
-  @sleep(task, [Op.wait_for_zero(2)])
+  @sleep(task, [Op.wait_for_zero(counter)])
   task
 }
 
@@ -110,11 +111,40 @@ fn supervised(load: Load) {
   if successor is some(task) { check(shop.facility.is_asleep(task)) }
 }
 
+// Here the crowd is of counters, each with a supervisor, and one worker adds to them all. Neither
+// their leaving nor a short wait behind that worker may read its whole list each time.
+fn long_list() {
+  var shop = Shop.new([0, 0] + List.filled(worker_count, 1))
+  supervisors = List.filled_by(worker_count, n => shop.add_supervisor(2 + n))
+  shop.add_worker(List.filled_by(worker_count, n => Op.add(2 + n)))
+  for task in supervisors { shop.cancel(task) }
+
+  // Each part is there in turn, and goes when its maker dies.
+  for turn in 0..4 {
+    maker = shop.facility.spawn()
+    check(shop.facility.try_submit(maker, shop.set, [Op.add(turn % 2).with_undo()]))
+    shop.facility.kill(maker)
+  }
+
+  visitor = shop.facility.spawn()
+  for _ in 0..100_000 {
+    shop.sleep(visitor, [Op.subtract(0), Op.subtract(1)])
+    shop.cancel(visitor)
+  }
+
+  shop.serve()
+  shop.check_values([3, 1] + List.filled(worker_count, 2))
+}
+
+fn run(load: Load) {
+  if load is :long_list { long_list() } else { supervised(load) }
+}
+
 fn main() -> u8 {
   var status: u8 = 0
   for load in Load.all {
     start = Clock.monotonic()
-    supervised(load) catch TooSlow(_) {
+    run(load) catch TooSlow(_) {
       Log.line("this took over {time_limit}: {load.title}")
       status = 1
     }
