@@ -71,6 +71,17 @@ test "of the lists that take the same counters in any order, only the oldest wat
   }
 }
 
+test "those that would share a room are twins, behind one that wants it empty" {
+  var fair = FairSleepers.new()
+  counters = new_set([0, 0, 0])
+  parts = [Op.subtract(0), Op.subtract(1)]
+  fair.add(1, counters, parts + [Op.wait_for_zero(2), Op.add(2)], ticket: 1)
+  for ticket in 2..=100 {
+    fair.add(Slot(ticket), counters, parts + [Op.add(2)], ticket)
+    expect (fair.sleepers[Slot(ticket)].watched >= 0) == (ticket == 2)
+  }
+}
+
 // Gives a counter enough for two tasks and takes it away again, as its giver's death would.
 fn FairSleepers.tease(edit self, edit counters: CounterSet, counter: Int) {
   expect counters.try_apply([Op.add(counter, 2)])

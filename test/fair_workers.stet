@@ -18,6 +18,9 @@ table Load   | title: Str {
   replaced   | "a younger supervisor takes over"
   timing_out | "a supervisor keeps timing out"
   long_list  | "a long list outlasts its supervisors"
+  empty_room | "one task wants an empty room"
+  gave_up    | "it gives up waiting"
+  both       | "it waits, and each worker adds its own amount"
 }
 
 type TooSlow {}
@@ -136,8 +139,29 @@ fn long_list() {
   shop.check_values([3, 1] + List.filled(worker_count, 2))
 }
 
+// Counter 2 has the people in a room, which the first task wants to itself.
+fn empty_room(load: Load) {
+  var shop = Shop.new([0, 0, 0])
+  shop.add_worker([Op.wait_for_zero(2), Op.add(2)])
+  for number in 1..=worker_count {
+    shop.add_worker([Op.add(2, if load is :both { number } else { 1 })])
+  }
+
+  if load is :gave_up and shop.waiting.pop_front() is some(first) { shop.cancel(first) }
+  shop.serve()
+  shop.check_values(match load {
+    :gave_up => [0, 2, worker_count]
+    :both => [3, 1, output + 1]
+    else => [3, 1, worker_count + 1]
+  })
+}
+
 fn run(load: Load) {
-  if load is :long_list { long_list() } else { supervised(load) }
+  match load {
+    :satisfied | :canceled | :killed | :replaced | :timing_out => supervised(load)
+    :long_list => long_list()
+    :empty_room | :gave_up | :both => empty_room(load)
+  }
 }
 
 fn main() -> u8 {

@@ -116,6 +116,17 @@ test "a wait for zero holds up a younger worker's addition, and not an older one
   expect woken(edit facility) == [b, c] and facility.values(set) == [0, 0, 1]
 }
 
+test "a task that wants an empty room goes before those that would share it" {
+  var facility = Facility.new()
+  set = facility.create_set([0, 0, 0], is_fair: true)
+  parts = [Op.subtract(0), Op.subtract(1)]
+  first = sleeper(edit facility, set, parts + [Op.wait_for_zero(2), Op.add(2)])
+  workers = List.filled_by(3, _ => sleeper(edit facility, set, parts + [Op.add(2)]))
+  supplier = runner(edit facility, set, [Op.add(1, 2)])
+  expect facility.submit(supplier, set, [Op.add(0, 4)]) == :applied
+  expect woken(edit facility) == [first, workers[0]] and facility.values(set) == [2, 0, 2]
+}
+
 test "a death isn't held up, and removing the set applies no list" {
   var facility = Facility.new()
   set = facility.create_set([1], is_fair: true)
