@@ -119,3 +119,37 @@ test "supervisors that come and go cost each worker only a few looks" (seed: u64
   expect not workers.any(slot => shop.asleep.has(slot))
   expect shop.looks <= max_looks_per_wait * shop.waits
 }
+
+// Returns operations on one output, to make a list that's only a little unlike the workers'.
+fn variation(edit rng: random.Rng, counter: Int) -> List<Op> {
+  (amount, times) = (1 << (62 - 31 * rng.below(3)), 1 << rng.below(4))
+  (adding, taking) =
+    (List.filled(times, Op.add(counter, amount)), List.filled(times, Op.subtract(counter, amount)))
+
+  match rng.below(4) {
+    0 => [Op.wait_for_zero(counter)]
+    1 => adding
+    2 => taking
+    else => taking + adding
+  }
+}
+
+// Each part comes and goes as it would if its giver died, so the rivals can stay throughout.
+test "other sleepers don't make a crowd of identical lists cost more looks" (seed: u64) {
+  var shop = Shop.new(2, seed)
+  _ = shop.sleep(supervision(2, has_room: true))
+  outputs = [Op.add(2), Op.subtract(3), Op.add(3)]
+  for _ in 0..=shop.rng.below(4) {
+    counter = 2 + shop.rng.below(2)
+    _ = shop.sleep([Op.subtract(0), Op.subtract(1)] + variation(edit shop.rng, counter) + outputs)
+  }
+
+  for _ in 0..crowd_size { _ = shop.sleep([Op.subtract(0), Op.subtract(1)] + outputs) }
+  for turn in 0..crowd_size / 2 {
+    shop.apply([Op.add(turn % 2, 2)])
+    shop.run_cascade()
+    shop.apply([Op.subtract(turn % 2, 2)])
+  }
+
+  expect shop.looks <= max_looks_per_wait * shop.waits
+}
