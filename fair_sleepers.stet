@@ -175,8 +175,8 @@ pub fn FairSleepers.add(edit self, slot: Slot, counters: CounterSet, ops: [Op], 
   @drop_harmless(counters.id, edit stakes, ticket)
 
   // With only one counter's gauge to watch, it will never move, and needs no twins.
-  if stakes.size > 2 and @find_twins(counters.id, stakes, ticket) is some(gauge) {
-    stakes[gauge] = twin_stake
+  if stakes.size > 2 {
+    stakes[@find_twins(counters.id, stakes, ticket)] = twin_stake
   }
 
   // A twin stake comes last, and is the best one to watch.
@@ -241,15 +241,14 @@ fn FairSleepers.drop_harmless(self, set: Id<CounterSet>, edit stakes: Stakes, ti
 }
 
 // Returns the gauge for the twins of a sleeper that has no harmless stakes.
-fn FairSleepers.find_twins(self, set: Id<CounterSet>, stakes: Stakes, ticket: Int) -> Int? {
+fn FairSleepers.find_twins(self, set: Id<CounterSet>, stakes: Stakes, ticket: Int) -> Int {
   proved require @is_valid()
-  claim if result is some(gauge) {
-    gauge < roll and not stakes.has(gauge) and @fits_among(GateId { set, gauge }, stakes, ticket)
-  }
+  claim result < roll and not stakes.has(result)
+  claim @fits_among(GateId { set, gauge: result }, stakes, ticket)
 
-  // If a fingerprint collides, the sleeper goes without its twins, which only costs time.
-  gauge = roll - 1 - Int(fingerprint(stakes) >> 2)
-  if stakes.has(gauge) or not @can_join(GateId { set, gauge }, stakes, ticket) { return none }
+  // If a fingerprint collides, the twins meet at the next gauge.
+  var gauge = roll - 1 - Int(fingerprint(stakes) >> 2)
+  while stakes.has(gauge) or not @can_join(GateId { set, gauge }, stakes, ticket) { gauge -= 1 }
   gauge
 }
 
@@ -487,7 +486,7 @@ fn FairSleepers.regroup(edit self, slot: Slot, set: Id<CounterSet>) {
   }
 
   if @sleepers[slot].stakes.size == stake_count { return }
-  gauge = @find_twins(set, @sleepers[slot].stakes, ticket) else return
+  gauge = @find_twins(set, @sleepers[slot].stakes, ticket)
   @sleepers[slot].stakes[gauge] = twin_stake
   entry = Entry { ticket, slot, stake: twin_stake, is_watching: false }
   @rows.get_or_insert(GateId { set, gauge }, :empty).insert(entry)

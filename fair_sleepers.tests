@@ -1,4 +1,5 @@
 import random
+import splitmix
 import ./id_table { IdTable }
 import ./operations { Amount }
 
@@ -108,14 +109,22 @@ test "those that outlast a supervisor join their twins of any age, and leave not
   expect fair.sleepers.is_empty() and fair.rows.is_empty()
 }
 
-test "lists whose fingerprints collide aren't taken for twins" {
+test "lists whose fingerprints collide aren't taken for twins, and still find their own" {
   var fair = FairSleepers.new()
   counters = new_set([0, 0])
   small = [Op.subtract(0), Op.subtract(1)]
-  huge = List.filled(4, Op.subtract(0, 1 << 62)) + small
+  balance = Op.subtract(0, Int(0 -% splitmix.increment))
+  huge = List.filled(4, Op.subtract(0, 1 << 62)) + [balance] + small
   expect fingerprint(stakes_of(huge)) == fingerprint(stakes_of(small))
 
-  fair.add(1, counters, huge, ticket: 1)
-  fair.add(2, counters, small, ticket: 2)
-  expect fair.sleepers[2].stakes.all((gauge, _) => gauge >= roll)
+  lists: [[Op]] = [huge, small]
+  first = each(0, 1)
+  for ticket in 1..=10 {
+    fair.add(Slot(ticket), counters, lists[(first + ticket) % 2], ticket)
+    expect (fair.sleepers[Slot(ticket)].watched >= 0) == (ticket <= 2)
+  }
+
+  expect fair.sleepers[2].stakes.all(
+    (gauge, _) => gauge >= roll or not fair.sleepers[1].stakes.has(gauge)
+  )
 }

@@ -83,9 +83,14 @@ pub fn fingerprint(stakes: Stakes) -> u64 {
   var sum: u64 = 0
   for gauge, stake in stakes {
     if gauge < 0 { continue }
-    hash = splitmix.mix(splitmix.increment +% u64.wrap(gauge)) +% u64.wrap(stake.need)
-    sum = sum +% splitmix.mix(splitmix.mix(hash) +% u64.wrap(stake.loss))
+    hash = splitmix.mix(splitmix.increment +% u64.wrap(gauge)) +% folded(stake.need)
+    sum = sum +% splitmix.mix(splitmix.mix(hash) +% folded(stake.loss))
   }
 
   sum
+}
+
+// The high half counts too, since it's all that tells `no_need` from a need of 0.
+fn folded(number: i128) -> u64 {
+  u64.wrap(number) +% u64.wrap(number >> 64) *% splitmix.increment
 }

@@ -41,3 +41,18 @@ test "small lists proceed when their needs are met, and are hopeless if they nev
     expect is_hopeless(ops, stakes) == not has_proceeded
   }
 }
+
+// Each collision is one more row of twins for a new sleeper to try.
+test "different stakes have different fingerprints" {
+  amounts: List<i128> = [0, 1, -1, 2, 1 << 32, 1 << 64, (1 << 64) + 1, -(1 << 64), 1 << 65]
+  var seen = Set<u64>()
+  for gauge in 0..4 {
+    for need in amounts + [no_need] {
+      for loss in amounts {
+        print = fingerprint(Map.of_pairs([(gauge, Stake { need, loss })]))
+        expect not seen.has(print)
+        seen.add(print)
+      }
+    }
+  }
+}
