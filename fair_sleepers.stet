@@ -176,7 +176,10 @@ pub fn FairSleepers.add(edit self, slot: Slot, counters: CounterSet, ops: [Op], 
 
   // With only one counter's gauge to watch, it will never move, and needs no twins.
   if stakes.size > 2 {
-    stakes[@find_twins(counters.id, stakes, ticket)] = twin_stake
+    gauge = @find_twins(counters.id, stakes, ticket)
+    spec alone = stakes
+    stakes[gauge] = twin_stake
+    proof it_still_fits(self, GateId { set: counters.id, gauge }, alone, stakes, ticket)
   }
 
   // A twin stake comes last, and is the best one to watch.
@@ -237,7 +240,10 @@ fn FairSleepers.drop_harmless(self, set: Id<CounterSet>, edit stakes: Stakes, ti
         and @row(GateId { set, gauge }).needs_nothing_before(ticket))
   }
 
-  stakes.retain((gauge, stake) => not @is_harmless(GateId { set, gauge }, stake, ticket))
+  for at in reverse 0..stakes.size {
+    gate = GateId { set, gauge: stakes.key_at(at) }
+    if @is_harmless(gate, stakes.value_at(at), ticket) { stakes.swap_remove(gate.gauge) }
+  }
 }
 
 // Returns the gauge for the twins of a sleeper that has no harmless stakes.
@@ -258,18 +264,22 @@ fn FairSleepers.can_join(self, gate: GateId, stakes: Stakes, ticket: Int) -> Boo
   proved require @is_valid() and gate.gauge < roll
   claim if result { @fits_among(gate, stakes, ticket) }
 
-  row = @rows.get(gate) else return true
-  if row.last_before(ticket) is some(older)
-      and not are_among(@sleepers[older.slot].stakes, stakes) {
-    return false
+  (older, younger) = if @rows.get(gate) is some(row) {
+    (row.last_before(ticket), row.first_after(ticket))
+  } else {
+    (none, none)
   }
 
-  younger = row.first_after(ticket) else return true
-  are_among(stakes, @sleepers[younger.slot].stakes)
+  if older is some(entry) and not are_among(@sleepers[entry.slot].stakes, stakes) { return false }
+  if younger is some(entry) and not are_among(stakes, @sleepers[entry.slot].stakes) { return false }
+  proof neighbors_decide(self, gate, stakes, ticket, older, younger)
+  true
 }
 
 // Whether one sleeper's stakes are all another's too, leaving aside the twin stakes.
 fn are_among(stakes: Stakes, others: Stakes) -> Bool {
+  claim if result { are_all_in(stakes, others) }
+
   stakes.all((gauge, stake) => gauge < roll or others.get(gauge) == stake)
 }
 
@@ -453,15 +463,7 @@ fn FairSleepers.move_on(edit self, slot: Slot, counters: CounterSet, unmet: Int)
 
   edit sleeper = @sleepers[slot]
   ticket = sleeper.ticket
-  prove every gate: GateId {
-    if gate.set == counters.id {
-      (old self).row(gate).get(ticket) == (old self).entry_of(slot, gate)
-    }
-  } by {
-    look_in_row(old self, gate)
-    tickets_differ(old self, slot)
-  }
-
+  proof own_entries_are_known(old self, slot)
   @rows[GateId { set: counters.id, gauge: sleeper.watched }].set_watching(ticket, false)
   @rows[GateId { set: counters.id, gauge: unmet }].set_watching(ticket, true)
   sleeper.watched = unmet
@@ -481,15 +483,14 @@ fn FairSleepers.regroup(edit self, slot: Slot, set: Id<CounterSet>) {
 
   (ticket, stake_count) = (@sleepers[slot].ticket, @sleepers[slot].stakes.size)
   for at in reverse 0..stake_count {
+    invariant @is_valid() and @has_sleepers_of(old self) and @covers_as_much_as(old self)
+    invariant identical(@candidates, old @candidates)
+
     gate = GateId { set, gauge: @sleepers[slot].stakes.key_at(at) }
     if @is_harmless(gate, @sleepers[slot].stakes.value_at(at), ticket) { @drop_stake(slot, gate) }
   }
 
-  if @sleepers[slot].stakes.size == stake_count { return }
-  gauge = @find_twins(set, @sleepers[slot].stakes, ticket)
-  @sleepers[slot].stakes[gauge] = twin_stake
-  entry = Entry { ticket, slot, stake: twin_stake, is_watching: false }
-  @rows.get_or_insert(GateId { set, gauge }, :empty).insert(entry)
+  if @sleepers[slot].stakes.size < stake_count { @join_twins(slot, set) }
 }
 
 // A harmless stake needs nothing, so its going lets nobody through.
@@ -505,6 +506,21 @@ fn FairSleepers.drop_stake(edit self, slot: Slot, gate: GateId) {
   edit row = @rows[gate]
   row.remove(@sleepers[slot].ticket)
   if row is :empty { @rows.swap_remove(gate) }
+  proof one_stake_changes(old self, self, slot, gate)
+}
+
+fn FairSleepers.join_twins(edit self, slot: Slot, set: Id<CounterSet>) {
+  proved require @is_valid() and @view(slot)?.request.set == set
+  claim @is_valid() and @has_sleepers_of(old self) and @covers_as_much_as(old self)
+  claim identical(@candidates, old @candidates)
+
+  ticket = @sleepers[slot].ticket
+  gate = GateId { set, gauge: @find_twins(set, @sleepers[slot].stakes, ticket) }
+  proof own_entries_are_known(self, slot)
+  @sleepers[slot].stakes[gate.gauge] = twin_stake
+  entry = Entry { ticket, slot, stake: twin_stake, is_watching: false }
+  @rows.get_or_insert(gate, :empty).insert(entry)
+  proof one_stake_changes(old self, self, slot, gate)
 }
 
 // A ticket is only ever in one set, so this brings a candidate's copies together.
