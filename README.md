@@ -30,7 +30,7 @@ demo/main.stet is a longer program, with a small scheduler. Build it with `stet 
 ## Calls
 | Operation | What it does |
 |-|-|
-| `Op.add(counter, amount = 1)` | Adds to a counter. |
+| `Op.add(counter, amount = 1)` | Adds to a counter. On a [fair set](#fair-sets), even this may have to wait. |
 | `Op.subtract(counter, amount = 1)` | Subtracts, once the counter holds enough. |
 | `Op.wait_for_zero(counter)` | Holds the list back until the counter is zero. |
 | `op.with_undo()` | The same operation, reversed when the task dies. **Mark the release as well as the acquisition,** so that they cancel out. |
@@ -95,7 +95,12 @@ fn main() {
   // Three slots are free, but the writer needs them.
   Console.print("Bo: {facility.submit(bo, pool, one_slot)}")  // Bo: asleep
 
-  _ = facility.submit(ann, pool, [Op.add(0).with_undo()])
+  // On a fair set, even a release can sleep, so look at its answer.
+  match facility.submit(ann, pool, [Op.add(0).with_undo()]) {
+    :applied => Console.print("Ann has given her slot back")  // This is printed.
+    :asleep => Console.print("Ann keeps her slot until she's woken")
+  }
+
   while facility.next_wakeup() is some(wakeup) {
     if wakeup.task == writer { Console.print("Writer: {wakeup.outcome}") }  // Writer: applied
   }
@@ -110,6 +115,7 @@ A list *needs* each counter to be at least some value, or exactly some value. "S
 
 **Fairness has a price.**
 - **A task that holds one thing and asks for another may wait behind a sleeper that's waiting for it.** Say you hold lock A, and a sleeper needs both A and B. If you now ask for B, you wait although it's free, and neither of you wakes until a wait is canceled or a task dies. Ask for all that you need in one list.
+- **Giving a lock back can put a task to sleep, with the lock still held.** An addition waits while it would raise a counter above an exact value that an older sleeper needs. Say you hold the lock at counter 0 of [0, 0], and a sleeper has "wait for zero at 0, subtract 1 from 1". Your release sleeps until that list is applied, its wait is canceled or its task dies. So treat a release's `:asleep` like any other.
 - **A sleeper that asks for more than there will ever be holds others up until it's canceled.** One that asks for 5 from a pool of 4 stops every younger list that would lower the pool.
 - It's slower, and takes more memory, as the next section says. A queue of jobs that each want their own amounts of two things can be far slower.
 

@@ -15,7 +15,8 @@ pub type Op {
 }
   claim if @needs_zero { @change == 0 }
 
-// Adds to a counter, which never has to wait.
+// Adds to a counter. That never has to wait on an ordinary set. On a fair one it waits while it
+// would raise the counter above an exact value, such as zero, that an older sleeper needs.
 pub fn Op.add(counter: Int, amount: Amount = 1) -> Op {
   claim result.counter == counter and result.change == amount and not result.needs_zero
   claim not result.has_undo

@@ -33,7 +33,8 @@ fn broadcast(edit facility: Facility, station: SetId, task: TaskId, name: Str) {
     Console.print("{name} crashes")
     facility.kill(task)
   } else {
-    _ = facility.submit(task, station, sign_off())  // What it holds, it can always give back.
+    // On an ordinary set, a task can always give back what it holds.
+    _ = facility.submit(task, station, sign_off())
   }
 }
 

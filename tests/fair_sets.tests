@@ -195,7 +195,7 @@ test "needs and totals that don't fit in an Int are protected exactly" {
   expect facility.try_submit(task, set, [Op.subtract(0, most)])
 }
 
-// This is the price that README.md gives.
+// The rest are the prices that README.md gives.
 test "a task that holds one lock waits for another behind a sleeper that needs both" {
   var facility = Facility.new()
   set = facility.create_set([1, 1], is_fair: true)
@@ -205,4 +205,19 @@ test "a task that holds one lock waits for another behind a sleeper that needs b
 
   expect facility.cancel_wait(both)
   expect woken(edit facility) == [holder] and facility.values(set) == [0, 0]
+}
+
+test "giving a lock back sleeps while an older sleeper needs it held" {
+  var facility = Facility.new()
+  set = facility.create_set([1, 0], is_fair: true)
+  a = runner(edit facility, set, [Op.subtract(0).with_undo()])
+  expect facility.values(set) == [0, 0]
+  b = sleeper(edit facility, set, [Op.wait_for_zero(0), Op.subtract(1)])
+  expect facility.submit(a, set, [Op.add(0).with_undo()]) == :asleep
+  expect woken(edit facility) == [] and facility.values(set) == [0, 0]
+  expect facility.adjustment(a, set, 0) == 1
+
+  _ = runner(edit facility, set, [Op.add(1)])
+  expect woken(edit facility) == [b, a] and facility.values(set) == [1, 0]
+  expect facility.adjustment(a, set, 0) == 0
 }
