@@ -116,6 +116,7 @@ A list *needs* each counter to be at least some value, or exactly some value. "S
 **Fairness has a price.**
 - **A task that holds one thing and asks for another may wait behind a sleeper that's waiting for it.** Say you hold lock A, and a sleeper needs both A and B. If you now ask for B, you wait although it's free, and neither of you wakes until a wait is canceled or a task dies. Ask for all that you need in one list.
 - **Giving a lock back can put a task to sleep, with the lock still held.** An addition waits while it would raise a counter above an exact value that an older sleeper needs. Say you hold the lock at counter 0 of [0, 0], and a sleeper has "wait for zero at 0, subtract 1 from 1". Your release sleeps until that list is applied, its wait is canceled or its task dies. So treat a release's `:asleep` like any other.
+- **Two sleepers that hold nothing can freeze a counter.** On [3], say a producer sleeps on "wait for zero, add 10", and a consumer on "subtract 4". Raising the counter sets the producer back, and lowering it sets the consumer back, so no list can move it, and `take_up_to` gets 0. To get it moving, cancel either wait or kill either task. To avoid it, have the consumer use `take_up_to`, which never sleeps, have the producer add without waiting for zero, or use an ordinary set.
 - **A sleeper that asks for more than there will ever be holds others up until it's canceled.** One that asks for 5 from a pool of 4 stops every younger list that would lower the pool.
 - It's slower, and takes more memory, as the next section says. A queue of jobs that each want their own amounts of two things can be far slower.
 

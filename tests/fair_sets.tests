@@ -221,3 +221,26 @@ test "giving a lock back sleeps while an older sleeper needs it held" {
   expect woken(edit facility) == [b, a] and facility.values(set) == [1, 0]
   expect facility.adjustment(a, set, 0) == 0
 }
+
+test "two sleepers that hold nothing freeze a counter until either wait ends" {
+  var facility = Facility.new()
+  set = facility.create_set([3], is_fair: true)
+  a = facility.spawn()
+  b = sleeper(edit facility, set, [Op.wait_for_zero(0), Op.add(0, 10)])
+  c = sleeper(edit facility, set, [Op.subtract(0, 4)])
+  expect facility.take_up_to(a, set, 0, 64) == 0
+  expect not facility.try_submit(a, set, [Op.add(0)])
+  expect not facility.try_submit(a, set, [Op.subtract(0, 3)])
+  expect woken(edit facility) == [] and facility.values(set) == [3]
+
+  leaver = each(c, b)
+  if each(true, false) { expect facility.cancel_wait(leaver) } else { facility.kill(leaver) }
+  expect woken(edit facility) == []
+  if leaver == c {
+    expect facility.take_up_to(a, set, 0, 64) == 3
+    expect woken(edit facility) == [b] and facility.values(set) == [10]
+  } else {
+    expect facility.try_submit(a, set, [Op.add(0)])
+    expect woken(edit facility) == [c] and facility.values(set) == [0]
+  }
+}
