@@ -1,7 +1,7 @@
 # Notes
 
 ## Open questions about the spec
-- **On a fair set, what should `take_up_to` take if the full amount would set a sleeper back?** The ticket says the limit or all that the counter holds, but rule 7 forbids that here, and the call can't sleep. We take the most that sets nobody back, which may be 0. With [10, 0] and a sleeper that needs 4 of counter 0 and 1 of counter 1, taking up to 64 from counter 0 gets 6. The other choice is to take nothing, but then a limit of 64 would get less than a limit of 6.
+None.
 
 ## Rules that must always hold
 1. My list takes effect completely, or leaves every counter unchanged.
@@ -9,15 +9,15 @@
 3. On either kind of set, I'm never left asleep when my list can proceed. On a fair set, a list can proceed exactly when the counters allow it and it sets back no older sleeper of that set.
 4. Among the waiting lists that can proceed, the oldest goes first, across both kinds of set.
 5. When my task dies, its recorded adjustments are applied exactly once, stopping at zero, even if they set a sleeper back. A list that it was waiting on never takes effect.
-6. A simple operation stays quick when thousands of tasks are asleep, apart from the slow case that README.md describes. On a fair set, that includes passing a lock on, passing a pool on among sleepers that each want their own amount, and a take and release that sets nobody back.
+6. A simple operation stays quick when thousands of tasks are asleep, apart from the slow case that README.md describes. On a fair set, that includes passing a lock on, passing a pool on among sleepers that each want their own amount, and a take and release that sets nobody back. Outside that case a crowd is served quickly, whatever other waits have come and gone. Each sleeper may pay a one-off cost, in any call, but not one at every turn, or each time that someone starts or stops waiting.
 7. While I'm asleep on a fair set with a list that some values would let through, no younger list ever sets me back. What `take_up_to` takes counts as such a list.
 8. The number that `take_up_to` tells me is exactly what my call took, and never more than my limit.
 9. `take_up_to` never puts my task to sleep.
 
 ## Other rules
 - On an ordinary set, a new list that can proceed does so at once, so a sleeper that needs a lot can be passed for ever by tasks that need little.
-- `take_up_to` takes the limit or all that the counter holds, whichever is less, apart from what rule 7 keeps for a fair set's sleepers. That counts as a new list of one subtraction, and undo records the number taken. It's refused just as `try_submit` on that counter would be, even if it would take nothing.
-- For the slow case, what a list needs on a fair set includes the room to set nobody back. So lists with the same needs count as different there if each would leave a different amount of a counter that an older sleeper needs.
+- `take_up_to` takes the limit or all that the counter holds, whichever is less. On a fair set, it takes the most of that which sets nobody back, even if that's 0. That counts as a new list of one subtraction, and undo records the number taken. It's refused just as `try_submit` on that counter would be, even if it would take nothing.
+- For the slow case, what a list needs on a fair set includes the room to set nobody back. So lists with the same needs count as different there if each would leave a different amount of a counter that an older sleeper needs, but only while such a sleeper is still asleep.
 - The order within a list matters, as in System V. "Wait for zero, then add 1" is a lock, and "subtract 1, then add 1" waits for the counter to reach 1.
 - Only operations that ask for undo are recorded, so a producer's death doesn't take back the items that it made.
 - A task that waits for zero isn't sure to see every zero. If an older list raises the counter again, it sleeps on.

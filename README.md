@@ -150,6 +150,8 @@ A fair set has no lines or queues, and allocates for each list. Each sleeper has
 
 The slow case is thousands of lists that all need *different* things, and each have two needs that are met in turn but never together. They may need the same two counters, or wait for exact values (a subtraction and then a wait for zero) of one counter that keeps jumping past them. Each turn then moves every queue, which takes about 3 ms for 10,000. If a cascade makes the turns, they add up in one call: 10,000 turns past 10,000 such lists take about 30 s. On a fair set, such a turn takes about 12 ms, and what a list needs includes the room to set nobody back. So two lists also differ there if they'd leave different amounts of a counter that an older sleeper needs.
 
+That lasts only while such a sleeper is still asleep, and younger ones don't count. Afterward each list moves a few more times, and from then on waits with the others that need the same things. So 100,000 workers that each add their own amount to a counter, and went to sleep while a supervisor waited for zero there, take about a second longer to serve in all. Most of that falls in the first few turns after the supervisor has gone.
+
 **An everyday job queue meets the slow case.** Say each job on a fair set wants 1 to 32 of 256 cores, and its own amount of memory, up to an eighth of it. Hardly any two lists then need the same things, and the cores and the memory hold them up in turn. **It helps to round the amounts up to a few sizes,** since lists that need the same things wait together and move as one.
 
 | One such job | 10,000 asleep | 100,000 |
@@ -190,7 +192,7 @@ These are only tested too:
 - That indexes are used again, and so stay small.
 - Time and memory, including that short lists take the quick paths, that a line is kept to its limit, that the wait lists and a fair set's trees stay shallow, and that lists which need the same things wait together.
 
-tests/against_model.tests makes random calls, and compares them with a second model that shares no code with rules.stet, so it would also show a slip in that. It covers both kinds of set. Its crowds of up to 1,400 tasks overflow both kinds of line. test/crowds.stet checks that a crowd doesn't slow things down, test/fair_pool.stet that a fair pool is passed on in order a million times within 10 seconds, test/batches.stet that a million batches are taken past 100,000 sleepers within 10 seconds, and test/scheduler.stet that 20 million lists wake the same tasks in the same order as they did before the package was tuned.
+tests/against_model.tests makes random calls, and compares them with a second model that shares no code with rules.stet, so it would also show a slip in that. It covers both kinds of set. Its crowds of up to 1,400 tasks overflow both kinds of line. tests/fair_work.tests draws other waits around a fair set's crowd, and counts the work of serving it. test/crowds.stet checks that a crowd doesn't slow things down, test/fair_pool.stet that a fair pool is passed on in order a million times within 10 seconds, test/fair_workers.stet that 100,000 workers are served within 10 seconds after other waits have come and gone, test/batches.stet that a million batches are taken past 100,000 sleepers within 10 seconds, and test/scheduler.stet that 20 million lists wake the same tasks in the same order as they did before the package was tuned.
 
 ### Changing the code
 The facility carries the model in a proof-only field, which isn't built. Each function that takes one of the model's steps says so with a line such as `@world = proof_only(@world.wake(slot))`, and the files in proofs/ say how the real data stands for it. To change a rule, change rules.stet and tests/model.tests first. `stet doc FILE --code` prints a file without its proofs. Proving everything from nothing takes about two minutes on four cores.
