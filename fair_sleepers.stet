@@ -484,7 +484,6 @@ fn FairSleepers.regroup(edit self, slot: Slot, set: Id<CounterSet>) {
   (ticket, stake_count) = (@sleepers[slot].ticket, @sleepers[slot].stakes.size)
   for at in reverse 0..stake_count {
     invariant @is_valid() and @has_sleepers_of(old self) and @covers_as_much_as(old self)
-    invariant identical(@candidates, old @candidates)
 
     gate = GateId { set, gauge: @sleepers[slot].stakes.key_at(at) }
     if @is_harmless(gate, @sleepers[slot].stakes.value_at(at), ticket) { @drop_stake(slot, gate) }

@@ -524,8 +524,6 @@ proof fn look_at_twins(fair: FairSleepers, older: Slot, younger: Slot, gate: Gat
       and a.ticket < b.ticket {
     fair.goes_first(gate.set, a.stakes, a.ticket, b.stakes)
   }
-
-  if fair.sleepers.get(younger) is some(b) { prove fair.suits_its_twins(b.set, b.stakes, b.ticket) }
 }
 
 proof fn older_twins_are_free(fair: FairSleepers, twin: Sleeper, sleeper: Sleeper, values: [Int]) {
@@ -582,7 +580,6 @@ proof fn neighbors_decide(
       fair.goes_first(gate.set, twin.stakes, twin.ticket, stakes)
     }
   } by {
-    look_at(fair, slot, gate)
     if older is some(entry) { look_at_twins(fair, slot, entry.slot, gate) }
   }
 
@@ -593,7 +590,6 @@ proof fn neighbors_decide(
       fair.goes_first(gate.set, stakes, ticket, twin.stakes)
     }
   } by {
-    look_at(fair, slot, gate)
     if younger is some(entry) { look_at_twins(fair, entry.slot, slot, gate) }
   }
 }
@@ -603,21 +599,6 @@ proof fn it_still_fits(fair: FairSleepers, gate: GateId, was: Stakes, now: Stake
   require fair.fits_among(gate, was, ticket), are_all_in(now, was)
   require fair.goes_first(gate.set, was, ticket, now)
   claim fair.fits_among(gate, now, ticket)
-
-  prove every slot: Slot {
-    if fair.sleepers.get(slot) is some(twin)
-        and twin.ticket < ticket
-        and fair.goes_first(gate.set, twin.stakes, twin.ticket, was) {
-      fair.goes_first(gate.set, twin.stakes, twin.ticket, now)
-    }
-  }
-
-  prove every slot: Slot {
-    if fair.sleepers.get(slot) is some(twin)
-        and fair.goes_first(gate.set, was, ticket, twin.stakes) {
-      fair.goes_first(gate.set, now, ticket, twin.stakes)
-    }
-  }
 }
 
 // If no stake in a counter holds a sleeper up, then its oldest twin's watched stake is met.
@@ -759,16 +740,12 @@ proof fn one_sleeper_changes(
     every slot: Slot {
       if after.entry_of(slot, gate) is some(entry) { after.row(gate).get(entry.ticket) == entry }
     }
-  } by {
-    look_at(before, slot, gate)
   }
 
   prove every gate: GateId {
     every other: Int {
       if after.row(gate).get(other) is some(entry) { after.entry_of(entry.slot, gate) == entry }
     }
-  } by {
-    look_in_row(before, gate)
   }
 
   prove every slot: Slot {
@@ -780,9 +757,6 @@ proof fn one_sleeper_changes(
       if gate.set == set {
         before.row(gate).get(ticket) == before.entry_of(changed, gate)
       }
-    } by {
-      look_in_row(before, gate)
-      look_at(before, changed, gate)
     }
   }
 
@@ -845,8 +819,6 @@ proof fn twins_stay_true(before: FairSleepers, after: FairSleepers, changed: Slo
     if after.sleepers.get(older) is some(a) and after.sleepers.get(younger) is some(b) {
       prove before.fits_among(gate, a.stakes, a.ticket)
         and before.fits_among(gate, b.stakes, b.ticket)
-      prove before.goes_first(gate.set, a.stakes, a.ticket, b.stakes)
-      prove after.needs_no_more_than(before, a.ticket, a.set)
     }
   }
 }
@@ -883,9 +855,7 @@ proof fn one_stake_changes(before: FairSleepers, after: FairSleepers, changed: S
     look_at(before, changed, own)
     own_entries_are_known(before, changed)
     tickets_differ(before, changed)
-    prove now.is_valid()
     prove before.can_leave_out(was)
-    prove before.can_leave_out(now)
     prove before.suits_its_twins(own.set, was.stakes, was.ticket)
     prove before.goes_first(own.set, was.stakes, was.ticket, now.stakes)
     prove every gate: GateId {
@@ -921,8 +891,6 @@ proof fn own_entries_are_known(fair: FairSleepers, slot: Slot) {
       fair.row(gate).get(sleeper.ticket) == fair.entry_of(slot, gate)
     }
   } by {
-    look_in_row(fair, gate)
-    look_at(fair, slot, gate)
     tickets_differ(fair, slot)
   }
 }
