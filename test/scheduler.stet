@@ -1,5 +1,8 @@
-// The load that the package is tuned on, written as any scheduler might be. Tasks take turns from a
-// queue, and most of them are asleep. It prints its time, and fails if an answer has changed.
+// The load that the package is tuned on, written as any scheduler might be. It prints its time, and
+// fails if an answer has changed.
+//
+// Turns come from a queue of the tasks that are awake. Most are asleep and get no turn, and their
+// being passed over isn't counted toward cancels or deaths.
 //
 // With `--map`, it finds a woken task's record through a Map and not by `TaskId.index`, as a caller
 // of the package's first version had to.
