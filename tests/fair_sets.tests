@@ -195,6 +195,58 @@ test "needs and totals that don't fit in an Int are protected exactly" {
   expect facility.try_submit(task, set, [Op.subtract(0, most)])
 }
 
+test "a list that leaves a frozen counter as it is still goes, if the counter allows it" {
+  var facility = Facility.new()
+  set = facility.create_set([3], is_fair: true)
+  _ = sleeper(edit facility, set, [Op.wait_for_zero(0), Op.add(0, 10)])
+  _ = sleeper(edit facility, set, [Op.subtract(0, 4)])
+  a = facility.spawn()
+  expect facility.submit(a, set, []) == :applied
+  expect facility.submit(a, set, [Op.add(0, 0)]) == :applied
+  expect facility.submit(a, set, [Op.subtract(0, 3), Op.wait_for_zero(0), Op.add(0, 3)]) == :applied
+  expect not facility.try_submit(a, set, [Op.subtract(0, 4), Op.add(0, 4)])
+  expect woken(edit facility) == [] and facility.values(set) == [3]
+}
+
+test "a death that stops at zero thaws a frozen counter" {
+  var facility = Facility.new()
+  set = facility.create_set([0], is_fair: true)
+  a = runner(edit facility, set, [Op.add(0, 5).with_undo()])
+  b = runner(edit facility, set, [Op.subtract(0, 3)])
+  expect facility.values(set) == [2]
+  c = sleeper(edit facility, set, [Op.wait_for_zero(0)])
+  d = sleeper(edit facility, set, [Op.subtract(0, 3)])
+  expect facility.submit(b, set, [Op.add(0, 3)]) == :asleep
+  expect woken(edit facility) == [] and facility.adjustment(a, set, 0) == -5
+
+  facility.kill(a)
+  expect woken(edit facility) == [c, b, d] and facility.values(set) == [0]
+}
+
+test "workers that outlast one supervisor go before the next, which holds up a younger worker" {
+  var facility = Facility.new()
+  set = facility.create_set([0, 0, 1], is_fair: true)
+  parts = [Op.subtract(0), Op.subtract(1)]
+  supervisor = sleeper(edit facility, set, [Op.wait_for_zero(2)])
+  workers = List.filled_by(4, n => sleeper(edit facility, set, parts + [Op.add(2, n + 1)]))
+  expect facility.cancel_wait(supervisor) and woken(edit facility) == []
+  for turn in 0..4 {
+    facility.kill(runner(edit facility, set, [Op.add(turn % 2).with_undo()]))
+    expect woken(edit facility) == []
+  }
+
+  expect facility.cancel_wait(workers[0]) and woken(edit facility) == []
+  expect facility.submit(supervisor, set, [Op.wait_for_zero(2)]) == :asleep
+  latecomer = sleeper(edit facility, set, parts + [Op.add(2, 5)])
+  _ = runner(edit facility, set, [Op.add(0, 4), Op.add(1, 4)])
+  expect woken(edit facility) == workers[1..] and facility.values(set) == [1, 1, 10]
+
+  facility.remove_set(set)
+  expect facility.next_wakeup() == Wakeup { task: supervisor, outcome: :set_removed }
+  expect facility.next_wakeup() == Wakeup { task: latecomer, outcome: :set_removed }
+  expect facility.next_wakeup() is none
+}
+
 // The rest are the prices that README.md gives.
 test "a task that holds one lock waits for another behind a sleeper that needs both" {
   var facility = Facility.new()

@@ -30,3 +30,17 @@ test "a removed set's id and adjustments don't reach the set that replaces it" {
   facility.kill(task)
   expect facility.values(replacement) == [0]
 }
+
+test "a wakeup that's due comes before those of its set's removal" {
+  var facility = Facility.new()
+  set = facility.create_set([0])
+  a = sleeper(edit facility, set, [Op.subtract(0, 2)])
+  b = sleeper(edit facility, set, [Op.subtract(0)])
+  expect facility.next_wakeup() is none
+
+  _ = runner(edit facility, set, [Op.add(0)])
+  facility.remove_set(set)
+  expect facility.next_wakeup() == Wakeup { task: b, outcome: :applied }
+  expect facility.next_wakeup() == Wakeup { task: a, outcome: :set_removed }
+  expect facility.next_wakeup() is none
+}

@@ -207,3 +207,31 @@ test "a list that moves to another counter stays ahead of a younger one with the
   _ = runner(edit facility, set, [Op.add(0)])
   expect woken(edit facility) == [older] and facility.is_asleep(younger)
 }
+
+test "a wait for zero misses a zero that an older list ends at once" {
+  var facility = Facility.new()
+  set = facility.create_set([1], is_fair: each(false, true))
+  a = sleeper(edit facility, set, [Op.wait_for_zero(0), Op.add(0)])
+  b = sleeper(edit facility, set, [Op.wait_for_zero(0)])
+  expect woken(edit facility) == []
+
+  _ = runner(edit facility, set, [Op.subtract(0)])
+  expect woken(edit facility) == [a] and facility.values(set) == [1] and facility.is_asleep(b)
+  expect facility.submit(a, set, [Op.subtract(0)]) == :applied
+  expect woken(edit facility) == [b] and facility.values(set) == [0]
+}
+
+test "a task that dies before its wakeup gets none, though its list has taken effect" {
+  var facility = Facility.new()
+  set = facility.create_set([0], is_fair: each(false, true))
+  has_undo = each(false, true)
+  a = sleeper(edit facility, set, [
+    if has_undo { Op.subtract(0).with_undo() } else { Op.subtract(0) },
+  ])
+  b = sleeper(edit facility, set, [Op.subtract(0)])
+  expect woken(edit facility) == []
+
+  _ = runner(edit facility, set, [Op.add(0, 2)])
+  facility.kill(a)
+  expect woken(edit facility) == [b] and facility.values(set) == [Int(has_undo)]
+}
