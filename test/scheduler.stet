@@ -3,9 +3,6 @@
 //
 // Turns come from a queue of the tasks that are awake. Most are asleep and get no turn, and their
 // being passed over isn't counted toward cancels or deaths.
-//
-// With `--map`, it finds a woken task's record through a Map and not by `TaskId.index`, as a caller
-// of the package's first version had to.
 
 import random
 import semset { Facility, Op, SetId, TaskId }
@@ -35,8 +32,6 @@ type Scheduler {
   rng: random.Rng = random.new(1),
   sets: List<SetId> = [],
   workers: List<Worker> = [],
-  has_map: Bool,
-  numbers: Map<TaskId, u32> = Map(),
   ready: Deque<u32> = Deque(),
   lists: Int = 0,
   wakeups: Int = 0,
@@ -51,8 +46,8 @@ fn starting_value(counter: Int) -> semset.Amount {
   if counter < first_room { 4 } else { 0 }
 }
 
-fn Scheduler.new(has_map: Bool) -> Scheduler {
-  var scheduler = Scheduler { has_map }
+fn Scheduler.new() -> Scheduler {
+  var scheduler = Scheduler {}
   for _ in 0..set_count {
     scheduler.sets.push(
       scheduler.facility.create_set(List.filled_by(counter_count, starting_value))
@@ -66,7 +61,6 @@ fn Scheduler.new(has_map: Bool) -> Scheduler {
 fn Scheduler.start(edit self) {
   id = @facility.spawn()
   number = u32(id.index())
-  if @has_map { @numbers[id] = number }
   @workers.grow_to(Int(number) + 1, Worker { id })
   @workers[number] = Worker { id }
   @ready.push_back(number)
@@ -90,7 +84,7 @@ fn Scheduler.turn(edit self) {
 
   if luck >= 990 { @cancel(u32(@rng.below(task_count))) }
   while @facility.next_wakeup() is some(wakeup) {
-    woken = if @has_map { @numbers[wakeup.task] } else { u32(wakeup.task.index()) }
+    woken = u32(wakeup.task.index())
     @ready.push_back(woken)
     @wakeups += 1
     @digest = @digest *% 31 +% woken
@@ -147,9 +141,7 @@ fn Scheduler.release(edit self, number: u32) -> Bool {
 fn give_back(buffers: Buffers) -> Op { Op.add(buffers.pool, buffers.amount).with_undo() }
 
 fn Scheduler.replace(edit self, number: u32) {
-  dead = @workers[number].id
-  @facility.kill(dead)
-  if @has_map { @numbers.swap_remove(dead) }
+  @facility.kill(@workers[number].id)
   @start()
 }
 
@@ -162,7 +154,7 @@ fn Scheduler.cancel(edit self, number: u32) {
 
 fn main() -> u8 {
   start = Clock.monotonic()
-  var scheduler = Scheduler.new(Env.args().any(arg => arg == "--map"))
+  var scheduler = Scheduler.new()
   while scheduler.lists < list_count { scheduler.turn() }
   nanoseconds = (Clock.monotonic() - start).float_seconds() * 1e9 / F64(list_count)
 
