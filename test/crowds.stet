@@ -1,7 +1,8 @@
 // Times each kind of work with a few sleepers and with very many, and fails if the crowd makes it
 // much slower.
 
-import semset { Facility, Op, SetId, TaskId }
+import semset { Op }
+import ./support/harness { Rig, check }
 
 const crowd_sizes = [100, 10_000, 100_000]
 const rounds = 200_000
@@ -36,34 +37,6 @@ table Work      | tries: Int | title: Str {
   fair_batches  | 1          | "fair: add a batch, and take what's spare"
 }
 
-fn check(is_right: Bool) {
-  if not is_right { panic("the facility gave a wrong answer") }
-}
-
-// One set, and a task that's never put to sleep.
-type Rig { facility: Facility, set: SetId, driver: TaskId }
-
-fn Rig.new(counter_count: Size, is_fair: Bool = false) -> Rig {
-  var facility = Facility.new()
-  set = facility.create_set(List.filled(counter_count, 0), is_fair)
-  driver = facility.spawn()
-  Rig { facility, set, driver }
-}
-
-fn Rig.run(edit self, ops: [Op]) { check(@facility.submit(@driver, @set, ops) == :applied) }
-
-fn Rig.sleep(edit self, task: TaskId, ops: [Op]) {
-  check(@facility.submit(task, @set, ops) == :asleep)
-}
-
-fn Rig.add_sleeper(edit self, ops: [Op]) -> TaskId {
-  task = @facility.spawn()
-  @sleep(task, ops)
-  task
-}
-
-fn Rig.check_woken(edit self, task: TaskId?) { check(@facility.next_wakeup()?.task == task) }
-
 // Returns the nanoseconds for each round, where one call of `step` does `batch` rounds.
 fn time_rounds(batch: Int, step: fn(Int) fails semset.Refusal) -> F64 {
   steps = rounds / batch
@@ -73,7 +46,7 @@ fn time_rounds(batch: Int, step: fn(Int) fails semset.Refusal) -> F64 {
 }
 
 fn bystanders(crowd: Size, has_undo: Bool) -> F64 {
-  var rig = Rig.new(1)
+  var rig = Rig.new([0])
   for n in 0..crowd { _ = rig.add_sleeper([Op.subtract(0, 2 + n)]) }
   rig.run([Op.add(0)])
   acquire = if has_undo { Op.subtract(0).with_undo() } else { Op.subtract(0) }
@@ -86,7 +59,7 @@ fn bystanders(crowd: Size, has_undo: Bool) -> F64 {
 }
 
 fn hand_over(crowd: Size, is_fair: Bool, amount_of: fn(Int) -> semset.Amount) -> F64 {
-  var rig = Rig.new(1, is_fair)
+  var rig = Rig.new([0], is_fair)
   waiting = List.filled_by(crowd, n => rig.add_sleeper([Op.subtract(0, amount_of(n))]))
   time_rounds(1, round => {
     n = round % crowd
@@ -97,7 +70,7 @@ fn hand_over(crowd: Size, is_fair: Bool, amount_of: fn(Int) -> semset.Amount) ->
 }
 
 fn near_misses(crowd: Size) -> F64 {
-  var rig = Rig.new(3)
+  var rig = Rig.new([0, 0, 0])
   for _ in 0..crowd {
     _ = rig.add_sleeper([Op.subtract(0), Op.subtract(1), Op.wait_for_zero(2)])
   }
@@ -111,7 +84,7 @@ fn near_misses(crowd: Size) -> F64 {
 
 // The youngest goes first, and each frees the one before it.
 fn cascade(crowd: Size) -> F64 {
-  var rig = Rig.new(crowd + 1)
+  var rig = Rig.new(List.filled(crowd + 1, 0))
   chain = List.filled_by(crowd, _ => rig.facility.spawn())
   time_rounds(crowd, _ => {
     for n, task in chain { rig.sleep(task, [Op.subtract(n + 1), Op.add(n)]) }
@@ -121,7 +94,7 @@ fn cascade(crowd: Size) -> F64 {
 }
 
 fn deaths(crowd: Size, is_fair: Bool) -> F64 {
-  var rig = Rig.new(1, is_fair), holder = rig.driver
+  var rig = Rig.new([0], is_fair), holder = rig.driver
   rig.run([Op.add(0), Op.subtract(0).with_undo()])
   lock = [Op.subtract(0).with_undo()]
   var waiting = List.filled_by(crowd, _ => rig.add_sleeper(lock))
@@ -135,7 +108,7 @@ fn deaths(crowd: Size, is_fair: Bool) -> F64 {
 
 // Here the crowd is of counters, and there's one sleeper.
 fn long_list(crowd: Size, is_fair: Bool) -> F64 {
-  var rig = Rig.new(crowd, is_fair)
+  var rig = Rig.new(List.filled(crowd, 0), is_fair)
   task = rig.facility.spawn()
   ops = List.filled_by(crowd, n => Op.subtract(n))
   time_rounds(crowd, _ => {
@@ -147,7 +120,7 @@ fn long_list(crowd: Size, is_fair: Bool) -> F64 {
 
 // Each sleeper needs its own number of items, and the channel. A fair set keeps those items for it.
 fn batches(crowd: Size, is_fair: Bool) -> F64 {
-  var rig = Rig.new(2, is_fair)
+  var rig = Rig.new([0, 0], is_fair)
   if is_fair { rig.run([Op.add(0, crowd)]) }
   for n in 0..crowd { _ = rig.add_sleeper([Op.subtract(0, 1 + n), Op.subtract(1)]) }
   time_rounds(1, _ => {
@@ -160,7 +133,7 @@ fn batches(crowd: Size, is_fair: Bool) -> F64 {
 // Each sleeper needs more buffers than the last, and the channel. With `has_misses`, each is
 // followed by one that asks for one buffer more than it can spare.
 fn fair_spares(crowd: Size, has_misses: Bool) -> F64 {
-  var rig = Rig.new(2, is_fair: true)
+  var rig = Rig.new([0, 0], is_fair: true)
   rig.run([Op.add(0, 2 * crowd)])
   for n in 0..crowd by 1 + Int(has_misses) {
     _ = rig.add_sleeper([Op.subtract(0, crowd + n), Op.subtract(1)])
@@ -176,7 +149,7 @@ fn fair_spares(crowd: Size, has_misses: Bool) -> F64 {
 
 // Counter 0 has the readers, and counter 1 the writer. The sleepers are of each kind in turn.
 fn fair_rooms(crowd: Size) -> F64 {
-  var rig = Rig.new(2, is_fair: true)
+  var rig = Rig.new([0, 0], is_fair: true)
   enter: List<List<Op>> = [
     [Op.wait_for_zero(1), Op.add(0)],
     [Op.wait_for_zero(0), Op.wait_for_zero(1), Op.add(1)],
@@ -193,7 +166,7 @@ fn fair_rooms(crowd: Size) -> F64 {
 
 // Each addition wakes two, and leaves plenty of one counter and none of the other.
 fn fair_near_misses(crowd: Size, credit_of: fn(Int) -> semset.Amount) -> F64 {
-  var rig = Rig.new(3, is_fair: true)
+  var rig = Rig.new([0, 0, 0], is_fair: true)
   lists = List.filled_by(crowd, n => [Op.subtract(0), Op.subtract(1), Op.add(2, credit_of(n))])
   waiting = lists.map(ops => rig.add_sleeper(ops))
   rig.run([Op.add(1, 2)])
@@ -207,7 +180,7 @@ fn fair_near_misses(crowd: Size, credit_of: fn(Int) -> semset.Amount) -> F64 {
 
 // Every other sleeper asks for too much, and holds up the one behind it.
 fn fair_timeouts(crowd: Size) -> F64 {
-  var rig = Rig.new(1, is_fair: true)
+  var rig = Rig.new([0], is_fair: true)
   rig.run([Op.add(0, 2)])
   (greedy, modest) = ([Op.subtract(0, 3)], [Op.subtract(0)])
   waiting = List.filled_by(crowd, n => rig.add_sleeper(if n % 2 == 0 { greedy } else { modest }))
@@ -223,7 +196,7 @@ fn fair_timeouts(crowd: Size) -> F64 {
 
 // Each of the older half raises the counter that the younger half waits at.
 fn fair_cascade(crowd: Size) -> F64 {
-  var rig = Rig.new(2, is_fair: true)
+  var rig = Rig.new([0, 0], is_fair: true)
   tasks = List.filled_by(crowd, _ => rig.facility.spawn())
   time_rounds(crowd, _ => {
     for task in tasks[..crowd / 2] { rig.sleep(task, [Op.subtract(0), Op.add(1)]) }

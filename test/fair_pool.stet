@@ -2,14 +2,11 @@
 // fails if a subtraction takes effect out of order, or if the run takes 10 seconds.
 
 import semset { Facility, Op, SetId, TaskId }
+import ./support/harness { Timer, check }
 
 const pool_size = 1_000_000
 const task_count = 10_000
 const rounds = 1_000_000
-
-fn check(is_right: Bool) {
-  if not is_right { panic("the facility gave a wrong answer") }
-}
 
 fn amount_of(task: TaskId) -> semset.Amount { 1 + (task.index() + 1) * 7919 % pool_size }
 
@@ -42,8 +39,8 @@ fn Pool.give_back(edit self, task: TaskId) {
   if @waiting.first() is some(next) { check(@facility.values(@set)[0] < amount_of(next)) }
 }
 
-fn main() -> u8 {
-  start = Clock.monotonic()
+fn main() {
+  timer = Timer.new()
   var facility = Facility.new()
   set = facility.create_set([pool_size], is_fair: true)
   var pool = Pool { facility, set }
@@ -54,7 +51,5 @@ fn main() -> u8 {
     pool.ask(task)
   }
 
-  time = Clock.monotonic() - start
-  Console.print("{rounds.with_commas()} rounds took {time.ms()} ms")
-  if time < 10s { 0 } else { 1 }
+  timer.finish("{rounds.with_commas()} rounds")
 }
