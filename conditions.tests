@@ -1,21 +1,10 @@
 import ./operations
-
-fn small_ops() -> List<Op> {
-  [0, 1].flat_map(counter => [
-    Op.add(counter, 1),
-    Op.add(counter, 2),
-    Op.subtract(counter, 1),
-    Op.subtract(counter, 2),
-    Op.wait_for_zero(counter),
-  ])
-}
+import ./tests/fixtures { small_lists, small_ops }
 
 // One Translator does them all, so this also shows that no list affects the next.
 test "every small list's conditions are met exactly when it can proceed" {
   var translator = Translator.new()
-  choices = small_ops()
-  for number in 0..10_000 {
-    ops = [1, 10, 100, 1000].map(place => choices[number / place % 10])
+  for ops in small_lists() {
     translator.translate(ops, 2)
     for start in 0..25 {
       var values = [Value(start / 5), Value(start % 5)]
@@ -25,12 +14,10 @@ test "every small list's conditions are met exactly when it can proceed" {
   }
 }
 
-// Sleepers share a queue if their conditions are equal. No list here needs more than 8.
+// Sleepers share a queue if their conditions are equal.
 test "small lists that can proceed at just the same values have the same conditions" {
   var translator = Translator.new(), seen = Map<List<Bool>, List<Condition>>()
-  choices = small_ops()
-  for number in 0..10_000 {
-    ops = [1, 10, 100, 1000].map(place => choices[number / place % 10])
+  for ops in small_lists() {
     verdicts = List.filled_by(100, start => {
       var values = [Value(start / 10), Value(start % 10)]
       operations.apply(edit values, ops)

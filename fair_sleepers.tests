@@ -1,25 +1,6 @@
 import random
 import splitmix
-import ./id_table { IdTable }
-import ./operations { Amount }
-
-fn new_set(values: [Amount]) -> CounterSet {
-  CounterSet.new(IdTable<CounterSet>.new().next_id(), values, created: 0)
-}
-
-// Runs a cascade, and returns the slots that it woke.
-fn FairSleepers.serve_all(edit self, edit counters: CounterSet) -> List<Slot> {
-  var woken = List<Slot>()
-  while @has_candidates() {
-    slot = @examine(counters) else continue
-    ops = @remove(slot, counters)
-    expect counters.try_apply(ops)
-    @notice_list(counters, ops)
-    woken.push(slot)
-  }
-
-  woken
-}
+import ./tests/fixtures { apply, new_set, serve_all }
 
 test "a new list only gets what the sleepers can spare" {
   var fair = FairSleepers.new()
@@ -53,7 +34,7 @@ test "those that a sleeper held up go in order when it leaves, and nothing is le
   expect not fair.has_candidates()
 
   _ = fair.remove(1, counters)
-  expect fair.serve_all(edit counters) == [2] and counters.values == [1, 0]
+  expect serve_all(edit fair, edit counters).woken == [2] and counters.values == [1, 0]
   while fair.any_sleeper(counters.id) is some((_, slot)) { _ = fair.remove(slot, counters) }
   expect fair.sleepers.is_empty() and fair.rows.is_empty()
 }
@@ -85,9 +66,9 @@ test "those that would share a room are twins, behind one that wants it empty" {
 
 // Gives a counter enough for two tasks and takes it away again, as its giver's death would.
 fn FairSleepers.tease(edit self, edit counters: CounterSet, counter: Int) {
-  expect counters.try_apply([Op.add(counter, 2)])
-  @notice_list(counters, [Op.add(counter, 2)])
-  expect @serve_all(edit counters) == [] and counters.try_apply([Op.subtract(counter, 2)])
+  apply(edit self, edit counters, [Op.add(counter, 2)])
+  expect serve_all(edit self, edit counters).woken == []
+    and counters.try_apply([Op.subtract(counter, 2)])
 }
 
 test "those that outlast a supervisor join their twins of any age, and leave nothing behind" {
@@ -102,10 +83,8 @@ test "those that outlast a supervisor join their twins of any age, and leave not
   for turn in 0..4 { fair.tease(edit counters, turn % 2) }
   expect fair.sleepers.all((slot, sleeper) => (sleeper.watched >= 0) == (slot == 1))
 
-  supplies = [Op.add(0, 4), Op.add(1, 4)]
-  expect counters.try_apply(supplies)
-  fair.notice_list(counters, supplies)
-  expect fair.serve_all(edit counters) == [1, 3, 4, 5] and counters.values == [0, 0, 8]
+  apply(edit fair, edit counters, [Op.add(0, 4), Op.add(1, 4)])
+  expect serve_all(edit fair, edit counters).woken == [1, 3, 4, 5] and counters.values == [0, 0, 8]
   expect fair.sleepers.is_empty() and fair.rows.is_empty()
 }
 

@@ -1,3 +1,5 @@
+import ./tests/fixtures { small_lists }
+
 fn changing(counter: Int, change: Int) -> Op {
   if change < 0 { Op.subtract(counter, -change) } else { Op.add(counter, change) }
 }
@@ -45,13 +47,8 @@ test "a list holds four operations, and only an exact reverse frees a place" {
 }
 
 test "a packed list can proceed exactly when none of its operations is held back" {
-  choices = [0, 1].flat_map(counter => {
-    [-2, -1, 1, 2].map(change => changing(counter, change)) + [Op.wait_for_zero(counter)]
-  })
-
   var packed_count = 0
-  for number in 0..10_000 {
-    ops = [1, 10, 100, 1000].map(place => choices[number / place % 10])
+  for ops in small_lists() {
     list = PackedList.of(ops) else continue
     packed_count += 1
     for start in 0..9 {

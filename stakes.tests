@@ -1,4 +1,5 @@
 import ./operations { Value }
+import ./tests/fixtures { small_lists }
 
 test "a list needs what its operations do in order, and loses only its totals" {
   at_least_4 = [Op.subtract(0, 2), Op.add(0), Op.subtract(0, 3)]
@@ -17,18 +18,8 @@ test "a list's stakes don't overflow" {
   expect stakes[0].need == 3 * i128(most) and stakes[3].loss == 3 * i128(most)
 }
 
-// No list here needs more than 8.
 test "small lists proceed when their needs are met, and are hopeless if they never do" {
-  choices = [0, 1].flat_map(counter => [
-    Op.add(counter, 1),
-    Op.add(counter, 2),
-    Op.subtract(counter, 1),
-    Op.subtract(counter, 2),
-    Op.wait_for_zero(counter),
-  ])
-
-  for number in 0..10_000 {
-    ops = [1, 10, 100, 1000].map(place => choices[number / place % 10])
+  for ops in small_lists() {
     stakes = stakes_of(ops)
     var has_proceeded = false
     for start in 0..81 {

@@ -1,10 +1,7 @@
 import random
-import ./counter_set { CounterSet }
-import ./id_table { IdTable }
+import ./tests/fixtures { any_set_id }
 
-fn any_gate() -> GateId {
-  GateId { set: IdTable<CounterSet>.new().next_id(), gauge: 0 }
-}
+fn any_gate() -> GateId { GateId { set: any_set_id(), gauge: 0 } }
 
 // Checks the links, the balance and the summaries under a node, and returns its entries in order.
 fn Forest.checked_entries(self, at: Entry, parent: Entry) -> List<Entry> {

@@ -4,9 +4,9 @@
 import random
 import ../counter_set { CounterSet }
 import ../fair_sleepers { FairSleepers }
-import ../id_table { IdTable }
-import ../operations { Amount, Op }
+import ../operations { Op }
 import ../task_table { Slot }
+import ./fixtures { apply, new_set, serve_all }
 
 const crowd_size = 200
 
@@ -28,9 +28,7 @@ type Shop {
 }
 
 fn Shop.new(output_count: Size, seed: u64) -> Shop {
-  values: List<Amount> = [0, 0] + List.filled(output_count, 1)
-  counters = CounterSet.new(IdTable<CounterSet>.new().next_id(), values, created: 0)
-  Shop { counters, rng: random.new(seed) }
+  Shop { counters: new_set([0, 0] + List.filled(output_count, 1)), rng: random.new(seed) }
 }
 
 fn Shop.sleep(edit self, ops: [Op]) -> Slot {
@@ -47,31 +45,25 @@ fn Shop.add_worker(edit self, outputs: [Op]) -> Slot {
   @sleep(ops)
 }
 
-fn Shop.apply(edit self, ops: [Op]) {
-  expect @counters.try_apply(ops)
-  @fair.notice_list(@counters, ops)
-}
+fn Shop.apply(edit self, ops: [Op]) { apply(edit @fair, edit @counters, ops) }
 
-fn Shop.run_cascade(edit self) {
-  while @fair.has_candidates() {
-    @looks += 1
-    slot = @fair.examine(@counters) else continue
-    @asleep.swap_remove(slot)
-    @apply(@fair.remove(slot, @counters))
-  }
+fn Shop.serve(edit self) {
+  served = serve_all(edit @fair, edit @counters)
+  @looks += served.looks
+  for slot in served.woken { @asleep.swap_remove(slot) }
 }
 
 fn Shop.cancel(edit self, slot: Slot) {
   @asleep.swap_remove(slot)
   _ = @fair.remove(slot, @counters)
-  @run_cascade()
+  @serve()
 }
 
 // Supplies each part in turn, with enough over that the other is then the one that's missing.
 fn Shop.take_turn(edit self) {
   @apply([Op.add(@turns % 2, if @turns == 0 { 2 } else { 4 })])
   @turns += 1
-  @run_cascade()
+  @serve()
 }
 
 // Returns a list that needs an exact value of an output. A high one leaves the workers room to add.
@@ -147,7 +139,7 @@ test "other sleepers don't make a crowd of identical lists cost more looks" (see
   for _ in 0..crowd_size { _ = shop.sleep([Op.subtract(0), Op.subtract(1)] + outputs) }
   for turn in 0..crowd_size / 2 {
     shop.apply([Op.add(turn % 2, 2)])
-    shop.run_cascade()
+    shop.serve()
     shop.apply([Op.subtract(turn % 2, 2)])
   }
 
