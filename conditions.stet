@@ -4,33 +4,8 @@
 part proofs/conditions
 
 import splitmix
+import ./gauges { Gauge, level_of }
 import ./operations { Op, Value, are_within, can_proceed, net_change }
-
-// A reading of a counter that grows as it moves in one direction. Going down it reads the value's
-// negative, so "at most 3" becomes "at least -3", and one kind of wait list serves both. Counter n
-// has gauge 2n for going up, and 2n + 1 for going down.
-pub data Gauge { number: Int }
-
-// The gauge that a subtraction or a wait for zero needs to rise.
-pub inline fn Gauge.awaited(counter: Int, needs_zero: Bool) -> Gauge {
-  Gauge { number: 2 * counter + Int(needs_zero) }
-}
-
-// The gauge that a change raises.
-pub inline fn Gauge.moved(counter: Int, change: i128) -> Gauge {
-  Gauge { number: 2 * counter + Int(change < 0) }
-}
-
-pub fn Gauge.counter(self) -> Int { @number >> 1 }
-
-pub fn Gauge.is_down(self) -> Bool { (@number & 1) == 1 }
-
-pub fn Gauge.level(self, values: [Value]) -> i128 {
-  claim 0 <= @number < 2 * values.size and result == level_of(values, @number)
-
-  value = values[@counter()]
-  if @is_down() { -value } else { value }
-}
 
 pub data Condition { gauge: Gauge, need: i128 }
 

@@ -1,6 +1,6 @@
 // A set's counters, each with a gate for either direction that it can move in.
 
-import ./conditions { Gauge }
+import ./gauges { Gauge, level_of }
 import ./id_table { Id }
 import ./operations { Amount, Op, Value, net_change }
 import ./packed { PackedList, PackedOp }
@@ -21,6 +21,13 @@ const mixed_bit: u16 = 1 << 15
 
 // Names one gate of one set, for proofs.
 pub data GateId { set: Id<CounterSet>, gauge: Int }
+
+// How far a gate's gauge has risen.
+pub spec data Level { value: Int }
+
+pub spec fn Level.of(values: [Int], gate: GateId) -> Level {
+  Level { value: level_of(values, gate.gauge) }
+}
 
 // Where tasks wait for one counter to move one way.
 pub data Gate {

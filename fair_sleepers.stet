@@ -15,14 +15,13 @@
 
 part proofs/fair_sleepers
 
-import ./conditions { Gauge, level_of }
-import ./counter_set { CounterSet, GateId }
+import ./counter_set { CounterSet, GateId, Level }
+import ./gauges { Gauge, level_of }
 import ./id_table { Id }
 import ./needs
 import ./operations { Amount, Op, Value, are_within, can_proceed, taking }
 import ./rows { Entry, Row }
 import ./rules { Request }
-import ./sleepers { Level }
 import ./stakes {
   Stake, Stakes, alike_lists_have_the_same_stakes, are_values, fingerprint, hurts, is_hopeless,
   losses_tell, needs_tell, no_need, reaches, stake_in, stakes_of, stand_for,

@@ -3,7 +3,7 @@
 
 part proofs/packed
 
-import ./conditions { Gauge }
+import ./gauges { Gauge }
 import ./operations { Op, Value, are_alike, are_within, can_proceed, net_change, undone_change }
 
 pub const capacity = 4

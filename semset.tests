@@ -1,4 +1,4 @@
-import ./conditions
+import ./gauges { Gauge }
 
 test "a list that can't proceed is turned down whole" {
   var facility = Facility.new()
@@ -66,7 +66,7 @@ test "a line takes only so many tasks that might have to move, and has room agai
     expect facility.submit(task, set, [Op.subtract(0), Op.subtract(1)]) == :asleep
   }
 
-  gauge = conditions.Gauge.awaited(0, false)
+  gauge = Gauge.awaited(0, false)
   expect facility.sets.at(set.id).gate(gauge).movable == 1024
   expect facility.cancel_wait(tasks[5])
   expect facility.submit(facility.spawn(), set, [Op.add(1)]) == :applied

@@ -8,8 +8,9 @@
 
 part proofs/sleepers
 
-import ./conditions { Condition, Gauge, Translator, fingerprint, level_of, stand_for }
-import ./counter_set { CounterSet, GateId }
+import ./conditions { Condition, Translator, fingerprint, stand_for }
+import ./counter_set { CounterSet, GateId, Level }
+import ./gauges { Gauge, level_of }
 import ./id_table { Id, IdTable }
 import ./operations { Op, Value, are_within, can_proceed }
 import ./pool { Pool }

@@ -4,7 +4,7 @@
 part proofs/stakes
 
 import splitmix
-import ./conditions { Gauge, level_of }
+import ./gauges { Gauge, level_of }
 import ./needs { exactly_needed, least_needed }
 import ./operations { Op, are_within, can_proceed, net_change }
 

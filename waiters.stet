@@ -14,14 +14,14 @@ part proofs/serving
 part proofs/changes
 part proofs/fairness
 
-import ./conditions { Gauge, level_of }
-import ./counter_set { CounterSet, Gate, GateId }
+import ./counter_set { CounterSet, Gate, GateId, Level }
 import ./fair_sleepers { FairSleepers }
+import ./gauges { Gauge, level_of }
 import ./id_table { Id, IdTable }
 import ./operations { Amount, Op, are_alike, are_within, can_proceed, net_change, undone_change }
 import ./packed { PackedList, PackedOp }
 import ./rules { Request, SetInfo, World }
-import ./sleepers { Level, Ready, SleeperId, SleeperView, Sleepers }
+import ./sleepers { Ready, SleeperId, SleeperView, Sleepers }
 import ./task_table { Chain, Key, Place, Slot, State, TaskTable, TaskView }
 import ./undo
 

@@ -10,11 +10,6 @@ pub spec fn Bound.is_met(self, values: [Int]) -> Bool {
   0 <= @gauge < 2 * values.size and level_of(values, @gauge) >= @need
 }
 
-pub spec fn level_of(values: [Int], gauge: Int) -> Int {
-  if not 0 <= gauge < 2 * values.size { return 0 }
-  if gauge % 2 == 1 { -values[gauge / 2] } else { values[gauge / 2] }
-}
-
 pub spec fn bounds_of(ops: [Op]) -> [Bound] {
   op = ops.last() else return []
   earlier = bounds_of(ops[..ops.size - 1])

@@ -51,13 +51,6 @@ pub spec fn Sleepers.fits_all(self, sets: IdTable<CounterSet>) -> Bool {
   }
 }
 
-// How far a gate's gauge has risen.
-pub spec data Level { value: Int }
-
-pub spec fn Level.of(values: [Int], gate: GateId) -> Level {
-  Level { value: level_of(values, gate.gauge) }
-}
-
 // Whether each queue at a gate whose watched condition is met has a candidate there that's as old.
 pub spec fn Sleepers.has_noticed(self, gate: GateId, values: [Int]) -> Bool {
   @covers(gate, Level.of(values, gate))
