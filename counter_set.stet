@@ -7,7 +7,7 @@ import ./packed { PackedList, PackedOp }
 import ./rules
 import ./task_table { Chain }
 import ./undo
-import ./wait_lists { WaitList }
+import ./ordinary/queue_trees { QueueTree }
 
 // One change may have to move a whole line to the queues, a task at a time. To keep that short, any
 // more than this many movable tasks go to the queues from the start, where equal lists move as one.
@@ -41,11 +41,11 @@ pub data Gate {
   movable: u16 = 0,
 
   // The sleepers that are in no line.
-  queues: WaitList,
+  queues: QueueTree,
 }
 
 fn Gate.new(id: GateId) -> Gate {
-  Gate { line: Chain.new(:line(id)), queues: WaitList.new(id) }
+  Gate { line: Chain.new(:line(id)), queues: QueueTree.new(id) }
 }
 
 pub inline fn Gate.has_waiters(self) -> Bool { (@line.first | @queues.root) != 0 }
@@ -131,7 +131,7 @@ pub spec fn CounterSet.has_lines_of(self, before: CounterSet) -> Bool {
 
 pub fn CounterSet.gate(self, gauge: Gauge) -> edit Gate { @gates[gauge.number] }
 
-pub fn CounterSet.wait_list(self, gauge: Gauge) -> edit WaitList { @gate(gauge).queues }
+pub fn CounterSet.queue_tree(self, gauge: Gauge) -> edit QueueTree { @gate(gauge).queues }
 
 // Whether a line has tasks in it that this counter no longer holds back. For a mixed line, true
 // only means that it may have.

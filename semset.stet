@@ -530,7 +530,7 @@ fn run_cascade(edit waiting: Waiters, edit sets: IdTable<CounterSet>, edit logs:
       :queued(ready) => {
         waiting.serve_queued(edit sets.at(ready.set), ready)
         spec served = waiting
-        ops = waiting.sleepers.removed_ops
+        ops = waiting.queued.removed_ops
         prove is_one_list_behind(waiting, sets, logs, ready.task, ready.set, ops)
         spec earlier_logs = logs
         logs.record(edit waiting.tasks, ready.task, ready.set, ops, sets)

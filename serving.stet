@@ -14,7 +14,7 @@ fn Waiters.notice_waiters(edit self, edit counters: CounterSet, gauge: Gauge) {
   proved require @is_valid() and @fits_gates(counters)
   claim @has_noticed(old self, counters, old counters) and @covers_at(counters, gauge)
 
-  @sleepers.notice_change(counters, gauge)
+  @queued.notice_change(counters, gauge)
   if @first_met(edit counters, gauge) is some(slot) { @add_candidate(slot, counters.id, gauge) }
 }
 
@@ -81,7 +81,7 @@ inline fn Waiters.first_met(self, edit counters: CounterSet, gauge: Gauge) -> Sl
 fn Waiters.add_candidate(edit self, slot: Slot, set: Id<CounterSet>, gauge: Gauge) {
   spec gate = GateId { set, gauge: gauge.number }
   proved require @is_valid() and @place(slot).chain == :line(gate)
-  claim @only_adds_candidates(old self) and identical(@sleepers, old @sleepers)
+  claim @only_adds_candidates(old self) and identical(@queued, old @queued)
   claim every level: Level {
     if is_first_met(@tasks.places, gate, level, slot) { @covers_line(gate, level) }
   }
@@ -102,13 +102,13 @@ fn Waiters.add_candidate(edit self, slot: Slot, set: Id<CounterSet>, gauge: Gaug
 }
 
 pub fn Waiters.has_candidates(self) -> Bool {
-  not @candidates.is_empty() or @sleepers.has_candidates()
+  not @candidates.is_empty() or @queued.has_candidates()
 }
 
 fn Waiters.oldest_line(self) -> Int { @candidates.peek()?.ticket else Int.max_value() }
 
 fn Waiters.oldest_candidate(self) -> Int {
-  min(@oldest_line(), min(@sleepers.oldest_candidate(), @fair.oldest_candidate()))
+  min(@oldest_line(), min(@queued.oldest_candidate(), @fair.oldest_candidate()))
 }
 
 // Serves the lines until another sleeper is the oldest that can proceed, and returns that one. The
@@ -141,11 +141,11 @@ inline fn Waiters.next_in_queues(edit self, edit sets: IdTable<CounterSet>) -> R
     @offers(ready)
   } else {
     @has_noticed_all(none, none)
-      and @sleepers.oldest_candidate() >= min(@oldest_line(), @fair.oldest_candidate())
+      and @queued.oldest_candidate() >= min(@oldest_line(), @fair.oldest_candidate())
       and (not @candidates.is_empty() or @fair.has_candidates() or not @has_candidates())
   }
 
-  found = @sleepers.next_ready(edit sets, before: min(@oldest_line(), @fair.oldest_candidate()))
+  found = @queued.next_ready(edit sets, before: min(@oldest_line(), @fair.oldest_candidate()))
   proof {
     queues_move(old self, self, old sets, sets)
     if found is some(ready) { first_in_queues_is_next(self, sets, ready) }
@@ -157,7 +157,7 @@ inline fn Waiters.next_in_queues(edit self, edit sets: IdTable<CounterSet>) -> R
 inline fn Waiters.take_candidate(edit self) -> Candidate? {
   proved require @is_valid() and @has_noticed_all(none, none)
   claim @is_valid() and @owes_as(old self) and @world == old @world
-  claim @tasks.places == old @tasks.places and identical(@sleepers, old @sleepers)
+  claim @tasks.places == old @tasks.places and identical(@queued, old @queued)
   claim if result is some(taken) {
     @has_noticed_all(taken.gate(), none)
   } else {
@@ -183,35 +183,35 @@ inline fn Waiters.take_candidate(edit self) -> Candidate? {
 // Wakes the sleeper that `next_ready` has returned, and applies its list. The caller has to record
 // that list's adjustments.
 pub inline fn Waiters.serve_queued(edit self, edit counters: CounterSet, ready: Ready) {
-  spec ops = (old self).sleepers.view(ready.sleeper).ops
+  spec ops = (old self).queued.view(ready.sleeper).ops
   proved require @is_valid() and @fits(counters) and @offers(ready) and counters.id == ready.set
   claim @is_valid()
     and @fits(counters)
     and counters.id == ready.set
     and @has_noticed_all(none, none)
   claim @world.cascade() == (old @world).cascade() and @leaves_other_sets(old self, ready.set)
-  claim @has_to_record(old self, ready.task, ready.set, ops) and @sleepers.removed_ops == ops
+  claim @has_to_record(old self, ready.task, ready.set, ops) and @queued.removed_ops == ops
   claim @can_record(ready.task)
 
   @wake_queued(edit counters, ready)
   spec (woken, changed) = (self, counters)
-  for at in 0..@sleepers.removed_ops.size {
+  for at in 0..@queued.removed_ops.size {
     invariant @has_noticed(woken, counters, changed) and @has_noticed_all_but(ready.set, ops[at..])
 
-    op = @sleepers.removed_ops[at]
+    op = @queued.removed_ops[at]
     @notice_change(edit counters, Gauge.moved(op.counter, op.change))
   }
 }
 
 inline fn Waiters.wake_queued(edit self, edit counters: CounterSet, ready: Ready) {
-  spec ops = (old self).sleepers.view(ready.sleeper).ops
+  spec ops = (old self).queued.view(ready.sleeper).ops
   proved require @is_valid() and @fits(counters) and @offers(ready) and counters.id == ready.set
   claim @is_valid()
     and @fits(counters)
     and counters.id == ready.set
     and @has_noticed_all_but(ready.set, ops)
   claim @world.cascade() == (old @world).cascade() and @leaves_other_sets(old self, ready.set)
-  claim @has_to_record(old self, ready.task, ready.set, ops) and @sleepers.removed_ops == ops
+  claim @has_to_record(old self, ready.task, ready.set, ops) and @queued.removed_ops == ops
   claim @can_record(ready.task)
 
   proof {
@@ -220,14 +220,14 @@ inline fn Waiters.wake_queued(edit self, edit counters: CounterSet, ready: Ready
     lines_are_old(self)
   }
 
-  is_applied = counters.try_apply(@sleepers.ops_of(ready.sleeper))
+  is_applied = counters.try_apply(@queued.ops_of(ready.sleeper))
 
   // So the panic is never reached.
   prove is_applied
   if not is_applied { panic("a list whose conditions are met can proceed") }
 
   spec changed = counters
-  @sleepers.remove(edit counters, ready.sleeper)
+  @queued.remove(edit counters, ready.sleeper)
   @wake(ready.task, :applied, proof_only(Turn { number: @world.last_turn + 1 }))
   @world = proof_only(@world.wake(ready.task))
   proof waking_from_a_queue(old self, self, old counters, changed, counters, ready)
@@ -273,7 +273,7 @@ inline fn Waiters.serve(
     and @fits(counters)
     and @can_let_through(slot, counters, gauge, list, is_first)
   claim @has_served(old self, counters, old counters) and @misses_no_more_than(old self)
-  claim result or (identical(@sleepers, old @sleepers) and identical(@candidates, old @candidates))
+  claim result or (identical(@queued, old @queued) and identical(@candidates, old @candidates))
 
   proof look_in_line(self, counters.gate_id(gauge), slot)
   @let_through(slot, edit counters, gauge, list, is_first)
@@ -334,8 +334,7 @@ fn Waiters.move_to_queue(edit self, slot: Slot, edit counters: CounterSet, gauge
   proof leaving_a_line(old self, self, old counters, counters, slot, gauge)
   spec (left, shortened) = (self, counters)
   (ops, size) = @tasks.at(slot).list.unpacked()
-  sleeper =
-    @sleepers.add(slot, edit counters, ops[..size], @tasks.at(slot).ticket, from_line: gauge)
+  sleeper = @queued.add(slot, edit counters, ops[..size], @tasks.at(slot).ticket, from_line: gauge)
   @tasks.set_list(slot, PackedList.new())
   @tasks.set_queued(slot, sleeper)
   proof {

@@ -2,7 +2,7 @@
 //
 // A task with a short list waits in a line, at a counter that holds it back. When that counter lets
 // the line through, the list at its head can nearly always proceed, so a wait costs a few links. If
-// it can't, the task moves to the queues of sleepers.stet, which cost more but suit any list. On a
+// it can't, the task moves to a queue, which costs more but suits any list. On a
 // fair set, every task waits in fair_sleepers.stet instead.
 
 part applying
@@ -21,7 +21,7 @@ import ./id_table { Id, IdTable }
 import ./operations { Amount, Op, are_alike, are_within, can_proceed, net_change, undone_change }
 import ./packed { PackedList, PackedOp }
 import ./rules { Request, SetInfo, World }
-import ./sleepers { Ready, SleeperId, SleeperView, Sleepers }
+import ./ordinary/queued_sleepers { Ready, SleeperId, SleeperView, QueuedSleepers }
 import ./task_table { Chain, Key, Place, Slot, State, TaskTable, TaskView }
 import ./undo
 
@@ -36,7 +36,7 @@ pub type Next = queued(Ready) | fair(Id<CounterSet>, Slot)
 
 pub type Waiters {
   pub tasks: TaskTable = TaskTable.new(),
-  pub readonly sleepers: Sleepers = Sleepers.new(),
+  pub readonly queued: QueuedSleepers = QueuedSleepers.new(),
   pub readonly fair: FairSleepers = FairSleepers.new(),
 
   // The tasks whose waits have ended, until their wakeups are collected.
@@ -161,7 +161,7 @@ inline fn Waiters.wake(edit self, slot: Slot, state: State, turn: ProofOnly<Turn
   }
 
   claim @has_woken(old self, slot, state, turn.number)
-  claim identical(@sleepers, old @sleepers) and @world == old @world
+  claim identical(@queued, old @queued) and @world == old @world
 
   @tasks.set_state(slot, state)
   @tasks.append(edit @wakeups, slot, proof_only(wakeup_place(turn.number)))

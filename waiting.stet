@@ -91,7 +91,7 @@ pub fn Waiters.join_queue(edit self, slot: Slot, edit counters: CounterSet, ops:
   proof look_at(self, slot)
   proof sleepers_have_old_tickets(self)
   ticket = @draw_ticket()
-  sleeper = @sleepers.add(slot, edit counters, ops, ticket, from_line: none)
+  sleeper = @queued.add(slot, edit counters, ops, ticket, from_line: none)
   @tasks.set_queued(slot, sleeper)
   @world = proof_only(@world.sleep(slot, request))
   proof one_task_changes(old self, self, slot)
@@ -111,7 +111,7 @@ pub fn Waiters.withdraw(edit self, slot: Slot, edit sets: IdTable<CounterSet>) {
     set = sets.id_at(task.set) else panic("removing a set empties its lines")
     @stop_waiting(slot, edit sets.at(set))
   } else if task.is_in(:queued) {
-    @stop_waiting(slot, edit sets.at(@sleepers.set_of(task.sleeper())))
+    @stop_waiting(slot, edit sets.at(@queued.set_of(task.sleeper())))
   } else if task.is_in(:on_fair_set) {
     @leave_fair_set(slot, sets.at(@fair.set_of(slot)))
   } else if not task.is_in(:running) {
@@ -147,9 +147,9 @@ inline fn Waiters.stop_waiting(edit self, slot: Slot, edit counters: CounterSet)
     proof one_task_changes(old self, self, slot)
   } else {
     spec sleeper = @tasks.view(slot).sleeper
-    proof sleepers.gate_is_its_sets(@sleepers, sleeper, counters.values.size)
+    proof queued_sleepers.gate_is_its_sets(@queued, sleeper, counters.values.size)
     proof sleepers_have_old_tickets(self)
-    @sleepers.remove(edit counters, @tasks.at(slot).sleeper())
+    @queued.remove(edit counters, @tasks.at(slot).sleeper())
     @tasks.set_state(slot, :running)
     @world = proof_only(@world.resume(slot))
     proof one_task_changes(old self, self, slot)
@@ -242,9 +242,9 @@ fn Waiters.any_waiter(self, counters: CounterSet, gauge: Gauge) -> (Int, Slot)? 
     }
   }
 
-  if @sleepers.oldest_at(counters, gauge) is some(sleeper) {
+  if @queued.oldest_at(counters, gauge) is some(sleeper) {
     proof sleepers_have_old_tickets(self)
-    return (@sleepers.ticket_of(sleeper), @sleepers.task_of(sleeper))
+    return (@queued.ticket_of(sleeper), @queued.task_of(sleeper))
   }
 
   slot = counters.gate(gauge).line.first

@@ -131,7 +131,7 @@ proof fn adding_a_set(before: Waiters, after: Waiters, counters: CounterSet) {
   prove every slot in 0..places.size { not is_at(places[slot], id) }
 
   sleepers_have_old_tickets(before)
-  sleepers.new_sets_fit(before.sleepers, counters)
+  queued_sleepers.new_sets_fit(before.queued, counters)
 
   fair_sleepers_are_asleep(before)
   fair_sleepers.empty_sets_are_covered(before.fair, id, counters.values)
@@ -253,7 +253,7 @@ proof fn sleepers_are_at_gates(waiters: Waiters, counters: CounterSet) {
     look_at(waiters, slot)
     view = waiters.tasks.view(slot)
     if view.state == :queued {
-      sleepers.gate_is_its_sets(waiters.sleepers, view.sleeper, counters.values.size)
+      queued_sleepers.gate_is_its_sets(waiters.queued, view.sleeper, counters.values.size)
     } else {
       unpack(view.list, waiters.world.task(slot).request, counters.values)
     }
@@ -264,7 +264,7 @@ proof fn sleepers_are_at_gates(waiters: Waiters, counters: CounterSet) {
 pub spec fn Waiters.has_gates_of(self, before: Waiters) -> Bool {
   @world.sets == before.world.sets
     and @world.clock == before.world.clock
-    and identical(@sleepers, before.sleepers)
+    and identical(@queued, before.queued)
     and identical(@candidates, before.candidates)
     and @covers_lines_of(before)
     and every counters: CounterSet {

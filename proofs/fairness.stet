@@ -136,7 +136,7 @@ proof fn fair_gates_are_covered(waiters: Waiters, set: Id<CounterSet>) {
   }
 
   sleepers_have_old_tickets(waiters)
-  sleepers.empty_sets_are_covered(waiters.sleepers, set)
+  queued_sleepers.empty_sets_are_covered(waiters.queued, set)
 }
 
 proof fn ready_fair_tasks_are_seen(waiters: Waiters, slot: Slot) {
@@ -192,7 +192,7 @@ proof fn waking_from_a_fair_set(
   require after.fair.is_valid(), after.fair.has_changed(before.fair, slot, none)
   require after.fair.keeps_up_with(before.fair, now), after.fair.covers_set(now.id, now.values)
   require after.has_woken(before, slot, :applied, before.world.last_turn + 1),
-    identical(after.sleepers, before.sleepers)
+    identical(after.queued, before.queued)
 
   claim after.is_valid() and after.fits(now) and after.has_noticed_all(none, none)
   claim after.world.cascade() == before.world.cascade() and after.leaves_other_sets(before, was.id)
@@ -211,7 +211,7 @@ proof fn waking_from_a_fair_set(
   fair_gates_are_covered(before, was.id)
   prove after.is_right(slot)
   one_task_changes(before, after, slot)
-  prove after.sleepers.fits(now)
+  prove after.queued.fits(now)
   prove every set: Id<CounterSet> {
     if after.world.has_set(set) {
       after.world.values_of(set)

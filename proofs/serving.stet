@@ -16,8 +16,8 @@ pub spec fn Waiters.misses_no_more_than(self, before: Waiters) -> Bool {
   every gate: GateId {
     if @world.has_set(gate.set) {
       (not before.covers_line(gate, before.level(gate)) or @covers_line(gate, @level(gate)))
-        and (not before.sleepers.covers(gate, before.level(gate))
-          or @sleepers.covers(gate, @level(gate)))
+        and (not before.queued.covers(gate, before.level(gate))
+          or @queued.covers(gate, @level(gate)))
     }
   }
 }
@@ -53,10 +53,10 @@ pub spec fn raises(ops: [Op], gauge: Int) -> Bool {
 pub proof fn lower_levels_are_covered(waiters: Waiters, gate: GateId, high: Level, low: Level) {
   claim if low.value <= high.value {
     (not waiters.covers_line(gate, high) or waiters.covers_line(gate, low))
-      and (not waiters.sleepers.covers(gate, high) or waiters.sleepers.covers(gate, low))
+      and (not waiters.queued.covers(gate, high) or waiters.queued.covers(gate, low))
   }
 
-  sleepers.lower_levels_are_covered(waiters.sleepers, gate, high, low)
+  queued_sleepers.lower_levels_are_covered(waiters.queued, gate, high, low)
 }
 
 // A gate that a list doesn't raise stays covered.
@@ -65,7 +65,7 @@ pub proof fn unraised_gates_stay_covered(waiters: Waiters, values: [Int], ops: [
     if not raises(ops, gate.gauge) {
       (was, now) = (Level.of(values, gate), Level.of(rules.after_list(values, ops), gate))
       (not waiters.covers_line(gate, was) or waiters.covers_line(gate, now))
-        and (not waiters.sleepers.covers(gate, was) or waiters.sleepers.covers(gate, now))
+        and (not waiters.queued.covers(gate, was) or waiters.queued.covers(gate, now))
     }
   }
 }
@@ -106,8 +106,8 @@ proof fn ready_tasks_are_seen(waiters: Waiters, slot: Slot) {
   } else if waiters.state(slot) == :on_fair_set {
     waiters.fair.has_candidates() and waiters.fair.oldest_candidate() <= task.age
   } else {
-    not waiters.sleepers.covers(gate, waiters.level(gate))
-      or (waiters.sleepers.has_candidates() and waiters.sleepers.oldest_candidate() <= task.age)
+    not waiters.queued.covers(gate, waiters.level(gate))
+      or (waiters.queued.has_candidates() and waiters.queued.oldest_candidate() <= task.age)
   }
 
   look_at(waiters, slot)
@@ -121,12 +121,12 @@ proof fn ready_tasks_are_seen(waiters: Waiters, slot: Slot) {
     ready_fair_tasks_are_seen(waiters, slot)
   } else {
     operations.alike_lists_act_alike(
-      waiters.sleepers.view(view.sleeper).ops,
+      waiters.queued.view(view.sleeper).ops,
       task.request.ops,
       values,
     )
-    if waiters.sleepers.covers(gate, waiters.level(gate)) {
-      sleepers.none_is_overlooked(waiters.sleepers, view.sleeper, values)
+    if waiters.queued.covers(gate, waiters.level(gate)) {
+      queued_sleepers.none_is_overlooked(waiters.queued, view.sleeper, values)
     }
   }
 }
@@ -146,7 +146,7 @@ spec fn Waiters.is_first_in(self, gate: GateId, slot: Slot) -> Bool {
   age = @place(slot).rank
   task_table.is_in(@tasks.places, slot, :line(gate))
     and @has_noticed_all(gate, none)
-    and (not @has_candidates() or age <= min(@oldest_line(), @sleepers.oldest_candidate()))
+    and (not @has_candidates() or age <= min(@oldest_line(), @queued.oldest_candidate()))
     and (not @fair.has_candidates() or age <= @fair.oldest_candidate())
     and every place in @tasks.places {
       if place.chain == :line(gate) and place.need <= @level(gate).value { age <= place.rank }
@@ -286,7 +286,7 @@ spec fn Waiters.has_let_through(
         @world.values_of(set) == before.world.values_of(set)
       }
     })
-    and identical(@sleepers, before.sleepers)
+    and identical(@queued, before.queued)
     and identical(@candidates, before.candidates)
     and @covers_lines_of(before)
 }
@@ -303,7 +303,7 @@ proof fn letting_through(
   require task_table.is_in(before.tasks.places, slot, :line(was.gate_id(gauge)))
   require after.has_woken(before, slot, :applied, before.world.last_turn + 1),
     after.world == before.world.wake(slot)
-  require identical(after.sleepers, before.sleepers), identical(after.fair, before.fair)
+  require identical(after.queued, before.queued), identical(after.fair, before.fair)
   require has_one_new_line(now, was, gauge.number), 0 <= gauge.number < now.gates.size
   require is_shorter(now.gates[gauge.number], was.gates[gauge.number], after.tasks.places)
   claim after.has_let_through(before, slot, now, was)
@@ -351,7 +351,7 @@ pub spec fn Waiters.offers(self, ready: Ready) -> Bool {
   @world.is_next(ready.task)
     and @is_queued_as(ready.task, ready.sleeper)
     and @world.task(ready.task).request.set == ready.set
-    and @has_noticed_all(none, @sleepers.gate_of(ready.sleeper))
+    and @has_noticed_all(none, @queued.gate_of(ready.sleeper))
 }
 
 // Whether the only change is that some of a cascade has been run, in any of the sets.
@@ -375,17 +375,16 @@ proof fn queues_move(
   old_sets: IdTable<CounterSet>,
   sets: IdTable<CounterSet>,
 ) {
-  require before.fits_all(old_sets),
-    identical(after, Waiters { ..before, sleepers: after.sleepers })
-  require after.sleepers.fits_all(sets), sleepers.have_same_lines(sets, old_sets)
+  require before.fits_all(old_sets), identical(after, Waiters { ..before, queued: after.queued })
+  require after.queued.fits_all(sets), queued_sleepers.have_same_lines(sets, old_sets)
   claim after.fits_all(sets)
 }
 
 proof fn first_in_queues_is_next(waiters: Waiters, sets: IdTable<CounterSet>, ready: Ready) {
-  require waiters.is_valid(), waiters.fits_all(sets), waiters.sleepers.is_first_to_go(ready, sets)
-  require waiters.sleepers.view(ready.sleeper).ticket
+  require waiters.is_valid(), waiters.fits_all(sets), waiters.queued.is_first_to_go(ready, sets)
+  require waiters.queued.view(ready.sleeper).ticket
     < min(waiters.oldest_line(), waiters.fair.oldest_candidate())
-  require waiters.has_noticed_all(none, waiters.sleepers.gate_of(ready.sleeper))
+  require waiters.has_noticed_all(none, waiters.queued.gate_of(ready.sleeper))
   claim waiters.offers(ready)
 
   sleepers_have_old_tickets(waiters)
@@ -403,11 +402,11 @@ proof fn first_in_queues_is_next(waiters: Waiters, sets: IdTable<CounterSet>, re
 // What's known of a queued task.
 pub proof fn look_in_queue(waiters: Waiters, slot: Slot) {
   spec (id, task) = (waiters.tasks.view(slot).sleeper, waiters.world.task(slot))
-  spec (sleeper, values) = (waiters.sleepers.view(id), waiters.world.values_of(task.request.set))
+  spec (sleeper, values) = (waiters.queued.view(id), waiters.world.values_of(task.request.set))
 
   require waiters.is_valid(), waiters.state(slot) == :queued
 
-  claim waiters.sleepers.has(id) and sleeper.task == slot and sleeper.ticket == task.age
+  claim waiters.queued.has(id) and sleeper.task == slot and sleeper.ticket == task.age
   claim task.is_asleep_on(sleeper.set)
     and waiters.world.has_set(sleeper.set)
     and not waiters.world.is_fair(sleeper.set)
@@ -525,8 +524,8 @@ proof fn taker_is_next(waiters: Waiters, counters: CounterSet, op: PackedOp, slo
 proof fn sleepers_have_other_tickets(waiters: Waiters, slot: Slot) {
   require waiters.is_valid(), waiters.state(slot) == :in_line
   claim every id: SleeperId {
-    if waiters.sleepers.has(id) {
-      waiters.sleepers.view(id).ticket != waiters.world.task(slot).age
+    if waiters.queued.has(id) {
+      waiters.queued.view(id).ticket != waiters.world.task(slot).age
     }
   } by {
     sleepers_have_old_tickets(waiters)
@@ -579,16 +578,16 @@ proof fn waking_from_a_queue(
   now: CounterSet,
   ready: Ready,
 ) {
-  spec (slot, ops) = (ready.task, before.sleepers.view(ready.sleeper).ops)
+  spec (slot, ops) = (ready.task, before.queued.view(ready.sleeper).ops)
 
   require before.is_valid(), before.fits(was), before.offers(ready), was.id == ready.set
   require changed.has_gates_of(was), changed.values == rules.after_list(was.values, ops)
-  require now.has_lines_of(changed), after.sleepers.is_valid(), after.sleepers.fits(now)
+  require now.has_lines_of(changed), after.queued.is_valid(), after.queued.fits(now)
   require identical(after.fair, before.fair)
-  require not after.sleepers.has(ready.sleeper),
-    after.sleepers.agrees_except(before.sleepers, ready.sleeper)
-  require after.sleepers.keeps_up_with(before.sleepers, now),
-    after.sleepers.has_noticed(before.sleepers.gate_of(ready.sleeper), now.values)
+  require not after.queued.has(ready.sleeper),
+    after.queued.agrees_except(before.queued, ready.sleeper)
+  require after.queued.keeps_up_with(before.queued, now),
+    after.queued.has_noticed(before.queued.gate_of(ready.sleeper), now.values)
   require after.has_woken(before, slot, :applied, before.world.last_turn + 1),
     after.world == before.world.wake(slot)
 
@@ -605,7 +604,7 @@ proof fn waking_from_a_queue(
   look_at_set(before, ready.set)
   look_in_queue(before, slot)
   sleepers_have_old_tickets(before)
-  sleepers.gate_is_its_sets(before.sleepers, ready.sleeper, was.values.size)
+  queued_sleepers.gate_is_its_sets(before.queued, ready.sleeper, was.values.size)
   values_stay_valid(before, before.world.task(slot).request)
   one_set_changes(before, before.fair, ready.set, now.values)
   waking(before.world, slot)

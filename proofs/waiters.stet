@@ -14,7 +14,7 @@ spec fn Waiters.has_valid_parts(self) -> Bool {
     and 0 <= @world.last_turn
     and @last_ticket == @world.clock
     and has_valid_sets(@world.sets, @world.values)
-    and @sleepers.is_valid()
+    and @queued.is_valid()
     and @fair.is_valid()
     and are_noticed(@fair, @world.sets, @world.values)
     and is_heap(@candidates.items(), is_older)
@@ -40,7 +40,7 @@ spec fn Waiters.has_right_tasks(self) -> Bool {
 spec fn Waiters.owns_all_sleepers(self) -> Bool {
   opaque
   every id: SleeperId {
-    if @sleepers.has(id) { @is_queued_as(@sleepers.view(id).task, id) }
+    if @queued.has(id) { @is_queued_as(@queued.view(id).task, id) }
   }
 }
 
@@ -61,7 +61,7 @@ spec fn Waiters.is_right(self, slot: Slot) -> Bool {
     and task.age <= @world.clock
     and task.turn <= @world.last_turn
     and (view.state != :queued
-      or (@sleepers.has(view.sleeper) and sleeps_as(@sleepers.view(view.sleeper), slot, task)))
+      or (@queued.has(view.sleeper) and sleeps_as(@queued.view(view.sleeper), slot, task)))
     and @fair.view(slot) == (if view.state == :on_fair_set { fair_view(task) } else { none })
     and (not view.is_candidate
       or (@place(slot).chain is some(:line(gate))
@@ -152,7 +152,7 @@ pub spec fn Waiters.fits_gates(self, counters: CounterSet) -> Bool {
     and @world.sets[counters.id.index].is_fair == counters.is_fair
     and @world.sets[counters.id.index].size == counters.values.size
     and counters.created <= @world.clock
-    and @sleepers.fits(counters)
+    and @queued.fits(counters)
     and have_lines(@tasks.places, counters.id, counters.gates)
 }
 
@@ -235,7 +235,7 @@ pub spec fn Waiters.covers_line(self, gate: GateId, level: Level) -> Bool {
 }
 
 pub spec fn Waiters.covers(self, gate: GateId, level: Level) -> Bool {
-  @covers_line(gate, level) and @sleepers.covers(gate, level)
+  @covers_line(gate, level) and @queued.covers(gate, level)
 }
 
 pub spec fn Waiters.level(self, gate: GateId) -> Level {
@@ -248,7 +248,7 @@ pub spec fn Waiters.has_noticed_all(self, but_line: GateId?, but_queues: GateId?
   every gate: GateId {
     if @world.has_set(gate.set) {
       (gate == but_line or @covers_line(gate, @level(gate)))
-        and (gate == but_queues or @sleepers.covers(gate, @level(gate)))
+        and (gate == but_queues or @queued.covers(gate, @level(gate)))
     }
   }
 }
@@ -262,7 +262,7 @@ pub spec fn Waiters.is_at_rest(self) -> Bool { @is_calm() and not @fair.has_cand
 pub spec fn Waiters.covers_as_much_as(self, before: Waiters) -> Bool {
   @covers_lines_of(before) and every gate: GateId {
     every level: Level {
-      if before.sleepers.covers(gate, level) { @sleepers.covers(gate, level) }
+      if before.queued.covers(gate, level) { @queued.covers(gate, level) }
     }
   }
 }
@@ -282,7 +282,7 @@ spec fn Waiters.gate_of(self, slot: Slot) -> GateId {
   } else if @state(slot) == :on_fair_set {
     GateId { set: @world.task(slot).request.set, gauge: -1 }
   } else {
-    @sleepers.gate_of(@tasks.view(slot).sleeper)
+    @queued.gate_of(@tasks.view(slot).sleeper)
   }
 }
 
@@ -320,10 +320,10 @@ spec fn Waiters.differs_only_at(self, before: Waiters, changed: Slot) -> Bool {
       candidate.slot == changed or @candidates.items().has(candidate)
     })
     and every id: SleeperId {
-      if before.sleepers.has(id) and before.sleepers.view(id).task != changed {
-        @sleepers.has(id) and @sleepers.view(id) == before.sleepers.view(id)
+      if before.queued.has(id) and before.queued.view(id).task != changed {
+        @queued.has(id) and @queued.view(id) == before.queued.view(id)
       } else {
-        not @sleepers.has(id) or (@sleepers.view(id).task == changed and @is_queued_as(changed, id))
+        not @queued.has(id) or (@queued.view(id).task == changed and @is_queued_as(changed, id))
       }
     }
 }
@@ -538,9 +538,9 @@ pub spec fn Waiters.only_adds_candidates(self, before: Waiters) -> Bool {
     and @covers_as_much_as(before)
     and @fair.covers_as_much_as(before.fair)
     and (every counters: CounterSet {
-      if before.sleepers.fits(counters) { @sleepers.fits(counters) }
+      if before.queued.fits(counters) { @queued.fits(counters) }
     })
-    and @sleepers.removed_ops == before.sleepers.removed_ops
+    and @queued.removed_ops == before.queued.removed_ops
 }
 
 // Whether a slot is the oldest in a line whose need is met, or is none if there's no such task.
@@ -560,8 +560,8 @@ spec fn is_first_met(places: [Place], gate: GateId, level: Level, found: Slot?) 
 proof fn sleepers_have_old_tickets(waiters: Waiters) {
   require waiters.is_valid()
   claim every id: SleeperId {
-    if waiters.sleepers.has(id) {
-      sleeper = waiters.sleepers.view(id)
+    if waiters.queued.has(id) {
+      sleeper = waiters.queued.view(id)
       task = waiters.world.task(sleeper.task)
       waiters.is_queued_as(sleeper.task, id)
         and task.is_asleep_on(sleeper.set)
@@ -669,7 +669,7 @@ proof fn joining_a_line(
   lines_stay_covered(old_places, places, slot, before.candidates.items())
   prove after.is_right(slot)
   one_task_changes(before, after, slot)
-  prove after.sleepers.fits(now)
+  prove after.queued.fits(now)
 }
 
 // What stays true of the gates when a task goes from a line to the wakeups, or to no chain.
@@ -689,7 +689,7 @@ proof fn leaving_a_line(
   require has_one_new_line(now, was, gauge.number), 0 <= gauge.number < now.gates.size
   require is_shorter(now.gates[gauge.number], was.gates[gauge.number], places)
 
-  claim have_lines(places, now.id, now.gates) and before.sleepers.fits(now)
+  claim have_lines(places, now.id, now.gates) and before.queued.fits(now)
   claim places[slot].chain is not none or before.wakeups.spans(places)
   claim every other: CounterSet {
     if other.id != was.id and have_lines(old_places, other.id, other.gates) {

@@ -4,7 +4,7 @@ import random
 import semset { Facility, Op, SetId, TaskId }
 import ./model { Action, Model, Request, Step }
 
-// Small numbers make lists alike, so that they share queues. Larger ones make the wait lists deep.
+// Small numbers make lists alike, so that they share queues. Larger ones make their trees deep.
 data Shape {
   tasks: Int,
   sets: Int,

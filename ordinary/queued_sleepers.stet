@@ -1,21 +1,21 @@
-// The sleepers that aren't in a line, and whose turn is next among them.
+// The ordinary sets' sleepers that aren't in a line, and whose turn is next among them.
 //
 // Sleepers whose lists have the same conditions share a queue, oldest first, so a thousand tasks
 // that want the same things cost no more to check than one. A queue watches one condition that
-// isn't met, from that counter's wait list, and nothing else can disturb it. When that condition
-// comes to be met, either the queue's first sleeper can proceed, or the queue moves on to watch
-// another.
+// isn't met, from the tree at that gauge's gate, and nothing else can disturb it. When that
+// condition comes to be met, either the queue's first sleeper can proceed, or the queue moves on to
+// watch another.
 
-part proofs/sleepers
+part proofs/queued_sleepers
 
 import ./conditions { Condition, Translator, fingerprint, stand_for }
-import ./counter_set { CounterSet, GateId, Level }
-import ./gauges { Gauge, level_of }
-import ./id_table { Id, IdTable }
-import ./operations { Op, Value, are_within, can_proceed }
+import ../counter_set { CounterSet, GateId, Level }
+import ../gauges { Gauge, level_of }
+import ../id_table { Id, IdTable }
+import ../operations { Op, Value, are_within, can_proceed }
 import ./pool { Pool }
-import ./task_table { Slot }
-import ./wait_lists { Entry, Forest, Member, SortKey, Ticketed }
+import ../task_table { Slot }
+import ./queue_trees { QueueId, Forest, Member, SortKey, Ticketed }
 
 pub type SleeperId = u32
 
@@ -26,23 +26,26 @@ type Sleeper {
   task: Slot = 0,
   ops: List<Op> = [],
   ticket: Int = 0,
-  queue: Entry = 0,
+  queue: QueueId = 0,
   previous: SleeperId = nobody,
   next: SleeperId = nobody,
 }
 
-// Its ticket in the wait list is that of its first sleeper.
+// Its ticket in the tree is that of its first sleeper.
 type Queue {
   set: Id<CounterSet>,
   conditions: List<Condition> = [],
   tag: u64 = 0,
-  watched: Size = 0,
+
+  // The position in `conditions` of the one that it watches.
+  watched_at: Size = 0,
+
   first: SleeperId = nobody,
   last: SleeperId = nobody,
   is_candidate: Bool = false,
 }
 
-pub type Sleepers {
+pub type QueuedSleepers {
   sleepers: Pool<Sleeper> = Pool.new(),
   queues: Pool<Queue> = Pool.new(),
   forest: Forest = Forest.new(),
@@ -51,25 +54,25 @@ pub type Sleepers {
   // The list of the sleeper that was removed last, which a cascade has yet to notice and record.
   pub readonly removed_ops: List<Op> = [],
 
-  // The queues to examine, which is empty between cascades. Whenever a wait list has a queue whose
-  // watched condition is met, this has a queue from that list that's at least as old. So if the
+  // The queues to examine, which is empty between cascades. Whenever a tree has a queue whose
+  // watched condition is met, this has a queue from that tree that's at least as old. So if the
   // oldest candidate can proceed, nothing older can.
   candidates: Heap<Ticketed> = Heap(),
 }
 
 pub data Ready { sleeper: SleeperId, task: Slot, set: Id<CounterSet> }
 
-pub fn Sleepers.new() -> Sleepers {
+pub fn QueuedSleepers.new() -> QueuedSleepers {
   claim result.is_valid()
     and not result.has_candidates()
     and every id: SleeperId { not result.has(id) }
 
-  Sleepers {}
+  QueuedSleepers {}
 }
 
 // Adds a sleeper whose list can't proceed now. It only joins a queue in which it's the youngest.
 // Each line's sleepers get their own queues, so that they always are.
-pub fn Sleepers.add(
+pub fn QueuedSleepers.add(
   edit self,
   task: Slot,
   edit counters: CounterSet,
@@ -89,30 +92,36 @@ pub fn Sleepers.add(
   proof all_stay_covered(old self, self)
   tag = fingerprint(@translator.conditions)
     +% (from_line.map(gauge => u64(gauge.number) + 1) else 0)
-  entry = @matching_queue(counters, tag, ticket) else @open_queue(edit counters, tag, ticket)
+  queue_id = @matching_queue(counters, tag, ticket) else @open_queue(edit counters, tag, ticket)
   spec opened = self
-  id = @push(entry, task, ops, ticket)
+  id = @push(queue_id, task, ops, ticket)
   proof all_stay_covered(opened, self)
   id
 }
 
 // Puts a sleeper at the end of a queue.
-inline fn Sleepers.push(edit self, entry: Entry, task: Slot, ops: [Op], ticket: Int) -> SleeperId {
-  proved require @has_valid_queues() and @are_linked(entry) and @has_room(entry, ticket)
-  proved require stand_for(@queue(entry).conditions, ops) and ticket < Int.max_value()
+inline fn QueuedSleepers.push(
+  edit self,
+  queue_id: QueueId,
+  task: Slot,
+  ops: [Op],
+  ticket: Int,
+) -> SleeperId {
+  proved require @has_valid_queues() and @are_linked(queue_id) and @has_room(queue_id, ticket)
+  proved require stand_for(@queue(queue_id).conditions, ops) and ticket < Int.max_value()
   proved require every id: SleeperId { not @has(id) or @view(id).ticket != ticket }
   claim @is_valid() and @has_queues_of(old self)
   claim not (old self).has(result) and @has(result) and @agrees_except(old self, result)
-  claim @view(result) == SleeperView { task, set: @queue(entry).set, ops, ticket }
+  claim @view(result) == SleeperView { task, set: @queue(queue_id).set, ops, ticket }
 
-  edit queue = @queues.at(entry)
+  edit queue = @queues.at(queue_id)
   id = @sleepers.acquire(() => Sleeper {})
   edit sleeper = @sleepers.at(id)
   sleeper.task = task
   sleeper.ops.clear()
   sleeper.ops.extend(ops)
   sleeper.ticket = ticket
-  sleeper.queue = entry
+  sleeper.queue = queue_id
   sleeper.previous = queue.last
   sleeper.next = nobody
   if queue.last == nobody { queue.first = id } else { @sleepers.at(queue.last).next = id }
@@ -125,7 +134,7 @@ inline fn Sleepers.push(edit self, entry: Entry, task: Slot, ops: [Op], ticket: 
       prove other == id or (old self).is_linked(other)
     }
 
-    prove every other: Entry {
+    prove every other: QueueId {
       if @is_open(other) { @has_ends(other) }
     }
   }
@@ -133,17 +142,17 @@ inline fn Sleepers.push(edit self, entry: Entry, task: Slot, ops: [Op], ticket: 
   id
 }
 
-pub fn Sleepers.set_of(self, id: SleeperId) -> Id<CounterSet> {
+pub fn QueuedSleepers.set_of(self, id: SleeperId) -> Id<CounterSet> {
   claim result == @view(id).set
 
   @queues.at(@sleepers.at(id).queue).set
 }
 
-pub fn Sleepers.task_of(self, id: SleeperId) -> Slot { @sleepers.at(id).task }
+pub fn QueuedSleepers.task_of(self, id: SleeperId) -> Slot { @sleepers.at(id).task }
 
-pub fn Sleepers.ticket_of(self, id: SleeperId) -> Int { @sleepers.at(id).ticket }
+pub fn QueuedSleepers.ticket_of(self, id: SleeperId) -> Int { @sleepers.at(id).ticket }
 
-pub fn Sleepers.ops_of(self, id: SleeperId) -> [Op] {
+pub fn QueuedSleepers.ops_of(self, id: SleeperId) -> [Op] {
   claim result == @view(id).ops
 
   @sleepers.at(id).ops
@@ -151,21 +160,21 @@ pub fn Sleepers.ops_of(self, id: SleeperId) -> [Op] {
 
 // Finds the queue for the conditions that were just translated. It can only be watching one that
 // isn't met. If a fingerprint collides this may miss it, and a second queue only costs time.
-fn Sleepers.matching_queue(self, counters: CounterSet, tag: u64, ticket: Int) -> Entry? {
+fn QueuedSleepers.matching_queue(self, counters: CounterSet, tag: u64, ticket: Int) -> QueueId? {
   proved require @is_valid() and @fits(counters)
-  claim if result is some(entry) {
-    @has_room(entry, ticket)
-      and @queue(entry).set == counters.id
-      and @queue(entry).conditions == @translator.conditions
+  claim if result is some(queue_id) {
+    @has_room(queue_id, ticket)
+      and @queue(queue_id).set == counters.id
+      and @queue(queue_id).conditions == @translator.conditions
   }
 
   for condition in @translator.conditions {
     if condition.is_met(counters.values) { continue }
     key = SortKey { need: condition.need, tag }
-    entry = @forest.find(counters.wait_list(condition.gauge), key) else continue
-    queue = @queues.at(entry)
+    queue_id = @forest.find(counters.queue_tree(condition.gauge), key) else continue
+    queue = @queues.at(queue_id)
     if queue.conditions == @translator.conditions and @ticket_of(queue.last) < ticket {
-      return entry
+      return queue_id
     }
   }
 
@@ -173,7 +182,12 @@ fn Sleepers.matching_queue(self, counters: CounterSet, tag: u64, ticket: Int) ->
 }
 
 // Starts an empty queue for the conditions that were just translated.
-fn Sleepers.open_queue(edit self, edit counters: CounterSet, tag: u64, ticket: Int) -> Entry {
+fn QueuedSleepers.open_queue(
+  edit self,
+  edit counters: CounterSet,
+  tag: u64,
+  ticket: Int,
+) -> QueueId {
   proved require @is_valid() and @fits(counters) and ticket < Int.max_value()
   proved require every id: SleeperId { not @has(id) or @view(id).ticket != ticket }
   claim @has_valid_queues() and @are_linked(result) and @has_room(result, ticket)
@@ -184,44 +198,57 @@ fn Sleepers.open_queue(edit self, edit counters: CounterSet, tag: u64, ticket: I
   claim identical(@candidates, old @candidates)
 
   set = counters.id
-  entry = @queues.acquire(() => Queue { set })
-  edit queue = @queues.at(entry)
+  queue_id = @queues.acquire(() => Queue { set })
+  edit queue = @queues.at(queue_id)
   queue.set = set
   queue.tag = tag
   queue.conditions.clear()
   queue.conditions.extend(@translator.conditions)
-  (queue.watched, queue.first, queue.last, queue.is_candidate) = (0, nobody, nobody, false)
+  (queue.watched_at, queue.first, queue.last, queue.is_candidate) = (0, nobody, nobody, false)
   unmet =
     queue.next_unmet(counters.values) else panic("a list that's held back has an unmet condition")
   proof tickets_are_the_sleepers(old self)
-  @watch(edit counters, entry, unmet, ticket)
-  proof nothing_is_missed(old self, self, entry, counters)
-  entry
+  @watch(edit counters, queue_id, unmet, ticket)
+  proof nothing_is_missed(old self, self, queue_id, counters)
+  queue_id
 }
 
-fn Sleepers.watch(edit self, edit counters: CounterSet, entry: Entry, unmet: Size, ticket: Int) {
-  proved require @forest.is_valid() and @fits(counters) and @forest.member(entry).list is none
-  proved require @is_open(entry) and @queue(entry).set == counters.id and ticket < Int.max_value()
-  proved require every other: Entry {
-    @forest.member(other).list is none or @forest.member(other).ticket != ticket
+fn QueuedSleepers.watch(
+  edit self,
+  edit counters: CounterSet,
+  queue_id: QueueId,
+  unmet: Size,
+  ticket: Int,
+) {
+  proved require @forest.is_valid() and @fits(counters) and @forest.member(queue_id).tree is none
+  proved require @is_open(queue_id)
+    and @queue(queue_id).set == counters.id
+    and ticket < Int.max_value()
+  proved require every other: QueueId {
+    @forest.member(other).tree is none or @forest.member(other).ticket != ticket
   }
 
   claim @forest.is_valid() and @fits(counters) and counters.has_lines_of(old counters)
-  claim @has_moved(old self, entry) and @fits_others_of(old self, counters.id)
-  claim @is_member(entry)
-    and @queue(entry).watched == unmet
-    and @forest.member(entry).ticket == ticket
-  claim 0 <= @queue(entry).gate().gauge < 2 * counters.values.size
+  claim @has_moved(old self, queue_id) and @fits_others_of(old self, counters.id)
+  claim @is_member(queue_id)
+    and @queue(queue_id).watched_at == unmet
+    and @forest.member(queue_id).ticket == ticket
+  claim 0 <= @queue(queue_id).gate().gauge < 2 * counters.values.size
 
-  edit queue = @queues.at(entry)
-  queue.watched = unmet
+  edit queue = @queues.at(queue_id)
+  queue.watched_at = unmet
   Condition { gauge, need } = queue.conditions[unmet]
-  @forest.insert(edit counters.wait_list(gauge), entry, SortKey { need, tag: queue.tag }, ticket)
+  @forest.insert(
+    edit counters.queue_tree(gauge),
+    queue_id,
+    SortKey { need, tag: queue.tag },
+    ticket,
+  )
 }
 
 // Removes a sleeper. In a cascade, it has to be the one that `next_ready` has just returned, and
 // nothing may have been noticed since.
-pub fn Sleepers.remove(edit self, edit counters: CounterSet, id: SleeperId) {
+pub fn QueuedSleepers.remove(edit self, edit counters: CounterSet, id: SleeperId) {
   proved require @is_valid() and @fits(counters) and @has(id) and @view(id).set == counters.id
   claim @is_valid() and @fits(counters) and counters.has_lines_of(old counters)
   claim not @has(id) and @agrees_except(old self, id) and @removed_ops == (old self).view(id).ops
@@ -240,7 +267,7 @@ pub fn Sleepers.remove(edit self, edit counters: CounterSet, id: SleeperId) {
   @notice(counters, gauge)
 }
 
-inline fn Sleepers.unlink(edit self, edit counters: CounterSet, id: SleeperId) {
+inline fn QueuedSleepers.unlink(edit self, edit counters: CounterSet, id: SleeperId) {
   proved require @is_valid() and @fits(counters) and @has(id) and @view(id).set == counters.id
   claim @is_valid() and @fits(counters) and counters.has_lines_of(old counters)
   claim not @has(id) and @agrees_except(old self, id) and @removed_ops == (old self).view(id).ops
@@ -250,51 +277,51 @@ inline fn Sleepers.unlink(edit self, edit counters: CounterSet, id: SleeperId) {
 
   claim @keeps_up_with(old self, counters) and identical(@candidates, old @candidates)
 
-  Sleeper { queue: entry, previous, next, .. } = @sleepers.at(id)
+  Sleeper { queue: queue_id, previous, next, .. } = @sleepers.at(id)
   proof look_at(self, id)
   swap(edit @removed_ops, edit @sleepers.at(id).ops)
   pool.free_if_long(edit @sleepers.at(id).ops)
   @sleepers.release(id)
-  edit queue = @queues.at(entry)
+  edit queue = @queues.at(queue_id)
   if queue.is_candidate { panic("a candidate's ticket never changes") }
   if previous == nobody { queue.first = next } else { @sleepers.at(previous).next = next }
   if next == nobody { queue.last = previous } else { @sleepers.at(next).previous = previous }
 
   if queue.first == nobody {
-    @forest.remove(edit counters.wait_list(queue.watched_gauge()), entry)
+    @forest.remove(edit counters.queue_tree(queue.watched_gauge()), queue_id)
     pool.free_if_long(edit queue.conditions)
-    @queues.release(entry)
+    @queues.release(queue_id)
   } else if previous == nobody {
-    @forest.set_ticket(entry, @sleepers.at(next).ticket)
+    @forest.set_ticket(queue_id, @sleepers.at(next).ticket)
   }
 
   proof unlinking_keeps_all(old self, self, id, counters)
 }
 
 // Returns the oldest of the sleepers whose queues are at one gate.
-pub fn Sleepers.oldest_at(self, counters: CounterSet, gauge: Gauge) -> SleeperId? {
+pub fn QueuedSleepers.oldest_at(self, counters: CounterSet, gauge: Gauge) -> SleeperId? {
   proved require @is_valid() and @fits(counters)
   claim if result is some(id) { @has(id) and @gate_of(id) == counters.gate_id(gauge) }
   claim every id: SleeperId {
     if result is none and @has(id) { @gate_of(id) != counters.gate_id(gauge) }
   }
 
-  @queues.at(try @forest.oldest(counters.wait_list(gauge))).first
+  @queues.at(try @forest.oldest(counters.queue_tree(gauge))).first
 }
 
 // Has to be called whenever a counter changes.
-pub inline fn Sleepers.notice_change(edit self, counters: CounterSet, gauge: Gauge) {
+pub inline fn QueuedSleepers.notice_change(edit self, counters: CounterSet, gauge: Gauge) {
   proved require @is_valid() and @fits(counters)
   claim @is_valid() and @only_adds_candidates(old self)
   claim @has_noticed(counters.gate_id(gauge), counters.values)
 
-  if @forest.has_met(counters.wait_list(gauge), gauge.level(counters.values)) {
+  if @forest.has_met(counters.queue_tree(gauge), gauge.level(counters.values)) {
     @notice(counters, gauge)
   }
 }
 
-// Makes a candidate of the oldest queue in one wait list whose watched condition is met.
-fn Sleepers.notice(edit self, counters: CounterSet, gauge: Gauge) {
+// Makes a candidate of the oldest queue in one tree whose watched condition is met.
+fn QueuedSleepers.notice(edit self, counters: CounterSet, gauge: Gauge) {
   proved require @is_valid() and @fits(counters)
   claim @is_valid() and @only_adds_candidates(old self)
   claim @has_noticed(counters.gate_id(gauge), counters.values)
@@ -303,24 +330,26 @@ fn Sleepers.notice(edit self, counters: CounterSet, gauge: Gauge) {
     not @has_candidates()
   }
 
-  oldest = @forest.oldest_met(counters.wait_list(gauge), gauge.level(counters.values)) else return
+  oldest = @forest.oldest_met(counters.queue_tree(gauge), gauge.level(counters.values)) else return
   proof oldest_is_first(self)
-  edit queue = @queues.at(oldest.entry)
+  edit queue = @queues.at(oldest.queue)
   if queue.is_candidate { return }
   queue.is_candidate = true
   @candidates.push(oldest, is_older)
   proof all_stay_covered(old self, self)
 }
 
-pub fn Sleepers.has_candidates(self) -> Bool { not @candidates.is_empty() }
+pub fn QueuedSleepers.has_candidates(self) -> Bool { not @candidates.is_empty() }
 
 // No sleeper here with a lower ticket than this can proceed.
-pub fn Sleepers.oldest_candidate(self) -> Int { @candidates.peek()?.ticket else Int.max_value() }
+pub fn QueuedSleepers.oldest_candidate(self) -> Int {
+  @candidates.peek()?.ticket else Int.max_value()
+}
 
 // Returns the oldest sleeper whose list can proceed, if its ticket is below `before`. The caller
 // has to apply that list, remove the sleeper, notice the changes, and call again until there's
 // none.
-pub fn Sleepers.next_ready(edit self, edit sets: IdTable<CounterSet>, before: Int) -> Ready? {
+pub fn QueuedSleepers.next_ready(edit self, edit sets: IdTable<CounterSet>, before: Int) -> Ready? {
   proved require @is_valid() and @fits_all(sets) and @has_noticed_all(sets, none)
   claim @is_valid()
     and @fits_all(sets)
@@ -341,53 +370,58 @@ pub fn Sleepers.next_ready(edit self, edit sets: IdTable<CounterSet>, before: In
     invariant @has_sleepers_of(old self) and have_same_lines(sets, old sets)
 
     spec (earlier, earlier_sets) = (self, sets)
-    entry = @take_candidate()
-    queue = @queues.at(entry)
+    queue_id = @take_candidate()
+    queue = @queues.at(queue_id)
     edit counters = sets.at(queue.set)
-    proof oldest_candidate_goes_first(earlier, self, earlier_sets, entry)
+    proof oldest_candidate_goes_first(earlier, self, earlier_sets, queue_id)
     unmet = queue.next_unmet(counters.values)
       else return Ready { sleeper: queue.first, task: @task_of(queue.first), set: queue.set }
 
     gauge = queue.watched_gauge()
-    if unmet != queue.watched { @move_on(edit counters, entry, unmet) }
+    if unmet != queue.watched_at { @move_on(edit counters, queue_id, unmet) }
     @notice(counters, gauge)
   }
 
   none
 }
 
-inline fn Sleepers.take_candidate(edit self) -> Entry {
+inline fn QueuedSleepers.take_candidate(edit self) -> QueueId {
   proved require @is_valid()
   claim @is_valid() and @has_taken(old self, result)
 
   candidate = @candidates.pop(is_older) else panic("there's a candidate")
-  @queues.at(candidate.entry).is_candidate = false
-  candidate.entry
+  @queues.at(candidate.queue).is_candidate = false
+  candidate.queue
 }
 
 // Has a queue watch another of its conditions, which isn't met.
-inline fn Sleepers.move_on(edit self, edit counters: CounterSet, entry: Entry, unmet: Size) {
+inline fn QueuedSleepers.move_on(
+  edit self,
+  edit counters: CounterSet,
+  queue_id: QueueId,
+  unmet: Size,
+) {
   proved require @is_valid()
     and @fits(counters)
-    and @is_open(entry)
-    and not @queue(entry).is_candidate
-  proved require @queue(entry).set == counters.id and unmet < @queue(entry).conditions.size
-  proved require not @queue(entry).conditions[unmet].bound().is_met(counters.values)
+    and @is_open(queue_id)
+    and not @queue(queue_id).is_candidate
+  proved require @queue(queue_id).set == counters.id and unmet < @queue(queue_id).conditions.size
+  proved require not @queue(queue_id).conditions[unmet].bound().is_met(counters.values)
   claim @is_valid() and @fits(counters) and counters.has_lines_of(old counters)
   claim @has_sleepers_of(old self) and @keeps_up_with(old self, counters)
 
-  queue = @queues.at(entry)
+  queue = @queues.at(queue_id)
   ticket = @ticket_of(queue.first)
   proof {
     tickets_are_the_sleepers(self)
-    prove @is_member(entry) and @has_ends(entry)
+    prove @is_member(queue_id) and @has_ends(queue_id)
   }
 
-  @forest.remove(edit counters.wait_list(queue.watched_gauge()), entry)
+  @forest.remove(edit counters.queue_tree(queue.watched_gauge()), queue_id)
   prove @fits_others_of(old self, counters.id)
-  @watch(edit counters, entry, unmet, ticket)
-  proof moving_keeps_all(old self, self, entry)
-  proof nothing_is_missed(old self, self, entry, counters)
+  @watch(edit counters, queue_id, unmet, ticket)
+  proof moving_keeps_all(old self, self, queue_id)
+  proof nothing_is_missed(old self, self, queue_id, counters)
 }
 
 // The search goes round from the watched condition, so that a long list whose conditions are met
@@ -399,13 +433,13 @@ fn Queue.next_unmet(self, values: [Value]) -> Size? {
     every condition in @conditions { condition.bound().is_met(values) }
   }
 
-  for at in @watched..@conditions.size {
+  for at in @watched_at..@conditions.size {
     if not @conditions[at].is_met(values) { return at }
   }
 
-  @conditions[..@watched].find_where(condition => not condition.is_met(values))
+  @conditions[..@watched_at].find_where(condition => not condition.is_met(values))
 }
 
-fn Queue.watched_gauge(self) -> Gauge { @conditions[@watched].gauge }
+fn Queue.watched_gauge(self) -> Gauge { @conditions[@watched_at].gauge }
 
 fn is_older(a: Ticketed, b: Ticketed) -> Bool { a.ticket < b.ticket }

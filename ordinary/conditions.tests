@@ -1,5 +1,5 @@
-import ./operations
-import ./tests/fixtures { small_lists, small_ops }
+import ../operations
+import ../tests/fixtures { small_lists, small_ops }
 
 // One Translator does them all, so this also shows that no list affects the next.
 test "every small list's conditions are met exactly when it can proceed" {

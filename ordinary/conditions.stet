@@ -4,8 +4,8 @@
 part proofs/conditions
 
 import splitmix
-import ./gauges { Gauge, level_of }
-import ./operations { Op, Value, are_within, can_proceed, net_change }
+import ../gauges { Gauge, level_of }
+import ../operations { Op, Value, are_within, can_proceed, net_change }
 
 pub data Condition { gauge: Gauge, need: i128 }
 

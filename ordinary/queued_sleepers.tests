@@ -1,9 +1,9 @@
 import random
-import ./tests/fixtures { new_set }
+import ../tests/fixtures { new_set }
 
 // One change moves every queue that it has made progress for, so each extra queue costs time.
 test "lists that take the same counters in different orders share a queue" {
-  var sleepers = Sleepers.new(), rng = random.new(1)
+  var sleepers = QueuedSleepers.new(), rng = random.new(1)
   var counters = new_set(List.filled(8, 0))
   var ops = List.filled_by(8, counter => Op.subtract(counter))
   for ticket in 1..=100 {
