@@ -27,7 +27,7 @@ import ./stakes {
   losses_tell, needs_tell, no_need, reaches, stake_in, stakes_of, stand_for,
 }
 import ./task_table { Slot }
-import ./waiters
+import ./dispatch/dispatch
 
 // A gauge with a negative number belongs to no counter, and always reads 0. All of a set's sleepers
 // have a stake in this one, so its row lists them. A hopeless list needs it to read 1, and has no
@@ -51,7 +51,7 @@ type Sleeper {
 }
 
 // A row that had a watcher with this ticket whose stake was met.
-type Candidate { ticket: waiters.Ticket, gate: GateId }
+type Candidate { ticket: dispatch.Ticket, gate: GateId }
 
 pub type FairSleepers {
   sleepers: Map<Slot, Sleeper> = Map(),

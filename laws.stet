@@ -105,8 +105,8 @@ pub proof fn nobody_is_left_asleep(facility: Facility, task: TaskId) {
       or facility.world().is_held_up(request, age)
   }
 
-  waiters.look_at(facility.waiters, task.key.slot)
-  waiters.calm_is_settled(facility.waiters)
+  dispatch.look_at(facility.dispatcher, task.key.slot)
+  dispatch.calm_is_settled(facility.dispatcher)
 }
 
 // A list goes to sleep behind all that are asleep already.
@@ -123,7 +123,7 @@ pub proof fn a_new_sleeper_is_the_youngest(
 
   claim world.task(other.key.slot).age < world.task(task.key.slot).age
 
-  waiters.look_at(facility.waiters, other.key.slot)
+  dispatch.look_at(facility.dispatcher, other.key.slot)
 }
 
 // A scheduler that keeps its records by index never takes one living task for another.

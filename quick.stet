@@ -19,22 +19,22 @@ fn Facility.submit_one(edit self, task: TaskId, set: SetId, op: PackedOp) -> Pro
   edit counters = @sets.get(set.id) else fail :no_such_set
   (slot, list) = (task.key.slot, PackedList.single(op))
   if counters.is_fair { return @submit_unpacked(task, set, list) }
-  proof waiters.unpack(list, request, counters.values)
+  proof dispatch.unpack(list, request, counters.values)
   if op.counter() >= counters.values.size { fail :no_such_counter(op.counter()) }
 
   if op.is_held_back(counters.values[op.counter()]) {
-    if @waiters.tasks.at(slot).list.needs_undo() or not counters.can_join(list, op) {
+    if @dispatcher.tasks.at(slot).list.needs_undo() or not counters.can_join(list, op) {
       return @sleep_slowly(slot, set, list, 0)
     }
 
-    @waiters.join_line(slot, edit counters, list, 0)
+    @dispatcher.join_line(slot, edit counters, list, 0)
     return :asleep
   }
 
-  if not @waiters.accept_quickly(slot, counters, list) { return @apply_slowly(slot, set, list) }
+  if not @dispatcher.accept_quickly(slot, counters, list) { return @apply_slowly(slot, set, list) }
 
-  is_calm = @waiters.apply_one(edit counters, op)
-  finish(edit @waiters, edit @sets, edit @undo_logs, is_calm)
+  is_calm = @dispatcher.apply_one(edit counters, op)
+  finish(edit @dispatcher, edit @sets, edit @undo_logs, is_calm)
   :applied
 }
 
@@ -56,21 +56,21 @@ fn Facility.submit_few(edit self, task: TaskId, set: SetId, list: PackedList) ->
   match check(counters, list) {
     :missing => return @submit_unpacked(task, set, list)
     :held_back(watched) => {
-      if @waiters.tasks.at(slot).list.needs_undo()
+      if @dispatcher.tasks.at(slot).list.needs_undo()
           or not counters.can_join(list, list.at(watched)) {
         return @sleep_slowly(slot, set, list, watched)
       }
 
-      @waiters.join_line(slot, edit counters, list, watched)
+      @dispatcher.join_line(slot, edit counters, list, watched)
       return :asleep
     }
     :free => {}
   }
 
-  if not @waiters.accept_quickly(slot, counters, list) { return @apply_slowly(slot, set, list) }
+  if not @dispatcher.accept_quickly(slot, counters, list) { return @apply_slowly(slot, set, list) }
 
-  is_calm = @waiters.apply_few(edit counters, list)
-  finish(edit @waiters, edit @sets, edit @undo_logs, is_calm)
+  is_calm = @dispatcher.apply_few(edit counters, list)
+  finish(edit @dispatcher, edit @sets, edit @undo_logs, is_calm)
   :applied
 }
 
@@ -83,10 +83,10 @@ inline fn check(counters: CounterSet, list: PackedList) -> Verdict {
   claim (result == :missing) == not are_within(request.ops, counters.values.size)
   claim (result == :free) == can_proceed(counters.values, request.ops)
   claim if result is :held_back(watched) {
-    waiters.is_held_by(list, watched, request, counters.values)
+    dispatch.is_held_by(list, watched, request, counters.values)
   }
 
-  proof waiters.unpack(list, request, counters.values)
+  proof dispatch.unpack(list, request, counters.values)
 
   // Of the counters that hold it back, the one with the longest line is likely to be the last to
   // let it through, so it waits there.
@@ -129,21 +129,21 @@ fn Facility.sleep_slowly(
 ) -> Progress {
   spec request = Request.of(set.id, list.ops())
   proved require @sets.get(set.id) is some(counters)
-    and @waiters.can_put_to_sleep(slot, request, counters)
-    and waiters.is_held_by(list, watched, request, counters.values)
+    and @dispatcher.can_put_to_sleep(slot, request, counters)
+    and dispatch.is_held_by(list, watched, request, counters.values)
   claim result == :asleep and @world() == (old self).world().sleep(slot, request)
   claim @sets.has_ids_of(old @sets)
 
   if @sets.at(set.id).can_join(list, list.at(watched)) {
     @make_room(slot)
-    @waiters.join_line(slot, edit @sets.at(set.id), list, watched)
-  } else if @waiters.can_mix(@sets.at(set.id).gate(list.at(watched).awaited()), list) {
+    @dispatcher.join_line(slot, edit @sets.at(set.id), list, watched)
+  } else if @dispatcher.can_mix(@sets.at(set.id).gate(list.at(watched).awaited()), list) {
     @make_room(slot)
-    @waiters.join_mixed_line(slot, edit @sets.at(set.id), list, watched)
+    @dispatcher.join_mixed_line(slot, edit @sets.at(set.id), list, watched)
   } else {
     (ops, size) = list.unpacked()
     prove ops[..size] == list.ops()
-    @waiters.join_queue(slot, edit @sets.at(set.id), ops[..size])
+    @dispatcher.join_queue(slot, edit @sets.at(set.id), ops[..size])
   }
 
   :asleep
@@ -151,37 +151,37 @@ fn Facility.sleep_slowly(
 
 // Moves what a running task's record holds to its log.
 inline fn Facility.make_room(edit self, slot: Slot) {
-  proved require @waiters.state(slot) == :running
-  claim @waiters.has_new_record(old @waiters, slot)
-    and not @waiters.tasks.view(slot).list.needs_undo()
+  proved require @dispatcher.state(slot) == :running
+  claim @dispatcher.has_new_record(old @dispatcher, slot)
+    and not @dispatcher.tasks.view(slot).list.needs_undo()
   claim identical(@sets, old @sets)
 
-  proof waiters.look_at(@waiters, slot)
-  proof waiters.records_agree(@waiters, @sets, slot)
-  @undo_logs.make_room(edit @waiters.tasks, slot, @sets)
-  proof waiters.record_changes(old @waiters, @waiters, slot)
+  proof dispatch.look_at(@dispatcher, slot)
+  proof dispatch.records_agree(@dispatcher, @sets, slot)
+  @undo_logs.make_room(edit @dispatcher.tasks, slot, @sets)
+  proof dispatch.record_changes(old @dispatcher, @dispatcher, slot)
 }
 
 // For a task that already holds something, and isn't just giving that back.
 fn Facility.apply_slowly(edit self, slot: Slot, set: SetId, list: PackedList) -> Progress {
   spec request = Request.of(set.id, list.ops())
   proved require @sets.get(set.id) is some(counters)
-    and @waiters.can_apply(slot, counters, list, request)
+    and @dispatcher.can_apply(slot, counters, list, request)
   claim result == :applied and @world() == (old self).world().apply(slot, request).cascade()
   claim @sets.has_ids_of(old @sets)
 
-  proof waiters.look_at(@waiters, slot)
-  proof waiters.unpack(list, request, @sets.at(set.id).values)
-  @undo_logs.record_packed(edit @waiters.tasks, slot, set.id, list, @sets)
+  proof dispatch.look_at(@dispatcher, slot)
+  proof dispatch.unpack(list, request, @sets.at(set.id).values)
+  @undo_logs.record_packed(edit @dispatcher.tasks, slot, set.id, list, @sets)
   proof {
-    waiters.record_changes(old @waiters, @waiters, slot)
-    waiters.records_agree(old @waiters, @sets, slot)
-    waiters.records_agree(@waiters, @sets, slot)
+    dispatch.record_changes(old @dispatcher, @dispatcher, slot)
+    dispatch.records_agree(old @dispatcher, @sets, slot)
+    dispatch.records_agree(@dispatcher, @sets, slot)
   }
 
   edit counters = @sets.at(set.id)
-  @waiters.accept(slot, counters, list)
-  is_calm = @waiters.apply_few(edit counters, list)
-  finish(edit @waiters, edit @sets, edit @undo_logs, is_calm)
+  @dispatcher.accept(slot, counters, list)
+  is_calm = @dispatcher.apply_few(edit counters, list)
+  finish(edit @dispatcher, edit @sets, edit @undo_logs, is_calm)
   :applied
 }

@@ -9,13 +9,13 @@ pub module
 part quick, laws, proofs/semset
 
 import ./counter_set { CounterSet }
+import ./dispatch/dispatch { Dispatcher }
 import ./id_table { Id, IdTable }
 import ./operations { are_within, can_proceed, net_change, taking, undone_change }
 import ./packed { PackedList, PackedOp }
 import ./rules { Request, World }
 import ./task_table { Slot }
 import ./undo { UndoLog, UndoLogs }
-import ./waiters { Waiters }
 
 pub type Op = operations.Op
 pub type Amount = operations.Amount
@@ -57,10 +57,10 @@ pub data Wakeup { task: TaskId, outcome: Outcome }
 
 pub type Facility {
   sets: IdTable<CounterSet> = IdTable.new(),
-  waiters: Waiters = Waiters.new(),
+  dispatcher: Dispatcher = Dispatcher.new(),
   undo_logs: UndoLogs = UndoLogs.new(),
 }
-  claim are_in_step(@waiters, @sets, @undo_logs) and @waiters.is_at_rest()
+  claim are_in_step(@dispatcher, @sets, @undo_logs) and @dispatcher.is_at_rest()
   // A dead task's id stays dead, and a removed set's stays removed.
   claim every pub method {
     (every task: TaskId {
@@ -72,7 +72,7 @@ pub type Facility {
   }
 
 // What the facility stands for, in the plain terms of rules.stet.
-spec fn Facility.world(self) -> World { @waiters.world }
+spec fn Facility.world(self) -> World { @dispatcher.world }
 
 spec fn Facility.status(self, task: TaskId) -> rules.Status {
   latest = @world().task(task.key.slot)
@@ -110,7 +110,7 @@ pub fn Facility.create_set(edit self, starting_values: [Amount], is_fair: Bool =
     if (old self).values(set) returns values { @values(set) == values }
   }
 
-  SetId { id: @sets.add(@waiters.new_set(@sets.next_id(), starting_values, is_fair)) }
+  SetId { id: @sets.add(@dispatcher.new_set(@sets.next_id(), starting_values, is_fair)) }
 }
 
 // Removes a set, and wakes its sleepers with `:set_removed`, oldest first. The adjustments that
@@ -124,10 +124,15 @@ pub fn Facility.remove_set(edit self, set: SetId) fails Refusal {
   }
 
   proof removing_wakes_no_others(self, set)
-  @waiters.wake_all(@sets.remove(set.id) else fail :no_such_set)
+  @dispatcher.wake_all(@sets.remove(set.id) else fail :no_such_set)
 
   // This wakes nobody, but clears away the candidates that a fair set's sleepers left.
-  finish(edit @waiters, edit @sets, edit @undo_logs, is_calm: not @waiters.fair.has_candidates())
+  finish(
+    edit @dispatcher,
+    edit @sets,
+    edit @undo_logs,
+    is_calm: not @dispatcher.fair.has_candidates(),
+  )
 }
 
 // Returns what a set's counters hold now.
@@ -143,29 +148,29 @@ pub fn Facility.spawn(edit self) -> TaskId {
   claim (old self).world().has_room_for(result.key.slot, result.key.generation())
   claim @world() == (old self).world().spawn(result.key.slot, result.key.generation())
 
-  TaskId { key: @waiters.add_task() }
+  TaskId { key: @dispatcher.add_task() }
 }
 
 pub fn Facility.is_alive(self, task: TaskId) -> Bool {
   claim result == (@status(task) != :dead)
 
-  proof waiters.look_at(@waiters, task.key.slot)
-  @waiters.tasks.has(task.key)
+  proof dispatch.look_at(@dispatcher, task.key.slot)
+  @dispatcher.tasks.has(task.key)
 }
 
 // Whether the task is alive, and has a list that's still held back.
 pub fn Facility.is_asleep(self, task: TaskId) -> Bool {
   claim result == (@status(task) == :asleep)
 
-  proof waiters.look_at(@waiters, task.key.slot)
-  @waiters.tasks.is_asleep(task.key)
+  proof dispatch.look_at(@dispatcher, task.key.slot)
+  @dispatcher.tasks.is_asleep(task.key)
 }
 
 inline fn Facility.is_running(self, task: TaskId) -> Bool {
   claim result == (@status(task) == :running)
-  claim if result { @waiters.state(task.key.slot) == :running }
+  claim if result { @dispatcher.state(task.key.slot) == :running }
 
-  @waiters.tasks.is_running(task.key)
+  @dispatcher.tasks.is_running(task.key)
 }
 
 // Applies the whole list if it can proceed now, and otherwise puts the task to sleep until it can.
@@ -218,12 +223,12 @@ fn Facility.submit_any(edit self, task: TaskId, set: SetId, ops: [Op]) -> Progre
 
   proof rules.request_acts_as_its_list(set.id, ops, @world().values_of(set.id))
   if @try_submit(task, set, ops) { return :applied }
-  proof waiters.look_at(@waiters, task.key.slot)
+  proof dispatch.look_at(@dispatcher, task.key.slot)
   edit counters = @sets.at(set.id)
   if counters.is_fair {
-    @waiters.join_fair_set(task.key.slot, counters, ops)
+    @dispatcher.join_fair_set(task.key.slot, counters, ops)
   } else {
-    @waiters.join_queue(task.key.slot, edit counters, ops)
+    @dispatcher.join_queue(task.key.slot, edit counters, ops)
   }
 
   :asleep
@@ -261,10 +266,10 @@ pub fn Facility.try_submit(edit self, task: TaskId, set: SetId, ops: [Op]) -> Bo
   }
 
   proof rules.request_acts_as_its_list(set.id, ops, counters.values)
-  if not @waiters.try_apply(task.key.slot, edit counters, ops) { return false }
-  record(edit @waiters, @sets, edit @undo_logs, task.key.slot, set.id, ops)
-  is_calm = not @waiters.has_candidates() and not @waiters.fair.has_candidates()
-  finish(edit @waiters, edit @sets, edit @undo_logs, is_calm)
+  if not @dispatcher.try_apply(task.key.slot, edit counters, ops) { return false }
+  record(edit @dispatcher, @sets, edit @undo_logs, task.key.slot, set.id, ops)
+  is_calm = not @dispatcher.has_candidates() and not @dispatcher.fair.has_candidates()
+  finish(edit @dispatcher, edit @sets, edit @undo_logs, is_calm)
   true
 }
 
@@ -307,11 +312,11 @@ pub fn Facility.take_up_to(
   counters = @sets.get(set.id) else fail :no_such_set
   if not 0 <= counter < counters.values.size { fail :no_such_counter(counter) }
 
-  proof waiters.look_at(@waiters, task.key.slot)
+  proof dispatch.look_at(@dispatcher, task.key.slot)
 
   // An ordinary set has no sleepers in `fair`, so all of its counter is spare.
-  spare = @waiters.fair.spare(counters, counter)
-  proof waiters.spare_is_for_the_taking(@waiters, counters, counter, spare, with_undo)
+  spare = @dispatcher.fair.spare(counters, counter)
+  proof dispatch.spare_is_for_the_taking(@dispatcher, counters, counter, spare, with_undo)
   amount = Amount(min(spare, limit))
   prove if not counters.is_fair and amount < limit {
     not can_proceed(counters.values, taking(counter, amount + 1, with_undo))
@@ -358,9 +363,14 @@ pub fn Facility.cancel_wait(edit self, task: TaskId) -> Bool fails Refusal {
   if not @is_asleep(task) { return false }
   proof cancels_add_up(self, task)
   proof cascades_protect(@world().resume(task.key.slot))
-  @waiters.withdraw(task.key.slot, edit @sets)
-  proof if not @waiters.fair.has_candidates() { waiters.calm_is_settled(@waiters) }
-  finish(edit @waiters, edit @sets, edit @undo_logs, is_calm: not @waiters.fair.has_candidates())
+  @dispatcher.withdraw(task.key.slot, edit @sets)
+  proof if not @dispatcher.fair.has_candidates() { dispatch.calm_is_settled(@dispatcher) }
+  finish(
+    edit @dispatcher,
+    edit @sets,
+    edit @undo_logs,
+    is_calm: not @dispatcher.fair.has_candidates(),
+  )
   true
 }
 
@@ -375,10 +385,10 @@ pub inline fn Facility.next_wakeup(edit self) -> Wakeup? {
     identical(self, old self) and @world().has_no_wakeups()
   }
 
-  (slot, is_applied) = try @waiters.collect_wakeup()
-  proof waiters.look_at(@waiters, slot)
+  (slot, is_applied) = try @dispatcher.collect_wakeup()
+  proof dispatch.look_at(@dispatcher, slot)
   outcome: Outcome = if is_applied { :applied } else { :set_removed }
-  Wakeup { task: TaskId { key: @waiters.tasks.key_at(slot) }, outcome }
+  Wakeup { task: TaskId { key: @dispatcher.tasks.key_at(slot) }, outcome }
 }
 
 // Returns what the task's death would add to a counter, before stopping at zero.
@@ -394,7 +404,7 @@ pub fn Facility.adjustment(self, task: TaskId, set: SetId, counter: Int) -> i128
   if not @is_alive(task) { fail :no_such_task }
   counter_count = @values(set).size
   if not 0 <= counter < counter_count { fail :no_such_counter(counter) }
-  @undo_logs.adjustment(@waiters.tasks.at(task.key.slot), task.key.slot, set.id, counter, @sets)
+  @undo_logs.adjustment(@dispatcher.tasks.at(task.key.slot), task.key.slot, set.id, counter, @sets)
 }
 
 // Ends a task, and drops any list that it was waiting on. All of its adjustments are applied before
@@ -421,32 +431,32 @@ pub fn Facility.kill(edit self, task: TaskId) fails Refusal {
   slot = task.key.slot
   proof cascades_protect(@world().resume(slot).die(slot))
   proof deaths_add_up(self, task)
-  @waiters.withdraw(slot, edit @sets)
-  bury(edit @waiters, edit @sets, edit @undo_logs, task.key)
-  run_cascade(edit @waiters, edit @sets, edit @undo_logs)
+  @dispatcher.withdraw(slot, edit @sets)
+  bury(edit @dispatcher, edit @sets, edit @undo_logs, task.key)
+  run_cascade(edit @dispatcher, edit @sets, edit @undo_logs)
 }
 
 // The functions below run while the facility's own claim doesn't hold, so they take its parts.
 
 // Applies a running task's adjustments, and removes it.
 inline fn bury(
-  edit waiting: Waiters,
+  edit dispatcher: Dispatcher,
   edit sets: IdTable<CounterSet>,
   edit logs: UndoLogs,
   key: task_table.Key,
 ) {
-  spec task = (old waiting).world.task(key.slot)
-  proved require are_in_step(waiting, sets, logs) and waiting.is_calm()
+  spec task = (old dispatcher).world.task(key.slot)
+  proved require are_in_step(dispatcher, sets, logs) and dispatcher.is_calm()
   proved require task.status == :running and task.generation == key.generation()
-  claim are_in_step(waiting, sets, logs)
-    and waiting.has_noticed_all(none, none)
+  claim are_in_step(dispatcher, sets, logs)
+    and dispatcher.has_noticed_all(none, none)
     and sets.has_ids_of(old sets)
-  claim waiting.world == (old waiting).world.die(key.slot)
+  claim dispatcher.world == (old dispatcher).world.die(key.slot)
 
-  proof waiters.look_at(waiting, key.slot)
-  proof waiters.records_agree(waiting, sets, key.slot)
-  log = logs.remove(edit waiting.tasks, key.slot, sets)
-  proof waiters.record_changes(old waiting, waiting, key.slot)
+  proof dispatch.look_at(dispatcher, key.slot)
+  proof dispatch.records_agree(dispatcher, sets, key.slot)
+  log = logs.remove(edit dispatcher.tasks, key.slot, sets)
+  proof dispatch.record_changes(old dispatcher, dispatcher, key.slot)
 
   // The log now has all of the task's adjustments.
   prove every set: Id<CounterSet> {
@@ -455,93 +465,102 @@ inline fn bury(
     }
   }
 
-  apply_adjustments(edit waiting, edit sets, log)
-  proof waiters.look_at(waiting, key.slot)
+  apply_adjustments(edit dispatcher, edit sets, log)
+  proof dispatch.look_at(dispatcher, key.slot)
   prove every set: Id<CounterSet> {
     if sets.has(set) {
-      sets.at(set).values == rules.adjusted(waiting.world.values_of(set), task, set)
+      sets.at(set).values == rules.adjusted(dispatcher.world.values_of(set), task, set)
     }
   }
 
-  waiting.remove_task(key)
+  dispatcher.remove_task(key)
   prove every set: Id<CounterSet> {
-    if sets.has(set) { sets.at(set).values == waiting.world.values_of(set) }
+    if sets.has(set) { sets.at(set).values == dispatcher.world.values_of(set) }
   }
 }
 
-inline fn apply_adjustments(edit waiting: Waiters, edit sets: IdTable<CounterSet>, log: UndoLog) {
-  proved require waiting.is_valid() and waiting.fits_all(sets) and waiting.is_calm()
-  claim waiting.only_adds_candidates(old waiting)
-    and are_adjusted(waiting, sets, old sets, log, SpecMap())
+inline fn apply_adjustments(
+  edit dispatcher: Dispatcher,
+  edit sets: IdTable<CounterSet>,
+  log: UndoLog,
+) {
+  proved require dispatcher.is_valid() and dispatcher.fits_all(sets) and dispatcher.is_calm()
+  claim dispatcher.only_adds_candidates(old dispatcher)
+    and are_adjusted(dispatcher, sets, old sets, log, SpecMap())
 
   for (set, counter), adjustment in log.adjustments {
-    invariant waiting.only_adds_candidates(old waiting)
-      and are_adjusted(waiting, sets, old sets, log, _rest)
+    invariant dispatcher.only_adds_candidates(old dispatcher)
+      and are_adjusted(dispatcher, sets, old sets, log, _rest)
 
     edit counters = sets.get(set) else continue  // The set has been removed.
-    waiting.adjust(edit counters, counter, adjustment)
+    dispatcher.adjust(edit counters, counter, adjustment)
   }
 }
 
 // Records the adjustments of a list that has just been applied.
 inline fn record(
-  edit waiting: Waiters,
+  edit dispatcher: Dispatcher,
   sets: IdTable<CounterSet>,
   edit logs: UndoLogs,
   slot: Slot,
   set: Id<CounterSet>,
   ops: [Op],
 ) {
-  proved require is_one_list_behind(waiting, sets, logs, slot, set, ops)
-  claim are_in_step(waiting, sets, logs) and waiting.has_new_record(old waiting, slot)
+  proved require is_one_list_behind(dispatcher, sets, logs, slot, set, ops)
+  claim are_in_step(dispatcher, sets, logs) and dispatcher.has_new_record(old dispatcher, slot)
 
-  logs.record(edit waiting.tasks, slot, set, ops, sets)
-  proof catching_up(old waiting, waiting, sets, old logs, logs, slot, set, ops)
+  logs.record(edit dispatcher.tasks, slot, set, ops, sets)
+  proof catching_up(old dispatcher, dispatcher, sets, old logs, logs, slot, set, ops)
 }
 
 // Ends a call that has changed some counters, by running the cascade if there may be one.
 inline fn finish(
-  edit waiting: Waiters,
+  edit dispatcher: Dispatcher,
   edit sets: IdTable<CounterSet>,
   edit logs: UndoLogs,
   is_calm: Bool,
 ) {
-  proved require are_in_step(waiting, sets, logs) and waiting.has_noticed_all(none, none)
-  proved require not is_calm or waiting.is_at_rest()
-  claim are_in_step(waiting, sets, logs) and waiting.is_at_rest() and sets.has_ids_of(old sets)
-  claim waiting.world == (old waiting).world.cascade()
+  proved require are_in_step(dispatcher, sets, logs) and dispatcher.has_noticed_all(none, none)
+  proved require not is_calm or dispatcher.is_at_rest()
+  claim are_in_step(dispatcher, sets, logs)
+    and dispatcher.is_at_rest()
+    and sets.has_ids_of(old sets)
+  claim dispatcher.world == (old dispatcher).world.cascade()
 
-  proof if is_calm { waiters.calm_is_settled(waiting) }
-  if not is_calm { run_cascade(edit waiting, edit sets, edit logs) }
+  proof if is_calm { dispatch.calm_is_settled(dispatcher) }
+  if not is_calm { run_cascade(edit dispatcher, edit sets, edit logs) }
 }
 
 // Applies the oldest waiting list that can proceed, again and again until there's none.
-fn run_cascade(edit waiting: Waiters, edit sets: IdTable<CounterSet>, edit logs: UndoLogs) {
-  proved require are_in_step(waiting, sets, logs) and waiting.has_noticed_all(none, none)
-  claim are_in_step(waiting, sets, logs) and waiting.is_at_rest() and sets.has_ids_of(old sets)
-  claim waiting.world == (old waiting).world.cascade()
+fn run_cascade(edit dispatcher: Dispatcher, edit sets: IdTable<CounterSet>, edit logs: UndoLogs) {
+  proved require are_in_step(dispatcher, sets, logs) and dispatcher.has_noticed_all(none, none)
+  claim are_in_step(dispatcher, sets, logs)
+    and dispatcher.is_at_rest()
+    and sets.has_ids_of(old sets)
+  claim dispatcher.world == (old dispatcher).world.cascade()
 
-  while waiting.next_ready(edit sets) is some(next) {
-    invariant are_in_step(waiting, sets, logs) and waiting.has_noticed_all(none, none)
-    invariant waiting.world.cascade() == (old waiting).world.cascade() and sets.has_ids_of(old sets)
+  while dispatcher.next_ready(edit sets) is some(next) {
+    invariant are_in_step(dispatcher, sets, logs) and dispatcher.has_noticed_all(none, none)
+    invariant dispatcher.world.cascade() == (old dispatcher).world.cascade()
+      and sets.has_ids_of(old sets)
 
-    prove are_in_step(waiting, sets, logs)
+    prove are_in_step(dispatcher, sets, logs)
     match next {
       :queued(ready) => {
-        waiting.serve_queued(edit sets.at(ready.set), ready)
-        spec served = waiting
-        ops = waiting.queued.removed_ops
-        prove is_one_list_behind(waiting, sets, logs, ready.task, ready.set, ops)
+        dispatcher.serve_queued(edit sets.at(ready.set), ready)
+        spec served = dispatcher
+        ops = dispatcher.queued.removed_ops
+        prove is_one_list_behind(dispatcher, sets, logs, ready.task, ready.set, ops)
         spec earlier_logs = logs
-        logs.record(edit waiting.tasks, ready.task, ready.set, ops, sets)
-        proof catching_up(served, waiting, sets, earlier_logs, logs, ready.task, ready.set, ops)
+        logs.record(edit dispatcher.tasks, ready.task, ready.set, ops, sets)
+        proof catching_up(served, dispatcher, sets, earlier_logs, logs, ready.task, ready.set, ops)
       }
       :fair(set, slot) => {
-        ops = waiting.serve_fairly(edit sets.at(set), slot)
-        record(edit waiting, sets, edit logs, slot, set, ops)
+        ops = dispatcher.serve_fairly(edit sets.at(set), slot)
+        record(edit dispatcher, sets, edit logs, slot, set, ops)
       }
     }
   }
 
-  proof waiters.calm_is_settled(waiting)
+  proof dispatch.calm_is_settled(dispatcher)
 }

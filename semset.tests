@@ -115,8 +115,8 @@ test "a gate's count of movable tasks stays right, however they leave" (calls: L
     for gate in facility.sets.at(set.id).gates {
       var movable = 0, slot = gate.line.first
       while slot != task_table.nobody {
-        movable += Int(not facility.waiters.tasks.at(slot).list.is_single())
-        slot = facility.waiters.tasks.after(slot)
+        movable += Int(not facility.dispatcher.tasks.at(slot).list.is_single())
+        slot = facility.dispatcher.tasks.after(slot)
       }
 
       expect gate.movable == movable

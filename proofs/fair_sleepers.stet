@@ -222,7 +222,7 @@ pub spec fn FairSleepers.covers_set(self, set: Id<CounterSet>, values: [Int]) ->
 // Whether the gauges that a list raises are covered.
 pub spec fn FairSleepers.covers_raised(self, counters: CounterSet, ops: [Op]) -> Bool {
   every gate: GateId {
-    if gate.set == counters.id and waiters.raises(ops, gate.gauge) {
+    if gate.set == counters.id and dispatch.raises(ops, gate.gauge) {
       @covers(gate, Level.of(counters.values, gate))
     }
   }

@@ -3,22 +3,22 @@
 part of semset
 
 // Whether the sets, the sleepers and the undo logs all stand for the same model.
-spec fn are_in_step(waiting: Waiters, sets: IdTable<CounterSet>, logs: UndoLogs) -> Bool {
-  have_same_sets(waiting, sets, logs) and every slot: Slot {
+spec fn are_in_step(dispatcher: Dispatcher, sets: IdTable<CounterSet>, logs: UndoLogs) -> Bool {
+  have_same_sets(dispatcher, sets, logs) and every slot: Slot {
     every set: Id<CounterSet> {
       every counter: Int {
         sets.has_removed(set)
-          or logs.logged(slot, set, counter) == waiting.unrecorded(slot, set, counter)
+          or logs.logged(slot, set, counter) == dispatcher.unrecorded(slot, set, counter)
       }
     }
   }
 }
 
 // No log has anything for an id that has yet to be given out.
-spec fn have_same_sets(waiting: Waiters, sets: IdTable<CounterSet>, logs: UndoLogs) -> Bool {
-  waiting.is_valid()
-    and waiting.fits_all(sets)
-    and sets.index_count() == waiting.world.sets.size
+spec fn have_same_sets(dispatcher: Dispatcher, sets: IdTable<CounterSet>, logs: UndoLogs) -> Bool {
+  dispatcher.is_valid()
+    and dispatcher.fits_all(sets)
+    and sets.index_count() == dispatcher.world.sets.size
     and every slot: Slot {
       every set: Id<CounterSet> {
         every counter: Int {
@@ -30,22 +30,22 @@ spec fn have_same_sets(waiting: Waiters, sets: IdTable<CounterSet>, logs: UndoLo
 
 // Whether they're in step, but that one task's list has yet to be recorded.
 spec fn is_one_list_behind(
-  waiting: Waiters,
+  dispatcher: Dispatcher,
   sets: IdTable<CounterSet>,
   logs: UndoLogs,
   own_slot: Slot,
   own_set: Id<CounterSet>,
   ops: [Op],
 ) -> Bool {
-  have_same_sets(waiting, sets, logs)
-    and waiting.can_record(own_slot)
+  have_same_sets(dispatcher, sets, logs)
+    and dispatcher.can_record(own_slot)
     and sets.has(own_set)
     and every slot: Slot {
       every set: Id<CounterSet> {
         every counter: Int {
           sets.has_removed(set)
             or logs.logged(slot, set, counter)
-              == waiting.unrecorded(slot, set, counter)
+              == dispatcher.unrecorded(slot, set, counter)
                 + if slot == own_slot and set == own_set { undone_change(ops, counter) } else { 0 }
         }
       }
@@ -53,8 +53,8 @@ spec fn is_one_list_behind(
 }
 
 proof fn catching_up(
-  before: Waiters,
-  after: Waiters,
+  before: Dispatcher,
+  after: Dispatcher,
   sets: IdTable<CounterSet>,
   old_logs: UndoLogs,
   logs: UndoLogs,
@@ -77,14 +77,14 @@ proof fn catching_up(
 
   claim are_in_step(after, sets, logs)
 
-  waiters.record_changes(before, after, slot)
-  waiters.records_agree(before, sets, slot)
-  waiters.records_agree(after, sets, slot)
+  dispatch.record_changes(before, after, slot)
+  dispatch.records_agree(before, sets, slot)
+  dispatch.records_agree(after, sets, slot)
 }
 
 // Whether a log's adjustments have been applied to the sets, apart from those that are `left`.
 spec fn are_adjusted(
-  waiting: Waiters,
+  dispatcher: Dispatcher,
   sets: IdTable<CounterSet>,
   before: IdTable<CounterSet>,
   log: UndoLog,
@@ -93,8 +93,8 @@ spec fn are_adjusted(
   sets.has_ids_of(before) and every set: Id<CounterSet> {
     if sets.get(set) is some(counters) {
       counters.id == set
-        and waiting.fits_gates(counters)
-        and waiting.covers_set(counters)
+        and dispatcher.fits_gates(counters)
+        and dispatcher.covers_set(counters)
         and before.get(set) is some(was)
         and was.values.size == counters.values.size
         and every counter, value in counters.values {
@@ -138,7 +138,7 @@ proof fn applied_lists_add_up(before: Facility, task: TaskId, set: SetId, ops: [
   }
 
   if before.allows(task, set, ops) {
-    waiters.look_at(before.waiters, slot)
+    dispatch.look_at(before.dispatcher, slot)
     rules.request_acts_as_its_list(set.id, ops, world.values_of(set.id))
     rules.call_adds_up(world, start, slot)
   }
@@ -163,7 +163,7 @@ proof fn applied_lists_protect(before: Facility, task: TaskId, set: SetId, ops: 
       world.apply(task.key.slot, request).cascade().protects(world, slot)
     }
   } by {
-    waiters.look_at(before.waiters, 0)
+    dispatch.look_at(before.dispatcher, 0)
     rules.call_protects(world, slot, task.key.slot, request)
   }
 }
@@ -190,7 +190,7 @@ proof fn deaths_add_up(before: Facility, task: TaskId) {
     }
   }
 
-  waiters.look_at(before.waiters, slot)
+  dispatch.look_at(before.dispatcher, slot)
   rules.call_adds_up(world, world.resume(slot).die(slot), slot)
 }
 
@@ -199,7 +199,7 @@ proof fn cancels_add_up(before: Facility, task: TaskId) {
 
   require before.status(task) == :asleep
 
-  claim before.is_on_fair_set(task) == (before.waiters.state(slot) == :on_fair_set)
+  claim before.is_on_fair_set(task) == (before.dispatcher.state(slot) == :on_fair_set)
   claim every after: Facility {
     if after.world() == world.cancel(slot) {
       after.has_only_woken(before)
@@ -210,7 +210,7 @@ proof fn cancels_add_up(before: Facility, task: TaskId) {
     }
   }
 
-  waiters.look_at(before.waiters, slot)
+  dispatch.look_at(before.dispatcher, slot)
   rules.call_adds_up(world, world.resume(slot), slot)
 }
 
@@ -219,6 +219,6 @@ proof fn removing_wakes_no_others(before: Facility, set: SetId) {
   spec after = before.world().remove_set(set.id)
   claim if before.world().has_set(set.id) { after.cascade() == after }
 
-  waiters.calm_is_settled(before.waiters)
+  dispatch.calm_is_settled(before.dispatcher)
   if before.world().has_set(set.id) { rules.removing_leaves_it_settled(before.world(), set.id) }
 }

@@ -1,9 +1,14 @@
 // Why whoever is woken is the oldest that can proceed, and why nobody is left who could.
 
-part of waiters
+part of dispatch
 
 // Whether the only change is that some of a cascade has been run, in one set.
-pub spec fn Waiters.has_served(self, before: Waiters, now: CounterSet, was: CounterSet) -> Bool {
+pub spec fn Dispatcher.has_served(
+  self,
+  before: Dispatcher,
+  now: CounterSet,
+  was: CounterSet,
+) -> Bool {
   @is_valid()
     and @fits(now)
     and now.id == was.id
@@ -12,7 +17,7 @@ pub spec fn Waiters.has_served(self, before: Waiters, now: CounterSet, was: Coun
 }
 
 // Whether a gate that was covered still is, unless it's the one that a list has raised.
-pub spec fn Waiters.misses_no_more_than(self, before: Waiters) -> Bool {
+pub spec fn Dispatcher.misses_no_more_than(self, before: Dispatcher) -> Bool {
   every gate: GateId {
     if @world.has_set(gate.set) {
       (not before.covers_line(gate, before.level(gate)) or @covers_line(gate, @level(gate)))
@@ -23,7 +28,7 @@ pub spec fn Waiters.misses_no_more_than(self, before: Waiters) -> Bool {
 }
 
 // Whether the model has applied a list that a set's counters have yet to, when all else was calm.
-pub spec fn Waiters.is_ahead_of(self, counters: CounterSet, list: PackedList) -> Bool {
+pub spec fn Dispatcher.is_ahead_of(self, counters: CounterSet, list: PackedList) -> Bool {
   @is_valid()
     and @fits_gates(counters)
     and list.is_whole()
@@ -35,7 +40,7 @@ pub spec fn Waiters.is_ahead_of(self, counters: CounterSet, list: PackedList) ->
 }
 
 // Whether every gate is covered, going by these counters for their own set.
-pub spec fn Waiters.covers_all_with(self, counters: CounterSet) -> Bool {
+pub spec fn Dispatcher.covers_all_with(self, counters: CounterSet) -> Bool {
   every gate: GateId {
     if @world.has_set(gate.set) {
       @covers(
@@ -50,22 +55,27 @@ pub spec fn raises(ops: [Op], gauge: Int) -> Bool {
   any op in ops { gauge == 2 * op.counter + Int(op.change < 0) }
 }
 
-pub proof fn lower_levels_are_covered(waiters: Waiters, gate: GateId, high: Level, low: Level) {
+pub proof fn lower_levels_are_covered(
+  dispatcher: Dispatcher,
+  gate: GateId,
+  high: Level,
+  low: Level,
+) {
   claim if low.value <= high.value {
-    (not waiters.covers_line(gate, high) or waiters.covers_line(gate, low))
-      and (not waiters.queued.covers(gate, high) or waiters.queued.covers(gate, low))
+    (not dispatcher.covers_line(gate, high) or dispatcher.covers_line(gate, low))
+      and (not dispatcher.queued.covers(gate, high) or dispatcher.queued.covers(gate, low))
   }
 
-  queued_sleepers.lower_levels_are_covered(waiters.queued, gate, high, low)
+  queued_sleepers.lower_levels_are_covered(dispatcher.queued, gate, high, low)
 }
 
 // A gate that a list doesn't raise stays covered.
-pub proof fn unraised_gates_stay_covered(waiters: Waiters, values: [Int], ops: [Op]) {
+pub proof fn unraised_gates_stay_covered(dispatcher: Dispatcher, values: [Int], ops: [Op]) {
   claim every gate: GateId {
     if not raises(ops, gate.gauge) {
       (was, now) = (Level.of(values, gate), Level.of(rules.after_list(values, ops), gate))
-      (not waiters.covers_line(gate, was) or waiters.covers_line(gate, now))
-        and (not waiters.queued.covers(gate, was) or waiters.queued.covers(gate, now))
+      (not dispatcher.covers_line(gate, was) or dispatcher.covers_line(gate, now))
+        and (not dispatcher.queued.covers(gate, was) or dispatcher.queued.covers(gate, now))
     }
   }
 }
@@ -76,73 +86,76 @@ proof fn packed_lists_raise(list: PackedList) {
 }
 
 // Each gate that a list raises, and at which nobody waits, is covered already.
-proof fn quiet_gates_are_covered(waiters: Waiters, counters: CounterSet) {
-  require waiters.fits_gates(counters)
+proof fn quiet_gates_are_covered(dispatcher: Dispatcher, counters: CounterSet) {
+  require dispatcher.fits_gates(counters)
   claim every gate: GateId {
     if gate.set == counters.id and counters.is_quiet_at(gate.gauge) {
-      waiters.covers(gate, Level.of(counters.values, gate))
+      dispatcher.covers(gate, Level.of(counters.values, gate))
     }
   }
 }
 
-proof fn oldest_line_is_first(waiters: Waiters) {
-  require waiters.is_valid()
-  claim every candidate in waiters.candidates.items() { waiters.oldest_line() <= candidate.ticket }
+proof fn oldest_line_is_first(dispatcher: Dispatcher) {
+  require dispatcher.is_valid()
+  claim every candidate in dispatcher.candidates.items() {
+    dispatcher.oldest_line() <= candidate.ticket
+  }
 }
 
 // A task that could proceed is at a gate that lets it through, so a candidate there is as old.
-proof fn ready_tasks_are_seen(waiters: Waiters, slot: Slot) {
-  spec (gate, task) = (waiters.gate_of(slot), waiters.world.task(slot))
+proof fn ready_tasks_are_seen(dispatcher: Dispatcher, slot: Slot) {
+  spec (gate, task) = (dispatcher.gate_of(slot), dispatcher.world.task(slot))
 
-  require waiters.is_valid(), waiters.world.is_ready(slot)
+  require dispatcher.is_valid(), dispatcher.world.is_ready(slot)
 
-  claim gate.set == task.request.set and waiters.state(slot) is (:in_line | :queued | :on_fair_set)
-  claim if waiters.state(slot) == :in_line {
-    task_table.is_in(waiters.tasks.places, slot, :line(gate))
-      and waiters.place(slot).need <= waiters.level(gate).value
-      and waiters.place(slot).rank == task.age
-      and (not waiters.covers_line(gate, waiters.level(gate))
-        or (not waiters.candidates.is_empty() and waiters.oldest_line() <= task.age))
-  } else if waiters.state(slot) == :on_fair_set {
-    waiters.fair.has_candidates() and waiters.fair.oldest_candidate() <= task.age
+  claim gate.set == task.request.set
+    and dispatcher.state(slot) is (:in_line | :queued | :on_fair_set)
+  claim if dispatcher.state(slot) == :in_line {
+    task_table.is_in(dispatcher.tasks.places, slot, :line(gate))
+      and dispatcher.place(slot).need <= dispatcher.level(gate).value
+      and dispatcher.place(slot).rank == task.age
+      and (not dispatcher.covers_line(gate, dispatcher.level(gate))
+        or (not dispatcher.candidates.is_empty() and dispatcher.oldest_line() <= task.age))
+  } else if dispatcher.state(slot) == :on_fair_set {
+    dispatcher.fair.has_candidates() and dispatcher.fair.oldest_candidate() <= task.age
   } else {
-    not waiters.queued.covers(gate, waiters.level(gate))
-      or (waiters.queued.has_candidates() and waiters.queued.oldest_candidate() <= task.age)
+    not dispatcher.queued.covers(gate, dispatcher.level(gate))
+      or (dispatcher.queued.has_candidates() and dispatcher.queued.oldest_candidate() <= task.age)
   }
 
-  look_at(waiters, slot)
-  (view, values) = (waiters.tasks.view(slot), waiters.world.values_of(task.request.set))
+  look_at(dispatcher, slot)
+  (view, values) = (dispatcher.tasks.view(slot), dispatcher.world.values_of(task.request.set))
   if view.state == :in_line {
     prove waits_by(view.list, view.watched, task.request)
     unpack(view.list, task.request, values)
     need_is_level(view.watched_op(), values)
-    oldest_line_is_first(waiters)
+    oldest_line_is_first(dispatcher)
   } else if view.state == :on_fair_set {
-    ready_fair_tasks_are_seen(waiters, slot)
+    ready_fair_tasks_are_seen(dispatcher, slot)
   } else {
     operations.alike_lists_act_alike(
-      waiters.queued.view(view.sleeper).ops,
+      dispatcher.queued.view(view.sleeper).ops,
       task.request.ops,
       values,
     )
-    if waiters.queued.covers(gate, waiters.level(gate)) {
-      queued_sleepers.none_is_overlooked(waiters.queued, view.sleeper, values)
+    if dispatcher.queued.covers(gate, dispatcher.level(gate)) {
+      queued_sleepers.none_is_overlooked(dispatcher.queued, view.sleeper, values)
     }
   }
 }
 
-pub proof fn calm_is_settled(waiters: Waiters) {
-  require waiters.is_valid(), waiters.is_at_rest()
-  claim waiters.world.is_settled() and waiters.world.cascade() == waiters.world
+pub proof fn calm_is_settled(dispatcher: Dispatcher) {
+  require dispatcher.is_valid(), dispatcher.is_at_rest()
+  claim dispatcher.world.is_settled() and dispatcher.world.cascade() == dispatcher.world
 
-  prove every slot in 0..waiters.world.tasks.size { not waiters.world.is_ready(slot) } by {
-    ready_tasks_are_seen(waiters, u32(slot))
+  prove every slot in 0..dispatcher.world.tasks.size { not dispatcher.world.is_ready(slot) } by {
+    ready_tasks_are_seen(dispatcher, u32(slot))
   }
 }
 
 // Whether no candidate, and nobody whom this line's counter lets through, is older than a task in
 // it.
-spec fn Waiters.is_first_in(self, gate: GateId, slot: Slot) -> Bool {
+spec fn Dispatcher.is_first_in(self, gate: GateId, slot: Slot) -> Bool {
   age = @place(slot).rank
   task_table.is_in(@tasks.places, slot, :line(gate))
     and @has_noticed_all(gate, none)
@@ -153,46 +166,48 @@ spec fn Waiters.is_first_in(self, gate: GateId, slot: Slot) -> Bool {
     }
 }
 
-proof fn first_in_line_is_next(waiters: Waiters, gate: GateId, slot: Slot) {
-  require waiters.is_valid(), waiters.is_first_in(gate, slot), waiters.world.is_ready(slot)
-  claim waiters.world.is_next(slot)
+proof fn first_in_line_is_next(dispatcher: Dispatcher, gate: GateId, slot: Slot) {
+  require dispatcher.is_valid(), dispatcher.is_first_in(gate, slot), dispatcher.world.is_ready(slot)
+  claim dispatcher.world.is_next(slot)
 
-  ready_tasks_are_seen(waiters, slot)
-  prove every other in 0..waiters.world.tasks.size {
-    if waiters.world.is_ready(other) {
-      waiters.world.task(slot).age <= waiters.world.task(other).age
+  ready_tasks_are_seen(dispatcher, slot)
+  prove every other in 0..dispatcher.world.tasks.size {
+    if dispatcher.world.is_ready(other) {
+      dispatcher.world.task(slot).age <= dispatcher.world.task(other).age
     }
   } by {
-    ready_tasks_are_seen(waiters, u32(other))
+    ready_tasks_are_seen(dispatcher, u32(other))
   }
 }
 
 // What's known of a task in line.
-proof fn look_in_line(waiters: Waiters, gate: GateId, slot: Slot) {
-  spec (view, task) = (waiters.tasks.view(slot), waiters.world.task(slot))
-  spec values = waiters.world.values_of(gate.set)
+proof fn look_in_line(dispatcher: Dispatcher, gate: GateId, slot: Slot) {
+  spec (view, task) = (dispatcher.tasks.view(slot), dispatcher.world.task(slot))
+  spec values = dispatcher.world.values_of(gate.set)
 
-  require waiters.is_valid(), task_table.is_in(waiters.tasks.places, slot, :line(gate))
+  require dispatcher.is_valid(), task_table.is_in(dispatcher.tasks.places, slot, :line(gate))
 
-  claim view.state == :in_line and task.is_asleep_on(gate.set) and waiters.world.has_set(gate.set)
-  claim not waiters.world.is_fair(gate.set)
-  claim view.ticket == task.age and waiters.place(slot).rank == task.age
+  claim view.state == :in_line
+    and task.is_asleep_on(gate.set)
+    and dispatcher.world.has_set(gate.set)
+  claim not dispatcher.world.is_fair(gate.set)
+  claim view.ticket == task.age and dispatcher.place(slot).rank == task.age
   claim view.list.is_whole()
     and packs(view.list, task.request)
     and are_within(task.request.ops, values.size)
-  claim waiters.world.is_ready(slot) == can_proceed(values, view.list.ops())
+  claim dispatcher.world.is_ready(slot) == can_proceed(values, view.list.ops())
   claim rules.after_list(values, task.request.ops) == rules.after_list(values, view.list.ops())
 
-  look_at(waiters, slot)
-  look_at_set(waiters, gate.set)
+  look_at(dispatcher, slot)
+  look_at_set(dispatcher, gate.set)
   unpack(view.list, task.request, values)
 }
 
 // The model's sets are still valid once a list that can proceed has been applied.
-proof fn values_stay_valid(waiters: Waiters, request: Request) {
-  spec world = waiters.world
+proof fn values_stay_valid(dispatcher: Dispatcher, request: Request) {
+  spec world = dispatcher.world
 
-  require waiters.is_valid(), world.counters_allow(request)
+  require dispatcher.is_valid(), world.counters_allow(request)
 
   claim has_valid_sets(
     world.sets,
@@ -254,7 +269,13 @@ proof fn waking(world: World, slot: Slot) {
 }
 
 // Whether a task is at the end of the wakeups, and the table has no other change.
-spec fn Waiters.has_woken(self, before: Waiters, slot: Slot, state: State, turn: Int) -> Bool {
+spec fn Dispatcher.has_woken(
+  self,
+  before: Dispatcher,
+  slot: Slot,
+  state: State,
+  turn: Int,
+) -> Bool {
   @tasks.agrees_except(before.tasks, slot)
     and @tasks.view(slot) == before.tasks.view(slot).in_state(state)
     and differ_only_at(before.tasks.places, @tasks.places, slot)
@@ -266,9 +287,9 @@ spec fn Waiters.has_woken(self, before: Waiters, slot: Slot, state: State, turn:
 }
 
 // Whether a task has been let through from a line, in the model and all but the set's counters.
-spec fn Waiters.has_let_through(
+spec fn Dispatcher.has_let_through(
   self,
-  before: Waiters,
+  before: Dispatcher,
   slot: Slot,
   now: CounterSet,
   was: CounterSet,
@@ -292,8 +313,8 @@ spec fn Waiters.has_let_through(
 }
 
 proof fn letting_through(
-  before: Waiters,
-  after: Waiters,
+  before: Dispatcher,
+  after: Dispatcher,
   was: CounterSet,
   now: CounterSet,
   slot: Slot,
@@ -347,7 +368,7 @@ proof fn other_lines_stay_covered(
 }
 
 // Whether a queued sleeper is the next to go, and all else has been noticed.
-pub spec fn Waiters.offers(self, ready: Ready) -> Bool {
+pub spec fn Dispatcher.offers(self, ready: Ready) -> Bool {
   @world.is_next(ready.task)
     and @is_queued_as(ready.task, ready.sleeper)
     and @world.task(ready.task).request.set == ready.set
@@ -355,9 +376,9 @@ pub spec fn Waiters.offers(self, ready: Ready) -> Bool {
 }
 
 // Whether the only change is that some of a cascade has been run, in any of the sets.
-pub spec fn Waiters.has_served_in(
+pub spec fn Dispatcher.has_served_in(
   self,
-  before: Waiters,
+  before: Dispatcher,
   sets: IdTable<CounterSet>,
   old_sets: IdTable<CounterSet>,
 ) -> Bool {
@@ -370,61 +391,64 @@ pub spec fn Waiters.has_served_in(
 }
 
 proof fn queues_move(
-  before: Waiters,
-  after: Waiters,
+  before: Dispatcher,
+  after: Dispatcher,
   old_sets: IdTable<CounterSet>,
   sets: IdTable<CounterSet>,
 ) {
-  require before.fits_all(old_sets), identical(after, Waiters { ..before, queued: after.queued })
+  require before.fits_all(old_sets), identical(after, Dispatcher { ..before, queued: after.queued })
   require after.queued.fits_all(sets), queued_sleepers.have_same_lines(sets, old_sets)
   claim after.fits_all(sets)
 }
 
-proof fn first_in_queues_is_next(waiters: Waiters, sets: IdTable<CounterSet>, ready: Ready) {
-  require waiters.is_valid(), waiters.fits_all(sets), waiters.queued.is_first_to_go(ready, sets)
-  require waiters.queued.view(ready.sleeper).ticket
-    < min(waiters.oldest_line(), waiters.fair.oldest_candidate())
-  require waiters.has_noticed_all(none, waiters.queued.gate_of(ready.sleeper))
-  claim waiters.offers(ready)
+proof fn first_in_queues_is_next(dispatcher: Dispatcher, sets: IdTable<CounterSet>, ready: Ready) {
+  require dispatcher.is_valid(),
+    dispatcher.fits_all(sets),
+    dispatcher.queued.is_first_to_go(ready, sets)
+  require dispatcher.queued.view(ready.sleeper).ticket
+    < min(dispatcher.oldest_line(), dispatcher.fair.oldest_candidate())
+  require dispatcher.has_noticed_all(none, dispatcher.queued.gate_of(ready.sleeper))
+  claim dispatcher.offers(ready)
 
-  sleepers_have_old_tickets(waiters)
-  look_in_queue(waiters, ready.task)
-  prove every other in 0..waiters.world.tasks.size {
-    if waiters.world.is_ready(other) {
-      waiters.world.task(ready.task).age <= waiters.world.task(other).age
+  sleepers_have_old_tickets(dispatcher)
+  look_in_queue(dispatcher, ready.task)
+  prove every other in 0..dispatcher.world.tasks.size {
+    if dispatcher.world.is_ready(other) {
+      dispatcher.world.task(ready.task).age <= dispatcher.world.task(other).age
     }
   } by {
-    ready_tasks_are_seen(waiters, u32(other))
-    if waiters.state(u32(other)) == :queued { look_in_queue(waiters, u32(other)) }
+    ready_tasks_are_seen(dispatcher, u32(other))
+    if dispatcher.state(u32(other)) == :queued { look_in_queue(dispatcher, u32(other)) }
   }
 }
 
 // What's known of a queued task.
-pub proof fn look_in_queue(waiters: Waiters, slot: Slot) {
-  spec (id, task) = (waiters.tasks.view(slot).sleeper, waiters.world.task(slot))
-  spec (sleeper, values) = (waiters.queued.view(id), waiters.world.values_of(task.request.set))
+pub proof fn look_in_queue(dispatcher: Dispatcher, slot: Slot) {
+  spec (id, task) = (dispatcher.tasks.view(slot).sleeper, dispatcher.world.task(slot))
+  spec (sleeper, values) =
+    (dispatcher.queued.view(id), dispatcher.world.values_of(task.request.set))
 
-  require waiters.is_valid(), waiters.state(slot) == :queued
+  require dispatcher.is_valid(), dispatcher.state(slot) == :queued
 
-  claim waiters.queued.has(id) and sleeper.task == slot and sleeper.ticket == task.age
+  claim dispatcher.queued.has(id) and sleeper.task == slot and sleeper.ticket == task.age
   claim task.is_asleep_on(sleeper.set)
-    and waiters.world.has_set(sleeper.set)
-    and not waiters.world.is_fair(sleeper.set)
+    and dispatcher.world.has_set(sleeper.set)
+    and not dispatcher.world.is_fair(sleeper.set)
     and are_within(sleeper.ops, values.size)
-  claim waiters.world.is_ready(slot) == can_proceed(values, sleeper.ops)
+  claim dispatcher.world.is_ready(slot) == can_proceed(values, sleeper.ops)
   claim rules.after_list(values, task.request.ops) == rules.after_list(values, sleeper.ops)
   claim every counter: Int {
     undone_change(task.request.ops, counter) == undone_change(sleeper.ops, counter)
   }
 
-  look_at(waiters, slot)
+  look_at(dispatcher, slot)
   operations.alike_lists_act_alike(sleeper.ops, task.request.ops, values)
 }
 
 // Whether what each task's log has to hold is the same, but that one has yet to record a list.
-pub spec fn Waiters.has_to_record(
+pub spec fn Dispatcher.has_to_record(
   self,
-  before: Waiters,
+  before: Dispatcher,
   changed: Slot,
   own: Id<CounterSet>,
   ops: [Op],
@@ -441,7 +465,7 @@ pub spec fn Waiters.has_to_record(
 }
 
 // Whether all has been noticed, but for the gates that a list has raised.
-pub spec fn Waiters.has_noticed_all_but(self, set: Id<CounterSet>, ops: [Op]) -> Bool {
+pub spec fn Dispatcher.has_noticed_all_but(self, set: Id<CounterSet>, ops: [Op]) -> Bool {
   every gate: GateId {
     if @world.has_set(gate.set) {
       @covers(gate, @level(gate)) or (gate.set == set and raises(ops, gate.gauge))
@@ -449,7 +473,7 @@ pub spec fn Waiters.has_noticed_all_but(self, set: Id<CounterSet>, ops: [Op]) ->
   }
 }
 
-spec fn Waiters.can_let_through(
+spec fn Dispatcher.can_let_through(
   self,
   slot: Slot,
   counters: CounterSet,
@@ -464,51 +488,53 @@ spec fn Waiters.can_let_through(
 }
 
 // The head of a line, if no queue waits at its gate and no other gate has been raised, is first.
-proof fn head_is_first(waiters: Waiters, counters: CounterSet, gauge: Gauge) {
+proof fn head_is_first(dispatcher: Dispatcher, counters: CounterSet, gauge: Gauge) {
   spec gate = counters.gate_id(gauge)
 
-  require waiters.is_valid(), waiters.fits_gates(counters), 0 <= gauge.number < counters.gates.size
+  require dispatcher.is_valid(),
+    dispatcher.fits_gates(counters),
+    0 <= gauge.number < counters.gates.size
   require counters.gates[gauge.number].queues.is_empty(),
-    waiters.has_noticed_all(gate, gate),
-    not waiters.has_candidates(),
-    not waiters.fair.has_candidates()
+    dispatcher.has_noticed_all(gate, gate),
+    not dispatcher.has_candidates(),
+    not dispatcher.fair.has_candidates()
 
-  claim waiters.has_noticed_all(gate, none)
+  claim dispatcher.has_noticed_all(gate, none)
   claim counters.gates[gauge.number].line.is_empty()
-    or waiters.is_first_in(gate, counters.gates[gauge.number].line.first)
+    or dispatcher.is_first_in(gate, counters.gates[gauge.number].line.first)
 }
 
 // A line that its counter doesn't let through is covered.
-proof fn closed_lines_are_covered(waiters: Waiters, counters: CounterSet, gauge: Gauge) {
+proof fn closed_lines_are_covered(dispatcher: Dispatcher, counters: CounterSet, gauge: Gauge) {
   spec gate = counters.gate_id(gauge)
 
-  require waiters.fits(counters), 0 <= gauge.number < counters.gates.size
+  require dispatcher.fits(counters), 0 <= gauge.number < counters.gates.size
 
-  claim counters.is_line_open(gauge) or waiters.covers_line(gate, waiters.level(gate))
+  claim counters.is_line_open(gauge) or dispatcher.covers_line(gate, dispatcher.level(gate))
 }
 
 // If the head of the line takes back what an operation adds, it goes next, and the counters end as
 // they began.
-proof fn taker_is_next(waiters: Waiters, counters: CounterSet, op: PackedOp, slot: Slot) {
-  spec (list, gauge) = (waiters.tasks.view(slot).list, op.moved())
+proof fn taker_is_next(dispatcher: Dispatcher, counters: CounterSet, op: PackedOp, slot: Slot) {
+  spec (list, gauge) = (dispatcher.tasks.view(slot).list, op.moved())
 
   require op.is_valid(),
-    waiters.is_ahead_of(counters, PackedList.single(op)),
+    dispatcher.is_ahead_of(counters, PackedList.single(op)),
     0 <= gauge.number < counters.gates.size
   require counters.gates[gauge.number].queues.is_empty(),
     counters.gates[gauge.number].line.first == slot
   require slot != task_table.nobody, list.takes_back(op)
 
-  claim waiters.can_let_through(slot, counters, gauge, list, true)
-  claim rules.after_list(waiters.world.values_of(counters.id), list.ops()) == counters.values
+  claim dispatcher.can_let_through(slot, counters, gauge, list, true)
+  claim rules.after_list(dispatcher.world.values_of(counters.id), list.ops()) == counters.values
 
   (given, gate) = (PackedList.single(op), counters.gate_id(gauge))
-  values = waiters.world.values_of(counters.id)
-  unraised_gates_stay_covered(waiters, counters.values, given.ops())
+  values = dispatcher.world.values_of(counters.id)
+  unraised_gates_stay_covered(dispatcher, counters.values, given.ops())
   packed_lists_raise(given)
-  head_is_first(waiters, counters, gauge)
-  look_in_line(waiters, gate, slot)
-  look_at_set(waiters, counters.id)
+  head_is_first(dispatcher, counters, gauge)
+  look_in_line(dispatcher, gate, slot)
+  look_at_set(dispatcher, counters.id)
   packed.changes_add_up(given)
   packed.changes_add_up(list)
   packed.proceeds_unless_held_back(given, counters.values)
@@ -518,34 +544,34 @@ proof fn taker_is_next(waiters: Waiters, counters: CounterSet, op: PackedOp, slo
   }
 
   prove can_proceed(values, list.ops())
-  first_in_line_is_next(waiters, gate, slot)
+  first_in_line_is_next(dispatcher, gate, slot)
 }
 
-proof fn sleepers_have_other_tickets(waiters: Waiters, slot: Slot) {
-  require waiters.is_valid(), waiters.state(slot) == :in_line
+proof fn sleepers_have_other_tickets(dispatcher: Dispatcher, slot: Slot) {
+  require dispatcher.is_valid(), dispatcher.state(slot) == :in_line
   claim every id: SleeperId {
-    if waiters.queued.has(id) {
-      waiters.queued.view(id).ticket != waiters.world.task(slot).age
+    if dispatcher.queued.has(id) {
+      dispatcher.queued.view(id).ticket != dispatcher.world.task(slot).age
     }
   } by {
-    sleepers_have_old_tickets(waiters)
+    sleepers_have_old_tickets(dispatcher)
   }
 }
 
 // Whether a task's record is for what it holds, and not for a list that it's waiting on.
-pub spec fn Waiters.can_record(self, slot: Slot) -> Bool {
+pub spec fn Dispatcher.can_record(self, slot: Slot) -> Bool {
   @world.task(slot).status is (:running | :applied)
 }
 
 // What follows when the model applies a running task's list.
-proof fn running_task_applies(before: Waiters, after: Waiters, slot: Slot, request: Request) {
+proof fn running_task_applies(before: Dispatcher, after: Dispatcher, slot: Slot, request: Request) {
   require before.is_valid(), before.state(slot) == :running, before.world.can_proceed(request)
   require not before.world.is_fair(request.set)
     or before.fair.covers_set(
       request.set,
       rules.after_list(before.world.values_of(request.set), request.ops),
     )
-  require identical(after, Waiters { ..before, world: before.world.apply(slot, request) })
+  require identical(after, Dispatcher { ..before, world: before.world.apply(slot, request) })
   claim after.is_valid()
     and after.can_record(slot)
     and after.has_to_record(before, slot, request.set, request.ops)
@@ -571,8 +597,8 @@ proof fn running_task_applies(before: Waiters, after: Waiters, slot: Slot, reque
 }
 
 proof fn waking_from_a_queue(
-  before: Waiters,
-  after: Waiters,
+  before: Dispatcher,
+  after: Dispatcher,
   was: CounterSet,
   changed: CounterSet,
   now: CounterSet,

@@ -1,106 +1,10 @@
-// Puts tasks in lines and queues, and takes them out without applying their lists.
+// Ends waits without applying their lists, for a cancel, a death or a set's removal.
 
-part of waiters
-
-// Puts a task in line at the counter of its operation number `watched`. The list takes over the
-// task's record, so what was there has to have been moved to its undo log.
-pub inline fn Waiters.join_line(
-  edit self,
-  slot: Slot,
-  edit counters: CounterSet,
-  list: PackedList,
-  watched: Size,
-) {
-  spec request = Request.of((old counters).id, list.ops())
-  proved require @can_put_in_line(slot, request, counters, list, watched)
-    and counters.can_join(list, list.at(watched))
-  claim @has_put_to_sleep(old self, slot, request, counters)
-
-  proof look_at_line(self, counters, list.at(watched).awaited())
-  @enter_line(slot, edit counters, list, watched, list.at(watched).need())
-}
-
-// As `join_line`, for a line in which others need a different amount.
-pub fn Waiters.join_mixed_line(
-  edit self,
-  slot: Slot,
-  edit counters: CounterSet,
-  list: PackedList,
-  watched: Size,
-) {
-  spec request = Request.of((old counters).id, list.ops())
-  proved require @can_put_in_line(slot, request, counters, list, watched)
-  claim @has_put_to_sleep(old self, slot, request, counters)
-
-  op = list.at(watched)
-  least_need = min(counters.gate(op.awaited()).least_need(), op.need())
-  @enter_line(slot, edit counters, list, watched, counter_set.mixed_need(least_need))
-}
-
-// The gate's new need has to suit this task and all that are in its line.
-inline fn Waiters.enter_line(
-  edit self,
-  slot: Slot,
-  edit counters: CounterSet,
-  list: PackedList,
-  watched: Size,
-  need: u16,
-) {
-  spec request = Request.of((old counters).id, list.ops())
-  proved require @can_put_in_line(slot, request, counters, list, watched)
-  proved require counter_set.admits(need, -list.at(watched).change())
-  proved require every place in @tasks.places {
-    place.chain != :line(counters.gate_id(list.at(watched).awaited()))
-      or counter_set.admits(need, place.need)
-  }
-
-  claim @has_put_to_sleep(old self, slot, request, counters)
-
-  op = list.at(watched)
-  proof {
-    look_at(self, slot)
-    look_at_line(self, counters, op.awaited())
-    lines_are_old(self)
-  }
-
-  ticket = @draw_ticket()
-  @tasks.set_in_line(slot, watched)
-  @tasks.set_record(slot, counters.id.index, ticket, list)
-
-  spec place = line_place(counters.id, op, ticket)
-  edit gate = counters.gate(op.awaited())
-  gate.need = need
-  if not list.is_single() { gate.movable += 1 }
-  @tasks.append(edit gate.line, slot, proof_only(place))
-  @world = proof_only(@world.sleep(slot, request))
-  proof joining_a_line(old self, self, old counters, counters, slot, request, list, watched)
-}
-
-// Where others have had to go to the queues, the line is probably full, and isn't worth counting.
-pub fn Waiters.can_mix(self, gate: Gate, list: PackedList) -> Bool {
-  gate.queues.is_empty()
-    and gate.has_room_for(list)
-    and @tasks.is_shorter(gate.line, counter_set.max_mixed)
-}
-
-pub fn Waiters.join_queue(edit self, slot: Slot, edit counters: CounterSet, ops: [Op]) {
-  spec request = Request.of((old counters).id, ops)
-  proved require @can_put_to_sleep(slot, request, counters)
-  claim @has_put_to_sleep(old self, slot, request, counters)
-
-  proof look_at(self, slot)
-  proof sleepers_have_old_tickets(self)
-  ticket = @draw_ticket()
-  sleeper = @queued.add(slot, edit counters, ops, ticket, from_line: none)
-  @tasks.set_queued(slot, sleeper)
-  @world = proof_only(@world.sleep(slot, request))
-  proof one_task_changes(old self, self, slot)
-  proof queues_change(old self, old counters, counters)
-}
+part of dispatch
 
 // Drops a task's list if it's asleep, and its wakeup if it has one, and leaves it running. If it
 // was on a fair set, there may be a cascade to run.
-pub fn Waiters.withdraw(edit self, slot: Slot, edit sets: IdTable<CounterSet>) {
+pub fn Dispatcher.withdraw(edit self, slot: Slot, edit sets: IdTable<CounterSet>) {
   proved require @is_valid() and @is_calm() and @fits_all(sets) and @state(slot) != :vacant
   claim @has_resumed(old self, slot) and @fits_all(sets) and sets.has_ids_of(old sets)
   claim (old self).state(slot) == :on_fair_set or identical(@fair, old @fair)
@@ -123,7 +27,7 @@ pub fn Waiters.withdraw(edit self, slot: Slot, edit sets: IdTable<CounterSet>) {
 }
 
 // Drops a sleeping task's list, and leaves it running.
-inline fn Waiters.stop_waiting(edit self, slot: Slot, edit counters: CounterSet) {
+inline fn Dispatcher.stop_waiting(edit self, slot: Slot, edit counters: CounterSet) {
   proved require @is_valid()
     and @is_calm()
     and @fits(counters)
@@ -164,7 +68,7 @@ inline fn Waiters.stop_waiting(edit self, slot: Slot, edit counters: CounterSet)
 }
 
 // Wakes all of a removed set's sleepers, oldest first.
-pub fn Waiters.wake_all(edit self, take counters: CounterSet) {
+pub fn Dispatcher.wake_all(edit self, take counters: CounterSet) {
   spec set = (old counters).id
   spec world = old @world
   proved require @is_valid() and @is_calm() and @fits(counters)
@@ -192,7 +96,7 @@ pub fn Waiters.wake_all(edit self, take counters: CounterSet) {
 }
 
 // Ends the waits of all of a set's sleepers, and returns their tickets and slots.
-inline fn Waiters.take_sleepers(edit self, take counters: CounterSet) -> List<(Int, Slot)> {
+inline fn Dispatcher.take_sleepers(edit self, take counters: CounterSet) -> List<(Int, Slot)> {
   spec set = (old counters).id
   proved require @is_valid() and @is_calm() and @fits(counters)
   claim @is_valid() and @is_calm() and @carries_on(old self, set)
@@ -230,7 +134,7 @@ inline fn Waiters.take_sleepers(edit self, take counters: CounterSet) -> List<(I
 }
 
 // Returns the ticket and the slot of a task that waits at a gate.
-fn Waiters.any_waiter(self, counters: CounterSet, gauge: Gauge) -> (Int, Slot)? {
+fn Dispatcher.any_waiter(self, counters: CounterSet, gauge: Gauge) -> (Int, Slot)? {
   proved require @is_valid() and @fits(counters)
   claim if result is some((ticket, slot)) {
     @world.task(slot).is_asleep_on(counters.id)
@@ -262,7 +166,7 @@ fn Waiters.any_waiter(self, counters: CounterSet, gauge: Gauge) -> (Int, Slot)? 
 }
 
 // Gives a task whose wait has been ended a wakeup that says that its set was removed.
-inline fn Waiters.evict(edit self, slot: Slot, turn: ProofOnly<Turn>) {
+inline fn Dispatcher.evict(edit self, slot: Slot, turn: ProofOnly<Turn>) {
   spec task = rules.Task { ..(old @world).task(slot), status: :set_removed, turn: turn.number }
   proved require @is_valid()
     and @world.task(slot).status == :running

@@ -1,6 +1,6 @@
 // How the sleepers of the fair sets stand for the model in rules.stet.
 
-part of waiters
+part of dispatch
 
 // Whether every watcher whom a fair set's counters would let through has been noticed.
 spec fn are_noticed(fair: FairSleepers, sets: [SetInfo], values: [List<Int>]) -> Bool {
@@ -13,21 +13,21 @@ spec fn are_noticed(fair: FairSleepers, sets: [SetInfo], values: [List<Int>]) ->
 }
 
 // Whether a fair set's sleeper is the next to go, and all else has been noticed.
-pub spec fn Waiters.offers_fairly(self, set: Id<CounterSet>, slot: Slot) -> Bool {
+pub spec fn Dispatcher.offers_fairly(self, set: Id<CounterSet>, slot: Slot) -> Bool {
   @world.is_next(slot)
     and @state(slot) == :on_fair_set
     and @world.task(slot).request.set == set
     and @has_noticed_all(none, none)
 }
 
-proof fn fair_sleepers_are_asleep(waiters: Waiters) {
-  require waiters.is_valid()
+proof fn fair_sleepers_are_asleep(dispatcher: Dispatcher) {
+  require dispatcher.is_valid()
   claim every slot: Slot {
-    task = waiters.world.task(slot)
-    if task.status == :asleep and waiters.world.is_fair(task.request.set) {
-      waiters.fair.view(slot) == fair_view(task) and task.age <= waiters.world.clock
+    task = dispatcher.world.task(slot)
+    if task.status == :asleep and dispatcher.world.is_fair(task.request.set) {
+      dispatcher.fair.view(slot) == fair_view(task) and task.age <= dispatcher.world.clock
     } else {
-      waiters.fair.view(slot) is none
+      dispatcher.fair.view(slot) is none
     }
   }
 }
@@ -37,30 +37,30 @@ spec fn fair_view(task: rules.Task) -> fair_sleepers.SleeperView {
 }
 
 // A new list's age and ticket needn't be equal, so long as both come after every sleeper's.
-proof fn same_lists_are_held_up(waiters: Waiters, request: Request, age: Int, ticket: Int) {
-  spec world = waiters.world
+proof fn same_lists_are_held_up(dispatcher: Dispatcher, request: Request, age: Int, ticket: Int) {
+  spec world = dispatcher.world
 
-  require waiters.is_valid(), age == ticket or min(age, ticket) > world.clock
+  require dispatcher.is_valid(), age == ticket or min(age, ticket) > world.clock
 
   claim world.is_held_up(request, age)
-    == waiters.fair.is_held_up(request, ticket, world.values_of(request.set))
+    == dispatcher.fair.is_held_up(request, ticket, world.values_of(request.set))
 
-  fair_sleepers_are_asleep(waiters)
+  fair_sleepers_are_asleep(dispatcher)
 }
 
 // What the fair sleepers can spare is what the model lets a new list take, on either kind of set.
 pub proof fn spare_is_for_the_taking(
-  waiters: Waiters,
+  dispatcher: Dispatcher,
   counters: CounterSet,
   counter: Int,
   spare: Int,
   has_undo: Bool,
 ) {
-  spec world = waiters.world
+  spec world = dispatcher.world
 
-  require waiters.is_valid(),
-    waiters.fits(counters),
-    waiters.fair.can_spare(counters, counter, spare)
+  require dispatcher.is_valid(),
+    dispatcher.fits(counters),
+    dispatcher.fair.can_spare(counters, counter, spare)
 
   claim every amount: Amount {
     ops = operations.taking(counter, amount, has_undo)
@@ -69,17 +69,22 @@ pub proof fn spare_is_for_the_taking(
       == (amount <= spare)
   } by {
     ops = operations.taking(counter, amount, has_undo)
-    same_lists_are_held_up(waiters, Request.of(counters.id, ops), world.clock + 1, Int.max_value())
+    same_lists_are_held_up(
+      dispatcher,
+      Request.of(counters.id, ops),
+      world.clock + 1,
+      Int.max_value(),
+    )
   }
 }
 
-proof fn fair_sets_stay_noticed(before: Waiters, fair: FairSleepers, counters: CounterSet) {
+proof fn fair_sets_stay_noticed(before: Dispatcher, fair: FairSleepers, counters: CounterSet) {
   require before.is_valid(), before.fits(counters), fair.keeps_up_with(before.fair, counters)
   claim are_noticed(fair, before.world.sets, before.world.values)
 }
 
-proof fn fair_candidates_change(before: Waiters, after: Waiters) {
-  require before.is_valid(), identical(after, Waiters { ..before, fair: after.fair })
+proof fn fair_candidates_change(before: Dispatcher, after: Dispatcher) {
+  require before.is_valid(), identical(after, Dispatcher { ..before, fair: after.fair })
   require after.fair.is_valid(), after.fair.has_sleepers_of(before.fair)
   require are_noticed(after.fair, after.world.sets, after.world.values)
   claim after.is_valid()
@@ -88,7 +93,12 @@ proof fn fair_candidates_change(before: Waiters, after: Waiters) {
 }
 
 // The other fair sets are still noticed when a list changes one set's counters.
-proof fn one_set_changes(before: Waiters, fair: FairSleepers, set: Id<CounterSet>, values: [Int]) {
+proof fn one_set_changes(
+  before: Dispatcher,
+  fair: FairSleepers,
+  set: Id<CounterSet>,
+  values: [Int],
+) {
   spec world = before.world
 
   require before.is_valid(),
@@ -104,18 +114,18 @@ proof fn one_set_changes(before: Waiters, fair: FairSleepers, set: Id<CounterSet
 }
 
 // A row whose gauge a list doesn't raise stays covered.
-proof fn unraised_rows_stay_covered(waiters: Waiters, counters: CounterSet, ops: [Op]) {
+proof fn unraised_rows_stay_covered(dispatcher: Dispatcher, counters: CounterSet, ops: [Op]) {
   spec after = rules.after_list(counters.values, ops)
 
-  require waiters.is_valid(), waiters.fits(counters), counters.is_fair
+  require dispatcher.is_valid(), dispatcher.fits(counters), counters.is_fair
 
   claim every gate: GateId {
     if gate.set == counters.id and not raises(ops, gate.gauge) {
-      waiters.fair.covers(gate, Level.of(after, gate))
+      dispatcher.fair.covers(gate, Level.of(after, gate))
     }
   } by {
     fair_sleepers.lower_levels_are_covered(
-      waiters.fair,
+      dispatcher.fair,
       gate,
       Level.of(counters.values, gate),
       Level.of(after, gate),
@@ -124,61 +134,63 @@ proof fn unraised_rows_stay_covered(waiters: Waiters, counters: CounterSet, ops:
 }
 
 // Nobody waits in a fair set's lines or queues, so they have nothing to notice.
-proof fn fair_gates_are_covered(waiters: Waiters, set: Id<CounterSet>) {
-  require waiters.is_valid(), waiters.world.is_fair(set)
+proof fn fair_gates_are_covered(dispatcher: Dispatcher, set: Id<CounterSet>) {
+  require dispatcher.is_valid(), dispatcher.world.is_fair(set)
   claim every gate: GateId {
-    every level: Level { gate.set != set or waiters.covers(gate, level) }
+    every level: Level { gate.set != set or dispatcher.covers(gate, level) }
   }
 
-  places = waiters.tasks.places
+  places = dispatcher.tasks.places
   prove every slot in 0..places.size { not is_at(places[slot], set) } by {
-    look_at(waiters, u32(slot))
+    look_at(dispatcher, u32(slot))
   }
 
-  sleepers_have_old_tickets(waiters)
-  queued_sleepers.empty_sets_are_covered(waiters.queued, set)
+  sleepers_have_old_tickets(dispatcher)
+  queued_sleepers.empty_sets_are_covered(dispatcher.queued, set)
 }
 
-proof fn ready_fair_tasks_are_seen(waiters: Waiters, slot: Slot) {
-  spec task = waiters.world.task(slot)
+proof fn ready_fair_tasks_are_seen(dispatcher: Dispatcher, slot: Slot) {
+  spec task = dispatcher.world.task(slot)
 
-  require waiters.is_valid(), waiters.world.is_ready(slot), waiters.state(slot) == :on_fair_set
+  require dispatcher.is_valid(),
+    dispatcher.world.is_ready(slot),
+    dispatcher.state(slot) == :on_fair_set
 
-  claim waiters.fair.has_candidates() and waiters.fair.oldest_candidate() <= task.age
+  claim dispatcher.fair.has_candidates() and dispatcher.fair.oldest_candidate() <= task.age
 
-  look_at(waiters, slot)
-  same_lists_are_held_up(waiters, task.request, task.age, task.age)
+  look_at(dispatcher, slot)
+  same_lists_are_held_up(dispatcher, task.request, task.age, task.age)
   fair_sleepers.none_is_overlooked(
-    waiters.fair,
+    dispatcher.fair,
     slot,
     fair_view(task),
-    waiters.world.values_of(task.request.set),
+    dispatcher.world.values_of(task.request.set),
   )
 }
 
-proof fn first_in_fair_sets_is_next(waiters: Waiters, slot: Slot) {
-  require waiters.is_valid(), waiters.has_noticed_all(none, none)
-  require waiters.fair.view(slot) is some(view) and view.ticket <= waiters.oldest_candidate()
-  claim if waiters.fair.view(slot) is some(view) {
-    values = waiters.world.values_of(view.request.set)
+proof fn first_in_fair_sets_is_next(dispatcher: Dispatcher, slot: Slot) {
+  require dispatcher.is_valid(), dispatcher.has_noticed_all(none, none)
+  require dispatcher.fair.view(slot) is some(view) and view.ticket <= dispatcher.oldest_candidate()
+  claim if dispatcher.fair.view(slot) is some(view) {
+    values = dispatcher.world.values_of(view.request.set)
     are_within(view.request.ops, values.size)
-      and (not waiters.fair.can_go(view.request, view.ticket, values)
-        or waiters.offers_fairly(view.request.set, slot))
+      and (not dispatcher.fair.can_go(view.request, view.ticket, values)
+        or dispatcher.offers_fairly(view.request.set, slot))
   }
 
-  task = waiters.world.task(slot)
-  look_at(waiters, slot)
-  same_lists_are_held_up(waiters, task.request, task.age, task.age)
-  prove every other in 0..waiters.world.tasks.size {
-    if waiters.world.is_ready(other) { task.age <= waiters.world.task(other).age }
+  task = dispatcher.world.task(slot)
+  look_at(dispatcher, slot)
+  same_lists_are_held_up(dispatcher, task.request, task.age, task.age)
+  prove every other in 0..dispatcher.world.tasks.size {
+    if dispatcher.world.is_ready(other) { task.age <= dispatcher.world.task(other).age }
   } by {
-    ready_tasks_are_seen(waiters, u32(other))
+    ready_tasks_are_seen(dispatcher, u32(other))
   }
 }
 
 proof fn waking_from_a_fair_set(
-  before: Waiters,
-  after: Waiters,
+  before: Dispatcher,
+  after: Dispatcher,
   was: CounterSet,
   now: CounterSet,
   slot: Slot,

@@ -1,8 +1,8 @@
 // Puts tasks to sleep on fair sets, and wakes them. Those sets' lines and queues stay empty.
 
-part of waiters
+part of dispatch
 
-pub fn Waiters.join_fair_set(edit self, slot: Slot, counters: CounterSet, ops: [Op]) {
+pub fn Dispatcher.join_fair_set(edit self, slot: Slot, counters: CounterSet, ops: [Op]) {
   spec request = Request.of(counters.id, ops)
   proved require @can_sleep(slot, request, counters) and counters.is_fair
   claim @has_put_to_sleep(old self, slot, request, counters)
@@ -21,7 +21,7 @@ pub fn Waiters.join_fair_set(edit self, slot: Slot, counters: CounterSet, ops: [
 }
 
 // Drops a sleeping task's list, and leaves it running. The caller has to run the cascade.
-fn Waiters.leave_fair_set(edit self, slot: Slot, counters: CounterSet) {
+fn Dispatcher.leave_fair_set(edit self, slot: Slot, counters: CounterSet) {
   proved require @is_valid() and @is_calm() and @fits(counters)
   proved require @fair.view(slot)?.request.set == counters.id
   claim @has_resumed(old self, slot) and @has_gates_of(old self)
@@ -38,10 +38,10 @@ fn Waiters.leave_fair_set(edit self, slot: Slot, counters: CounterSet) {
 }
 
 // Examines the fair sets' oldest candidate, when no other is older.
-fn Waiters.next_in_fair_sets(edit self, sets: IdTable<CounterSet>) -> Next? {
+fn Dispatcher.next_in_fair_sets(edit self, sets: IdTable<CounterSet>) -> Next? {
   proved require @is_valid() and @fits_all(sets) and @has_noticed_all(none, none)
   proved require @fair.oldest_candidate() == @oldest_candidate()
-  claim @is_valid() and identical(self, Waiters { ..old self, fair: @fair })
+  claim @is_valid() and identical(self, Dispatcher { ..old self, fair: @fair })
   claim if result is some(next) { next is :fair(set, slot) and @offers_fairly(set, slot) }
 
   set = @fair.next_set()
@@ -62,7 +62,7 @@ fn Waiters.next_in_fair_sets(edit self, sets: IdTable<CounterSet>) -> Next? {
 
 // Wakes the sleeper that `next_ready` has returned, and applies its list. The caller has to record
 // that list, which this returns.
-pub fn Waiters.serve_fairly(edit self, edit counters: CounterSet, slot: Slot) -> List<Op> {
+pub fn Dispatcher.serve_fairly(edit self, edit counters: CounterSet, slot: Slot) -> List<Op> {
   proved require @is_valid() and @fits(counters) and @offers_fairly(counters.id, slot)
   claim @is_valid() and @fits(counters) and counters.id == (old counters).id
   claim @has_noticed_all(none, none) and @world.cascade() == (old @world).cascade()
@@ -92,13 +92,13 @@ pub fn Waiters.serve_fairly(edit self, edit counters: CounterSet, slot: Slot) ->
 
 // As `CounterSet.try_apply`, but a list that would set a sleeper back is turned down too. The model
 // has yet to apply it.
-fn Waiters.try_apply_fairly(edit self, edit counters: CounterSet, ops: [Op]) -> Bool {
+fn Dispatcher.try_apply_fairly(edit self, edit counters: CounterSet, ops: [Op]) -> Bool {
   proved require @is_valid() and @fits(counters) and counters.is_fair
   proved require are_within(ops, counters.values.size)
   claim result == (old @world).can_proceed(Request.of(counters.id, ops))
   claim if result {
     @is_valid()
-      and identical(self, Waiters { ..old self, fair: @fair })
+      and identical(self, Dispatcher { ..old self, fair: @fair })
       and counters.has_gates_of(old counters)
       and counters.values == rules.after_list((old counters).values, ops)
       and @fair.covers_set(counters.id, counters.values)
@@ -118,7 +118,7 @@ fn Waiters.try_apply_fairly(edit self, edit counters: CounterSet, ops: [Op]) -> 
 }
 
 // Has to be called when a dead task's adjustment changes a fair set, with the gauge that has risen.
-fn Waiters.notice_fairly(edit self, counters: CounterSet, gauge: Gauge) {
+fn Dispatcher.notice_fairly(edit self, counters: CounterSet, gauge: Gauge) {
   spec gate = counters.gate_id(gauge)
   proved require @is_valid()
   claim @only_adds_candidates(old self) and @fair.covers(gate, Level.of(counters.values, gate))

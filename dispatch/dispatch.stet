@@ -1,29 +1,23 @@
-// Puts tasks to sleep, and wakes them in order.
+// Keeps every task, puts them to sleep, and wakes them in one order across all sets.
 //
 // A task with a short list waits in a line, at a counter that holds it back. When that counter lets
 // the line through, the list at its head can nearly always proceed, so a wait costs a few links. If
-// it can't, the task moves to a queue, which costs more but suits any list. On a
-// fair set, every task waits in fair_sleepers.stet instead.
+// it can't, the task moves to a queue, which costs more but suits any list. On a fair set, every
+// task waits among the fair sleepers instead.
 
-part applying
-part fairness
-part serving
-part waiting
-part proofs/waiters
-part proofs/serving
-part proofs/changes
-part proofs/fairness
+part joining, applying, serving, withdrawing, fair_sets
+part proofs/dispatch, proofs/serving, proofs/changes, proofs/fair_sets
 
-import ./counter_set { CounterSet, Gate, GateId, Level }
-import ./fair_sleepers { FairSleepers }
-import ./gauges { Gauge, level_of }
-import ./id_table { Id, IdTable }
-import ./operations { Amount, Op, are_alike, are_within, can_proceed, net_change, undone_change }
-import ./packed { PackedList, PackedOp }
-import ./rules { Request, SetInfo, World }
-import ./ordinary/queued_sleepers { Ready, SleeperId, SleeperView, QueuedSleepers }
-import ./task_table { Chain, Key, Place, Slot, State, TaskTable, TaskView }
-import ./undo
+import ../counter_set { CounterSet, Gate, GateId, Level }
+import ../fair_sleepers { FairSleepers }
+import ../gauges { Gauge, level_of }
+import ../id_table { Id, IdTable }
+import ../operations { Amount, Op, are_alike, are_within, can_proceed, net_change, undone_change }
+import ../ordinary/queued_sleepers { QueuedSleepers, Ready, SleeperId, SleeperView }
+import ../packed { PackedList, PackedOp }
+import ../rules { Request, SetInfo, World }
+import ../task_table { Chain, Key, Place, Slot, State, TaskTable, TaskView }
+import ../undo
 
 // The largest Int is kept to stand for nobody.
 pub type Ticket = Int where it < Int.max_value()
@@ -34,7 +28,7 @@ type Candidate { ticket: Int, slot: Slot, set: Id<CounterSet>, gauge: Gauge }
 // The sleeper that's next to go, if it isn't in a line.
 pub type Next = queued(Ready) | fair(Id<CounterSet>, Slot)
 
-pub type Waiters {
+pub type Dispatcher {
   pub tasks: TaskTable = TaskTable.new(),
   pub readonly queued: QueuedSleepers = QueuedSleepers.new(),
   pub readonly fair: FairSleepers = FairSleepers.new(),
@@ -53,20 +47,20 @@ pub type Waiters {
   pub readonly world: ProofOnly<World> = proof_only(World.new()),
 }
 
-pub fn Waiters.new() -> Waiters {
+pub fn Dispatcher.new() -> Dispatcher {
   claim result.is_valid() and result.is_at_rest() and result.world == World.new()
   claim every slot: Slot { result.state(slot) == :vacant }
 
-  Waiters {}
+  Dispatcher {}
 }
 
-fn Waiters.draw_ticket(edit self) -> Int {
+fn Dispatcher.draw_ticket(edit self) -> Int {
   @last_ticket += 1
   @last_ticket
 }
 
 // Makes a set that nobody waits on.
-pub fn Waiters.new_set(
+pub fn Dispatcher.new_set(
   edit self,
   id: Id<CounterSet>,
   starting_values: [Amount],
@@ -82,7 +76,7 @@ pub fn Waiters.new_set(
   counters
 }
 
-pub inline fn Waiters.add_task(edit self) -> Key {
+pub inline fn Dispatcher.add_task(edit self) -> Key {
   proved require @is_valid()
   claim @is_valid() and @has_gates_of(old self) and @owes_as(old self)
   claim @world == (old @world).spawn(result.slot, result.generation())
@@ -95,7 +89,7 @@ pub inline fn Waiters.add_task(edit self) -> Key {
 }
 
 // Removes a running task, whose adjustments the caller has taken from its record and applied.
-pub inline fn Waiters.remove_task(edit self, key: Key) {
+pub inline fn Dispatcher.remove_task(edit self, key: Key) {
   proved require @is_valid()
     and @tasks.is_running(key)
     and not @tasks.view(key.slot).list.needs_undo()
@@ -126,7 +120,7 @@ pub inline fn Waiters.remove_task(edit self, key: Key) {
 }
 
 // Returns the task whose wait ended first, which is then running, and whether its list was applied.
-pub inline fn Waiters.collect_wakeup(edit self) -> (Slot, Bool)? {
+pub inline fn Dispatcher.collect_wakeup(edit self) -> (Slot, Bool)? {
   proved require @is_valid() and @is_calm()
   claim if result is some((slot, is_applied)) {
     (old @world).has_first_wakeup(slot)
@@ -151,7 +145,7 @@ pub inline fn Waiters.collect_wakeup(edit self) -> (Slot, Bool)? {
   (slot, is_applied)
 }
 
-inline fn Waiters.wake(edit self, slot: Slot, state: State, turn: ProofOnly<Turn>) {
+inline fn Dispatcher.wake(edit self, slot: Slot, state: State, turn: ProofOnly<Turn>) {
   proved require @state(slot) != :vacant
     and @tasks.places.get(slot) == task_table.nowhere()
     and state is (:applied | :set_removed)

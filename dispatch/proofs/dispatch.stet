@@ -1,13 +1,13 @@
 // How the tasks' records, the lines and the queues stand for the model in rules.stet.
 
-part of waiters
+part of dispatch
 
-pub spec fn Waiters.is_valid(self) -> Bool {
+pub spec fn Dispatcher.is_valid(self) -> Bool {
   opaque
   @has_valid_parts() and @has_right_tasks() and @owns_all_sleepers() and @world.has_distinct_ages()
 }
 
-spec fn Waiters.has_valid_parts(self) -> Bool {
+spec fn Dispatcher.has_valid_parts(self) -> Bool {
   @tasks.size() == @world.tasks.size
     and @tasks.size() <= 1 << 32
     and 0 <= @last_ticket
@@ -32,29 +32,29 @@ spec fn has_valid_sets(sets: [SetInfo], values: [List<Int>]) -> Bool {
   }
 }
 
-spec fn Waiters.has_right_tasks(self) -> Bool {
+spec fn Dispatcher.has_right_tasks(self) -> Bool {
   opaque
   every slot: Slot { @is_right(slot) }
 }
 
-spec fn Waiters.owns_all_sleepers(self) -> Bool {
+spec fn Dispatcher.owns_all_sleepers(self) -> Bool {
   opaque
   every id: SleeperId {
     if @queued.has(id) { @is_queued_as(@queued.view(id).task, id) }
   }
 }
 
-pub spec fn Waiters.is_queued_as(self, slot: Slot, id: SleeperId) -> Bool {
+pub spec fn Dispatcher.is_queued_as(self, slot: Slot, id: SleeperId) -> Bool {
   @state(slot) == :queued and @tasks.view(slot).sleeper == id
 }
 
-pub spec fn Waiters.state(self, slot: Slot) -> State { @tasks.view(slot).state }
+pub spec fn Dispatcher.state(self, slot: Slot) -> State { @tasks.view(slot).state }
 
-spec fn Waiters.place(self, slot: Slot) -> Place {
+spec fn Dispatcher.place(self, slot: Slot) -> Place {
   @tasks.places.get(slot) else task_table.nowhere()
 }
 
-spec fn Waiters.is_right(self, slot: Slot) -> Bool {
+spec fn Dispatcher.is_right(self, slot: Slot) -> Bool {
   (view, task) = (@tasks.view(slot), @world.task(slot))
   stands_for(view, @place(slot), task, @world.sets)
     and view.ticket <= @world.clock
@@ -142,11 +142,11 @@ spec fn line_place(set: Id<CounterSet>, op: PackedOp, age: Int) -> Place {
 // A set's gates
 
 // Whether a set's counters, lines and queues are all up to date.
-pub spec fn Waiters.fits(self, counters: CounterSet) -> Bool {
+pub spec fn Dispatcher.fits(self, counters: CounterSet) -> Bool {
   @fits_gates(counters) and counters.values == @world.values_of(counters.id)
 }
 
-pub spec fn Waiters.fits_gates(self, counters: CounterSet) -> Bool {
+pub spec fn Dispatcher.fits_gates(self, counters: CounterSet) -> Bool {
   @world.has_set(counters.id)
     and @world.sets[counters.id.index].created == counters.created
     and @world.sets[counters.id.index].is_fair == counters.is_fair
@@ -156,7 +156,7 @@ pub spec fn Waiters.fits_gates(self, counters: CounterSet) -> Bool {
     and have_lines(@tasks.places, counters.id, counters.gates)
 }
 
-pub spec fn Waiters.fits_all(self, sets: IdTable<CounterSet>) -> Bool {
+pub spec fn Dispatcher.fits_all(self, sets: IdTable<CounterSet>) -> Bool {
   every id: Id<CounterSet> {
     if sets.get(id) is some(counters) {
       counters.id == id and @fits(counters)
@@ -184,18 +184,18 @@ spec fn is_line(places: [Place], gate: GateId, line: Chain, need: u16) -> Bool {
 
 // Whether work on one set has left the other sets, and what each task's log has to hold, as they
 // were.
-pub spec fn Waiters.carries_on(self, before: Waiters, set: Id<CounterSet>) -> Bool {
+pub spec fn Dispatcher.carries_on(self, before: Dispatcher, set: Id<CounterSet>) -> Bool {
   @leaves_other_sets(before, set) and @owes_as(before)
 }
 
-pub spec fn Waiters.leaves_other_sets(self, before: Waiters, set: Id<CounterSet>) -> Bool {
+pub spec fn Dispatcher.leaves_other_sets(self, before: Dispatcher, set: Id<CounterSet>) -> Bool {
   @world.sets == before.world.sets and every other: CounterSet {
     if other.id != set and before.fits(other) { @fits(other) }
   }
 }
 
 // What a task's log has to hold: its adjustment, less what's in its record.
-pub spec fn Waiters.unrecorded(self, slot: Slot, set: Id<CounterSet>, counter: Int) -> Int {
+pub spec fn Dispatcher.unrecorded(self, slot: Slot, set: Id<CounterSet>, counter: Int) -> Int {
   @world.task(slot).adjustment(set, counter)
     - recorded(@tasks.view(slot), @world.sets, set, counter)
 }
@@ -208,7 +208,7 @@ pub spec fn recorded(view: TaskView, sets: [SetInfo], set: Id<CounterSet>, count
   if is_held { -view.list.undone(counter) } else { 0 }
 }
 
-pub spec fn Waiters.owes_as(self, before: Waiters) -> Bool {
+pub spec fn Dispatcher.owes_as(self, before: Dispatcher) -> Bool {
   every slot: Slot {
     every set: Id<CounterSet> {
       every counter: Int {
@@ -230,21 +230,21 @@ spec fn covers_line(places: [Place], candidates: [Candidate], gate: GateId, leve
   }
 }
 
-pub spec fn Waiters.covers_line(self, gate: GateId, level: Level) -> Bool {
+pub spec fn Dispatcher.covers_line(self, gate: GateId, level: Level) -> Bool {
   covers_line(@tasks.places, @candidates.items(), gate, level)
 }
 
-pub spec fn Waiters.covers(self, gate: GateId, level: Level) -> Bool {
+pub spec fn Dispatcher.covers(self, gate: GateId, level: Level) -> Bool {
   @covers_line(gate, level) and @queued.covers(gate, level)
 }
 
-pub spec fn Waiters.level(self, gate: GateId) -> Level {
+pub spec fn Dispatcher.level(self, gate: GateId) -> Level {
   Level.of(@world.values_of(gate.set), gate)
 }
 
 // Whether everyone whom a counter would let through has been noticed, but for one line and one
 // gate's queues.
-pub spec fn Waiters.has_noticed_all(self, but_line: GateId?, but_queues: GateId?) -> Bool {
+pub spec fn Dispatcher.has_noticed_all(self, but_line: GateId?, but_queues: GateId?) -> Bool {
   every gate: GateId {
     if @world.has_set(gate.set) {
       (gate == but_line or @covers_line(gate, @level(gate)))
@@ -254,12 +254,14 @@ pub spec fn Waiters.has_noticed_all(self, but_line: GateId?, but_queues: GateId?
 }
 
 // Whether no line or queue has anything to serve.
-pub spec fn Waiters.is_calm(self) -> Bool { not @has_candidates() and @has_noticed_all(none, none) }
+pub spec fn Dispatcher.is_calm(self) -> Bool {
+  not @has_candidates() and @has_noticed_all(none, none)
+}
 
 // How things stand between calls.
-pub spec fn Waiters.is_at_rest(self) -> Bool { @is_calm() and not @fair.has_candidates() }
+pub spec fn Dispatcher.is_at_rest(self) -> Bool { @is_calm() and not @fair.has_candidates() }
 
-pub spec fn Waiters.covers_as_much_as(self, before: Waiters) -> Bool {
+pub spec fn Dispatcher.covers_as_much_as(self, before: Dispatcher) -> Bool {
   @covers_lines_of(before) and every gate: GateId {
     every level: Level {
       if before.queued.covers(gate, level) { @queued.covers(gate, level) }
@@ -267,7 +269,7 @@ pub spec fn Waiters.covers_as_much_as(self, before: Waiters) -> Bool {
   }
 }
 
-spec fn Waiters.covers_lines_of(self, before: Waiters) -> Bool {
+spec fn Dispatcher.covers_lines_of(self, before: Dispatcher) -> Bool {
   every gate: GateId {
     every level: Level {
       if before.covers_line(gate, level) { @covers_line(gate, level) }
@@ -276,7 +278,7 @@ spec fn Waiters.covers_lines_of(self, before: Waiters) -> Bool {
 }
 
 // The gate at which a sleeping task waits. On a fair set, it's none that the set has.
-spec fn Waiters.gate_of(self, slot: Slot) -> GateId {
+spec fn Dispatcher.gate_of(self, slot: Slot) -> GateId {
   if @place(slot).chain is some(:line(gate)) {
     gate
   } else if @state(slot) == :on_fair_set {
@@ -289,24 +291,24 @@ spec fn Waiters.gate_of(self, slot: Slot) -> GateId {
 // Lemmas
 
 // What's known of one task.
-pub proof fn look_at(waiters: Waiters, slot: Slot) {
-  require waiters.is_valid()
-  claim waiters.has_valid_parts() and waiters.is_right(slot)
-  claim waiters.world.task(slot).status == status_of(waiters.state(slot))
-  claim waiters.world.task(slot).generation == waiters.tasks.view(slot).generation
-  claim waiters.state(slot) == :vacant or 0 < slot < waiters.tasks.size()
-  claim (waiters.place(slot) == task_table.nowhere())
-    == (waiters.state(slot) is (:vacant | :running | :queued | :on_fair_set))
-  claim (waiters.place(slot).chain is some(:line(_))) == (waiters.state(slot) == :in_line)
-  claim (waiters.place(slot).chain == :wakeups) == waiters.world.task(slot).has_wakeup()
-  claim if waiters.world.task(slot).status == :asleep {
-    waiters.world.is_fair(waiters.world.task(slot).request.set)
-      == (waiters.state(slot) == :on_fair_set)
+pub proof fn look_at(dispatcher: Dispatcher, slot: Slot) {
+  require dispatcher.is_valid()
+  claim dispatcher.has_valid_parts() and dispatcher.is_right(slot)
+  claim dispatcher.world.task(slot).status == status_of(dispatcher.state(slot))
+  claim dispatcher.world.task(slot).generation == dispatcher.tasks.view(slot).generation
+  claim dispatcher.state(slot) == :vacant or 0 < slot < dispatcher.tasks.size()
+  claim (dispatcher.place(slot) == task_table.nowhere())
+    == (dispatcher.state(slot) is (:vacant | :running | :queued | :on_fair_set))
+  claim (dispatcher.place(slot).chain is some(:line(_))) == (dispatcher.state(slot) == :in_line)
+  claim (dispatcher.place(slot).chain == :wakeups) == dispatcher.world.task(slot).has_wakeup()
+  claim if dispatcher.world.task(slot).status == :asleep {
+    dispatcher.world.is_fair(dispatcher.world.task(slot).request.set)
+      == (dispatcher.state(slot) == :on_fair_set)
   }
 }
 
 // Whether all that has changed is about one task, apart from the counters and the clocks.
-spec fn Waiters.differs_only_at(self, before: Waiters, changed: Slot) -> Bool {
+spec fn Dispatcher.differs_only_at(self, before: Dispatcher, changed: Slot) -> Bool {
   @tasks.agrees_except(before.tasks, changed)
     and (every slot: Slot {
       slot == changed
@@ -328,7 +330,7 @@ spec fn Waiters.differs_only_at(self, before: Waiters, changed: Slot) -> Bool {
     }
 }
 
-proof fn one_task_changes(before: Waiters, after: Waiters, changed: Slot) {
+proof fn one_task_changes(before: Dispatcher, after: Dispatcher, changed: Slot) {
   require before.is_valid(),
     after.has_valid_parts(),
     after.differs_only_at(before, changed),
@@ -421,23 +423,23 @@ proof fn lines_stay_covered(
   }
 }
 
-proof fn look_at_line(waiters: Waiters, counters: CounterSet, gauge: Gauge) {
-  require waiters.fits_gates(counters)
+proof fn look_at_line(dispatcher: Dispatcher, counters: CounterSet, gauge: Gauge) {
+  require dispatcher.fits_gates(counters)
   claim counters.gates.size == 2 * counters.values.size
   claim if 0 <= gauge.number < counters.gates.size {
     gate = counters.gates[gauge.number]
-    is_line(waiters.tasks.places, counters.gate_id(gauge), gate.line, gate.need)
+    is_line(dispatcher.tasks.places, counters.gate_id(gauge), gate.line, gate.need)
       and gate.line.name == :line(counters.gate_id(gauge))
-      and gate.line.spans(waiters.tasks.places)
+      and gate.line.spans(dispatcher.tasks.places)
   }
 }
 
-proof fn look_at_set(waiters: Waiters, set: Id<CounterSet>) {
-  require waiters.is_valid(), waiters.world.has_set(set)
-  claim set.index < waiters.world.values.size
-  claim waiters.world.values_of(set).size == waiters.world.sets[set.index].size
-  claim every value in waiters.world.values_of(set) { value >= 0 }
-  claim waiters.world.values_of(set).size <= 1 << 56
+proof fn look_at_set(dispatcher: Dispatcher, set: Id<CounterSet>) {
+  require dispatcher.is_valid(), dispatcher.world.has_set(set)
+  claim set.index < dispatcher.world.values.size
+  claim dispatcher.world.values_of(set).size == dispatcher.world.sets[set.index].size
+  claim every value in dispatcher.world.values_of(set) { value >= 0 }
+  claim dispatcher.world.values_of(set).size <= 1 << 56
 }
 
 // What a packed list and the request that it packs have in common.
@@ -470,9 +472,9 @@ proof fn need_is_level(op: PackedOp, values: [Int]) {
 }
 
 // Whether the only change is that a task has gone to sleep.
-pub spec fn Waiters.has_put_to_sleep(
+pub spec fn Dispatcher.has_put_to_sleep(
   self,
-  before: Waiters,
+  before: Dispatcher,
   slot: Slot,
   request: Request,
   counters: CounterSet,
@@ -486,7 +488,7 @@ pub spec fn Waiters.has_put_to_sleep(
 }
 
 // Whether a running task can wait in a line or a queue on this request, whatever holds it back.
-pub spec fn Waiters.can_put_to_sleep(
+pub spec fn Dispatcher.can_put_to_sleep(
   self,
   slot: Slot,
   request: Request,
@@ -495,7 +497,7 @@ pub spec fn Waiters.can_put_to_sleep(
   @can_sleep(slot, request, counters) and not counters.is_fair
 }
 
-pub spec fn Waiters.can_sleep(self, slot: Slot, request: Request, counters: CounterSet) -> Bool {
+pub spec fn Dispatcher.can_sleep(self, slot: Slot, request: Request, counters: CounterSet) -> Bool {
   @is_valid()
     and @is_calm()
     and @fits(counters)
@@ -504,7 +506,7 @@ pub spec fn Waiters.can_sleep(self, slot: Slot, request: Request, counters: Coun
     and are_within(request.ops, counters.values.size)
 }
 
-pub spec fn Waiters.can_put_in_line(
+pub spec fn Dispatcher.can_put_in_line(
   self,
   slot: Slot,
   request: Request,
@@ -524,12 +526,12 @@ pub spec fn is_held_by(list: PackedList, watched: Int, request: Request, values:
 }
 
 // Whether the only change is that a task is running again.
-pub spec fn Waiters.has_resumed(self, before: Waiters, slot: Slot) -> Bool {
+pub spec fn Dispatcher.has_resumed(self, before: Dispatcher, slot: Slot) -> Bool {
   @is_valid() and @is_calm() and @world == before.world.resume(slot) and @owes_as(before)
 }
 
 // Whether the only change is that more have been noticed.
-pub spec fn Waiters.only_adds_candidates(self, before: Waiters) -> Bool {
+pub spec fn Dispatcher.only_adds_candidates(self, before: Dispatcher) -> Bool {
   @is_valid()
     and @world == before.world
     and @tasks.places == before.tasks.places
@@ -557,35 +559,46 @@ spec fn is_first_met(places: [Place], gate: GateId, level: Level, found: Slot?) 
     }
 }
 
-proof fn sleepers_have_old_tickets(waiters: Waiters) {
-  require waiters.is_valid()
+proof fn sleepers_have_old_tickets(dispatcher: Dispatcher) {
+  require dispatcher.is_valid()
   claim every id: SleeperId {
-    if waiters.queued.has(id) {
-      sleeper = waiters.queued.view(id)
-      task = waiters.world.task(sleeper.task)
-      waiters.is_queued_as(sleeper.task, id)
+    if dispatcher.queued.has(id) {
+      sleeper = dispatcher.queued.view(id)
+      task = dispatcher.world.task(sleeper.task)
+      dispatcher.is_queued_as(sleeper.task, id)
         and task.is_asleep_on(sleeper.set)
         and sleeper.ticket == task.age
-        and task.age <= waiters.world.clock
+        and task.age <= dispatcher.world.clock
     }
   }
 }
 
-pub spec fn Waiters.has_noticed(self, before: Waiters, now: CounterSet, was: CounterSet) -> Bool {
+pub spec fn Dispatcher.has_noticed(
+  self,
+  before: Dispatcher,
+  now: CounterSet,
+  was: CounterSet,
+) -> Bool {
   @only_adds_candidates(before)
     and @fits_gates(now)
     and now.id == was.id
     and now.values == was.values
 }
 
-pub spec fn Waiters.covers_at(self, counters: CounterSet, gauge: Gauge) -> Bool {
+pub spec fn Dispatcher.covers_at(self, counters: CounterSet, gauge: Gauge) -> Bool {
   gate = counters.gate_id(gauge)
   @covers(gate, Level.of(counters.values, gate))
 }
 
 // Whether the only change is that a task is out of the line at a gate.
-spec fn Waiters.has_unlinked(self, before: Waiters, slot: Slot, now: Gate, was: Gate) -> Bool {
-  identical(self, Waiters { ..before, tasks: @tasks })
+spec fn Dispatcher.has_unlinked(
+  self,
+  before: Dispatcher,
+  slot: Slot,
+  now: Gate,
+  was: Gate,
+) -> Bool {
+  identical(self, Dispatcher { ..before, tasks: @tasks })
     and @tasks.has_views_of(before.tasks)
     and slot < before.tasks.size()
     and @tasks.places == before.tasks.places.with_item_at(slot, task_table.nowhere())
@@ -600,19 +613,19 @@ spec fn is_shorter(now: Gate, was: Gate, places: [Place]) -> Bool {
 }
 
 // A new ticket or turn comes after all that are in the chains.
-proof fn lines_are_old(waiters: Waiters) {
-  require waiters.is_valid()
-  claim every slot in 0..waiters.tasks.places.size {
-    place = waiters.tasks.places[slot]
+proof fn lines_are_old(dispatcher: Dispatcher) {
+  require dispatcher.is_valid()
+  claim every slot in 0..dispatcher.tasks.places.size {
+    place = dispatcher.tasks.places[slot]
     place.chain is none
       or place.rank
-        <= if place.chain == :wakeups { waiters.world.last_turn } else { waiters.world.clock }
+        <= if place.chain == :wakeups { dispatcher.world.last_turn } else { dispatcher.world.clock }
   }
 }
 
 proof fn joining_a_line(
-  before: Waiters,
-  after: Waiters,
+  before: Dispatcher,
+  after: Dispatcher,
   was: CounterSet,
   now: CounterSet,
   slot: Slot,
@@ -624,7 +637,7 @@ proof fn joining_a_line(
   spec gauge = op.awaited()
 
   require before.can_put_in_line(slot, request, was, list, watched)
-  require identical(after, Waiters {
+  require identical(after, Dispatcher {
     ..before,
     tasks: after.tasks,
     last_ticket: after.last_ticket,
@@ -674,8 +687,8 @@ proof fn joining_a_line(
 
 // What stays true of the gates when a task goes from a line to the wakeups, or to no chain.
 proof fn leaving_a_line(
-  before: Waiters,
-  after: Waiters,
+  before: Dispatcher,
+  after: Dispatcher,
   was: CounterSet,
   now: CounterSet,
   slot: Slot,
@@ -711,17 +724,17 @@ proof fn leaving_a_line(
 }
 
 // What stays true when only the queues at a set's gates have changed.
-proof fn queues_change(before: Waiters, was: CounterSet, now: CounterSet) {
+proof fn queues_change(before: Dispatcher, was: CounterSet, now: CounterSet) {
   require have_lines(before.tasks.places, was.id, was.gates), now.has_lines_of(was)
   claim have_lines(before.tasks.places, now.id, now.gates)
 }
 
-proof fn dropping_a_wakeup(before: Waiters, after: Waiters, slot: Slot) {
+proof fn dropping_a_wakeup(before: Dispatcher, after: Dispatcher, slot: Slot) {
   require before.is_valid(),
     before.is_calm(),
     before.world.task(slot).has_wakeup(),
     slot < before.tasks.size()
-  require identical(after, Waiters {
+  require identical(after, Dispatcher {
     ..before,
     tasks: after.tasks,
     wakeups: after.wakeups,

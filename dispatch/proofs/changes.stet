@@ -1,11 +1,11 @@
 // Why the model is still followed when sets and tasks come and go, and when a record changes.
 
-part of waiters
+part of dispatch
 
 // Whether the only change is to what one task's record holds.
-pub spec fn Waiters.has_new_record(self, before: Waiters, slot: Slot) -> Bool {
+pub spec fn Dispatcher.has_new_record(self, before: Dispatcher, slot: Slot) -> Bool {
   (was, now) = (before.tasks.view(slot), @tasks.view(slot))
-  identical(self, Waiters { ..before, tasks: @tasks })
+  identical(self, Dispatcher { ..before, tasks: @tasks })
     and @tasks.has_changed(before.tasks, slot, TaskView {
       ..was,
       set: now.set,
@@ -15,7 +15,7 @@ pub spec fn Waiters.has_new_record(self, before: Waiters, slot: Slot) -> Bool {
     and (now.ticket == was.ticket or now.ticket <= before.world.clock)
 }
 
-pub proof fn record_changes(before: Waiters, after: Waiters, slot: Slot) {
+pub proof fn record_changes(before: Dispatcher, after: Dispatcher, slot: Slot) {
   require before.is_valid(), before.can_record(slot), after.has_new_record(before, slot)
   claim after.is_valid() and after.state(slot) != :in_line
 
@@ -23,18 +23,18 @@ pub proof fn record_changes(before: Waiters, after: Waiters, slot: Slot) {
 }
 
 // The undo logs' proofs go by the real sets, and these by the model's.
-pub proof fn records_agree(waiters: Waiters, sets: IdTable<CounterSet>, slot: Slot) {
-  require waiters.fits_all(sets), waiters.state(slot) != :in_line
+pub proof fn records_agree(dispatcher: Dispatcher, sets: IdTable<CounterSet>, slot: Slot) {
+  require dispatcher.fits_all(sets), dispatcher.state(slot) != :in_line
   claim every set: Id<CounterSet> {
     every counter: Int {
-      recorded(waiters.tasks.view(slot), waiters.world.sets, set, counter)
-        == undo.held_in(waiters.tasks.view(slot), sets, set, counter)
+      recorded(dispatcher.tasks.view(slot), dispatcher.world.sets, set, counter)
+        == undo.held_in(dispatcher.tasks.view(slot), sets, set, counter)
     }
   }
 }
 
 // Whether a running task's list can proceed, when all is calm.
-pub spec fn Waiters.can_apply(
+pub spec fn Dispatcher.can_apply(
   self,
   slot: Slot,
   counters: CounterSet,
@@ -52,9 +52,9 @@ pub spec fn Waiters.can_apply(
 }
 
 // Whether the model has applied a running task's packed list, and the counters have yet to.
-pub spec fn Waiters.has_accepted(
+pub spec fn Dispatcher.has_accepted(
   self,
-  before: Waiters,
+  before: Dispatcher,
   slot: Slot,
   counters: CounterSet,
   list: PackedList,
@@ -66,9 +66,14 @@ pub spec fn Waiters.has_accepted(
     and @can_record(slot)
 }
 
-proof fn sets_change(before: Waiters, after: Waiters, changed: Id<CounterSet>) {
+proof fn sets_change(before: Dispatcher, after: Dispatcher, changed: Id<CounterSet>) {
   require before.is_valid(), after.has_valid_parts(), after.world.tasks == before.world.tasks
-  require identical(after, Waiters { ..before, last_ticket: after.last_ticket, world: after.world })
+  require identical(after, Dispatcher {
+    ..before,
+    last_ticket: after.last_ticket,
+    world: after.world,
+  })
+
   require after.world.clock >= before.world.clock, after.world.last_turn >= before.world.last_turn
   require every slot: Slot { not before.world.task(slot).is_asleep_on(changed) }
   require every set: Id<CounterSet> {
@@ -85,7 +90,7 @@ proof fn sets_change(before: Waiters, after: Waiters, changed: Id<CounterSet>) {
 }
 
 // Whether the only change is that a set has come or gone.
-pub spec fn Waiters.has_changed_set(self, before: Waiters, changed: Id<CounterSet>) -> Bool {
+pub spec fn Dispatcher.has_changed_set(self, before: Dispatcher, changed: Id<CounterSet>) -> Bool {
   @is_valid()
     and @is_calm()
     and (every set: Id<CounterSet> {
@@ -105,12 +110,12 @@ pub spec fn Waiters.has_changed_set(self, before: Waiters, changed: Id<CounterSe
     }
 }
 
-proof fn adding_a_set(before: Waiters, after: Waiters, counters: CounterSet) {
+proof fn adding_a_set(before: Dispatcher, after: Dispatcher, counters: CounterSet) {
   spec id = counters.id
 
   require before.is_valid(), before.is_calm(), before.has_room_for(id), counters.is_new()
   require counters.created == before.world.clock + 1, after.last_ticket == counters.created
-  require identical(after, Waiters {
+  require identical(after, Dispatcher {
     ..before,
     last_ticket: after.last_ticket,
     world: before.world.create_set(id, counters.values, counters.is_fair),
@@ -140,18 +145,18 @@ proof fn adding_a_set(before: Waiters, after: Waiters, counters: CounterSet) {
 }
 
 // Whether a new set can have this id.
-pub spec fn Waiters.has_room_for(self, id: Id<CounterSet>) -> Bool {
+pub spec fn Dispatcher.has_room_for(self, id: Id<CounterSet>) -> Bool {
   id.index <= @world.sets.size
     and every set: Id<CounterSet> { set.index != id.index or not @world.has_set(set) }
 }
 
-proof fn dropping_a_set(before: Waiters, after: Waiters, id: Id<CounterSet>) {
+proof fn dropping_a_set(before: Dispatcher, after: Dispatcher, id: Id<CounterSet>) {
   require before.is_valid(),
     before.is_calm(),
     before.world.has_set(id),
     after.world.last_turn >= before.world.last_turn
   require every slot: Slot { not before.world.task(slot).is_asleep_on(id) }
-  require identical(after, Waiters {
+  require identical(after, Dispatcher {
     ..before,
     world: World {
       ..before.world,
@@ -231,37 +236,37 @@ spec fn is_in_order(taken: [(Int, Slot)], world: World, set: Id<CounterSet>) -> 
     }
 }
 
-proof fn ages_are_readings(waiters: Waiters) {
-  require waiters.is_valid()
+proof fn ages_are_readings(dispatcher: Dispatcher) {
+  require dispatcher.is_valid()
   claim every slot: Slot {
-    if waiters.world.task(slot).status == :asleep {
-      0 < waiters.world.task(slot).age <= waiters.world.clock
+    if dispatcher.world.task(slot).status == :asleep {
+      0 < dispatcher.world.task(slot).age <= dispatcher.world.clock
     }
   }
 }
 
 // Each of a set's sleepers is at one of its gates, once none is among the fair ones.
-proof fn sleepers_are_at_gates(waiters: Waiters, counters: CounterSet) {
-  require waiters.is_valid(), waiters.fits(counters)
-  require every slot: Slot { waiters.fair.view(slot)?.request.set != counters.id }
+proof fn sleepers_are_at_gates(dispatcher: Dispatcher, counters: CounterSet) {
+  require dispatcher.is_valid(), dispatcher.fits(counters)
+  require every slot: Slot { dispatcher.fair.view(slot)?.request.set != counters.id }
   claim every slot: Slot {
-    if waiters.world.task(slot).is_asleep_on(counters.id) {
-      waiters.gate_of(slot).set == counters.id
-        and 0 <= waiters.gate_of(slot).gauge < 2 * counters.values.size
+    if dispatcher.world.task(slot).is_asleep_on(counters.id) {
+      dispatcher.gate_of(slot).set == counters.id
+        and 0 <= dispatcher.gate_of(slot).gauge < 2 * counters.values.size
     }
   } by {
-    look_at(waiters, slot)
-    view = waiters.tasks.view(slot)
+    look_at(dispatcher, slot)
+    view = dispatcher.tasks.view(slot)
     if view.state == :queued {
-      queued_sleepers.gate_is_its_sets(waiters.queued, view.sleeper, counters.values.size)
+      queued_sleepers.gate_is_its_sets(dispatcher.queued, view.sleeper, counters.values.size)
     } else {
-      unpack(view.list, waiters.world.task(slot).request, counters.values)
+      unpack(view.list, dispatcher.world.task(slot).request, counters.values)
     }
   }
 }
 
 // Whether the sets and the clock are as they were, and nobody has come to a chain or a queue.
-pub spec fn Waiters.has_gates_of(self, before: Waiters) -> Bool {
+pub spec fn Dispatcher.has_gates_of(self, before: Dispatcher) -> Bool {
   @world.sets == before.world.sets
     and @world.clock == before.world.clock
     and identical(@queued, before.queued)
@@ -273,14 +278,14 @@ pub spec fn Waiters.has_gates_of(self, before: Waiters) -> Bool {
 }
 
 // Whether all of a set's gates are covered, going by its real counters.
-pub spec fn Waiters.covers_set(self, counters: CounterSet) -> Bool {
+pub spec fn Dispatcher.covers_set(self, counters: CounterSet) -> Bool {
   (not counters.is_fair or @fair.covers_set(counters.id, counters.values)) and every gate: GateId {
     if gate.set == counters.id { @covers(gate, Level.of(counters.values, gate)) }
   }
 }
 
 // Whether the fair sets are covered, going by what a task's death will leave.
-pub spec fn Waiters.covers_adjustments(self, slot: Slot) -> Bool {
+pub spec fn Dispatcher.covers_adjustments(self, slot: Slot) -> Bool {
   every set: Id<CounterSet> {
     if @world.has_set(set) and @world.is_fair(set) {
       @fair.covers_set(set, rules.adjusted(@world.values_of(set), @world.task(slot), set))
@@ -288,7 +293,7 @@ pub spec fn Waiters.covers_adjustments(self, slot: Slot) -> Bool {
   }
 }
 
-proof fn dying(before: Waiters, slot: Slot) {
+proof fn dying(before: Dispatcher, slot: Slot) {
   spec world = before.world.die(slot)
 
   require before.is_valid(), before.covers_adjustments(slot)
@@ -304,7 +309,7 @@ proof fn dying(before: Waiters, slot: Slot) {
 }
 
 // Whether all of a set's sleepers are at its gates from `low` up to `high`.
-spec fn Waiters.sleep_between(self, set: Id<CounterSet>, low: Int, high: Int) -> Bool {
+spec fn Dispatcher.sleep_between(self, set: Id<CounterSet>, low: Int, high: Int) -> Bool {
   every slot: Slot {
     if @world.task(slot).is_asleep_on(set) {
       @gate_of(slot).set == set and low <= @gate_of(slot).gauge < high
@@ -312,28 +317,28 @@ spec fn Waiters.sleep_between(self, set: Id<CounterSet>, low: Int, high: Int) ->
   }
 }
 
-proof fn first_wakeup_is_first(waiters: Waiters) {
-  require waiters.is_valid()
-  claim if waiters.wakeups.is_empty() {
-    waiters.world.has_no_wakeups()
+proof fn first_wakeup_is_first(dispatcher: Dispatcher) {
+  require dispatcher.is_valid()
+  claim if dispatcher.wakeups.is_empty() {
+    dispatcher.world.has_no_wakeups()
   } else {
-    waiters.world.has_first_wakeup(waiters.wakeups.first)
+    dispatcher.world.has_first_wakeup(dispatcher.wakeups.first)
   }
 
-  look_at(waiters, waiters.wakeups.first)
-  prove every slot in 0..waiters.world.tasks.size {
-    if waiters.world.task(slot).has_wakeup() {
-      not waiters.wakeups.is_empty()
-        and waiters.world.task(waiters.wakeups.first).turn <= waiters.world.task(slot).turn
+  look_at(dispatcher, dispatcher.wakeups.first)
+  prove every slot in 0..dispatcher.world.tasks.size {
+    if dispatcher.world.task(slot).has_wakeup() {
+      not dispatcher.wakeups.is_empty()
+        and dispatcher.world.task(dispatcher.wakeups.first).turn <= dispatcher.world.task(slot).turn
     }
   }
 }
 
-proof fn spawning(before: Waiters, after: Waiters, slot: Slot, generation: Int) {
+proof fn spawning(before: Dispatcher, after: Dispatcher, slot: Slot, generation: Int) {
   spec (old_places, places) = (before.tasks.places, after.tasks.places)
 
   require before.is_valid(),
-    identical(after, Waiters {
+    identical(after, Dispatcher {
       ..before,
       tasks: after.tasks,
       world: before.world.spawn(slot, generation),

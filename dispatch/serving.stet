@@ -1,16 +1,16 @@
 // Notices whom a change may have let through, and serves them oldest first.
 
-part of waiters
+part of dispatch
 
 // Has to be called whenever a counter changes, with the gauge that has risen.
-inline fn Waiters.notice_change(edit self, edit counters: CounterSet, gauge: Gauge) {
+inline fn Dispatcher.notice_change(edit self, edit counters: CounterSet, gauge: Gauge) {
   proved require @is_valid() and @fits_gates(counters)
   claim @has_noticed(old self, counters, old counters) and @covers_at(counters, gauge)
 
   if counters.gate(gauge).has_waiters() { @notice_waiters(edit counters, gauge) }
 }
 
-fn Waiters.notice_waiters(edit self, edit counters: CounterSet, gauge: Gauge) {
+fn Dispatcher.notice_waiters(edit self, edit counters: CounterSet, gauge: Gauge) {
   proved require @is_valid() and @fits_gates(counters)
   claim @has_noticed(old self, counters, old counters) and @covers_at(counters, gauge)
 
@@ -18,7 +18,7 @@ fn Waiters.notice_waiters(edit self, edit counters: CounterSet, gauge: Gauge) {
   if @first_met(edit counters, gauge) is some(slot) { @add_candidate(slot, counters.id, gauge) }
 }
 
-fn Waiters.notice_list(edit self, edit counters: CounterSet, list: PackedList) {
+fn Dispatcher.notice_list(edit self, edit counters: CounterSet, list: PackedList) {
   proved require @is_valid() and @fits_gates(counters) and list.is_whole()
   claim @has_noticed(old self, counters, old counters)
   claim every gate: GateId {
@@ -31,7 +31,7 @@ fn Waiters.notice_list(edit self, edit counters: CounterSet, list: PackedList) {
 }
 
 // Returns the oldest task in a line that this counter doesn't hold back.
-inline fn Waiters.first_met(self, edit counters: CounterSet, gauge: Gauge) -> Slot? {
+inline fn Dispatcher.first_met(self, edit counters: CounterSet, gauge: Gauge) -> Slot? {
   proved require @is_valid() and @fits_gates(counters)
   claim @fits_gates(counters) and has_one_new_line(counters, old counters, gauge.number)
   claim is_first_met(
@@ -78,7 +78,7 @@ inline fn Waiters.first_met(self, edit counters: CounterSet, gauge: Gauge) -> Sl
   none
 }
 
-fn Waiters.add_candidate(edit self, slot: Slot, set: Id<CounterSet>, gauge: Gauge) {
+fn Dispatcher.add_candidate(edit self, slot: Slot, set: Id<CounterSet>, gauge: Gauge) {
   spec gate = GateId { set, gauge: gauge.number }
   proved require @is_valid() and @place(slot).chain == :line(gate)
   claim @only_adds_candidates(old self) and identical(@queued, old @queued)
@@ -101,19 +101,19 @@ fn Waiters.add_candidate(edit self, slot: Slot, set: Id<CounterSet>, gauge: Gaug
   prove @owes_as(old self)
 }
 
-pub fn Waiters.has_candidates(self) -> Bool {
+pub fn Dispatcher.has_candidates(self) -> Bool {
   not @candidates.is_empty() or @queued.has_candidates()
 }
 
-fn Waiters.oldest_line(self) -> Int { @candidates.peek()?.ticket else Int.max_value() }
+fn Dispatcher.oldest_line(self) -> Int { @candidates.peek()?.ticket else Int.max_value() }
 
-fn Waiters.oldest_candidate(self) -> Int {
+fn Dispatcher.oldest_candidate(self) -> Int {
   min(@oldest_line(), min(@queued.oldest_candidate(), @fair.oldest_candidate()))
 }
 
 // Serves the lines until another sleeper is the oldest that can proceed, and returns that one. The
 // caller has to serve it, and call again until there's none.
-pub fn Waiters.next_ready(edit self, edit sets: IdTable<CounterSet>) -> Next? {
+pub fn Dispatcher.next_ready(edit self, edit sets: IdTable<CounterSet>) -> Next? {
   proved require @is_valid() and @fits_all(sets) and @has_noticed_all(none, none)
   claim @has_served_in(old self, sets, old sets)
   claim match result {
@@ -134,7 +134,7 @@ pub fn Waiters.next_ready(edit self, edit sets: IdTable<CounterSet>) -> Next? {
 }
 
 // Returns a queued sleeper that can proceed, if it's older than the other candidates.
-inline fn Waiters.next_in_queues(edit self, edit sets: IdTable<CounterSet>) -> Ready? {
+inline fn Dispatcher.next_in_queues(edit self, edit sets: IdTable<CounterSet>) -> Ready? {
   proved require @is_valid() and @fits_all(sets) and @has_noticed_all(none, none)
   claim @has_served_in(old self, sets, old sets)
   claim if result is some(ready) {
@@ -154,7 +154,7 @@ inline fn Waiters.next_in_queues(edit self, edit sets: IdTable<CounterSet>) -> R
   found
 }
 
-inline fn Waiters.take_candidate(edit self) -> Candidate? {
+inline fn Dispatcher.take_candidate(edit self) -> Candidate? {
   proved require @is_valid() and @has_noticed_all(none, none)
   claim @is_valid() and @owes_as(old self) and @world == old @world
   claim @tasks.places == old @tasks.places and identical(@queued, old @queued)
@@ -182,7 +182,7 @@ inline fn Waiters.take_candidate(edit self) -> Candidate? {
 
 // Wakes the sleeper that `next_ready` has returned, and applies its list. The caller has to record
 // that list's adjustments.
-pub inline fn Waiters.serve_queued(edit self, edit counters: CounterSet, ready: Ready) {
+pub inline fn Dispatcher.serve_queued(edit self, edit counters: CounterSet, ready: Ready) {
   spec ops = (old self).queued.view(ready.sleeper).ops
   proved require @is_valid() and @fits(counters) and @offers(ready) and counters.id == ready.set
   claim @is_valid()
@@ -203,7 +203,7 @@ pub inline fn Waiters.serve_queued(edit self, edit counters: CounterSet, ready: 
   }
 }
 
-inline fn Waiters.wake_queued(edit self, edit counters: CounterSet, ready: Ready) {
+inline fn Dispatcher.wake_queued(edit self, edit counters: CounterSet, ready: Ready) {
   spec ops = (old self).queued.view(ready.sleeper).ops
   proved require @is_valid() and @fits(counters) and @offers(ready) and counters.id == ready.set
   claim @is_valid()
@@ -234,7 +234,7 @@ inline fn Waiters.wake_queued(edit self, edit counters: CounterSet, ready: Ready
 }
 
 // Lets tasks through from a line, until it closes or something older may be able to proceed.
-fn Waiters.serve_line(edit self, edit counters: CounterSet, gauge: Gauge) {
+fn Dispatcher.serve_line(edit self, edit counters: CounterSet, gauge: Gauge) {
   spec gate = (old counters).gate_id(gauge)
   proved require @is_valid() and @fits(counters) and @has_noticed_all(gate, none)
   claim @has_served(old self, counters, old counters) and @has_noticed_all(none, none)
@@ -261,7 +261,7 @@ fn Waiters.serve_line(edit self, edit counters: CounterSet, gauge: Gauge) {
 
 // Wakes the task that's next to go, from a line, and applies its list. Returns false if that has
 // moved no counter the way that someone is waiting for.
-inline fn Waiters.serve(
+inline fn Dispatcher.serve(
   edit self,
   slot: Slot,
   edit counters: CounterSet,
@@ -289,7 +289,7 @@ inline fn Waiters.serve(
 }
 
 // Moves the task that's next to go from its line to the wakeups. Its list has yet to be applied.
-inline fn Waiters.let_through(
+inline fn Dispatcher.let_through(
   edit self,
   slot: Slot,
   edit counters: CounterSet,
@@ -317,7 +317,7 @@ inline fn Waiters.let_through(
 }
 
 // For a task that its line lets through, but that another counter holds back. It keeps its age.
-fn Waiters.move_to_queue(edit self, slot: Slot, edit counters: CounterSet, gauge: Gauge) {
+fn Dispatcher.move_to_queue(edit self, slot: Slot, edit counters: CounterSet, gauge: Gauge) {
   proved require @is_valid()
     and @fits(counters)
     and task_table.is_in(@tasks.places, slot, :line(counters.gate_id(gauge)))
@@ -344,7 +344,7 @@ fn Waiters.move_to_queue(edit self, slot: Slot, edit counters: CounterSet, gauge
   }
 }
 
-fn Waiters.leave_line(edit self, edit gate: Gate, slot: Slot) {
+fn Dispatcher.leave_line(edit self, edit gate: Gate, slot: Slot) {
   proved require gate.line.spans(@tasks.places)
     and task_table.is_in(@tasks.places, slot, gate.line.name)
   claim @has_unlinked(old self, slot, gate, old gate)
@@ -354,7 +354,7 @@ fn Waiters.leave_line(edit self, edit gate: Gate, slot: Slot) {
 }
 
 // Removes the task at a line's head, which has this list.
-inline fn Waiters.leave_front(edit self, edit gate: Gate, list: PackedList) {
+inline fn Dispatcher.leave_front(edit self, edit gate: Gate, list: PackedList) {
   proved require gate.line.spans(@tasks.places) and not gate.line.is_empty()
   claim @has_unlinked(old self, (old gate).line.first, gate, old gate)
 

@@ -1,11 +1,11 @@
 // Applies what a running task submits, or what a dead one leaves. The usual changes wake at most
 // one task, which is done here without a cascade.
 
-part of waiters
+part of dispatch
 
 // Records a running task's list in the task's own record, or changes nothing and returns false. The
 // list has to be applied next.
-pub inline fn Waiters.accept_quickly(
+pub inline fn Dispatcher.accept_quickly(
   edit self,
   slot: Slot,
   counters: CounterSet,
@@ -28,7 +28,7 @@ pub inline fn Waiters.accept_quickly(
 }
 
 // Tells the model that a running task's list is to be recorded and applied next. This has no code.
-pub inline fn Waiters.accept(edit self, _slot: Slot, _counters: CounterSet, _list: PackedList) {
+pub inline fn Dispatcher.accept(edit self, _slot: Slot, _counters: CounterSet, _list: PackedList) {
   spec request = Request.of(_counters.id, _list.ops())
   proved require @can_apply(_slot, _counters, _list, request)
   claim @has_accepted(old self, _slot, _counters, _list, request)
@@ -41,7 +41,7 @@ pub inline fn Waiters.accept(edit self, _slot: Slot, _counters: CounterSet, _lis
 
 // Applies one operation that can proceed, and has been recorded. Returns false if there may be a
 // cascade to run.
-pub inline fn Waiters.apply_one(edit self, edit counters: CounterSet, op: PackedOp) -> Bool {
+pub inline fn Dispatcher.apply_one(edit self, edit counters: CounterSet, op: PackedOp) -> Bool {
   spec list = PackedList.single(op)
   proved require op.is_valid() and @is_ahead_of(counters, list)
   claim @has_served(old self, counters, old counters) and @has_noticed_all(none, none)
@@ -56,7 +56,7 @@ pub inline fn Waiters.apply_one(edit self, edit counters: CounterSet, op: Packed
 }
 
 // As `apply_one`, for any packed list.
-pub inline fn Waiters.apply_few(edit self, edit counters: CounterSet, list: PackedList) -> Bool {
+pub inline fn Dispatcher.apply_few(edit self, edit counters: CounterSet, list: PackedList) -> Bool {
   proved require @is_ahead_of(counters, list)
   claim @has_served(old self, counters, old counters) and @has_noticed_all(none, none)
   claim not result or @is_calm()
@@ -78,7 +78,7 @@ pub inline fn Waiters.apply_few(edit self, edit counters: CounterSet, list: Pack
 // If the oldest task that waits for an addition only wants what it adds, as with a lock, this wakes
 // that task and returns true. The two lists then cancel out, so the counter is to be left as it is,
 // and nobody else can proceed.
-inline fn Waiters.pass_directly(edit self, edit counters: CounterSet, op: PackedOp) -> Bool {
+inline fn Dispatcher.pass_directly(edit self, edit counters: CounterSet, op: PackedOp) -> Bool {
   proved require op.is_valid()
     and @is_ahead_of(counters, PackedList.single(op))
     and not counters.is_quiet_at(op.moved().number)
@@ -101,7 +101,7 @@ inline fn Waiters.pass_directly(edit self, edit counters: CounterSet, op: Packed
 // Takes the place of `notice_change` when just one gate has been stirred. Usually that lets one
 // task through from its line and no more, which is done here. Returns false if there may be a
 // cascade to run.
-fn Waiters.hand_over(edit self, edit counters: CounterSet, gauge: Gauge) -> Bool {
+fn Dispatcher.hand_over(edit self, edit counters: CounterSet, gauge: Gauge) -> Bool {
   spec gate = (old counters).gate_id(gauge)
   proved require @is_valid()
     and @fits(counters)
@@ -134,7 +134,7 @@ fn Waiters.hand_over(edit self, edit counters: CounterSet, gauge: Gauge) -> Bool
 
 // Applies a running task's list, of any length, if it can proceed. The caller has to record its
 // adjustments, and run the cascade.
-pub inline fn Waiters.try_apply(
+pub inline fn Dispatcher.try_apply(
   edit self,
   slot: Slot,
   edit counters: CounterSet,
@@ -181,7 +181,12 @@ pub inline fn Waiters.try_apply(
 }
 
 // Adds a dead task's adjustment to a counter, stopping at zero.
-pub inline fn Waiters.adjust(edit self, edit counters: CounterSet, counter: Int, adjustment: i128) {
+pub inline fn Dispatcher.adjust(
+  edit self,
+  edit counters: CounterSet,
+  counter: Int,
+  adjustment: i128,
+) {
   proved require @is_valid() and @fits_gates(counters) and @covers_set(counters)
   claim @only_adds_candidates(old self) and @fits_gates(counters) and @covers_set(counters)
   claim counters.id == (old counters).id and counters.values.size == (old counters).values.size
