@@ -106,7 +106,7 @@ pub proof fn nobody_is_left_asleep(facility: Facility, task: TaskId) {
   }
 
   dispatch.look_at(facility.dispatcher, task.key.slot)
-  dispatch.calm_is_settled(facility.dispatcher)
+  dispatch.rest_is_settled(facility.dispatcher)
 }
 
 // A list goes to sleep behind all that are asleep already.

@@ -6,7 +6,7 @@
 
 pub module
 
-part quick, laws, proofs/semset
+part submitting, cascade, laws, proofs/semset
 
 import ./counter_set { CounterSet }
 import ./dispatch/dispatch { Dispatcher }
@@ -127,12 +127,7 @@ pub fn Facility.remove_set(edit self, set: SetId) fails Refusal {
   @dispatcher.wake_all(@sets.remove(set.id) else fail :no_such_set)
 
   // This wakes nobody, but clears away the candidates that a fair set's sleepers left.
-  finish(
-    edit @dispatcher,
-    edit @sets,
-    edit @undo_logs,
-    is_calm: not @dispatcher.fair.has_candidates(),
-  )
+  finish(edit @dispatcher, edit @sets, edit @undo_logs, @dispatcher.has_candidates())
 }
 
 // Returns what a set's counters hold now.
@@ -201,43 +196,6 @@ pub inline fn Facility.submit(edit self, task: TaskId, set: SetId, ops: [Op]) ->
   @submit_any(task, set, ops)
 }
 
-spec fn Facility.has_submitted(
-  self,
-  before: Facility,
-  task: TaskId,
-  request: Request,
-  progress: Progress,
-) -> Bool {
-  @world() == before.world().submit(task.key.slot, request)
-    and (progress == :applied) == before.world().can_proceed(request)
-    and @sets.has_ids_of(before.sets)
-}
-
-fn Facility.submit_any(edit self, task: TaskId, set: SetId, ops: [Op]) -> Progress fails Refusal {
-  claim fails == not (old self).allows(task, set, ops)
-  claim if fails {
-    identical(self, old self)
-  } else {
-    @has_submitted(old self, task, Request.of(set.id, ops), result)
-  }
-
-  proof rules.request_acts_as_its_list(set.id, ops, @world().values_of(set.id))
-  if @try_submit(task, set, ops) { return :applied }
-  proof dispatch.look_at(@dispatcher, task.key.slot)
-  edit counters = @sets.at(set.id)
-  if counters.is_fair {
-    @dispatcher.join_fair_set(task.key.slot, counters, ops)
-  } else {
-    @dispatcher.join_queue(task.key.slot, edit counters, ops)
-  }
-
-  :asleep
-}
-
-fn Facility.why_not_running(self, task: TaskId) -> Refusal {
-  if @is_alive(task) { :still_waiting } else { :no_such_task }
-}
-
 // Applies the whole list if it can proceed now. If it can't, this changes nothing and returns
 // false.
 pub fn Facility.try_submit(edit self, task: TaskId, set: SetId, ops: [Op]) -> Bool fails Refusal {
@@ -268,8 +226,7 @@ pub fn Facility.try_submit(edit self, task: TaskId, set: SetId, ops: [Op]) -> Bo
   proof rules.request_acts_as_its_list(set.id, ops, counters.values)
   if not @dispatcher.try_apply(task.key.slot, edit counters, ops) { return false }
   record(edit @dispatcher, @sets, edit @undo_logs, task.key.slot, set.id, ops)
-  is_calm = not @dispatcher.has_candidates() and not @dispatcher.fair.has_candidates()
-  finish(edit @dispatcher, edit @sets, edit @undo_logs, is_calm)
+  finish(edit @dispatcher, edit @sets, edit @undo_logs, @dispatcher.has_candidates())
   true
 }
 
@@ -364,13 +321,8 @@ pub fn Facility.cancel_wait(edit self, task: TaskId) -> Bool fails Refusal {
   proof cancels_add_up(self, task)
   proof cascades_protect(@world().resume(task.key.slot))
   @dispatcher.withdraw(task.key.slot, edit @sets)
-  proof if not @dispatcher.fair.has_candidates() { dispatch.calm_is_settled(@dispatcher) }
-  finish(
-    edit @dispatcher,
-    edit @sets,
-    edit @undo_logs,
-    is_calm: not @dispatcher.fair.has_candidates(),
-  )
+  proof if not @dispatcher.has_candidates() { dispatch.rest_is_settled(@dispatcher) }
+  finish(edit @dispatcher, edit @sets, edit @undo_logs, @dispatcher.has_candidates())
   true
 }
 
@@ -433,134 +385,5 @@ pub fn Facility.kill(edit self, task: TaskId) fails Refusal {
   proof deaths_add_up(self, task)
   @dispatcher.withdraw(slot, edit @sets)
   bury(edit @dispatcher, edit @sets, edit @undo_logs, task.key)
-  run_cascade(edit @dispatcher, edit @sets, edit @undo_logs)
-}
-
-// The functions below run while the facility's own claim doesn't hold, so they take its parts.
-
-// Applies a running task's adjustments, and removes it.
-inline fn bury(
-  edit dispatcher: Dispatcher,
-  edit sets: IdTable<CounterSet>,
-  edit logs: UndoLogs,
-  key: task_table.Key,
-) {
-  spec task = (old dispatcher).world.task(key.slot)
-  proved require are_in_step(dispatcher, sets, logs) and dispatcher.is_calm()
-  proved require task.status == :running and task.generation == key.generation()
-  claim are_in_step(dispatcher, sets, logs)
-    and dispatcher.has_noticed_all(none, none)
-    and sets.has_ids_of(old sets)
-  claim dispatcher.world == (old dispatcher).world.die(key.slot)
-
-  proof dispatch.look_at(dispatcher, key.slot)
-  proof dispatch.records_agree(dispatcher, sets, key.slot)
-  log = logs.remove(edit dispatcher.tasks, key.slot, sets)
-  proof dispatch.record_changes(old dispatcher, dispatcher, key.slot)
-
-  // The log now has all of the task's adjustments.
-  prove every set: Id<CounterSet> {
-    every counter: Int {
-      if sets.has(set) { log.logged(set, counter) == task.adjustment(set, counter) }
-    }
-  }
-
-  apply_adjustments(edit dispatcher, edit sets, log)
-  proof dispatch.look_at(dispatcher, key.slot)
-  prove every set: Id<CounterSet> {
-    if sets.has(set) {
-      sets.at(set).values == rules.adjusted(dispatcher.world.values_of(set), task, set)
-    }
-  }
-
-  dispatcher.remove_task(key)
-  prove every set: Id<CounterSet> {
-    if sets.has(set) { sets.at(set).values == dispatcher.world.values_of(set) }
-  }
-}
-
-inline fn apply_adjustments(
-  edit dispatcher: Dispatcher,
-  edit sets: IdTable<CounterSet>,
-  log: UndoLog,
-) {
-  proved require dispatcher.is_valid() and dispatcher.fits_all(sets) and dispatcher.is_calm()
-  claim dispatcher.only_adds_candidates(old dispatcher)
-    and are_adjusted(dispatcher, sets, old sets, log, SpecMap())
-
-  for (set, counter), adjustment in log.adjustments {
-    invariant dispatcher.only_adds_candidates(old dispatcher)
-      and are_adjusted(dispatcher, sets, old sets, log, _rest)
-
-    edit counters = sets.get(set) else continue  // The set has been removed.
-    dispatcher.adjust(edit counters, counter, adjustment)
-  }
-}
-
-// Records the adjustments of a list that has just been applied.
-inline fn record(
-  edit dispatcher: Dispatcher,
-  sets: IdTable<CounterSet>,
-  edit logs: UndoLogs,
-  slot: Slot,
-  set: Id<CounterSet>,
-  ops: [Op],
-) {
-  proved require is_one_list_behind(dispatcher, sets, logs, slot, set, ops)
-  claim are_in_step(dispatcher, sets, logs) and dispatcher.has_new_record(old dispatcher, slot)
-
-  logs.record(edit dispatcher.tasks, slot, set, ops, sets)
-  proof catching_up(old dispatcher, dispatcher, sets, old logs, logs, slot, set, ops)
-}
-
-// Ends a call that has changed some counters, by running the cascade if there may be one.
-inline fn finish(
-  edit dispatcher: Dispatcher,
-  edit sets: IdTable<CounterSet>,
-  edit logs: UndoLogs,
-  is_calm: Bool,
-) {
-  proved require are_in_step(dispatcher, sets, logs) and dispatcher.has_noticed_all(none, none)
-  proved require not is_calm or dispatcher.is_at_rest()
-  claim are_in_step(dispatcher, sets, logs)
-    and dispatcher.is_at_rest()
-    and sets.has_ids_of(old sets)
-  claim dispatcher.world == (old dispatcher).world.cascade()
-
-  proof if is_calm { dispatch.calm_is_settled(dispatcher) }
-  if not is_calm { run_cascade(edit dispatcher, edit sets, edit logs) }
-}
-
-// Applies the oldest waiting list that can proceed, again and again until there's none.
-fn run_cascade(edit dispatcher: Dispatcher, edit sets: IdTable<CounterSet>, edit logs: UndoLogs) {
-  proved require are_in_step(dispatcher, sets, logs) and dispatcher.has_noticed_all(none, none)
-  claim are_in_step(dispatcher, sets, logs)
-    and dispatcher.is_at_rest()
-    and sets.has_ids_of(old sets)
-  claim dispatcher.world == (old dispatcher).world.cascade()
-
-  while dispatcher.next_ready(edit sets) is some(next) {
-    invariant are_in_step(dispatcher, sets, logs) and dispatcher.has_noticed_all(none, none)
-    invariant dispatcher.world.cascade() == (old dispatcher).world.cascade()
-      and sets.has_ids_of(old sets)
-
-    prove are_in_step(dispatcher, sets, logs)
-    match next {
-      :queued(ready) => {
-        dispatcher.serve_queued(edit sets.at(ready.set), ready)
-        spec served = dispatcher
-        ops = dispatcher.queued.removed_ops
-        prove is_one_list_behind(dispatcher, sets, logs, ready.task, ready.set, ops)
-        spec earlier_logs = logs
-        logs.record(edit dispatcher.tasks, ready.task, ready.set, ops, sets)
-        proof catching_up(served, dispatcher, sets, earlier_logs, logs, ready.task, ready.set, ops)
-      }
-      :fair(set, slot) => {
-        ops = dispatcher.serve_fairly(edit sets.at(set), slot)
-        record(edit dispatcher, sets, edit logs, slot, set, ops)
-      }
-    }
-  }
-
-  proof dispatch.calm_is_settled(dispatcher)
+  finish(edit @dispatcher, edit @sets, edit @undo_logs, @dispatcher.has_candidates())
 }

@@ -39,38 +39,38 @@ pub inline fn Dispatcher.accept(edit self, _slot: Slot, _counters: CounterSet, _
   proof running_task_applies(old self, self, _slot, request)
 }
 
-// Applies one operation that can proceed, and has been recorded. Returns false if there may be a
+// Applies one operation that can proceed, and has been recorded. Returns true if there may be a
 // cascade to run.
 pub inline fn Dispatcher.apply_one(edit self, edit counters: CounterSet, op: PackedOp) -> Bool {
   spec list = PackedList.single(op)
   proved require op.is_valid() and @is_ahead_of(counters, list)
   claim @has_served(old self, counters, old counters) and @has_noticed_all(none, none)
-  claim not result or @is_calm()
+  claim result or @is_at_rest()
 
   is_quiet = not counters.gate(op.moved()).has_waiters()
-  if not is_quiet and @pass_directly(edit counters, op) { return true }
+  if not is_quiet and @pass_directly(edit counters, op) { return false }
   proof unraised_gates_stay_covered(self, counters.values, list.ops())
   counters.apply_one(op)
   proof quiet_gates_are_covered(self, counters)
-  is_quiet or @hand_over(edit counters, op.moved())
+  not is_quiet and @hand_over(edit counters, op.moved())
 }
 
 // As `apply_one`, for any packed list.
 pub inline fn Dispatcher.apply_few(edit self, edit counters: CounterSet, list: PackedList) -> Bool {
   proved require @is_ahead_of(counters, list)
   claim @has_served(old self, counters, old counters) and @has_noticed_all(none, none)
-  claim not result or @is_calm()
+  claim result or @is_at_rest()
 
   proof unraised_gates_stay_covered(self, counters.values, list.ops())
   proof packed_lists_raise(list)
   stirred = counters.apply(list)
   proof quiet_gates_are_covered(self, counters)
   match stirred {
-    :nowhere => true
+    :nowhere => false
     :at(gauge) => @hand_over(edit counters, gauge)
     :several => {
       @notice_list(edit counters, list)
-      false
+      true
     }
   }
 }
@@ -84,7 +84,7 @@ inline fn Dispatcher.pass_directly(edit self, edit counters: CounterSet, op: Pac
     and not counters.is_quiet_at(op.moved().number)
   claim if result {
     @has_served(old self, counters, old counters)
-      and @is_calm()
+      and @has_calm_gates()
       and counters.values == (old counters).values
   } else {
     identical(self, old self) and identical(counters, old counters)
@@ -99,7 +99,7 @@ inline fn Dispatcher.pass_directly(edit self, edit counters: CounterSet, op: Pac
 }
 
 // Takes the place of `notice_change` when just one gate has been stirred. Usually that lets one
-// task through from its line and no more, which is done here. Returns false if there may be a
+// task through from its line and no more, which is done here. Returns true if there may be a
 // cascade to run.
 fn Dispatcher.hand_over(edit self, edit counters: CounterSet, gauge: Gauge) -> Bool {
   spec gate = (old counters).gate_id(gauge)
@@ -107,13 +107,12 @@ fn Dispatcher.hand_over(edit self, edit counters: CounterSet, gauge: Gauge) -> B
     and @fits(counters)
     and @has_noticed_all(gate, gate)
     and not @has_candidates()
-    and not @fair.has_candidates()
   claim @has_served(old self, counters, old counters) and @has_noticed_all(none, none)
-  claim not result or @is_calm()
+  claim result or @is_at_rest()
 
   if counters.gate(gauge).queues.is_empty() {
     proof head_is_first(self, counters, gauge)
-    if not counters.is_line_open(gauge) { return true }
+    if not counters.is_line_open(gauge) { return false }
     slot = counters.gate(gauge).line.first
     list = copy @tasks.at(slot).list
     proof look_in_line(self, gate, slot)
@@ -122,14 +121,14 @@ fn Dispatcher.hand_over(edit self, edit counters: CounterSet, gauge: Gauge) -> B
       if not @serve(slot, edit counters, gauge, list, is_first: true)
           and not counters.is_line_open(gauge) {
         proof closed_lines_are_covered(self, counters, gauge)
-        return true
+        return false
       }
     }
   }
 
   prove @has_served(old self, counters, old counters) and @has_noticed_all(gate, gate)
   @notice_change(edit counters, gauge)
-  not @has_candidates()
+  @has_candidates()
 }
 
 // Applies a running task's list, of any length, if it can proceed. The caller has to record its
@@ -141,7 +140,7 @@ pub inline fn Dispatcher.try_apply(
   ops: [Op],
 ) -> Bool {
   spec request = Request.of((old counters).id, ops)
-  proved require @is_valid() and @fits(counters) and @is_calm() and @state(slot) == :running
+  proved require @is_valid() and @fits(counters) and @has_calm_gates() and @state(slot) == :running
   proved require are_within(ops, counters.values.size)
   claim result == (old @world).can_proceed(request)
   claim if result {

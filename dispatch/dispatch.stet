@@ -66,7 +66,7 @@ pub fn Dispatcher.new_set(
   starting_values: [Amount],
   is_fair: Bool,
 ) -> CounterSet {
-  proved require @is_valid() and @is_calm() and @has_room_for(id)
+  proved require @is_valid() and @has_calm_gates() and @has_room_for(id)
   claim @has_changed_set(old self, id) and @fits(result) and result.id == id
   claim @world == (old @world).create_set(id, starting_values, is_fair)
 
@@ -121,7 +121,7 @@ pub inline fn Dispatcher.remove_task(edit self, key: Key) {
 
 // Returns the task whose wait ended first, which is then running, and whether its list was applied.
 pub inline fn Dispatcher.collect_wakeup(edit self) -> (Slot, Bool)? {
-  proved require @is_valid() and @is_calm()
+  proved require @is_valid() and @has_calm_gates()
   claim if result is some((slot, is_applied)) {
     (old @world).has_first_wakeup(slot)
       and is_applied == ((old @world).task(slot).status == :applied)

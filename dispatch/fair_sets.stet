@@ -22,7 +22,7 @@ pub fn Dispatcher.join_fair_set(edit self, slot: Slot, counters: CounterSet, ops
 
 // Drops a sleeping task's list, and leaves it running. The caller has to run the cascade.
 fn Dispatcher.leave_fair_set(edit self, slot: Slot, counters: CounterSet) {
-  proved require @is_valid() and @is_calm() and @fits(counters)
+  proved require @is_valid() and @has_calm_gates() and @fits(counters)
   proved require @fair.view(slot)?.request.set == counters.id
   claim @has_resumed(old self, slot) and @has_gates_of(old self)
 

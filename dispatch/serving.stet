@@ -43,8 +43,14 @@ inline fn Dispatcher.first_met(self, edit counters: CounterSet, gauge: Gauge) ->
 
   spec id = counters.gate_id(gauge)
   proof look_at_line(self, counters, gauge)
+  spec level = Level.of(counters.values, id)
   if not counters.is_line_open(gauge) { return none }
   value = counters.values[gauge.counter()]
+  prove level.value == value
+  prove if not counters.gate(gauge).is_mixed() {
+    is_first_met(@tasks.places, id, level, counters.gate(gauge).line.first)
+  }
+
   if not counters.gate(gauge).is_mixed() { return counters.gate(gauge).line.first }
 
   var least_need = u16.max_value(), slot = counters.gate(gauge).line.first
@@ -61,6 +67,7 @@ inline fn Dispatcher.first_met(self, edit counters: CounterSet, gauge: Gauge) ->
 
     proof look_at(self, slot)
     least_need = min(least_need, @tasks.at(slot).watched().need())
+    prove if least_need <= value { is_first_met(@tasks.places, id, level, slot) }
     if least_need <= value { return slot }
     slot = @tasks.after(slot)
   }
@@ -75,6 +82,7 @@ inline fn Dispatcher.first_met(self, edit counters: CounterSet, gauge: Gauge) ->
     counters.gates[gauge.number].line,
     counters.gates[gauge.number].need,
   )
+  prove is_first_met(@tasks.places, id, level, none)
   none
 }
 
@@ -101,8 +109,9 @@ fn Dispatcher.add_candidate(edit self, slot: Slot, set: Id<CounterSet>, gauge: G
   prove @owes_as(old self)
 }
 
-pub fn Dispatcher.has_candidates(self) -> Bool {
-  not @candidates.is_empty() or @queued.has_candidates()
+// Whether there may be a cascade to run, on either kind of set.
+pub inline fn Dispatcher.has_candidates(self) -> Bool {
+  not @candidates.is_empty() or @queued.has_candidates() or @fair.has_candidates()
 }
 
 fn Dispatcher.oldest_line(self) -> Int { @candidates.peek()?.ticket else Int.max_value() }
@@ -181,26 +190,49 @@ inline fn Dispatcher.take_candidate(edit self) -> Candidate? {
 }
 
 // Wakes the sleeper that `next_ready` has returned, and applies its list. The caller has to record
-// that list's adjustments.
-pub inline fn Dispatcher.serve_queued(edit self, edit counters: CounterSet, ready: Ready) {
-  spec ops = (old self).queued.view(ready.sleeper).ops
+// that list, which this returns, and should then recycle it.
+pub inline fn Dispatcher.serve_queued(
+  edit self,
+  edit counters: CounterSet,
+  ready: Ready,
+) -> List<Op> {
   proved require @is_valid() and @fits(counters) and @offers(ready) and counters.id == ready.set
   claim @is_valid()
     and @fits(counters)
     and counters.id == ready.set
     and @has_noticed_all(none, none)
   claim @world.cascade() == (old @world).cascade() and @leaves_other_sets(old self, ready.set)
-  claim @has_to_record(old self, ready.task, ready.set, ops) and @queued.removed_ops == ops
-  claim @can_record(ready.task)
+  claim @has_to_record(old self, ready.task, ready.set, result) and @can_record(ready.task)
+  claim result == (old self).queued.view(ready.sleeper).ops
 
   @wake_queued(edit counters, ready)
+  ops = @replace_removed_ops([])
   spec (woken, changed) = (self, counters)
-  for at in 0..@queued.removed_ops.size {
+  for at, op in ops {
     invariant @has_noticed(woken, counters, changed) and @has_noticed_all_but(ready.set, ops[at..])
 
-    op = @queued.removed_ops[at]
     @notice_change(edit counters, Gauge.moved(op.counter, op.change))
   }
+
+  ops
+}
+
+// Keeps a list's buffer for a later sleeper, so that steady work in the queues allocates nothing.
+pub inline fn Dispatcher.recycle(edit self, take ops: List<Op>) {
+  proved require @is_valid()
+  claim @only_adds_candidates(old self)
+
+  _ = @replace_removed_ops(ops)
+}
+
+inline fn Dispatcher.replace_removed_ops(edit self, take ops: List<Op>) -> List<Op> {
+  proved require @is_valid()
+  claim @is_valid() and identical(self, Dispatcher { ..old self, queued: @queued })
+  claim @queued.only_adds_candidates(old @queued) and result == (old @queued).removed_ops
+
+  removed = @queued.replace_removed_ops(ops)
+  proof one_task_changes(old self, self, 0)
+  removed
 }
 
 inline fn Dispatcher.wake_queued(edit self, edit counters: CounterSet, ready: Ready) {
@@ -242,8 +274,7 @@ fn Dispatcher.serve_line(edit self, edit counters: CounterSet, gauge: Gauge) {
   while @first_met(edit counters, gauge) is some(slot) {
     invariant @has_served(old self, counters, old counters) and @has_noticed_all(gate, none)
 
-    if (@has_candidates() or @fair.has_candidates())
-        and @oldest_candidate() < @tasks.at(slot).ticket {
+    if @has_candidates() and @oldest_candidate() < @tasks.at(slot).ticket {
       @add_candidate(slot, counters.id, gauge)
       return
     }
@@ -259,8 +290,8 @@ fn Dispatcher.serve_line(edit self, edit counters: CounterSet, gauge: Gauge) {
   }
 }
 
-// Wakes the task that's next to go, from a line, and applies its list. Returns false if that has
-// moved no counter the way that someone is waiting for.
+// Wakes the task that's next to go, from a line, and applies its list. Returns true if there
+// may be more to do, because that has moved a counter the way that someone is waiting for.
 inline fn Dispatcher.serve(
   edit self,
   slot: Slot,

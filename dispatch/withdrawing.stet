@@ -5,7 +5,7 @@ part of dispatch
 // Drops a task's list if it's asleep, and its wakeup if it has one, and leaves it running. If it
 // was on a fair set, there may be a cascade to run.
 pub fn Dispatcher.withdraw(edit self, slot: Slot, edit sets: IdTable<CounterSet>) {
-  proved require @is_valid() and @is_calm() and @fits_all(sets) and @state(slot) != :vacant
+  proved require @is_valid() and @has_calm_gates() and @fits_all(sets) and @state(slot) != :vacant
   claim @has_resumed(old self, slot) and @fits_all(sets) and sets.has_ids_of(old sets)
   claim (old self).state(slot) == :on_fair_set or identical(@fair, old @fair)
 
@@ -29,7 +29,7 @@ pub fn Dispatcher.withdraw(edit self, slot: Slot, edit sets: IdTable<CounterSet>
 // Drops a sleeping task's list, and leaves it running.
 inline fn Dispatcher.stop_waiting(edit self, slot: Slot, edit counters: CounterSet) {
   proved require @is_valid()
-    and @is_calm()
+    and @has_calm_gates()
     and @fits(counters)
     and @world.task(slot).is_asleep_on(counters.id)
     and @state(slot) != :on_fair_set
@@ -71,7 +71,7 @@ inline fn Dispatcher.stop_waiting(edit self, slot: Slot, edit counters: CounterS
 pub fn Dispatcher.wake_all(edit self, take counters: CounterSet) {
   spec set = (old counters).id
   spec world = old @world
-  proved require @is_valid() and @is_calm() and @fits(counters)
+  proved require @is_valid() and @has_calm_gates() and @fits(counters)
   claim @has_changed_set(old self, set) and @world == world.remove_set(set)
 
   proof ages_are_readings(self)
@@ -81,7 +81,7 @@ pub fn Dispatcher.wake_all(edit self, take counters: CounterSet) {
   prove is_in_order(removed, world, set)
   spec var age = 0
   for at, (ticket, slot) in removed {
-    invariant @is_valid() and @is_calm() and @carries_on(old self, set)
+    invariant @is_valid() and @has_calm_gates() and @carries_on(old self, set)
     invariant has_evicted(@world, world, set, age)
       and age == if at == 0 { 0 } else { removed[at - 1].0 }
 
@@ -98,14 +98,14 @@ pub fn Dispatcher.wake_all(edit self, take counters: CounterSet) {
 // Ends the waits of all of a set's sleepers, and returns their tickets and slots.
 inline fn Dispatcher.take_sleepers(edit self, take counters: CounterSet) -> List<(Int, Slot)> {
   spec set = (old counters).id
-  proved require @is_valid() and @is_calm() and @fits(counters)
-  claim @is_valid() and @is_calm() and @carries_on(old self, set)
+  proved require @is_valid() and @has_calm_gates() and @fits(counters)
+  claim @is_valid() and @has_calm_gates() and @carries_on(old self, set)
   claim has_taken_out(@world, old @world, set, result)
   claim every slot: Slot { not @world.task(slot).is_asleep_on(set) }
 
   var taken = List<(Int, Slot)>(), emptied = counters
   while @fair.any_sleeper(emptied.id) is some((ticket, slot)) {
-    invariant @is_valid() and @is_calm() and @carries_on(old self, set) and @fits(emptied)
+    invariant @is_valid() and @has_calm_gates() and @carries_on(old self, set) and @fits(emptied)
     invariant has_taken_out(@world, old @world, set, taken)
 
     proof look_at(self, slot)
@@ -118,7 +118,7 @@ inline fn Dispatcher.take_sleepers(edit self, take counters: CounterSet) -> List
   for number in 0..gate_count {
     while @any_waiter(emptied, Gauge { number }) is some((ticket, slot)) {
       invariant @is_valid()
-        and @is_calm()
+        and @has_calm_gates()
         and @carries_on(old self, set)
         and @fits(emptied)
         and emptied.id == set

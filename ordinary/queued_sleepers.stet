@@ -51,7 +51,7 @@ pub type QueuedSleepers {
   forest: Forest = Forest.new(),
   translator: Translator = Translator.new(),
 
-  // The list of the sleeper that was removed last, which a cascade has yet to notice and record.
+  // The list of the sleeper that was removed last. Its buffer goes to the next that's removed.
   pub readonly removed_ops: List<Op> = [],
 
   // The queues to examine, which is empty between cascades. Whenever a tree has a queue whose
@@ -296,6 +296,13 @@ inline fn QueuedSleepers.unlink(edit self, edit counters: CounterSet, id: Sleepe
   }
 
   proof unlinking_keeps_all(old self, self, id, counters)
+}
+
+pub inline fn QueuedSleepers.replace_removed_ops(edit self, take ops: List<Op>) -> List<Op> {
+  proved require @is_valid()
+  claim @is_valid() and @only_adds_candidates(old self) and result == old @removed_ops
+
+  replace(edit @removed_ops, ops)
 }
 
 // Returns the oldest of the sleepers whose queues are at one gate.

@@ -219,6 +219,6 @@ proof fn removing_wakes_no_others(before: Facility, set: SetId) {
   spec after = before.world().remove_set(set.id)
   claim if before.world().has_set(set.id) { after.cascade() == after }
 
-  dispatch.calm_is_settled(before.dispatcher)
+  dispatch.rest_is_settled(before.dispatcher)
   if before.world().has_set(set.id) { rules.removing_leaves_it_settled(before.world(), set.id) }
 }

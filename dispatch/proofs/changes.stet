@@ -33,7 +33,7 @@ pub proof fn records_agree(dispatcher: Dispatcher, sets: IdTable<CounterSet>, sl
   }
 }
 
-// Whether a running task's list can proceed, when all is calm.
+// Whether a running task's list can proceed, when all is at rest.
 pub spec fn Dispatcher.can_apply(
   self,
   slot: Slot,
@@ -92,7 +92,7 @@ proof fn sets_change(before: Dispatcher, after: Dispatcher, changed: Id<CounterS
 // Whether the only change is that a set has come or gone.
 pub spec fn Dispatcher.has_changed_set(self, before: Dispatcher, changed: Id<CounterSet>) -> Bool {
   @is_valid()
-    and @is_calm()
+    and @has_calm_gates()
     and (every set: Id<CounterSet> {
       set == changed or @world.has_set(set) == before.world.has_set(set)
     })
@@ -113,7 +113,7 @@ pub spec fn Dispatcher.has_changed_set(self, before: Dispatcher, changed: Id<Cou
 proof fn adding_a_set(before: Dispatcher, after: Dispatcher, counters: CounterSet) {
   spec id = counters.id
 
-  require before.is_valid(), before.is_calm(), before.has_room_for(id), counters.is_new()
+  require before.is_valid(), before.has_calm_gates(), before.has_room_for(id), counters.is_new()
   require counters.created == before.world.clock + 1, after.last_ticket == counters.created
   require identical(after, Dispatcher {
     ..before,
@@ -152,7 +152,7 @@ pub spec fn Dispatcher.has_room_for(self, id: Id<CounterSet>) -> Bool {
 
 proof fn dropping_a_set(before: Dispatcher, after: Dispatcher, id: Id<CounterSet>) {
   require before.is_valid(),
-    before.is_calm(),
+    before.has_calm_gates(),
     before.world.has_set(id),
     after.world.last_turn >= before.world.last_turn
   require every slot: Slot { not before.world.task(slot).is_asleep_on(id) }

@@ -253,13 +253,15 @@ pub spec fn Dispatcher.has_noticed_all(self, but_line: GateId?, but_queues: Gate
   }
 }
 
-// Whether no line or queue has anything to serve.
-pub spec fn Dispatcher.is_calm(self) -> Bool {
-  not @has_candidates() and @has_noticed_all(none, none)
+// Whether no line or queue has anything to serve, though a fair set may have.
+pub spec fn Dispatcher.has_calm_gates(self) -> Bool {
+  @candidates.is_empty() and not @queued.has_candidates() and @has_noticed_all(none, none)
 }
 
-// How things stand between calls.
-pub spec fn Dispatcher.is_at_rest(self) -> Bool { @is_calm() and not @fair.has_candidates() }
+// Whether there's no cascade to run, which is how things stand between calls.
+pub spec fn Dispatcher.is_at_rest(self) -> Bool {
+  not @has_candidates() and @has_noticed_all(none, none)
+}
 
 pub spec fn Dispatcher.covers_as_much_as(self, before: Dispatcher) -> Bool {
   @covers_lines_of(before) and every gate: GateId {
@@ -480,7 +482,7 @@ pub spec fn Dispatcher.has_put_to_sleep(
   counters: CounterSet,
 ) -> Bool {
   @is_valid()
-    and @is_calm()
+    and @has_calm_gates()
     and @fits(counters)
     and counters.id == request.set
     and @world == before.world.sleep(slot, request)
@@ -499,7 +501,7 @@ pub spec fn Dispatcher.can_put_to_sleep(
 
 pub spec fn Dispatcher.can_sleep(self, slot: Slot, request: Request, counters: CounterSet) -> Bool {
   @is_valid()
-    and @is_calm()
+    and @has_calm_gates()
     and @fits(counters)
     and counters.id == request.set
     and @state(slot) == :running
@@ -527,7 +529,7 @@ pub spec fn is_held_by(list: PackedList, watched: Int, request: Request, values:
 
 // Whether the only change is that a task is running again.
 pub spec fn Dispatcher.has_resumed(self, before: Dispatcher, slot: Slot) -> Bool {
-  @is_valid() and @is_calm() and @world == before.world.resume(slot) and @owes_as(before)
+  @is_valid() and @has_calm_gates() and @world == before.world.resume(slot) and @owes_as(before)
 }
 
 // Whether the only change is that more have been noticed.
@@ -542,7 +544,6 @@ pub spec fn Dispatcher.only_adds_candidates(self, before: Dispatcher) -> Bool {
     and (every counters: CounterSet {
       if before.queued.fits(counters) { @queued.fits(counters) }
     })
-    and @queued.removed_ops == before.queued.removed_ops
 }
 
 // Whether a slot is the oldest in a line whose need is met, or is none if there's no such task.
@@ -731,7 +732,7 @@ proof fn queues_change(before: Dispatcher, was: CounterSet, now: CounterSet) {
 
 proof fn dropping_a_wakeup(before: Dispatcher, after: Dispatcher, slot: Slot) {
   require before.is_valid(),
-    before.is_calm(),
+    before.has_calm_gates(),
     before.world.task(slot).has_wakeup(),
     slot < before.tasks.size()
   require identical(after, Dispatcher {

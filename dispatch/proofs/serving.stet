@@ -27,7 +27,7 @@ pub spec fn Dispatcher.misses_no_more_than(self, before: Dispatcher) -> Bool {
   }
 }
 
-// Whether the model has applied a list that a set's counters have yet to, when all else was calm.
+// Whether the model has applied a list that a set's counters have yet to, and all else is at rest.
 pub spec fn Dispatcher.is_ahead_of(self, counters: CounterSet, list: PackedList) -> Bool {
   @is_valid()
     and @fits_gates(counters)
@@ -35,7 +35,6 @@ pub spec fn Dispatcher.is_ahead_of(self, counters: CounterSet, list: PackedList)
     and can_proceed(counters.values, list.ops())
     and @world.values_of(counters.id) == rules.after_list(counters.values, list.ops())
     and not @has_candidates()
-    and not @fair.has_candidates()
     and @covers_all_with(counters)
 }
 
@@ -144,7 +143,7 @@ proof fn ready_tasks_are_seen(dispatcher: Dispatcher, slot: Slot) {
   }
 }
 
-pub proof fn calm_is_settled(dispatcher: Dispatcher) {
+pub proof fn rest_is_settled(dispatcher: Dispatcher) {
   require dispatcher.is_valid(), dispatcher.is_at_rest()
   claim dispatcher.world.is_settled() and dispatcher.world.cascade() == dispatcher.world
 
@@ -159,8 +158,7 @@ spec fn Dispatcher.is_first_in(self, gate: GateId, slot: Slot) -> Bool {
   age = @place(slot).rank
   task_table.is_in(@tasks.places, slot, :line(gate))
     and @has_noticed_all(gate, none)
-    and (not @has_candidates() or age <= min(@oldest_line(), @queued.oldest_candidate()))
-    and (not @fair.has_candidates() or age <= @fair.oldest_candidate())
+    and (not @has_candidates() or age <= @oldest_candidate())
     and every place in @tasks.places {
       if place.chain == :line(gate) and place.need <= @level(gate).value { age <= place.rank }
     }
@@ -496,8 +494,7 @@ proof fn head_is_first(dispatcher: Dispatcher, counters: CounterSet, gauge: Gaug
     0 <= gauge.number < counters.gates.size
   require counters.gates[gauge.number].queues.is_empty(),
     dispatcher.has_noticed_all(gate, gate),
-    not dispatcher.has_candidates(),
-    not dispatcher.fair.has_candidates()
+    not dispatcher.has_candidates()
 
   claim dispatcher.has_noticed_all(gate, none)
   claim counters.gates[gauge.number].line.is_empty()

@@ -107,7 +107,6 @@ spec fn QueuedSleepers.misses_no_more_than(
 
 pub spec fn QueuedSleepers.only_adds_candidates(self, before: QueuedSleepers) -> Bool {
   @has_sleepers_of(before)
-    and @removed_ops == before.removed_ops
     and (every id: SleeperId { @gate_of(id) == before.gate_of(id) })
     and (every counters: CounterSet {
       if before.fits(counters) { @fits(counters) }

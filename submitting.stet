@@ -1,6 +1,6 @@
-// Submits the lists that can be packed, which is most of them. These do just what `try_submit` and
-// a wait in the queues would, and leave all that's unusual to functions of its own, so that the
-// common cases keep their values in registers.
+// The routes that `submit` takes. Most lists can be packed, and their routes do just what
+// `submit_any` would. Those leave all that's unusual to functions of its own, so that the common
+// cases keep their values in registers.
 
 part of semset
 
@@ -33,8 +33,8 @@ fn Facility.submit_one(edit self, task: TaskId, set: SetId, op: PackedOp) -> Pro
 
   if not @dispatcher.accept_quickly(slot, counters, list) { return @apply_slowly(slot, set, list) }
 
-  is_calm = @dispatcher.apply_one(edit counters, op)
-  finish(edit @dispatcher, edit @sets, edit @undo_logs, is_calm)
+  may_cascade = @dispatcher.apply_one(edit counters, op)
+  finish(edit @dispatcher, edit @sets, edit @undo_logs, may_cascade)
   :applied
 }
 
@@ -69,8 +69,8 @@ fn Facility.submit_few(edit self, task: TaskId, set: SetId, list: PackedList) ->
 
   if not @dispatcher.accept_quickly(slot, counters, list) { return @apply_slowly(slot, set, list) }
 
-  is_calm = @dispatcher.apply_few(edit counters, list)
-  finish(edit @dispatcher, edit @sets, edit @undo_logs, is_calm)
+  may_cascade = @dispatcher.apply_few(edit counters, list)
+  finish(edit @dispatcher, edit @sets, edit @undo_logs, may_cascade)
   :applied
 }
 
@@ -181,7 +181,44 @@ fn Facility.apply_slowly(edit self, slot: Slot, set: SetId, list: PackedList) ->
 
   edit counters = @sets.at(set.id)
   @dispatcher.accept(slot, counters, list)
-  is_calm = @dispatcher.apply_few(edit counters, list)
-  finish(edit @dispatcher, edit @sets, edit @undo_logs, is_calm)
+  may_cascade = @dispatcher.apply_few(edit counters, list)
+  finish(edit @dispatcher, edit @sets, edit @undo_logs, may_cascade)
   :applied
+}
+
+spec fn Facility.has_submitted(
+  self,
+  before: Facility,
+  task: TaskId,
+  request: Request,
+  progress: Progress,
+) -> Bool {
+  @world() == before.world().submit(task.key.slot, request)
+    and (progress == :applied) == before.world().can_proceed(request)
+    and @sets.has_ids_of(before.sets)
+}
+
+fn Facility.submit_any(edit self, task: TaskId, set: SetId, ops: [Op]) -> Progress fails Refusal {
+  claim fails == not (old self).allows(task, set, ops)
+  claim if fails {
+    identical(self, old self)
+  } else {
+    @has_submitted(old self, task, Request.of(set.id, ops), result)
+  }
+
+  proof rules.request_acts_as_its_list(set.id, ops, @world().values_of(set.id))
+  if @try_submit(task, set, ops) { return :applied }
+  proof dispatch.look_at(@dispatcher, task.key.slot)
+  edit counters = @sets.at(set.id)
+  if counters.is_fair {
+    @dispatcher.join_fair_set(task.key.slot, counters, ops)
+  } else {
+    @dispatcher.join_queue(task.key.slot, edit counters, ops)
+  }
+
+  :asleep
+}
+
+fn Facility.why_not_running(self, task: TaskId) -> Refusal {
+  if @is_alive(task) { :still_waiting } else { :no_such_task }
 }
