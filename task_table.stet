@@ -317,8 +317,12 @@ pub inline fn TaskTable.unlink_first(edit self, edit chain: Chain) {
   claim @places == (old @places).with_item_at(old chain.first, nowhere())
   claim chain.spans(@places) and chain.name == old chain.name and @has_views_of(old self)
 
-  next = @tasks[chain.first].next
-  @tasks[next].previous = nobody
+  // So neither panic is reached. They're spelled out because this is inlined into each program that
+  // collects a wakeup, which would otherwise be warned of two guards that it can't see proved.
+  prove chain.first < @tasks.size and @tasks[chain.first].next < @tasks.size
+  next = @tasks.get(chain.first)?.next else panic("a chain starts in the table")
+  edit second = @tasks.get(next) else panic("a link stays in the table")
+  second.previous = nobody
   @places = proof_only(@places.with_item_at(chain.first, nowhere()))
   chain = Chain { ..chain, first: next, last: if next == nobody { nobody } else { chain.last } }
 }
