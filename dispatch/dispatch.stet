@@ -9,7 +9,7 @@ part joining, applying, serving, withdrawing, fair_sets
 part proofs/dispatch, proofs/serving, proofs/changes, proofs/fair_sets
 
 import ../counter_set { CounterSet, Gate, GateId, Level }
-import ../fair_sleepers { FairSleepers }
+import ../fair/fair_sleepers { FairSleepers }
 import ../gauges { Gauge, level_of }
 import ../id_table { Id, IdTable }
 import ../operations { Amount, Op, are_alike, are_within, can_proceed, net_change, undone_change }

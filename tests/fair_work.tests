@@ -3,7 +3,7 @@
 
 import random
 import ../counter_set { CounterSet }
-import ../fair_sleepers { FairSleepers }
+import ../fair/fair_sleepers { FairSleepers }
 import ../operations { Op }
 import ../task_table { Slot }
 import ./fixtures { apply, new_set, serve_all }

@@ -1,7 +1,7 @@
 // What the tests of the package's inner modules share. helpers.tests has what a user could write.
 
 import ../counter_set { CounterSet }
-import ../fair_sleepers { FairSleepers }
+import ../fair/fair_sleepers { FairSleepers }
 import ../id_table { Id, IdTable }
 import ../operations { Amount, Op }
 import ../task_table { Slot }

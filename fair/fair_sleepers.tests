@@ -1,6 +1,6 @@
 import random
 import splitmix
-import ./tests/fixtures { apply, new_set, serve_all }
+import ../tests/fixtures { apply, new_set, serve_all }
 
 test "a new list only gets what the sleepers can spare" {
   var fair = FairSleepers.new()

@@ -10,7 +10,7 @@
 part proofs/rows
 
 import ./stakes { Stake, hurts, no_need, reaches }
-import ./task_table { Slot }
+import ../task_table { Slot }
 
 // The threshold of a row that has no watchers.
 const unreachable = i128.max_value()

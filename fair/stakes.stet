@@ -4,9 +4,9 @@
 part proofs/stakes
 
 import splitmix
-import ./gauges { Gauge, level_of }
-import ./needs { exactly_needed, least_needed }
-import ./operations { Op, are_within, can_proceed, net_change }
+import ../gauges { Gauge, level_of }
+import ../needs { exactly_needed, least_needed }
+import ../operations { Op, are_within, can_proceed, net_change }
 
 pub const no_need = i128.min_value()
 

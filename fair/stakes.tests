@@ -1,5 +1,5 @@
-import ./operations { Value }
-import ./tests/fixtures { small_lists }
+import ../operations { Value }
+import ../tests/fixtures { small_lists }
 
 test "a list needs what its operations do in order, and loses only its totals" {
   at_least_4 = [Op.subtract(0, 2), Op.add(0), Op.subtract(0, 3)]
