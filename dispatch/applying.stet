@@ -206,16 +206,16 @@ pub inline fn Dispatcher.adjust(
     }
   }
 
-  prove every gate: GateId {
-    if counters.is_fair and gate.set == counters.id and gate.gauge != gauge.number {
-      @fair.covers(gate, Level.of(counters.values, gate))
+  prove every id: RowId {
+    if counters.is_fair and id.set == counters.id and id.name != :gauge(gauge) {
+      @fair.covers(id, id.level(counters.values))
     }
   } by {
     fair_sleepers.lower_levels_are_covered(
       @fair,
-      gate,
-      Level.of((old counters).values, gate),
-      Level.of(counters.values, gate),
+      id,
+      id.level((old counters).values),
+      id.level(counters.values),
     )
   }
 

@@ -10,6 +10,7 @@ part proofs/dispatch, proofs/serving, proofs/changes, proofs/fair_sets
 
 import ../counter_set { CounterSet, Gate, GateId, Level }
 import ../fair/fair_sleepers { FairSleepers }
+import ../fair/row_table { RowId }
 import ../gauges { Gauge, level_of }
 import ../id_table { Id, IdTable }
 import ../operations { Amount, Op, are_alike, are_within, can_proceed, net_change, undone_change }

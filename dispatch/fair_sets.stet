@@ -119,10 +119,10 @@ fn Dispatcher.try_apply_fairly(edit self, edit counters: CounterSet, ops: [Op]) 
 
 // Has to be called when a dead task's adjustment changes a fair set, with the gauge that has risen.
 fn Dispatcher.notice_fairly(edit self, counters: CounterSet, gauge: Gauge) {
-  spec gate = counters.gate_id(gauge)
+  spec id = RowId { set: counters.id, name: :gauge(gauge) }
   proved require @is_valid()
-  claim @only_adds_candidates(old self) and @fair.covers(gate, Level.of(counters.values, gate))
+  claim @only_adds_candidates(old self) and @fair.covers(id, id.level(counters.values))
 
-  @fair.notice(counters, gauge.number)
+  @fair.notice(counters, :gauge(gauge))
   proof fair_candidates_change(old self, self)
 }

@@ -2,36 +2,41 @@
 
 part of fair_sleepers
 
-// Has to be called whenever a counter changes, with the gauge that has risen.
-pub fn FairSleepers.notice(edit self, counters: CounterSet, gauge: Int) {
-  spec own = GateId { set: counters.id, gauge }
-  proved require @has_valid_parts()
-  claim @only_adds_candidates(old self) and @covers(own, Level.of(counters.values, own))
+// A row that had a watcher with this ticket whose stake was met.
+type Candidate { ticket: dispatch.Ticket, row: RowId }
 
-  first = @first_met(counters, gauge) else return
-  gate = GateId { set: counters.id, gauge }
-  @candidates.push(Candidate { ticket: first.ticket, gate }, is_older)
+// Has to be called whenever a counter changes, with the row of the gauge that has risen.
+pub fn FairSleepers.notice(edit self, counters: CounterSet, name: RowName) {
+  spec own = RowId { set: counters.id, name }
+  proved require @has_valid_parts()
+  claim @only_adds_candidates(old self) and @covers(own, own.level(counters.values))
+
+  first = @first_met(counters, name) else return
+  row = RowId { set: counters.id, name }
+  @candidates.push(Candidate { ticket: first.ticket, row }, is_older)
 }
 
 pub fn FairSleepers.notice_list(edit self, counters: CounterSet, ops: [Op]) {
   proved require @is_valid()
   claim @only_adds_candidates(old self) and @covers_raised(counters, ops)
 
-  for op in ops { @notice(counters, Gauge.moved(op.counter, op.change).number) }
+  for op in ops {
+    @notice(counters, :gauge(Gauge.moved(op.counter, op.change)))
+  }
 }
 
-fn FairSleepers.first_met(self, counters: CounterSet, gauge: Int) -> Entry? {
-  spec own = @row(GateId { set: counters.id, gauge })
+inline fn FairSleepers.first_met(self, counters: CounterSet, name: RowName) -> Entry? {
+  spec own = @row(RowId { set: counters.id, name })
   proved require @has_valid_parts()
-  claim if result is some(entry) { own.get(entry.ticket) == entry }
+  claim if result is some(entry) { own.get(entry.ticket) == entry and entry.is_watching }
   claim every ticket: Int {
-    if own.is_met(ticket, level_of(counters.values, gauge)) {
+    if own.is_met(ticket, name.level_in(counters.values)) {
       result is some(entry) and entry.ticket <= ticket
     }
   }
 
-  row = try @rows.get(GateId { set: counters.id, gauge })
-  row.first_met(level_at(counters.values, gauge))
+  row = try @rows.get(RowId { set: counters.id, name })
+  row.first_met(name.level(counters.values))
 }
 
 pub fn FairSleepers.has_candidates(self) -> Bool { not @candidates.is_empty() }
@@ -42,7 +47,7 @@ pub fn FairSleepers.oldest_candidate(self) -> Int {
 }
 
 // The set of the oldest candidate, which may have been removed since.
-pub fn FairSleepers.next_set(self) -> Id<CounterSet> { @next_candidate().gate.set }
+pub fn FairSleepers.next_set(self) -> Id<CounterSet> { @next_candidate().row.set }
 
 fn FairSleepers.next_candidate(self) -> Candidate {
   @candidates.peek() else panic("there's a candidate")
@@ -51,7 +56,7 @@ fn FairSleepers.next_candidate(self) -> Candidate {
 // Looks at the oldest candidate, which is in this set. Returns a sleeper if it can proceed and no
 // older one here can. The caller has to apply its list, notice the changes and remove it.
 pub fn FairSleepers.examine(edit self, counters: CounterSet) -> Slot? {
-  proved require @is_valid() and @next_gate()?.set == counters.id
+  proved require @is_valid() and @next_row()?.set == counters.id
   claim @is_valid() and @has_sleepers_of(old self) and @keeps_up_with(old self, counters)
   claim if result is some(slot) {
     identical(self, old self)
@@ -62,21 +67,29 @@ pub fn FairSleepers.examine(edit self, counters: CounterSet) -> Slot? {
         or @can_go(request, ticket, counters.values))
   }
 
-  Candidate { ticket, gate } = @next_candidate()
-  proof look_in_row(self, gate)
-  if @first_met(counters, gate.gauge) is some(first) and first.ticket <= ticket {
+  Candidate { ticket, row } = @next_candidate()
+  proof look_in_row(self, row)
+  if @first_met(counters, row.name) is some(first) and first.ticket <= ticket {
     proof met_sleepers_can_go(self, first.slot, counters)
-    stakes = @sleepers[first.slot].stakes
-    start = stakes.position(gate.gauge) else panic("an entry is for one of its sleeper's stakes")
-    unmet = @next_unmet(counters, stakes, first.ticket, start) else return first.slot
-    has_gone_round = stakes.position(unmet) is some(end) and end < start
+    sleeper = @sleepers[first.slot]
+    start = sleeper.position_of(row.name)
+    unmet = @next_unmet(counters, sleeper.stakes, sleeper.twin_rows, first.ticket, start)
+      else return first.slot
+
+    has_gone_round = sleeper.position_of(unmet) < start
     @move_on(first.slot, counters, unmet)
-    if has_gone_round { @regroup(first.slot, counters.id) }
+    if has_gone_round { @regroup(first.slot, counters) }
   }
 
   @drop_candidate()
-  @notice(counters, gate.gauge)
+  @notice(counters, row.name)
   none
+}
+
+// Where a row that it can watch comes in the search of `next_unmet`.
+inline fn Sleeper.position_of(self, name: RowName) -> Size {
+  :gauge(gauge) = name else return @stakes.size
+  @stakes.position(gauge) else panic("a sleeper only watches its own stakes")
 }
 
 // Drops the oldest candidate, along with its copies. If those were examined one by one, a cascade
@@ -84,9 +97,9 @@ pub fn FairSleepers.examine(edit self, counters: CounterSet) -> Slot? {
 pub fn FairSleepers.drop_candidate(edit self) {
   proved require @is_valid()
   claim @is_valid() and identical(self, FairSleepers { ..old self, candidates: @candidates })
-  claim every gate: GateId {
+  claim every id: RowId {
     every level: Level {
-      if gate != (old self).next_gate() and (old self).covers(gate, level) { @covers(gate, level) }
+      if id != (old self).next_row() and (old self).covers(id, level) { @covers(id, level) }
     }
   }
 
@@ -94,22 +107,22 @@ pub fn FairSleepers.drop_candidate(edit self) {
   while @candidates.peek() == dropped { @candidates.pop(is_older) }
 }
 
-// Has a sleeper watch another of its stakes, which isn't met.
-fn FairSleepers.move_on(edit self, slot: Slot, counters: CounterSet, unmet: Int) {
+// Has a sleeper watch another of its rows, which holds it up.
+fn FairSleepers.move_on(edit self, slot: Slot, counters: CounterSet, unmet: RowName) {
   proved require @is_valid()
     and @sleepers.get(slot) is some(moved)
     and moved.set == counters.id
-    and moved.stakes.get(unmet) is some(stake)
-    and not @allows(counters, unmet, stake, moved.ticket)
+    and @is_held_up_in(counters, moved, unmet)
   claim @is_valid() and @has_sleepers_of(old self) and @keeps_up_with(old self, counters)
-  claim identical(@candidates, old @candidates)
+  claim identical(@candidates, old @candidates) and @watches_unmet_row(slot, counters)
 
   edit sleeper = @sleepers[slot]
   ticket = sleeper.ticket
+  watched = sleeper.watched_row else panic("it was found as a watcher")
   proof own_entries_are_known(old self, slot)
-  @rows[GateId { set: counters.id, gauge: sleeper.watched }].set_watching(ticket, false)
-  @rows[GateId { set: counters.id, gauge: unmet }].set_watching(ticket, true)
-  sleeper.watched = unmet
+  @rows.set_watching(RowId { set: counters.id, name: watched }, ticket, false)
+  @rows.set_watching(RowId { set: counters.id, name: unmet }, ticket, true)
+  sleeper.watched_row = unmet
   proof {
     tickets_differ(old self, slot)
     one_sleeper_changes(old self, self, slot, counters.id, ticket)
@@ -119,5 +132,5 @@ fn FairSleepers.move_on(edit self, slot: Slot, counters: CounterSet, unmet: Int)
 
 // A ticket is only ever in one set, so this brings a candidate's copies together.
 fn is_older(a: Candidate, b: Candidate) -> Bool {
-  a.ticket < b.ticket or (a.ticket == b.ticket and a.gate.gauge < b.gate.gauge)
+  a.ticket < b.ticket or (a.ticket == b.ticket and a.row.name.is_before(b.row.name))
 }

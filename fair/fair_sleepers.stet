@@ -8,49 +8,39 @@
 part examining, twins
 part proofs/fair_sleepers, proofs/twins
 
-import ../counter_set { CounterSet, GateId, Level }
+import ../counter_set { CounterSet, Level }
+import ../dispatch/dispatch
 import ../gauges { Gauge, level_of }
 import ../id_table { Id }
 import ../needs
 import ../operations { Amount, Op, Value, are_within, can_proceed, taking }
-import ./rows { Entry, Row }
 import ../rules { Request }
+import ../task_table { Slot }
+import ./row_table { RowId, RowName, RowTable }
+import ./rows { Entry, Row }
 import ./stakes {
   Stake, Stakes, alike_lists_have_the_same_stakes, are_values, fingerprint, hurts, is_hopeless,
   losses_tell, needs_tell, no_need, reaches, stake_in, stakes_of, stand_for,
 }
-import ../task_table { Slot }
-import ../dispatch/dispatch
 
-// A gauge with a negative number belongs to no counter, and always reads 0. All of a set's sleepers
-// have a stake in this one, so its row lists them. A hopeless list needs it to read 1, and has no
-// other stake.
-const roll = -1
-
-// Twins have this stake in a gauge of their own, below the roll. It's only met for the oldest.
-const twin_stake = Stake { need: 0, loss: 1 }
-
+// It has an entry in its set's roll, in the row of each gauge in `stakes`, and in its `twin_rows`.
 type Sleeper {
   set: Id<CounterSet>,
   ticket: Int,
   ops: List<Op>,
   stakes: Stakes,
+  twin_rows: List<Int>,
 
-  // The number of the gauge that it watches.
-  watched: Int,
+  // A list that no values could let through has no stakes or twins, and watches nothing.
+  watched_row: RowName?,
 
   // Its stakes before the harmless ones were dropped.
   all_stakes: ProofOnly<Stakes>,
 }
 
-// A row that had a watcher with this ticket whose stake was met.
-type Candidate { ticket: dispatch.Ticket, gate: GateId }
-
 pub type FairSleepers {
   sleepers: Map<Slot, Sleeper> = Map(),
-
-  // A row is removed once it's empty.
-  rows: Map<GateId, Row> = Map(),
+  rows: RowTable = RowTable.new(),
 
   // The rows to examine, which is empty between cascades. Whenever a row has a watcher whose stake
   // is met, this has a candidate for that row that's at least as old.
@@ -76,7 +66,7 @@ pub fn FairSleepers.lets_through(self, counters: CounterSet, ops: [Op]) -> Bool 
     stakes_tell(self, request, stakes, Int.max_value(), counters.values)
   }
 
-  @next_unmet(counters, stakes, Int.max_value(), start: 0) is none
+  @next_unmet(counters, stakes, [], Int.max_value(), start: 0) is none
 }
 
 // Returns the most that a new list could subtract from a counter, and set no sleeper back.
@@ -85,64 +75,65 @@ pub fn FairSleepers.spare(self, counters: CounterSet, counter: Int) -> Value {
   claim result <= counters.values[counter] and @can_spare(counters, counter, result)
 
   value = counters.values[counter]
-  gate = GateId { set: counters.id, gauge: Gauge.awaited(counter, false).number }
-  needed = @needed_before(gate, Int.max_value())
+  id = RowId { set: counters.id, name: :gauge(Gauge.awaited(counter, false)) }
+  needed = @needed_before(id, Int.max_value())
   spare = if needed == no_need { value } else { max(value - needed, 0) }
   proof rows_tell_what_is_spare(self, counters, counter, needed, spare)
   spare
 }
 
-// Whether one of its stakes keeps the list with this ticket from proceeding.
-fn FairSleepers.holds_up(
+// Whether its stake in one row keeps the list with this ticket from proceeding.
+inline fn FairSleepers.holds_up(
   self,
   counters: CounterSet,
-  gauge: Int,
+  name: RowName,
   stake: Stake,
   ticket: Int,
 ) -> Bool {
   proved require @is_valid()
-  claim result == not @allows(counters, gauge, stake, ticket)
+  claim result == not @allows(counters, name, stake, ticket)
 
-  protected = @needed_before(GateId { set: counters.id, gauge }, ticket)
-  stake.threshold(protected) > level_at(counters.values, gauge)
+  protected = @needed_before(RowId { set: counters.id, name }, ticket)
+  stake.threshold(protected) > name.level(counters.values)
 }
 
-inline fn FairSleepers.needed_before(self, gate: GateId, ticket: Int) -> i128 {
+inline fn FairSleepers.needed_before(self, id: RowId, ticket: Int) -> i128 {
   proved require @has_valid_parts()
 
-  @rows.get(gate)?.needed_before(ticket) else no_need
+  @rows.get(id)?.needed_before(ticket) else no_need
 }
 
-fn level_at(values: [Value], gauge: Int) -> i128 {
-  claim result == level_of(values, gauge)
-
-  if gauge < 0 { 0 } else { Gauge { number: gauge }.level(values) }
-}
-
-// Returns the gauge of a stake that holds a list up. The search goes round from position `start`,
-// so that a long list whose stakes are met one by one isn't read from its beginning each time.
+// Returns a row that holds a list up. The search goes round from position `start` in its stakes, so
+// that a long list whose stakes are met one by one isn't read from its beginning each time. Its
+// twin rows come after the last of those.
 fn FairSleepers.next_unmet(
   self,
   counters: CounterSet,
   stakes: Stakes,
+  twin_rows: [Int],
   ticket: Int,
   start: Size,
-) -> Int? {
+) -> RowName? {
   proved require @is_valid()
-  claim if result is some(gauge) {
-    stakes.get(gauge) is some(stake) and not @allows(counters, gauge, stake, ticket)
+  claim if result is some(name) {
+    stake_in_row(stakes, twin_rows, name) is some(stake)
+      and not @allows(counters, name, stake, ticket)
   } else {
     @allows_each(counters, stakes, ticket)
   }
 
   for at in start..stakes.size {
-    gauge = stakes.key_at(at)
-    if @holds_up(counters, gauge, stakes.value_at(at), ticket) { return gauge }
+    name = RowName.gauge(stakes.key_at(at))
+    if @holds_up(counters, name, stakes.value_at(at), ticket) { return name }
+  }
+
+  for number in twin_rows {
+    if @holds_up(counters, :twins(number), twin_stake, ticket) { return :twins(number) }
   }
 
   for at in 0..start {
-    gauge = stakes.key_at(at)
-    if @holds_up(counters, gauge, stakes.value_at(at), ticket) { return gauge }
+    name = RowName.gauge(stakes.key_at(at))
+    if @holds_up(counters, name, stakes.value_at(at), ticket) { return name }
   }
 
   none
@@ -161,57 +152,57 @@ pub fn FairSleepers.add(edit self, slot: Slot, counters: CounterSet, ops: [Op], 
     and identical(@candidates, old @candidates)
   claim @has_changed(old self, slot, SleeperView { request: Request.of(counters.id, ops), ticket })
 
-  var stakes = sleeper_stakes(ops)
+  var stakes = stakes_of(ops), twin_rows = List<Int>(), watched_row: RowName? = none
   all_stakes: ProofOnly<Stakes> = proof_only(stakes)
   proof alike_lists_have_the_same_stakes(stakes, ops, Request.of(counters.id, ops).ops)
-  @drop_harmless(counters.id, edit stakes, ticket)
+  if is_hopeless(ops, stakes) {
+    stakes = Stakes()
+  } else {
+    @group(counters.id, ticket, edit stakes, edit twin_rows)
 
-  // With only one counter's gauge to watch, it will never move, and needs no twins.
-  if stakes.size > 2 {
-    gauge = @find_twins(counters.id, stakes, ticket)
-    spec alone = stakes
-    stakes[gauge] = twin_stake
-    proof it_still_fits(self, GateId { set: counters.id, gauge }, alone, stakes, ticket)
+    // Its twins are the best row to watch, so the search starts there.
+    watched_row = @next_unmet(counters, stakes, twin_rows, ticket, start: stakes.size)
+    if watched_row is none { panic("something holds the list up") }
   }
 
-  // A twin stake comes last, and is the best one to watch.
-  watched = @next_unmet(counters, stakes, ticket, start: stakes.size - 1)
-    else panic("something holds the list up")
-
-  prove every gate: GateId { @row(gate).ends_before(ticket) } by { look_in_row(self, gate) }
-  for gauge, stake in stakes {
-    invariant every gate: GateId {
-      @row(gate).is_valid()
-        and if gate.set == counters.id
-            and stakes.get(gate.gauge) is some(own)
-            and not _rest.has(gate.gauge) {
-              own_entry = Entry { ticket, slot, stake: own, is_watching: gate.gauge == watched }
-              @row(gate).has_changed((old self).row(gate), ticket, own_entry)
-            } else {
-              identical(@row(gate), (old self).row(gate))
-            }
-    }
-
-    entry = Entry { ticket, slot, stake, is_watching: gauge == watched }
-    @rows.get_or_insert(GateId { set: counters.id, gauge }, :empty).insert(entry)
-  }
-
-  @sleepers[slot] = Sleeper { set: counters.id, ticket, ops, stakes, watched, all_stakes }
+  sleeper = Sleeper { set: counters.id, ticket, ops, stakes, twin_rows, watched_row, all_stakes }
+  prove every id: RowId { @row(id).ends_before(ticket) } by { look_in_row(self, id) }
+  sleeper.enter_rows(slot, edit @rows)
+  @sleepers[slot] = sleeper
   proof {
     one_sleeper_changes(old self, self, slot, counters.id, ticket)
     nothing_is_missed(old self, self, slot, counters, ticket)
   }
 }
 
-// Returns a new sleeper's stakes in the counters and the roll.
-fn sleeper_stakes(ops: [Op]) -> Stakes {
-  proved require every op in ops { op.counter >= 0 }
-  claim describe(result, ops)
+inline fn Sleeper.enter_rows(self, slot: Slot, edit rows: RowTable) {
+  proved require rows.is_valid() and @twin_rows.size <= 1
+  proved require every id: RowId { rows.row(id).get(@ticket) is none }
+  claim @has_entries_in(slot, rows, old rows)
 
-  var stakes = stakes_of(ops)
-  if is_hopeless(ops, stakes) { return Map.of_pairs([(roll, Stake { need: 1 })]) }
-  stakes[roll] = Stake {}
-  stakes
+  for gauge, stake in @stakes {
+    invariant rows.is_valid() and every id: RowId {
+      if id.set == @set and id.name is :gauge(own) and @stakes.has(own) and not _rest.has(own) {
+        rows.row(id).has_changed((old rows).row(id), @ticket, @entry(slot, id))
+      } else {
+        identical(rows.row(id), (old rows).row(id))
+      }
+    }
+
+    @enter_row(slot, edit rows, :gauge(gauge), stake)
+  }
+
+  if @twin_rows.last() is some(number) { @enter_row(slot, edit rows, :twins(number), twin_stake) }
+  @enter_row(slot, edit rows, :roll, Stake {})
+}
+
+inline fn Sleeper.enter_row(self, slot: Slot, edit rows: RowTable, name: RowName, stake: Stake) {
+  spec id = RowId { set: @set, name }
+  proved require rows.is_valid() and rows.row(id).get(@ticket) is none and @stake(name) == stake
+  claim rows.has_changed(old rows, id, @ticket, @entry(slot, id))
+
+  entry = Entry { ticket: @ticket, slot, stake, is_watching: name == @watched_row }
+  rows.enter(RowId { set: @set, name }, entry)
 }
 
 // Removes a sleeper, notices whom it was holding up, and returns its list.
@@ -223,23 +214,42 @@ pub fn FairSleepers.remove(edit self, slot: Slot, counters: CounterSet) -> List<
   sleeper = @sleepers.swap_remove(slot) else panic("the task is asleep on a fair set")
   for gauge, _ in sleeper.stakes {
     invariant @has_valid_parts() and @keeps_up_with(old self, counters)
-    invariant every gate: GateId {
-      if gate.set == counters.id and sleeper.stakes.has(gate.gauge) and not _rest.has(gate.gauge) {
-        @row(gate).has_changed((old self).row(gate), sleeper.ticket, none)
+    invariant every id: RowId {
+      if id.set == counters.id
+          and id.name is :gauge(own)
+          and sleeper.stakes.has(own)
+          and not _rest.has(own) {
+        @row(id).has_changed((old self).row(id), sleeper.ticket, none)
       } else {
-        identical(@row(gate), (old self).row(gate))
+        identical(@row(id), (old self).row(id))
       }
     }
 
-    @leave_row(counters, gauge, sleeper.ticket)
+    @leave_row(counters, :gauge(gauge), sleeper.ticket)
   }
 
+  spec halfway = self
+  for at, number in sleeper.twin_rows {
+    invariant @has_valid_parts() and @keeps_up_with(old self, counters)
+    invariant every id: RowId {
+      if id.set == counters.id and id.name is :twins(own) and sleeper.twin_rows[..at].has(own) {
+        @row(id).has_changed((old self).row(id), sleeper.ticket, none)
+      } else {
+        identical(@row(id), halfway.row(id))
+      }
+    }
+
+    @leave_row(counters, :twins(number), sleeper.ticket)
+  }
+
+  @leave_row(counters, :roll, sleeper.ticket)
   proof {
     tickets_differ(old self, slot)
-    prove every gate: GateId {
-      if gate.set == counters.id { @row(gate).get(sleeper.ticket) is none }
-    } by {
-      look_in_row(old self, gate)
+    own_entries_are_known(old self, slot)
+    prove every id: RowId {
+      if id.set == counters.id {
+        @row(id).has_changed((old self).row(id), sleeper.ticket, none)
+      }
     }
 
     one_sleeper_changes(old self, self, slot, counters.id, sleeper.ticket)
@@ -248,19 +258,13 @@ pub fn FairSleepers.remove(edit self, slot: Slot, counters: CounterSet) -> List<
   sleeper.ops
 }
 
-fn FairSleepers.leave_row(edit self, counters: CounterSet, gauge: Int, ticket: Int) {
-  spec own = GateId { set: counters.id, gauge }
+// Takes an entry out of its row, and notices whom that lets through.
+inline fn FairSleepers.leave_row(edit self, counters: CounterSet, name: RowName, ticket: Int) {
   proved require @has_valid_parts()
   claim @has_valid_parts() and @keeps_up_with(old self, counters)
-  claim @row(own).has_changed((old self).row(own), ticket, none)
-  claim every other: GateId {
-    other == own or identical(@row(other), (old self).row(other))
-  }
+  claim @rows.has_changed(old @rows, RowId { set: counters.id, name }, ticket, none)
 
-  gate = GateId { set: counters.id, gauge }
-  edit row = @rows[gate]
-  row.remove(ticket)
-  if row is :empty { @rows.swap_remove(gate) } else { @notice(counters, gauge) }
+  if @rows.leave(RowId { set: counters.id, name }, ticket) { @notice(counters, name) }
 }
 
 pub fn FairSleepers.set_of(self, slot: Slot) -> Id<CounterSet> {
@@ -285,7 +289,7 @@ pub fn FairSleepers.any_sleeper(self, set: Id<CounterSet>) -> (Int, Slot)? {
     every slot: Slot { @view(slot)?.request.set != set }
   }
 
-  gate = GateId { set, gauge: roll }
-  entry = try @rows.get(gate)?.last_before(Int.max_value())
+  id = RowId { set, name: :roll }
+  entry = try @rows.get(id)?.last_before(Int.max_value())
   (entry.ticket, entry.slot)
 }

@@ -2,6 +2,8 @@ import random
 import splitmix
 import ../tests/fixtures { apply, new_set, serve_all }
 
+fn Sleeper.watches_a_gauge(self) -> Bool { @watched_row is some(:gauge(_)) }
+
 test "a new list only gets what the sleepers can spare" {
   var fair = FairSleepers.new()
   counters = new_set([4, 0])
@@ -49,7 +51,7 @@ test "of the lists that take the same counters in any order, only the oldest wat
     rng.shuffle(edit ops)
     additions = List.filled(Int(has_additions), Op.add(8, ticket))
     fair.add(Slot(ticket), counters, ops + additions, ticket)
-    expect (fair.sleepers[Slot(ticket)].watched >= 0) == (ticket == 1)
+    expect fair.sleepers[Slot(ticket)].watches_a_gauge() == (ticket == 1)
   }
 }
 
@@ -60,7 +62,7 @@ test "those that would share a room are twins, behind one that wants it empty" {
   fair.add(1, counters, parts + [Op.wait_for_zero(2), Op.add(2)], ticket: 1)
   for ticket in 2..=100 {
     fair.add(Slot(ticket), counters, parts + [Op.add(2)], ticket)
-    expect (fair.sleepers[Slot(ticket)].watched >= 0) == (ticket == 2)
+    expect fair.sleepers[Slot(ticket)].watches_a_gauge() == (ticket == 2)
   }
 }
 
@@ -81,7 +83,7 @@ test "those that outlast a supervisor join their twins of any age, and leave not
   fair.add(5, counters, parts, ticket: 5)
   _ = fair.remove(2, counters)
   for turn in 0..4 { fair.tease(edit counters, turn % 2) }
-  expect fair.sleepers.all((slot, sleeper) => (sleeper.watched >= 0) == (slot == 1))
+  expect fair.sleepers.all((slot, sleeper) => sleeper.watches_a_gauge() == (slot == 1))
 
   apply(edit fair, edit counters, [Op.add(0, 4), Op.add(1, 4)])
   expect serve_all(edit fair, edit counters).woken == [1, 3, 4, 5] and counters.values == [0, 0, 8]
@@ -100,10 +102,8 @@ test "lists whose fingerprints collide aren't taken for twins, and still find th
   first = each(0, 1)
   for ticket in 1..=10 {
     fair.add(Slot(ticket), counters, lists[(first + ticket) % 2], ticket)
-    expect (fair.sleepers[Slot(ticket)].watched >= 0) == (ticket <= 2)
+    expect fair.sleepers[Slot(ticket)].watches_a_gauge() == (ticket <= 2)
   }
 
-  expect fair.sleepers[2].stakes.all(
-    (gauge, _) => gauge >= roll or not fair.sleepers[1].stakes.has(gauge)
-  )
+  expect not fair.sleepers[2].twin_rows.any(number => fair.sleepers[1].twin_rows.has(number))
 }

@@ -122,7 +122,7 @@ fn Row.lowest_threshold(self, protected: i128) -> i128 {
 // Returns the oldest watcher whose threshold is at most `level`.
 pub fn Row.first_met(self, level: i128, protected: i128 = no_need) -> Entry? {
   proved require @is_valid()
-  claim if result is some(entry) { @get(entry.ticket) == entry }
+  claim if result is some(entry) { @get(entry.ticket) == entry and entry.is_watching }
   claim every ticket: Int {
     if @is_met_after(protected, ticket, level) { result is some(entry) and entry.ticket <= ticket }
   }

@@ -17,8 +17,7 @@ type Loss = i128 where no_need < it < i128.max_value()
 // counter is a loss to the gauge for going down, and an exact value is a need of both gauges.
 pub data Stake { need: i128 = no_need, loss: Loss = 0 }
 
-// By the gauges' numbers.
-pub type Stakes = Map<Int, Stake>
+pub type Stakes = Map<Gauge, Stake>
 
 // Returns the level that the gauge has to reach, if older sleepers need it to be `protected`.
 pub inline fn Stake.threshold(self, protected: i128) -> i128 {
@@ -30,24 +29,22 @@ pub inline fn Stake.threshold(self, protected: i128) -> i128 {
 // Leaves out the gauges that a list neither needs nor lowers.
 pub fn stakes_of(ops: [Op]) -> Stakes {
   proved require every op in ops { op.counter >= 0 }
-  claim stand_for(result, ops) and every gauge: Int { gauge >= 0 or not result.has(gauge) }
+  claim stand_for(result, ops)
 
   var stakes = Stakes()
   for at, op in ops {
+    invariant every gauge: Gauge { gauge.number >= 0 or not stakes.has(gauge) }
     invariant every gauge: Int {
       stake = stake_in(stakes, gauge)
-      if gauge < 0 {
-        not stakes.has(gauge)
-      } else {
-        has_need_of(stake, ops[..at], gauge) and stake.loss == loss_of(ops[..at], gauge)
-      }
+      gauge < 0
+        or (has_need_of(stake, ops[..at], gauge) and stake.loss == loss_of(ops[..at], gauge))
     }
 
-    edit up = stakes.get_or_insert(Gauge.awaited(op.counter, false).number, Stake {})
+    edit up = stakes.get_or_insert(Gauge.awaited(op.counter, false), Stake {})
     up.loss -= op.change
     if up.loss > 0 { up.need = max(up.need, up.loss) }
 
-    edit down = stakes.get_or_insert(Gauge.awaited(op.counter, true).number, Stake {})
+    edit down = stakes.get_or_insert(Gauge.awaited(op.counter, true), Stake {})
     down.loss += op.change
     if op.needs_zero { down.need = max(down.need, down.loss) }
   }
@@ -69,21 +66,19 @@ pub fn is_hopeless(ops: [Op], stakes: Stakes) -> Bool {
     }
 
     if not op.needs_zero { continue }
-    least = stakes.get(Gauge.awaited(op.counter, false).number)?.need else 0
-    most = -stakes[Gauge.awaited(op.counter, true).number].need
+    least = stakes.get(Gauge.awaited(op.counter, false))?.need else 0
+    most = -stakes[Gauge.awaited(op.counter, true)].need
     if most < max(least, 0) { return true }
   }
 
   false
 }
 
-// Equal stakes have the same fingerprint, whatever their order, and others seldom do. Only the
-// counters' gauges count.
+// Equal stakes have the same fingerprint, whatever their order, and others seldom do.
 pub fn fingerprint(stakes: Stakes) -> u64 {
   var sum: u64 = 0
   for gauge, stake in stakes {
-    if gauge < 0 { continue }
-    hash = splitmix.mix(splitmix.increment +% u64.wrap(gauge)) +% folded(stake.need)
+    hash = splitmix.mix(splitmix.increment +% u64.wrap(gauge.number)) +% folded(stake.need)
     sum = sum +% splitmix.mix(splitmix.mix(hash) +% folded(stake.loss))
   }
 

@@ -3,19 +3,22 @@ import ../tests/fixtures { small_lists }
 
 test "a list needs what its operations do in order, and loses only its totals" {
   at_least_4 = [Op.subtract(0, 2), Op.add(0), Op.subtract(0, 3)]
-  expect stakes_of(at_least_4) == Map.of_pairs([(0, Stake { need: 4, loss: 4 })])
+  expect stakes_of(at_least_4) == Map.of_pairs([(Gauge { number: 0 }, Stake { need: 4, loss: 4 })])
 
   exactly_2 = stakes_of([Op.subtract(1, 2), Op.wait_for_zero(1)])
-  expect exactly_2.size == 2 and exactly_2[2].need == 2 and exactly_2[3].need == -2
+  expect exactly_2.size == 2
+    and exactly_2[Gauge { number: 2 }].need == 2
+    and exactly_2[Gauge { number: 3 }].need == -2
 
-  expect stakes_of([Op.add(0, 5)]) == Map.of_pairs([(1, Stake { loss: 5 })])
+  expect stakes_of([Op.add(0, 5)]) == Map.of_pairs([(Gauge { number: 1 }, Stake { loss: 5 })])
   expect stakes_of([Op.add(0), Op.subtract(0), Op.subtract(1, 0)]).is_empty()
 }
 
 test "a list's stakes don't overflow" {
   most = Int.max_value()
   stakes = stakes_of(List.filled(3, Op.subtract(0, most)) + List.filled(3, Op.add(1, most)))
-  expect stakes[0].need == 3 * i128(most) and stakes[3].loss == 3 * i128(most)
+  expect stakes[Gauge { number: 0 }].need == 3 * i128(most)
+    and stakes[Gauge { number: 3 }].loss == 3 * i128(most)
 }
 
 test "small lists proceed when their needs are met, and are hopeless if they never do" {
@@ -24,7 +27,7 @@ test "small lists proceed when their needs are met, and are hopeless if they nev
     var has_proceeded = false
     for start in 0..81 {
       var values = [Value(start / 9), Value(start % 9)]
-      are_met = stakes.all((gauge, stake) => Gauge { number: gauge }.level(values) >= stake.need)
+      are_met = stakes.all((gauge, stake) => gauge.level(values) >= stake.need)
       expect are_met == operations.apply(edit values, ops)
       if are_met { has_proceeded = true }
     }
@@ -40,7 +43,7 @@ test "different stakes have different fingerprints" {
   for gauge in 0..4 {
     for need in amounts + [no_need] {
       for loss in amounts {
-        print = fingerprint(Map.of_pairs([(gauge, Stake { need, loss })]))
+        print = fingerprint(Map.of_pairs([(Gauge { number: gauge }, Stake { need, loss })]))
         expect not seen.has(print)
         seen.add(print)
       }

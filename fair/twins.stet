@@ -10,49 +10,74 @@
 
 part of fair_sleepers
 
-// An addition can only hold a list up while an older sleeper needs an exact value there. Nobody can
-// become older, so a stake that's harmless stays so.
-fn FairSleepers.is_harmless(self, gate: GateId, stake: Stake, ticket: Int) -> Bool {
-  proved require @is_valid()
-  claim result == @does_no_harm(gate, stake, ticket)
+// Each twin has this stake in their row. That always reads 0, so it's only met for the oldest.
+const twin_stake = Stake { need: 0, loss: 1 }
 
-  gate.gauge > roll and stake.need == no_need and @needed_before(gate, ticket) == no_need
-}
-
-// Leaving out the harmless stakes lets lists that take the same things be twins, whatever they add.
-fn FairSleepers.drop_harmless(self, set: Id<CounterSet>, edit stakes: Stakes, ticket: Int) {
+// Drops the harmless stakes of a sleeper, new or old, and adds the row of the twins that it then
+// has. So lists that take the same things are twins, whatever they add. The caller has to bring the
+// rows up to date.
+fn FairSleepers.group(
+  self,
+  set: Id<CounterSet>,
+  ticket: Int,
+  edit stakes: Stakes,
+  edit twin_rows: List<Int>,
+) {
   proved require @is_valid()
-  claim every gauge: Int {
-    stakes.get(gauge) == (old stakes).get(gauge)
-      or (is_left_out(stakes, old stakes, gauge)
-        and @row(GateId { set, gauge }).needs_nothing_before(ticket))
-  }
+  claim @lacks_only_harmless(set, ticket, stakes, old stakes)
+  claim twin_rows == old twin_rows
+    or (twin_rows.last() is some(number)
+      and twin_rows == old twin_rows + [number]
+      and not (old twin_rows).has(number)
+      and @fits_among(RowId { set, name: :twins(number) }, stakes, ticket))
 
   for at in reverse 0..stakes.size {
-    gate = GateId { set, gauge: stakes.key_at(at) }
-    if @is_harmless(gate, stakes.value_at(at), ticket) { stakes.swap_remove(gate.gauge) }
+    invariant @lacks_only_harmless(set, ticket, stakes, old stakes)
+
+    gauge = stakes.key_at(at)
+    if @is_harmless(set, gauge, stakes.value_at(at), ticket) { stakes.swap_remove(gauge) }
   }
+
+  // With only one gauge to watch, it will never move, and needs no twins.
+  if stakes.size <= 1 { return }
+
+  // If a fingerprint collides, the twins meet at the next number.
+  var number = Int(fingerprint(stakes) >> 2)
+  while twin_rows.has(number) or not @can_join(set, number, stakes, ticket) { number += 1 }
+  twin_rows.push(number)
 }
 
-// Returns the gauge for the twins of a sleeper that has no harmless stakes.
-fn FairSleepers.find_twins(self, set: Id<CounterSet>, stakes: Stakes, ticket: Int) -> Int {
+// An addition can only hold a list up while an older sleeper needs an exact value there. Nobody can
+// become older, so a stake that's harmless stays so.
+inline fn FairSleepers.is_harmless(
+  self,
+  set: Id<CounterSet>,
+  gauge: Gauge,
+  stake: Stake,
+  ticket: Int,
+) -> Bool {
   proved require @is_valid()
-  claim result < roll and not stakes.has(result)
-  claim @fits_among(GateId { set, gauge: result }, stakes, ticket)
+  claim result == @does_no_harm(RowId { set, name: :gauge(gauge) }, stake, ticket)
 
-  // If a fingerprint collides, the twins meet at the next gauge.
-  var gauge = roll - 1 - Int(fingerprint(stakes) >> 2)
-  while stakes.has(gauge) or not @can_join(GateId { set, gauge }, stakes, ticket) { gauge -= 1 }
-  gauge
+  stake.need == no_need and @needed_before(RowId { set, name: :gauge(gauge) }, ticket) == no_need
 }
 
 // Whether a sleeper can wait behind the older ones in a row of twins, and the younger behind it.
 // Those may have dropped stakes since they joined, and the older ones drop theirs first.
-fn FairSleepers.can_join(self, gate: GateId, stakes: Stakes, ticket: Int) -> Bool {
-  proved require @is_valid() and gate.gauge < roll
-  claim if result { @fits_among(gate, stakes, ticket) }
+fn FairSleepers.can_join(
+  self,
+  set: Id<CounterSet>,
+  number: Int,
+  stakes: Stakes,
+  ticket: Int,
+) -> Bool {
+  proved require @is_valid()
+  claim if result {
+    @fits_among(RowId { set, name: :twins(number) }, stakes, ticket)
+  }
 
-  (older, younger) = if @rows.get(gate) is some(row) {
+  id = RowId { set, name: :twins(number) }
+  (older, younger) = if @rows.get(id) is some(row) {
     (row.last_before(ticket), row.first_after(ticket))
   } else {
     (none, none)
@@ -60,61 +85,52 @@ fn FairSleepers.can_join(self, gate: GateId, stakes: Stakes, ticket: Int) -> Boo
 
   if older is some(entry) and not are_among(@sleepers[entry.slot].stakes, stakes) { return false }
   if younger is some(entry) and not are_among(stakes, @sleepers[entry.slot].stakes) { return false }
-  proof neighbors_decide(self, gate, stakes, ticket, older, younger)
+  proof neighbors_decide(self, id, stakes, ticket, older, younger)
   true
 }
 
-// Whether one sleeper's stakes are all another's too, leaving aside the twin stakes.
+// Whether one sleeper's stakes are all another's too.
 fn are_among(stakes: Stakes, others: Stakes) -> Bool {
   claim if result { are_all_in(stakes, others) }
 
-  stakes.all((gauge, stake) => gauge < roll or others.get(gauge) == stake)
+  stakes.all((gauge, stake) => others.get(gauge) == stake)
 }
 
-// Drops the stakes that have turned harmless, for a sleeper that has just moved on. If there were
-// any, it joins the twins that it has now.
-fn FairSleepers.regroup(edit self, slot: Slot, set: Id<CounterSet>) {
-  proved require @is_valid() and @view(slot)?.request.set == set
+// Groups a sleeper again once it has moved round, if some of its stakes have turned harmless.
+fn FairSleepers.regroup(edit self, slot: Slot, counters: CounterSet) {
+  proved require @is_valid() and @watches_unmet_row(slot, counters)
   claim @is_valid() and @has_sleepers_of(old self) and @covers_as_much_as(old self)
   claim identical(@candidates, old @candidates)
 
-  (ticket, stake_count) = (@sleepers[slot].ticket, @sleepers[slot].stakes.size)
-  for at in reverse 0..stake_count {
-    invariant @is_valid() and @has_sleepers_of(old self) and @covers_as_much_as(old self)
+  was = @sleepers[slot]
+  (set, ticket, twin_count) = (was.set, was.ticket, was.twin_rows.size)
+  if not was.stakes.any((gauge, stake) => @is_harmless(set, gauge, stake, ticket)) { return }
+  var stakes = copy was.stakes, twin_rows = copy was.twin_rows
+  @group(set, ticket, edit stakes, edit twin_rows)
 
-    gate = GateId { set, gauge: @sleepers[slot].stakes.key_at(at) }
-    if @is_harmless(gate, @sleepers[slot].stakes.value_at(at), ticket) { @drop_stake(slot, gate) }
+  proof own_entries_are_known(self, slot)
+  edit sleeper = @sleepers[slot]
+  for gauge, _ in sleeper.stakes {
+    invariant @rows.is_valid() and every id: RowId {
+      if id.set == set
+          and id.name is :gauge(own)
+          and sleeper.stakes.has(own)
+          and not _rest.has(own)
+          and not stakes.has(own) {
+        @rows.row(id).has_changed((old self).row(id), ticket, none)
+      } else {
+        identical(@rows.row(id), (old self).row(id))
+      }
+    }
+
+    // A harmless stake needs nothing, so its going lets nobody through.
+    if not stakes.has(gauge) { _ = @rows.leave(RowId { set, name: :gauge(gauge) }, ticket) }
   }
 
-  if @sleepers[slot].stakes.size < stake_count { @join_twins(slot, set) }
-}
+  (sleeper.stakes, sleeper.twin_rows) = (stakes, twin_rows)
+  if sleeper.twin_rows.get(twin_count) is some(number) {
+    sleeper.enter_row(slot, edit @rows, :twins(number), twin_stake)
+  }
 
-// A harmless stake needs nothing, so its going lets nobody through.
-fn FairSleepers.drop_stake(edit self, slot: Slot, gate: GateId) {
-  require gate.gauge != @sleepers[slot].watched
-  proved require @is_valid()
-    and @entry_of(slot, gate) is some(entry)
-    and @does_no_harm(gate, entry.stake, entry.ticket)
-  claim @is_valid() and @has_sleepers_of(old self) and @covers_as_much_as(old self)
-  claim identical(@candidates, old @candidates)
-
-  @sleepers[slot].stakes.swap_remove(gate.gauge)
-  edit row = @rows[gate]
-  row.remove(@sleepers[slot].ticket)
-  if row is :empty { @rows.swap_remove(gate) }
-  proof one_stake_changes(old self, self, slot, gate)
-}
-
-fn FairSleepers.join_twins(edit self, slot: Slot, set: Id<CounterSet>) {
-  proved require @is_valid() and @view(slot)?.request.set == set
-  claim @is_valid() and @has_sleepers_of(old self) and @covers_as_much_as(old self)
-  claim identical(@candidates, old @candidates)
-
-  ticket = @sleepers[slot].ticket
-  gate = GateId { set, gauge: @find_twins(set, @sleepers[slot].stakes, ticket) }
-  proof own_entries_are_known(self, slot)
-  @sleepers[slot].stakes[gate.gauge] = twin_stake
-  entry = Entry { ticket, slot, stake: twin_stake, is_watching: false }
-  @rows.get_or_insert(gate, :empty).insert(entry)
-  proof one_stake_changes(old self, self, slot, gate)
+  proof regrouping(old self, self, slot, counters)
 }

@@ -104,9 +104,9 @@ proof fn one_set_changes(
   require before.is_valid(),
     world.has_set(set),
     not world.is_fair(set) or fair.covers_set(set, values)
-  require every gate: GateId {
+  require every id: RowId {
     every level: Level {
-      if gate.set != set and before.fair.covers(gate, level) { fair.covers(gate, level) }
+      if id.set != set and before.fair.covers(id, level) { fair.covers(id, level) }
     }
   }
 
@@ -119,16 +119,16 @@ proof fn unraised_rows_stay_covered(dispatcher: Dispatcher, counters: CounterSet
 
   require dispatcher.is_valid(), dispatcher.fits(counters), counters.is_fair
 
-  claim every gate: GateId {
-    if gate.set == counters.id and not raises(ops, gate.gauge) {
-      dispatcher.fair.covers(gate, Level.of(after, gate))
+  claim every id: RowId {
+    if id.set == counters.id and not (id.name is :gauge(gauge) and raises(ops, gauge.number)) {
+      dispatcher.fair.covers(id, id.level(after))
     }
   } by {
     fair_sleepers.lower_levels_are_covered(
       dispatcher.fair,
-      gate,
-      Level.of(counters.values, gate),
-      Level.of(after, gate),
+      id,
+      id.level(counters.values),
+      id.level(after),
     )
   }
 }

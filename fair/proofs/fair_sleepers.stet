@@ -64,10 +64,10 @@ pub spec fn FairSleepers.is_valid(self) -> Bool {
     and @leaves_out_no_harm()
 }
 
-spec fn FairSleepers.row(self, gate: GateId) -> Row { @rows.get(gate) else :empty }
+spec fn FairSleepers.row(self, id: RowId) -> Row { @rows.row(id) }
 
 pub spec fn FairSleepers.has_valid_parts(self) -> Bool {
-  is_heap(@candidates.items(), is_older) and every gate: GateId { @row(gate).is_valid() }
+  is_heap(@candidates.items(), is_older) and @rows.is_valid()
 }
 
 spec fn FairSleepers.has_valid_sleepers(self) -> Bool {
@@ -78,24 +78,41 @@ spec fn FairSleepers.has_valid_sleepers(self) -> Bool {
 
 spec fn Sleeper.is_valid(self) -> Bool {
   0 <= @ticket < Int.max_value()
-    and @stakes.has(@watched)
-    and describe(@all_stakes, Request.of(@set, @ops).ops)
-    and every gauge: Int {
-      @stakes.get(gauge) == @all_stakes.get(gauge)
-        or is_left_out(@stakes, @all_stakes, gauge)
-        or (gauge < roll and @stakes.get(gauge) == twin_stake)
+    and stand_for(@all_stakes, @request().ops)
+    and needs.is_hopeless(@request().ops) == (@watched_row is none)
+    and if @watched_row is some(name) {
+      @stake(name) is not none and every gauge: Gauge {
+        @stakes.get(gauge) == @all_stakes.get(gauge) or is_left_out(@stakes, @all_stakes, gauge)
+      }
+    } else {
+      @twin_rows.is_empty() and every gauge: Gauge { not @stakes.has(gauge) }
     }
 }
 
-spec fn is_left_out(stakes: Stakes, all: Stakes, gauge: Int) -> Bool {
-  gauge != roll and not stakes.has(gauge) and all.get(gauge)?.need == no_need
+spec fn Sleeper.request(self) -> Request { Request.of(@set, @ops) }
+
+// What it has at stake in a row, if it's in that row.
+spec fn Sleeper.stake(self, name: RowName) -> Stake? { stake_in_row(@stakes, @twin_rows, name) }
+
+spec fn stake_in_row(stakes: Stakes, twin_rows: [Int], name: RowName) -> Stake? {
+  match name {
+    :gauge(gauge) => stakes.get(gauge)
+    :twins(number) => if twin_rows.has(number) { twin_stake } else { none }
+    :roll => Stake {}
+  }
+}
+
+spec fn is_left_out(stakes: Stakes, all: Stakes, gauge: Gauge) -> Bool {
+  not stakes.has(gauge) and all.get(gauge)?.need == no_need
 }
 
 // Whether no sleeper that's older than this one has a need where it has left out a stake.
 spec fn FairSleepers.can_leave_out(self, sleeper: Sleeper) -> Bool {
-  every gate: GateId {
-    if gate.set == sleeper.set and is_left_out(sleeper.stakes, sleeper.all_stakes, gate.gauge) {
-      @row(gate).needs_nothing_before(sleeper.ticket)
+  sleeper.watched_row is none or every id: RowId {
+    if id.set == sleeper.set
+        and id.name is :gauge(gauge)
+        and is_left_out(sleeper.stakes, sleeper.all_stakes, gauge) {
+      @row(id).needs_nothing_before(sleeper.ticket)
     }
   }
 }
@@ -107,83 +124,85 @@ spec fn FairSleepers.leaves_out_no_harm(self) -> Bool {
   }
 }
 
-// Whether these are the stakes of a sleeper with this list.
-spec fn describe(stakes: Stakes, ops: [Op]) -> Bool {
-  opaque
-  stakes.has(roll)
-    and (if needs.is_hopeless(ops) {
-      stand_for(stakes, []) and stakes.get(roll) == Stake { need: 1 }
-    } else {
-      stand_for(stakes, ops) and stakes.get(roll) == Stake {}
-    })
-    and every gauge: Int { gauge >= roll or not stakes.has(gauge) }
+// The entry that a task should have in a row.
+spec fn FairSleepers.entry_of(self, slot: Slot, id: RowId) -> Entry? {
+  (try @sleepers.get(slot)).entry(slot, id)
 }
 
-// The entry that a task should have in a row.
-spec fn FairSleepers.entry_of(self, slot: Slot, gate: GateId) -> Entry? {
-  sleeper = try @sleepers.get(slot)
-  if sleeper.set != gate.set { return none }
-  stake = try sleeper.stakes.get(gate.gauge)
-  Entry { ticket: sleeper.ticket, slot, stake, is_watching: gate.gauge == sleeper.watched }
+spec fn Sleeper.entry(self, slot: Slot, id: RowId) -> Entry? {
+  if @set != id.set { return none }
+  stake = try @stake(id.name)
+  Entry { ticket: @ticket, slot, stake, is_watching: id.name == @watched_row }
+}
+
+// Whether the only change to the rows is that they have just the entries that this sleeper should.
+spec fn Sleeper.has_entries_in(self, slot: Slot, rows: RowTable, before: RowTable) -> Bool {
+  rows.is_valid() and every id: RowId {
+    if id.set == @set {
+      rows.row(id).has_changed(before.row(id), @ticket, @entry(slot, id))
+    } else {
+      identical(rows.row(id), before.row(id))
+    }
+  }
 }
 
 // Whether the rows have just the sleepers' entries.
 spec fn FairSleepers.has_right_entries(self) -> Bool {
   opaque
-  every gate: GateId {
+  every id: RowId {
     (every slot: Slot {
-      if @entry_of(slot, gate) is some(entry) { @row(gate).get(entry.ticket) == entry }
+      if @entry_of(slot, id) is some(entry) { @row(id).get(entry.ticket) == entry }
     })
       and every ticket: Int {
-        if @row(gate).get(ticket) is some(entry) { @entry_of(entry.slot, gate) == entry }
+        if @row(id).get(ticket) is some(entry) { @entry_of(entry.slot, id) == entry }
       }
   }
 }
 
 // Whether each watcher in a row that's met at this level has a candidate there that's as old.
-pub spec fn FairSleepers.covers(self, gate: GateId, level: Level) -> Bool {
-  covers_row(@row(gate), @candidates.items(), gate, level)
+pub spec fn FairSleepers.covers(self, id: RowId, level: Level) -> Bool {
+  covers_row(@row(id), @candidates.items(), id, level)
 }
 
-spec fn covers_row(row: Row, candidates: [Candidate], gate: GateId, level: Level) -> Bool {
+spec fn covers_row(row: Row, candidates: [Candidate], id: RowId, level: Level) -> Bool {
   opaque
   every ticket: Int {
     if row.is_met(ticket, level.value) {
-      any candidate in candidates { candidate.gate == gate and candidate.ticket <= ticket }
+      any candidate in candidates { candidate.row == id and candidate.ticket <= ticket }
     }
   }
 }
 
 pub spec fn FairSleepers.covers_set(self, set: Id<CounterSet>, values: [Int]) -> Bool {
-  every gate: GateId {
-    if gate.set == set { @covers(gate, Level.of(values, gate)) }
+  every id: RowId {
+    if id.set == set { @covers(id, id.level(values)) }
   }
 }
 
 // Whether the gauges that a list raises are covered.
 pub spec fn FairSleepers.covers_raised(self, counters: CounterSet, ops: [Op]) -> Bool {
-  every gate: GateId {
-    if gate.set == counters.id and dispatch.raises(ops, gate.gauge) {
-      @covers(gate, Level.of(counters.values, gate))
+  every id: RowId {
+    if id.set == counters.id and id.name is :gauge(gauge) and dispatch.raises(ops, gauge.number) {
+      @covers(id, id.level(counters.values))
     }
   }
 }
 
 pub spec fn FairSleepers.covers_as_much_as(self, before: FairSleepers) -> Bool {
-  every gate: GateId {
+  every id: RowId {
     every level: Level {
-      if before.covers(gate, level) { @covers(gate, level) }
+      if before.covers(id, level) { @covers(id, level) }
     }
   }
 }
 
 // The same, going only by the present levels of one set.
 pub spec fn FairSleepers.keeps_up_with(self, before: FairSleepers, counters: CounterSet) -> Bool {
-  every gate: GateId {
+  every id: RowId {
     every level: Level {
-      if before.covers(gate, level)
-          and (gate.set != counters.id or level == Level.of(counters.values, gate)) {
-        @covers(gate, level)
+      if before.covers(id, level)
+          and (id.set != counters.id or level == id.level(counters.values)) {
+        @covers(id, level)
       }
     }
   }
@@ -196,16 +215,32 @@ pub spec fn FairSleepers.only_adds_candidates(self, before: FairSleepers) -> Boo
     and @covers_as_much_as(before)
 }
 
-pub spec fn FairSleepers.next_gate(self) -> GateId? { @candidates.peek()?.gate }
+pub spec fn FairSleepers.next_row(self) -> RowId? { @candidates.peek()?.row }
 
 spec fn FairSleepers.allows(
   self,
   counters: CounterSet,
-  gauge: Int,
+  name: RowName,
   stake: Stake,
   ticket: Int,
 ) -> Bool {
-  @row(GateId { set: counters.id, gauge }).allows(stake, ticket, level_of(counters.values, gauge))
+  @row(RowId { set: counters.id, name }).allows(stake, ticket, name.level_in(counters.values))
+}
+
+spec fn FairSleepers.is_held_up_in(
+  self,
+  counters: CounterSet,
+  sleeper: Sleeper,
+  name: RowName,
+) -> Bool {
+  sleeper.stake(name) is some(stake) and not @allows(counters, name, stake, sleeper.ticket)
+}
+
+spec fn FairSleepers.watches_unmet_row(self, slot: Slot, counters: CounterSet) -> Bool {
+  @sleepers.get(slot) is some(sleeper)
+    and sleeper.set == counters.id
+    and sleeper.watched_row is some(name)
+    and @is_held_up_in(counters, sleeper, name)
 }
 
 // Whether none of a list's stakes in the counters holds it up.
@@ -216,27 +251,25 @@ spec fn FairSleepers.allows_all(
   ticket: Int,
   values: [Int],
 ) -> Bool {
-  every gate: GateId {
-    if gate.set == set {
-      @row(gate).allows(stake_in(stakes, gate.gauge), ticket, level_of(values, gate.gauge))
+  every id: RowId {
+    if id.set == set and id.name is :gauge(gauge) {
+      @row(id).allows(stake_in(stakes, gauge.number), ticket, level_of(values, gauge.number))
     }
   }
 }
 
-proof fn look_at(fair: FairSleepers, slot: Slot, gate: GateId) {
+proof fn look_at(fair: FairSleepers, slot: Slot, id: RowId) {
   require fair.is_valid()
-  claim if fair.sleepers.get(slot) is some(sleeper) {
-    sleeper.is_valid() and sleeper.stakes.has(roll)
-  }
+  claim if fair.sleepers.get(slot) is some(sleeper) { sleeper.is_valid() }
 
-  claim if fair.entry_of(slot, gate) is some(entry) { fair.row(gate).get(entry.ticket) == entry }
+  claim if fair.entry_of(slot, id) is some(entry) { fair.row(id).get(entry.ticket) == entry }
 }
 
-proof fn look_in_row(fair: FairSleepers, gate: GateId) {
+proof fn look_in_row(fair: FairSleepers, id: RowId) {
   require fair.is_valid()
   claim fair.has_valid_parts()
   claim every ticket: Int {
-    if fair.row(gate).get(ticket) is some(entry) { fair.entry_of(entry.slot, gate) == entry }
+    if fair.row(id).get(ticket) is some(entry) { fair.entry_of(entry.slot, id) == entry }
   }
 }
 
@@ -269,8 +302,8 @@ proof fn setbacks_are_seen(
           level_of(values, gauge),
         )
       } by {
-        gate = GateId { set: request.set, gauge }
-        look_at(fair, slot, gate)
+        id = RowId { set: request.set, name: :gauge(Gauge { number: gauge }) }
+        look_at(fair, slot, id)
       }
     }
   }
@@ -283,29 +316,25 @@ proof fn needs_are_real(
   stakes: Stakes,
   ticket: Int,
   values: [Int],
-  gate: GateId,
+  id: RowId,
   older: Int,
 ) {
   require fair.is_valid(), stand_for(stakes, request.ops), are_values(values)
-  require fair.can_go(request, ticket, values), gate.set == request.set, older < ticket
-  claim if fair.row(gate).get(older) is some(entry) {
-    not hurts(stake_in(stakes, gate.gauge), entry.stake.need, level_of(values, gate.gauge))
+  require fair.can_go(request, ticket, values), id.set == request.set, older < ticket
+  claim if id.name is :gauge(gauge) and fair.row(id).get(older) is some(entry) {
+    not hurts(stake_in(stakes, gauge.number), entry.stake.need, level_of(values, gauge.number))
   }
 
-  look_in_row(fair, gate)
-  if gate.gauge >= 0
-      and fair.row(gate).get(older) is some(entry)
+  look_in_row(fair, id)
+  if id.name is :gauge(gauge)
+      and gauge.number >= 0
+      and fair.row(id).get(older) is some(entry)
       and fair.sleepers.get(entry.slot) is some(other) {
     ops = Request.of(other.set, other.ops).ops
-    look_at(fair, entry.slot, gate)
-    prove entry.stake == stake_in(other.all_stakes, gate.gauge)
-    if needs.is_hopeless(ops) {
-      prove stand_for(other.all_stakes, [])
-      prove entry.stake.need == no_need
-    } else {
-      prove fair.view(entry.slot) is not none
-      losses_tell(stakes, request.ops, other.all_stakes, ops, values)
-    }
+    look_at(fair, entry.slot, id)
+    prove entry.stake == stake_in(other.all_stakes, gauge.number)
+    prove fair.view(entry.slot) is not none
+    losses_tell(stakes, request.ops, other.all_stakes, ops, values)
   }
 }
 
@@ -325,7 +354,7 @@ proof fn stakes_tell(
     prove every gauge: Int {
       reaches(level_of(values, gauge), stake_in(stakes, gauge).need)
     } by {
-      prove fair.row(GateId { set: request.set, gauge })
+      prove fair.row(RowId { set: request.set, name: :gauge(Gauge { number: gauge }) })
         .allows(stake_in(stakes, gauge), ticket, level_of(values, gauge))
     }
 
@@ -340,14 +369,21 @@ proof fn stakes_tell(
       setbacks_are_seen(fair, request, stakes, ticket, values, slot)
     }
   } else if fair.can_go(request, ticket, values) {
-    prove every gate: GateId {
+    prove every id: RowId {
       every older: Int {
-        if gate.set == request.set and older < ticket and fair.row(gate).get(older) is some(entry) {
-          not hurts(stake_in(stakes, gate.gauge), entry.stake.need, level_of(values, gate.gauge))
+        if id.set == request.set
+            and id.name is :gauge(gauge)
+            and older < ticket
+            and fair.row(id).get(older) is some(entry) {
+          not hurts(
+            stake_in(stakes, gauge.number),
+            entry.stake.need,
+            level_of(values, gauge.number),
+          )
         }
       }
     } by {
-      needs_are_real(fair, request, stakes, ticket, values, gate, older)
+      needs_are_real(fair, request, stakes, ticket, values, id, older)
     }
   }
 }
@@ -365,23 +401,14 @@ proof fn entries_have_the_needs(
   set: Id<CounterSet>,
   counter: Size,
 ) {
-  spec gate = GateId { set, gauge: 2 * counter }
+  spec id = RowId { set, name: :gauge(Gauge { number: 2 * counter }) }
   spec need = fair.need_of(slot, set, counter)
 
   require fair.is_valid()
 
-  claim (fair.entry_of(slot, gate)?.stake.need else no_need)
-    == if need > 0 { need } else { no_need }
+  claim (fair.entry_of(slot, id)?.stake.need else no_need) == if need > 0 { need } else { no_need }
 
-  look_at(fair, slot, gate)
-  if fair.sleepers.get(slot) is some(sleeper) and sleeper.set == set {
-    ops = Request.of(set, sleeper.ops).ops
-    if needs.is_hopeless(ops) {
-      prove stand_for(sleeper.all_stakes, [])
-    } else {
-      prove stand_for(sleeper.all_stakes, ops)
-    }
-  }
+  look_at(fair, slot, id)
 }
 
 // The most that's needed in a counter's row is the most that a protected sleeper needs of it.
@@ -392,17 +419,17 @@ proof fn rows_tell_what_is_spare(
   needed: Int,
   spare: Int,
 ) {
-  spec gate = GateId { set: counters.id, gauge: 2 * counter }
+  spec id = RowId { set: counters.id, name: :gauge(Gauge { number: 2 * counter }) }
 
   require fair.is_valid(), counter < counters.values.size
   require every ticket: Int {
-    if ticket < Int.max_value() and fair.row(gate).get(ticket) is some(entry) {
+    if ticket < Int.max_value() and fair.row(id).get(ticket) is some(entry) {
       entry.stake.need <= needed
     }
   }
 
   require needed == no_need or any ticket: Int {
-    fair.row(gate).get(ticket) is some(entry) and entry.stake.need == needed
+    fair.row(id).get(ticket) is some(entry) and entry.stake.need == needed
   }
 
   require spare == max(counters.values[counter] - max(needed, 0), 0)
@@ -417,7 +444,7 @@ proof fn rows_tell_what_is_spare(
   }
 
   prove every ticket: Int {
-    if fair.row(gate).get(ticket) is some(entry) and entry.stake.need > 0 {
+    if fair.row(id).get(ticket) is some(entry) and entry.stake.need > 0 {
       fair.need_of(entry.slot, counters.id, counter) == entry.stake.need
     }
   }
@@ -459,32 +486,32 @@ proof fn needs_decide_a_subtraction(
 // If no stake in a counter holds a sleeper up, then its oldest twin's watched stake is met.
 proof fn free_sleepers_are_seen(fair: FairSleepers, slot: Slot, sleeper: Sleeper, values: [Int]) {
   require fair.is_valid(), identical(fair.sleepers.get(slot), some(sleeper))
-  require fair.covers_set(sleeper.set, values), sleeper.stakes.get(roll) == Stake {}
+  require fair.covers_set(sleeper.set, values), sleeper.watched_row is not none
   require fair.allows_all(sleeper.set, sleeper.stakes, sleeper.ticket, values), sleeper.ticket >= 0
   decreases sleeper.ticket
   claim fair.has_candidates() and fair.oldest_candidate() <= sleeper.ticket
 
-  gate = GateId { set: sleeper.set, gauge: sleeper.watched }
-  row = fair.row(gate)
-  look_at(fair, slot, gate)
-  look_in_row(fair, gate)
-  prove fair.covers(gate, Level.of(values, gate))
-  if gate.gauge < roll {
+  id = RowId { set: sleeper.set, name: sleeper.watched_row else :roll }
+  row = fair.row(id)
+  look_at(fair, slot, id)
+  look_in_row(fair, id)
+  prove fair.covers(id, id.level(values))
+  if id.name is :twins(_) {
     prove every older: Int {
       if older < sleeper.ticket and row.get(older) is not none {
         fair.has_candidates() and fair.oldest_candidate() <= older
       }
     } by {
       if row.get(older) is some(entry) and fair.sleepers.get(entry.slot) is some(twin) {
-        look_at(fair, entry.slot, gate)
-        look_at_twins(fair, entry.slot, slot, gate)
+        look_at(fair, entry.slot, id)
+        look_at_twins(fair, entry.slot, slot, id)
         older_twins_are_free(fair, twin, sleeper, values)
         free_sleepers_are_seen(fair, entry.slot, twin, values)
       }
     }
   }
 
-  prove row.is_met(sleeper.ticket, level_of(values, gate.gauge))
+  prove row.is_met(sleeper.ticket, id.name.level_in(values))
     or (fair.has_candidates() and fair.oldest_candidate() <= sleeper.ticket)
 }
 
@@ -494,7 +521,7 @@ pub proof fn none_is_overlooked(fair: FairSleepers, slot: Slot, view: SleeperVie
   require fair.covers_set(view.request.set, values), fair.can_go(view.request, view.ticket, values)
   claim fair.has_candidates() and fair.oldest_candidate() <= view.ticket
 
-  look_at(fair, slot, GateId { set: view.request.set, gauge: roll })
+  look_at(fair, slot, RowId { set: view.request.set, name: :roll })
   needs.hopeless_lists_never_proceed(values, view.request.ops)
   if fair.sleepers.get(slot) is some(sleeper) {
     stakes_tell(fair, view.request, sleeper.all_stakes, view.ticket, values)
@@ -507,12 +534,14 @@ proof fn met_sleepers_can_go(fair: FairSleepers, slot: Slot, counters: CounterSe
   require fair.is_valid()
   claim if fair.sleepers.get(slot) is some(sleeper)
       and sleeper.set == counters.id
+      and sleeper.watched_row is not none
       and fair.allows_each(counters, sleeper.stakes, sleeper.ticket)
       and are_within(Request.of(sleeper.set, sleeper.ops).ops, counters.values.size) {
     fair.can_go(Request.of(sleeper.set, sleeper.ops), sleeper.ticket, counters.values)
   }
 
   if fair.sleepers.get(slot) is some(sleeper)
+      and sleeper.watched_row is not none
       and fair.allows_each(counters, sleeper.stakes, sleeper.ticket) {
     request = Request.of(sleeper.set, sleeper.ops)
     if are_within(request.ops, counters.values.size) {
@@ -523,13 +552,13 @@ proof fn met_sleepers_can_go(fair: FairSleepers, slot: Slot, counters: CounterSe
 }
 
 spec fn FairSleepers.allows_each(self, counters: CounterSet, stakes: Stakes, ticket: Int) -> Bool {
-  every gauge: Int {
-    if stakes.get(gauge) is some(stake) { @allows(counters, gauge, stake, ticket) }
+  every gauge: Gauge {
+    if stakes.get(gauge) is some(stake) { @allows(counters, :gauge(gauge), stake, ticket) }
   }
 }
 
-pub proof fn lower_levels_are_covered(fair: FairSleepers, gate: GateId, high: Level, low: Level) {
-  claim if fair.covers(gate, high) and low.value <= high.value { fair.covers(gate, low) }
+pub proof fn lower_levels_are_covered(fair: FairSleepers, id: RowId, high: Level, low: Level) {
+  claim if fair.covers(id, high) and low.value <= high.value { fair.covers(id, low) }
 }
 
 // A set that has no sleepers has nothing to notice.
@@ -549,11 +578,11 @@ spec fn FairSleepers.differs_only_at(
   (every slot: Slot {
     slot == changed or identical(@sleepers.get(slot), before.sleepers.get(slot))
   })
-    and every gate: GateId {
-      if gate.set == set {
-        @row(gate).has_changed(before.row(gate), ticket, @entry_of(changed, gate))
+    and every id: RowId {
+      if id.set == set {
+        @row(id).has_changed(before.row(id), ticket, @entry_of(changed, id))
       } else {
-        identical(@row(gate), before.row(gate))
+        identical(@row(id), before.row(id))
       }
     }
 }
@@ -578,7 +607,7 @@ proof fn one_sleeper_changes(
     sleeper.is_valid()
       and sleeper.set == set
       and sleeper.ticket == ticket
-      and before.suits_its_twins(set, sleeper.stakes, ticket)
+      and before.suits_its_twins(sleeper)
       and before.can_leave_out(sleeper)
       and if before.sleepers.get(changed) is some(was) {
         are_all_in(sleeper.stakes, was.stakes)
@@ -591,15 +620,15 @@ proof fn one_sleeper_changes(
 
   claim after.is_valid() and after.has_changed(before, changed, after.view(changed))
 
-  prove every gate: GateId {
+  prove every id: RowId {
     every slot: Slot {
-      if after.entry_of(slot, gate) is some(entry) { after.row(gate).get(entry.ticket) == entry }
+      if after.entry_of(slot, id) is some(entry) { after.row(id).get(entry.ticket) == entry }
     }
   }
 
-  prove every gate: GateId {
+  prove every id: RowId {
     every other: Int {
-      if after.row(gate).get(other) is some(entry) { after.entry_of(entry.slot, gate) == entry }
+      if after.row(id).get(other) is some(entry) { after.entry_of(entry.slot, id) == entry }
     }
   }
 
@@ -608,10 +637,8 @@ proof fn one_sleeper_changes(
       after.needs_no_more_than(before, sleeper.ticket, sleeper.set)
     }
   } by {
-    prove every gate: GateId {
-      if gate.set == set {
-        before.row(gate).get(ticket) == before.entry_of(changed, gate)
-      }
+    prove every id: RowId {
+      if id.set == set { before.row(id).get(ticket) == before.entry_of(changed, id) }
     }
   }
 
@@ -626,9 +653,9 @@ proof fn one_sleeper_changes(
 // No other sleeper has an entry with a sleeper's ticket.
 proof fn own_entries_are_known(fair: FairSleepers, slot: Slot) {
   require fair.is_valid()
-  claim every gate: GateId {
-    if fair.sleepers.get(slot) is some(sleeper) and gate.set == sleeper.set {
-      fair.row(gate).get(sleeper.ticket) == fair.entry_of(slot, gate)
+  claim every id: RowId {
+    if fair.sleepers.get(slot) is some(sleeper) and id.set == sleeper.set {
+      fair.row(id).get(sleeper.ticket) == fair.entry_of(slot, id)
     }
   } by {
     tickets_differ(fair, slot)
@@ -644,8 +671,8 @@ proof fn tickets_differ(fair: FairSleepers, own: Slot) {
     }
   } by {
     if fair.sleepers.get(own) is some(sleeper) {
-      look_at(fair, slot, GateId { set: sleeper.set, gauge: roll })
-      look_at(fair, own, GateId { set: sleeper.set, gauge: roll })
+      look_at(fair, slot, RowId { set: sleeper.set, name: :roll })
+      look_at(fair, own, RowId { set: sleeper.set, name: :roll })
     }
   }
 }
@@ -660,16 +687,16 @@ proof fn nothing_is_missed(
 ) {
   require after.differs_only_at(before, changed, counters.id, ticket),
     identical(after.candidates, before.candidates)
-  require every gate: GateId {
-    if gate.set == counters.id {
-      before.row(gate).ends_before(ticket)
-        or before.row(gate).get(ticket)?.stake == after.entry_of(changed, gate)?.stake
+  require every id: RowId {
+    if id.set == counters.id {
+      before.row(id).ends_before(ticket)
+        or before.row(id).get(ticket)?.stake == after.entry_of(changed, id)?.stake
     }
   }
 
   require after.sleepers.get(changed) is some(sleeper)
-    and sleeper.stakes.get(sleeper.watched) is some(stake)
-    and not before.allows(counters, sleeper.watched, stake, ticket)
+    and sleeper.ticket == ticket
+    and if sleeper.watched_row is some(name) { before.is_held_up_in(counters, sleeper, name) }
 
   claim after.keeps_up_with(before, counters)
 }

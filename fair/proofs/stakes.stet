@@ -3,7 +3,11 @@
 part of stakes
 
 pub spec fn stake_in(stakes: Stakes, gauge: Int) -> Stake {
-  if 0 <= gauge <= Int.max_value() { stakes.get(gauge) else Stake {} } else { Stake {} }
+  if 0 <= gauge <= Int.max_value() {
+    stakes.get(Gauge { number: gauge }) else Stake {}
+  } else {
+    Stake {}
+  }
 }
 
 pub spec fn threshold_of(stake: Stake, protected: Int) -> Int {
@@ -35,10 +39,10 @@ spec fn has_need_of(stake: Stake, ops: [Op], gauge: Int) -> Bool {
   }
 }
 
-// Whether these are a list's stakes, leaving aside the gauges that belong to no counter.
+// Whether these are a list's stakes.
 pub spec fn stand_for(stakes: Stakes, ops: [Op]) -> Bool {
   opaque
-  every gauge: Int {
+  (every gauge: Gauge { gauge.number >= 0 or not stakes.has(gauge) }) and every gauge: Int {
     gauge < 0 or is_stake_of(stake_in(stakes, gauge), ops, gauge)
   }
 }
