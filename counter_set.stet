@@ -3,11 +3,11 @@
 import ./gauges { Gauge, level_of }
 import ./id_table { Id }
 import ./operations { Amount, Op, Value, net_change }
+import ./ordinary/queue_trees { QueueTree }
 import ./packed { PackedList, PackedOp }
 import ./rules
 import ./task_table { Chain }
 import ./undo
-import ./ordinary/queue_trees { QueueTree }
 
 // One change may have to move a whole line to the queues, a task at a time. To keep that short, any
 // more than this many movable tasks go to the queues from the start, where equal lists move as one.
@@ -19,7 +19,7 @@ pub const max_mixed = 64
 // No packed amount is this large.
 const mixed_bit: u16 = 1 << 15
 
-// Names one gate of one set, for proofs.
+// Names one gate of one set, for proofs. It's only ever stored in proof-only fields.
 pub data GateId { set: Id<CounterSet>, gauge: Int }
 
 // How far a gate's gauge has risen.
@@ -29,7 +29,7 @@ pub spec fn Level.of(values: [Int], gate: GateId) -> Level {
   Level { value: level_of(values, gate.gauge) }
 }
 
-// Where tasks wait for one counter to move one way.
+// Where tasks wait for one counter to move one way. A fair set's gates stay empty.
 pub data Gate {
   // Tasks that this counter holds back, oldest first, whatever else they need.
   line: Chain,
@@ -40,7 +40,7 @@ pub data Gate {
   // How many of those tasks have several operations, and so might have to move to another counter.
   movable: u16 = 0,
 
-  // The sleepers that are in no line.
+  // The queues of the sleepers that are in no line.
   queues: QueueTree,
 }
 

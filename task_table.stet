@@ -89,7 +89,7 @@ inline fn Task.set_candidate(edit self, is_candidate: Bool) {
   @stamp = if is_candidate { @stamp | candidate_bit } else { @stamp & ~candidate_bit }
 }
 
-// A queued task is in no chain, so one of its links holds its number among the sleepers.
+// A queued task is in no chain, so one of its links holds its id among the queued sleepers.
 pub fn Task.sleeper(self) -> u32 {
   claim if @is_in(:queued) { result == @view().sleeper }
 

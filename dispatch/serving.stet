@@ -2,7 +2,8 @@
 
 part of dispatch
 
-// Has to be called whenever a counter changes, with the gauge that has risen.
+// Has to be called whenever a counter changes, with the gauge that has risen. It covers the lines
+// and the queues, and fair_sets.stet covers the rest.
 inline fn Dispatcher.notice_change(edit self, edit counters: CounterSet, gauge: Gauge) {
   proved require @is_valid() and @fits_gates(counters)
   claim @has_noticed(old self, counters, old counters) and @covers_at(counters, gauge)

@@ -4,6 +4,9 @@
 // younger lists. It watches one stake that holds it up, because the gauge is below its own need or
 // has too little to spare for the older sleepers. When that stake comes to be met, either the list
 // can proceed, or the sleeper moves on to watch another.
+//
+// This file adds and removes sleepers. examining.stet finds the next to go, and twins.stet keeps a
+// crowd from having to move.
 
 part examining, twins
 part proofs/fair_sleepers, proofs/twins

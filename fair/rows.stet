@@ -1,5 +1,5 @@
 // Keeps the stakes that a fair set's sleepers have in one gauge, in order of age, and finds the
-// oldest watcher that the gauge lets through.
+// oldest watcher that the gauge lets through. A set's roll and its twins are kept in rows too.
 //
 // A watcher's threshold depends on the most that any older sleeper needs, so one sleeper's leaving
 // can change thousands of them. None is stored. Each fork of the tree only sums up what's under it,
@@ -9,8 +9,8 @@
 
 part proofs/rows
 
-import ./stakes { Stake, hurts, no_need, reaches }
 import ../task_table { Slot }
+import ./stakes { Stake, hurts, no_need, reaches }
 
 // The threshold of a row that has no watchers.
 const unreachable = i128.max_value()

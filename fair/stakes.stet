@@ -1,5 +1,9 @@
 // Restates a list as what it needs of each gauge, and what it would take from each. On a fair set,
 // those are all that decide whether one list sets another back.
+//
+// ordinary/conditions.stet only works out the needs, which is enough for an ordinary set and
+// allocates nothing. Stakes are in a Map, since they're looked up and dropped one at a time. That
+// has no fixed order, so they need their own fingerprint too.
 
 part proofs/stakes
 

@@ -1,5 +1,9 @@
-// Restates a list as bounds on the counters' present values, so that a sleeper can wait at one
-// counter for one number.
+// Restates a list as bounds on the counters' present values, so that a sleeper in a queue can wait
+// at one counter for one number.
+//
+// fair/stakes.stet does a like job for fair sets, where what a list would change counts too. Here
+// that's left out, so that lists share a queue whatever they add. These are also kept in a sorted
+// list in reused buffers, where stakes take a new Map for each list.
 
 part proofs/conditions
 

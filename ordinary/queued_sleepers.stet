@@ -8,13 +8,13 @@
 
 part proofs/queued_sleepers
 
-import ./conditions { Condition, Translator, fingerprint, stand_for }
 import ../counter_set { CounterSet, GateId, Level }
 import ../gauges { Gauge, level_of }
 import ../id_table { Id, IdTable }
 import ../operations { Op, Value, are_within, can_proceed }
-import ./pool { Pool }
 import ../task_table { Slot }
+import ./conditions { Condition, Translator, fingerprint, stand_for }
+import ./pool { Pool }
 import ./queue_trees { QueueId, Forest, Member, SortKey, Ticketed }
 
 pub type SleeperId = u32
