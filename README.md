@@ -1,9 +1,18 @@
 # semset
-Sets of semaphores that a simulated task changes in one indivisible step, with automatic undo when the task dies.
+This package is for programs that simulate or schedule tasks, where a task may need several things at once, such as a buffer, a channel and an empty room. It keeps sets of counters called semaphores. A task changes several of them in one indivisible step, and what it holds can be put back automatically when it dies.
 
-A task submits a list of additions, subtractions and waits for zero on one set. The list takes effect completely, or the task sleeps, holding nothing, until it can. No call blocks: the call that lets a sleeper proceed also applies its list, and your scheduler asks which tasks to resume.
+A task submits a list of additions, subtractions and waits for zero on one set. The list takes effect completely, or the task sleeps until it can, and none of it takes effect meanwhile. No call blocks: the call that lets a sleeper proceed also applies its list, and your scheduler asks which tasks to resume.
 
-Add the package with `stet add DIR local/semset`, where DIR is this folder.
+## A first program
+Make a program and add the package to it, where DIR is the path of this folder.
+
+```sh
+stet new studio tool empty
+cd studio
+stet add DIR local/semset
+```
+
+Put this in src/main.stet, and run it with `stet run src/main.stet`. It prints the three lines in its comments.
 
 ```stet
 import local/semset { Facility, Op }
@@ -25,7 +34,7 @@ fn main() {
 }
 ```
 
-demo/main.stet is a longer program, with a small scheduler. Build it with `stet build demo/main.stet -o tmp/demo`, and run `tmp/demo`.
+demo/main.stet is a longer program, with a small scheduler. Run it from this folder with `stet run demo/main.stet`.
 
 ## Calls
 | Operation | What it does |
@@ -118,39 +127,28 @@ A list *needs* each counter to be at least some value, or exactly some value. "S
 - **Giving a lock back can put a task to sleep, with the lock still held.** An addition waits while it would raise a counter above an exact value that an older sleeper needs. Say you hold the lock at counter 0 of [0, 0], and a sleeper has "wait for zero at 0, subtract 1 from 1". Your release sleeps until that list is applied, its wait is canceled or its task dies. So treat a release's `:asleep` like any other.
 - **Two sleepers that hold nothing can freeze a counter.** On [3], say a producer sleeps on "wait for zero, add 10", and a consumer on "subtract 4". Raising the counter sets the producer back, and lowering it sets the consumer back, so no list can move it, and `take_up_to` gets 0. To get it moving, cancel either wait or kill either task. To avoid it, have the consumer use `take_up_to`, which never sleeps, have the producer add without waiting for zero, or use an ordinary set.
 - **A sleeper that asks for more than there will ever be holds others up until it's canceled.** One that asks for 5 from a pool of 4 stops every younger list that would lower the pool.
-- It's slower, and takes more memory, as the next section says. A queue of jobs that each want their own amounts of two things can be far slower.
+- A fair set is slower, and takes more memory, as the next section says. A queue of jobs that each want their own amounts of two things can be far slower.
 
 ## Speed
-test/scheduler.stet gives 20,000 tasks their turns on locks, pools and rooms, with over 19,000 of them asleep. A list takes about 40 ns, of which about half is the scheduler's own, and the whole program peaks at 2 MB. Build it like the demo.
+A crowd of sleepers hardly slows a call down, apart from the slow case below. These are rough times from test/crowds.stet.
 
-On an ordinary set, a list is quickest if it's *short*: at most four operations, with amounts from 1 to 32,767, on counters below 16,384, and no subtraction or wait on a counter that it has already changed. Such a list fits in its task's 40-byte record, both while it waits in line at a counter that's holding it back, and afterward as what to undo. So a task that takes things with one such list, and gives them back before it takes more, allocates nothing unless it goes to a queue.
+| One round | Set | 100 asleep | 100,000 |
+|-|-|-:|-:|
+| Take and release, past sleepers that stay asleep | Ordinary | 22 ns | 22 ns |
+| | Fair | 150 ns | 190 ns |
+| Pass a lock to its oldest sleeper, and queue again | Ordinary | 20 ns | 20 ns |
+| | Fair | 700 ns | 1,200 ns |
+| The same, when each sleeper takes its own amount | Ordinary | 165 ns | 1,100 ns |
+| | Fair | 850 ns | 1,800 ns |
 
-Other sleepers go to queues, as do those that reach the head of a line and are still held back elsewhere. Those whose lists need the same things, in any order, share a queue, which also waits at just one counter. So a change only looks at the lines and queues that it has made progress for. If there are none, its time doesn't grow with the number of sleepers. Otherwise it takes constant time for each task that it wakes from a line, and about O(log n) for each queue that it wakes or moves, and for each task that it moves from a line to a queue. A task does that at most once in a wait, and a line holds at most 1,024 that could. Looking at a queue may also mean reading each counter that its list needs.
+On an ordinary set, a list is quickest if it's *short*: at most four operations, with amounts from 1 to 32,767, on counters below 16,384, and no subtraction or wait on a counter that it has already changed. `take_up_to` costs about as much as trying a list of one subtraction.
 
-These are rough times from test/crowds.stet.
+A counter takes 56 bytes, and a task 40. A sleeper on an ordinary set may take about 250 more, and up to 56 for each operation of a long list. On a fair set it takes about 750, and about 400 more for each further counter that it uses. A task's adjustments for a removed set keep their memory until the task dies or has recorded about as many again.
 
-| One round | 100 asleep | 10,000 | 100,000 |
-|-|-:|-:|-:|
-| Take and release, past sleepers that need more | 22 ns | 22 ns | 22 ns |
-| The same, with undo | 23 ns | 23 ns | 23 ns |
-| Pass a lock to its oldest sleeper, and queue again | 20 ns | 20 ns | 20 ns |
-| The same, when each sleeper takes its own amount | 165 ns | 500 ns | 1,100 ns |
-| Sleep, then wake in a cascade through all of them | 35 ns | 35 ns | 100 ns |
+### The slow case
+The slow case is thousands of lists that all need *different* things, and each have two needs that are met in turn but never together. They may need the same two counters, or wait for exact values of one counter that keeps jumping past them. With 10,000 such lists, each turn takes about 3 ms on an ordinary set and 12 ms on a fair one. If woken lists make the turns, they all add up in one call.
 
-A fair set has no lines or queues, and allocates for each list. Each sleeper has an entry in a tree for every counter that it uses, which takes O(log² n) time to change. So none of these visits the crowd.
-
-| One round on a fair set | 100 asleep | 10,000 | 100,000 |
-|-|-:|-:|-:|
-| Take and release, setting nobody back | 180 ns | 210 ns | 220 ns |
-| Pass a lock to its oldest sleeper, and queue again | 850 ns | 1,200 ns | 1,400 ns |
-| The same, when each sleeper takes its own amount | 1,100 ns | 1,700 ns | 2,200 ns |
-| Pass a room between readers and writers | 1,700 ns | 2,600 ns | 3,000 ns |
-
-`take_up_to` costs about as much as trying a list of one subtraction. Working out the amount doesn't visit the crowd on either kind of set.
-
-The slow case is thousands of lists that all need *different* things, and each have two needs that are met in turn but never together. They may need the same two counters, or wait for exact values (a subtraction and then a wait for zero) of one counter that keeps jumping past them. Each turn then moves every queue, which takes about 3 ms for 10,000. If a cascade makes the turns, they add up in one call: 10,000 turns past 10,000 such lists take about 30 s. On a fair set, such a turn takes about 12 ms, and what a list needs includes the room to set nobody back. So two lists also differ there if they'd leave different amounts of a counter that an older sleeper needs.
-
-That lasts only while such a sleeper is still asleep, and younger ones don't count. Afterward each list moves a few more times, and from then on waits with the others that need the same things. So 100,000 workers that each add their own amount to a counter, and went to sleep while a supervisor waited for zero there, take about a second longer to serve in all. Most of that falls in the first few turns after the supervisor has gone.
+On a fair set, two lists also differ if they'd leave different amounts of a counter that an older sleeper needs, but only while that sleeper is still asleep. Once it has gone, a crowd of 100,000 takes about a second longer to serve in all, mostly in the first few turns.
 
 **An everyday job queue meets the slow case.** Say each job on a fair set wants 1 to 32 of 256 cores, and its own amount of memory, up to an eighth of it. Hardly any two lists then need the same things, and the cores and the memory hold them up in turn. **It helps to round the amounts up to a few sizes,** since lists that need the same things wait together and move as one.
 
@@ -160,8 +158,6 @@ That lasts only while such a sleeper is still asleep, and younger ones don't cou
 | With the memory rounded to eight sizes | under 50 µs | under 50 µs |
 
 The same queue meets it on an ordinary set too, though less badly, and rounding helps there as well.
-
-A counter takes 56 bytes. A sleeper in a queue takes about 250 more than one in a line, which are kept for reuse. A list of more than eight operations takes up to about 56 bytes for each while it waits, and that's freed afterward. A sleeper on a fair set takes about 700 bytes, and 300 to 400 more for each further counter that it uses. A task's adjustments for a set that has been removed keep their memory until the task dies or has recorded about as many again.
 
 ## What's proved
 These rules are proved for both kinds of set, lists of any length and any number of sleepers. A sleeper is *protected* if its set is fair and some values would let its list through. A list *can proceed* if, taken in order, no operation would go below zero and each wait for zero finds a zero, and it sets back no older protected sleeper.
@@ -180,9 +176,7 @@ These rules are proved for both kinds of set, lists of any length and any number
 - **Ids.** A dead task stays dead, a removed set stays removed, and a facility gives out no id twice. No two of its living tasks have the same index.
 - **Operations.** `add`, `subtract` and `wait_for_zero` make what they say, without undo, and `with_undo` changes nothing but the mark.
 
-rules.stet and needs.stet state the rules as a plain model, and each call of a `Facility` is proved to do what that model does. The claims are on the calls in semset.stet, and laws.stet has the terms that they use.
-
-### Where the proofs stop
+## What's only tested
 **That a call returns is only tested.** The rules above hold for calls that do, and no claim rules out a panic or an endless loop. Where the compiler can't rule out a negative counter, an index out of range or an overflow, it's checked at run time, and would panic.
 
 The rules don't protect you from an id that another facility made, which may be taken for one of this facility's own. Nor do they say that a sleeper ever wakes: on an ordinary set new lists may pass it for ever, and on either kind tasks may wait for each other.
@@ -190,9 +184,8 @@ The rules don't protect you from an id that another facility made, which may be 
 These are only tested too:
 - Which `Refusal` a call fails with.
 - That indexes are used again, and so stay small.
-- Time and memory, including that short lists take the quick paths, that a line is kept to its limit, that the wait lists and a fair set's trees stay shallow, and that lists which need the same things wait together.
+- Time and memory, including that short lists are quickest, and that lists which need the same things wait together.
 
-tests/against_model.tests makes random calls, and compares them with a second model that shares no code with rules.stet, so it would also show a slip in that. It covers both kinds of set. Its crowds of up to 1,400 tasks overflow both kinds of line. tests/fair_work.tests draws other waits around a fair set's crowd, and counts the work of serving it. test/crowds.stet checks that a crowd doesn't slow things down, test/fair_pool.stet that a fair pool is passed on in order a million times within 10 seconds, test/fair_workers.stet that 100,000 workers are served within 10 seconds after other waits have come and gone, test/batches.stet that a million batches are taken past 100,000 sleepers within 10 seconds, and test/scheduler.stet that 20 million lists wake the same tasks in the same order as they did before the package was tuned.
+The tests also compare random calls, on both kinds of set, with a slow model that shares no code with the package or its proofs. That would show a slip in how the rules above were written down for the prover.
 
-### Changing the code
-The facility carries the model in a proof-only field, which isn't built. Each function that takes one of the model's steps says so with a line such as `@world = proof_only(@world.wake(slot))`, and the files in proofs/ say how the real data stands for it. To change a rule, change rules.stet and tests/model.tests first. `stet doc FILE --code` prints a file without its proofs. Proving everything from nothing takes about two minutes on four cores.
+To check it all yourself, run `stet prove --thorough` and `stet test --thorough --scripts` in this folder. If you want to change the package, start with [DESIGN.md](DESIGN.md).
