@@ -152,7 +152,7 @@ proof fn met_on_one_side(row: Row) {
 }
 
 proof fn far_tickets_are_outside(row: Row, far: Int) {
-  require row.is_valid()
+  require row.is_valid(), Int.min_value() <= far <= Int.max_value()
   claim if row is :fork(fork) and distance(fork.split, far) > fork.spread {
     fork.split != far and row.is_within(fork.split, spread_of(fork.split, far) >> 1)
   }
