@@ -20,7 +20,6 @@ inline fn bury(
     and sets.has_ids_of(old sets)
   claim dispatcher.world == (old dispatcher).world.die(key.slot)
 
-  proof dispatch.look_at(dispatcher, key.slot)
   proof dispatch.records_agree(dispatcher, sets, key.slot)
   log = logs.remove(edit dispatcher.tasks, key.slot, sets)
   proof dispatch.record_changes(old dispatcher, dispatcher, key.slot)

@@ -170,7 +170,6 @@ fn Facility.apply_slowly(edit self, slot: Slot, set: SetId, list: PackedList) ->
   claim result == :applied and @world() == (old self).world().apply(slot, request).cascade()
   claim @sets.has_ids_of(old @sets)
 
-  proof dispatch.look_at(@dispatcher, slot)
   proof dispatch.unpack(list, request, @sets.at(set.id).values)
   @undo_logs.record_packed(edit @dispatcher.tasks, slot, set.id, list, @sets)
   proof {

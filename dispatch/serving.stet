@@ -83,7 +83,6 @@ inline fn Dispatcher.first_met(self, edit counters: CounterSet, gauge: Gauge) ->
     counters.gates[gauge.number].line,
     counters.gates[gauge.number].need,
   )
-  prove is_first_met(@tasks.places, id, level, none)
   none
 }
 
@@ -232,7 +231,6 @@ inline fn Dispatcher.replace_removed_ops(edit self, take ops: List<Op>) -> List<
   claim @queued.only_adds_candidates(old @queued) and result == (old @queued).removed_ops
 
   removed = @queued.replace_removed_ops(ops)
-  proof one_task_changes(old self, self, 0)
   removed
 }
 

@@ -32,8 +32,6 @@ fn FairSleepers.group(
       and @fits_among(RowId { set, name: :twins(number) }, stakes, ticket))
 
   for at in reverse 0..stakes.size {
-    invariant @lacks_only_harmless(set, ticket, stakes, old stakes)
-
     gauge = stakes.key_at(at)
     if @is_harmless(set, gauge, stakes.value_at(at), ticket) { stakes.swap_remove(gauge) }
   }

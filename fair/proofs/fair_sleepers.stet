@@ -332,7 +332,6 @@ proof fn needs_are_real(
       and fair.sleepers.get(entry.slot) is some(other) {
     ops = Request.of(other.set, other.ops).ops
     look_at(fair, entry.slot, id)
-    prove entry.stake == stake_in(other.all_stakes, gauge.number)
     prove fair.view(entry.slot) is not none
     losses_tell(stakes, request.ops, other.all_stakes, ops, values)
   }
@@ -495,7 +494,6 @@ proof fn free_sleepers_are_seen(fair: FairSleepers, slot: Slot, sleeper: Sleeper
   row = fair.row(id)
   look_at(fair, slot, id)
   look_in_row(fair, id)
-  prove fair.covers(id, id.level(values))
   if id.name is :twins(_) {
     prove every older: Int {
       if older < sleeper.ticket and row.get(older) is not none {
@@ -643,11 +641,6 @@ proof fn one_sleeper_changes(
   }
 
   twins_stay_true(before, after, changed)
-  prove every slot: Slot {
-    if after.sleepers.get(slot) is some(sleeper) { after.can_leave_out(sleeper) }
-  } by {
-    if before.sleepers.get(slot) is some(was) { prove before.can_leave_out(was) }
-  }
 }
 
 // No other sleeper has an entry with a sleeper's ticket.

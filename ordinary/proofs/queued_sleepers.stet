@@ -526,9 +526,7 @@ proof fn unlinking_keeps_all(
   look_at(before, before.queue(own).first)
   look_at(before, before.queue(own).last)
   prove after.is_shortened(before, gone, own)
-  prove every queue_id: QueueId { after.is_member(queue_id) } by {
-    prove before.is_member(queue_id)
-  }
+  prove every queue_id: QueueId { after.is_member(queue_id) }
 
   prove after.has_heap_items()
   prove every id: SleeperId {
